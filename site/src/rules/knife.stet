@@ -1,0 +1,52 @@
+// Finds where a straight line would cut a piece. This only proposes seams: `Piece.cut` makes them,
+// and keeps the whole crumb whatever is proposed here.
+import ./piece { Piece, Seam, corner_spacing }
+import ./plane { Edge, Point }
+
+// A straight way across a piece, from rim to rim, which has a seam on each side of every hole.
+pub data Chord { ends: Edge, seams: List<Seam> }
+
+// `hole` is none where the line crosses the rim.
+data Crossing { edge: Edge, at: Point, hole: Int? }
+
+// Each chord of the piece that lies on the endless line through `line`. A piece that bends round,
+// as a crescent does, can have several.
+pub fn chords(piece: Piece, line: Edge) -> List<Chord> {
+  var found = List<Chord>(), seams = List<Seam>(), start = line.from
+  for (entry, exit) in solid_stretches(piece, line) {
+    // A line that grazes a hole can nick its side, and that parts nothing.
+    if entry.hole is not none and entry.hole == exit.hole { continue }
+    if entry.hole is none { start = entry.at }
+    via = Edge(entry.at, exit.at).stops(corner_spacing)
+    seams.push(Seam { entry: entry.edge, via, exit: exit.edge })
+    if exit.hole is none {
+      found.push(Chord { ends: Edge(start, exit.at), seams: replace(edit seams, []) })
+    }
+  }
+
+  found
+}
+
+// Where the line enters the crumb and next leaves it, in order along the line. The entries and the
+// exits are sorted apart, so that rounding can't put an exit before its entry.
+fn solid_stretches(piece: Piece, line: Edge) -> List<(Crossing, Crossing)> {
+  var all = crossings(piece.rim.edges, line, none)
+  for i, hole in piece.holes { all.extend(crossings(hole.edges, line, i)) }
+  all.sort_by(crossing => line.along(crossing.at))
+  entries = all.filter(crossing => line.side(crossing.edge.from) > 0)
+  exits = all.filter(crossing => line.side(crossing.edge.from) <= 0)
+  List.filled_by(entries.size, i => (entries[i], exits[i]))
+}
+
+fn crossings(edges: [Edge], line: Edge, hole: Int?) -> List<Crossing> {
+  edges.filter_map(edge => Crossing { edge, at: try edge.crossing(line), hole })
+}
+
+// How much of the chord lies under the stroke, in the units of `stroke.along`.
+pub fn Chord.overlap(self, stroke: Edge) -> Int {
+  min(stroke.along(@ends.to), stroke.span()) - max(stroke.along(@ends.from), 0)
+}
+
+pub fn Chord.is_mostly_under(self, stroke: Edge) -> Bool {
+  2 * @overlap(stroke) > stroke.along(@ends.to) - stroke.along(@ends.from)
+}
