@@ -1,0 +1,80 @@
+// The crumb as it lies after some cuts.
+import ./balance { area }
+import ./knife { Chord, chords }
+import ./piece { Piece }
+import ./plane { Edge, Point }
+
+// A cut isn't made if it would only take off a speck, or a shaving that's thinner than this.
+const smallest_area = 30_000
+const thinnest_shaving = 40
+
+pub spec fn total_layers(pieces: [Piece], point: Point) -> Int {
+  pieces.sum(piece => piece.layers(point))
+}
+
+pub type Slices {
+  pub readonly whole: Piece,
+  pub readonly pieces: List<Piece>,
+  // The cuts that were made, in order, each from rim to rim of the piece that it parted.
+  pub readonly cuts: List<Edge>,
+}
+  // No crumb is lost or invented: at every point, the pieces add up to just what the whole had.
+  claim every point: Point { total_layers(@pieces, point) == @whole.layers(point) }
+  claim @pieces.size == @cuts.size + 1
+
+// Makes each cut in turn, and passes over any that wouldn't part a piece.
+pub fn Slices.new(whole: Piece, strokes: [Edge]) -> Slices {
+  claim identical(result.whole, whole)
+
+  var slices = Slices { whole, pieces: [whole], cuts: [] }
+  for stroke in strokes { slices.cut(stroke) }
+  slices
+}
+
+// Parts one piece, along whichever chord has the most of the stroke on it.
+pub fn Slices.cut(edit self, stroke: Edge) -> ignorable Bool {
+  claim identical(@whole, old @whole)
+  claim if result { @pieces.size == old @pieces.size + 1 } else { identical(self, old self) }
+
+  (at, chord) = @main_chord(stroke) else return false
+  (one, other) = @pieces[at].cut(chord.seams) else return false
+  if is_speck(one, chord.ends) or is_speck(other, chord.ends) { return false }
+  @pieces[at] = one
+  @pieces.push(other)
+  @cuts.push(chord.ends)
+  true
+}
+
+// The cuts that someone means by a stroke. It cuts each piece that it goes most of the way across,
+// and if there's no such piece, the one that it goes furthest into.
+pub fn Slices.cuts_meant_by(self, stroke: Edge) -> List<Edge> {
+  crossed = @chords_under(stroke).filter(((_, chord)) => chord.is_mostly_under(stroke))
+  if crossed.is_empty() { [stroke] } else { crossed.map(((_, chord)) => chord.ends) }
+}
+
+fn Slices.main_chord(self, stroke: Edge) -> (Int, Chord)? {
+  @chords_under(stroke).max_by(((_, chord)) => chord.overlap(stroke))
+}
+
+// Each chord that the stroke touches, with the position of its piece.
+fn Slices.chords_under(self, stroke: Edge) -> List<(Int, Chord)> {
+  var found = List<(Int, Chord)>()
+  for at, piece in @pieces {
+    for chord in chords(piece, stroke) {
+      if chord.overlap(stroke) > 0 { found.push((at, chord)) }
+    }
+  }
+
+  found
+}
+
+fn is_speck(piece: Piece, cut: Edge) -> Bool {
+  area(piece) < max(smallest_area, thinnest_shaving * cut.length())
+}
+
+// Wherever the crumb was, one of the pieces is.
+pub proof fn nothing_is_left_out(slices: Slices, point: Point) {
+  claim if slices.whole.layers(point) > 0 {
+    any piece in slices.pieces { piece.layers(point) > 0 }
+  }
+}

@@ -1,0 +1,90 @@
+import ./balance { balance_point, raisin_density }
+import ./samples { circle, horseshoe, line, slab }
+import ./shapes { Oval }
+
+const down_the_middle = line(2000, -100, 2000, 2100)
+
+test "a cut that stops at an earlier one parts only its own side" {
+  slices = Slices(slab(), [down_the_middle, line(-100, 500, 2100, 500)])
+  expect slices.cuts == [line(2000, 0, 2000, 2000), line(0, 500, 2000, 500)]
+  expect slices.pieces.map(piece => (area(piece) + 50_000) / 100_000).sorted() == [10, 30, 40]
+}
+
+test "a stroke means a cut in each piece that it mostly crosses" {
+  halves = Slices(slab(), [down_the_middle])
+  expect halves.cuts_meant_by(line(-100, 500, 3100, 500)).size == 2
+  expect halves.cuts_meant_by(line(-100, 500, 2900, 500)) == [line(0, 500, 2000, 500)]
+}
+
+test "a short stroke is carried on to the piece's edges" {
+  var halves = Slices(slab(), [down_the_middle])
+  expect halves.cut(halves.cuts_meant_by(line(1900, 500, 2300, 500))[0])
+  expect halves.cuts[1] == line(2000, 500, 4000, 500)
+}
+
+test "a stroke that misses, repeats a cut or only nicks a corner does nothing" {
+  var halves = Slices(slab(), [down_the_middle])
+  expect not halves.cut(line(1000, -900, 1000, -100))
+  expect not halves.cut(down_the_middle)
+  expect not halves.cut(line(2030, 0, 2030, 2000))
+  expect not halves.cut(line(-100, 250, 250, -100))
+}
+
+// A coarse grid makes strokes run through corners and along edges and earlier cuts, where mistakes
+// are likeliest. The nudge gives the near misses.
+type Step = Int where 0 <= it <= 14
+type Nudge = Int where -60 <= it <= 60
+data Spot { column: Step, row: Step, nudge: Nudge }
+
+fn Spot.point(self) -> Point { Point(@column * 250 - 250 + @nudge, @row * 250 - 250) }
+
+const holey_horseshoe = horseshoe([circle(500, 1000, 250), circle(1500, 2500, 300)])
+const raisins = [circle(2500, 700, 330), circle(600, 2300, 280)]
+
+fn cut_by(strokes: [(Spot, Spot)]) -> Slices {
+  Slices(holey_horseshoe, strokes.map(((from, to)) => Edge(from.point(), to.point())))
+}
+
+test "every speck of crumb is in exactly one piece" (strokes: [(Spot, Spot); 5]) {
+  set_time_limit(120s)
+  slices = cut_by(strokes)
+  for x in 37..3000 by 197 {
+    for y in 53..3000 by 197 {
+      expected = if holey_horseshoe.covers(Point(x, y)) { 1 } else { 0 }
+      expect slices.pieces.count(piece => piece.covers(Point(x, y))) == expected
+    }
+  }
+}
+
+// A slow and plain way to find a balance point, which weighs the piece a grain at a time.
+fn balance_by_grains(piece: Piece, fruit: [Oval]) -> Point {
+  var weight = 0, moment_x = 0, moment_y = 0
+  for x in 2..3000 by 5 {
+    for y in 2..3000 by 5 {
+      grain = Point(x, y)
+      if not piece.covers(grain) { continue }
+      is_raisin = fruit.any(raisin => grain.distance(raisin.center) < raisin.long_radius - 2)
+      density = if is_raisin { raisin_density } else { 1 }
+      weight += density
+      moment_x += density * x
+      moment_y += density * y
+    }
+  }
+
+  Point(moment_x / weight, moment_y / weight)
+}
+
+test "pieces cut through holes and raisins balance where their grains do" {
+  strokes = [
+    line(1400, 2000, 1650, 3000),
+    line(0, 800, 1000, 1200),
+    line(2000, 300, 3000, 1300),
+    line(0, 2000, 1500, 2900),
+  ]
+  slices = Slices(holey_horseshoe, strokes)
+  expect slices.pieces.size == 5
+  for piece in slices.pieces {
+    found = balance_point(piece, raisins) else panic("the piece weighs nothing")
+    expect found.distance(balance_by_grains(piece, raisins)) <= 3
+  }
+}
