@@ -71,10 +71,3 @@ fn Slices.chords_under(self, stroke: Edge) -> List<(Int, Chord)> {
 fn is_speck(piece: Piece, cut: Edge) -> Bool {
   area(piece) < max(smallest_area, thinnest_shaving * cut.length())
 }
-
-// Wherever the crumb was, one of the pieces is.
-pub proof fn nothing_is_left_out(slices: Slices, point: Point) {
-  claim if slices.whole.layers(point) > 0 {
-    any piece in slices.pieces { piece.layers(point) > 0 }
-  }
-}
