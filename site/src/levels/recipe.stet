@@ -1,0 +1,83 @@
+// The few numbers that describe a crumb, and how they're baked into a level.
+import random
+import ../rules/level { Level }
+import ../rules/piece { Piece }
+import ../rules/plane { Edge, Point }
+import ../rules/shapes { Oval, whole_piece }
+import ../rules/verdict { head_radius }
+
+// This only sets the crumb's colors.
+pub type Dough = white | golden | sponge | rye | ginger
+
+pub data Recipe {
+  title: Text,
+  remark: Text,
+  dough: Dough,
+  // These corners run clockwise, and are rounded off and roughened to make the outline.
+  corners: List<Point>,
+  holes: List<Oval> = [],
+  raisins: List<Oval> = [],
+  cuts: List<Edge>,
+}
+
+pub fn Recipe.uncut(self) -> Piece { whole_piece(roughened(softened(softened(@corners))), @holes) }
+
+// It's none if the recipe doesn't make a level that's fair to play.
+pub fn Recipe.bake(self) -> Level? {
+  if not @has_room_for_fillings() { return none }
+  level = try Level.from_cuts(@uncut(), @raisins, @cuts)
+  if is_roomy(level) { level } else { none }
+}
+
+// The weighing and the cutting both rely on raisins and holes lying apart, inside the outline.
+pub fn Recipe.has_room_for_fillings(self) -> Bool {
+  plain = Piece { rim: @uncut().rim }
+  fillings = @holes + @raisins
+  for i, filling in fillings {
+    if not plain.covers(filling.center) { return false }
+    if plain.clearance(filling.center) <= filling.long_radius { return false }
+    if fillings[..i].any(other => may_touch(filling, other)) { return false }
+  }
+
+  true
+}
+
+pub fn may_touch(one: Oval, other: Oval) -> Bool {
+  one.center.distance(other.center) <= one.long_radius + other.long_radius + 20
+}
+
+// Each head is well inside its own piece, and doesn't hide a raisin.
+fn is_roomy(level: Level) -> Bool {
+  for i, bearer in level.bearers {
+    if level.solution.pieces[i].clearance(bearer) < head_radius * 3 / 2 { return false }
+    if level.raisins.any(
+      raisin => raisin.center.distance(bearer) < raisin.long_radius + head_radius
+    ) {
+      return false
+    }
+  }
+
+  true
+}
+
+fn sides(corners: [Point]) -> List<Edge> {
+  List.filled_by(corners.size, i => Edge(corners[i], corners[(i + 1) % corners.size]))
+}
+
+// Trims each corner, as Chaikin's method does.
+fn softened(corners: [Point]) -> List<Point> {
+  sides(corners).flat_map(side => [side.part_way(1, 5), side.part_way(4, 5)])
+}
+
+// Pushes the outline in and out a little, so that it looks broken off and not drawn.
+fn roughened(corners: [Point]) -> List<Point> {
+  var rng = random.new(corners.sum(corner => corner.x)), rough = List<Point>()
+  for side in sides(corners) {
+    outward = side.from.angle_to(side.to) - 90.0.to_radians()
+    for point in [side.from] + side.stops(190) {
+      rough.push(point.toward(outward, F64(rng.between(-26, 26))))
+    }
+  }
+
+  rough
+}
