@@ -1,4 +1,5 @@
 import ./game
+import ./panel/controls { Controls }
 import ./scene/board { Board }
 
 view Page() {
@@ -9,5 +10,6 @@ view Page() {
       <p>{game.recipe.remark}</p>
     </header>
     <div class="stage"><Board/></div>
+    <Controls/>
   </main>
 }

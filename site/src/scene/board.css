@@ -4,6 +4,7 @@
   width: 100%;
   height: 100%;
   background: #648f45;
+  cursor: crosshair;
   touch-action: none;
   user-select: none;
 }

@@ -1,6 +1,8 @@
 // The picture of the game.
 import ../game
+import ../rules/plane { Point, rounded }
 import ./crumb
+import ./cuts { Cuts }
 import ./meadow
 import ./paths { moved_to, outline }
 import ./villager { Figure, Villager }
@@ -9,18 +11,44 @@ import ./villager { Figure, Villager }
 pub const width = 9200
 pub const height = 7800
 
+// The board is scaled to fit its element, and centered in it.
+fn units_per_pixel(event: PointerEvent) -> F64 {
+  max(F64(width) / max(event.width, 1.0), F64(height) / max(event.height, 1.0))
+}
+
+fn point_of(event: PointerEvent) -> Point {
+  scale = units_per_pixel(event)
+  (x, y) = (event.x - event.width / 2.0, event.y - event.height / 2.0)
+
+  // A drag can go far outside a small board.
+  limit = 10.0 * F64(width)
+  rounded((x * scale).clamp(-limit, limit), (y * scale).clamp(-limit, limit))
+}
+
+fn press(event: PointerEvent) {
+  if event.button != 0 { return }
+  pixels = if event.touch { 18.0 } else { 12.0 }
+  reach = max(170, (pixels * units_per_pixel(event)).to_int_clamped(0, width))
+  game.press(event.id, point_of(event), reach)
+}
+
 pub view Board() {
   <svg
     class="board dough-{game.recipe.dough.name}"
     viewBox="{-width / 2} {-height / 2} {width} {height}"
     role="group"
     aria-label="The crumb, from above"
+    on.pointerdown={press(event)}
+    on.pointermove={game.move(event.id, point_of(event))}
+    on.pointerup={game.release(event.id)}
+    on.pointercancel={game.cancel_drag()}
   >
     <crumb.Surface level={game.level}/>
     <meadow.Ground/>
     <meadow.Plants/>
     <Pieces/>
     <Bearers/>
+    <Cuts/>
   </svg>
 }
 

@@ -1,0 +1,67 @@
+import test_tabs { css, open_blank_tab, open_tab }
+import ./player { begin_drag, board, drag, piece_count, point_to, position }
+import ./rules/samples { line }
+
+with test_tabs
+
+const downward = line(0, -3200, 0, 3200)
+
+test "a drag cuts the crumb where it's drawn, and shows the cut before it's let go" {
+  tab = open_tab("/")
+  begin_drag(tab, line(1000, -3200, 1000, 3200))
+  expect piece_count(tab) == 2 and tab.is_disabled("Undo")
+  tab.pointer_up()
+  expect (position(tab, ".grip-start").x - 1000).abs() <= 10
+  expect (position(tab, ".grip-end").x - 1000).abs() <= 10
+}
+
+test "a click, or a drag that misses, makes no cut and nothing to undo" {
+  tab = open_tab("/")
+  tab.click(board)
+  drag(tab, line(-4000, -3500, 4000, -3500))
+  expect piece_count(tab) == 1 and tab.is_disabled("Undo") and tab.is_disabled("Clear")
+}
+
+test "the middle grip slides a cut, and sliding it off the crumb removes it" {
+  tab = open_tab("/")
+  drag(tab, downward)
+  drag(tab, line(0, 100, -1500, 100))
+  expect piece_count(tab) == 2 and (position(tab, ".grip-middle").x + 1500).abs() <= 15
+  drag(tab, line(-1500, 0, -4300, 0))
+  expect piece_count(tab) == 1
+}
+
+test "Undo, Redo and Clear each take one step" {
+  tab = open_tab("/")
+  drag(tab, downward)
+  drag(tab, line(-4000, 900, 4000, 900))
+  expect piece_count(tab) == 4
+  tab.click("Undo")
+  expect piece_count(tab) == 2
+  tab.click("Redo")
+  tab.click("Clear")
+  expect piece_count(tab) == 1
+  tab.click("Undo")
+  expect piece_count(tab) == 4
+}
+
+test "a touch that's canceled cuts nothing, and a second finger is ignored" {
+  tab = open_blank_tab()
+  tab.add_touch_screen()
+  tab.visit("/")
+  (x, top, bottom) = (0.0, -3000.0, 3000.0)
+  tab.finger_down(board, x, top)
+  tab.finger_move(board, x, bottom)
+  expect piece_count(tab) == 2
+  tab.cancel_touch()
+  expect piece_count(tab) == 1
+
+  tab.finger_down(board, x, top)
+  tab.finger_down(board, x + 2000.0, top, finger: 2)
+  tab.finger_move(board, x + 2000.0, bottom, finger: 2)
+  tab.finger_up(finger: 2)
+  expect piece_count(tab) == 1
+  tab.finger_move(board, x, bottom)
+  tab.finger_up()
+  expect position(tab, ".grip-middle").x.abs() <= 10
+}

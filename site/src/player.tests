@@ -1,0 +1,30 @@
+// Steps that the page tests share. Positions are in the board's units.
+import test_tabs { BrowserTab, css }
+import ./rules/plane { Edge, Point }
+
+pub const board = css(".board")
+
+pub fn point_to(tab: BrowserTab, point: Point) { tab.point_at(board, F64(point.x), F64(point.y)) }
+
+// Presses and moves, but doesn't let go.
+pub fn begin_drag(tab: BrowserTab, path: Edge) {
+  point_to(tab, path.from)
+  tab.pointer_down()
+  point_to(tab, path.middle())
+  point_to(tab, path.to)
+}
+
+pub fn drag(tab: BrowserTab, path: Edge) {
+  begin_drag(tab, path)
+  tab.pointer_up()
+}
+
+pub fn piece_count(tab: BrowserTab) -> Int { tab.count(css(".piece")) }
+
+// Where an element is drawn, going by the "translate(X Y)" that its transform begins with.
+pub fn position(tab: BrowserTab, selector: Str) -> Point {
+  transform = tab.attribute(css(selector), "transform") else panic("it has no transform")
+  (numbers, _) = transform.replace("translate(", "").cut(')')
+  [x, y] = numbers.split(' ').list().filter_map(word => word.to_int()) else panic("{transform}")
+  Point(x, y)
+}

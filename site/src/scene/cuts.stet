@@ -1,0 +1,33 @@
+// The grips on each cut, and the stroke that's being drawn.
+import ../game
+import ../rules/gesture { Grip, Part, grip_point }
+import ../rules/plane { Edge }
+import ./paths { moved_to, segment }
+
+pub view Cuts() {
+  if game.gesture is some(gesture) and gesture.grip is none {
+    <path class="stroke" d={segment(gesture.path)}/>
+  } else {
+    for cut, edge in game.slices.cuts key cut {
+      for part in Part.all { <Handle grip={Grip { cut, part }} edge={edge}/> }
+    }
+  }
+}
+
+view Handle(grip: Grip, edge: Edge) {
+  live degrees = edge.from.angle_to(edge.to).to_degrees().to_fixed(1)
+
+  <g
+    class="grip grip-{grip.part.name}"
+    class.held={game.gesture?.grip == grip}
+    transform="{moved_to(grip_point(edge, grip.part))} rotate({@degrees})"
+  >
+    <circle class="reach" r="170"/>
+    if grip.part == :middle {
+      <rect class="knob" x="-70" y="-125" width="140" height="250" rx="70"/>
+      <path class="arrows" d="M-30-40 0-75 30-40M-30 40 0 75 30 40"/>
+    } else {
+      <circle class="knob" r="85"/>
+    }
+  </g>
+}
