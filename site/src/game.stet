@@ -4,6 +4,8 @@ import ./levels/book
 import ./rules/gesture { Gesture, grip_near }
 import ./rules/plane { Edge, Point }
 import ./rules/slices { Slices }
+import ./rules/verdict { Verdict, are_all_carried }
+import ./scene/parade
 
 pub var recipe = book.recipes[0]
 pub live level = @recipe.bake() else panic("the recipe doesn't bake")
@@ -24,7 +26,7 @@ pub live can_undo = @history.can_undo()
 pub live can_redo = @history.can_redo()
 
 pub fn press(pointer: Int, point: Point, reach: Int) {
-  if @drag is some(drag) and drag.pointer != pointer { return }
+  if @is_standing or (@drag is some(drag) and drag.pointer != pointer) { return }
   grip = grip_near(@settled.cuts, point, reach)
   @drag = Drag { pointer, gesture: Gesture { path: Edge(point, point), grip } }
 }
@@ -55,3 +57,37 @@ pub fn redo_step() {
 }
 
 pub fn clear() { settle(@level.cut([])) }
+
+// The seconds since the bearers stood up, or none while they're crouching.
+pub var standing_for: F64? = none
+pub live is_standing = @standing_for is not none
+pub live is_decided = (@standing_for else 0.0) >= parade.verdict_time
+pub live is_won = @is_standing and are_all_carried(@verdicts)
+
+// What the last lift showed stays on the board, to aim the next one by.
+pub data Lift { cuts: List<Edge>, verdicts: List<Verdict> }
+
+pub var last_lift: Lift? = none
+
+pub fn stand_up() {
+  if @is_standing { return }
+  cancel_drag()
+  @last_lift = Lift { cuts: @settled.cuts, verdicts: @verdicts }
+  is_still = Window.matches_media("(prefers-reduced-motion: reduce)")
+  @standing_for = if is_still { parade.home_time } else { 0.0 }
+}
+
+pub fn crouch() { @standing_for = none }
+
+task run_parade {
+  run while @is_standing
+
+  var last_frame = await Window.next_frame()
+  while @standing_for is some(seconds) and seconds < parade.home_time {
+    now = await Window.next_frame()
+
+    // A hidden tab gets no frames, so a long gap counts as a short one.
+    @standing_for = @standing_for.map(so_far => so_far + min(now - last_frame, 250.0) / 1000.0)
+    last_frame = now
+  }
+}

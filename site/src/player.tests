@@ -1,5 +1,5 @@
 // Steps that the page tests share. Positions are in the board's units.
-import test_tabs { BrowserTab, css }
+import test_tabs { BrowserTab, css, wait }
 import ./rules/plane { Edge, Point }
 
 pub const board = css(".board")
@@ -28,3 +28,12 @@ pub fn position(tab: BrowserTab, selector: Str) -> Point {
   [x, y] = numbers.split(' ').list().filter_map(word => word.to_int()) else panic("{transform}")
   Point(x, y)
 }
+
+// Has the bearers stand up, and waits until it's all over.
+pub fn lift(tab: BrowserTab) {
+  tab.set_frame_rate(5)
+  tab.click("Stand up!")
+  wait(5s)
+}
+
+pub fn news(tab: BrowserTab) -> List<Text> { tab.texts(css(".news h3, .news p")) }

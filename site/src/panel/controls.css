@@ -7,3 +7,19 @@
 }
 
 .tools { display: grid; grid-auto-flow: column; grid-auto-columns: 1fr; gap: 0.5rem }
+
+.news {
+  display: grid;
+  align-content: center;
+  gap: 0.2rem;
+  min-height: 4.2rem;
+  padding: 0.6rem 1rem;
+  border-radius: var(--radius);
+  background: #f5e9cb;
+}
+
+.news.won { background: #dfedc4 }
+.news h3, .news p { margin: 0 }
+.news h3 { font: 700 1.25rem var(--font-heading) }
+
+.main { min-height: 3.1rem; font-size: 1.15rem; font-weight: 700 }

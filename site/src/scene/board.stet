@@ -4,8 +4,10 @@ import ../rules/plane { Point, rounded }
 import ./crumb
 import ./cuts { Cuts }
 import ./meadow
-import ./paths { moved_to, outline }
-import ./villager { Figure, Villager }
+import ./load { Load }
+import ./marks { Marks }
+import ./parade
+import ./village
 
 // This much is always in view, with the origin in the middle. A larger window shows more meadow.
 pub const width = 9200
@@ -33,6 +35,10 @@ fn press(event: PointerEvent) {
 }
 
 pub view Board() {
+  // The view only pulls back if there's someone to follow home.
+  live is_anyone_leaving = game.verdicts.any(verdict => verdict.fate is :carried(_))
+  live zoom = if @is_anyone_leaving { parade.zoom(game.standing_for else 0.0) } else { 1.0 }
+
   <svg
     class="board dough-{game.recipe.dough.name}"
     viewBox="{-width / 2} {-height / 2} {width} {height}"
@@ -44,25 +50,16 @@ pub view Board() {
     on.pointercancel={game.cancel_drag()}
   >
     <crumb.Surface level={game.level}/>
-    <meadow.Ground/>
-    <meadow.Plants/>
-    <Pieces/>
-    <Bearers/>
-    <Cuts/>
-  </svg>
-}
-
-view Pieces() {
-  live shapes = game.slices.pieces.map(piece => outline(piece))
-
-  for i, shape in @shapes key i { <crumb.Underside shape={shape} height={0.0}/> }
-  for i, shape in @shapes key i { <crumb.Top shape={shape} number={i}/> }
-}
-
-view Bearers() {
-  for i, spot in game.level.bearers key i {
-    <g class="bearer" transform={moved_to(spot)}>
-      <Figure villager={Villager.all[i]} mood={:waiting}/>
+    <g class="camera" transform="scale({@zoom.to_fixed(4)})">
+      <meadow.Ground/>
+      <village.Lanes/>
+      <meadow.Plants/>
+      <village.Homes/>
+      <Load/>
+      if not game.is_standing {
+        <Marks/>
+        <Cuts/>
+      }
     </g>
-  }
+  </svg>
 }

@@ -13,4 +13,4 @@
 
 .shadow { fill: #16290f; opacity: 0.32 }
 .side { fill: color-mix(in srgb, var(--crust) 72%, #2b1405) }
-.piece { fill: none; stroke: #5b3213; stroke-width: 26; stroke-linejoin: round }
+.piece { fill: #5b3213; stroke: #5b3213; stroke-width: 26; stroke-linejoin: round }

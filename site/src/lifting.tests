@@ -1,0 +1,70 @@
+// In the first crumb, Pip stands on the right and Bram on the left.
+import test_tabs { css, open_tab, wait }
+import ./player { drag, lift, news, piece_count, position }
+import ./rules/samples { line }
+
+with test_tabs
+
+const good_cut = line(1900, -3000, 700, 3000)
+const too_far_left = line(0, -3000, -1200, 3000)
+
+test "balanced pieces are carried to their bearers' homes" {
+  tab = open_tab("/")
+  expect news(tab) == ["Pip and Bram are under the same piece."]
+  drag(tab, good_cut)
+  expect news(tab) == ["Everyone has one piece. Will they balance?"]
+  lift(tab)
+  expect news(tab) == ["Every crumb is home!"]
+  expect tab.count(css(".home.fed")) == 2 and tab.count(css("[data-mood=happy]")) == 2
+  expect position(tab, "#bearer-0").x > 5000 and position(tab, "#bearer-1").x < -5000
+  expect position(tab, "#load-0") == position(tab, "#bearer-0")
+}
+
+test "bad pieces tip toward their heavy side, and their bearers stay put" {
+  tab = open_tab("/")
+  pip = position(tab, "#bearer-0")
+  drag(tab, too_far_left)
+  lift(tab)
+  expect news(tab) == [
+    "Nobody made it home.",
+    "Pip's piece tipped to the left.",
+    "Bram's piece tipped to the left.",
+  ]
+  expect position(tab, "#bearer-0") == pip and position(tab, "#load-0").x < pip.x - 1000
+  expect tab.count(css(".home.fed")) == 0 and tab.count(css("[data-mood=dazed]")) == 2
+}
+
+test "an uncut crumb goes nowhere" {
+  tab = open_tab("/")
+  lift(tab)
+  expect news(tab) == ["Nobody made it home.", "Pip and Bram squabbled over one piece."]
+}
+
+test "a scrap that's left over spoils a lift in which everyone gets home" {
+  tab = open_tab("/")
+  drag(tab, good_cut)
+  drag(tab, line(-3250, -2000, -3150, 2000))
+  expect news(tab) == ["1 piece has nobody underneath."]
+  lift(tab)
+  expect news(tab) == ["Some was left behind.", "1 piece was left over."]
+}
+
+test "nothing can be cut or rushed while the bearers are standing" {
+  tab = open_tab("/")
+  drag(tab, too_far_left)
+  tab.double_click("Stand up!")
+  drag(tab, line(-4000, 900, 4000, 900))
+  expect news(tab) == ["Heave…"] and piece_count(tab) == 2
+  tab.set_frame_rate(5)
+  wait(2500ms)
+  tab.click("Back to cutting")
+  expect piece_count(tab) == 2 and tab.count(css(".grip")) == 3
+}
+
+test "with reduced motion, the outcome is shown at once" {
+  tab = open_tab("/")
+  tab.set_reduced_motion(true)
+  drag(tab, good_cut)
+  tab.click("Stand up!")
+  expect news(tab) == ["Every crumb is home!"] and tab.count(css(".home.fed")) == 2
+}
