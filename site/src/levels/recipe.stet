@@ -30,7 +30,7 @@ pub fn Recipe.bake(self) -> Level? {
 }
 
 // The weighing and the cutting both rely on raisins and holes lying apart, inside the outline.
-pub fn Recipe.has_room_for_fillings(self) -> Bool {
+fn Recipe.has_room_for_fillings(self) -> Bool {
   plain = Piece { rim: @uncut().rim }
   fillings = @holes + @raisins
   for i, filling in fillings {
@@ -42,7 +42,7 @@ pub fn Recipe.has_room_for_fillings(self) -> Bool {
   true
 }
 
-pub fn may_touch(one: Oval, other: Oval) -> Bool {
+fn may_touch(one: Oval, other: Oval) -> Bool {
   one.center.distance(other.center) <= one.long_radius + other.long_radius + 20
 }
 

@@ -1,0 +1,28 @@
+import ../rules/verdict { are_all_carried }
+
+expect after(12) == 13 and after(last_number) == 1
+expect time.Date.parse("2027-01-09").map(date => of_the_day(date)) == 20_270_109
+
+test "a number always gives the same crumb, and the next gives another" {
+  expect recipe(500) == recipe(500) and recipe(500).corners != recipe(501).corners
+}
+
+fn check_crumb(number: Number) {
+  made = recipe(number)
+  level = made.bake() else panic("the recipe doesn't bake")
+  expect level.bearers.size is 2..=7
+
+  // A hint shows these cuts, so they have to win when they're made again.
+  expect are_all_carried(level.judge(level.cut(level.solution.cuts)))
+  expect level.solution.whole.rim.corners()
+    .all(corner => corner.x.abs() < 4550 and corner.y.abs() < 3750)
+}
+
+test "each early crumb fits the board, and is solved by its known cuts" {
+  check_crumb(each(1..=40))
+}
+
+test "so is a crumb with any other number" (number: Number) {
+  set_time_limit(120s)
+  check_crumb(number)
+}
