@@ -1,18 +1,69 @@
 // The crumb that's being played, and the cuts in it.
+import router
 import extra/undo { History }
-import ./levels/book
+import ./levels/catalog { Number }
+import ./progress
+import ./rules/scores { Help }
 import ./rules/gesture { Gesture, grip_near }
 import ./rules/plane { Edge, Point }
 import ./rules/slices { Slices }
 import ./rules/verdict { Verdict, are_all_carried }
 import ./scene/parade
 
-pub var recipe = book.recipes[0]
+// The address names the crumb, so that it can be shared. Without one, play goes on where it
+// stopped.
+live addressed = router.query("crumb")?.to_int()
+
+fn wanted() -> Number {
+  Number.of(@addressed else 0) else Number.of(progress.scores.first_unsolved()) else 1
+}
+
+pub var number = wanted()
+pub live recipe = catalog.recipe(@number)
 pub live level = @recipe.bake() else panic("the recipe doesn't bake")
 
 // These leave out a drag that's still going on.
 var settled = @level.cut([])
 var history = History<Slices>.new(max_steps: 100)
+
+task follow_address {
+  restart on @addressed
+
+  if wanted() != @number {
+    @number = wanted()
+    start_over()
+  }
+}
+
+pub fn go_to(crumb: Number) { router.push("?crumb={crumb}") }
+
+pub fn start_over() {
+  cancel_drag()
+  crouch()
+  @settled = @level.cut([])
+  @history.clear()
+  @last_lift = none
+  @help = :unaided
+  @wants_dots = false
+  @hints_shown = 0
+}
+
+pub var help = Help.unaided
+pub var wants_dots = false
+pub var hints_shown = 0
+pub live shows_dots = @wants_dots or catalog.is_lesson(@number)
+pub live has_more_hints = @hints_shown < @level.solution.cuts.size
+
+pub fn want_dots(is_wanted: Bool) {
+  @wants_dots = is_wanted
+  if is_wanted { @help = @help.and_also(:dots) }
+}
+
+pub fn show_hint() {
+  if not @has_more_hints { return }
+  @hints_shown += 1
+  @help = @help.and_also(:hint)
+}
 
 // Only the pointer that began a drag can move or end it.
 data Drag { pointer: Int, gesture: Gesture }
@@ -73,11 +124,23 @@ pub fn stand_up() {
   if @is_standing { return }
   cancel_drag()
   @last_lift = Lift { cuts: @settled.cuts, verdicts: @verdicts }
+  if are_all_carried(@verdicts) { progress.record(@number, @help.stars) }
   is_still = Window.matches_media("(prefers-reduced-motion: reduce)")
   @standing_for = if is_still { parade.home_time } else { 0.0 }
 }
 
 pub fn crouch() { @standing_for = none }
+
+// Takes whichever step is next: standing up, going back to cutting, or the next crumb.
+pub fn go_on() {
+  if not @is_decided {
+    stand_up()
+  } else if @is_won {
+    go_to(catalog.after(@number))
+  } else {
+    crouch()
+  }
+}
 
 task run_parade {
   run while @is_standing

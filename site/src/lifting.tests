@@ -14,7 +14,7 @@ test "balanced pieces are carried to their bearers' homes" {
   drag(tab, good_cut)
   expect news(tab) == ["Everyone has one piece. Will they balance?"]
   lift(tab)
-  expect news(tab) == ["Every crumb is home!"]
+  expect news(tab) == ["Every crumb is home!", "Three stars, for needing no help."]
   expect tab.count(css(".home.fed")) == 2 and tab.count(css("[data-mood=happy]")) == 2
   expect position(tab, "#bearer-0").x > 5000 and position(tab, "#bearer-1").x < -5000
   expect position(tab, "#load-0") == position(tab, "#bearer-0")
@@ -66,5 +66,6 @@ test "with reduced motion, the outcome is shown at once" {
   tab.set_reduced_motion(true)
   drag(tab, good_cut)
   tab.click("Stand up!")
-  expect news(tab) == ["Every crumb is home!"] and tab.count(css(".home.fed")) == 2
+  expect news(tab) == ["Every crumb is home!", "Three stars, for needing no help."]
+    and tab.count(css(".home.fed")) == 2
 }

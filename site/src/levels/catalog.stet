@@ -15,6 +15,9 @@ pub fn recipe(number: Number) -> Recipe {
   if number <= book_size { book.recipes[number - 1] } else { oven.invent(number) }
 }
 
+// These show their balance points for free.
+pub fn is_lesson(number: Number) -> Bool { number <= 3 }
+
 pub fn after(number: Number) -> Number { number % last_number + 1 }
 
 pub fn of_the_day(date: time.Date) -> Number {

@@ -1,11 +1,11 @@
 // Makes up a recipe from a number. The same number always gives the same crumb.
+import math { pi, tau }
+import random { Rng }
 import ../rules/balance { area, balance_point }
 import ../rules/plane { Edge, Point, rounded }
 import ../rules/shapes { Oval }
 import ../rules/slices { Slices }
 import ./recipe { Dough, Recipe }
-import math { pi, tau }
-import random { Rng }
 
 const moods: List<Text> = [
   "Wobbly", "Stubborn", "Lopsided", "Midnight", "Forgotten", "Generous", "Crooked", "Sunday",

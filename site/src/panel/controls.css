@@ -18,8 +18,13 @@
   background: #f5e9cb;
 }
 
-.news.won { background: #dfedc4 }
+.news.won { background: #dfedc4; --star-size: 1.75rem }
 .news h3, .news p { margin: 0 }
 .news h3 { font: 700 1.25rem var(--font-heading) }
 
 .main { min-height: 3.1rem; font-size: 1.15rem; font-weight: 700 }
+
+.helps { display: flex; flex-wrap: wrap; align-items: center; gap: 0.25rem 0.5rem; white-space: nowrap }
+.helps label { margin: 0 }
+.helps button { padding-inline: 0.5rem }
+.worth { display: flex; align-items: center; gap: 0.3rem; margin-inline-start: auto; color: var(--faded-ink) }

@@ -1,11 +1,18 @@
-// The dots that show where pieces balance.
+// The dots that show where pieces balance, and the hints that show where to cut.
 import ../game
 import ../rules/plane { Edge, Point }
 import ../rules/verdict { Verdict, head_radius }
 import ./paths { moved_to, segment }
 
 pub view Marks() {
-  if game.last_lift is some(lift) {
+  for i, cut in game.level.solution.cuts[..game.hints_shown] key i {
+    <path class="hint" d={segment(cut)}/>
+  }
+  if game.shows_dots {
+    <g class="marks">
+      for i, verdict in game.verdicts key i { <Mark verdict={verdict}/> }
+    </g>
+  } else if game.last_lift is some(lift) {
     <g class="marks" class.stale={lift.cuts != game.slices.cuts}>
       for i, verdict in lift.verdicts key i { <Mark verdict={verdict}/> }
     </g>

@@ -1,0 +1,113 @@
+import test_tabs { BrowserTab, css, open_tab }
+import ./levels/catalog
+import ./player { drag, lift, news, piece_count, position }
+import ./rules/plane { Edge, Point }
+import ./rules/samples { line }
+
+with test_tabs
+
+fn known_cuts(number: Int) -> List<Edge> {
+  catalog.recipe(number).bake()?.solution.cuts else panic("the recipe doesn't bake")
+}
+
+// Each stroke starts a quarter of the way along, which keeps it clear of the other cuts' grips.
+fn solve(tab: BrowserTab, number: Int) {
+  for cut in known_cuts(number) { drag(tab, Edge(cut.part_way(1, 4), cut.to)) }
+  tab.click("Stand up!")
+}
+
+fn open_still(address: Str) -> BrowserTab {
+  tab = open_tab(address)
+  tab.set_reduced_motion(true)
+  tab
+}
+
+fn title(tab: BrowserTab) -> List<Text> { tab.texts(css(".heading h2")) }
+
+test "the whole book, and the first crumb from the oven, can be won with the pointer" {
+  set_time_limit(180s)
+  tab = open_still("/")
+  for number in 1..=13 {
+    expect title(tab) == [catalog.recipe(number).title] and piece_count(tab) == 1
+    solve(tab, number)
+    expect news(tab) == ["Every crumb is home!", "Three stars, for needing no help."]
+    tab.click("Next crumb")
+  }
+
+  tab.visit("/")
+  expect title(tab) == [catalog.recipe(14).title]
+}
+
+test "a lesson's dots follow the cut, and a ring shows when one is on its head" {
+  tab = open_tab("/")
+  drag(tab, line(0, -3000, 0, 3000))
+  expect tab.count(css(".dot")) == 2 and tab.count(css(".pull")) == 2
+  tab.click("Clear")
+  drag(tab, known_cuts(1)[0])
+  expect tab.count(css(".balanced")) == 2 and tab.count(css(".pull")) == 0
+  expect position(tab, ".balanced:first-child + .dot").distance(position(tab, "#bearer-0")) < 15
+}
+
+test "after the lessons, dots only show where the last lift left them" {
+  tab = open_still("/?crumb=4")
+  drag(tab, line(-3500, 0, 3500, 0))
+  expect tab.count(css(".dot")) == 0
+  tab.click("Stand up!")
+  tab.click("Back to cutting")
+  expect tab.count(css(".dot")) == 2 and tab.count(css(".stale")) == 0
+  before = position(tab, ".dot:last-child")
+  drag(tab, line(0, 0, 0, 700))
+  expect tab.count(css(".stale")) == 1 and position(tab, ".dot:last-child") == before
+}
+
+test "a peek at the dots costs a star, even once they're off again" {
+  tab = open_still("/?crumb=4")
+  tab.click("Balance dots")
+  expect tab.count(css(".dot")) == 1
+  tab.click("Balance dots")
+  expect tab.count(css(".dot")) == 0 and tab.attribute(css(".worth svg"), "aria-label") == "2 stars"
+  solve(tab, 4)
+  expect news(tab)[1] == "Two stars. Do it without the dots for three."
+  tab.click("Play this one again")
+  expect piece_count(tab) == 1 and tab.is_disabled("Undo")
+  solve(tab, 4)
+  expect tab.stored(:local, "scores") == `{"best":[[4,3]]}`
+}
+
+test "hints show the known cuts one at a time, and leave one star" {
+  tab = open_still("/?crumb=5")
+  tab.click("Hint")
+  first = known_cuts(5)[0]
+  expect tab.attribute(css(".hint"), "d")
+    == "M{first.from.x} {first.from.y} {first.to.x} {first.to.y}"
+  tab.click("Hint")
+  expect tab.is_disabled("Hint") and tab.count(css(".hint")) == 2
+  solve(tab, 5)
+  expect tab.count(css(".news .lit")) == 1
+  tab.click("Next crumb")
+  expect tab.count(css(".hint")) == 0 and tab.count(css(".worth .lit")) == 3
+}
+
+test "a loss saves nothing" {
+  tab = open_tab("/")
+  lift(tab)
+  expect tab.stored(:local, "scores") is none
+}
+
+test "Back in the middle of a lift opens the earlier crumb afresh" {
+  tab = open_still("/?crumb=1")
+  solve(tab, 1)
+  tab.click("Next crumb")
+  tab.set_reduced_motion(false)
+  solve(tab, 2)
+  tab.back()
+  expect title(tab) == ["First Bite"] and news(tab) == ["Pip and Bram are under the same piece."]
+}
+
+test "an address that names no crumb, or scores that can't be read, lead to the first" {
+  tab = open_tab("/?crumb={each("0", "-3", "cake", "100000000")}")
+  expect title(tab) == ["First Bite"]
+  tab.store(:local, "scores", `{"best":[[1,9]]}`)
+  tab.reload()
+  expect title(tab) == ["First Bite"]
+}
