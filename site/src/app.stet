@@ -1,4 +1,4 @@
-import ./game
+import ./puzzle
 import ./panel/controls { Controls }
 import ./scene/board { Board }
 
@@ -6,8 +6,8 @@ view Page() {
   <main class="game light">
     <header class="heading">
       <h1>"A Crumb for Every Bearer"</h1>
-      <h2>{game.recipe.title}</h2>
-      <p>{game.recipe.remark}</p>
+      <h2>{puzzle.recipe.title}</h2>
+      <p>{puzzle.recipe.remark}</p>
     </header>
     <div class="stage"><Board/></div>
     <Controls/>

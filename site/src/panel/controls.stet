@@ -3,33 +3,38 @@ import icons { Icon }
 import ../levels/catalog
 import ./report
 import ./stars { StarRow }
+import ../cutting
 import ../game
+import ../puzzle
+import ../lifting
 
 pub view Controls() {
   <section class="controls" aria-label="Controls">
-    <div class="news" class.won={game.is_decided and game.is_won} role="status"><News/></div>
+    <div class="news" class.won={lifting.is_won} role="status"><News/></div>
     <MainButton/>
-    if not game.is_standing {
+    if not lifting.is_standing {
       <Tools/>
       <Helps/>
-    } else if game.is_decided and game.is_won {
-      <button on.click={game.start_over()}>"Play this one again"</button>
+    } else if lifting.is_won {
+      <button on.click={game.start(puzzle.number)}>"Play this one again"</button>
     }
   </section>
 }
 
 view News() {
-  if game.is_decided {
-    <h3>{report.headline(game.verdicts, game.level.bearers.size)}</h3>
-    if game.is_won {
-      <StarRow count={game.help.stars}/>
-      <p>{game.help.praise}</p>
+  if lifting.is_decided {
+    <h3>{report.headline(cutting.verdicts, puzzle.level.bearers.size)}</h3>
+    if lifting.is_won {
+      <StarRow count={puzzle.help.stars}/>
+      <p>{puzzle.help.praise}</p>
     }
-    for i, mishap in report.mishaps(game.verdicts, game.level.bearers) key i { <p>{mishap}</p> }
-  } else if game.is_standing {
+    for i, mishap in report.mishaps(cutting.verdicts, puzzle.level.bearers) key i {
+      <p>{mishap}</p>
+    }
+  } else if lifting.is_standing {
     <h3>"Heave…"</h3>
   } else {
-    <p>{report.advice(game.verdicts)}</p>
+    <p>{report.advice(cutting.verdicts)}</p>
   }
 }
 
@@ -37,12 +42,12 @@ view News() {
 view MainButton() {
   <button
     class="primary main"
-    aria-disabled={game.is_standing and not game.is_decided}
+    aria-disabled={lifting.is_standing and not lifting.is_decided}
     on.click={game.go_on()}
   >
-    if not game.is_decided {
+    if not lifting.is_decided {
       "Stand up!"
-    } else if game.is_won {
+    } else if lifting.is_won {
       "Next crumb"
     } else {
       "Back to cutting"
@@ -52,13 +57,13 @@ view MainButton() {
 
 view Tools() {
   <div class="tools">
-    <button disabled={not game.can_undo} on.click={game.undo_step()}>
+    <button disabled={not cutting.can_undo} on.click={cutting.undo_step()}>
       <Icon name={icons.undo_2}/>"Undo"
     </button>
-    <button disabled={not game.can_redo} on.click={game.redo_step()}>
+    <button disabled={not cutting.can_redo} on.click={cutting.redo_step()}>
       <Icon name={icons.redo_2}/>"Redo"
     </button>
-    <button disabled={game.slices.cuts.is_empty()} on.click={game.clear()}>
+    <button disabled={cutting.slices.cuts.is_empty()} on.click={cutting.clear()}>
       <Icon name={icons.eraser}/>"Clear"
     </button>
   </div>
@@ -66,21 +71,21 @@ view Tools() {
 
 view Helps() {
   <div class="helps">
-    if not catalog.is_lesson(game.number) {
+    if not catalog.is_lesson(puzzle.number) {
       <label>
         <input
           type="checkbox"
           role="switch"
-          checked={game.wants_dots}
-          on.change={game.want_dots(checked)}
+          checked={puzzle.wants_dots}
+          on.change={puzzle.want_dots(checked)}
         />
         "Balance dots"
       </label>
     }
-    <button class="ghost" disabled={not game.has_more_hints} on.click={game.show_hint()}>
+    <button class="ghost" disabled={not puzzle.has_more_hints} on.click={puzzle.show_hint()}>
       <Icon name={icons.lightbulb}/>
       "Hint"
     </button>
-    <span class="worth">"Worth" <StarRow count={game.help.stars}/></span>
+    <span class="worth">"Worth" <StarRow count={puzzle.help.stars}/></span>
   </div>
 }

@@ -1,5 +1,7 @@
 // The picture of the game.
-import ../game
+import ../cutting
+import ../puzzle
+import ../lifting
 import ../rules/plane { Point, rounded }
 import ./crumb
 import ./cuts { Cuts }
@@ -28,35 +30,35 @@ fn point_of(event: PointerEvent) -> Point {
 }
 
 fn press(event: PointerEvent) {
-  if event.button != 0 { return }
+  if event.button != 0 or lifting.is_standing { return }
   pixels = if event.touch { 18.0 } else { 12.0 }
   reach = max(170, (pixels * units_per_pixel(event)).to_int_clamped(0, width))
-  game.press(event.id, point_of(event), reach)
+  cutting.press(event.id, point_of(event), reach)
 }
 
 pub view Board() {
   // The view only pulls back if there's someone to follow home.
-  live is_anyone_leaving = game.verdicts.any(verdict => verdict.fate is :carried(_))
-  live zoom = if @is_anyone_leaving { parade.zoom(game.standing_for else 0.0) } else { 1.0 }
+  live is_anyone_leaving = cutting.verdicts.any(verdict => verdict.fate is :carried(_))
+  live zoom = if @is_anyone_leaving { parade.zoom(lifting.seconds) } else { 1.0 }
 
   <svg
-    class="board dough-{game.recipe.dough.name}"
+    class="board dough-{puzzle.recipe.dough.name}"
     viewBox="{-width / 2} {-height / 2} {width} {height}"
     role="group"
     aria-label="The crumb, from above"
     on.pointerdown={press(event)}
-    on.pointermove={game.move(event.id, point_of(event))}
-    on.pointerup={game.release(event.id)}
-    on.pointercancel={game.cancel_drag()}
+    on.pointermove={cutting.move(event.id, point_of(event))}
+    on.pointerup={cutting.release(event.id)}
+    on.pointercancel={cutting.cancel_drag()}
   >
-    <crumb.Surface level={game.level}/>
+    <crumb.Surface level={puzzle.level}/>
     <g class="camera" transform="scale({@zoom.to_fixed(4)})">
       <meadow.Ground/>
       <village.Lanes/>
       <meadow.Plants/>
       <village.Homes/>
       <Load/>
-      if not game.is_standing {
+      if not lifting.is_standing {
         <Marks/>
         <Cuts/>
       }

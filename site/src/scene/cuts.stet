@@ -1,14 +1,14 @@
 // The grips on each cut, and the stroke that's being drawn.
-import ../game
+import ../cutting
 import ../rules/gesture { Grip, Part, grip_point }
 import ../rules/plane { Edge }
 import ./paths { moved_to, segment }
 
 pub view Cuts() {
-  if game.gesture is some(gesture) and gesture.grip is none {
+  if cutting.gesture is some(gesture) and gesture.grip is none {
     <path class="stroke" d={segment(gesture.path)}/>
   } else {
-    for cut, edge in game.slices.cuts key cut {
+    for cut, edge in cutting.slices.cuts key cut {
       for part in Part.all { <Handle grip={Grip { cut, part }} edge={edge}/> }
     }
   }
@@ -19,7 +19,7 @@ view Handle(grip: Grip, edge: Edge) {
 
   <g
     class="grip grip-{grip.part.name}"
-    class.held={game.gesture?.grip == grip}
+    class.held={cutting.gesture?.grip == grip}
     transform="{moved_to(grip_point(edge, grip.part))} rotate({@degrees})"
   >
     <circle class="reach" r="170"/>

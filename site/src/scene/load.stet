@@ -1,5 +1,7 @@
 // The pieces and the villagers beneath them, at rest or on the move.
-import ../game
+import ../cutting
+import ../puzzle
+import ../lifting
 import ../rules/verdict { Fate }
 import ./crumb
 import ./marks { Dot }
@@ -8,23 +10,22 @@ import ./paths { moved_to, outline }
 import ./village
 import ./villager { Figure, Mood, Villager }
 
-live seconds = game.standing_for else 0.0
-live shapes = game.slices.pieces.map(piece => outline(piece))
+live shapes = cutting.slices.pieces.map(piece => outline(piece))
 
-live poses = game.verdicts.map(verdict => {
-  parade.pose(verdict, game.level.bearers, village.homes, @seconds)
+live poses = cutting.verdicts.map(verdict => {
+  parade.pose(verdict, puzzle.level.bearers, village.homes, lifting.seconds)
 })
 
 pub view Load() {
   <Layer is_aloft={false}/>
   <Layer is_aloft={true}/>
-  for i in 0..game.level.bearers.size { <Bearer number={i}/> }
+  for i in 0..puzzle.level.bearers.size { <Bearer number={i}/> }
 }
 
 // Once the bad pieces start to fall, the good ones are drawn above them.
 view Layer(is_aloft: Bool) {
   live numbers = List.filled_by(@poses.size, i => i).filter(i => {
-    is_aloft == (parade.fall(@seconds) > 0.0 and game.verdicts[i].fate is :carried(_))
+    is_aloft == (parade.fall(lifting.seconds) > 0.0 and cutting.verdicts[i].fate is :carried(_))
   })
 
   for i in @numbers {
@@ -33,35 +34,35 @@ view Layer(is_aloft: Bool) {
     </g>
   }
   for i in @numbers {
-    verdict = game.verdicts[i]
+    verdict = cutting.verdicts[i]
     <g id="load-{i}" transform={@poses[i].transform()}>
       <crumb.Top shape={@shapes[i]} number={i} shade={0.6 * (1.0 - @poses[i].squash)}/>
-      if @seconds > 0.5 and verdict.fate is :tipped(_) { <Dot at={verdict.balance}/> }
+      if lifting.seconds > 0.5 and verdict.fate is :tipped(_) { <Dot at={verdict.balance}/> }
     </g>
   }
 }
 
 view Bearer(number: Int) {
-  live spot = game.level.bearers[number]
+  live spot = puzzle.level.bearers[number]
   live fate =
-    game.verdicts.first_where(verdict => verdict.bearers.has(number))?.fate else :left_over
+    cutting.verdicts.first_where(verdict => verdict.bearers.has(number))?.fate else :left_over
   live is_leaving = @fate is :carried(_)
   live place = if @is_leaving {
-    @spot.plus(parade.walked(@spot, village.homes[number], @seconds))
+    @spot.plus(parade.walked(@spot, village.homes[number], lifting.seconds))
   } else {
     @spot
   }
 
   // They grow as they stand, and again as the view pulls back, so that their faces can be seen.
   live size = 1.0
-    + 0.2 * parade.rise(@seconds)
-    + (if @is_leaving { 0.7 * parade.walk(@seconds) } else { 0.0 })
+    + 0.2 * parade.rise(lifting.seconds)
+    + (if @is_leaving { 0.7 * parade.walk(lifting.seconds) } else { 0.0 })
 
   <g class="bearer" id="bearer-{number}" transform="{moved_to(@place)} scale({@size.to_fixed(2)})">
     <Figure
       villager={Villager.all[number]}
-      mood={mood(@fate, @seconds)}
-      is_walking={@is_leaving and 0.0 < parade.walk(@seconds) < 1.0}
+      mood={mood(@fate, lifting.seconds)}
+      is_walking={@is_leaving and 0.0 < parade.walk(lifting.seconds) < 1.0}
     />
   </g>
 }

@@ -1,19 +1,21 @@
 // The dots that show where pieces balance, and the hints that show where to cut.
-import ../game
+import ../cutting
+import ../puzzle
+import ../lifting
 import ../rules/plane { Edge, Point }
 import ../rules/verdict { Verdict, head_radius }
 import ./paths { moved_to, segment }
 
 pub view Marks() {
-  for i, cut in game.level.solution.cuts[..game.hints_shown] key i {
+  for i, cut in puzzle.level.solution.cuts[..puzzle.hints_shown] key i {
     <path class="hint" d={segment(cut)}/>
   }
-  if game.shows_dots {
+  if puzzle.shows_dots {
     <g class="marks">
-      for i, verdict in game.verdicts key i { <Mark verdict={verdict}/> }
+      for i, verdict in cutting.verdicts key i { <Mark verdict={verdict}/> }
     </g>
-  } else if game.last_lift is some(lift) {
-    <g class="marks" class.stale={lift.cuts != game.slices.cuts}>
+  } else if lifting.last is some(lift) {
+    <g class="marks" class.stale={lift.cuts != cutting.slices.cuts}>
       for i, verdict in lift.verdicts key i { <Mark verdict={verdict}/> }
     </g>
   }
@@ -23,10 +25,10 @@ view Mark(verdict: Verdict) {
   match verdict.fate {
     :carried(i) => <circle
       class="balanced"
-      transform={moved_to(game.level.bearers[i])}
+      transform={moved_to(puzzle.level.bearers[i])}
       r={head_radius + 30}
     />
-    :tipped(i) => <path class="pull" d={segment(tether(game.level.bearers[i], verdict.balance))}/>
+    :tipped(i) => <path class="pull" d={segment(tether(puzzle.level.bearers[i], verdict.balance))}/>
     :shared | :left_over => {}
   }
   <Dot at={verdict.balance}/>

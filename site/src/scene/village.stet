@@ -1,13 +1,15 @@
 // The toadstools that the villagers live in, and the lanes that lead to them.
-import ../game
+import ../cutting
+import ../puzzle
+import ../lifting
 import ../rules/plane { Edge, Point }
 import ./parade
 import ./paths { moved_to }
 import ./villager { Villager }
 
-pub live homes = parade.homes(game.level.bearers)
+pub live homes = parade.homes(puzzle.level.bearers)
 
-live has_arrived = parade.walk(game.standing_for else 0.0) > 0.9
+live has_arrived = parade.walk(lifting.seconds) > 0.9
 
 pub view Lanes() {
   for i, home in @homes key i {
@@ -19,7 +21,7 @@ pub view Lanes() {
 
 pub view Homes() {
   for i, home in @homes key i {
-    is_fed = @has_arrived and game.verdicts.any(verdict => verdict.fate == :carried(i))
+    is_fed = @has_arrived and cutting.verdicts.any(verdict => verdict.fate == :carried(i))
     <g class="home" class.fed={is_fed} transform="{moved_to(home)} scale(11)">
       <Toadstool color={Villager.all[i].color}/>
       if is_fed { <Hearts/> }

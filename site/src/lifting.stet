@@ -1,0 +1,50 @@
+// Whether the bearers have stood up, and what came of it.
+import ./cutting
+import ./puzzle
+import ./progress
+import ./rules/plane { Edge }
+import ./rules/verdict { Verdict, are_all_carried }
+import ./scene/parade
+
+// The seconds since the bearers stood up, or none while they're crouching.
+var standing_for: F64? = none
+
+pub live seconds = @standing_for else 0.0
+pub live is_standing = @standing_for is not none
+pub live is_decided = @seconds >= parade.verdict_time
+pub live is_won = @is_decided and are_all_carried(cutting.verdicts)
+
+// What the last lift showed stays on the board, to aim the next one by.
+pub data Lift { cuts: List<Edge>, verdicts: List<Verdict> }
+
+pub var last: Lift? = none
+
+pub fn reset() {
+  crouch()
+  @last = none
+}
+
+// A win is saved at once, so that it counts even if the player doesn't stay to watch.
+pub fn stand_up() {
+  if @is_standing { return }
+  cutting.cancel_drag()
+  @last = Lift { cuts: cutting.slices.cuts, verdicts: cutting.verdicts }
+  if are_all_carried(cutting.verdicts) { progress.record(puzzle.number, puzzle.help.stars) }
+  is_still = Window.matches_media("(prefers-reduced-motion: reduce)")
+  @standing_for = if is_still { parade.home_time } else { 0.0 }
+}
+
+pub fn crouch() { @standing_for = none }
+
+task run_parade {
+  run while @is_standing
+
+  var last_frame = await Window.next_frame()
+  while @seconds < parade.home_time {
+    now = await Window.next_frame()
+
+    // A hidden tab gets no frames, so a long gap counts as a short one.
+    @standing_for = @standing_for.map(so_far => so_far + min(now - last_frame, 250.0) / 1000.0)
+    last_frame = now
+  }
+}
