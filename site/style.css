@@ -14,16 +14,25 @@
 /* The controls go beside the board, or on a narrow screen above and below it. */
 .game {
   display: grid;
-  grid-template: "heading stage" auto "controls stage" 1fr / 22rem 1fr;
+  grid-template: "heading stage" auto "controls stage" auto "guide stage" 1fr / min(23rem, 42vw) 1fr;
   min-height: 100dvh;
   background: var(--paper);
   color: var(--ink);
+  font-size: 0.95rem;
+  --secondary: #efe0bb;
+  --accent: #f5e9cb;
 }
 
-.heading { grid-area: heading; padding: 1.5rem 1.5rem 0 }
-.stage { grid-area: stage; position: relative; overflow: hidden }
+/* Its size never depends on the words beside it, so the board can't shift during a drag. */
+.stage { grid-area: stage; position: sticky; top: 0; height: 100dvh }
 
 @media (max-width: 860px) and (orientation: portrait) {
-  .game { grid-template: "heading" auto "stage" minmax(85vw, 1fr) "controls" auto / 100% }
-  .heading { padding: 0.75rem 1rem }
+  .game { grid-template: "heading" "stage" "controls" "guide" 1fr / 100% }
+  .stage { position: relative; height: clamp(78vw, 100svh - 25rem, 110vw) }
 }
+
+.dough-white { --dough: #fbeec9; --crust: #cf9242 }
+.dough-golden { --dough: #f8dc9c; --crust: #c0742a }
+.dough-sponge { --dough: #fde7a0; --crust: #dfa032 }
+.dough-rye { --dough: #e6c99e; --crust: #8f5630 }
+.dough-ginger { --dough: #e3ac6c; --crust: #a25a22 }

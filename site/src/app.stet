@@ -1,15 +1,13 @@
-import ./puzzle
 import ./panel/controls { Controls }
+import ./panel/guide { Guide }
+import ./panel/heading { Heading }
 import ./scene/board { Board }
 
 view Page() {
   <main class="game light">
-    <header class="heading">
-      <h1>"A Crumb for Every Bearer"</h1>
-      <h2>{puzzle.recipe.title}</h2>
-      <p>{puzzle.recipe.remark}</p>
-    </header>
+    <Heading/>
     <div class="stage"><Board/></div>
     <Controls/>
+    <Guide/>
   </main>
 }

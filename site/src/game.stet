@@ -11,7 +11,10 @@ task follow_address {
   if puzzle.wanted() != puzzle.number { start(puzzle.wanted()) }
 }
 
-pub fn go_to(crumb: Number) { router.push("?crumb={crumb}") }
+pub fn go_to(crumb: Number) {
+  if crumb == puzzle.number and lifting.is_won { start(crumb) }
+  if puzzle.addressed != crumb { router.push("?crumb={crumb}") }
+}
 
 pub fn start(crumb: Number) {
   puzzle.reset(crumb)

@@ -41,7 +41,7 @@ test "the whole book, and the first crumb from the oven, can be won with the poi
 test "a lesson's dots follow the cut, and a ring shows when one is on its head" {
   tab = open_tab("/")
   drag(tab, line(0, -3000, 0, 3000))
-  expect tab.count(css(".dot")) == 2 and tab.count(css(".pull")) == 2
+  expect tab.count(css(".board .dot")) == 2 and tab.count(css(".pull")) == 2
   tab.click("Clear")
   drag(tab, known_cuts(1)[0])
   expect tab.count(css(".balanced")) == 2 and tab.count(css(".pull")) == 0
@@ -51,21 +51,22 @@ test "a lesson's dots follow the cut, and a ring shows when one is on its head" 
 test "after the lessons, dots only show where the last lift left them" {
   tab = open_still("/?crumb=4")
   drag(tab, line(-3500, 0, 3500, 0))
-  expect tab.count(css(".dot")) == 0
+  expect tab.count(css(".board .dot")) == 0
   tab.click("Stand up!")
   tab.click("Back to cutting")
-  expect tab.count(css(".dot")) == 2 and tab.count(css(".stale")) == 0
-  before = position(tab, ".dot:last-child")
+  expect tab.count(css(".board .dot")) == 2 and tab.count(css(".stale")) == 0
+  before = position(tab, ".marks .dot:last-child")
   drag(tab, line(0, 0, 0, 700))
-  expect tab.count(css(".stale")) == 1 and position(tab, ".dot:last-child") == before
+  expect tab.count(css(".stale")) == 1 and position(tab, ".marks .dot:last-child") == before
 }
 
 test "a peek at the dots costs a star, even once they're off again" {
   tab = open_still("/?crumb=4")
   tab.click("Balance dots")
-  expect tab.count(css(".dot")) == 1
+  expect tab.count(css(".board .dot")) == 1
   tab.click("Balance dots")
-  expect tab.count(css(".dot")) == 0 and tab.attribute(css(".worth svg"), "aria-label") == "2 stars"
+  expect tab.count(css(".board .dot")) == 0
+    and tab.attribute(css(".worth svg"), "aria-label") == "2 stars"
   solve(tab, 4)
   expect news(tab)[1] == "Two stars. Do it without the dots for three."
   tab.click("Play this one again")
@@ -86,6 +87,14 @@ test "hints show the known cuts one at a time, and leave one star" {
   expect tab.count(css(".news .lit")) == 1
   tab.click("Next crumb")
   expect tab.count(css(".hint")) == 0 and tab.count(css(".worth .lit")) == 3
+}
+
+test "choosing the crumb that's just been won starts it again" {
+  tab = open_still("/?crumb=1")
+  solve(tab, 1)
+  tab.click("All crumbs")
+  tab.click(css(".jar:first-child"))
+  expect piece_count(tab) == 1 and tab.count(css(".heading .lit")) == 3
 }
 
 test "a loss saves nothing" {

@@ -28,3 +28,8 @@
 .helps label { margin: 0 }
 .helps button { padding-inline: 0.5rem }
 .worth { display: flex; align-items: center; gap: 0.3rem; margin-inline-start: auto; color: var(--faded-ink) }
+
+@media (max-width: 860px) and (orientation: portrait), (max-height: 520px) {
+  .controls { gap: 0.5rem; padding: 0.6rem 1rem 1rem }
+  .news { min-height: 3.3rem; padding-block: 0.3rem; line-height: 1.35 }
+}

@@ -1,0 +1,26 @@
+// How to play, with a small picture of each thing on the board.
+import ../rules/plane { Point }
+import ../scene/marks { Dot }
+import ../scene/villager { Figure }
+
+pub view Guide() {
+  <section class="guide" aria-label="How to play">
+    <Tip text="Each villager needs one piece, and no piece may be left over. They're underneath the crumb, and can't move.">
+      <Figure villager={:pip} mood={:waiting}/>
+    </Tip>
+    <Tip text="A piece is carried home if its balance point is anywhere on its villager's head.">
+      <g transform="scale(2.4)"><Dot at={Point(0, 0)}/></g>
+    </Tip>
+    <Tip text="Drag a cut's grips to swing or slide it. Slide it off the crumb to take it back.">
+      <path class="line" d="M-300 220 300-220"/>
+      <circle class="line" r="120"/>
+    </Tip>
+  </section>
+}
+
+view Tip(text: Str, children: view()) {
+  <div class="tip">
+    <svg viewBox="-350 -350 700 700" aria-hidden="true">children()</svg>
+    <p>{text}</p>
+  </div>
+}

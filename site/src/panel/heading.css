@@ -1,0 +1,31 @@
+.heading { grid-area: heading; padding: 1.4rem 1.5rem 0 }
+h1, h2, p { margin: 0 }
+
+h1 {
+  padding-bottom: 0.9rem;
+  border-bottom: 2px dotted var(--rule);
+  color: var(--primary-text);
+  font: italic 700 2.15rem / 1.02 var(--font-heading);
+}
+
+h2 { font: 700 1.6rem / 1.2 var(--font-heading) }
+.place { display: flex; align-items: center; gap: 0.5rem; margin-top: 0.8rem }
+.place button { margin-inline-start: auto }
+
+.number {
+  color: var(--faded-ink);
+  font-size: 0.75rem;
+  font-weight: 700;
+  letter-spacing: 0.07em;
+  text-transform: uppercase;
+}
+
+.remark { min-height: 3lh; margin-top: 0.3rem }
+
+@media (max-width: 860px) and (orientation: portrait), (max-height: 520px) {
+  .heading { padding: 0.6rem 1rem }
+  h1 { padding-bottom: 0.4rem; font-size: 1.3rem }
+  h2 { font-size: 1.25rem }
+  .place { margin-top: 0.4rem }
+  .remark { min-height: 0; margin-top: 0.1rem; font-size: 0.875rem; line-height: 1.35 }
+}

@@ -1,0 +1,34 @@
+// The names of the game and of the crumb.
+import icons { Icon }
+import ../levels/catalog
+import ../lifting
+import ../progress
+import ../puzzle
+import ./pantry { Pantry }
+import ./stars { StarRow }
+
+pub view Heading() {
+  var is_choosing = false
+  live best = progress.scores.stars(puzzle.number)
+
+  <header class="heading">
+    <h1>"A Crumb for Every Bearer"</h1>
+    <div class="place">
+      <p class="number">
+        if puzzle.number <= catalog.book_size {
+          "Crumb {puzzle.number} of {catalog.book_size}"
+        } else {
+          "Crumb no. {puzzle.number}"
+        }
+      </p>
+      // A win is saved as the bearers stand, so this would give it away.
+      if @best > 0 and not lifting.is_standing { <StarRow count={@best}/> }
+      <button class="small" on.click={@is_choosing = true}>
+        <Icon name={icons.layout_grid}/>"All crumbs"
+      </button>
+    </div>
+    <h2>{puzzle.recipe.title}</h2>
+    <p class="remark">{puzzle.recipe.remark}</p>
+  </header>
+  if @is_choosing { <Pantry on.close={@is_choosing = false}/> }
+}

@@ -1,0 +1,35 @@
+import test_tabs { css, open_blank_tab, open_tab, role }
+import time
+
+with test_tabs
+
+test "the pantry shows each crumb's stars, and opens the one that's chosen" {
+  tab = open_tab("/")
+  tab.store(:local, "scores", `{"best":[[1,3],[5,2],[500,3]]}`)
+  tab.click("All crumbs")
+  expect tab.texts(css(".total")) == ["5 of 36 stars"]
+  expect tab.count(css(".jar:nth-child(5) .lit")) == 2 and tab.count(css(".jar .lit")) == 5
+  tab.click(css(".jar:nth-child(5)"))
+  expect tab.texts(css(".number")) == ["Crumb 5 of 12"] and tab.count(css(".heading .lit")) == 2
+  expect tab.count(css(".bearer")) == 3 and not tab.is_visible(role(:dialog))
+}
+
+test "today's crumb has the local date as its number, and its address brings back the same crumb" {
+  (zone, hours_ahead) = each(("Pacific/Kiritimati", 14), ("Pacific/Pago_Pago", -11))
+  tab = open_blank_tab()
+  tab.set_time_zone(zone)
+  tab.visit("/")
+  tab.click("All crumbs")
+  tab.click("Today's crumb")
+  number = "{time.date(Clock.now() + 1h * hours_ahead)}".replace("-", "")
+  expect tab.texts(css(".number")) == ["Crumb no. {number}"]
+  friend = open_tab(tab.address(), browser: "friend")
+  expect friend.attribute(css(".piece"), "d") == tab.attribute(css(".piece"), "d")
+}
+
+test "a surprise comes from the oven" {
+  tab = open_tab("/")
+  tab.click("All crumbs")
+  tab.click("Surprise me")
+  expect tab.texts(css(".number"))[0].starts_with("Crumb no. ")
+}
