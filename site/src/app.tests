@@ -5,5 +5,6 @@ with test_tabs
 test "the page opens on an uncut crumb with its two bearers" {
   tab = open_tab("/")
   expect tab.texts(css("h2")) == ["First Bite"]
-  expect tab.count(css(".piece")) == 1 and tab.count(css(".bearer")) == 2
+  expect tab.count(css(".piece")) == 1 and tab.texts(css(".bearer .name")) == ["Pip", "Bram"]
+  expect tab.count(css(".demonstration")) == 1
 }

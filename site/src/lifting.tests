@@ -12,7 +12,7 @@ test "balanced pieces are carried to their bearers' homes" {
   tab = open_tab("/")
   expect news(tab) == ["Pip and Bram are under the same piece."]
   drag(tab, good_cut)
-  expect news(tab) == ["Everyone has one piece. Will they balance?"]
+  expect news(tab) == ["Every piece balances. Up they get!"]
   lift(tab)
   expect news(tab) == ["Every crumb is home!", "Three stars, for needing no help."]
   expect tab.count(css(".home.fed")) == 2 and tab.count(css("[data-mood=happy]")) == 2
@@ -59,6 +59,13 @@ test "nothing can be cut or rushed while the bearers are standing" {
   wait(2500ms)
   tab.click("Back to cutting")
   expect piece_count(tab) == 2 and tab.count(css(".grip")) == 3
+}
+
+test "a press on the board after a loss goes back to cutting, and cuts nothing" {
+  tab = open_tab("/")
+  lift(tab)
+  drag(tab, good_cut)
+  expect piece_count(tab) == 1 and tab.is_visible("Stand up!")
 }
 
 test "with reduced motion, the outcome is shown at once" {

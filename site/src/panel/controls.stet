@@ -34,7 +34,7 @@ view News() {
   } else if lifting.is_standing {
     <h3>"Heave…"</h3>
   } else {
-    <p>{report.advice(cutting.verdicts)}</p>
+    <p>{report.advice(cutting.verdicts, puzzle.level.bearers, puzzle.shows_dots)}</p>
   }
 }
 

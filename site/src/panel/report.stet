@@ -19,8 +19,9 @@ fn names(bearers: [Int]) -> Text {
   if last == 0 { titles[0] } else { "{titles[..last].join(", ")} and {titles[last]}" }
 }
 
-// What's still to do before it's worth standing up. This gives nothing away about balance.
-pub fn advice(verdicts: [Verdict]) -> Text {
+// What's still to do before it's worth standing up. It only speaks of balance if the dots show
+// that.
+pub fn advice(verdicts: [Verdict], bearers: [Point], shows_dots: Bool) -> Text {
   if verdicts.first_where(verdict => verdict.fate is :shared) is some(crowded) {
     return "{names(crowded.bearers)} are under the same piece."
   }
@@ -30,7 +31,13 @@ pub fn advice(verdicts: [Verdict]) -> Text {
     return "{spare.with_noun("piece has", "pieces have")} nobody underneath."
   }
 
-  "Everyone has one piece. Will they balance?"
+  if not shows_dots { return "Everyone has one piece. Will they balance?" }
+  for verdict in verdicts {
+    :tipped(i) = verdict.fate else continue
+    return "{names([i])}'s piece leans to the {direction(bearers[i], verdict.balance)}."
+  }
+
+  "Every piece balances. Up they get!"
 }
 
 pub fn headline(verdicts: [Verdict], bearer_count: Int) -> Text {

@@ -7,15 +7,24 @@ fn verdict(fate: Fate, bearers: [Int], x: Int = 0, y: Int = 0) -> Verdict {
 const spare = verdict(:left_over, [])
 const good = verdict(:carried(0), [0])
 
+fn unaided(verdicts: [Verdict]) -> Text { advice(verdicts, [], false) }
+
 expect direction(Point(0, 0), Point(100, -10)) == "right"
 expect direction(Point(0, 0), Point(-100, -90)) == "top left"
 expect direction(Point(50, 50), Point(60, 400)) == "bottom"
 
 test "advice names those who share, then counts spare pieces, and keeps quiet about balance" {
-  expect advice([spare, verdict(:shared, [0, 1, 3])])
+  expect unaided([spare, verdict(:shared, [0, 1, 3])])
     == "Pip, Bram and Moss are under the same piece."
-  expect advice([good, spare, spare]) == "2 pieces have nobody underneath."
-  expect advice([good, verdict(:tipped(1), [1])]) == advice([good, verdict(:carried(1), [1])])
+  expect unaided([good, spare, spare]) == "2 pieces have nobody underneath."
+  expect unaided([good, verdict(:tipped(1), [1])]) == unaided([good, verdict(:carried(1), [1])])
+}
+
+test "with the dots showing, advice says which way a piece leans" {
+  bearers = [Point(0, 0), Point(500, 500)]
+  expect advice([good, verdict(:tipped(1), [1], x: 500, y: 100)], bearers, true)
+    == "Bram's piece leans to the top."
+  expect advice([good], bearers, true) == "Every piece balances. Up they get!"
 }
 
 test "the headline counts who got home" {

@@ -8,3 +8,6 @@
   touch-action: none;
   user-select: none;
 }
+
+/* Pieces come and go during a drag, so the board itself takes every press but those on a grip. */
+.camera { pointer-events: none }

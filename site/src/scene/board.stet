@@ -12,8 +12,8 @@ import ./parade
 import ./village
 
 // This much is always in view, with the origin in the middle. A larger window shows more meadow.
-pub const width = 9200
-pub const height = 7800
+const width = 9200
+const height = 7800
 
 // The board is scaled to fit its element, and centered in it.
 fn units_per_pixel(event: PointerEvent) -> F64 {
@@ -30,7 +30,12 @@ fn point_of(event: PointerEvent) -> Point {
 }
 
 fn press(event: PointerEvent) {
-  if event.button != 0 or lifting.is_standing { return }
+  if event.button != 0 { return }
+  if lifting.is_standing {
+    if lifting.is_decided and not lifting.is_won { lifting.crouch() }
+    return
+  }
+
   pixels = if event.touch { 18.0 } else { 12.0 }
   reach = max(170, (pixels * units_per_pixel(event)).to_int_clamped(0, width))
   cutting.press(event.id, point_of(event), reach)

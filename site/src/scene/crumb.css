@@ -1,6 +1,6 @@
 .dough { fill: var(--dough) }
 .pores, .flour, .wrinkles, .shine { fill: none; stroke-linecap: round }
-.pores { stroke: var(--crust); stroke-width: 30; opacity: 0.2 }
+.pores { stroke: var(--crust); stroke-width: 40; opacity: 0.24 }
 .flour { stroke: #fff; stroke-width: 24; opacity: 0.5 }
 .toasting, .crust { fill: none; stroke: var(--crust); stroke-linejoin: round }
 .toasting { stroke-width: 260; opacity: 0.2 }

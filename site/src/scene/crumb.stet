@@ -49,7 +49,6 @@ pub view Underside(shape: Str, height: F64) {
   <path class="side" d={shape} transform="translate(0 85)"/>
 }
 
-// A piece that's leaning catches less light, by the amount `shade`.
 pub view Top(shape: Str, number: Int, shade: F64) {
   <clipPath id="piece-{number}"><path d={shape}/></clipPath>
   <g clip-path="url(#piece-{number})"><use href="#surface"/></g>

@@ -1,5 +1,6 @@
 // The grips on each cut, and the stroke that's being drawn.
 import ../cutting
+import ../puzzle
 import ../rules/gesture { Grip, Part, grip_point }
 import ../rules/plane { Edge }
 import ./paths { moved_to, segment }
@@ -7,11 +8,22 @@ import ./paths { moved_to, segment }
 pub view Cuts() {
   if cutting.gesture is some(gesture) and gesture.grip is none {
     <path class="stroke" d={segment(gesture.path)}/>
+  } else if puzzle.number == 1 and cutting.slices.cuts.is_empty() {
+    <Demonstration/>
   } else {
     for cut, edge in cutting.slices.cuts key cut {
       for part in Part.all { <Handle grip={Grip { cut, part }} edge={edge}/> }
     }
   }
+}
+
+// Shows a newcomer what to do, though not quite where.
+view Demonstration() {
+  <g class="demonstration" aria-hidden="true">
+    <path d="M700-3100V3100"/>
+    <circle cx="700" cy="-3100" r="130"/>
+    <text x="700" y="-3350">"Drag to cut"</text>
+  </g>
 }
 
 view Handle(grip: Grip, edge: Edge) {

@@ -12,9 +12,7 @@ import ./villager { Figure, Mood, Villager }
 
 live shapes = cutting.slices.pieces.map(piece => outline(piece))
 
-live poses = cutting.verdicts.map(verdict => {
-  parade.pose(verdict, puzzle.level.bearers, village.homes, lifting.seconds)
-})
+live poses = cutting.verdicts.map(verdict => parade.pose(verdict, village.routes, lifting.seconds))
 
 pub view Load() {
   <Layer is_aloft={false}/>
@@ -36,34 +34,36 @@ view Layer(is_aloft: Bool) {
   for i in @numbers {
     verdict = cutting.verdicts[i]
     <g id="load-{i}" transform={@poses[i].transform()}>
-      <crumb.Top shape={@shapes[i]} number={i} shade={0.6 * (1.0 - @poses[i].squash)}/>
+      <crumb.Top shape={@shapes[i]} number={i} shade={shade(verdict.fate, @poses[i])}/>
       if lifting.seconds > 0.5 and verdict.fate is :tipped(_) { <Dot at={verdict.balance}/> }
     </g>
   }
 }
 
+// A piece that's leaning catches less light, and one that's nobody's is dimmed so that it's
+// noticed.
+fn shade(fate: Fate, pose: parade.Pose) -> F64 {
+  if fate is :left_over { 0.3 } else { 0.6 * (1.0 - pose.squash) }
+}
+
 view Bearer(number: Int) {
-  live spot = puzzle.level.bearers[number]
+  live route = village.routes[number]
   live fate =
     cutting.verdicts.first_where(verdict => verdict.bearers.has(number))?.fate else :left_over
   live is_leaving = @fate is :carried(_)
-  live place = if @is_leaving {
-    @spot.plus(parade.walked(@spot, village.homes[number], lifting.seconds))
-  } else {
-    @spot
-  }
+  live time_walking = if @is_leaving { lifting.seconds } else { 0.0 }
+  live place = @route.start.plus(@route.walked(@time_walking))
 
   // They grow as they stand, and again as the view pulls back, so that their faces can be seen.
-  live size = 1.0
-    + 0.2 * parade.rise(lifting.seconds)
-    + (if @is_leaving { 0.7 * parade.walk(lifting.seconds) } else { 0.0 })
+  live size = 1.0 + 0.2 * parade.rise(lifting.seconds) + 0.7 * parade.walk(@time_walking)
 
   <g class="bearer" id="bearer-{number}" transform="{moved_to(@place)} scale({@size.to_fixed(2)})">
     <Figure
       villager={Villager.all[number]}
       mood={mood(@fate, lifting.seconds)}
-      is_walking={@is_leaving and 0.0 < parade.walk(lifting.seconds) < 1.0}
+      is_walking={0.0 < parade.walk(@time_walking) < 1.0}
     />
+    <text class="name" y="470">{Villager.all[number].title}</text>
   </g>
 }
 

@@ -20,9 +20,28 @@ pub fn walk(seconds: F64) -> F64 { progress(seconds, 1.8, home_time) }
 // The view pulls back to show the village.
 pub fn zoom(seconds: F64) -> F64 { 1.0 - 0.58 * progress(seconds, 1.8, 3.6) }
 
+// A bearer's way home. They stop short of the house, to leave room for their piece.
+pub data Route { start: Point, stop: Point, home: Point }
+
+pub fn routes(bearers: [Point]) -> List<Route> {
+  spots = homes(bearers)
+
+  // The fewer the bearers, the larger their pieces.
+  room = 2300.0 + 2400.0 / F64(bearers.size)
+  List.filled_by(bearers.size, i => {
+    (start, home) = (bearers[i], spots[i])
+    Route { start, stop: home.toward(home.angle_to(start), room), home }
+  })
+}
+
+pub fn Route.walked(self, seconds: F64) -> Point {
+  way = @stop.minus(@start)
+  rounded(F64(way.x) * walk(seconds), F64(way.y) * walk(seconds))
+}
+
 // The homes stand evenly round the clearing, in the same order as their owners stand round the
 // crumb, so that nobody's way home crosses another's.
-pub fn homes(bearers: [Point]) -> List<Point> {
+fn homes(bearers: [Point]) -> List<Point> {
   middle = Point(0, 0)
   angles = bearers.map(bearer => middle.angle_to(bearer))
   order = List.filled_by(bearers.size, i => i).sorted_by(i => angles[i])
@@ -39,14 +58,6 @@ pub fn homes(bearers: [Point]) -> List<Point> {
   spots
 }
 
-// How far a bearer has walked from where they stood. They stop short of the door, since the piece
-// is larger than the house.
-pub fn walked(bearer: Point, home: Point, seconds: F64) -> Point {
-  doorstep = home.toward(home.angle_to(bearer), 3300.0)
-  way = doorstep.minus(bearer)
-  rounded(F64(way.x) * walk(seconds), F64(way.y) * walk(seconds))
-}
-
 // A piece turns and tilts about `pivot`, and is then moved by `shift`. Seen from above, a tilt
 // toward `heading` shortens it in that direction, by the factor `squash`.
 pub data Pose {
@@ -58,15 +69,15 @@ pub data Pose {
   height: F64 = 0.0,
 }
 
-pub fn pose(verdict: Verdict, bearers: [Point], homes: [Point], seconds: F64) -> Pose {
+pub fn pose(verdict: Verdict, routes: [Route], seconds: F64) -> Pose {
   match verdict.fate {
     :carried(i) => Pose {
-      pivot: bearers[i],
-      shift: walked(bearers[i], homes[i], seconds),
+      pivot: routes[i].start,
+      shift: routes[i].walked(seconds),
       sway: 2.0 * (seconds * 9.0).sin() * (pi * walk(seconds)).sin(),
       height: 260.0 * rise(seconds),
     }
-    :tipped(i) => tipping(bearers[i], verdict.balance, seconds)
+    :tipped(i) => tipping(routes[i].start, verdict.balance, seconds)
     // Bearers who share a piece tug it to and fro, and get nowhere.
     :shared => Pose {
       pivot: verdict.balance,

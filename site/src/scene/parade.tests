@@ -4,7 +4,7 @@ import ../rules/verdict { Fate }
 const bearer = Point(1000, 0)
 
 fn pose_at(fate: Fate, balance: Point, seconds: F64) -> Pose {
-  pose(Verdict { balance, bearers: [0], fate }, [bearer], [Point(9000, 0)], seconds)
+  pose(Verdict { balance, bearers: [0], fate }, routes([bearer]), seconds)
 }
 
 test "every piece starts where it was cut" {
@@ -20,8 +20,9 @@ test "a bad piece slides off toward its heavy side" {
   expect pose_at(:tipped(0), Point(700, 400), home_time).shift == Point(-690, 920)
 }
 
+// The home is at x = 9200, and a lone bearer stops 4700 short of it.
 test "only a good piece goes home" {
-  expect pose_at(:carried(0), bearer, home_time).shift == Point(4700, 0)
+  expect pose_at(:carried(0), bearer, home_time).shift == Point(3500, 0)
   expect pose_at(:shared, bearer, home_time).shift == Point(0, 0)
   expect pose_at(:left_over, bearer, home_time).shift == Point(0, 0)
 }

@@ -7,8 +7,9 @@ import ./parade
 import ./paths { moved_to }
 import ./villager { Villager }
 
-pub live homes = parade.homes(puzzle.level.bearers)
+pub live routes = parade.routes(puzzle.level.bearers)
 
+live homes = @routes.map(route => route.home)
 live has_arrived = parade.walk(lifting.seconds) > 0.9
 
 pub view Lanes() {
