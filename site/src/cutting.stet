@@ -1,7 +1,7 @@
 // The player's cuts, and the drag that's changing them.
 import extra/undo { History }
 import ./puzzle
-import ./rules/gesture { Gesture, grip_near }
+import ./rules/gesture { Gesture, Grip, grip_near, stroke_between }
 import ./rules/plane { Edge, Point }
 import ./rules/slices { Slices }
 
@@ -45,6 +45,35 @@ pub fn cancel_drag() { @drag = none }
 fn settle(take after: Slices) {
   cancel_drag()
   if after.cuts != @settled.cuts { @history.record(replace(edit @settled, after)) }
+}
+
+// Moves a grip as a drag would. While a key is held, its repeats all count as one step to undo.
+pub fn nudge(grip: Grip, shift: Point, is_repeat: Bool) {
+  if @drag is not none { return }
+  after = (Gesture { path: Edge(Point(0, 0), shift), grip }).applied_to(@settled)
+
+  // An arrow key stops at the edge, and never removes a cut.
+  if after.cuts.size < @settled.cuts.size { return }
+  if is_repeat and @can_undo and not @can_redo { @settled = after } else { settle(after) }
+}
+
+pub fn remove(cut: Int) {
+  if @drag is not none { return }
+  settle(puzzle.level.cut(@settled.cuts[..cut] + @settled.cuts[cut + 1..]))
+}
+
+// Cuts between two bearers who share a piece, for someone who can't drag. It returns false if there
+// are no such bearers.
+pub fn add_cut() -> Bool {
+  cancel_drag()
+  crowded = @verdicts.first_where(verdict => verdict.fate is :shared) else return false
+  var after = @settled
+  if not after.cut(stroke_between(crowded.bearers.map(i => puzzle.level.bearers[i]))) {
+    return false
+  }
+
+  settle(after)
+  true
 }
 
 pub fn undo_step() {

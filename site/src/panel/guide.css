@@ -9,5 +9,6 @@
 }
 
 .tip { display: grid; grid-template-columns: 2.5rem 1fr; align-items: center; gap: 0.75rem }
-.tip p { margin: 0; color: var(--faded-ink); font-size: 0.85rem; line-height: 1.35 }
+p, details { margin: 0; color: var(--faded-ink); font-size: 0.85rem; line-height: 1.35 }
 .line { fill: #fffaf0; stroke: #5b3213; stroke-width: 36; stroke-linecap: round }
+details p { margin-block: 0.5rem }

@@ -1,4 +1,6 @@
 // How to play, with a small picture of each thing on the board.
+import widgets/shortcuts
+import ../keys
 import ../rules/plane { Point }
 import ../scene/marks { Dot }
 import ../scene/villager { Figure }
@@ -15,6 +17,13 @@ pub view Guide() {
       <path class="line" d="M-300 220 300-220"/>
       <circle class="line" r="120"/>
     </Tip>
+    <details class="wide-only">
+      <summary>"Play by keyboard"</summary>
+      <p>
+        "Tab to a grip, and move it with the arrow keys. Shift goes faster, and Delete removes its cut."
+      </p>
+      <shortcuts.Sheet commands={keys.commands}/>
+    </details>
   </section>
 }
 

@@ -1,4 +1,5 @@
 // What a drag does to the cuts: it draws new ones, or moves one by a grip.
+import math { pi }
 import ./plane { Edge, Point }
 import ./slices { Slices }
 
@@ -67,6 +68,15 @@ pub fn Gesture.applied_to(self, slices: Slices) -> Slices {
 
 pub fn Gesture.is_tap(self) -> Bool {
   @path.length() < (if @grip is none { shortest_stroke } else { 1 })
+}
+
+// A stroke that passes squarely between the first of these points and its nearest neighbor.
+pub fn stroke_between(points: [Point]) -> Edge {
+  first = points[0]
+  neighbor = points[1..].min_by(point => point.distance(first)) else panic("there's only one point")
+  middle = Edge(first, neighbor).middle()
+  across = first.angle_to(neighbor) + pi / 2.0
+  Edge(middle.toward(across, -1200.0), middle.toward(across, 1200.0))
 }
 
 fn with_stroke(take slices: Slices, stroke: Edge) -> Slices {

@@ -2,7 +2,7 @@
 import ../cutting
 import ../puzzle
 import ../rules/gesture { Grip, Part, grip_point }
-import ../rules/plane { Edge }
+import ../rules/plane { Edge, Point }
 import ./paths { moved_to, segment }
 
 pub view Cuts() {
@@ -26,10 +26,31 @@ view Demonstration() {
   </g>
 }
 
+fn steer(grip: Grip, event: KeyEvent) {
+  if event.alt or event.ctrl or event.meta { return }
+  step = if event.shift { 200 } else { 40 }
+  match event.key {
+    "ArrowLeft" => cutting.nudge(grip, Point(-step, 0), event.repeat)
+    "ArrowRight" => cutting.nudge(grip, Point(step, 0), event.repeat)
+    "ArrowUp" => cutting.nudge(grip, Point(0, -step), event.repeat)
+    "ArrowDown" => cutting.nudge(grip, Point(0, step), event.repeat)
+    "Delete" | "Backspace" if not event.repeat => cutting.remove(grip.cut)
+    else => return
+  }
+
+  event.prevent_default()
+}
+
 view Handle(grip: Grip, edge: Edge) {
   live degrees = edge.from.angle_to(edge.to).to_degrees().to_fixed(1)
 
   <g
+    id="grip-{grip.cut}-{grip.part.name}"
+    tabindex="0"
+    role="button"
+    aria-roledescription="grip, moved by the arrow keys"
+    aria-label="Cut {grip.cut + 1}, {grip.part.name}"
+    on.keydown={steer(grip, event)}
     class="grip grip-{grip.part.name}"
     class.held={cutting.gesture?.grip == grip}
     transform="{moved_to(grip_point(edge, grip.part))} rotate({@degrees})"

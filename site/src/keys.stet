@@ -1,0 +1,41 @@
+// The keyboard's shortcuts. The arrow keys belong to the grips, in scene/cuts.stet.
+import widgets/shortcuts { Command, Listener }
+import ./cutting
+import ./game
+import ./lifting
+import ./puzzle
+
+pub type Order = add_cut | go_on | undo | redo | dots | hint | cancel
+
+pub const commands: List<Command<Order>> = [
+  Command { id: :add_cut, label: "Cut between two villagers", keys: "c" },
+  Command { id: :go_on, label: "Stand up, or carry on", keys: "s" },
+  Command { id: :undo, label: "Undo", keys: "mod+z" },
+  Command { id: :redo, label: "Redo", keys: "mod+shift+z" },
+  Command { id: :dots, label: "Show or hide the dots", keys: "d" },
+  Command { id: :hint, label: "Show a hint", keys: "h" },
+  Command { id: :cancel, label: "Abandon a drag", keys: "escape" },
+]
+
+var listener = Listener()
+
+pub fn press(event: KeyEvent) {
+  order = @listener.press(event, commands) else return
+
+  // The cuts are fixed while the bearers stand, and a held key mustn't use up hints or crumbs.
+  if lifting.is_standing and order != :go_on { return }
+  if event.repeat and order is not :undo | :redo { return }
+  match order {
+    :add_cut => add_cut()
+    :go_on => game.go_on()
+    :undo => cutting.undo_step()
+    :redo => cutting.redo_step()
+    :dots => puzzle.want_dots(not puzzle.wants_dots)
+    :hint => puzzle.show_hint()
+    :cancel => cutting.cancel_drag()
+  }
+}
+
+fn add_cut() {
+  if cutting.add_cut() { Window.focus("grip-{cutting.slices.cuts.size - 1}-middle") }
+}

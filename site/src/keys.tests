@@ -1,0 +1,67 @@
+import test_tabs { css, open_tab, wait }
+import ./player { begin_drag, news, piece_count, position }
+import ./rules/samples { line }
+
+with test_tabs
+
+test "the first crumb can be won by the keyboard alone" {
+  tab = open_tab("/")
+  tab.set_frame_rate(5)
+  tab.press("c")
+  expect tab.is_focused("Cut 1, middle") and news(tab) == ["Bram's piece leans to the left."]
+  for _ in 0..3 { tab.press("shift+right") }
+  expect news(tab) == ["Every piece balances. Up they get!"]
+  tab.press("s")
+  tab.press("control+z")
+  wait(3s)
+  expect news(tab)[0] == "Every crumb is home!"
+  tab.press("s")
+  expect tab.texts(css(".heading h2")) == ["Heavy Fruit"]
+}
+
+test "C cuts until everyone has a piece, and Delete removes the cut that has the focus" {
+  tab = open_tab("/?crumb=5")
+  for _ in 0..4 { tab.press("c") }
+  expect piece_count(tab) == 3
+  first = position(tab, "#grip-0-middle")
+  tab.press("delete")
+  expect piece_count(tab) == 2 and position(tab, "#grip-0-middle") == first
+}
+
+test "a held arrow key stops at the crumb's edge, and is one step to undo" {
+  tab = open_tab("/")
+  tab.press("c")
+  start = position(tab, "#grip-0-middle")
+  tab.key_down("right")
+  for _ in 0..90 { tab.key_repeat("right") }
+  tab.key_up("right")
+  expect piece_count(tab) == 2 and position(tab, "#grip-0-middle").x > 3000
+  tab.press("control+z")
+  expect position(tab, "#grip-0-middle") == start
+}
+
+test "a held H gives one hint, and D costs nothing in a lesson" {
+  tab = open_tab("/?crumb=3")
+  tab.press("d")
+  expect tab.count(css(".worth .lit")) == 3
+  tab.key_down("h")
+  tab.key_repeat("h")
+  expect tab.count(css(".hint")) == 1
+}
+
+test "Escape abandons a drag, and so does standing up" {
+  tab = open_tab("/")
+  begin_drag(tab, line(0, -3000, 0, 3000))
+  expect piece_count(tab) == 2
+  tab.press(each("escape", "s"))
+  tab.pointer_up()
+  expect piece_count(tab) == 1
+}
+
+test "shortcuts don't reach the game from the pantry" {
+  tab = open_tab("/")
+  tab.click("All crumbs")
+  tab.press("c")
+  tab.press("escape")
+  expect piece_count(tab) == 1
+}
