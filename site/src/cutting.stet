@@ -1,5 +1,6 @@
 // The player's cuts, and the drag that's changing them.
 import extra/undo { History }
+import ./sound
 import ./puzzle
 import ./rules/gesture { Gesture, Grip, grip_near, stroke_between }
 import ./rules/plane { Edge, Point }
@@ -44,6 +45,7 @@ pub fn cancel_drag() { @drag = none }
 
 fn settle(take after: Slices) {
   cancel_drag()
+  if after.cuts.size > @settled.cuts.size { sound.play(:snip) }
   if after.cuts != @settled.cuts { @history.record(replace(edit @settled, after)) }
 }
 

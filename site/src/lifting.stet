@@ -5,6 +5,7 @@ import ./progress
 import ./rules/plane { Edge }
 import ./rules/verdict { Verdict, are_all_carried }
 import ./scene/parade
+import ./sound
 
 // The seconds since the bearers stood up, or none while they're crouching.
 var standing_for: F64? = none
@@ -32,9 +33,16 @@ pub fn stand_up() {
   if are_all_carried(cutting.verdicts) { progress.record(puzzle.number, puzzle.help.stars) }
   is_still = Window.matches_media("(prefers-reduced-motion: reduce)")
   @standing_for = if is_still { parade.home_time } else { 0.0 }
+  if not is_still { sound.play(:heave) }
 }
 
 pub fn crouch() { @standing_for = none }
+
+task sound_the_outcome {
+  run while @is_decided
+
+  sound.play(if @is_won { :fanfare } else { :tumble })
+}
 
 task run_parade {
   run while @is_standing

@@ -1,9 +1,17 @@
 .heading { grid-area: heading; padding: 1.4rem 1.5rem 0 }
 h1, h2, p { margin: 0 }
 
-h1 {
+.masthead {
+  display: flex;
+  align-items: start;
+  justify-content: space-between;
   padding-bottom: 0.9rem;
   border-bottom: 2px dotted var(--rule);
+}
+
+.masthead button { flex: none; background: none; color: var(--faded-ink) }
+
+h1 {
   color: var(--primary-text);
   font: italic 700 2.15rem / 1.02 var(--font-heading);
 }
@@ -24,7 +32,8 @@ h2 { font: 700 1.6rem / 1.2 var(--font-heading) }
 
 @media (max-width: 860px) and (orientation: portrait), (max-height: 520px) {
   .heading { padding: 0.6rem 1rem }
-  h1 { padding-bottom: 0.4rem; font-size: 1.3rem }
+  .masthead { align-items: center; margin-top: -0.4rem; padding-bottom: 0 }
+  h1 { font-size: 1.3rem }
   h2 { font-size: 1.25rem }
   .place { margin-top: 0.4rem }
   .remark { min-height: 0; margin-top: 0.1rem; font-size: 0.875rem; line-height: 1.35 }

@@ -5,6 +5,7 @@ import ../lifting
 import ../progress
 import ../puzzle
 import ./pantry { Pantry }
+import ../sound
 import ./stars { StarRow }
 
 pub view Heading() {
@@ -12,7 +13,17 @@ pub view Heading() {
   live best = progress.scores.stars(puzzle.number)
 
   <header class="heading">
-    <h1>"A Crumb for Every Bearer"</h1>
+    <div class="masthead">
+      <h1>"A Crumb for Every Bearer"</h1>
+      <button
+        class="ghost icon"
+        aria-label="Sound"
+        aria-pressed={sound.is_on}
+        on.click={sound.toggle()}
+      >
+        <Icon name={if sound.is_on { icons.volume_2 } else { icons.volume_x }}/>
+      </button>
+    </div>
     <div class="place">
       <p class="number">
         if puzzle.number <= catalog.book_size {
