@@ -48,3 +48,13 @@ test "clearance is the distance to the nearest edge, including a hole's" {
   expect slab().clearance(Point(1500, 800)) == 800
   expect slab([circle(1000, 1000, 300)]).clearance(Point(1500, 1000)) == 200
 }
+
+// Rounding can put the seam just the other side of the corner that the line touches.
+test "a hole that the cut only touches stays with the piece that surrounds it" {
+  holey = slab([circle(2000, 1000, 500)])
+  corner = holey.holes[0].edges[0].from
+  along = Point(2000, 1000).angle_to(corner) + F64(each(85..=95)).to_radians()
+  (near, far) = (corner.toward(along, 400.0), corner.toward(along, -400.0))
+  (one, other) = halves(holey, each(Edge(corner, near), Edge(corner, far)))
+  expect not one.covers(Point(2000, 1000)) and not other.covers(Point(2000, 1000))
+}

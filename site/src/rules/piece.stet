@@ -65,10 +65,15 @@ fn Piece.parted(self, seam: Seam) -> (Piece, Piece)? {
         == total_winding(@holes[..i], point)
     }
 
-    if one_rim.winding(hole.edges[0].from) > 0 { inside.push(hole) } else { outside.push(hole) }
+    if one_rim.winding(middle_of(hole)) > 0 { inside.push(hole) } else { outside.push(hole) }
   }
 
   (Piece { rim: one_rim, holes: inside }, Piece { rim: other_rim, holes: outside })
+}
+
+// A hole is convex, so this is well inside it. One of its corners could be right on a seam.
+fn middle_of(hole: Ring) -> Point {
+  Edge(hole.edges[0].from, hole.edges[hole.edges.size / 2].from).middle()
 }
 
 // Cuts the piece in two, by seams that run from the rim through any number of holes and back to the
