@@ -16,3 +16,11 @@ test "sound stays off once it's turned off" {
   tab.reload()
   expect tab.attribute("Sound", "aria-pressed") == "false"
 }
+
+test "nothing that's clicked or pressed at random breaks the page" {
+  set_time_limit(120s)
+  tab = open_tab("/?crumb={each(1, 8)}")
+  tab.set_frame_rate(2)
+  tab.press("c")
+  tab.run_random_steps(60)
+}

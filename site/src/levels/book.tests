@@ -1,4 +1,6 @@
 import random
+import ../rules/gesture { Gesture }
+import ../rules/piece { Piece }
 import ../rules/level { Level }
 import ../rules/verdict { are_all_carried }
 
@@ -27,4 +29,29 @@ test "a recipe is refused if its raisins overlap or stick out" {
   overlapping = [raisin(-200, -150, 0), raisin(-160, -150, 0)]
   expect (Recipe { ..first_bite, raisins: overlapping }).bake() is none
   expect (Recipe { ..first_bite, raisins: [raisin(-200, -230, 0)] }).bake() is none
+}
+
+fn any_corner(edit rng: random.Rng, piece: Piece) -> Point {
+  ring = rng.choice(piece.rings()) else panic("the piece has no rim")
+  rng.choice(ring.corners()) else panic("the ring has no corners")
+}
+
+// Strokes from corner to corner often graze a hole, the crust or an earlier cut.
+test "however a crumb is hacked about, its pieces cover it once and can be weighed" {
+  number = each(0..recipes.size)
+  level = baked(recipes[number])
+  var rng = random.new(number), slices = level.cut([])
+  for _ in 0..25 {
+    piece = slices.pieces[rng.below(slices.pieces.size)]
+    path = Edge(any_corner(edit rng, piece), any_corner(edit rng, piece))
+    slices = (Gesture { path }).applied_to(slices)
+  }
+
+  expect level.judge(slices).size > 10
+  for x in -4400..4400 by 151 {
+    for y in -3600..3600 by 151 {
+      expected = if slices.whole.covers(Point(x, y)) { 1 } else { 0 }
+      expect slices.pieces.count(piece => piece.covers(Point(x, y))) == expected
+    }
+  }
 }

@@ -45,7 +45,7 @@ fn plain_recipe(edit rng: Rng, bearer_count: Int) -> Recipe {
   }
 
   var slices = Slices(recipe.uncut(), [])
-  while slices.pieces.size < bearer_count { slices = with_another_cut(edit rng, slices) }
+  while slices.pieces.size < bearer_count { add_cut(edit rng, edit slices) }
   recipe.cuts = slices.cuts
   recipe
 }
@@ -61,7 +61,7 @@ fn lumpy_corners(edit rng: Rng) -> List<Point> {
 
 // Cuts the largest piece well off its middle, so that halving the gap between two bearers won't do.
 // It takes the shortest of a few such cuts, which keeps the pieces plump.
-fn with_another_cut(edit rng: Rng, slices: Slices) -> Slices {
+fn add_cut(edit rng: Rng, edit slices: Slices) {
   largest = slices.pieces.max_by(piece => area(piece)) else panic("there are no pieces")
   middle = balance_point(largest, []) else panic("a piece weighs nothing")
   offset = F64(area(largest)).sqrt() * 0.13
@@ -73,7 +73,7 @@ fn with_another_cut(edit rng: Rng, slices: Slices) -> Slices {
     if choice.cut(Edge(through, through.toward(angle + pi / 2.0, 300.0))) { choices.push(choice) }
   }
 
-  choices.min_by(choice => choice.cuts[slices.cuts.size].length()) else slices
+  slices = copy choices.min_by(choice => choice.cuts[slices.cuts.size].length()) else return
 }
 
 fn with_filling(edit rng: Rng, recipe: Recipe) -> Recipe {
