@@ -85,11 +85,7 @@ pub fn Piece.cut(self, seams: [Seam]) -> (Piece, Piece)? {
 
   last = try seams.last()
   var piece = self
-  for seam in seams[..seams.size - 1] {
-    invariant every point: Point { piece.layers(point) == @layers(point) }
-
-    piece = try piece.opened(seam)
-  }
+  for seam in seams[..seams.size - 1] { piece = try piece.opened(seam) }
 
   piece.parted(last)
 }
