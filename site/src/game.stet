@@ -9,6 +9,11 @@ task follow_address {
   restart on puzzle.addressed
 
   if puzzle.wanted() != puzzle.number { start(puzzle.wanted()) }
+
+  // The oven's crumbs invite the player to share the address, so it has to name them.
+  if puzzle.number > catalog.book_size and puzzle.addressed != puzzle.number {
+    router.replace("?crumb={puzzle.number}")
+  }
 }
 
 pub fn go_to(crumb: Number) {

@@ -35,7 +35,7 @@ test "the whole book, and the first crumb from the oven, can be won with the poi
   }
 
   tab.visit("/")
-  expect title(tab) == [catalog.recipe(14).title]
+  expect title(tab) == [catalog.recipe(14).title] and tab.address().ends_with("?crumb=14")
 }
 
 test "a lesson's dots follow the cut, and a ring shows when one is on its head" {

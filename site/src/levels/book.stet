@@ -105,7 +105,7 @@ const bun = Recipe {
 
 const bagel = Recipe {
   title: "The Hole Truth",
-  remark: "A cut carries on across a hole, unless the hole is already open.",
+  remark: "The first cut goes right across the hole. After that, a cut can stop at it.",
   dough: :golden,
   corners: outline([
     (-380, -130), (-170, -330), (170, -330), (380, -130), (380, 130), (170, 330), (-170, 330),
