@@ -34,6 +34,17 @@ test "bad pieces tip toward their heavy side, and their bearers stay put" {
   expect tab.count(css(".home.fed")) == 0 and tab.count(css("[data-mood=dazed]")) == 2
 }
 
+// The first cut is the known one, which gives Bram the thin end. The second is far too low.
+test "a good piece goes home even though others tip" {
+  tab = open_tab("/?crumb=5")
+  (pip, bram) = (position(tab, "#bearer-0"), position(tab, "#bearer-1"))
+  drag(tab, line(-200, -1600, 700, 2400))
+  drag(tab, line(900, 420, 3800, 1400))
+  lift(tab)
+  expect news(tab)[0] == "1 of 3 made it home." and tab.count(css(".home.fed")) == 1
+  expect position(tab, "#bearer-0") == pip and position(tab, "#bearer-1").x < bram.x - 3000
+}
+
 test "an uncut crumb goes nowhere" {
   tab = open_tab("/")
   lift(tab)

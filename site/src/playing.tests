@@ -84,7 +84,7 @@ test "hints show the known cuts one at a time, and leave one star" {
   tab.click("Hint")
   expect tab.is_disabled("Hint") and tab.count(css(".hint")) == 2
   solve(tab, 5)
-  expect tab.count(css(".news .lit")) == 1
+  expect tab.count(css(".news .lit")) == 1 and tab.stored(:local, "scores") == `{"best":[[5,1]]}`
   tab.click("Next crumb")
   expect tab.count(css(".hint")) == 0 and tab.count(css(".worth .lit")) == 3
 }
