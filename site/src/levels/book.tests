@@ -2,6 +2,8 @@ import random
 import ../rules/gesture { Gesture }
 import ../rules/piece { Piece }
 import ../rules/level { Level }
+import ../rules/model { expect_covered_as_by_rows, expect_weighed_as_by_rows }
+import ../rules/slices { Slices }
 import ../rules/verdict { are_all_carried }
 
 fn baked(recipe: Recipe) -> Level { recipe.bake() else panic("{recipe.title} doesn't bake") }
@@ -54,4 +56,27 @@ test "however a crumb is hacked about, its pieces cover it once and can be weigh
       expect slices.pieces.count(piece => piece.covers(Point(x, y))) == expected
     }
   }
+}
+
+// Each stroke goes through a raisin or a hole, or close by one.
+fn cut_through_fillings(recipe: Recipe, seed: Int) -> Slices {
+  var rng = random.new(seed), slices = Slices(recipe.uncut(), [])
+  for filling in recipe.raisins + recipe.holes {
+    through = filling.center.toward(7.0 * rng.float(), F64(rng.below(filling.long_radius + 50)))
+    slices.cut(Edge(through, through.toward(7.0 * rng.float(), 3000.0)))
+  }
+
+  slices
+}
+
+type Page = Int where 0 <= it < recipes.size
+
+test "pieces with parts of raisins and holes are weighed as the model says" (
+  page: Page,
+  seed: Int,
+) {
+  set_time_limit(120s)
+  pieces = cut_through_fillings(recipes[page], seed).pieces
+  expect_weighed_as_by_rows(pieces, recipes[page].raisins)
+  for piece in pieces { expect_covered_as_by_rows(piece) }
 }

@@ -1,4 +1,5 @@
 import ./balance { balance_point, raisin_density }
+import ./model { expect_covered_as_by_rows, expect_weighed_as_by_rows }
 import ./samples { circle, horseshoe, line, slab }
 import ./shapes { Oval }
 
@@ -54,6 +55,13 @@ test "every speck of crumb is in exactly one piece" (strokes: [(Spot, Spot); 5])
       expect slices.pieces.count(piece => piece.covers(Point(x, y))) == expected
     }
   }
+}
+
+test "any piece is weighed, and covers its ground, as the model says" (strokes: [(Spot, Spot); 5]) {
+  set_time_limit(120s)
+  pieces = cut_by(strokes).pieces
+  expect_weighed_as_by_rows(pieces, raisins)
+  for piece in pieces { expect_covered_as_by_rows(piece) }
 }
 
 // A slow and plain way to find a balance point, which weighs the piece a grain at a time.
