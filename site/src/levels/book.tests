@@ -2,7 +2,7 @@ import random
 import ../rules/gesture { Gesture }
 import ../rules/piece { Piece }
 import ../rules/level { Level }
-import ../rules/model { expect_covered_as_by_rows, expect_weighed_as_by_rows }
+import ../rules/model { expect_covered_as_by_rows, expect_in_one_part, expect_weighed_as_by_rows }
 import ../rules/slices { Slices }
 import ../rules/verdict { are_all_carried }
 
@@ -39,7 +39,7 @@ fn any_corner(edit rng: random.Rng, piece: Piece) -> Point {
 }
 
 // Strokes from corner to corner often graze a hole, the crust or an earlier cut.
-test "however a crumb is hacked about, its pieces cover it once and can be weighed" {
+test "however a crumb is hacked about, its pieces are whole, cover it once and can be weighed" {
   number = each(0..recipes.size)
   level = baked(recipes[number])
   var rng = random.new(number), slices = level.cut([])
@@ -50,6 +50,7 @@ test "however a crumb is hacked about, its pieces cover it once and can be weigh
   }
 
   expect level.judge(slices).size > 10
+  for piece in slices.pieces { expect_in_one_part(piece) }
   for x in -4400..4400 by 151 {
     for y in -3600..3600 by 151 {
       expected = if slices.whole.covers(Point(x, y)) { 1 } else { 0 }

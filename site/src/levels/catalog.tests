@@ -1,3 +1,4 @@
+import ../rules/model { expect_in_one_part }
 import ../rules/verdict { are_all_carried }
 
 expect after(12) == 13 and after(last_number) == 1
@@ -11,6 +12,7 @@ fn check_crumb(number: Number) {
   made = recipe(number)
   level = made.bake() else panic("the recipe doesn't bake")
   expect level.bearers.size is 2..=7
+  for piece in [level.solution.whole] + level.solution.pieces { expect_in_one_part(piece) }
 
   // A hint shows these cuts, so they have to win when they're made again.
   expect are_all_carried(level.judge(level.cut(level.solution.cuts)))
@@ -25,4 +27,9 @@ test "each early crumb fits the board, and is solved by its known cuts" {
 test "so is a crumb with any other number" (number: Number) {
   set_time_limit(120s)
   check_crumb(number)
+}
+
+// The known cuts of these graze the bite that an earlier one left of a hole.
+test "so are the crumbs that once had a known piece in two parts" {
+  check_crumb(each(4997, 6271, 7883, 8499))
 }

@@ -30,6 +30,7 @@ test checksum {
   14, 40                 => 1_825_307_328
   41, 70                 => 1_747_806_218
   4821, 4821             => 2_612_927_476
+  4997, 4997             => 1_693_427_412
   20_270_101, 20_270_131 => 683_787_612
   99_999_999, 99_999_999 => 1_857_076_192
 }

@@ -2,7 +2,7 @@
 // shaves the piece into rows that are one unit tall, and weighs each stretch of each row.
 import ./balance { area, balance_point, raisin_outline }
 import ./piece { Piece }
-import ./plane { Point }
+import ./plane { Edge, Point }
 import ./shapes { Oval }
 
 data Stretch { left: F64, right: F64 }
@@ -82,5 +82,33 @@ pub fn expect_covered_as_by_rows(piece: Piece) {
       is_inside = row.any(stretch => stretch.left < x < stretch.right)
       expect piece.covers(Point(x.to_int_clamped(), y)) == is_inside
     }
+  }
+}
+
+// Solves for how far along each edge the two lines cross. Edges that are parallel are passed over,
+// since if they overlap, the outline also has to meet one of them where it turns onto it.
+fn do_meet(one: Edge, other: Edge) -> Bool {
+  (x1, y1) = (F64(one.to.x - one.from.x), F64(one.to.y - one.from.y))
+  (x2, y2) = (F64(other.to.x - other.from.x), F64(other.to.y - other.from.y))
+  (x, y) = (F64(other.from.x - one.from.x), F64(other.from.y - one.from.y))
+  turn = x1 * y2 - y1 * x2
+  turn != 0.0 and 0.0 <= (x * y2 - y * x2) / turn <= 1.0 and 0.0 <= (x * y1 - y * x1) / turn <= 1.0
+}
+
+// A rim that never meets itself goes round one part, and holes that are inside it, and clear of it
+// and of each other, can't divide that.
+pub fn expect_in_one_part(piece: Piece) {
+  rings = [piece.rim] + piece.holes
+  edges = rings.flat_map(ring => ring.edges).filter(edge => edge.from != edge.to)
+  for i, edge in edges {
+    expect not edges[..i].any(other => {
+      other.to != edge.from and edge.to != other.from and do_meet(edge, other)
+    })
+  }
+
+  for hole in piece.holes {
+    corner = hole.edges[0].from
+    row = shave([piece.rim.corners()], 0.0).get(corner.y) else []
+    expect row.any(stretch => stretch.left < F64(corner.x) < stretch.right)
   }
 }

@@ -1,6 +1,7 @@
 // A piece of crumb: a rim, with any air holes that no cut has opened.
 import ./plane { Edge, Point }
 import ./ring { Ring }
+import ./tangle { has_tangle, is_untangled }
 
 // Cuts begin and end at corners, so every outline has a corner at least this often.
 pub const corner_spacing = 36
@@ -21,6 +22,13 @@ pub fn Piece.covers(self, point: Point) -> Bool {
 }
 
 pub fn Piece.rings(self) -> List<Ring> { [@rim] + @holes }
+
+// The rim and the holes neither cross nor touch, themselves or each other.
+pub fn Piece.is_in_one_part(self) -> Bool {
+  claim result == is_untangled(@rim.edges + @holes.flat_map(hole => hole.edges))
+
+  not has_tangle(@rim.edges + @holes.flat_map(hole => hole.edges))
+}
 
 // How far the point is from the rim or a hole, whichever is nearest.
 pub fn Piece.clearance(self, point: Point) -> Int {

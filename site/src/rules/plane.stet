@@ -48,6 +48,12 @@ pub fn Edge.reversed(self) -> Edge { Edge(@to, @from) }
 pub fn Edge.length(self) -> Int { @from.distance(@to) }
 pub fn Edge.middle(self) -> Point { @part_way(1, 2) }
 
+// The same edge, moved this far to its right.
+pub fn Edge.slid(self, distance: Int) -> Edge {
+  shift = Point(0, 0).toward(@from.angle_to(@to) + tau / 4.0, F64(distance))
+  Edge(@from.plus(shift), @to.plus(shift))
+}
+
 pub fn Edge.part_way(self, part: Int, whole: Int) -> Point {
   require whole > 0
 

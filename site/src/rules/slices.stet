@@ -8,6 +8,10 @@ import ./plane { Edge, Point }
 const smallest_area = 30_000
 const thinnest_shaving = 40
 
+// A cut that grazes a hole or an edge can cross it, once it's been bent to whole units and to the
+// nearest corners. It's then slid aside by one of these distances.
+const sidesteps = [1, -1, 2, -2, 4, -4, 8, -8, 16, -16, 32, -32]
+
 pub spec fn total_layers(pieces: [Piece], point: Point) -> Int {
   pieces.sum(piece => piece.layers(point))
 }
@@ -21,6 +25,10 @@ pub type Slices {
   // No crumb is lost or invented: at every point, the pieces add up to just what the whole had.
   claim every point: Point { total_layers(@pieces, point) == @whole.layers(point) }
   claim @pieces.size == @cuts.size + 1
+  // No cut leaves a piece in several parts.
+  claim if not @cuts.is_empty() {
+    every piece in @pieces { piece.is_in_one_part() }
+  }
 
 // Makes each cut in turn, and passes over any that wouldn't part a piece.
 pub fn Slices.new(whole: Piece, strokes: [Edge]) -> Slices {
@@ -37,12 +45,40 @@ pub fn Slices.cut(edit self, stroke: Edge) -> ignorable Bool {
   claim if result { @pieces.size == old @pieces.size + 1 } else { identical(self, old self) }
 
   (at, chord) = @main_chord(stroke) else return false
-  (one, other) = @pieces[at].cut(chord.seams) else return false
-  if is_speck(one, chord.ends) or is_speck(other, chord.ends) { return false }
+  outcome = @cut_along(at, chord)
+  if outcome != :tangled { return outcome == :made }
+
+  // A step to one side can run into what was grazed and stop there, so the least change comes
+  // first.
+  nearby = sidesteps.filter_map(distance => @main_chord(stroke.slid(distance)))
+  for (place, other) in nearby.sorted_by(((_, other)) => drift(chord.ends, other.ends)) {
+    if @cut_along(place, other) == :made { return true }
+  }
+
+  false
+}
+
+fn drift(cut: Edge, other: Edge) -> Int {
+  cut.from.distance(other.from) + cut.to.distance(other.to)
+}
+
+type Outcome = made | missed | tangled
+
+fn Slices.cut_along(edit self, at: Int, chord: Chord) -> Outcome {
+  claim identical(@whole, old @whole)
+  claim if result == :made {
+    @pieces.size == old @pieces.size + 1
+  } else {
+    identical(self, old self)
+  }
+
+  (one, other) = @pieces[at].cut(chord.seams) else return :missed
+  if is_speck(one, chord.ends) or is_speck(other, chord.ends) { return :missed }
+  if not one.is_in_one_part() or not other.is_in_one_part() { return :tangled }
   @pieces[at] = one
   @pieces.push(other)
   @cuts.push(chord.ends)
-  true
+  :made
 }
 
 // The cuts that someone means by a stroke. It cuts each piece that it goes most of the way across,

@@ -1,5 +1,5 @@
 import ./balance { balance_point, raisin_density }
-import ./model { expect_covered_as_by_rows, expect_weighed_as_by_rows }
+import ./model { expect_covered_as_by_rows, expect_in_one_part, expect_weighed_as_by_rows }
 import ./samples { circle, horseshoe, line, slab }
 import ./shapes { Oval }
 
@@ -31,6 +31,28 @@ test "a stroke that misses, repeats a cut or only nicks a corner does nothing" {
   expect not halves.cut(line(-100, 250, 250, -100))
 }
 
+// Each stroke is cut, once, within a unit or two of where it was drawn.
+fn expect_clean_cut(before: Slices, stroke: Edge) {
+  var after = before
+  expect after.cut(stroke)
+  made = after.cuts[before.cuts.size]
+  expect [made.from, made.to].all(end => stroke.side(end).abs() <= 3 * stroke.length())
+  for piece in after.pieces { expect_in_one_part(piece) }
+}
+
+// Drawn one way, this used to leave both arms as one piece, with nothing between them.
+test "a cut along the foot of a notch leaves no piece in two parts" {
+  stroke = line(0, 2000, 3000, 2000)
+  expect_clean_cut(Slices(horseshoe(), []), each(stroke, stroke.reversed()))
+}
+
+test "nor does a cut that touches a hole, or the bite that an earlier cut left of one" {
+  stroke = line(0, 1500, 4000, 1500)
+  earlier = [line(0, 900, 4000, 900)]
+  before = Slices(slab([circle(2000, 1000, 500)]), earlier[..each(0, 1)])
+  expect_clean_cut(before, each(stroke, stroke.reversed()).slid(each(-1, 0, 1)))
+}
+
 // A coarse grid makes strokes run through corners and along edges and earlier cuts, where mistakes
 // are likeliest. The nudge gives the near misses.
 type Step = Int where 0 <= it <= 14
@@ -55,6 +77,19 @@ test "every speck of crumb is in exactly one piece" (strokes: [(Spot, Spot); 5])
       expect slices.pieces.count(piece => piece.covers(Point(x, y))) == expected
     }
   }
+}
+
+test "every piece is all in one part" (strokes: [(Spot, Spot); 5]) {
+  set_time_limit(120s)
+  for piece in cut_by(strokes).pieces { expect_in_one_part(piece) }
+}
+
+// A search found these, when the first piece's rim crossed itself and so was weighed wrongly.
+test "a cut that grazes a hole is weighed as the model says" {
+  pieces = Slices(holey_horseshoe, [line(277, -250, 4, 2750), line(513, 1750, 1516, 3000)]).pieces
+  expect pieces.size == 3
+  expect_weighed_as_by_rows(pieces, raisins)
+  for piece in pieces { expect_in_one_part(piece) }
 }
 
 test "any piece is weighed, and covers its ground, as the model says" (strokes: [(Spot, Spot); 5]) {
