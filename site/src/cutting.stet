@@ -5,6 +5,7 @@ import ./puzzle
 import ./rules/gesture { Gesture, Grip, grip_near, stroke_between }
 import ./rules/plane { Edge, Point }
 import ./rules/slices { Slices }
+import ./rules/verdict { is_win }
 
 // These leave out a drag that's still going on.
 var settled = puzzle.level.cut([])
@@ -18,6 +19,7 @@ var drag: Drag? = none
 pub live gesture = @drag?.gesture
 pub live slices = if @gesture is some(gesture) { gesture.applied_to(@settled) } else { @settled }
 pub live verdicts = puzzle.level.judge(@slices)
+pub live would_win = is_win(@verdicts, puzzle.level.bearers.size)
 pub live can_undo = @history.can_undo()
 pub live can_redo = @history.can_redo()
 

@@ -3,7 +3,7 @@ import ./cutting
 import ./puzzle
 import ./progress
 import ./rules/plane { Edge }
-import ./rules/verdict { Verdict, are_all_carried }
+import ./rules/verdict { Verdict }
 import ./scene/parade
 import ./sound
 
@@ -13,7 +13,7 @@ var standing_for: F64? = none
 pub live seconds = @standing_for else 0.0
 pub live is_standing = @standing_for is not none
 pub live is_decided = @seconds >= parade.verdict_time
-pub live is_won = @is_decided and are_all_carried(cutting.verdicts)
+pub live is_won = @is_decided and cutting.would_win
 
 // What the last lift showed stays on the board, to aim the next one by.
 pub data Lift { cuts: List<Edge>, verdicts: List<Verdict> }
@@ -30,7 +30,7 @@ pub fn stand_up() {
   if @is_standing { return }
   cutting.cancel_drag()
   @last = Lift { cuts: cutting.slices.cuts, verdicts: cutting.verdicts }
-  if are_all_carried(cutting.verdicts) { progress.record(puzzle.number, puzzle.help.stars) }
+  if cutting.would_win { progress.record(puzzle.number, puzzle.help.stars) }
   is_still = Window.matches_media("(prefers-reduced-motion: reduce)")
   @standing_for = if is_still { parade.home_time } else { 0.0 }
   if not is_still { sound.play(:heave) }

@@ -4,7 +4,6 @@ import ../rules/piece { Piece }
 import ../rules/level { Level }
 import ../rules/model { expect_covered_as_by_rows, expect_in_one_part, expect_weighed_as_by_rows }
 import ../rules/slices { Slices }
-import ../rules/verdict { are_all_carried }
 
 fn baked(recipe: Recipe) -> Level { recipe.bake() else panic("{recipe.title} doesn't bake") }
 
@@ -21,7 +20,7 @@ test "a shaky copy of the known cuts still wins" {
         Edge(known.from.toward(rng.float() * 7.0, 40.0), known.to.toward(rng.float() * 7.0, 40.0))
       })
 
-      expect are_all_carried(level.judge(level.cut(shaky)))
+      expect level.is_won_by(level.cut(shaky))
     }
   }
 }

@@ -1,5 +1,4 @@
 import ../rules/model { expect_in_one_part }
-import ../rules/verdict { are_all_carried }
 
 expect after(12) == 13 and after(last_number) == 1
 expect time.Date.parse("2027-01-09").map(date => of_the_day(date)) == 20_270_109
@@ -15,7 +14,7 @@ fn check_crumb(number: Number) {
   for piece in [level.solution.whole] + level.solution.pieces { expect_in_one_part(piece) }
 
   // A hint shows these cuts, so they have to win when they're made again.
-  expect are_all_carried(level.judge(level.cut(level.solution.cuts)))
+  expect level.is_won_by(level.cut(level.solution.cuts))
   expect level.solution.whole.rim.corners()
     .all(corner => corner.x.abs() < 4550 and corner.y.abs() < 3750)
 }

@@ -1,7 +1,7 @@
 // The words that tell the player how things stand.
 import math { tau }
 import ../rules/plane { Point }
-import ../rules/verdict { Verdict, are_all_carried }
+import ../rules/verdict { Verdict, is_win }
 import ../scene/villager { Villager }
 
 const directions: List<Text> = [
@@ -42,7 +42,7 @@ pub fn advice(verdicts: [Verdict], bearers: [Point], shows_dots: Bool) -> Text {
 
 pub fn headline(verdicts: [Verdict], bearer_count: Int) -> Text {
   home = verdicts.count(verdict => verdict.fate is :carried(_))
-  if are_all_carried(verdicts) { return "Every crumb is home!" }
+  if is_win(verdicts, bearer_count) { return "Every crumb is home!" }
   if home == bearer_count { return "Some was left behind." }
   if home == 0 { "Nobody made it home." } else { "{home} of {bearer_count} made it home." }
 }

@@ -3,8 +3,10 @@ import ./balance { balance_point }
 import ./piece { Piece }
 import ./plane { Edge, Point }
 import ./shapes { Oval }
-import ./slices { Slices }
-import ./verdict { Verdict, are_all_carried, is_good, judge_all }
+import ./slices { Slices, total_layers }
+import ./verdict { Verdict, are_all_carried, is_good, is_solved, is_win, judge_all, pieces_over }
+
+part proofs/level
 
 pub type Level {
   pub readonly raisins: List<Oval>,
@@ -15,6 +17,8 @@ pub type Level {
   // Every level can be solved.
   claim every piece in @solution.pieces { is_good(piece, @raisins, @bearers) }
   claim @bearers.size == @solution.pieces.size
+  // Nobody stands outside the crumb, or in a hole.
+  claim every bearer in @bearers { @solution.whole.layers(bearer) > 0 }
 
 // Makes the cuts, and stands a bearer at the balance point of each piece. It's none if that doesn't
 // make a level, as when a piece balances over a hole.
@@ -22,6 +26,7 @@ pub fn Level.from_cuts(crumb: Piece, raisins: [Oval], cuts: [Edge]) -> Level? {
   solution = Slices(crumb, cuts)
   bearers = solution.pieces.filter_map(piece => balance_point(piece, raisins))
   if solution.cuts.size != cuts.size or bearers.size != solution.pieces.size { return none }
+  if not bearers.all(bearer => crumb.covers(bearer)) { return none }
   if not are_all_carried(judge_all(solution.pieces, raisins, bearers)) { return none }
   Level { raisins, bearers, solution }
 }
@@ -36,6 +41,11 @@ pub fn Level.judge(self, slices: Slices) -> List<Verdict> {
   claim are_all_carried(result)
     == every piece in slices.pieces { is_good(piece, @raisins, @bearers) }
 
+  // A win gives every bearer exactly one piece, and cuts that solve the crumb always win.
+  claim if identical(slices.whole, @solution.whole) {
+    is_win(result, @bearers.size) == is_solved(slices.pieces, @raisins, @bearers)
+  }
+
   // Nobody wins while a speck of the crumb stays behind.
   claim if are_all_carried(result) {
     every point: Point {
@@ -47,5 +57,8 @@ pub fn Level.judge(self, slices: Slices) -> List<Verdict> {
     }
   }
 
+  proof pairing_off(slices.pieces, @bearers)
   judge_all(slices.pieces, @raisins, @bearers)
 }
+
+pub fn Level.is_won_by(self, slices: Slices) -> Bool { is_win(@judge(slices), @bearers.size) }

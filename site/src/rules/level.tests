@@ -10,7 +10,7 @@ test "the bearers stand at the balance points of the known pieces" {
 
 test "a cut near the known one wins, and one halfway between the bearers doesn't" {
   level = lopsided()
-  expect are_all_carried(level.judge(level.cut([line(1300, 0, 1300, 2000)])))
+  expect level.is_won_by(level.cut([line(1300, 0, 1300, 2000)]))
   verdicts = level.judge(level.cut([line(1500, 0, 1500, 2000)]))
   expect verdicts.map(verdict => verdict.fate) == [:tipped(0), :tipped(1)]
 }
@@ -19,7 +19,7 @@ test "trimming a piece into balance loses, since the trimming is left over" {
   level = lopsided()
   verdicts = level.judge(level.cut([line(1000, 0, 1000, 2000), line(3900, 0, 3900, 2000)]))
   expect verdicts.count(verdict => verdict.fate is :carried(_)) == 2
-  expect not are_all_carried(verdicts)
+  expect not is_win(verdicts, 2)
 }
 
 test "there's no level if a known cut misses, or a piece balances over its hole" {

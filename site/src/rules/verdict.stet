@@ -21,6 +21,16 @@ pub spec fn is_good(piece: Piece, raisins: [Oval], bearers: [Point]) -> Bool {
   }
 }
 
+pub spec fn pieces_over(pieces: [Piece], bearer: Point) -> Int {
+  pieces.count(piece => piece.layers(bearer) > 0)
+}
+
+// The brief's rule for a whole crumb: every piece is good, and there's one for each bearer.
+pub spec fn is_solved(pieces: [Piece], raisins: [Oval], bearers: [Point]) -> Bool {
+  (every piece in pieces { is_good(piece, raisins, bearers) })
+    and every bearer in bearers { pieces_over(pieces, bearer) == 1 }
+}
+
 pub fn judge(piece: Piece, raisins: [Oval], bearers: [Point]) -> Verdict {
   spec beneath = bearers.count(bearer => piece.layers(bearer) > 0)
   claim (result.fate is :carried(_)) == is_good(piece, raisins, bearers)
@@ -62,9 +72,15 @@ fn bearers_under(piece: Piece, bearers: [Point]) -> List<Int> {
 
 pub fn judge_all(pieces: [Piece], raisins: [Oval], bearers: [Point]) -> List<Verdict> {
   claim result.size == pieces.size
+  claim every i in 0..pieces.size { result[i] == judge(pieces[i], raisins, bearers) }
   claim are_all_carried(result) == every piece in pieces { is_good(piece, raisins, bearers) }
 
   pieces.map(piece => judge(piece, raisins, bearers))
+}
+
+// Counting is what rules out a bearer with two pieces, since it isn't proved that none overlap.
+pub fn is_win(verdicts: [Verdict], bearer_count: Int) -> Bool {
+  verdicts.size == bearer_count and are_all_carried(verdicts)
 }
 
 pub fn are_all_carried(verdicts: [Verdict]) -> Bool {

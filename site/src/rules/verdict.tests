@@ -22,3 +22,11 @@ test "a bearer who stands in a notch or a hole is under nothing" {
 test "bearers under other pieces make no difference" {
   expect judge(slab(), [], [Point(-500, 0), Point(2000, 1000)]).fate == :carried(1)
 }
+
+// No cut is known to make pieces overlap, so these are laid one on the other by hand.
+test "it's no win if a bearer carries two pieces, or none" {
+  (middle, outside) = (Point(2000, 1000), Point(-500, 0))
+  expect is_win(judge_all([slab()], [], [middle]), 1)
+  expect not is_win(judge_all([slab(), slab()], [], [middle]), 1)
+  expect not is_win(judge_all([slab()], [], [middle, outside]), 2)
+}
