@@ -1,3 +1,4 @@
+import ../rules/gesture { drawn }
 import ../rules/model { expect_in_one_part }
 
 expect after(12) == 13 and after(last_number) == 1
@@ -15,6 +16,10 @@ fn check_crumb(number: Number) {
 
   // A hint shows these cuts, so they have to win when they're made again.
   expect level.is_won_by(level.cut(level.solution.cuts))
+  expect level.is_won_by(drawn(level.solution.whole, level.solution.cuts))
+  expect level.is_won_by(
+    drawn(level.solution.whole, level.solution.cuts.map(cut => cut.reversed()))
+  )
   expect level.solution.whole.rim.corners()
     .all(corner => corner.x.abs() < 4550 and corner.y.abs() < 3750)
 }

@@ -20,15 +20,24 @@ const bakes: List<Text> = [
 const thinnest_wall = 120
 
 pub fn invent(number: Int) -> Recipe {
+  claim result.bake() is not none
+
   var rng = random.new(number)
+  loop {
+    recipe = filled_recipe(edit rng)
+    if recipe.bake() is not none { return recipe }
+  }
+}
+
+fn filled_recipe(edit rng: Rng) -> Recipe {
   bearer_count = rng.between(3, 6)
   var recipe = plain_recipe(edit rng, bearer_count)
-  while recipe.bake() is none { recipe = plain_recipe(edit rng, bearer_count) }
+  while recipe.draft() is none { recipe = plain_recipe(edit rng, bearer_count) }
 
-  // Each filling moves the bearers, and is only kept if the crumb still bakes.
+  // Each filling moves the bearers, and is only kept if they still have room.
   for _ in 0..16 {
     richer = with_filling(edit rng, recipe)
-    if richer.bake() is not none { recipe = richer }
+    if richer.draft() is not none { recipe = richer }
     if recipe.raisins.size + recipe.holes.size >= bearer_count + 2 { break }
   }
 

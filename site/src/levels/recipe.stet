@@ -1,6 +1,6 @@
 // The few numbers that describe a crumb, and how they're baked into a level.
 import random
-import ../rules/level { Level }
+import ../rules/level { Draft, Level }
 import ../rules/piece { Piece }
 import ../rules/plane { Edge, Point }
 import ../rules/shapes { Oval, whole_piece }
@@ -23,10 +23,13 @@ pub data Recipe {
 pub fn Recipe.uncut(self) -> Piece { whole_piece(roughened(softened(softened(@corners))), @holes) }
 
 // It's none if the recipe doesn't make a level that's fair to play.
-pub fn Recipe.bake(self) -> Level? {
+pub fn Recipe.bake(self) -> Level? { Level.from_draft(try @draft()) }
+
+// This is baking, short of trying the hints.
+pub fn Recipe.draft(self) -> Draft? {
   if not @has_room_for_fillings() { return none }
-  level = try Level.from_cuts(@uncut(), @raisins, @cuts)
-  if is_roomy(level) { level } else { none }
+  draft = try Draft.from_cuts(@uncut(), @raisins, @cuts)
+  if is_roomy(draft) { draft } else { none }
 }
 
 // The weighing and the cutting both rely on raisins and holes lying apart, inside the outline.
@@ -47,10 +50,10 @@ fn may_touch(one: Oval, other: Oval) -> Bool {
 }
 
 // Each head is well inside its own piece, and doesn't hide a raisin.
-fn is_roomy(level: Level) -> Bool {
-  for i, bearer in level.bearers {
-    if level.solution.pieces[i].clearance(bearer) < head_radius * 3 / 2 { return false }
-    if level.raisins.any(
+fn is_roomy(draft: Draft) -> Bool {
+  for i, bearer in draft.bearers {
+    if draft.solution.pieces[i].clearance(bearer) < head_radius * 3 / 2 { return false }
+    if draft.raisins.any(
       raisin => raisin.center.distance(bearer) < raisin.long_radius + head_radius
     ) {
       return false

@@ -1,5 +1,6 @@
 // What a drag does to the cuts: it draws new ones, or moves one by a grip.
 import math { pi }
+import ./piece { Piece }
 import ./plane { Edge, Point }
 import ./slices { Slices }
 
@@ -64,6 +65,15 @@ pub fn Gesture.applied_to(self, slices: Slices) -> Slices {
   var cuts = slices.cuts
   cuts[grip.cut] = moved(cuts[grip.cut], grip.part, @path.to.minus(@path.from))
   Slices(slices.whole, cuts)
+}
+
+// The crumb after a player has dragged along each of these in turn.
+pub fn drawn(whole: Piece, strokes: [Edge]) -> Slices {
+  claim identical(result.whole, whole)
+
+  var slices = Slices(whole, [])
+  for path in strokes { slices = (Gesture { path }).applied_to(copy slices) }
+  slices
 }
 
 pub fn Gesture.is_tap(self) -> Bool {

@@ -1,5 +1,6 @@
 // A crumb with its bearers in place.
 import ./balance { balance_point }
+import ./gesture { drawn }
 import ./piece { Piece }
 import ./plane { Edge, Point }
 import ./shapes { Oval }
@@ -8,26 +9,49 @@ import ./verdict { Verdict, are_all_carried, is_good, is_solved, is_win, judge_a
 
 part proofs/level
 
+// A level whose hints haven't been tried yet. The oven makes many of these for each that it keeps.
+pub type Draft {
+  pub readonly raisins: List<Oval>,
+  pub readonly bearers: List<Point>,
+  pub readonly solution: Slices,
+}
+  claim are_well_placed(@bearers, @solution, @raisins)
+
 pub type Level {
   pub readonly raisins: List<Oval>,
   pub readonly bearers: List<Point>,
   // The crumb as it's cut by the known cuts that the bearers were placed from.
   pub readonly solution: Slices,
 }
-  // Every level can be solved.
-  claim every piece in @solution.pieces { is_good(piece, @raisins, @bearers) }
-  claim @bearers.size == @solution.pieces.size
-  // Nobody stands outside the crumb, or in a hole.
-  claim every bearer in @bearers { @solution.whole.layers(bearer) > 0 }
+  claim are_well_placed(@bearers, @solution, @raisins)
+  // Every level can be solved, by drawing its hints in order, each from end to end.
+  claim is_solved(drawn(@solution.whole, @solution.cuts).pieces, @raisins, @bearers)
+
+// Every known piece would be carried, and nobody stands outside the crumb or in a hole.
+spec fn are_well_placed(bearers: [Point], solution: Slices, raisins: [Oval]) -> Bool {
+  bearers.size == solution.pieces.size
+    and (every piece in solution.pieces { is_good(piece, raisins, bearers) })
+    and every bearer in bearers { solution.whole.layers(bearer) > 0 }
+}
 
 // Makes the cuts, and stands a bearer at the balance point of each piece. It's none if that doesn't
 // make a level, as when a piece balances over a hole.
-pub fn Level.from_cuts(crumb: Piece, raisins: [Oval], cuts: [Edge]) -> Level? {
+pub fn Draft.from_cuts(crumb: Piece, raisins: [Oval], cuts: [Edge]) -> Draft? {
   solution = Slices(crumb, cuts)
   bearers = solution.pieces.filter_map(piece => balance_point(piece, raisins))
   if solution.cuts.size != cuts.size or bearers.size != solution.pieces.size { return none }
   if not bearers.all(bearer => crumb.covers(bearer)) { return none }
   if not are_all_carried(judge_all(solution.pieces, raisins, bearers)) { return none }
+  Draft { raisins, bearers, solution }
+}
+
+// It's none if the hints don't win. A hint is a cut with its ends rounded, and a stroke along it
+// can be too short to count, or can slip to the other side of something that the cut grazed.
+pub fn Level.from_draft(take draft: Draft) -> Level? {
+  Draft { raisins, bearers, solution } = take draft
+  redrawn = drawn(solution.whole, solution.cuts)
+  if not is_win(judge_all(redrawn.pieces, raisins, bearers), bearers.size) { return none }
+  proof pairing_off(redrawn.pieces, bearers)
   Level { raisins, bearers, solution }
 }
 

@@ -1,7 +1,12 @@
 import ./samples { circle, line, slab }
+import ./shapes { whole_piece }
+
+fn from_cuts(crumb: Piece, cuts: [Edge]) -> Level? {
+  Level.from_draft(try Draft.from_cuts(crumb, [], cuts))
+}
 
 fn lopsided() -> Level {
-  Level.from_cuts(slab(), [], [line(1000, 0, 1000, 2000)]) else panic("it isn't a level")
+  from_cuts(slab(), [line(1000, 0, 1000, 2000)]) else panic("it isn't a level")
 }
 
 test "the bearers stand at the balance points of the known pieces" {
@@ -23,6 +28,14 @@ test "trimming a piece into balance loses, since the trimming is left over" {
 }
 
 test "there's no level if a known cut misses, or a piece balances over its hole" {
-  expect Level.from_cuts(slab(), [], [line(5000, 0, 5000, 2000)]) is none
-  expect Level.from_cuts(slab([circle(1000, 1000, 300)]), [], [line(2000, 0, 2000, 2000)]) is none
+  expect from_cuts(slab(), [line(5000, 0, 5000, 2000)]) is none
+  expect from_cuts(slab([circle(1000, 1000, 300)]), [line(2000, 0, 2000, 2000)]) is none
+}
+
+test "there's no level if a hint is so short that a stroke along it would only be a tap" {
+  width = each(240, 260)
+  strip = whole_piece([Point(0, 0), Point(4000, 0), Point(4000, width), Point(0, width)], [])
+  cuts = [line(1000, 0, 1000, width)]
+  expect Draft.from_cuts(strip, [], cuts) is not none
+  expect (from_cuts(strip, cuts) is none) == (width == 240)
 }
