@@ -4,6 +4,8 @@
 // each direction. The two copies cancel, which is why cutting can't lose or invent any crumb.
 import ./plane { Edge, Point }
 
+part proofs/ring
+
 spec fn is_path(edges: [Edge], from: Point, to: Point) -> Bool {
   edges.size > 0
     and edges[0].from == from
@@ -50,6 +52,24 @@ pub fn Ring.corners(self) -> List<Point> { @edges.map(edge => edge.from) }
 
 // This is 1 inside a rim, -1 inside a hole, and 0 outside either.
 pub fn Ring.winding(self, point: Point) -> Int { winding_of(@edges, point) }
+
+// This is 1 inside a triangle that runs clockwise, -1 inside one that doesn't, and 0 outside.
+spec fn in_triangle(apex: Point, edge: Edge, point: Point) -> Int {
+  (a, b, c) = (Edge(apex, edge.from).side(point), edge.side(point), Edge(edge.to, apex).side(point))
+  if a > 0 and b > 0 and c > 0 { 1 } else if a < 0 and b < 0 and c < 0 { -1 } else { 0 }
+}
+
+// The inside test is right. A ring covers just the ground of the triangles that its edges make with
+// any apex, which are the ones that are weighed. This leaves out points in line with their sides.
+pub proof fn covers_its_triangles(ring: Ring, apex: Point, point: Point) {
+  require every edge in ring.edges {
+    edge.side(point) != 0 and Edge(apex, edge.from).side(point) != 0
+  }
+
+  claim ring.winding(point) == ring.edges.sum(edge => in_triangle(apex, edge, point))
+
+  fan_of_path(ring.edges, ring.edges.size, apex, point)
+}
 
 // The same ring, beginning with the given edge, or none if that isn't one of its edges.
 pub fn Ring.starting_with(self, edge: Edge) -> Ring? {
