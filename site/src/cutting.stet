@@ -1,15 +1,12 @@
-// The player's cuts, and the drag that's changing them.
-import extra/undo { History }
+// The drag that's changing the player's cuts, and the other ways to change them.
+import ./attempt { Move }
 import ./sound
 import ./puzzle
-import ./rules/gesture { Gesture, Grip, grip_near, stroke_between }
+import ./rules/gesture { Gesture, Grip, grip_near }
 import ./rules/plane { Edge, Point }
-import ./rules/slices { Slices }
-import ./rules/verdict { is_win }
 
-// These leave out a drag that's still going on.
-var settled = puzzle.level.cut([])
-var history = History<Slices>.new(max_steps: 100)
+// This leaves out a drag that's still going on.
+live settled = puzzle.current.slices
 
 // Only the pointer that began a drag can move or end it.
 data Drag { pointer: Int, gesture: Gesture }
@@ -17,17 +14,12 @@ data Drag { pointer: Int, gesture: Gesture }
 var drag: Drag? = none
 
 pub live gesture = @drag?.gesture
-pub live slices = if @gesture is some(gesture) { gesture.applied_to(@settled) } else { @settled }
-pub live verdicts = puzzle.level.judge(@slices)
-pub live would_win = is_win(@verdicts, puzzle.level.bearers.size)
-pub live can_undo = @history.can_undo()
-pub live can_redo = @history.can_redo()
-
-pub fn reset() {
-  cancel_drag()
-  @settled = puzzle.level.cut([])
-  @history.clear()
-}
+live outlook = puzzle.current.outlook(@gesture)
+pub live slices = @outlook.slices
+pub live verdicts = @outlook.verdicts
+pub live would_win = @outlook.would_win
+pub live can_undo = puzzle.current.can_undo()
+pub live can_redo = puzzle.current.can_redo()
 
 pub fn press(pointer: Int, point: Point, reach: Int) {
   if @drag is some(drag) and drag.pointer != pointer { return }
@@ -40,54 +32,31 @@ pub fn move(pointer: Int, point: Point) {
 }
 
 pub fn release(pointer: Int) {
-  if @drag?.pointer == pointer { settle(@slices) }
+  if @drag is some(drag) and drag.pointer == pointer { make(:drag(drag.gesture)) }
 }
 
 pub fn cancel_drag() { @drag = none }
 
-fn settle(take after: Slices) {
+// Returns whether the move made a new cut.
+fn make(action: Move) -> ignorable Bool {
   cancel_drag()
-  if after.cuts.size > @settled.cuts.size { sound.play(:snip) }
-  if after.cuts != @settled.cuts { @history.record(replace(edit @settled, after)) }
+  before = @settled.cuts.size
+  puzzle.make(action)
+  is_new = @settled.cuts.size > before and action is not :undo | :redo
+  if is_new { sound.play(:snip) }
+  is_new
 }
 
-// Moves a grip as a drag would. While a key is held, its repeats all count as one step to undo.
 pub fn nudge(grip: Grip, shift: Point, is_repeat: Bool) {
-  if @drag is not none { return }
-  after = (Gesture { path: Edge(Point(0, 0), shift), grip }).applied_to(@settled)
-
-  // An arrow key stops at the edge, and never removes a cut.
-  if after.cuts.size < @settled.cuts.size { return }
-  if is_repeat and @can_undo and not @can_redo { @settled = after } else { settle(after) }
+  if @drag is none { make(:nudge(grip, shift, is_repeat)) }
 }
 
 pub fn remove(cut: Int) {
-  if @drag is not none { return }
-  settle(puzzle.level.cut(@settled.cuts[..cut] + @settled.cuts[cut + 1..]))
+  if @drag is none { make(:remove(cut)) }
 }
 
-// Cuts between two bearers who share a piece, for someone who can't drag. It returns false if there
-// are no such bearers.
-pub fn add_cut() -> Bool {
-  cancel_drag()
-  crowded = @verdicts.first_where(verdict => verdict.fate is :shared) else return false
-  var after = @settled
-  if not after.cut(stroke_between(crowded.bearers.map(i => puzzle.level.bearers[i]))) {
-    return false
-  }
-
-  settle(after)
-  true
-}
-
-pub fn undo_step() {
-  cancel_drag()
-  @history.undo(edit @settled)
-}
-
-pub fn redo_step() {
-  cancel_drag()
-  @history.redo(edit @settled)
-}
-
-pub fn clear() { settle(puzzle.level.cut([])) }
+// It returns false if there are no two bearers to cut between.
+pub fn add_cut() -> Bool { make(:add_cut) }
+pub fn undo_step() { make(:undo) }
+pub fn redo_step() { make(:redo) }
+pub fn clear() { make(:clear) }

@@ -23,7 +23,7 @@ pub fn go_to(crumb: Number) {
 
 pub fn start(crumb: Number) {
   puzzle.reset(crumb)
-  cutting.reset()
+  cutting.cancel_drag()
   lifting.reset()
 }
 

@@ -1,6 +1,6 @@
 import test_tabs { BrowserTab, css, open_tab }
 import ./levels/catalog
-import ./player { drag, lift, news, piece_count, position }
+import ./player { begin_drag, drag, lift, news, piece_count, position }
 import ./rules/plane { Edge, Point }
 import ./rules/samples { line }
 
@@ -95,6 +95,22 @@ test "choosing the crumb that's just been won starts it again" {
   tab.click("All crumbs")
   tab.click(css(".jar:first-child"))
   expect piece_count(tab) == 1 and tab.count(css(".heading .lit")) == 3
+}
+
+test "neither cuts nor a drag are carried over to another crumb" {
+  tab = open_still("/?crumb=1")
+  solve(tab, 1)
+  tab.click("Next crumb")
+  expect tab.is_disabled("Undo")
+  drag(tab, line(0, -3000, 0, 3000))
+  drag(tab, line(-4000, 900, 4000, 900))
+  tab.click("Undo")
+  begin_drag(tab, line(1500, -3000, 1500, 3000))
+  expect piece_count(tab) == 3
+  tab.back()
+  tab.pointer_up()
+  expect title(tab) == ["First Bite"] and piece_count(tab) == 1
+  expect tab.is_disabled("Undo") and tab.is_disabled("Redo")
 }
 
 test "a loss saves nothing" {

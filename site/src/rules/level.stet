@@ -62,13 +62,12 @@ pub fn Level.cut(self, cuts: [Edge]) -> Slices {
 }
 
 pub fn Level.judge(self, slices: Slices) -> List<Verdict> {
+  proved require identical(slices.whole, @solution.whole)
   claim are_all_carried(result)
     == every piece in slices.pieces { is_good(piece, @raisins, @bearers) }
 
   // A win gives every bearer exactly one piece, and cuts that solve the crumb always win.
-  claim if identical(slices.whole, @solution.whole) {
-    is_win(result, @bearers.size) == is_solved(slices.pieces, @raisins, @bearers)
-  }
+  claim is_win(result, @bearers.size) == is_solved(slices.pieces, @raisins, @bearers)
 
   // Nobody wins while a speck of the crumb stays behind.
   claim if are_all_carried(result) {
@@ -85,4 +84,8 @@ pub fn Level.judge(self, slices: Slices) -> List<Verdict> {
   judge_all(slices.pieces, @raisins, @bearers)
 }
 
-pub fn Level.is_won_by(self, slices: Slices) -> Bool { is_win(@judge(slices), @bearers.size) }
+pub fn Level.is_won_by(self, slices: Slices) -> Bool {
+  proved require identical(slices.whole, @solution.whole)
+
+  is_win(@judge(slices), @bearers.size)
+}

@@ -1,0 +1,131 @@
+// One try at one crumb: the cuts that have been made, and the help that has been had.
+import extra/undo { History }
+import ./levels/catalog { Number }
+import ./levels/recipe { Recipe }
+import ./rules/gesture { Gesture, Grip, stroke_between }
+import ./rules/level { Level }
+import ./rules/plane { Edge, Point }
+import ./rules/scores { Help }
+import ./rules/slices { Slices }
+import ./rules/verdict { Verdict, is_solved, is_win, judge }
+
+pub type Attempt {
+  pub readonly number: Number,
+  pub readonly recipe: Recipe,
+  pub readonly level: Level,
+  pub readonly slices: Slices,
+  history: History<Slices>,
+  pub readonly help: Help = :unaided,
+  pub readonly wants_dots: Bool = false,
+  pub readonly hints_shown: Int = 0,
+}
+  // The crumb is the one that the number names, and the cuts are in that crumb.
+  claim identical(@recipe, catalog.recipe(@number))
+  claim @recipe.bake() is some(baked) and identical(@level, baked)
+  claim identical(@slices.whole, @level.solution.whole)
+
+  // Help that's on show has been paid for, and nothing but a fresh start gives it back.
+  claim 0 <= @hints_shown <= @level.solution.cuts.size
+  claim if @hints_shown > 0 { @help.stars == 1 }
+  claim if @shows_dots() and @number > 3 { @help.stars <= 2 }
+  claim every method { @number == old @number and @help.stars <= old @help.stars }
+
+  // Nothing else costs a star.
+  claim every method except [want_dots, show_hint] { @help == old @help }
+
+pub fn Attempt.new(number: Number) -> Attempt {
+  claim result.number == number and result.slices.cuts.is_empty() and result.help.stars == 3
+
+  recipe = catalog.recipe(number)
+  level = recipe.bake() else panic("the recipe doesn't bake")
+  slices = level.cut([])
+  Attempt { number, recipe, level, slices, history: History<Slices>.new(max_steps: 100) }
+}
+
+pub fn Attempt.shows_dots(self) -> Bool { @wants_dots or catalog.is_lesson(@number) }
+pub fn Attempt.has_more_hints(self) -> Bool { @hints_shown < @level.solution.cuts.size }
+pub fn Attempt.can_undo(self) -> Bool { @history.can_undo() }
+pub fn Attempt.can_redo(self) -> Bool { @history.can_redo() }
+
+pub fn Attempt.want_dots(edit self, is_wanted: Bool) {
+  claim @help.stars == min(old @help.stars, if is_wanted and @number > 3 { 2 } else { 3 })
+
+  @wants_dots = is_wanted
+  if is_wanted and not catalog.is_lesson(@number) { @help = @help.and_also(:dots) }
+}
+
+pub fn Attempt.show_hint(edit self) {
+  if not @has_more_hints() { return }
+  @hints_shown += 1
+  @help = @help.and_also(:hint)
+}
+
+// The pieces as they lie, and what would become of each.
+pub data Outlook { slices: Slices, verdicts: List<Verdict>, would_win: Bool }
+
+// `drag` is one that's still going on.
+pub fn Attempt.outlook(self, drag: Gesture?) -> Outlook {
+  spec raisins = @level.raisins
+  spec bearers = @level.bearers
+  claim identical(result.slices.whole, @level.solution.whole)
+  claim if drag is none { identical(result.slices, @slices) }
+  claim result.verdicts.size == result.slices.pieces.size
+  claim every i, piece in result.slices.pieces {
+    result.verdicts[i] == judge(piece, raisins, bearers)
+  }
+
+  claim result.would_win == is_solved(result.slices.pieces, raisins, bearers)
+
+  slices = if drag is some(gesture) { gesture.applied_to(@slices) } else { @slices }
+  verdicts = @level.judge(slices)
+  would_win = is_win(verdicts, @level.bearers.size)
+  Outlook { slices, verdicts, would_win }
+}
+
+// A move says what to do, and never brings pieces of its own, which could be another crumb's.
+pub type Move =
+  | drag(Gesture)
+  | nudge(grip: Grip, shift: Point, is_repeat: Bool)
+  | remove(cut: Int)
+  | add_cut
+  | clear
+  | undo
+  | redo
+
+pub fn Attempt.make(edit self, move: Move) {
+  match move {
+    :drag(gesture) => @settle(gesture.applied_to(@slices))
+    :nudge(grip, shift, is_repeat) => @nudge(grip, shift, is_repeat)
+    :remove(cut) => @settle(@level.cut(@slices.cuts[..cut] + @slices.cuts[cut + 1..]))
+    :add_cut => @add_cut()
+    :clear => @settle(@level.cut([]))
+    :undo | :redo => {
+      if move is :undo { @history.undo(edit @slices) } else { @history.redo(edit @slices) }
+
+      // A claim can't speak of what's inside the history.
+      if @slices.whole != @level.solution.whole { panic("the history has another crumb's cuts") }
+    }
+  }
+}
+
+fn Attempt.settle(edit self, take after: Slices) {
+  proved require identical(after.whole, @slices.whole)
+
+  if after.cuts != @slices.cuts { @history.record(replace(edit @slices, after)) }
+}
+
+// Moves a grip as a drag would. While a key is held, its repeats all count as one step to undo.
+fn Attempt.nudge(edit self, grip: Grip, shift: Point, is_repeat: Bool) {
+  after = (Gesture { path: Edge(Point(0, 0), shift), grip }).applied_to(@slices)
+
+  // An arrow key stops at the edge, and never removes a cut.
+  if after.cuts.size < @slices.cuts.size { return }
+  if is_repeat and @can_undo() and not @can_redo() { @slices = after } else { @settle(after) }
+}
+
+// Cuts between two bearers who share a piece, if any do, for someone who can't drag.
+fn Attempt.add_cut(edit self) {
+  crowded = @level.judge(@slices).first_where(verdict => verdict.fate is :shared) else return
+  var after = @slices
+  if after.cut(stroke_between(crowded.bearers.map(i => @level.bearers[i]))) { @settle(after) }
+}
