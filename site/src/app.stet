@@ -1,12 +1,22 @@
 import site
+import ./attempt { Win }
 import ./keys
+import ./lifting
 import ./panel/controls { Controls }
 import ./panel/guide { Guide }
 import ./panel/heading { Heading }
+import ./progress
+import ./rules/scores { Scores }
 import ./scene/board { Board }
+import ./sound
 
 // The page works in any folder of any site.
 const config = site.Config { base: "./" }
+
+// Stars are only saved as the bearers stand up, and only from a Win.
+claim never uses Storage.set except [progress.record, sound.toggle]
+claim never uses progress.record except [lifting.stand_up]
+claim never uses Scores.record except [Win.add_to]
 
 view Page() {
   <main class="game light" on.keydown={keys.press(event)}>

@@ -5,7 +5,7 @@ import ./levels/recipe { Recipe }
 import ./rules/gesture { Gesture, Grip, stroke_between }
 import ./rules/level { Level }
 import ./rules/plane { Edge, Point }
-import ./rules/scores { Help }
+import ./rules/scores { Help, Scores, Stars }
 import ./rules/slices { Slices }
 import ./rules/verdict { Verdict, is_solved, is_win, judge }
 
@@ -80,6 +80,34 @@ pub fn Attempt.outlook(self, drag: Gesture?) -> Outlook {
   verdicts = @level.judge(slices)
   would_win = is_win(verdicts, @level.bearers.size)
   Outlook { slices, verdicts, would_win }
+}
+
+// Stars that have been earned. Other files can't make one of these, or change it.
+pub type Win { pub readonly number: Number, pub readonly stars: Stars }
+
+pub fn Win.add_to(self, edit scores: Scores) {
+  claim every number: Int {
+    scores.stars(number)
+      == max((old scores).stars(number), if number == @number { @stars } else { 0 })
+  }
+
+  scores.record(@number, @stars)
+}
+
+// It's none unless the cuts solve the crumb.
+pub fn Attempt.win(self) -> Win? {
+  claim (result is not none) == is_solved(@slices.pieces, @level.raisins, @level.bearers)
+  claim if result is some(win) { win.number == @number and win.stars == @help.stars }
+
+  // A win always counts for something, but never for as much as one that had less help.
+  claim if result is some(win) {
+    win.stars >= 1
+      and (@hints_shown == 0 or win.stars == 1)
+      and (not @wants_dots or @number <= 3 or win.stars <= 2)
+  }
+
+  if not @level.is_won_by(@slices) { return none }
+  Win { number: @number, stars: @help.stars }
 }
 
 // A move says what to do, and never brings pieces of its own, which could be another crumb's.

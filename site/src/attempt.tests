@@ -50,3 +50,14 @@ test "a drag that's still going on is in the outlook, but not in the attempt" {
   expect outlook.would_win and outlook.slices.pieces.size == 2
   expect not attempt.outlook(none).would_win
 }
+
+test "a win is for this crumb, and is worth what its help allows" {
+  var attempt = Attempt(4)
+  expect attempt.win() is none
+  attempt.make(:drag(Gesture { path: attempt.level.solution.cuts[0] }))
+  expect attempt.win() == Win { number: 4, stars: 3 }
+  attempt.show_hint()
+  expect attempt.win() == Win { number: 4, stars: 1 }
+  attempt.make(across)
+  expect attempt.win() is none
+}

@@ -20,6 +20,13 @@ pub data Lift { cuts: List<Edge>, verdicts: List<Verdict> }
 
 pub var last: Lift? = none
 
+// What's shown while the bearers stand is what was judged, and saved, as they stood up.
+tested claim if @is_standing {
+  @last?.cuts == cutting.slices.cuts and cutting.gesture is none
+}
+
+tested claim if @is_won { progress.scores.stars(puzzle.number) >= puzzle.help.stars }
+
 pub fn reset() {
   crouch()
   @last = none
@@ -30,7 +37,7 @@ pub fn stand_up() {
   if @is_standing { return }
   cutting.cancel_drag()
   @last = Lift { cuts: cutting.slices.cuts, verdicts: cutting.verdicts }
-  if cutting.would_win { progress.record(puzzle.number, puzzle.help.stars) }
+  if puzzle.current.win() is some(win) { progress.record(win) }
   is_still = Window.matches_media("(prefers-reduced-motion: reduce)")
   @standing_for = if is_still { parade.home_time } else { 0.0 }
   if not is_still { sound.play(:heave) }

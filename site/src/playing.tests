@@ -129,6 +129,43 @@ test "Back in the middle of a lift opens the earlier crumb afresh" {
   expect title(tab) == ["First Bite"] and news(tab) == ["Pip and Bram are under the same piece."]
 }
 
+test "a win that's only in a drag, or has been undone, saves nothing" {
+  tab = open_still("/")
+  begin_drag(tab, known_cuts(1)[0])
+  expect news(tab) == ["Every piece balances. Up they get!"]
+  if each(true, false) {
+    tab.pointer_up()
+    tab.click("Undo")
+  }
+
+  tab.press("s")
+  expect news(tab)[0] == "Nobody made it home." and tab.stored(:local, "scores") is none
+}
+
+test "help that's had by the keyboard after the cuts are made still costs its stars" {
+  (key, saved) = each(("d", `{"best":[[4,2]]}`), ("h", `{"best":[[4,1]]}`))
+  tab = open_still("/?crumb=4")
+  drag(tab, known_cuts(4)[0])
+  tab.press(key)
+  tab.press("control+z")
+  tab.press("control+shift+z")
+  tab.press("s")
+  expect tab.stored(:local, "scores") == saved
+}
+
+test "two tabs that are open together keep each other's stars, and the better of two wins" {
+  (one, other) = (open_still("/?crumb=4"), open_still("/?crumb=4"))
+  other.click("Hint")
+  solve(one, 4)
+  solve(other, 4)
+  other.click("Next crumb")
+  solve(other, 5)
+  one.click("Play this one again")
+  one.click("Balance dots")
+  solve(one, 4)
+  expect one.stored(:local, "scores") == `{"best":[[4,3],[5,3]]}`
+}
+
 test "an address that names no crumb, or scores that can't be read, lead to the first" {
   tab = open_tab("/?crumb={each("0", "-3", "cake", "100000000")}")
   expect title(tab) == ["First Bite"]

@@ -1,9 +1,10 @@
 // What's kept in the browser between visits.
 import storage
-import ./rules/scores { Scores, Stars }
+import ./attempt { Win }
+import ./rules/scores { Scores }
 
 live saved = storage.slot("scores", Scores {})
 
 pub live scores = @saved.value
 
-pub fn record(number: Int, stars: Stars) { @saved.change(it => it.record(number, stars)) }
+pub fn record(win: Win) { @saved.change(it => win.add_to(edit it)) }
