@@ -184,11 +184,13 @@ fn clipped(take corners: List<Point>, window: [Point]) -> List<Point> {
 }
 
 fn right_of(line: Edge, corners: [Point]) -> List<Point> {
-  var kept = List<Point>()
+  var kept = List<Point>(), is_right = corners.size > 0 and line.side(corners[0]) > 0
   for i, corner in corners {
-    if line.side(corner) > 0 { kept.push(corner) }
+    if is_right { kept.push(corner) }
     next = corners[(i + 1) % corners.size]
-    if Edge(corner, next).crossing(line) is some(crossing) { kept.push(crossing) }
+    if (line.side(next) > 0) == is_right { continue }
+    is_right = not is_right
+    kept.push(Edge(corner, next).crossing(line) else panic("the edge doesn't cross the line"))
   }
 
   kept

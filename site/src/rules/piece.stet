@@ -34,10 +34,10 @@ pub fn Piece.is_in_one_part(self) -> Bool {
 pub fn Piece.clearance(self, point: Point) -> Int {
   var least = Int.max_value()
   for ring in @rings() {
-    for edge in ring.edges { least = min(least, edge.distance(point)) }
+    for edge in ring.edges { least = min(least, edge.squared_distance(point)) }
   }
 
-  least
+  least.isqrt()
 }
 
 // One stretch of a cut, which passes through solid crumb. It runs from the first corner of `entry`,

@@ -82,9 +82,10 @@ pub fn Edge.crossing(self, line: Edge) -> Point? {
   @part_way(start.abs(), start.abs() + end.abs())
 }
 
-pub fn Edge.distance(self, point: Point) -> Int {
-  if @span() == 0 { return point.distance(@from) }
-  point.distance(@part_way(@along(point).clamp(0, @span()), @span()))
+pub fn Edge.squared_distance(self, point: Point) -> Int {
+  (far, end) = (@along(point), @span())
+  if far <= 0 { return point.squared_distance(@from) }
+  point.squared_distance(if far >= end { @to } else { @part_way(far, end) })
 }
 
 // A ray that runs right from the point scores 1 for an edge that it meets going down, and -1 for

@@ -14,9 +14,10 @@ test "an edge crosses a line anywhere along that line, but only between its own 
 }
 
 test "the distance to an edge is to its nearest point" {
-  expect eastward.distance(Point(40, -7)) == 7
-  expect eastward.distance(Point(103, 4)) == 5
-  expect Edge(Point(0, 0), Point(0, 0)).distance(Point(3, 4)) == 5
+  expect eastward.squared_distance(Point(40, -7)) == 7 * 7
+  expect eastward.squared_distance(Point(103, 4)) == 5 * 5
+  expect eastward.squared_distance(Point(-6, 8)) == 10 * 10
+  expect Edge(Point(0, 0), Point(0, 0)).squared_distance(Point(3, 4)) == 5 * 5
 }
 
 test "stops are evenly spaced and leave out the ends" {
