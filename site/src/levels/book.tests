@@ -80,3 +80,25 @@ test "pieces with parts of raisins and holes are weighed as the model says" (
   expect_weighed_as_by_rows(pieces, recipes[page].raisins)
   for piece in pieces { expect_covered_as_by_rows(piece) }
 }
+
+fn corners_of(slices: Slices) -> Set<Point> {
+  Set.of(slices.pieces.flat_map(piece => piece.rings()).flat_map(ring => ring.corners()))
+}
+
+// A head is well inside its piece, so such a cut never takes off a mere speck. It may step aside by
+// 32 units, and rounding adds 2.
+test "a cut over a bearer's head is always made, and where it's drawn" (page: Page, seed: Int) {
+  set_time_limit(120s)
+  level = baked(recipes[page])
+  var rng = random.new(seed), slices = copy level.solution
+  head = level.bearers[rng.below(level.bearers.size)]
+  stroke = Edge(head, head.toward(7.0 * rng.float(), 260.0))
+  expect slices.cut(stroke)
+  made = slices.cuts[slices.cuts.size - 1]
+  expect stroke.along(made.from) < 0 and stroke.along(made.to) > stroke.span()
+  expect [made.from, made.to].all(end => stroke.side(end).abs() <= 34 * stroke.length())
+  known = corners_of(level.solution)
+  for corner in corners_of(slices) {
+    expect known.has(corner) or made.squared_distance(corner) <= 2 * 2
+  }
+}
