@@ -75,6 +75,20 @@ test "a peek at the dots costs a star, even once they're off again" {
   expect tab.stored(:local, "scores") == `{"best":[[4,3]]}`
 }
 
+test "nothing tells a good cut from a bad one until a star has been paid for the dots" {
+  (cut, told) = each(
+    (known_cuts(4)[0], "Every piece balances. Up they get!"),
+    (line(-3500, -600, 3500, -600), "leans"),
+  )
+  tab = open_still("/?crumb=4")
+  drag(tab, cut)
+  expect news(tab) == ["Everyone has one piece. Will they balance?"]
+  expect tab.count(css(".board .dot, .balanced, .pull")) == 0
+  expect tab.count(css(".board [data-mood=waiting]")) == 2
+  tab.click("Balance dots")
+  expect news(tab)[0].contains(told) and tab.count(css(".board .dot, .balanced, .pull")) == 4
+}
+
 test "hints show the known cuts one at a time, and leave one star" {
   tab = open_still("/?crumb=5")
   tab.click("Hint")
