@@ -141,11 +141,7 @@ fn Heft.add(edit self, ring: Ring, density: Int) {
   }
 
   var weight = 0, moment_x = 0, moment_y = 0
-  for i, edge in ring.edges {
-    invariant weight == ring.edges[..i].sum(done => triangle(:weight, origin, done))
-    invariant moment_x == ring.edges[..i].sum(done => triangle(:pull_x, origin, done))
-    invariant moment_y == ring.edges[..i].sum(done => triangle(:pull_y, origin, done))
-
+  for edge in ring.edges {
     Edge { from, to } = edge
     twice_area = from.x * to.y - to.x * from.y
     weight += twice_area

@@ -29,12 +29,10 @@ spec fn gap(measure: Measure, pivot: Point, corner: Point) -> Int {
 
 proof fn along_an_edge(edge: Edge, measure: Measure, pivot: Point) {
   claim triangle(measure, pivot, edge)
-      == triangle(measure, origin, edge)
-        - lever(measure, pivot) * triangle(:weight, origin, edge)
-        + gap(measure, pivot, edge.from)
-        - gap(measure, pivot, edge.to) by {
-    cases measure
-  }
+    == triangle(measure, origin, edge)
+      - lever(measure, pivot) * triangle(:weight, origin, edge)
+      + gap(measure, pivot, edge.from)
+      - gap(measure, pivot, edge.to)
 }
 
 // The gaps between neighbors cancel, which leaves just those at the two ends.

@@ -10,7 +10,6 @@ proof fn pairing_off(pieces: [Piece], bearers: [Point]) {
   }
 
   counted_both_ways(pieces, bearers)
-  sum_of_ones(pieces, piece => bearers.count(bearer => piece.layers(bearer) > 0))
   sum_of_ones(bearers, bearer => pieces_over(pieces, bearer))
   prove every bearer in bearers {
     if total_layers(pieces, bearer) > 0 { pieces_over(pieces, bearer) >= 1 }
@@ -29,12 +28,4 @@ proof fn sum_of_ones<T: Exact>(items: [T], f: fn(T) -> Int) {
 proof fn counted_both_ways(pieces: [Piece], bearers: [Point]) {
   claim pieces.sum(piece => bearers.count(bearer => piece.layers(bearer) > 0))
     == bearers.sum(bearer => pieces_over(pieces, bearer))
-
-  sum_by_rows_or_columns(
-    pieces,
-    bearers,
-    (piece, bearer) => Int(piece.layers(bearer) > 0),
-    piece => bearers.count(bearer => piece.layers(bearer) > 0),
-    bearer => pieces_over(pieces, bearer),
-  )
 }

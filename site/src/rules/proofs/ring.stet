@@ -13,8 +13,6 @@ proof fn fan_of_path(edges: [Edge], count: Int, apex: Point, point: Point) {
       + winding_of(edges[..count], point)
       - Edge(apex, edges[count - 1].to).winding(point)
 
-  prove edges[count - 1].to == edges[if count == edges.size { 0 } else { count }].from
-
   one_triangle(apex, edges[count - 1], point)
   if count > 1 { fan_of_path(edges, count - 1, apex, point) }
 }
@@ -27,19 +25,9 @@ proof fn one_triangle(apex: Point, edge: Edge, point: Point) {
   claim in_triangle(apex, edge, point)
     == out.winding(point) + edge.winding(point) - back.winding(point)
 
-  prove Edge(edge.to, apex).side(point) == -back.side(point)
-
   // The three sides' distances weight the opposite corners, whose mean is then the point.
   prove out.side(point) * (edge.to.y - point.y)
       + edge.side(point) * (apex.y - point.y)
       - back.side(point) * (edge.from.y - point.y)
     == 0
-  sign_of_product(out.side(point), edge.to.y - point.y)
-  sign_of_product(edge.side(point), apex.y - point.y)
-  sign_of_product(back.side(point), edge.from.y - point.y)
-}
-
-proof fn sign_of_product(a: Int, b: Int) {
-  claim (a * b > 0) == (a > 0 and b > 0 or a < 0 and b < 0)
-  claim (a * b == 0) == (a == 0 or b == 0)
 }

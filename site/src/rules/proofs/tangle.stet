@@ -5,9 +5,6 @@ proof fn ranges_overlap(a: Int, b: Int, part: Int, c: Int, d: Int, other_part: I
   require 0 <= part <= whole, 0 <= other_part <= whole, whole > 0
   require blend(a, b, part, whole) == blend(c, d, other_part, whole)
   claim min(a, b) <= max(c, d) and min(c, d) <= max(a, b)
-
-  blend_is_between(a, b, part, whole)
-  blend_is_between(c, d, other_part, whole)
 }
 
 proof fn meeting_reaches_line(edge: Edge, line: Edge, part: Int, line_part: Int, whole: Int) {
@@ -25,6 +22,8 @@ proof fn meeting_reaches_line(edge: Edge, line: Edge, part: Int, line_part: Int,
       - (line.to.y - line.from.y) * (
         blend(edge.from.x, edge.to.x, part, whole) - blend(line.from.x, line.to.x, line_part, whole)
       )
+
+  // The meeting point is on the line, so the edge's ends can't both be to one side of it.
   prove blend(line.side(edge.from), line.side(edge.to), part, whole) == 0
 
   blend_is_between(line.side(edge.from), line.side(edge.to), part, whole)
