@@ -55,6 +55,9 @@ pub fn Attempt.want_dots(edit self, is_wanted: Bool) {
 }
 
 pub fn Attempt.show_hint(edit self) {
+  claim @hints_shown == min(old @hints_shown + 1, @level.solution.cuts.size)
+  claim @hints_shown > old @hints_shown or @help == old @help
+
   if not @has_more_hints() { return }
   @hints_shown += 1
   @help = @help.and_also(:hint)
