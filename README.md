@@ -29,33 +29,53 @@ The brief leaves these to the page:
 - A raisin weighs eight times as much as bread, and a hole weighs nothing. A cut through a raisin gives each piece its share.
 - A head is the round hood that's drawn, and its edge counts. A bearer is under the piece that covers the middle of their head.
 - A stroke cuts each piece that it goes more than halfway across, or else the one that it goes furthest into. The cut always reaches that piece's edges. One that would only take off a speck isn't made.
+- A piece is all in one part. A cut that would graze a hole or an edge, and so pinch a piece in two, is slid aside by up to about three pixels. If that doesn't help, it isn't made.
 - Moving or removing a cut remakes the later ones, and drops any that no longer part a piece.
-- A win is worth three stars, or two if the balance dots were turned on, or one after a hint. The first three crumbs show their dots for free.
+- A win is worth three stars, or two if the balance dots were turned on, or one after a hint. The first three crumbs show their dots for free. Help is forgotten when a crumb is started afresh, and so are the cuts.
+- The same number always gives the same crumb. If levels/links.tests fails, links that people have shared have changed.
 - The browser keeps the best stars for each crumb, and whether sound is on. It doesn't keep cuts.
+
+Two questions are open for the owner. Mending either would change some of the oven's crumbs, so both are left as they were.
+
+- Should a piece's neck have a least width? Today any width holds, even one that's too thin to see.
+- Should the oven throw out a crumb whose hint passes very close to a hole? In about one crumb in 200, a stroke that's two pixels off its hint can lose.
 
 ## What's proved
 
 These hold for every crumb and every set of cuts, for calls that return.
 
 - **Cutting never loses or invents crumb.** At every point, the pieces add up to just what the whole crumb had there. Each outline stays closed, and each cut makes exactly one more piece.
-- **A piece is carried exactly when** one bearer is under it and the balance point that was worked out for it is over their head. It's called left over exactly when nobody is under it, and shared exactly when several are.
-- **A lift is judged a win exactly when every piece is carried.** Then every point of the crumb is in a piece that goes home.
-- **No level exists whose known pieces wouldn't all be carried.** This is checked each time that a level is made, and the proof is that there's no way round the check.
+- **The inside test counts the same ground that's weighed,** which is the triangles between an outline's edges and any one point. This leaves out places that are exactly in line with a triangle's side.
+- **A piece balances at its balance point,** to within half a unit each way, going by its rim, its holes and its share of each raisin. Finding that share is only tested.
+- **A piece is carried exactly when** one bearer is under it and its balance point is over their head. It's called left over exactly when nobody is under it, and shared exactly when several are.
+- **A lift is a win exactly when every piece is carried and every bearer is under exactly one piece.** Then every point of the crumb is in a piece that goes home.
+- **The cuts that are judged are in the crumb that's being played,** which is the one that its number names.
+- **Stars are saved only for a win,** for that crumb, and are just what its help allows. A hint leaves one, dots leave at most two after the lessons, and nothing else costs a star or gives one back. Apart from the sound switch, nothing else in the page writes to storage. That standing up does save the win is only tested.
 - **Recording a win never lowers a crumb's stars,** or changes another crumb's.
+
+## What's checked as it runs
+
+For each of these, the proof is that there's no way round the check.
+
+- **No level exists that can't be solved.** As each is made, its known pieces are judged, and then its hints are drawn as a player's strokes and have to win. That's for strokes in order, each exactly from end to end.
+- **No cut leaves a piece whose rim or holes cross or touch.** Each cut is checked, and the check is proved to see any point that two edges share, unless one carries on from the other.
+- **Undo and Redo never bring back another crumb's cuts.** A proof can't see inside the history, so what comes out is checked.
 
 ## What's only tested
 
-- **Working out the balance point.** It's compared with sums done by hand, with a slow model that weighs a grain at a time, and with the shapes that the page draws.
-- **The geometry that the proofs rest on:** the test of whether a point is inside an outline, that a cut goes where it was drawn, and that pieces don't overlap. A cut ends at a corner of the outline, so its ends can bend by about four pixels.
-- **That levels do get made, and can be won by hand.** Every handmade crumb is won with the pointer in a browser, and with a shaky copy of its cuts. A few hundred of the oven's are made and solved.
-- **The page:** dragging, touch, keys, undo, the animation, its words, the cost of help, and saving. Nothing tests how the sounds sound.
+- **A raisin's share of a piece.** Generated pieces are compared with a model that weighs a row at a time, and has an inside test of its own. There are also sums done by hand, a model that weighs grains, and a weighing of the shapes that the page draws.
+- **The rest of the geometry:** that a cut is made, and where it was drawn, that each hole stays with the piece around it, and that pieces don't overlap. A cut ends at a corner of the outline, so its ends can bend by about four pixels.
+- **That levels do get made, and can be won by hand.** Every handmade crumb is won with the pointer in a browser, and with a shaky copy of its cuts. A few hundred of the oven's are made, and solved with strokes in either direction.
+- **That a number keeps its crumb.** The twelve handmade crumbs and about ninety of the oven's are pinned by checksums, and one is pinned in the page too.
+- **The page:** dragging, touch, keys, the order of undoing, the animation, its words, and saving, from two tabs too. So is that it follows the address, and shows no help that hasn't been paid for. After every event in a test, the cuts on show in a lift have to be the ones that were judged, and a win on show has to have been saved. Nothing tests how the sounds sound.
 
 ## The code
 
 | In site/src | What it has |
 |-|-|
-| rules/ | Geometry, cutting, balance, verdicts and scores, with their claims. It has no vars or views |
+| rules/ | Geometry, cutting, balance, verdicts and scores, with their claims. It has no vars or views, and its lemmas are in proofs/ |
 | levels/ | The book of handmade crumbs, and the oven |
+| attempt | One try at one crumb, with the claims about cuts, help and stars. It has no vars either |
 | puzzle, cutting, lifting and game | The page's state, each built on those before it |
 | scene/ | The SVG picture and its animation |
 | panel/ | The words and buttons beside it |
