@@ -32,7 +32,7 @@ The brief leaves these to the page:
 - A piece is all in one part. A cut that would graze a hole or an edge, and so pinch a piece in two, is slid aside by up to about three pixels. If that doesn't help, it isn't made.
 - Moving or removing a cut remakes the later ones, and drops any that no longer part a piece.
 - A win is worth three stars, or two if the balance dots were turned on, or one after a hint. The first three crumbs show their dots for free. Help is forgotten when a crumb is started afresh, and so are the cuts.
-- The same number always gives the same crumb. If levels/links.tests fails, links that people have shared have changed.
+- The same number always gives the same crumb. If levels/links.tests fails, links that people have shared have changed. Mending two bugs did change a few: of the first 99,999, crumb 49473 was replaced, since its hints didn't win, and the villagers moved by more than a pixel in 8499 and 95581, since a known piece was pinched in two.
 - The browser keeps the best stars for each crumb, and whether sound is on. It doesn't keep cuts.
 
 Two questions are open for the owner. Mending either would change some of the oven's crumbs, so both are left as they were.
