@@ -1,5 +1,6 @@
 // Steps that the page tests share. Positions are in the board's units.
-import test_tabs { BrowserTab, css, wait }
+import test_tabs { BrowserTab, css, open_blank_tab, wait }
+import ./levels/catalog
 import ./rules/plane { Edge, Point }
 
 pub const board = css(".board")
@@ -17,6 +18,55 @@ pub fn begin_drag(tab: BrowserTab, path: Edge) {
 pub fn drag(tab: BrowserTab, path: Edge) {
   begin_drag(tab, path)
   tab.pointer_up()
+}
+
+pub type Hand = mouse | finger
+
+// Someone with a mouse at a desk, or with a finger on a phone.
+pub data Player { tab: BrowserTab, hand: Hand }
+
+pub fn Player.new(hand: Hand, crumb: Int) -> Player {
+  tab = open_blank_tab()
+  if hand == :finger { tab.add_touch_screen() }
+  tab.resize(if hand == :finger { 390 } else { 1280 }, 800)
+  tab.set_reduced_motion(true)
+  tab.visit("/?crumb={crumb}")
+  Player { tab, hand }
+}
+
+// Presses at the first point, moves through the rest, and lets go.
+pub fn Player.follow(self, points: [Point]) {
+  match @hand {
+    :mouse => {
+      point_to(@tab, points[0])
+      @tab.pointer_down()
+      for point in points[1..] { point_to(@tab, point) }
+      @tab.pointer_up()
+    }
+    :finger => {
+      @tab.finger_down(board, F64(points[0].x), F64(points[0].y))
+      for point in points[1..] { @tab.finger_move(board, F64(point.x), F64(point.y)) }
+      @tab.finger_up()
+    }
+  }
+}
+
+pub fn Player.drag(self, path: Edge) { @follow([path.from, path.to]) }
+
+pub fn Player.press(self, button: Str) {
+  if @hand == :finger { @tab.tap(button) } else { @tab.click(button) }
+}
+
+pub fn known_cuts(number: Int) -> List<Edge> {
+  catalog.recipe(number).bake()?.solution.cuts else panic("the recipe doesn't bake")
+}
+
+// Where each cut lies, going by the grips at its ends.
+pub fn cuts(tab: BrowserTab) -> List<Edge> {
+  List.filled_by(
+    piece_count(tab) - 1,
+    i => Edge(position(tab, "#grip-{i}-start"), position(tab, "#grip-{i}-end")),
+  )
 }
 
 pub fn piece_count(tab: BrowserTab) -> Int { tab.count(css(".piece")) }

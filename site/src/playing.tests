@@ -1,14 +1,10 @@
 import test_tabs { BrowserTab, css, open_tab }
 import ./levels/catalog
-import ./player { begin_drag, drag, lift, news, piece_count, position }
+import ./player { begin_drag, drag, known_cuts, lift, news, piece_count, position }
 import ./rules/plane { Edge, Point }
 import ./rules/samples { line }
 
 with test_tabs
-
-fn known_cuts(number: Int) -> List<Edge> {
-  catalog.recipe(number).bake()?.solution.cuts else panic("the recipe doesn't bake")
-}
 
 // Each stroke starts a quarter of the way along, which keeps it clear of the other cuts' grips.
 fn solve(tab: BrowserTab, number: Int) {
