@@ -15,6 +15,8 @@ pub type Attempt {
   pub readonly level: Level,
   pub readonly slices: Slices,
   history: History<Slices>,
+  // The cut that the player has chosen to adjust, as a position in `slices.cuts`.
+  pub readonly picked: Int? = none,
   pub readonly help: Help = :unaided,
   pub readonly wants_dots: Bool = false,
   pub readonly hints_shown: Int = 0,
@@ -123,7 +125,20 @@ pub type Move =
   | undo
   | redo
 
+spec fn Attempt.lets_move(self, gesture: Gesture) -> Bool {
+  gesture.grip is some(grip) and grip.cut == @picked
+}
+
+spec fn is_kept(before: [Edge], after: [Edge]) -> Bool {
+  before.size <= after.size and every i, cut in before { after[i] == cut }
+}
+
 pub fn Attempt.make(edit self, move: Move) {
+  // A drag never moves or removes a cut, unless it holds a grip of the one that's picked.
+  claim if move is :drag(gesture) and not old @lets_move(gesture) {
+    is_kept(old @slices.cuts, @slices.cuts)
+  }
+
   match move {
     :drag(gesture) => @settle(gesture.applied_to(@slices))
     :nudge(grip, shift, is_repeat) => @nudge(grip, shift, is_repeat)

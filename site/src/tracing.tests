@@ -1,6 +1,8 @@
 // Strokes that begin on an earlier cut, as most hints do.
 import test_tabs { css }
+import ./levels/catalog { Number }
 import ./player { Hand, Player, cuts, known_cuts, news, piece_count }
+import ./rules/plane { Edge, Point }
 import ./rules/samples { line }
 
 with test_tabs
@@ -46,4 +48,32 @@ test "tracing the hints from end to end wins the book, and some of the oven's cr
     each(Hand.mouse, Hand.finger),
     each(1, 2, 3, 4, 5, 6, 7, 8, 9, 10, 11, 12, 26, 27, 15_744_864, 31_918_401),
   )
+}
+
+test "so does tracing them on any other crumb" (hand: Hand, crumb: Number) {
+  set_time_limit(300s)
+  trace_hints(hand, crumb)
+}
+
+// A stroke begins some twelfths of the way along a cut, and heads for a point on the board.
+type Twelfths = Int where 0 <= it <= 12
+type Hundreds = Int where -38 <= it <= 38
+data Stroke { cut: u8, along: Twelfths, x: Hundreds, y: Hundreds }
+type Strokes = List<Stroke> where 1 <= it.size <= 5
+
+test "no stroke that begins on a cut moves or removes one" (hand: Hand, strokes: Strokes) {
+  set_time_limit(300s)
+  player = Player(hand, 3)
+  player.drag(line(270, -3200, -370, 3200))
+  for stroke in strokes {
+    before = cuts(player.tab)
+    start = before[stroke.cut % before.size].part_way(stroke.along, 12)
+    path = Edge(start, Point(100 * stroke.x, 100 * stroke.y))
+
+    // Anything shorter could be a tap.
+    if path.length() < 300 { continue }
+    player.drag(path)
+    after = cuts(player.tab)
+    expect after.size >= before.size and after[..before.size] == before
+  }
 }
