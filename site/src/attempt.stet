@@ -2,11 +2,11 @@
 import extra/undo { History }
 import ./levels/catalog { Number }
 import ./levels/recipe { Recipe }
-import ./rules/gesture { Gesture, Grip, stroke_between }
+import ./rules/gesture { Dragged, Gesture, Grip, grip_near, stroke_between }
 import ./rules/level { Level }
 import ./rules/plane { Edge, Point }
 import ./rules/scores { Help, Scores, Stars }
-import ./rules/slices { Slices }
+import ./rules/slices { Slices, is_kept }
 import ./rules/verdict { Verdict, is_solved, is_win, judge }
 
 pub type Attempt {
@@ -25,6 +25,7 @@ pub type Attempt {
   claim identical(@recipe, catalog.recipe(@number))
   claim @recipe.bake() is some(baked) and identical(@level, baked)
   claim identical(@slices.whole, @level.solution.whole)
+  claim if @picked is some(cut) { 0 <= cut < @slices.cuts.size }
 
   // Help that's on show has been paid for, and nothing but a fresh start gives it back.
   claim 0 <= @hints_shown <= @level.solution.cuts.size
@@ -60,13 +61,29 @@ pub fn Attempt.show_hint(edit self) {
   claim @hints_shown == min(old @hints_shown + 1, @level.solution.cuts.size)
   claim @hints_shown > old @hints_shown or @help == old @help
 
+  @picked = none
   if not @has_more_hints() { return }
   @hints_shown += 1
   @help = @help.and_also(:hint)
 }
 
+// What a press at this point takes hold of. Only the picked cut has grips.
+pub fn Attempt.grip_at(self, point: Point, reach: Int) -> Grip? {
+  cut = try @picked
+  Grip { cut, part: try grip_near(@slices.cuts[cut], point, reach) }
+}
+
+// A grip comes loose if its cut stops being picked partway through a drag.
+fn Attempt.dragged(self, gesture: Gesture) -> Dragged {
+  if gesture.grip is some(grip) and grip.cut != @picked {
+    return Dragged { slices: @slices, held: @picked }
+  }
+
+  gesture.applied_to(@slices)
+}
+
 // The pieces as they lie, and what would become of each.
-pub data Outlook { slices: Slices, verdicts: List<Verdict>, would_win: Bool }
+pub data Outlook { slices: Slices, picked: Int?, verdicts: List<Verdict>, would_win: Bool }
 
 // `drag` is one that's still going on.
 pub fn Attempt.outlook(self, drag: Gesture?) -> Outlook {
@@ -81,10 +98,15 @@ pub fn Attempt.outlook(self, drag: Gesture?) -> Outlook {
 
   claim result.would_win == is_solved(result.slices.pieces, raisins, bearers)
 
-  slices = if drag is some(gesture) { gesture.applied_to(@slices) } else { @slices }
+  Dragged { slices, held } = if drag is some(gesture) {
+    @dragged(gesture)
+  } else {
+    Dragged { slices: @slices, held: @picked }
+  }
+
   verdicts = @level.judge(slices)
   would_win = is_win(verdicts, @level.bearers.size)
-  Outlook { slices, verdicts, would_win }
+  Outlook { slices, picked: held, verdicts, would_win }
 }
 
 // Stars that have been earned. Other files can't make one of these, or change it.
@@ -118,6 +140,7 @@ pub fn Attempt.win(self) -> Win? {
 // A move says what to do, and never brings pieces of its own, which could be another crumb's.
 pub type Move =
   | drag(Gesture)
+  | pick(cut: Int?)
   | nudge(grip: Grip, shift: Point, is_repeat: Bool)
   | remove(cut: Int)
   | add_cut
@@ -129,10 +152,6 @@ spec fn Attempt.lets_move(self, gesture: Gesture) -> Bool {
   gesture.grip is some(grip) and grip.cut == @picked
 }
 
-spec fn is_kept(before: [Edge], after: [Edge]) -> Bool {
-  before.size <= after.size and every i, cut in before { after[i] == cut }
-}
-
 pub fn Attempt.make(edit self, move: Move) {
   // A drag never moves or removes a cut, unless it holds a grip of the one that's picked.
   claim if move is :drag(gesture) and not old @lets_move(gesture) {
@@ -140,12 +159,20 @@ pub fn Attempt.make(edit self, move: Move) {
   }
 
   match move {
-    :drag(gesture) => @settle(gesture.applied_to(@slices))
+    :drag(gesture) => {
+      Dragged { slices, held } = @dragged(gesture)
+      @settle(slices, held)
+    }
+    :pick(cut) => {
+      if cut is some(at) and not 0 <= at < @slices.cuts.size { panic("there's no such cut") }
+      @picked = cut
+    }
     :nudge(grip, shift, is_repeat) => @nudge(grip, shift, is_repeat)
-    :remove(cut) => @settle(@level.cut(@slices.cuts[..cut] + @slices.cuts[cut + 1..]))
+    :remove(cut) => @settle(@level.cut(@slices.cuts[..cut] + @slices.cuts[cut + 1..]), none)
     :add_cut => @add_cut()
-    :clear => @settle(@level.cut([]))
+    :clear => @settle(@level.cut([]), none)
     :undo | :redo => {
+      @picked = none
       if move is :undo { @history.undo(edit @slices) } else { @history.redo(edit @slices) }
 
       // A claim can't speak of what's inside the history.
@@ -154,24 +181,32 @@ pub fn Attempt.make(edit self, move: Move) {
   }
 }
 
-fn Attempt.settle(edit self, take after: Slices) {
+fn Attempt.settle(edit self, take after: Slices, picked: Int?) {
   proved require identical(after.whole, @slices.whole)
+  proved require if picked is some(cut) { 0 <= cut < after.cuts.size }
 
   if after.cuts != @slices.cuts { @history.record(replace(edit @slices, after)) }
+  @picked = picked
 }
 
 // Moves a grip as a drag would. While a key is held, its repeats all count as one step to undo.
 fn Attempt.nudge(edit self, grip: Grip, shift: Point, is_repeat: Bool) {
-  after = (Gesture { path: Edge(Point(0, 0), shift), grip }).applied_to(@slices)
+  after = (Gesture { path: Edge(Point(0, 0), shift), grip }).applied_to(@slices).slices
 
   // An arrow key stops at the edge, and never removes a cut.
   if after.cuts.size < @slices.cuts.size { return }
-  if is_repeat and @can_undo() and not @can_redo() { @slices = after } else { @settle(after) }
+  if is_repeat and @can_undo() and not @can_redo() {
+    @slices = after
+  } else {
+    @settle(after, @picked)
+  }
 }
 
 // Cuts between two bearers who share a piece, if any do, for someone who can't drag.
 fn Attempt.add_cut(edit self) {
   crowded = @level.judge(@slices).first_where(verdict => verdict.fate is :shared) else return
   var after = @slices
-  if after.cut(stroke_between(crowded.bearers.map(i => @level.bearers[i]))) { @settle(after) }
+  if after.cut(stroke_between(crowded.bearers.map(i => @level.bearers[i]))) {
+    @settle(after, @picked)
+  }
 }

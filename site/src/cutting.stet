@@ -2,20 +2,22 @@
 import ./attempt { Move }
 import ./sound
 import ./puzzle
-import ./rules/gesture { Gesture, Grip, grip_near }
+import ./rules/gesture { Gesture, Grip, cut_near }
 import ./rules/plane { Edge, Point }
 
 // This leaves out a drag that's still going on.
 live settled = puzzle.current.slices
 
-// Only the pointer that began a drag can move or end it.
-data Drag { pointer: Int, gesture: Gesture }
+// Only the pointer that began a drag can move or end it. One that has gone too far for a tap
+// doesn't become one by coming back.
+data Drag { pointer: Int, gesture: Gesture, reach: Int, is_tap: Bool = true }
 
 var drag: Drag? = none
 
 pub live gesture = @drag?.gesture
 live outlook = puzzle.current.outlook(@gesture)
 pub live slices = @outlook.slices
+pub live picked = @outlook.picked
 pub live verdicts = @outlook.verdicts
 pub live would_win = @outlook.would_win
 pub live can_undo = puzzle.current.can_undo()
@@ -23,16 +25,26 @@ pub live can_redo = puzzle.current.can_redo()
 
 pub fn press(pointer: Int, point: Point, reach: Int) {
   if @drag is some(drag) and drag.pointer != pointer { return }
-  grip = grip_near(@settled.cuts, point, reach)
-  @drag = Drag { pointer, gesture: Gesture { path: Edge(point, point), grip } }
+  grip = puzzle.current.grip_at(point, reach)
+  if grip is none { make(:pick(none)) }
+  @drag = Drag { pointer, gesture: Gesture { path: Edge(point, point), grip }, reach }
 }
 
 pub fn move(pointer: Int, point: Point) {
-  if edit @drag is some(drag) and drag.pointer == pointer { drag.gesture.path.to = point }
+  if edit @drag is some(drag) and drag.pointer == pointer {
+    drag.gesture.path.to = point
+    drag.is_tap = drag.is_tap and drag.gesture.is_tap()
+  }
 }
 
 pub fn release(pointer: Int) {
-  if @drag is some(drag) and drag.pointer == pointer { make(:drag(drag.gesture)) }
+  if @drag is some(drag) and drag.pointer == pointer {
+    if drag.is_tap {
+      make(:pick(cut_near(@settled.cuts, drag.gesture.path.from, drag.reach)))
+    } else {
+      make(:drag(drag.gesture))
+    }
+  }
 }
 
 pub fn cancel_drag() { @drag = none }
@@ -45,6 +57,10 @@ fn make(action: Move) -> ignorable Bool {
   is_new = @settled.cuts.size > before and action is not :undo | :redo
   if is_new { sound.play(:snip) }
   is_new
+}
+
+pub fn pick(cut: Int) {
+  if @drag is none { make(:pick(cut)) }
 }
 
 pub fn nudge(grip: Grip, shift: Point, is_repeat: Bool) {

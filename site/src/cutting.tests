@@ -1,5 +1,5 @@
 import test_tabs { css, open_blank_tab, open_tab }
-import ./player { begin_drag, board, drag, piece_count, point_to, position }
+import ./player { begin_drag, board, click_at, drag, piece_count, point_to, position }
 import ./rules/samples { line }
 
 with test_tabs
@@ -25,6 +25,7 @@ test "a click, or a drag that misses, makes no cut and nothing to undo" {
 test "the middle grip slides a cut, and sliding it off the crumb removes it" {
   tab = open_tab("/")
   drag(tab, downward)
+  click_at(tab, 0, 1000)
   drag(tab, line(0, 100, -1500, 100))
   expect piece_count(tab) == 2 and (position(tab, ".grip-middle").x + 1500).abs() <= 15
   drag(tab, line(-1500, 0, -4300, 0))

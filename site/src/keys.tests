@@ -1,5 +1,5 @@
 import test_tabs { css, open_tab, wait }
-import ./player { begin_drag, news, piece_count, position }
+import ./player { begin_drag, cuts, knob_count, news, piece_count, position, shows_grips }
 import ./rules/samples { line }
 
 with test_tabs
@@ -64,4 +64,40 @@ test "shortcuts don't reach the game from the pantry" {
   tab.press("c")
   tab.press("escape")
   expect piece_count(tab) == 1
+}
+
+test "Tab and Shift+Tab reach every grip, and each picks its cut" {
+  tab = open_tab("/?crumb=3")
+  for _ in 0..2 { tab.press("c") }
+  expect tab.is_focused("Cut 2, middle") and shows_grips(tab, 1)
+  grips = [(0, "start"), (0, "middle"), (0, "end"), (1, "start"), (1, "middle"), (1, "end")]
+  for (cut, part) in reverse grips[..4] {
+    tab.press("shift+tab")
+    expect tab.is_focused("Cut {cut + 1}, {part}") and shows_grips(tab, cut)
+  }
+
+  for (cut, part) in grips[1..] {
+    tab.press("tab")
+    expect tab.is_focused("Cut {cut + 1}, {part}") and shows_grips(tab, cut)
+  }
+
+  before = cuts(tab)
+  tab.press("down")
+  expect cuts(tab)[0] == before[0] and cuts(tab)[1] != before[1] and shows_grips(tab, 1)
+  tab.press("delete")
+  expect cuts(tab) == before[..1] and knob_count(tab) == 0
+}
+
+test "a key that leaves no cut picked takes the focus off its grip, and Tab brings it back" {
+  tab = open_tab("/?crumb=3")
+  for _ in 0..2 { tab.press("c") }
+  tab.focus("Cut 1, middle")
+  tab.press(each("h", "control+z", "control+shift+z", "delete"))
+  expect knob_count(tab) == 0 and tab.is_focused(css("#cuts"))
+  before = cuts(tab)
+  tab.press("right")
+  tab.press("delete")
+  expect cuts(tab) == before
+  tab.press("tab")
+  expect tab.is_focused("Cut 1, start") and shows_grips(tab, 0)
 }

@@ -20,7 +20,11 @@ pub fn drag(tab: BrowserTab, path: Edge) {
   tab.pointer_up()
 }
 
+pub fn click_at(tab: BrowserTab, x: Int, y: Int) { (Player { tab, hand: :mouse }).tap(x, y) }
+
 pub type Hand = mouse | finger
+
+pub fn either_hand() -> Hand { each(Hand.mouse, Hand.finger) }
 
 // Someone with a mouse at a desk, or with a finger on a phone.
 pub data Player { tab: BrowserTab, hand: Hand }
@@ -53,6 +57,8 @@ pub fn Player.follow(self, points: [Point]) {
 
 pub fn Player.drag(self, path: Edge) { @follow([path.from, path.to]) }
 
+pub fn Player.tap(self, x: Int, y: Int) { @follow([Point(x, y)]) }
+
 pub fn Player.press(self, button: Str) {
   if @hand == :finger { @tab.tap(button) } else { @tab.click(button) }
 }
@@ -67,6 +73,13 @@ pub fn cuts(tab: BrowserTab) -> List<Edge> {
     piece_count(tab) - 1,
     i => Edge(position(tab, "#grip-{i}-start"), position(tab, "#grip-{i}-end")),
   )
+}
+
+pub fn knob_count(tab: BrowserTab) -> Int { tab.count(css(".knob")) }
+
+// Whether this cut's three grips are on show, and no others.
+pub fn shows_grips(tab: BrowserTab, cut: Int) -> Bool {
+  knob_count(tab) == 3 and tab.count(css(".picked[id^='grip-{cut}-'] .knob")) == 3
 }
 
 pub fn piece_count(tab: BrowserTab) -> Int { tab.count(css(".piece")) }

@@ -1,12 +1,12 @@
 import test_tabs { BrowserTab, css, open_tab }
 import ./levels/catalog
-import ./player { begin_drag, drag, known_cuts, lift, news, piece_count, position }
+import ./player { begin_drag, click_at, drag, known_cuts, lift, news, piece_count, position }
 import ./rules/plane { Edge, Point }
 import ./rules/samples { line }
 
 with test_tabs
 
-// Each stroke starts a quarter of the way along, which keeps it clear of the other cuts' grips.
+// Each stroke starts a quarter of the way along, since it needn't go all the way across.
 fn solve(tab: BrowserTab, number: Int) {
   for cut in known_cuts(number) { drag(tab, Edge(cut.part_way(1, 4), cut.to)) }
   tab.click("Stand up!")
@@ -52,7 +52,9 @@ test "after the lessons, dots only show where the last lift left them" {
   tab.click("Back to cutting")
   expect tab.count(css(".board .dot")) == 2 and tab.count(css(".stale")) == 0
   before = position(tab, ".marks .dot:last-child")
+  click_at(tab, 0, 0)
   drag(tab, line(0, 0, 0, 700))
+  expect piece_count(tab) == 2
   expect tab.count(css(".stale")) == 1 and position(tab, ".marks .dot:last-child") == before
 }
 

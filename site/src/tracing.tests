@@ -1,14 +1,14 @@
 // Strokes that begin on an earlier cut, as most hints do.
+import random
 import test_tabs { css }
-import ./levels/catalog { Number }
-import ./player { Hand, Player, cuts, known_cuts, news, piece_count }
+import ./player { Hand, Player, cuts, either_hand, knob_count, known_cuts, news, piece_count }
 import ./rules/plane { Edge, Point }
 import ./rules/samples { line }
 
 with test_tabs
 
 test "a hint that's traced from where it meets the first cut leaves that cut alone" {
-  player = Player(each(Hand.mouse, Hand.finger), 3)
+  player = Player(either_hand(), 3)
   for _ in 0..2 { player.press("Hint") }
   player.drag(line(238, -2876, -336, 2859))
   first = cuts(player.tab)[0]
@@ -19,10 +19,10 @@ test "a hint that's traced from where it meets the first cut leaves that cut alo
 }
 
 test "with no hint, a stroke from the middle of a cut makes another" {
-  player = Player(each(Hand.mouse, Hand.finger), 3)
+  player = Player(either_hand(), 3)
   player.drag(line(270, -3200, -370, 3200))
   player.drag(line(-50, 0, 4200, -1080))
-  expect piece_count(player.tab) == 3
+  expect piece_count(player.tab) == 3 and knob_count(player.tab) == 0
   player.press("Stand up!")
   expect news(player.tab) == ["Every crumb is home!", "Three stars, for needing no help."]
 }
@@ -45,30 +45,29 @@ fn trace_hints(hand: Hand, crumb: Int) {
 test "tracing the hints from end to end wins the book, and some of the oven's crumbs" {
   set_time_limit(300s)
   trace_hints(
-    each(Hand.mouse, Hand.finger),
+    either_hand(),
     each(1, 2, 3, 4, 5, 6, 7, 8, 9, 10, 11, 12, 26, 27, 15_744_864, 31_918_401),
   )
 }
 
-test "so does tracing them on any other crumb" (hand: Hand, crumb: Number) {
+// A run in a browser takes seconds, so these two draw a set number of cases.
+test "so does tracing them on crumbs that are drawn at random" {
   set_time_limit(300s)
-  trace_hints(hand, crumb)
+  var rng = random.new(each(0..6))
+  trace_hints(if rng.chance(0.5) { :mouse } else { :finger }, rng.between(13, 99_999_999))
 }
 
-// A stroke begins some twelfths of the way along a cut, and heads for a point on the board.
-type Twelfths = Int where 0 <= it <= 12
-type Hundreds = Int where -38 <= it <= 38
-data Stroke { cut: u8, along: Twelfths, x: Hundreds, y: Hundreds }
-type Strokes = List<Stroke> where 1 <= it.size <= 5
-
-test "no stroke that begins on a cut moves or removes one" (hand: Hand, strokes: Strokes) {
+test "no stroke that begins on a cut moves or removes one" {
   set_time_limit(300s)
-  player = Player(hand, 3)
+  player = Player(either_hand(), 3)
+  var rng = random.new(each(0..3))
   player.drag(line(270, -3200, -370, 3200))
-  for stroke in strokes {
+  for _ in 0..6 {
     before = cuts(player.tab)
-    start = before[stroke.cut % before.size].part_way(stroke.along, 12)
-    path = Edge(start, Point(100 * stroke.x, 100 * stroke.y))
+
+    // The ends and the middle of these are where the grips would be.
+    start = before[rng.below(before.size)].part_way(rng.between(0, 4), 4)
+    path = Edge(start, Point(rng.between(-3800, 3800), rng.between(-3800, 3800)))
 
     // Anything shorter could be a tap.
     if path.length() < 300 { continue }

@@ -45,7 +45,7 @@ test "however a crumb is hacked about, its pieces are whole, cover it once and c
   for _ in 0..25 {
     piece = slices.pieces[rng.below(slices.pieces.size)]
     path = Edge(any_corner(edit rng, piece), any_corner(edit rng, piece))
-    slices = (Gesture { path }).applied_to(slices)
+    slices = (Gesture { path }).applied_to(slices).slices
   }
 
   expect level.judge(slices).size > 10

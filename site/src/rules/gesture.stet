@@ -2,7 +2,7 @@
 import math { pi }
 import ./piece { Piece }
 import ./plane { Edge, Point }
-import ./slices { Slices }
+import ./slices { Slices, is_kept }
 
 // A stroke that's any shorter is a tap or a slip.
 const shortest_stroke = 250
@@ -25,19 +25,17 @@ pub fn grip_point(cut: Edge, part: Part) -> Point {
   }
 }
 
-pub fn grip_near(cuts: [Edge], point: Point, reach: Int) -> Grip? {
-  var nearest: Grip? = none, least = reach + 1
-  for cut, edge in cuts {
-    for part in Part.all {
-      distance = grip_point(edge, part).distance(point)
-      if distance < least {
-        nearest = Grip { cut, part }
-        least = distance
-      }
-    }
-  }
+// The nearest of this cut's grips, if any is within reach.
+pub fn grip_near(cut: Edge, point: Point, reach: Int) -> Part? {
+  part = try Part.all.min_by(part => grip_point(cut, part).distance(point))
+  if grip_point(cut, part).distance(point) <= reach { part } else { none }
+}
 
-  nearest
+// The position of the nearest cut within reach, and of the earlier if there's a tie.
+pub fn cut_near(cuts: [Edge], point: Point, reach: Int) -> Int? {
+  least = try cuts.map(cut => cut.squared_distance(point)).min()
+  if least.isqrt() > reach { return none }
+  cuts.find_where(cut => cut.squared_distance(point) == least)
 }
 
 // The middle grip slides the cut, and an end grip swings it about the grip at its other end. It
@@ -55,16 +53,24 @@ fn moved(cut: Edge, part: Part, shift: Point) -> Edge {
 // A drag from `path.from` to `path.to`, which holds a grip or else draws.
 pub data Gesture { path: Edge, grip: Grip? = none }
 
-pub fn Gesture.applied_to(self, slices: Slices) -> Slices {
-  claim identical(result.whole, slices.whole)
+// `held` is the position of the cut whose grip is held. It's none if that cut is gone.
+pub data Dragged { slices: Slices, held: Int? = none }
 
-  if @is_tap() { return slices }
-  grip = @grip else return with_stroke(slices, @path)
+pub fn Gesture.applied_to(self, slices: Slices) -> Dragged {
+  claim identical(result.slices.whole, slices.whole)
+  claim if @grip is none {
+    is_kept(slices.cuts, result.slices.cuts) and result.held is none
+  }
+
+  if @is_tap() { return Dragged { slices, held: @grip?.cut } }
+  grip = @grip else return Dragged { slices: with_stroke(slices, @path) }
+  var after = Slices(slices.whole, slices.cuts[..grip.cut])
+  is_made = after.cut(moved(slices.cuts[grip.cut], grip.part, @path.to.minus(@path.from)))
+  held = if is_made { some(after.cuts.size - 1) } else { none }
 
   // The later cuts are made afresh, so one that ends at this cut goes on doing so.
-  var cuts = slices.cuts
-  cuts[grip.cut] = moved(cuts[grip.cut], grip.part, @path.to.minus(@path.from))
-  Slices(slices.whole, cuts)
+  for cut in slices.cuts[grip.cut + 1..] { after.cut(cut) }
+  Dragged { slices: after, held }
 }
 
 // The crumb after a player has dragged along each of these in turn.
@@ -72,7 +78,7 @@ pub fn drawn(whole: Piece, strokes: [Edge]) -> Slices {
   claim identical(result.whole, whole)
 
   var slices = Slices(whole, [])
-  for path in strokes { slices = (Gesture { path }).applied_to(copy slices) }
+  for path in strokes { slices = (Gesture { path }).applied_to(copy slices).slices }
   slices
 }
 

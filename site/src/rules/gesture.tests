@@ -3,16 +3,20 @@ import ./samples { line, slab }
 const tee = Slices(slab(), [line(2000, 0, 2000, 2000), line(0, 500, 2000, 500)])
 
 fn dragged(cut: Int, part: Part, x: Int, y: Int) -> List<Edge> {
-  (Gesture { path: line(0, 0, x, y), grip: Grip { cut, part } }).applied_to(tee).cuts
+  (Gesture { path: line(0, 0, x, y), grip: Grip { cut, part } }).applied_to(tee).slices.cuts
+}
+
+fn slid(slices: Slices, cut: Int, x: Int, y: Int) -> Dragged {
+  (Gesture { path: line(0, 0, x, y), grip: Grip { cut, part: :middle } }).applied_to(slices)
 }
 
 test "a tap cuts nothing" {
-  expect (Gesture { path: line(3000, 900, 3000, 1100) }).applied_to(tee).cuts == tee.cuts
-  expect (Gesture { path: line(3000, 900, 3000, 1200) }).applied_to(tee).cuts.size == 3
+  expect (Gesture { path: line(3000, 900, 3000, 1100) }).applied_to(tee).slices.cuts == tee.cuts
+  expect (Gesture { path: line(3000, 900, 3000, 1200) }).applied_to(tee).slices.cuts.size == 3
 }
 
 test "one stroke can cut several pieces" {
-  cuts = (Gesture { path: line(1000, -50, 1000, 2050) }).applied_to(tee).cuts
+  cuts = (Gesture { path: line(1000, -50, 1000, 2050) }).applied_to(tee).slices.cuts
   expect cuts[2..].sorted_by(cut => cut.from.y)
     == [line(1000, 0, 1000, 500), line(1000, 500, 1000, 2000)]
 }
@@ -31,8 +35,34 @@ test "a cut that's slid off the crumb is gone, and the one that ended at it carr
   expect dragged(0, :middle, 2500, 0) == [line(0, 500, 4000, 500)]
 }
 
+test "a drag knows which cut it holds, though others go, and holds none once that one has gone" {
+  expect slid(tee, 0, 600, 0).held == 0 and slid(tee, 1, 0, 600).held == 1
+  gone = slid(tee, 0, 2500, 0)
+  expect gone.slices.cuts.size == 1 and gone.held is none
+
+  // The second cut is left with nothing to part.
+  stripes = Slices(slab(), [line(2000, 0, 2000, 2000), line(3000, 0, 3000, 2000)])
+  merged = slid(stripes, 0, 990, 0)
+  expect merged.slices.cuts == [line(2990, 0, 2990, 2000)] and merged.held == 0
+}
+
+// This cut's grips are at x = 100, 300 and 500.
 test "the nearest grip within reach is the one that's taken" {
-  expect grip_near(tee.cuts, Point(1900, 400), 300) == Grip { cut: 0, part: :start }
-  expect grip_near(tee.cuts, Point(1750, 450), 300) == Grip { cut: 1, part: :end }
-  expect grip_near(tee.cuts, Point(3000, 1000), 300) is none
+  cut = line(0, 0, 600, 0)
+  expect grip_near(cut, Point(190, 0), 300) == :start
+    and grip_near(cut, Point(210, 0), 300) == :middle
+  expect grip_near(cut, Point(500, 300), 300) == :end
+    and grip_near(cut, Point(500, 301), 300) is none
+}
+
+test "the nearest cut within reach is picked, and the earlier on a tie" {
+  expect cut_near(tee.cuts, Point(1900, 601), 300) == 0
+  expect cut_near(tee.cuts, Point(1900, 599), 300) == 1
+  expect cut_near(tee.cuts, Point(1900, 600), 300) == 0
+  expect cut_near(tee.cuts, Point(700, 800), 300) == 1
+    and cut_near(tee.cuts, Point(700, 801), 300) is none
+
+  // This is in line with the second cut, but beyond its end.
+  expect cut_near(tee.cuts, Point(3000, 500), 300) is none
+    and cut_near([], Point(0, 0), 300) is none
 }

@@ -16,6 +16,11 @@ pub spec fn total_layers(pieces: [Piece], point: Point) -> Int {
   pieces.sum(piece => piece.layers(point))
 }
 
+// None of the earlier cuts has moved or gone.
+pub spec fn is_kept(before: [Edge], after: [Edge]) -> Bool {
+  before.size <= after.size and every i, cut in before { after[i] == cut }
+}
+
 pub type Slices {
   pub readonly whole: Piece,
   pub readonly pieces: List<Piece>,
@@ -42,6 +47,7 @@ pub fn Slices.new(whole: Piece, strokes: [Edge]) -> Slices {
 // Parts one piece, along whichever chord has the most of the stroke on it.
 pub fn Slices.cut(edit self, stroke: Edge) -> ignorable Bool {
   claim identical(@whole, old @whole)
+  claim is_kept(old @cuts, @cuts)
   claim if result { @pieces.size == old @pieces.size + 1 } else { identical(self, old self) }
 
   (at, chord) = @main_chord(stroke) else return false
@@ -66,6 +72,7 @@ type Outcome = made | missed | tangled
 
 fn Slices.cut_along(edit self, at: Int, chord: Chord) -> Outcome {
   claim identical(@whole, old @whole)
+  claim is_kept(old @cuts, @cuts)
   claim if result == :made {
     @pieces.size == old @pieces.size + 1
   } else {

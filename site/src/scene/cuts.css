@@ -5,7 +5,9 @@
   stroke-linecap: round;
 }
 
-.grip { pointer-events: all; cursor: grab; outline: none }
+.cuts, .grip { outline: none }
+.grip { opacity: 0 }
+.grip.picked { opacity: 1; pointer-events: all; cursor: grab }
 .grip.held { cursor: grabbing }
 .reach { fill: transparent }
 .knob { fill: #fffaf0; stroke: #5b3213; stroke-width: 26; transition: scale 0.12s }

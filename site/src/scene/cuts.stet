@@ -1,4 +1,4 @@
-// The grips on each cut, and the stroke that's being drawn.
+// The grips on the picked cut, and the stroke that's being drawn.
 import ../cutting
 import ../puzzle
 import ../rules/gesture { Grip, Part, grip_point }
@@ -6,15 +6,18 @@ import ../rules/plane { Edge, Point }
 import ./paths { moved_to, segment }
 
 pub view Cuts() {
-  if cutting.gesture is some(gesture) and gesture.grip is none {
-    <path class="stroke" d={segment(gesture.path)}/>
-  } else if puzzle.number == 1 and cutting.slices.cuts.is_empty() {
-    <Demonstration/>
-  } else {
-    for cut, edge in cutting.slices.cuts key cut {
-      for part in Part.all { <Handle grip={Grip { cut, part }} edge={edge}/> }
+  // This takes the focus from a grip that's hidden or gone, so that Tab leads back to the grips.
+  <g id="cuts" class="cuts" tabindex="-1" role="group" aria-label="Cuts">
+    if cutting.gesture is some(gesture) and gesture.grip is none {
+      <path class="stroke" d={segment(gesture.path)}/>
+    } else if puzzle.number == 1 and cutting.slices.cuts.is_empty() {
+      <Demonstration/>
+    } else {
+      for cut, edge in cutting.slices.cuts key cut {
+        for part in Part.all { <Handle grip={Grip { cut, part }} edge={edge}/> }
+      }
     }
-  }
+  </g>
 }
 
 // Shows a newcomer what to do, though not quite where.
@@ -41,8 +44,17 @@ fn steer(grip: Grip, event: KeyEvent) {
   event.prevent_default()
 }
 
+// Every cut has its handles, for Tab to reach, but only the picked cut's can be seen or pressed.
 view Handle(grip: Grip, edge: Edge) {
+  var has_focus = false
+  live is_picked = cutting.picked == grip.cut
   live degrees = edge.from.angle_to(edge.to).to_degrees().to_fixed(1)
+
+  task give_up_focus {
+    run while @has_focus and not @is_picked
+
+    Window.focus("cuts")
+  }
 
   <g
     id="grip-{grip.cut}-{grip.part.name}"
@@ -51,16 +63,26 @@ view Handle(grip: Grip, edge: Edge) {
     aria-roledescription="grip, moved by the arrow keys"
     aria-label="Cut {grip.cut + 1}, {grip.part.name}"
     on.keydown={steer(grip, event)}
+    on.focus={
+      cutting.pick(grip.cut)
+      @has_focus = true
+    }
+    on.blur={@has_focus = false}
+    class.picked={@is_picked}
     class="grip grip-{grip.part.name}"
-    class.held={cutting.gesture?.grip == grip}
+    class.held={@is_picked and cutting.gesture?.grip?.part == grip.part}
     transform="{moved_to(grip_point(edge, grip.part))} rotate({@degrees})"
   >
     <circle class="reach" r="170"/>
-    if grip.part == :middle {
-      <rect class="knob" x="-70" y="-125" width="140" height="250" rx="70"/>
-      <path class="arrows" d="M-30-40 0-75 30-40M-30 40 0 75 30 40"/>
-    } else {
-      <circle class="knob" r="85"/>
-    }
+    if @is_picked { <Knob part={grip.part}/> }
   </g>
+}
+
+view Knob(part: Part) {
+  if part == :middle {
+    <rect class="knob" x="-70" y="-125" width="140" height="250" rx="70"/>
+    <path class="arrows" d="M-30-40 0-75 30-40M-30 40 0 75 30 40"/>
+  } else {
+    <circle class="knob" r="85"/>
+  }
 }
