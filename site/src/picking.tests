@@ -148,3 +148,22 @@ test "a grip that's been clicked answers to the keys, until its cut is no longer
   player.tab.press("right")
   expect moved != before and cuts(player.tab) == moved
 }
+
+test "after a first cut, the page says how to adjust it, with no need to scroll" {
+  (hand, width, height) = each(
+    (Hand.mouse, 1280, 800),
+    (Hand.finger, 390, 800),
+    (Hand.finger, 375, 667),
+    (Hand.finger, 800, 390),
+  )
+  player = with_cuts(0, hand)
+  (tab, tip) = (player.tab, css(".news small"))
+  tab.resize(width, height)
+  expect tab.count(tip) == 0
+  player.drag(first_cut)
+  expect tab.texts(tip) == ["To adjust a cut, click or tap it."]
+  box = tab.bounding_box(tip)
+  expect box.y >= 0.0 and box.y + box.height <= F64(height)
+  pick_first(player)
+  expect tab.texts(tip) == ["Drag a grip to swing or slide this cut."]
+}

@@ -20,6 +20,7 @@
 
 .news.won { background: #dfedc4; --star-size: 1.75rem }
 .news h3, .news p { margin: 0 }
+.news small { color: var(--faded-ink); font-size: 0.85rem }
 .news h3 { font: 700 1.25rem var(--font-heading) }
 
 .main { min-height: 3.1rem; font-size: 1.15rem; font-weight: 700 }

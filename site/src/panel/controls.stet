@@ -35,6 +35,11 @@ view News() {
     <h3>"Heave…"</h3>
   } else {
     <p>{report.advice(cutting.verdicts, puzzle.level.bearers, puzzle.shows_dots)}</p>
+    if cutting.picked is not none {
+      <small>"Drag a grip to swing or slide this cut."</small>
+    } else if not cutting.slices.cuts.is_empty() {
+      <small>"To adjust a cut, click or tap it."</small>
+    }
   }
 }
 

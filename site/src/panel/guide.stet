@@ -13,7 +13,7 @@ pub view Guide() {
     <Tip text="A piece is carried home if its balance point is anywhere on its villager's head.">
       <g transform="scale(2.4)"><Dot at={Point(0, 0)}/></g>
     </Tip>
-    <Tip text="Drag a cut's grips to swing or slide it. Slide it off the crumb to take it back.">
+    <Tip text="Click or tap a cut, then drag its grips to swing or slide it. Slide it off the crumb to take it back.">
       <path class="line" d="M-300 220 300-220"/>
       <circle class="line" r="120"/>
     </Tip>
