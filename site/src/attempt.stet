@@ -2,7 +2,7 @@
 import extra/undo { History }
 import ./levels/catalog { Number }
 import ./levels/recipe { Recipe }
-import ./rules/gesture { Dragged, Gesture, Grip, grip_near, stroke_between }
+import ./rules/gesture { Dragged, Gesture, Grip, grip_near, grip_point, stroke_between }
 import ./rules/level { Level }
 import ./rules/plane { Edge, Point }
 import ./rules/scores { Help, Scores, Stars }
@@ -60,6 +60,7 @@ pub fn Attempt.want_dots(edit self, is_wanted: Bool) {
 pub fn Attempt.show_hint(edit self) {
   claim @hints_shown == min(old @hints_shown + 1, @level.solution.cuts.size)
   claim @hints_shown > old @hints_shown or @help == old @help
+  claim @picked is none
 
   @picked = none
   if not @has_more_hints() { return }
@@ -69,6 +70,10 @@ pub fn Attempt.show_hint(edit self) {
 
 // What a press at this point takes hold of. Only the picked cut has grips.
 pub fn Attempt.grip_at(self, point: Point, reach: Int) -> Grip? {
+  claim if result is some(grip) {
+    grip.cut == @picked and grip_point(@slices.cuts[grip.cut], grip.part).distance(point) <= reach
+  }
+
   cut = try @picked
   Grip { cut, part: try grip_near(@slices.cuts[cut], point, reach) }
 }
@@ -157,6 +162,14 @@ pub fn Attempt.make(edit self, move: Move) {
   claim if move is :drag(gesture) and not old @lets_move(gesture) {
     is_kept(old @slices.cuts, @slices.cuts)
   }
+
+  // A drag that holds no grip is a stroke, just like those by which the level's hints were tried.
+  claim if move is :drag(gesture) and gesture.grip is none {
+    identical(@slices, gesture.applied_to(old @slices).slices) and @picked is none
+  }
+
+  claim if move is :pick(cut) { identical(self, Attempt { ..old self, picked: cut }) }
+  claim if move is :remove(_) | :clear | :undo | :redo { @picked is none }
 
   match move {
     :drag(gesture) => {

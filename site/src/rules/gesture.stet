@@ -33,6 +33,13 @@ pub fn grip_near(cut: Edge, point: Point, reach: Int) -> Part? {
 
 // The position of the nearest cut within reach, and of the earlier if there's a tie.
 pub fn cut_near(cuts: [Edge], point: Point, reach: Int) -> Int? {
+  claim (result is none) == every cut in cuts { cut.squared_distance(point).isqrt() > reach }
+  claim if result is some(at) {
+    0 <= at < cuts.size and every i, cut in cuts {
+      (cuts[at].squared_distance(point), at) <= (cut.squared_distance(point), i)
+    }
+  }
+
   least = try cuts.map(cut => cut.squared_distance(point)).min()
   if least.isqrt() > reach { return none }
   cuts.find_where(cut => cut.squared_distance(point) == least)
@@ -60,6 +67,10 @@ pub fn Gesture.applied_to(self, slices: Slices) -> Dragged {
   claim identical(result.slices.whole, slices.whole)
   claim if @grip is none {
     is_kept(slices.cuts, result.slices.cuts) and result.held is none
+  }
+
+  claim if @grip is none and result.slices.cuts.size == slices.cuts.size {
+    identical(result.slices, slices)
   }
 
   if @is_tap() { return Dragged { slices, held: @grip?.cut } }
