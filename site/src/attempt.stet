@@ -2,12 +2,14 @@
 import extra/undo { History }
 import ./levels/catalog { Number }
 import ./levels/recipe { Recipe }
-import ./rules/gesture { Dragged, Gesture, Grip, grip_near, grip_point, stroke_between }
+import ./rules/gesture { Dragged, Gesture, Grip, drawn, grip_near, grip_point, stroke_between }
 import ./rules/level { Level }
 import ./rules/plane { Edge, Point }
 import ./rules/scores { Help, Scores, Stars }
 import ./rules/slices { Slices, is_kept }
 import ./rules/verdict { Verdict, is_solved, is_win, judge }
+
+part proofs/attempt
 
 pub type Attempt {
   pub readonly number: Number,

@@ -88,9 +88,8 @@ pub fn Gesture.applied_to(self, slices: Slices) -> Dragged {
 pub fn drawn(whole: Piece, strokes: [Edge]) -> Slices {
   claim identical(result.whole, whole)
 
-  var slices = Slices(whole, [])
-  for path in strokes { slices = (Gesture { path }).applied_to(copy slices).slices }
-  slices
+  last = strokes.last() else return Slices(whole, [])
+  (Gesture { path: last }).applied_to(drawn(whole, strokes[..strokes.size - 1])).slices
 }
 
 pub fn Gesture.is_tap(self) -> Bool {

@@ -30,6 +30,7 @@ pub type Slices {
   // No crumb is lost or invented: at every point, the pieces add up to just what the whole had.
   claim every point: Point { total_layers(@pieces, point) == @whole.layers(point) }
   claim @pieces.size == @cuts.size + 1
+  claim if @cuts.is_empty() { identical(@pieces[0], @whole) }
   // No cut leaves a piece in several parts.
   claim if not @cuts.is_empty() {
     every piece in @pieces { piece.is_in_one_part() }
@@ -38,6 +39,7 @@ pub type Slices {
 // Makes each cut in turn, and passes over any that wouldn't part a piece.
 pub fn Slices.new(whole: Piece, strokes: [Edge]) -> Slices {
   claim identical(result.whole, whole)
+  claim if strokes.is_empty() { result.cuts.is_empty() }
 
   var slices = Slices { whole, pieces: [whole], cuts: [] }
   for stroke in strokes { slices.cut(stroke) }
