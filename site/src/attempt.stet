@@ -159,10 +159,25 @@ spec fn Attempt.lets_move(self, gesture: Gesture) -> Bool {
   gesture.grip is some(grip) and grip.cut == @picked
 }
 
+// The cut that a move sets out to move or remove.
+spec fn Move.target(self) -> Int? {
+  match self {
+    :drag(gesture) => gesture.grip?.cut
+    :nudge(grip, _, _) => grip.cut
+    :remove(cut) => cut
+    else => none
+  }
+}
+
 pub fn Attempt.make(edit self, move: Move) {
   // A drag never moves or removes a cut, unless it holds a grip of the one that's picked.
   claim if move is :drag(gesture) and not old @lets_move(gesture) {
     is_kept(old @slices.cuts, @slices.cuts)
+  }
+
+  // Moving or removing a cut never moves or removes one that was made before it.
+  claim if move.target() is some(target) and 0 <= target < old @slices.cuts.size {
+    is_kept(old @slices.cuts[..target], @slices.cuts)
   }
 
   // A drag that holds no grip is a stroke, just like those by which the level's hints were tried.

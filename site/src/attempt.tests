@@ -1,3 +1,4 @@
+import random
 import ./rules/samples { line }
 
 const across = Move.drag(Gesture { path: line(-4000, 900, 4000, 900) })
@@ -60,4 +61,51 @@ test "a win is for this crumb, and is worth what its help allows" {
   expect attempt.win() == Win { number: 4, stars: 1 }
   attempt.make(across)
   expect attempt.win() is none
+}
+
+type Handmade = Int where 1 <= it <= catalog.book_size
+type Adjustment = slide | nudge | remove
+
+fn draw(edit attempt: Attempt, path: Edge) { attempt.make(:drag(Gesture { path })) }
+
+// A point on the board that's no further left than this.
+fn right_of(edit rng: random.Rng, left: Int) -> Point {
+  Point(rng.between(left, 4400), rng.between(-3600, 3600))
+}
+
+// The first stroke walls off the crumb's left end, and only the cut that's adjusted is in there.
+test "adjusting a cut changes no other that it doesn't meet, whether that's earlier or later" (
+  crumb: Handmade,
+  adjustment: Adjustment,
+  seed: Int,
+) {
+  set_time_limit(120s)
+  var attempt = Attempt(crumb), rng = random.new(seed)
+  draw(edit attempt, line(-2000, -4000, -2000, 4000))
+  for _ in 0..2 {
+    draw(edit attempt, Edge(right_of(edit rng, -1900), right_of(edit rng, -1900)))
+  }
+
+  cut = attempt.slices.cuts.size
+  draw(edit attempt, line(-3000, -200, -2200, -200))
+  for _ in 0..2 {
+    draw(edit attempt, Edge(right_of(edit rng, -1900), right_of(edit rng, -1900)))
+  }
+
+  var expected = copy attempt.slices.cuts
+  grip = Grip { cut, part: :middle }
+  attempt.make(:pick(cut))
+  match adjustment {
+    :slide => attempt.make(:drag(Gesture { path: line(0, 0, 0, 90), grip }))
+    :nudge => attempt.make(:nudge(grip, Point(0, 40), false))
+    :remove => attempt.make(:remove(cut))
+  }
+
+  adjusted = expected.remove(cut)
+  if adjustment != :remove {
+    expect attempt.slices.cuts[cut].from.y > adjusted.from.y
+    expected.insert(cut, attempt.slices.cuts[cut])
+  }
+
+  expect attempt.slices.cuts == expected
 }
