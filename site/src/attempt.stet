@@ -198,7 +198,7 @@ pub fn Attempt.make(edit self, move: Move) {
       @picked = cut
     }
     :nudge(grip, shift, is_repeat) => @nudge(grip, shift, is_repeat)
-    :remove(cut) => @settle(@level.cut(@slices.cuts[..cut] + @slices.cuts[cut + 1..]), none)
+    :remove(cut) => @settle(@slices.without(cut), none)
     :add_cut => @add_cut()
     :clear => @settle(@level.cut([]), none)
     :undo | :redo => {

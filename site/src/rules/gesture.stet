@@ -75,12 +75,10 @@ pub fn Gesture.applied_to(self, slices: Slices) -> Dragged {
 
   if @is_tap() { return Dragged { slices, held: @grip?.cut } }
   grip = @grip else return Dragged { slices: with_stroke(slices, @path) }
-  var after = Slices(slices.whole, slices.cuts[..grip.cut])
+  var after = slices.before(grip.cut)
   is_made = after.cut(moved(slices.cuts[grip.cut], grip.part, @path.to.minus(@path.from)))
   held = if is_made { some(after.cuts.size - 1) } else { none }
-
-  // The later cuts are made afresh, so one that ends at this cut goes on doing so.
-  for cut in slices.cuts[grip.cut + 1..] { after.cut(cut) }
+  after.remake_after(grip.cut, slices)
   Dragged { slices: after, held }
 }
 

@@ -4,7 +4,7 @@ import ./piece { Piece, Seam, corner_spacing }
 import ./plane { Edge, Point }
 
 // A straight way across a piece, from rim to rim, which has a seam on each side of every hole.
-pub data Chord { ends: Edge, seams: List<Seam> }
+pub data Chord { line: Edge, ends: Edge, seams: List<Seam> }
 
 // `hole` is none where the line crosses the rim.
 data Crossing { edge: Edge, at: Point, hole: Int? }
@@ -20,7 +20,7 @@ pub fn chords(piece: Piece, line: Edge) -> List<Chord> {
     via = Edge(entry.at, exit.at).stops(corner_spacing)
     seams.push(Seam { entry: entry.edge, via, exit: exit.edge })
     if exit.hole is none {
-      found.push(Chord { ends: Edge(start, exit.at), seams: replace(edit seams, []) })
+      found.push(Chord { line, ends: Edge(start, exit.at), seams: replace(edit seams, []) })
     }
   }
 
@@ -42,11 +42,22 @@ fn crossings(edges: [Edge], line: Edge, hole: Int?) -> List<Crossing> {
   edges.filter_map(edge => Crossing { edge, at: try edge.crossing(line), hole })
 }
 
-// How much of the chord lies under the stroke, in the units of `stroke.along`.
-pub fn Chord.overlap(self, stroke: Edge) -> Int {
-  min(stroke.along(@ends.to), stroke.span()) - max(stroke.along(@ends.from), 0)
+// Where to cut: on the endless line through `line`, at the part of it that's beside `stretch`.
+pub data Aim { line: Edge, stretch: Edge }
+
+pub fn Aim.new(stroke: Edge) -> Aim { Aim { line: stroke, stretch: stroke } }
+
+pub fn Aim.slid(self, distance: Int) -> Aim {
+  Aim { line: @line.slid(distance), stretch: @stretch.slid(distance) }
+}
+
+// How much of the chord is aimed at, in the units of `aim.line.along`.
+pub fn Chord.overlap(self, aim: Aim) -> Int {
+  Aim { line, stretch } = aim
+  min(line.along(@ends.to), line.along(stretch.to))
+    - max(line.along(@ends.from), line.along(stretch.from))
 }
 
 pub fn Chord.is_mostly_under(self, stroke: Edge) -> Bool {
-  2 * @overlap(stroke) > stroke.along(@ends.to) - stroke.along(@ends.from)
+  2 * @overlap(Aim(stroke)) > stroke.along(@ends.to) - stroke.along(@ends.from)
 }
