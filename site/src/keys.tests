@@ -28,6 +28,14 @@ test "C cuts until everyone has a piece, and Delete removes the cut that has the
   expect piece_count(tab) == 2 and position(tab, "#grip-0-middle") == first
 }
 
+// In each of these, the line between two villagers crosses their piece in more than one place, or
+// runs mostly through another piece.
+test "C gives everyone one piece, with none left over, on crumbs that have awkward pieces" {
+  tab = open_tab("/?crumb={each(1573, 336)}")
+  for _ in 0..8 { tab.press("c") }
+  expect news(tab) == ["Everyone has one piece. Will they balance?"]
+}
+
 test "a held arrow key stops at the crumb's edge, and is one step to undo" {
   tab = open_tab("/")
   tab.press("c")
