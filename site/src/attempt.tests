@@ -109,3 +109,39 @@ test "adjusting a cut changes no other that it doesn't meet, whether that's earl
 
   expect attempt.slices.cuts == expected
 }
+
+// How many bearers each piece has, leaving out the pieces that have none.
+fn crowds(attempt: Attempt) -> List<Int> {
+  attempt.slices.pieces
+    .map(piece => attempt.level.bearers.count(bearer => piece.covers(bearer)))
+    .filter(count => count > 0)
+}
+
+fn expect_added_cuts_to_part_everyone(edit attempt: Attempt) {
+  while crowds(attempt).any(count => count > 1) {
+    (cuts, occupied) = (copy attempt.slices.cuts, crowds(attempt).size)
+    attempt.make(:add_cut)
+    expect attempt.slices.cuts.size == cuts.size + 1 and attempt.slices.cuts.starts_with(cuts)
+    expect crowds(attempt).size == occupied + 1
+  }
+
+  finished = copy attempt.slices.cuts
+  attempt.make(:add_cut)
+  expect attempt.slices.cuts == finished
+}
+
+test "whatever has been cut, each added cut parts some bearers, until none share a piece" (
+  crumb: Handmade,
+  seed: Int,
+) {
+  set_time_limit(120s)
+  var attempt = Attempt(crumb), rng = random.new(seed)
+  for _ in 0..6 {
+    attempt.make(:clear)
+    for _ in 0..rng.below(4) {
+      draw(edit attempt, Edge(right_of(edit rng, -4400), right_of(edit rng, -4400)))
+    }
+
+    expect_added_cuts_to_part_everyone(edit attempt)
+  }
+}
