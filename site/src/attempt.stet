@@ -2,7 +2,7 @@
 import extra/undo { History }
 import ./levels/catalog { Number }
 import ./levels/recipe { Recipe }
-import ./rules/gesture { Dragged, Gesture, Grip, drawn, grip_near, grip_point, stroke_between }
+import ./rules/gesture { Dragged, Gesture, Grip, cut_between, drawn, grip_near, grip_point }
 import ./rules/level { Level }
 import ./rules/plane { Edge, Point }
 import ./rules/scores { Help, Scores, Stars }
@@ -234,9 +234,11 @@ fn Attempt.nudge(edit self, grip: Grip, shift: Point, is_repeat: Bool) {
 
 // Cuts between two bearers who share a piece, if any do, for someone who can't drag.
 fn Attempt.add_cut(edit self) {
-  crowded = @level.judge(@slices).first_where(verdict => verdict.fate is :shared) else return
-  var after = @slices
-  if after.cut(stroke_between(crowded.bearers.map(i => @level.bearers[i]))) {
+  for at, verdict in @level.judge(@slices) {
+    if verdict.fate is not :shared { continue }
+    crowd = verdict.bearers.map(i => @level.bearers[i])
+    after = cut_between(@slices, @slices.pieces[at], crowd) else continue
     @settle(after, @picked)
+    return
   }
 }

@@ -1,5 +1,6 @@
 // What a drag does to the cuts: it draws new ones, or moves one by a grip.
 import math { pi }
+import ./knife { Aim, chords }
 import ./piece { Piece }
 import ./plane { Edge, Point }
 import ./slices { Slices, is_kept }
@@ -94,8 +95,21 @@ pub fn Gesture.is_tap(self) -> Bool {
   @path.length() < (if @grip is none { shortest_stroke } else { 1 })
 }
 
+// The crumb with one more cut, which leaves some of the points in this piece on each side. A line
+// can cross a bent piece in several places, and only some of those part the points.
+pub fn cut_between(slices: Slices, piece: Piece, points: [Point]) -> Slices? {
+  stroke = stroke_between(points)
+  for chord in chords(piece, stroke).sorted_by(chord => -chord.overlap(Aim(stroke))) {
+    var after = copy slices
+    if not after.cut(chord.ends) { continue }
+    if after.pieces.count(part => points.any(point => part.covers(point))) == 2 { return after }
+  }
+
+  none
+}
+
 // A stroke that passes squarely between the first of these points and its nearest neighbor.
-pub fn stroke_between(points: [Point]) -> Edge {
+fn stroke_between(points: [Point]) -> Edge {
   first = points[0]
   neighbor = points[1..].min_by(point => point.distance(first)) else panic("there's only one point")
   middle = Edge(first, neighbor).middle()
