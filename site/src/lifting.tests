@@ -1,6 +1,6 @@
 // In the first crumb, Pip stands on the right and Bram on the left.
 import test_tabs { css, open_tab, wait }
-import ./player { drag, lift, news, piece_count, position }
+import ./player { drag, known_cuts, lift, news, piece_count, position }
 import ./rules/samples { line }
 
 with test_tabs
@@ -86,4 +86,13 @@ test "with reduced motion, the outcome is shown at once" {
   tab.click("Stand up!")
   expect news(tab) == ["Every crumb is home!", "Three stars, for needing no help."]
     and tab.count(css(".home.fed")) == 2
+}
+
+test "with reduced motion, a double click on Stand up! doesn't skip past the win" {
+  tab = open_tab("/?crumb=5")
+  tab.resize(1280, 800)
+  tab.set_reduced_motion(true)
+  for cut in known_cuts(5) { drag(tab, cut) }
+  tab.double_click("Stand up!")
+  expect news(tab) == ["Every crumb is home!", "Three stars, for needing no help."]
 }
