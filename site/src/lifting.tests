@@ -1,5 +1,5 @@
 // In the first crumb, Pip stands on the right and Bram on the left.
-import test_tabs { css, open_tab, wait }
+import test_tabs { BrowserTab, css, open_tab, wait }
 import ./player { drag, known_cuts, lift, news, piece_count, position }
 import ./rules/samples { line }
 
@@ -95,4 +95,35 @@ test "with reduced motion, a double click on Stand up! doesn't skip past the win
   for cut in known_cuts(5) { drag(tab, cut) }
   tab.double_click("Stand up!")
   expect news(tab) == ["Every crumb is home!", "Three stars, for needing no help."]
+}
+
+// The buttons shift as the words above them change, so what the second click lands on depends on
+// how far down the first one was. This waits until any lift is over.
+fn double_click(tab: BrowserTab, button: Str, depth: F64) {
+  box = tab.bounding_box(button)
+  tab.point_at(button, box.width / 2.0, box.height * depth)
+  tab.double_click(button)
+  wait(5s)
+}
+
+test "a double click on any button that leads on takes just one step" {
+  set_time_limit(120s)
+  (is_still, depth) = (each(true, false), each(0.1, 0.9))
+  tab = open_tab("/?crumb=5")
+  tab.resize(1280, 800)
+  tab.set_frame_rate(5)
+  tab.set_reduced_motion(is_still)
+  double_click(tab, "Stand up!", depth)
+  expect news(tab)[0] == "Nobody made it home."
+  double_click(tab, "Back to cutting", depth)
+  expect news(tab) == ["Pip, Bram and Tilda are under the same piece."]
+  for (button, place) in [("Play this one again", 5), ("Next crumb", 6)] {
+    for cut in known_cuts(5) { drag(tab, cut) }
+    double_click(tab, "Stand up!", depth)
+    expect news(tab) == ["Every crumb is home!", "Three stars, for needing no help."]
+    double_click(tab, button, depth)
+    expect news(tab) == ["Pip, Bram and Tilda are under the same piece."]
+    expect tab.texts(css(".number")) == ["Crumb {place} of 12"]
+    expect tab.count(css(".worth .lit")) == 3
+  }
 }
