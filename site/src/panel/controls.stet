@@ -43,12 +43,13 @@ view News() {
   }
 }
 
-// It stays the same element throughout, so that it keeps the focus.
+// It stays the same element throughout, so that it keeps the focus. So the second half of a double
+// click has to be dropped here, or it would take the step after the one that was meant.
 view MainButton() {
   <button
     class="primary main"
     aria-disabled={lifting.is_standing and not lifting.is_decided}
-    on.click={game.go_on()}
+    on.click={if event.click_count <= 1 { game.go_on() }}
   >
     if not lifting.is_decided {
       "Stand up!"
