@@ -66,3 +66,15 @@ test "a touch that's canceled cuts nothing, and a second finger is ignored" {
   tab.finger_up()
   expect position(tab, ".grip-middle").x.abs() <= 10
 }
+
+// A browser cancels a touch that it takes for the palm of a hand that holds a pen.
+test "a touch that's canceled doesn't end another pointer's stroke" {
+  tab = open_blank_tab()
+  tab.add_touch_screen()
+  tab.visit("/")
+  begin_drag(tab, downward)
+  tab.finger_down(board, 2000.0, 2000.0)
+  tab.cancel_touch()
+  tab.pointer_up()
+  expect piece_count(tab) == 2
+}
