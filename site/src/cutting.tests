@@ -78,3 +78,21 @@ test "a touch that's canceled doesn't end another pointer's stroke" {
   tab.pointer_up()
   expect piece_count(tab) == 2
 }
+
+test "nothing that another pointer does changes a stroke or a slide" {
+  (is_slide, has_moved, is_canceled) = (each(true, false), each(true, false), each(true, false))
+  tab = open_blank_tab()
+  tab.add_touch_screen()
+  tab.visit("/")
+  if is_slide {
+    drag(tab, downward)
+    click_at(tab, 0, 1000)
+  }
+
+  begin_drag(tab, if is_slide { line(0, 100, 1000, 100) } else { line(1000, -3200, 1000, 3200) })
+  tab.finger_down(board, -2000.0, -3000.0)
+  if has_moved { tab.finger_move(board, -2000.0, 3000.0) }
+  if is_canceled { tab.cancel_touch() } else { tab.finger_up() }
+  tab.pointer_up()
+  expect piece_count(tab) == 2 and (position(tab, ".grip-middle").x - 1000).abs() <= 15
+}
