@@ -47,6 +47,10 @@ pub fn release(pointer: Int) {
   }
 }
 
+pub fn lose(pointer: Int) {
+  if @drag?.pointer == pointer { cancel_drag() }
+}
+
 pub fn cancel_drag() { @drag = none }
 
 // Returns whether the move made a new cut.

@@ -54,7 +54,7 @@ pub view Board() {
     on.pointerdown={press(event)}
     on.pointermove={cutting.move(event.id, point_of(event))}
     on.pointerup={cutting.release(event.id)}
-    on.pointercancel={cutting.cancel_drag()}
+    on.pointercancel={cutting.lose(event.id)}
   >
     <crumb.Surface level={puzzle.level}/>
     <g class="camera" transform="scale({@zoom.to_fixed(4)})">
