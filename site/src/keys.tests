@@ -1,5 +1,5 @@
 import test_tabs { css, open_tab, wait }
-import ./player { begin_drag, cuts, knob_count, news, piece_count, position, shows_grips }
+import ./player { begin_drag, cuts, drag, knob_count, news, piece_count, position, shows_grips }
 import ./rules/samples { line }
 
 with test_tabs
@@ -46,6 +46,23 @@ test "a held arrow key stops at the crumb's edge, and is one step to undo" {
   expect piece_count(tab) == 2 and position(tab, "#grip-0-middle").x > 3000
   tab.press("control+z")
   expect position(tab, "#grip-0-middle") == start
+}
+
+// This close to the edge, there's room for a small step but not for a large one.
+test "a held key whose first step was refused is still its own step to undo" {
+  tab = open_tab("/")
+  drag(tab, line(3480, -3000, 3480, 3000))
+  before = cuts(tab)
+  tab.focus("Cut 1, middle")
+  tab.key_down("shift")
+  tab.key_down("right")
+  expect cuts(tab) == before
+  tab.key_up("shift")
+  tab.key_repeat("right")
+  tab.key_up("right")
+  expect cuts(tab) != before
+  tab.press("control+z")
+  expect cuts(tab) == before
 }
 
 test "a held H gives one hint, and D costs nothing in a lesson" {
