@@ -6,7 +6,18 @@ const down = Move.drag(Gesture { path: line(0, -3600, 0, 3600) })
 
 // The first is a lesson, and the second isn't. Each has two known cuts.
 type Crumb = Int where it == 3 or it == 5
-type Step = hint | dots(Bool) | cut_across | cut_down | add_cut | clear | undo | redo
+
+type Step =
+  | hint
+  | dots(Bool)
+  | cut_across
+  | cut_down
+  | add_cut
+  | clear
+  | undo
+  | redo
+  | nudge(is_too_far: Bool, is_repeat: Bool)
+
 type Steps = List<Step> where it.size <= 12
 
 // The model keeps every state of the cuts, and notes all that the player has ever been shown.
@@ -14,7 +25,7 @@ test "an attempt agrees with a plain model of help and of undoing" (crumb: Crumb
   set_time_limit(120s)
   var attempt = Attempt(crumb), at = 0
   var states: List<List<Edge>> = [[]]
-  var hints = 0, saw_dots = false
+  var hints = 0, saw_dots = false, has_held_step = false
   for step in steps {
     match step {
       :hint => attempt.show_hint()
@@ -25,17 +36,26 @@ test "an attempt agrees with a plain model of help and of undoing" (crumb: Crumb
       :clear => attempt.make(:clear)
       :undo => attempt.make(:undo)
       :redo => attempt.make(:redo)
+      :nudge(is_too_far, is_repeat) => {
+        if attempt.slices.cuts.is_empty() { continue }
+        shift = if is_too_far { Point(9000, 9000) } else { Point(40, 40) }
+        attempt.make(:nudge(Grip { cut: 0, part: :middle }, shift, is_repeat))
+      }
     }
+
+    // Only the step that a held key made itself can be added to, and only until the next move.
+    if step is not :nudge(_, true) | :hint | :dots(_) { has_held_step = false }
 
     match step {
       :hint => hints = min(hints + 1, 2)
       :dots(is_wanted) => saw_dots = saw_dots or is_wanted
       :undo => at = max(at - 1, 0)
       :redo => at = min(at + 1, states.size - 1)
-      :cut_across | :cut_down | :add_cut | :clear => if attempt.slices.cuts != states[at] {
-        at += 1
+      else => if attempt.slices.cuts != states[at] {
+        if not has_held_step { at += 1 }
         states.truncate(at)
         states.push(attempt.slices.cuts)
+        has_held_step = step is :nudge(_, _)
       }
     }
 
