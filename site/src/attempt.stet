@@ -17,6 +17,8 @@ pub type Attempt {
   pub readonly level: Level,
   pub readonly slices: Slices,
   history: History<Slices>,
+  // Whether the latest step in the history was made by the arrow key that's being held.
+  has_held_step: Bool = false,
   // The cut that the player has chosen to adjust, as a position in `slices.cuts`.
   pub readonly picked: Int? = none,
   pub readonly help: Help = :unaided,
@@ -188,6 +190,7 @@ pub fn Attempt.make(edit self, move: Move) {
   claim if move is :pick(cut) { identical(self, Attempt { ..old self, picked: cut }) }
   claim if move is :remove(_) | :clear | :undo | :redo { @picked is none }
 
+  if move is not :pick(_) | :nudge(_, _, true) { @has_held_step = false }
   match move {
     :drag(gesture) => {
       Dragged { slices, held } = @dragged(gesture)
@@ -197,7 +200,7 @@ pub fn Attempt.make(edit self, move: Move) {
       if cut is some(at) and not 0 <= at < @slices.cuts.size { panic("there's no such cut") }
       @picked = cut
     }
-    :nudge(grip, shift, is_repeat) => @nudge(grip, shift, is_repeat)
+    :nudge(grip, shift, _) => @nudge(grip, shift)
     :remove(cut) => @settle(@slices.without(cut), none)
     :add_cut => @add_cut()
     :clear => @settle(@level.cut([]), none)
@@ -220,16 +223,13 @@ fn Attempt.settle(edit self, take after: Slices, picked: Int?) {
 }
 
 // Moves a grip as a drag would. While a key is held, its repeats all count as one step to undo.
-fn Attempt.nudge(edit self, grip: Grip, shift: Point, is_repeat: Bool) {
+fn Attempt.nudge(edit self, grip: Grip, shift: Point) {
   after = (Gesture { path: Edge(Point(0, 0), shift), grip }).applied_to(@slices).slices
 
   // An arrow key stops at the edge, and never removes a cut.
-  if after.cuts.size < @slices.cuts.size { return }
-  if is_repeat and @can_undo() and not @can_redo() {
-    @slices = after
-  } else {
-    @settle(after, @picked)
-  }
+  if after.cuts.size < @slices.cuts.size or after.cuts == @slices.cuts { return }
+  if @has_held_step { @slices = after } else { @settle(after, @picked) }
+  @has_held_step = true
 }
 
 // Cuts between two bearers who share a piece, if any do, for someone who can't drag.
