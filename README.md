@@ -14,9 +14,9 @@ It's HTML and SVG, written in Stet. Stet's pages are experimental, and this one 
 - **Drag** across the crumb to cut it. Cuts are straight, and can stop at an earlier cut.
 - **Click or tap a cut** to pick it, and then **drag its grips** to swing it or slide it. Slide it off the crumb to take it back.
 - **Stand up!** shows whether the pieces balance. After a miss, dots stay where the balance points were, and you can try again as often as you like.
-- **By keyboard,** C makes a cut, Tab reaches every cut's grips, the arrow keys move them, and S stands up. The page lists the rest.
+- **By keyboard,** C cuts between villagers who share a piece, Tab reaches every cut's grips, the arrow keys move them, and S stands up. The page lists the rest.
 
-There are twelve handmade crumbs. After those, an oven bakes one for any number, such as today's date, and `?crumb=4821` shares it.
+There are twelve handmade crumbs. After those, an oven bakes one for any number up to 99,999,999, such as today's date, and `?crumb=4821` shares it.
 
 ## The rules
 
@@ -33,7 +33,9 @@ The brief leaves these to the page:
 - **A drag moves a cut only if that cut was picked first.** Only the picked cut shows grips, and every other drag draws, wherever it begins.
 - A click or tap picks the nearest cut within a grip's reach, or the earlier on a tie, and one elsewhere on the board picks none. A drag that comes back to where it began isn't a tap. Giving a grip the focus picks its cut too. Picking changes no cut, costs no star, and is no step for Undo.
 - A cut stays picked while it exists, even through a missed lift. Drawing, Hint, Undo, Redo, Clear and changing crumb leave none picked, and so does a stroke that's abandoned. A grip that's hidden lets go of the focus, and of any drag, and Tab then starts from the first cut.
-- Moving or removing a cut remakes the later ones, and drops any that no longer part a piece.
+- Moving or removing a cut leaves the earlier ones alone. It remakes the later ones, each along its own line, and drops any that no longer part a piece.
+- Undo goes back up to 100 steps, and a held arrow key is one step.
+- A double click on the main button takes one step, and a drag only answers to the pointer that began it.
 - A win is worth three stars, or two if the balance dots were turned on, or one after a hint. The first three crumbs show their dots for free. Help is forgotten when a crumb is started afresh, and so are the cuts.
 - The same number always gives the same crumb. If levels/links.tests fails, links that people have shared have changed. Mending two bugs did change a few: of the first 99,999, crumb 49473 was replaced, since its hints didn't win, and the villagers moved by more than a pixel in 8499 and 95581, since a known piece was pinched in two.
 - The browser keeps the best stars for each crumb, and whether sound is on. It doesn't keep cuts.
@@ -41,6 +43,9 @@ The brief leaves these to the page:
 ## Limits
 
 - A new stroke can't begin on the picked cut's grips, which reach at least 12 pixels for a mouse and 18 for a finger. Tap elsewhere first.
+- A grip follows the smallest movement, so a tap that slips on one moves its cut by that much.
+- Reloading starts the crumb afresh, so someone who remembers a hint can then win three stars.
+- An address that names no crumb, such as `?crumb=4821.` with its full stop, opens the first unsolved one without saying so.
 - A piece's neck has no least width. Any width holds, even one that's too thin to see.
 - The oven keeps a crumb whose hint passes very close to a hole. In about one crumb in 200, a stroke that's two pixels off its hint can lose.
 
@@ -55,9 +60,10 @@ These hold for every crumb and every set of cuts, for calls that return.
 - **A lift is a win exactly when every piece is carried and every bearer is under exactly one piece.** Then every point of the crumb is in a piece that goes home.
 - **The cuts that are judged are in the crumb that's being played,** which is the one that its number names.
 - **A drag never moves or removes an earlier cut, unless it holds a grip of the picked one,** and a press only takes hold of such a grip, within reach. That those are just the grips on show is only tested.
+- **Moving or removing a cut never moves or removes one that was made before it,** by pointer or by key. What becomes of the later ones is only tested.
 - **On any uncut crumb, dragging along the hints wins,** in order and each exactly from end to end. This rests on the check of each level, below. Turning the pointer's events into those drags is only tested.
 - **Picking changes nothing but the pick.** A drag that draws, Hint, Undo, Redo, Clear and Delete leave none picked. The cut that's found for a tap is the nearest within reach, and the earlier on a tie. Measuring that distance, and that a cut stays picked as it's moved, are only tested.
-- **Stars are saved only for a win,** for that crumb, and are just what its help allows. A hint leaves one, dots leave at most two after the lessons, and nothing else costs a star or gives one back. Apart from the sound switch, nothing else in the page writes to storage. That standing up does save the win is only tested.
+- **Stars are saved only for a win,** for that crumb, and are just what its help allows. A hint leaves one, dots leave at most two after the lessons, and nothing else costs a star. Only starting the crumb afresh gives one back. Apart from the sound switch, nothing else in the page writes to storage. That standing up does save the win is only tested.
 - **Recording a win never lowers a crumb's stars,** or changes another crumb's.
 
 ## What's checked as it runs
@@ -72,6 +78,7 @@ For each of these, the proof is that there's no way round the check.
 
 - **A raisin's share of a piece.** Generated pieces are compared with a model that weighs a row at a time, and has an inside test of its own. There are also sums done by hand, a model that weighs grains, and a weighing of the shapes that the page draws.
 - **The rest of the geometry:** that a cut is made, and where it was drawn, that each hole stays with the piece around it, and that pieces don't overlap. A cut ends at a corner of the outline, so its ends can bend by about four pixels.
+- **That C parts villagers.** It checks each cut before making it. That it finds one is tested on generated boards.
 - **That levels do get made, and can be won by hand.** Every handmade crumb is won with a shaky copy of its cuts, and in a browser by tracing its hints, with a mouse and with a finger. Ten of the oven's are traced there too. A few hundred of the oven's are made, and solved with strokes in either direction.
 - **That a number keeps its crumb.** The twelve handmade crumbs and about ninety of the oven's are pinned by checksums, and one is pinned in the page too.
 - **The page:** dragging, tapping, touch, keys, the focus, the order of undoing, the animation, its words, and saving, from two tabs too. So is that it follows the address, and shows no help that hasn't been paid for. After every event in a test, the cuts on show in a lift have to be the ones that were judged, and a win on show has to have been saved. Nothing tests how the sounds sound.
