@@ -38,21 +38,28 @@ pub fn Player.new(hand: Hand, crumb: Int) -> Player {
   Player { tab, hand }
 }
 
-// Presses at the first point, moves through the rest, and lets go.
-pub fn Player.follow(self, points: [Point]) {
+// Presses at the first point and moves through the rest, but doesn't let go.
+pub fn Player.hold(self, points: [Point]) {
   match @hand {
     :mouse => {
       point_to(@tab, points[0])
       @tab.pointer_down()
       for point in points[1..] { point_to(@tab, point) }
-      @tab.pointer_up()
     }
     :finger => {
       @tab.finger_down(board, F64(points[0].x), F64(points[0].y))
       for point in points[1..] { @tab.finger_move(board, F64(point.x), F64(point.y)) }
-      @tab.finger_up()
     }
   }
+}
+
+pub fn Player.let_go(self) {
+  if @hand == :finger { @tab.finger_up() } else { @tab.pointer_up() }
+}
+
+pub fn Player.follow(self, points: [Point]) {
+  @hold(points)
+  @let_go()
 }
 
 pub fn Player.drag(self, path: Edge) { @follow([path.from, path.to]) }
