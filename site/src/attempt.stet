@@ -2,7 +2,7 @@
 import extra/undo { History }
 import ./levels/catalog { Number }
 import ./levels/recipe { Recipe }
-import ./rules/gesture { Dragged, Gesture, Grip, cut_between, drawn, grip_near, grip_point }
+import ./rules/gesture { Dragged, Gesture, Grip, cut_between, drawn, follows, grip_near, grip_point }
 import ./rules/level { Level }
 import ./rules/plane { Edge, Point }
 import ./rules/scores { Help, Scores, Stars }

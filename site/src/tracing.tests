@@ -76,3 +76,28 @@ test "no stroke that begins on a cut moves or removes one" {
     expect after.size >= before.size and after[..before.size] == before
   }
 }
+
+// Each end is up to two thirds of a mouse's reach off the line, and stops short or overshoots.
+fn shakily(edit rng: random.Rng, hint: Edge) -> Edge {
+  stroke = Edge(
+    hint.slid(rng.between(-110, 110)).part_way(rng.between(-1, 2), 10),
+    hint.slid(rng.between(-110, 110)).part_way(rng.between(8, 11), 10),
+  )
+  if rng.chance(0.5) { stroke.reversed() } else { stroke }
+}
+
+test "a shaky hand that follows the hints gets just the cuts that a steady one does, and wins" {
+  set_time_limit(300s)
+  var rng = random.new(each(0..6))
+  crumb = rng.between(13, 99_999_999)
+  (player, hints) =
+    (Player(if rng.chance(0.5) { :mouse } else { :finger }, crumb), known_cuts(crumb))
+  for _ in hints { player.press("Hint") }
+  for hint in hints { player.drag(hint) }
+  steady = cuts(player.tab)
+  player.press("Clear")
+  for hint in hints { player.drag(shakily(edit rng, hint)) }
+  expect cuts(player.tab) == steady
+  player.press("Stand up!")
+  expect news(player.tab)[0] == "Every crumb is home!"
+}

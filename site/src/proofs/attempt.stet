@@ -9,6 +9,16 @@ pub proof fn tracing_wins(uncut: Attempt, reach: Int) {
   }
 }
 
+// On any uncut crumb with its hints on show, following them in order, with one stroke apiece, wins.
+pub proof fn following_wins(uncut: Attempt, strokes: [Edge], reach: Int) {
+  require uncut.slices.cuts.is_empty() and not uncut.has_more_hints()
+  require strokes.size == uncut.level.solution.cuts.size
+  require every i, stroke in strokes { follows(stroke, uncut.level.solution.cuts, i, reach) }
+  claim if traced(uncut, strokes, reach) returns after {
+    is_solved(after.slices.pieces, uncut.level.raisins, uncut.level.bearers)
+  }
+}
+
 // The attempt after a player has pressed at the start of each path, and let go at its end.
 fn traced(uncut: Attempt, paths: [Edge], reach: Int) -> Attempt {
   require uncut.slices.cuts.is_empty()

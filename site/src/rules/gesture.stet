@@ -58,6 +58,32 @@ fn moved(cut: Edge, part: Part, shift: Point) -> Edge {
   }
 }
 
+// Both of the stroke's ends are within reach of the hint's endless line, and it runs beside more
+// than half of the hint.
+spec fn could_follow(stroke: Edge, hint: Edge, reach: Int) -> Bool {
+  (one, other) = (hint.along(stroke.from), hint.along(stroke.to))
+  2 * (min(max(one, other), hint.span()) - max(min(one, other), 0)) > hint.span()
+    and farther_end(stroke, hint) <= reach * reach
+}
+
+// The square of its distance from the hint's line, rounded up.
+spec fn farther_end(stroke: Edge, hint: Edge) -> Int {
+  side = max(hint.side(stroke.from).abs(), hint.side(stroke.to).abs())
+  (side * side + hint.span() - 1) / max(hint.span(), 1)
+}
+
+// Of the hints that a stroke could follow, it follows the nearest, and the earlier on a tie.
+pub spec fn follows(stroke: Edge, hints: [Edge], at: Int, reach: Int) -> Bool {
+  stroke.length() >= shortest_stroke
+    and 0 <= at < hints.size
+    and could_follow(stroke, hints[at], reach)
+    and every i, hint in hints {
+      if could_follow(stroke, hint, reach) {
+        (farther_end(stroke, hints[at]), at) <= (farther_end(stroke, hint), i)
+      }
+    }
+}
+
 // A drag from `path.from` to `path.to`, which holds a grip or else draws.
 pub data Gesture { path: Edge, grip: Grip? = none }
 
