@@ -29,9 +29,10 @@ The brief leaves these to the page:
 - A raisin weighs eight times as much as bread, and a hole weighs nothing. A cut through a raisin gives each piece its share.
 - A head is the round hood that's drawn, and its edge counts. A bearer is under the piece that covers the middle of their head.
 - A stroke cuts each piece that it goes more than halfway across, or else the one that it goes furthest into. The cut always reaches that piece's edges. One that would only take off a speck isn't made.
+- **A stroke that follows a hint on show is made as that hint,** just as if it had been drawn exactly from start to end, and it's shown that way during the drag. It follows a hint if both of its ends are within a grip's reach of the hint's endless line, and it runs beside more than half of the hint, in either direction. Of several, it follows the one whose line is nearest to its farther end, and the earlier on a tie. Hidden hints draw nothing toward them, and grips, the arrow keys and C are never drawn toward any.
 - A piece is all in one part. A cut that would graze a hole or an edge, and so pinch a piece in two, is slid aside by up to about three pixels. If that doesn't help, it isn't made.
 - **A drag moves a cut only if that cut was picked first.** Only the picked cut shows grips, and every other drag draws, wherever it begins.
-- A click or tap picks the nearest cut within a grip's reach, or the earlier on a tie, and one elsewhere on the board picks none. A drag that comes back to where it began isn't a tap. Giving a grip the focus picks its cut too. Picking changes no cut, costs no star, and is no step for Undo.
+- A click or tap picks the nearest cut within a grip's reach, or the earlier on a tie, and one elsewhere on the board picks none. A drag that comes back to where it began isn't a tap, and nor is one that follows a hint, however short that is. Giving a grip the focus picks its cut too. Picking changes no cut, costs no star, and is no step for Undo.
 - A cut stays picked while it exists, even through a missed lift. Drawing, Hint, Undo, Redo, Clear and changing crumb leave none picked, and so does a stroke that's abandoned. A grip that's hidden lets go of the focus, and of any drag, and Tab then starts from the first cut.
 - Moving or removing a cut leaves the earlier ones alone. It remakes the later ones, each along its own line, and drops any that no longer part a piece.
 - Undo goes back up to 100 steps, and a held arrow key is one step.
@@ -47,7 +48,7 @@ The brief leaves these to the page:
 - Reloading starts the crumb afresh, so someone who remembers a hint can then win three stars.
 - An address that names no crumb, such as `?crumb=4821.` with its full stop, opens the first unsolved one without saying so.
 - A piece's neck has no least width. Any width holds, even one that's too thin to see.
-- The oven keeps a crumb whose hint passes very close to a hole. In about one crumb in 200, a stroke that's two pixels off its hint can lose.
+- The oven keeps a crumb whose hint passes very close to a hole. In about one crumb in 200, a cut that's two pixels from there can lose, if it grazes the hole without following a hint on show.
 
 ## What's proved
 
@@ -61,7 +62,9 @@ These hold for every crumb and every set of cuts, for calls that return.
 - **The cuts that are judged are in the crumb that's being played,** which is the one that its number names.
 - **A drag never moves or removes an earlier cut, unless it holds a grip of the picked one,** and a press only takes hold of such a grip, within reach. That those are just the grips on show is only tested.
 - **Moving or removing a cut never moves or removes one that was made before it,** by pointer or by key. What becomes of the later ones is only tested.
-- **On any uncut crumb, dragging along the hints wins,** in order and each exactly from end to end. This rests on the check of each level, below. Turning the pointer's events into those drags is only tested.
+- **On any uncut crumb with its hints on show, following them in order, with one stroke apiece, wins.** So does drawing each exactly from end to end, on show or not, unless that stroke follows a different hint that's on show. Both rest on the check of each level, below. Turning the pointer's events into those drags, and telling them from taps, is only tested.
+- **A stroke is made as a hint exactly when it follows that hint, which has to have been paid for.** Any other is made as it's drawn. That the paid hints are the ones on show is only tested.
+- **The cuts that a drag previews are the ones that it makes.** That the page draws them is only tested.
 - **Picking changes nothing but the pick.** A drag that draws, Hint, Undo, Redo, Clear and Delete leave none picked. The cut that's found for a tap is the nearest within reach, and the earlier on a tie. Measuring that distance, and that a cut stays picked as it's moved, are only tested.
 - **Stars are saved only for a win,** for that crumb, and are just what its help allows. A hint leaves one, dots leave at most two after the lessons, and nothing else costs a star. Only starting the crumb afresh gives one back. Apart from the sound switch, nothing else in the page writes to storage. That standing up does save the win is only tested.
 - **Recording a win never lowers a crumb's stars,** or changes another crumb's.
@@ -79,7 +82,7 @@ For each of these, the proof is that there's no way round the check.
 - **A raisin's share of a piece.** Generated pieces are compared with a model that weighs a row at a time, and has an inside test of its own. There are also sums done by hand, a model that weighs grains, and a weighing of the shapes that the page draws.
 - **The rest of the geometry:** that a cut is made, and where it was drawn, that each hole stays with the piece around it, and that pieces don't overlap. A cut ends at a corner of the outline, so its ends can bend by about four pixels.
 - **That C parts villagers.** It checks each cut before making it. That it finds one is tested on generated boards.
-- **That levels do get made, and can be won by hand.** Every handmade crumb is won with a shaky copy of its cuts, and in a browser by tracing its hints, with a mouse and with a finger. Ten of the oven's are traced there too. A few hundred of the oven's are made, and solved with strokes in either direction.
+- **That levels do get made, and can be won by hand.** Every handmade crumb is won with a shaky copy of its cuts, and in a browser by tracing its hints, with a mouse and with a finger. Ten of the oven's are traced there too, and eight are followed with a shaky hand. A few hundred of the oven's are made, and solved with strokes in either direction.
 - **That a number keeps its crumb.** The twelve handmade crumbs and about ninety of the oven's are pinned by checksums, and one is pinned in the page too.
 - **The page:** dragging, tapping, touch, keys, the focus, the order of undoing, the animation, its words, and saving, from two tabs too. So is that it follows the address, and shows no help that hasn't been paid for. After every event in a test, the cuts on show in a lift have to be the ones that were judged, and a win on show has to have been saved. Nothing tests how the sounds sound.
 

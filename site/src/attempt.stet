@@ -2,7 +2,9 @@
 import extra/undo { History }
 import ./levels/catalog { Number }
 import ./levels/recipe { Recipe }
-import ./rules/gesture { Dragged, Gesture, Grip, cut_between, drawn, follows, grip_near, grip_point }
+import ./rules/gesture {
+  Dragged, Gesture, Grip, cut_between, drawn, follows, grip_near, grip_point,
+}
 import ./rules/level { Level }
 import ./rules/plane { Edge, Point }
 import ./rules/scores { Help, Scores, Stars }
@@ -50,6 +52,7 @@ pub fn Attempt.new(number: Number) -> Attempt {
 }
 
 pub fn Attempt.shows_dots(self) -> Bool { @wants_dots or catalog.is_lesson(@number) }
+pub fn Attempt.hints(self) -> [Edge] { @level.solution.cuts[..@hints_shown] }
 pub fn Attempt.has_more_hints(self) -> Bool { @hints_shown < @level.solution.cuts.size }
 pub fn Attempt.can_undo(self) -> Bool { @history.can_undo() }
 pub fn Attempt.can_redo(self) -> Bool { @history.can_redo() }
@@ -84,11 +87,13 @@ pub fn Attempt.grip_at(self, point: Point, reach: Int) -> Grip? {
 
 // A grip comes loose if its cut stops being picked partway through a drag.
 fn Attempt.dragged(self, gesture: Gesture) -> Dragged {
+  claim if result.held is some(cut) { 0 <= cut < result.slices.cuts.size }
+
   if gesture.grip is some(grip) and grip.cut != @picked {
     return Dragged { slices: @slices, held: @picked }
   }
 
-  gesture.applied_to(@slices)
+  gesture.guided_by(@hints()).applied_to(@slices)
 }
 
 // The pieces as they lie, and what would become of each.
@@ -184,7 +189,24 @@ pub fn Attempt.make(edit self, move: Move) {
 
   // A drag that holds no grip is a stroke, just like those by which the level's hints were tried.
   claim if move is :drag(gesture) and gesture.grip is none {
-    identical(@slices, gesture.applied_to(old @slices).slices) and @picked is none
+    identical(@slices, gesture.guided_by(@hints()).applied_to(old @slices).slices)
+      and @picked is none
+  }
+
+  // A hint that hasn't been paid for never changes where a stroke cuts.
+  claim if move is :drag(gesture) and gesture.grip is none {
+    identical(@slices, gesture.applied_to(old @slices).slices)
+      or (@help.stars == 1 and any paid in 0..@hints_shown {
+        identical(
+          @slices,
+          (Gesture { ..gesture, path: @level.solution.cuts[paid] }).applied_to(old @slices).slices,
+        )
+      })
+  }
+
+  // The cuts that a drag shows are the ones that it makes.
+  claim if move is :drag(gesture) and (old self).outlook(gesture) returns shown {
+    @slices.cuts == shown.slices.cuts
   }
 
   claim if move is :pick(cut) { identical(self, Attempt { ..old self, picked: cut }) }

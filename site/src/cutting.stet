@@ -10,7 +10,7 @@ live settled = puzzle.current.slices
 
 // Only the pointer that began a drag can move or end it. One that has gone too far for a tap
 // doesn't become one by coming back.
-data Drag { pointer: Int, gesture: Gesture, reach: Int, is_tap: Bool = true }
+data Drag { pointer: Int, gesture: Gesture, is_tap: Bool = true }
 
 var drag: Drag? = none
 
@@ -27,7 +27,7 @@ pub fn press(pointer: Int, point: Point, reach: Int) {
   if @drag is some(drag) and drag.pointer != pointer { return }
   grip = puzzle.current.grip_at(point, reach)
   if grip is none { make(:pick(none)) }
-  @drag = Drag { pointer, gesture: Gesture { path: Edge(point, point), grip }, reach }
+  @drag = Drag { pointer, gesture: Gesture { path: Edge(point, point), grip, reach } }
 }
 
 pub fn move(pointer: Int, point: Point) {
@@ -39,8 +39,9 @@ pub fn move(pointer: Int, point: Point) {
 
 pub fn release(pointer: Int) {
   if @drag is some(drag) and drag.pointer == pointer {
-    if drag.is_tap {
-      make(:pick(cut_near(@settled.cuts, drag.gesture.path.from, drag.reach)))
+    // A hint can be so short that a stroke which follows it goes no further than a tap.
+    if drag.is_tap and drag.gesture.guided_by(puzzle.hints).is_tap() {
+      make(:pick(cut_near(@settled.cuts, drag.gesture.path.from, drag.gesture.reach)))
     } else {
       make(:drag(drag.gesture))
     }

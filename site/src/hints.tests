@@ -1,6 +1,6 @@
 // Strokes that are near a hint, but not on it.
 import test_tabs { css }
-import ./player { Player, either_hand, news, piece_count, position }
+import ./player { Player, either_hand, known_cuts, news, piece_count, position, shows_grips }
 import ./rules/plane { Point }
 import ./rules/samples { line }
 
@@ -29,6 +29,7 @@ fn has_middle(player: Player, cut: Int, x: Int, y: Int) -> Bool {
 }
 
 test "strokes that are all a little to the left of their hints win, though one grazes a hole" {
+  set_time_limit(120s)
   player = with_hints(20_270_117, 5)
   strokes = [
     line(2762, 1185, -3368, 232),
@@ -92,4 +93,21 @@ test "a grip or an arrow key moves a cut off its hint, however slightly" {
   expect has_middle(player, 0, 48, 23)
   player.tab.press_in("Cut 1, middle", "left")
   expect has_middle(player, 0, 8, 14)
+}
+
+// The third hint is 254 long, and this stroke is 180.
+test "a stroke that's as short as a tap still follows a hint that's short enough" {
+  set_time_limit(120s)
+  player = with_hints(24_941, 3)
+  for hint in known_cuts(24_941)[..2] { player.drag(hint) }
+  player.drag(line(-940, -490, -760, -490))
+  player.press("Stand up!")
+  expect news(player.tab)[0] == "Every crumb is home!"
+}
+
+test "a shaky tap on a cut picks it, though its hint is on show" {
+  player = with_hints(3, 1)
+  player.drag(first_hint)
+  player.drag(line(80, -1280, 70, -1080))
+  expect shows_grips(player.tab, 0)
 }

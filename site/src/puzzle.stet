@@ -19,7 +19,7 @@ pub live recipe = @current.recipe
 pub live level = @current.level
 pub live help = @current.help
 pub live wants_dots = @current.wants_dots
-pub live hints_shown = @current.hints_shown
+pub live hints = @current.hints()
 pub live shows_dots = @current.shows_dots()
 pub live has_more_hints = @current.has_more_hints()
 

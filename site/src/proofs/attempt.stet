@@ -1,12 +1,30 @@
 // Why hints that won when the level was made also win when they're dragged along in an attempt.
 part of attempt
 
-// On any uncut crumb, dragging along the hints in order, each from end to end, wins.
+// The stroke follows this hint, or else it's exactly on this hint and follows no other.
+spec fn Attempt.is_for_hint(self, stroke: Edge, at: Int, reach: Int) -> Bool {
+  follows(stroke, @hints(), at, reach)
+    or (stroke == @level.solution.cuts[at]
+      and every other in 0..@hints_shown { not follows(stroke, @hints(), other, reach) })
+}
+
+// On any uncut crumb, dragging along the hints in order, each from end to end, wins, so long as
+// none of them follows a different hint that's on show.
 pub proof fn tracing_wins(uncut: Attempt, reach: Int) {
   require uncut.slices.cuts.is_empty()
+  require every i, hint in uncut.level.solution.cuts {
+    every other in 0..uncut.hints_shown {
+      other == i or not follows(hint, uncut.hints(), other, reach)
+    }
+  }
+
   claim if traced(uncut, uncut.level.solution.cuts, reach) returns after {
     is_solved(after.slices.pieces, uncut.level.raisins, uncut.level.bearers)
   }
+
+  known = uncut.level.solution.cuts
+  prove every i, path in known { uncut.is_for_hint(path, i, reach) }
+  prove known[..known.size] == known
 }
 
 // On any uncut crumb with its hints on show, following them in order, with one stroke apiece, wins.
@@ -17,16 +35,49 @@ pub proof fn following_wins(uncut: Attempt, strokes: [Edge], reach: Int) {
   claim if traced(uncut, strokes, reach) returns after {
     is_solved(after.slices.pieces, uncut.level.raisins, uncut.level.bearers)
   }
+
+  known = uncut.level.solution.cuts
+  prove identical(uncut.hints(), known[..])
+  prove every i, path in strokes { uncut.is_for_hint(path, i, reach) }
 }
 
 // The attempt after a player has pressed at the start of each path, and let go at its end.
 fn traced(uncut: Attempt, paths: [Edge], reach: Int) -> Attempt {
+  spec known = uncut.level.solution.cuts
   require uncut.slices.cuts.is_empty()
+  proved require paths.size <= known.size
+  proved require every i, path in paths { uncut.is_for_hint(path, i, reach) }
   claim result.picked is none and identical(result.level, uncut.level)
-  claim if drawn(uncut.slices.whole, paths) returns slices { identical(result.slices, slices) }
+  claim result.hints_shown == uncut.hints_shown
+  claim if drawn(uncut.slices.whole, known[..paths.size]) returns slices {
+    identical(result.slices, slices)
+  }
 
   path = paths.last() else return copy uncut
   var attempt = traced(uncut, paths[..paths.size - 1], reach)
-  attempt.make(:drag(Gesture { path, grip: attempt.grip_at(path.from, reach) }))
+  gesture = Gesture { path, grip: attempt.grip_at(path.from, reach), reach }
+  spec at = paths.size - 1
+  prove uncut.is_for_hint(path, at, reach)
+  prove identical(attempt.hints(), uncut.hints())
+  prove identical(known[..paths.size][..at], known[..at])
+  prove if gesture.guided_by(attempt.hints()) returns guided {
+    guided == Gesture { path: known[at], reach }
+  }
+
+  prove if drawn(uncut.slices.whole, known[..paths.size]) returns _
+      and drawn(uncut.slices.whole, known[..at]) returns before {
+    identical(before, attempt.slices)
+  }
+
+  prove if drawn(uncut.slices.whole, known[..paths.size]) returns slices {
+    identical(slices, (Gesture { path: known[at] }).applied_to(attempt.slices).slices)
+  }
+
+  prove if (Gesture { path: known[at] }).applied_to(attempt.slices) returns one
+      and (Gesture { path: known[at], reach }).applied_to(attempt.slices) returns other {
+    identical(one.slices, other.slices)
+  }
+
+  attempt.make(:drag(gesture))
   attempt
 }

@@ -63,29 +63,73 @@ fn moved(cut: Edge, part: Part, shift: Point) -> Edge {
 spec fn could_follow(stroke: Edge, hint: Edge, reach: Int) -> Bool {
   (one, other) = (hint.along(stroke.from), hint.along(stroke.to))
   2 * (min(max(one, other), hint.span()) - max(min(one, other), 0)) > hint.span()
-    and farther_end(stroke, hint) <= reach * reach
-}
-
-// The square of its distance from the hint's line, rounded up.
-spec fn farther_end(stroke: Edge, hint: Edge) -> Int {
-  side = max(hint.side(stroke.from).abs(), hint.side(stroke.to).abs())
-  (side * side + hint.span() - 1) / max(hint.span(), 1)
+    and hint.squared_distance_to_line(stroke.from) <= reach * reach
+    and hint.squared_distance_to_line(stroke.to) <= reach * reach
 }
 
 // Of the hints that a stroke could follow, it follows the nearest, and the earlier on a tie.
 pub spec fn follows(stroke: Edge, hints: [Edge], at: Int, reach: Int) -> Bool {
-  stroke.length() >= shortest_stroke
-    and 0 <= at < hints.size
-    and could_follow(stroke, hints[at], reach)
-    and every i, hint in hints {
-      if could_follow(stroke, hint, reach) {
-        (farther_end(stroke, hints[at]), at) <= (farther_end(stroke, hint), i)
-      }
+  0 <= at < hints.size and could_follow(stroke, hints[at], reach) and every i, hint in hints {
+    if could_follow(stroke, hint, reach) {
+      (squared_gap(stroke, hints[at]), at) <= (squared_gap(stroke, hint), i)
     }
+  }
 }
 
-// A drag from `path.from` to `path.to`, which holds a grip or else draws.
-pub data Gesture { path: Edge, grip: Grip? = none }
+// A drag from `path.from` to `path.to`, which holds a grip or else draws. `reach` is how near its
+// pointer has to come to a grip, a cut or a hint.
+pub data Gesture { path: Edge, grip: Grip? = none, reach: Int = 0 }
+
+// A stroke that follows one of these hints becomes that hint. Any other drag stays as it is.
+pub fn Gesture.guided_by(self, hints: [Edge]) -> Gesture {
+  claim every at, hint in hints {
+    if @grip is none and follows(@path, hints, at, @reach) { result.path == hint }
+  }
+
+  claim result == self
+    or (@grip is none
+      and any at, hint in hints { follows(@path, hints, at, @reach) and result.path == hint })
+
+  if @grip is not none { return self }
+  at = hint_followed(@path, hints, @reach) else return self
+  Gesture { ..self, path: hints[at] }
+}
+
+fn hint_followed(stroke: Edge, hints: [Edge], reach: Int) -> Int? {
+  claim if result is some(at) {
+    follows(stroke, hints, at, reach)
+  } else {
+    every hint in hints { not could_follow(stroke, hint, reach) }
+  }
+
+  var nearest: Int? = none, least = reach * reach + 1
+  for at, hint in hints {
+    invariant if nearest is some(i) {
+      i < at and follows(stroke, hints[..at], i, reach) and least == squared_gap(stroke, hints[i])
+    } else {
+      least == reach * reach + 1
+        and every other in hints[..at] { not could_follow(stroke, other, reach) }
+    }
+
+    if not runs_beside(stroke, hint) { continue }
+    gap = squared_gap(stroke, hint)
+    if gap < least { (nearest, least) = (at, gap) }
+  }
+
+  nearest
+}
+
+// How far the stroke is from the hint's line, going by its farther end.
+fn squared_gap(stroke: Edge, hint: Edge) -> Int {
+  max(hint.squared_distance_to_line(stroke.from), hint.squared_distance_to_line(stroke.to))
+}
+
+// Whether the stroke is beside more than half of the hint, in either direction.
+fn runs_beside(stroke: Edge, hint: Edge) -> Bool {
+  start = hint.along(stroke.from).clamp(0, hint.span())
+  end = hint.along(stroke.to).clamp(0, hint.span())
+  2 * (end - start).abs() > hint.span()
+}
 
 // `held` is the position of the cut whose grip is held. It's none if that cut is gone.
 pub data Dragged { slices: Slices, held: Int? = none }

@@ -66,3 +66,43 @@ test "the nearest cut within reach is picked, and the earlier on a tie" {
   expect cut_near(tee.cuts, Point(3000, 500), 300) is none
     and cut_near([], Point(0, 0), 300) is none
 }
+
+fn guided(stroke: Edge, hints: [Edge]) -> Edge {
+  (Gesture { path: stroke, reach: 100 }).guided_by(hints).path
+}
+
+// The hint is 1000 long, and (-80, 60) is exactly 100 from it.
+test "a stroke follows a hint if both ends are within reach of its endless line" {
+  hint = line(0, 0, 600, 800)
+  expect guided(line(-80, 60, 680, 740), [hint]) == hint
+  expect guided(line(2920, 4060, -2920, -4060), [hint]) == hint
+  stray = each(line(-81, 60, 600, 800), line(0, 0, 680, 739), line(0, 0, 3000, 4200))
+  expect guided(stray, [hint]) == stray
+}
+
+test "and if it runs beside more than half of the hint, whatever it does beyond the ends" {
+  hint = line(0, 0, 1000, 0)
+  expect guided(line(-900, 9, 501, 9), [hint]) == hint
+    and guided(line(751, 9, 250, 9), [hint]) == hint
+  short = each(line(-900, 9, 500, 9), line(3000, 9, 500, 9), line(1100, 9, 3000, 9))
+  expect guided(short, [hint]) == short
+}
+
+test "of several hints, a stroke follows the nearest to its farther end, and the earlier on a tie" {
+  (upper, lower) = (line(0, 0, 1000, 0), line(-400, 80, 1400, 80))
+  expect guided(line(0, 39, 1000, 39), [lower, upper]) == upper
+  expect guided(line(0, 41, 1000, 41), [upper, lower]) == lower
+  expect guided(line(0, 40, 1000, 40), [upper, lower]) == upper
+  expect guided(line(0, 40, 1000, 40), [lower, upper]) == lower
+
+  // The nearer end, or the average of the two, would choose the other.
+  expect guided(line(0, -10, 1000, 95), [upper, lower]) == lower
+
+  // The nearest line doesn't count if the stroke is beside too little of its hint.
+  expect guided(line(0, 80, 800, 80), [lower, upper]) == upper
+}
+
+test "a drag that holds a grip follows no hint" {
+  slide = Gesture { path: line(0, 9, 1000, 9), grip: Grip { cut: 0, part: :middle }, reach: 100 }
+  expect slide.guided_by([line(0, 0, 1000, 0)]) == slide
+}

@@ -88,6 +88,15 @@ pub fn Edge.squared_distance(self, point: Point) -> Int {
   point.squared_distance(if far >= end { @to } else { @part_way(far, end) })
 }
 
+// This is to the endless line through the edge. It's rounded up, so only a point in line has 0.
+pub fn Edge.squared_distance_to_line(self, point: Point) -> Int {
+  require @span() > 0
+  claim (result - 1) * @span() < @side(point) * @side(point) <= result * @span()
+
+  side = i128(@side(point))
+  Int(-(-side * side).floor_div(@span()))
+}
+
 // A ray that runs right from the point scores 1 for an edge that it meets going down, and -1 for
 // one going up. Round a closed ring, that adds up to how often the ring winds about the point.
 pub fn Edge.winding(self, point: Point) -> Int {

@@ -9,7 +9,7 @@ pub view Cuts() {
   // This takes the focus from a grip that's hidden or gone, so that Tab leads back to the grips.
   <g id="cuts" class="cuts" tabindex="-1" role="group" aria-label="Cuts">
     if cutting.gesture is some(gesture) and gesture.grip is none {
-      <path class="stroke" d={segment(gesture.path)}/>
+      <path class="stroke" d={segment(gesture.guided_by(puzzle.hints).path)}/>
     } else if puzzle.number == 1 and cutting.slices.cuts.is_empty() {
       <Demonstration/>
     } else {

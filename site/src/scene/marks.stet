@@ -7,7 +7,7 @@ import ../rules/verdict { Verdict, head_radius }
 import ./paths { moved_to, segment }
 
 pub view Marks() {
-  for i, cut in puzzle.level.solution.cuts[..puzzle.hints_shown] key i {
+  for i, cut in puzzle.hints key i {
     <path class="hint" d={segment(cut)}/>
   }
   if puzzle.shows_dots {
