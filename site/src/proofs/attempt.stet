@@ -22,9 +22,7 @@ pub proof fn tracing_wins(uncut: Attempt, reach: Int) {
     is_solved(after.slices.pieces, uncut.level.raisins, uncut.level.bearers)
   }
 
-  known = uncut.level.solution.cuts
-  prove every i, path in known { uncut.is_for_hint(path, i, reach) }
-  prove known[..known.size] == known
+  prove every i, hint in uncut.level.solution.cuts { uncut.is_for_hint(hint, i, reach) }
 }
 
 // On any uncut crumb with its hints on show, following them in order, with one stroke apiece, wins.
@@ -36,9 +34,8 @@ pub proof fn following_wins(uncut: Attempt, strokes: [Edge], reach: Int) {
     is_solved(after.slices.pieces, uncut.level.raisins, uncut.level.bearers)
   }
 
-  known = uncut.level.solution.cuts
-  prove identical(uncut.hints(), known[..])
-  prove every i, path in strokes { uncut.is_for_hint(path, i, reach) }
+  prove identical(uncut.hints(), uncut.level.solution.cuts[..])
+  prove every i, stroke in strokes { uncut.is_for_hint(stroke, i, reach) }
 }
 
 // The attempt after a player has pressed at the start of each path, and let go at its end.
@@ -56,10 +53,10 @@ fn traced(uncut: Attempt, paths: [Edge], reach: Int) -> Attempt {
   path = paths.last() else return copy uncut
   var attempt = traced(uncut, paths[..paths.size - 1], reach)
   gesture = Gesture { path, grip: attempt.grip_at(path.from, reach), reach }
+
+  // The last stroke is made as its hint, in the crumb that the earlier hints left.
   spec at = paths.size - 1
   prove uncut.is_for_hint(path, at, reach)
-  prove identical(attempt.hints(), uncut.hints())
-  prove identical(known[..paths.size][..at], known[..at])
   prove if gesture.guided_by(attempt.hints()) returns guided {
     guided == Gesture { path: known[at], reach }
   }
@@ -67,15 +64,6 @@ fn traced(uncut: Attempt, paths: [Edge], reach: Int) -> Attempt {
   prove if drawn(uncut.slices.whole, known[..paths.size]) returns _
       and drawn(uncut.slices.whole, known[..at]) returns before {
     identical(before, attempt.slices)
-  }
-
-  prove if drawn(uncut.slices.whole, known[..paths.size]) returns slices {
-    identical(slices, (Gesture { path: known[at] }).applied_to(attempt.slices).slices)
-  }
-
-  prove if (Gesture { path: known[at] }).applied_to(attempt.slices) returns one
-      and (Gesture { path: known[at], reach }).applied_to(attempt.slices) returns other {
-    identical(one.slices, other.slices)
   }
 
   attempt.make(:drag(gesture))
