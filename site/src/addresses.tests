@@ -1,0 +1,80 @@
+// What the page makes of the address that it's opened at.
+import test_tabs { BrowserTab, css, open_blank_tab, role }
+import ./player { Hand, Player, piece_count }
+import ./rules/samples { line }
+
+with test_tabs
+
+fn is_told(tab: BrowserTab) -> Bool {
+  tab.texts(role(:alert)) == ["That link doesn't name a crumb, so here's another."]
+}
+
+fn is_told_nothing(tab: BrowserTab) -> Bool { not tab.has_text(css("body"), "That link") }
+
+fn is_in_view(tab: BrowserTab, width: Int, height: Int) -> Bool {
+  box = tab.bounding_box(role(:alert))
+  box.x >= 0.0
+    and box.x + box.width <= F64(width)
+    and box.y >= 0.0
+    and box.y + box.height <= F64(height)
+}
+
+// The player has won this many crumbs, starting from the first.
+fn open_after(won: Int, address: Str) -> BrowserTab {
+  tab = open_blank_tab()
+  best = List.filled_by(won, i => "[{i + 1},3]").join(",")
+  if won > 0 { tab.store(:local, "scores", "\{\"best\":[{best}]}") }
+  tab.visit(address)
+  tab
+}
+
+test "a link that names no crumb opens the first, and says so in view" {
+  set_time_limit(120s)
+  (width, height) = each((1280, 800), (390, 800), (844, 390))
+  tab = open_blank_tab()
+  tab.resize(width, height)
+  for crumb in ["4821.", "100000000", "0", "abc", ""] {
+    tab.visit("/?crumb={crumb}")
+    expect tab.texts(css(".number")) == ["Crumb 1 of 12"]
+    expect is_told(tab) and is_in_view(tab, width, height)
+  }
+}
+
+test "a link that names a crumb says nothing, and nor does one that has no crumb in it" {
+  (address, number) = each(
+    ("/?crumb=4821", "Crumb no. 4821"),
+    ("/?crumb=004821", "Crumb no. 4821"),
+    ("/?crumb=99999999", "Crumb no. 99999999"),
+    ("/", "Crumb 1 of 12"),
+    ("/?crumbs=cake", "Crumb 1 of 12"),
+  )
+  tab = open_after(0, address)
+  expect tab.texts(css(".number")) == [number] and is_told_nothing(tab)
+}
+
+test "the sentence goes at the first cut, without moving the board, and Undo doesn't bring it back" {
+  player = Player(each(Hand.mouse, Hand.finger), 0)
+  (tab, place) = (player.tab, player.tab.bounding_box(css(".board")))
+  player.tap(0, 0)
+  player.drag(line(-4000, -3500, 4000, -3500))
+  player.press("Hint")
+  expect is_told(tab)
+
+  // On a phone, this begins on the sentence.
+  player.drag(line(0, 3600, 0, -3000))
+  expect piece_count(tab) == 2 and is_told_nothing(tab) and tab.bounding_box(css(".board")) == place
+  player.press("Undo")
+  expect piece_count(tab) == 1 and is_told_nothing(tab)
+}
+
+test "the sentence outlasts the address being mended, and goes with a change of crumb" {
+  set_time_limit(120s)
+  (width, height) = each((1280, 800), (390, 800), (844, 390), (375, 667))
+  tab = open_after(12, "/?crumb=4821.")
+  tab.resize(width, height)
+  expect tab.texts(css(".number")) == ["Crumb no. 13"] and tab.address().ends_with("?crumb=13")
+  expect is_told(tab) and is_in_view(tab, width, height)
+  tab.click("All crumbs")
+  tab.click(css(".jar:nth-child(2)"))
+  expect tab.texts(css(".number")) == ["Crumb 2 of 12"] and is_told_nothing(tab)
+}
