@@ -78,3 +78,59 @@ test "the sentence outlasts the address being mended, and goes with a change of 
   tab.click(css(".jar:nth-child(2)"))
   expect tab.texts(css(".number")) == ["Crumb 2 of 12"] and is_told_nothing(tab)
 }
+
+// `is_harmless` says whether a number still names its crumb with this in front of it.
+table Prefix          | written: Str           | is_harmless: Bool {
+  nothing             | ""                     | true
+  zeros               | "00"                   | true
+  plus                | "%2B"                  | true
+  minus               | "-"                    | false
+  space               | "+"                    | false
+  word                | "no."                  | false
+  bad_escape          | "%zz"                  | false
+  half_a_letter       | "%E0%A4"               | false
+  too_many_digits     | "10000000"             | false
+  far_too_many_digits | "99999999999999999999" | false
+}
+
+table Suffix      | written: Str | is_harmless: Bool {
+  nothing         | ""           | true
+  other_parameter | "&from=pip"  | true
+  fragment        | "#top"       | true
+  full_stop       | "."          | false
+  bracket         | ")"          | false
+  fraction        | ".0"         | false
+  percent         | "%"          | false
+}
+
+type Digit = Int where 0 <= it <= 9
+
+test "however it's come to, a link either opens the crumb that it names or says that it names none" (
+  prefix: Prefix,
+  digit: Digit,
+  suffix: Suffix,
+  has_won_the_book: Bool,
+) {
+  set_time_limit(120s)
+  tab = open_after(
+    if has_won_the_book { 12 } else { 0 },
+    "/?crumb={prefix.written}{digit}{suffix.written}",
+  )
+  names_one = prefix.is_harmless and digit > 0 and suffix.is_harmless
+  fallback = if has_won_the_book { "Crumb no. 13" } else { "Crumb 1 of 12" }
+  expected = if names_one { "Crumb {digit} of 12" } else { fallback }
+  expect tab.texts(css(".number")) == [expected]
+  expect if names_one { is_told_nothing(tab) } else { is_told(tab) }
+
+  // The oven's crumbs have put their own number in the address by now.
+  tab.click("All crumbs")
+  tab.click(css(".jar:nth-child(10)"))
+  expect is_told_nothing(tab)
+  tab.back()
+  expect tab.texts(css(".number")) == [expected]
+  expect if names_one or has_won_the_book { is_told_nothing(tab) } else { is_told(tab) }
+}
+
+test "a crumb with no value at all is a broken link too" {
+  expect is_told(open_after(0, "/?crumb"))
+}
