@@ -39,6 +39,7 @@ The brief leaves these to the page:
 - A double click on the main button takes one step, and a drag only answers to the pointer that began it.
 - A win is worth three stars, or two if the balance dots were turned on, or one after a hint. The first three crumbs show their dots for free. Help is forgotten when a crumb is started afresh, and so are the cuts.
 - The same number always gives the same crumb. If levels/links.tests fails, links that people have shared have changed. Mending two bugs did change a few: of the first 99,999, crumb 49473 was replaced, since its hints didn't win, and the villagers moved by more than a pixel in 8499 and 95581, since a known piece was pinched in two.
+- **A link that names no crumb says so.** If the address has a `crumb` that names none, such as an empty one or `?crumb=4821.` with its full stop, the first unsolved crumb opens, with a sentence at the foot of the board. That goes at the first cut or change of crumb, and only comes back if the broken link is opened again, as by Back.
 - The browser keeps the best stars for each crumb, and whether sound is on. It doesn't keep cuts.
 
 ## Limits
@@ -46,7 +47,6 @@ The brief leaves these to the page:
 - A new stroke can't begin on the picked cut's grips, which reach at least 12 pixels for a mouse and 18 for a finger. Tap elsewhere first.
 - A grip follows the smallest movement, so a tap that slips on one moves its cut by that much.
 - Reloading starts the crumb afresh, so someone who remembers a hint can then win three stars.
-- An address that names no crumb, such as `?crumb=4821.` with its full stop, opens the first unsolved one without saying so.
 - A piece's neck has no least width. Any width holds, even one that's too thin to see.
 - The oven keeps a crumb whose hint passes very close to a hole. In about one crumb in 200, a cut that's two pixels from there can lose, if it grazes the hole without following a hint on show.
 
@@ -84,7 +84,7 @@ For each of these, the proof is that there's no way round the check.
 - **That C parts villagers.** It checks each cut before making it. That it finds one is tested on generated boards.
 - **That levels do get made, and can be won by hand.** Every handmade crumb is won with a shaky copy of its cuts, and in a browser by tracing its hints, with a mouse and with a finger. Ten of the oven's are traced there too, and eight are followed with a shaky hand. A few hundred of the oven's are made, and solved with strokes in either direction.
 - **That a number keeps its crumb.** The twelve handmade crumbs and about ninety of the oven's are pinned by checksums, and one is pinned in the page too.
-- **The page:** dragging, tapping, touch, keys, the focus, the order of undoing, the animation, its words, and saving, from two tabs too. So is that it follows the address, and shows no help that hasn't been paid for. After every event in a test, the cuts on show in a lift have to be the ones that were judged, and a win on show has to have been saved. Nothing tests how the sounds sound.
+- **The page:** dragging, tapping, touch, keys, the focus, the order of undoing, the animation, its words, and saving, from two tabs too. So is that it follows the address, says when a link names no crumb, and shows no help that hasn't been paid for. After every event in a test, the cuts on show in a lift have to be the ones that were judged, and a win on show has to have been saved. Nothing tests how the sounds sound.
 
 ## The code
 
@@ -99,4 +99,4 @@ For each of these, the proof is that there's no way round the check.
 
 Coordinates are whole numbers. A cut adds one seam between two existing corners, once in each direction, so the two copies cancel exactly. That's what makes the first proof possible, and rules/ring.stet is the place to start reading.
 
-The page uses Stet's look, icons, dialog, shortcuts and extra/undo. It leaves out toasts, since an outcome has to stay in view for as long as the player studies it.
+The page uses Stet's look, icons, dialog, shortcuts and extra/undo. It leaves out toasts, since an outcome has to stay in view for as long as the player studies it. Nor is the sentence about a broken link a toast: the page has to take it away at the first cut, which it can only do to a toast that has a button.

@@ -26,6 +26,19 @@
 /* Its size never depends on the words beside it, so the board can't shift during a drag. */
 .stage { grid-area: stage; position: sticky; top: 0; height: 100dvh }
 
+/* It lies over the board, which mustn't shift when it goes, and a stroke can begin beneath it. */
+.notice {
+  position: absolute;
+  inset: auto 0 0.4rem;
+  width: fit-content;
+  max-width: 96%;
+  margin-inline: auto;
+  padding: 0.25rem 0.7rem;
+  background: #ffd45e;
+  font-size: min(1em, 3.8vw);
+  pointer-events: none;
+}
+
 @media (max-width: 860px) and (orientation: portrait) {
   .game { grid-template: "heading" "stage" "controls" "guide" 1fr / 100% }
   .stage { position: relative; height: clamp(78vw, 100svh - 25rem, 110vw) }

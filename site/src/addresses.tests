@@ -1,6 +1,6 @@
 // What the page makes of the address that it's opened at.
 import test_tabs { BrowserTab, css, open_blank_tab, role }
-import ./player { Hand, Player, piece_count }
+import ./player { Player, either_hand, piece_count }
 import ./rules/samples { line }
 
 with test_tabs
@@ -53,15 +53,16 @@ test "a link that names a crumb says nothing, and nor does one that has no crumb
 }
 
 test "the sentence goes at the first cut, without moving the board, and Undo doesn't bring it back" {
-  player = Player(each(Hand.mouse, Hand.finger), 0)
-  (tab, place) = (player.tab, player.tab.bounding_box(css(".board")))
+  player = Player(either_hand(), 0)
+  tab = player.tab
   player.tap(0, 0)
   player.drag(line(-4000, -3500, 4000, -3500))
   player.press("Hint")
   expect is_told(tab)
+  place = tab.bounding_box(css(".board"))
 
-  // On a phone, this begins on the sentence.
-  player.drag(line(0, 3600, 0, -3000))
+  // This begins beneath the sentence.
+  player.drag(line(0, if player.hand == :finger { 4200 } else { 3850 }, 0, -3000))
   expect piece_count(tab) == 2 and is_told_nothing(tab) and tab.bounding_box(css(".board")) == place
   player.press("Undo")
   expect piece_count(tab) == 1 and is_told_nothing(tab)

@@ -6,6 +6,7 @@ import ./panel/controls { Controls }
 import ./panel/guide { Guide }
 import ./panel/heading { Heading }
 import ./progress
+import ./puzzle
 import ./rules/scores { Scores }
 import ./scene/board { Board }
 import ./sound
@@ -21,7 +22,12 @@ claim never uses Scores.record except [Win.add_to]
 view Page() {
   <main class="game light" on.keydown={keys.press(event)}>
     <Heading/>
-    <div class="stage"><Board/></div>
+    <div class="stage">
+      <Board/>
+      if puzzle.is_stand_in {
+        <p class="alert notice" role="alert">"That link doesn't name a crumb, so here's another."</p>
+      }
+    </div>
     <Controls/>
     <Guide/>
   </main>

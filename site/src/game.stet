@@ -6,9 +6,10 @@ import ./lifting
 import ./puzzle
 
 task follow_address {
-  restart on puzzle.addressed
+  restart on puzzle.addressed, puzzle.is_link_broken
 
   if puzzle.wanted() != puzzle.number { start(puzzle.wanted()) }
+  if puzzle.is_link_broken { puzzle.mark_as_stand_in() }
 
   // The oven's crumbs invite the player to share the address, so it has to name them.
   if puzzle.number > catalog.book_size and puzzle.addressed != puzzle.number {

@@ -5,14 +5,18 @@ import ./levels/catalog { Number }
 import ./progress
 
 // The address names the crumb, so that it can be shared.
-pub live addressed = router.query("crumb")?.to_int()
+pub live addressed = Number.of(router.query("crumb")?.to_int() else 0)
+pub live is_link_broken = router.query("crumb") is not none and @addressed is none
 
 // If the address names none, play goes on where it stopped.
 pub fn wanted() -> Number {
-  Number.of(@addressed else 0) else Number.of(progress.scores.first_unsolved()) else 1
+  @addressed else Number.of(progress.scores.first_unsolved()) else 1
 }
 
 pub var current = Attempt(wanted())
+
+// Whether to say that this crumb stands in for a broken link's. The address may have changed since.
+pub var is_stand_in = false
 
 pub live number = @current.number
 pub live recipe = @current.recipe
@@ -23,7 +27,17 @@ pub live hints = @current.hints()
 pub live shows_dots = @current.shows_dots()
 pub live has_more_hints = @current.has_more_hints()
 
-pub fn reset(crumb: Number) { @current = Attempt(crumb) }
-pub fn make(move: Move) { @current.make(move) }
+pub fn reset(crumb: Number) {
+  @current = Attempt(crumb)
+  @is_stand_in = false
+}
+
+pub fn make(move: Move) {
+  before = @current.slices.cuts.size
+  @current.make(move)
+  if @current.slices.cuts.size > before { @is_stand_in = false }
+}
+
+pub fn mark_as_stand_in() { @is_stand_in = true }
 pub fn want_dots(is_wanted: Bool) { @current.want_dots(is_wanted) }
 pub fn show_hint() { @current.show_hint() }
