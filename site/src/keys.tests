@@ -1,5 +1,6 @@
 import test_tabs { css, open_tab, wait }
 import ./player { begin_drag, cuts, drag, knob_count, news, piece_count, position, shows_grips }
+import ./rules/plane { Point }
 import ./rules/samples { line }
 
 with test_tabs
@@ -63,6 +64,25 @@ test "a held key whose first step was refused is still its own step to undo" {
   expect cuts(tab) != before
   tab.press("control+z")
   expect cuts(tab) == before
+}
+
+test "a held key that was pressed with Ctrl, Alt or Meta is still its own step to undo" {
+  modifier = each("control", "alt", "meta")
+  tab = open_tab("/")
+  tab.press("c")
+  expect position(tab, "#grip-0-middle") == Point(698, 144)
+  tab.press("right")
+  expect position(tab, "#grip-0-middle") == Point(738, 147)
+  tab.key_down(modifier)
+  tab.key_down("right")
+  tab.key_up(modifier)
+  for _ in 0..2 { tab.key_repeat("right") }
+  tab.key_up("right")
+  expect position(tab, "#grip-0-middle") == Point(818, 153)
+  tab.press("control+z")
+  expect position(tab, "#grip-0-middle") == Point(738, 147)
+  tab.press("control+z")
+  expect position(tab, "#grip-0-middle") == Point(698, 144)
 }
 
 test "a held H gives one hint, and D costs nothing in a lesson" {
