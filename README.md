@@ -35,7 +35,7 @@ The brief leaves these to the page:
 - A click or tap picks the nearest cut within a grip's reach, or the earlier on a tie, and one elsewhere on the board picks none. A drag that comes back to where it began isn't a tap, and nor is one that follows a hint, however short that is. Giving a grip the focus picks its cut too. Picking changes no cut, costs no star, and is no step for Undo.
 - A cut stays picked while it exists, even through a missed lift. Drawing, Hint, Undo, Redo, Clear and changing crumb leave none picked, and so does a stroke that's abandoned. A grip that's hidden lets go of the focus, and of any drag, and Tab then starts from the first cut.
 - Moving or removing a cut leaves the earlier ones alone. It remakes the later ones, each along its own line, and drops any that no longer part a piece.
-- Undo goes back up to 100 steps, and a held arrow key is one step.
+- Undo goes back up to 100 steps, and a held arrow key is one step. That step never includes an earlier key's move, even if the key went down with Ctrl, Alt or Meta, or while the cut couldn't be moved. Giving a grip the focus begins a new step.
 - A double click on the main button takes one step, and a drag only answers to the pointer that began it.
 - A win is worth three stars, or two if the balance dots were turned on, or one after a hint. The first three crumbs show their dots for free. Help is forgotten when a crumb is started afresh, and so are the cuts.
 - The same number always gives the same crumb. If levels/links.tests fails, links that people have shared have changed. Mending two bugs did change a few: of the first 99,999, crumb 49473 was replaced, since its hints didn't win, and the villagers moved by more than a pixel in 8499 and 95581, since a known piece was pinched in two.

@@ -25,7 +25,9 @@ view Page() {
     <div class="stage">
       <Board/>
       if puzzle.is_stand_in {
-        <p class="alert notice" role="alert">"That link doesn't name a crumb, so here's another."</p>
+        <p class="alert notice" role="alert">
+          "That link doesn't name a crumb, so here's another."
+        </p>
       }
     </div>
     <Controls/>

@@ -155,7 +155,7 @@ pub fn Attempt.win(self) -> Win? {
 pub type Move =
   | drag(Gesture)
   | pick(cut: Int?)
-  | nudge(grip: Grip, shift: Point, is_repeat: Bool)
+  | nudge(grip: Grip, shift: Point)
   | remove(cut: Int)
   | add_cut
   | clear
@@ -170,7 +170,7 @@ spec fn Attempt.lets_move(self, gesture: Gesture) -> Bool {
 spec fn Move.target(self) -> Int? {
   match self {
     :drag(gesture) => gesture.grip?.cut
-    :nudge(grip, _, _) => grip.cut
+    :nudge(grip, _) => grip.cut
     :remove(cut) => cut
     else => none
   }
@@ -212,7 +212,7 @@ pub fn Attempt.make(edit self, move: Move) {
   claim if move is :pick(cut) { identical(self, Attempt { ..old self, picked: cut }) }
   claim if move is :remove(_) | :clear | :undo | :redo { @picked is none }
 
-  if move is not :pick(_) | :nudge(_, _, true) { @has_held_step = false }
+  if move is not :pick(_) | :nudge(_, _) { @has_held_step = false }
   match move {
     :drag(gesture) => {
       Dragged { slices, held } = @dragged(gesture)
@@ -222,7 +222,7 @@ pub fn Attempt.make(edit self, move: Move) {
       if cut is some(at) and not 0 <= at < @slices.cuts.size { panic("there's no such cut") }
       @picked = cut
     }
-    :nudge(grip, shift, _) => @nudge(grip, shift)
+    :nudge(grip, shift) => @nudge(grip, shift)
     :remove(cut) => @settle(@slices.without(cut), none)
     :add_cut => @add_cut()
     :clear => @settle(@level.cut([]), none)
@@ -253,6 +253,9 @@ fn Attempt.nudge(edit self, grip: Grip, shift: Point) {
   if @has_held_step { @slices = after } else { @settle(after, @picked) }
   @has_held_step = true
 }
+
+// The next nudge is another key's, so it won't be added to the latest step.
+pub fn Attempt.end_held_step(edit self) { @has_held_step = false }
 
 // Cuts between two bearers who share a piece, if any do, for someone who can't drag.
 fn Attempt.add_cut(edit self) {

@@ -39,7 +39,8 @@ test "an attempt agrees with a plain model of help and of undoing" (crumb: Crumb
       :nudge(is_too_far, is_repeat) => {
         if attempt.slices.cuts.is_empty() { continue }
         shift = if is_too_far { Point(9000, 9000) } else { Point(40, 40) }
-        attempt.make(:nudge(Grip { cut: 0, part: :middle }, shift, is_repeat))
+        if not is_repeat { attempt.end_held_step() }
+        attempt.make(:nudge(Grip { cut: 0, part: :middle }, shift))
       }
     }
 
@@ -117,7 +118,7 @@ test "adjusting a cut changes no other that it doesn't meet, whether that's earl
   attempt.make(:pick(cut))
   match adjustment {
     :slide => attempt.make(:drag(Gesture { path: line(0, 0, 0, 90), grip }))
-    :nudge => attempt.make(:nudge(grip, Point(0, 40), false))
+    :nudge => attempt.make(:nudge(grip, Point(0, 40)))
     :remove => attempt.make(:remove(cut))
   }
 

@@ -68,8 +68,8 @@ pub fn pick(cut: Int) {
   if @drag is none { make(:pick(cut)) }
 }
 
-pub fn nudge(grip: Grip, shift: Point, is_repeat: Bool) {
-  if @drag is none { make(:nudge(grip, shift, is_repeat)) }
+pub fn nudge(grip: Grip, shift: Point) {
+  if @drag is none { make(:nudge(grip, shift)) }
 }
 
 pub fn remove(cut: Int) {

@@ -30,13 +30,15 @@ view Demonstration() {
 }
 
 fn steer(grip: Grip, event: KeyEvent) {
+  // A press that moves nothing counts too, since its repeats may.
+  if event.key.starts_with("Arrow") and not event.repeat { puzzle.end_held_step() }
   if event.alt or event.ctrl or event.meta { return }
   step = if event.shift { 200 } else { 40 }
   match event.key {
-    "ArrowLeft" => cutting.nudge(grip, Point(-step, 0), event.repeat)
-    "ArrowRight" => cutting.nudge(grip, Point(step, 0), event.repeat)
-    "ArrowUp" => cutting.nudge(grip, Point(0, -step), event.repeat)
-    "ArrowDown" => cutting.nudge(grip, Point(0, step), event.repeat)
+    "ArrowLeft" => cutting.nudge(grip, Point(-step, 0))
+    "ArrowRight" => cutting.nudge(grip, Point(step, 0))
+    "ArrowUp" => cutting.nudge(grip, Point(0, -step))
+    "ArrowDown" => cutting.nudge(grip, Point(0, step))
     "Delete" | "Backspace" if not event.repeat => cutting.remove(grip.cut)
     else => return
   }
@@ -64,6 +66,8 @@ view Handle(grip: Grip, edge: Edge) {
     aria-label="Cut {grip.cut + 1}, {grip.part.name}"
     on.keydown={steer(grip, event)}
     on.focus={
+      // A key may have gone down while the focus was elsewhere.
+      puzzle.end_held_step()
       cutting.pick(grip.cut)
       @has_focus = true
     }
