@@ -20,6 +20,14 @@ test "the distance to an edge is to its nearest point" {
   expect Edge(Point(0, 0), Point(0, 0)).squared_distance(Point(3, 4)) == 5 * 5
 }
 
+test "the distance to an edge's line is measured beyond its ends too, however far off" {
+  expect eastward.squared_distance_to_line(Point(900, -7)) == 7 * 7
+  (low, high) = (-1_000_000, 1_000_000)
+  diagonal = Edge(Point(low, low), Point(high, high))
+  expect diagonal.squared_distance_to_line(Point(low, high)) == 2 * high * high
+  expect diagonal.squared_distance_to_line(Point(1, 0)) == 1
+}
+
 test "stops are evenly spaced and leave out the ends" {
   expect eastward.stops(30) == [Point(25, 0), Point(50, 0), Point(75, 0)]
   expect eastward.stops(101).is_empty()
