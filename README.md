@@ -16,7 +16,7 @@ It's HTML and SVG, written in Stet. Stet's pages are experimental, and this one 
 - **Stand up!** shows whether the pieces balance. After a miss, dots stay where the balance points were, and you can try again as often as you like.
 - **By keyboard,** C cuts between villagers who share a piece, Tab reaches every cut's grips, the arrow keys move them, and S stands up. The page lists the rest.
 
-There are twelve handmade crumbs. After those, an oven bakes one for any number up to 99,999,999, such as today's date, and `?crumb=4821` shares it.
+There are twelve handmade crumbs. After those, an oven bakes one for any number up to 99,999,999, such as today's date, and `?crumb=4821` shares it. **Bake your own,** in the pantry, opens a kitchen where you can set a puzzle and send its link to a friend.
 
 ## The rules
 
@@ -42,8 +42,24 @@ The brief leaves these to the page:
 - **A link that names no crumb says so.** If the address has a `crumb` that names none, such as an empty one or `?crumb=4821.` with its full stop, the first unsolved crumb opens, with a sentence at the foot of the board. That goes at the first cut or change of crumb, and only comes back if the broken link is opened again, as by Back.
 - The browser keeps the best stars for each crumb, and whether sound is on. It doesn't keep cuts.
 
+## The kitchen's rules
+
+- A draft has one of the twelve handmade shapes, with its dough, and starts on First Bite. Choosing another empties it of fillings and cuts. The draft lasts until the page is reloaded, even after baking.
+- **The Knife** cuts, picks and adjusts as in play, but refuses the whole of a stroke that would make over seven pieces. C cuts the largest piece in two.
+- **With Raisin, Small hole or Large hole,** a tap adds that filling, up to twelve in all. A drag moves any filling, or removes it if its middle ends outside the rim. The cuts are then remade along their own lines, and any that no longer parts a piece is dropped.
+- Raisins lie level, and holes are round, of radius 450 or 750. Fillings stay at least 120 from the rim and each other, counting a raisin as a circle of radius 370. A change that would break that isn't made, and the kitchen says why.
+- By keyboard, the button after the tools adds a filling somewhere with room, and gives it the focus. Tab reaches each filling, the arrow keys move it, and Delete removes it.
+- A villager stands at each piece's balance point. During a drag, the pieces and the villagers are those that letting go would leave.
+- Each change of shape, filling or cut is one step for Undo, and so is a held arrow key. The name and the tool aren't steps. Clear removes only cuts.
+- The name is plain text of up to 40 code points. Spaces at its ends are dropped, and a blank one means "A Homemade Crumb".
+- **Bake needs a fair puzzle,** and until then the kitchen gives the first reason that applies. There have to be two pieces. Each head's middle has to be on its own piece, 300 from every edge and 570 from every raisin's middle. And it has to pass every other check that levels get.
+- A homemade crumb plays as crumb 4 does, with the baker's cuts as its hints. Next crumb opens the first unsolved numbered one.
+- **Its link carries the whole crumb,** in at most 500 letters, digits, hyphens and underscores. One that's cut short, has a character changed or describes anything that the kitchen wouldn't bake names no crumb. It's never read as a number. As with any broken link, if the stand-in is one of the oven's, the address then names that.
+- The Homemade shelf has the last twelve different links that were opened in this browser, latest first. Stars belong to the link, outlast the shelf, and don't count toward the 36.
+
 ## Limits
 
+- **Someone who decodes a homemade link can read its answer.** The link has to carry the cuts, since they place the villagers and are the hints. It isn't encrypted.
 - A new stroke can't begin on the picked cut's grips, which reach at least 12 pixels for a mouse and 18 for a finger. Tap elsewhere first.
 - A grip follows the smallest movement, so a tap that slips on one moves its cut by that much.
 - Reloading starts the crumb afresh, so someone who remembers a hint can then win three stars.
