@@ -1,5 +1,6 @@
 // The crumbs that were made by hand, in the order they're played. Lengths here are in tens of
 // units, measured from the middle of the board.
+import ../rules/knife { Aim }
 import ../rules/plane { Edge, Point }
 import ../rules/shapes { Oval }
 import ./recipe { Recipe }
@@ -8,7 +9,7 @@ fn at(x: Int, y: Int) -> Point { Point(10 * x, 10 * y) }
 
 fn outline(corners: [(Int, Int)]) -> List<Point> { corners.map(((x, y)) => at(x, y)) }
 
-fn cut(x1: Int, y1: Int, x2: Int, y2: Int) -> Edge { Edge(at(x1, y1), at(x2, y2)) }
+fn cut(x1: Int, y1: Int, x2: Int, y2: Int) -> Aim { Aim(Edge(at(x1, y1), at(x2, y2))) }
 
 fn raisin(x: Int, y: Int, tilt: Int) -> Oval {
   Oval { center: at(x, y), long_radius: 370, short_radius: 260, tilt }

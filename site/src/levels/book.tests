@@ -102,3 +102,10 @@ test "a cut over a bearer's head is always made, and where it's drawn" (page: Pa
     expect known.has(corner) or made.squared_distance(corner) <= 2 * 2
   }
 }
+
+test "cuts that are made again from their aims give the very same pieces" (page: Page, seed: Int) {
+  set_time_limit(120s)
+  slices = cut_through_fillings(recipes[page], seed)
+  again = Slices.aimed(slices.whole, slices.aims())
+  expect again.pieces == slices.pieces and again.aims() == slices.aims()
+}

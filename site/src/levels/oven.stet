@@ -2,6 +2,7 @@
 import math { pi, tau }
 import random { Rng }
 import ../rules/balance { area, balance_point }
+import ../rules/knife { Aim }
 import ../rules/plane { Edge, Point, rounded }
 import ../rules/shapes { Oval }
 import ../rules/slices { Slices }
@@ -55,7 +56,7 @@ fn plain_recipe(edit rng: Rng, bearer_count: Int) -> Recipe {
 
   var slices = Slices(recipe.uncut(), [])
   while slices.pieces.size < bearer_count { add_cut(edit rng, edit slices) }
-  recipe.cuts = slices.cuts
+  recipe.cuts = slices.cuts.map(cut => Aim(cut))
   recipe
 }
 

@@ -1,5 +1,6 @@
 // The few numbers that describe a crumb, and how they're baked into a level.
 import random
+import ../rules/knife { Aim }
 import ../rules/level { Draft, Level }
 import ../rules/piece { Piece }
 import ../rules/plane { Edge, Point }
@@ -17,7 +18,7 @@ pub data Recipe {
   corners: List<Point>,
   holes: List<Oval> = [],
   raisins: List<Oval> = [],
-  cuts: List<Edge>,
+  cuts: List<Aim>,
 }
 
 pub fn Recipe.uncut(self) -> Piece { whole_piece(roughened(softened(softened(@corners))), @holes) }

@@ -1,6 +1,7 @@
 // A crumb with its bearers in place.
 import ./balance { balance_point }
 import ./gesture { drawn }
+import ./knife { Aim }
 import ./piece { Piece }
 import ./plane { Edge, Point }
 import ./shapes { Oval }
@@ -36,8 +37,8 @@ spec fn are_well_placed(bearers: [Point], solution: Slices, raisins: [Oval]) -> 
 
 // Makes the cuts, and stands a bearer at the balance point of each piece. It's none if that doesn't
 // make a level, as when a piece balances over a hole.
-pub fn Draft.from_cuts(crumb: Piece, raisins: [Oval], cuts: [Edge]) -> Draft? {
-  solution = Slices(crumb, cuts)
+pub fn Draft.from_cuts(crumb: Piece, raisins: [Oval], cuts: [Aim]) -> Draft? {
+  solution = Slices.aimed(crumb, cuts)
   bearers = solution.pieces.filter_map(piece => balance_point(piece, raisins))
   if solution.cuts.size != cuts.size or bearers.size != solution.pieces.size { return none }
   if not bearers.all(bearer => crumb.covers(bearer)) { return none }

@@ -56,6 +56,20 @@ pub fn Slices.new(whole: Piece, strokes: [Edge]) -> Slices {
   slices
 }
 
+// The same, for cuts that each have a line of their own.
+pub fn Slices.aimed(whole: Piece, aims: [Aim]) -> Slices {
+  claim identical(result.whole, whole) and result.cuts.size <= aims.size
+
+  var slices = Slices(whole, [])
+  for aim in aims { slices.cut_at(aim) }
+  slices
+}
+
+// How to make these cuts again, each along its own line.
+pub fn Slices.aims(self) -> List<Aim> {
+  List.filled_by(@cuts.size, i => Aim { line: @lines[i], stretch: @cuts[i] })
+}
+
 // The crumb just as it lay before this cut was made.
 pub fn Slices.before(self, cut: Int) -> Slices {
   require 0 <= cut <= @cuts.size
