@@ -30,7 +30,8 @@ pub fn Recipe.bake(self) -> Level? { Level.from_draft(try @draft()) }
 pub fn Recipe.draft(self) -> Draft? {
   if not @has_room_for_fillings() { return none }
   draft = try Draft.from_cuts(@uncut(), @raisins, @cuts)
-  if is_roomy(draft) { draft } else { none }
+  if first_without_room(draft.bearers, draft.solution.pieces, @raisins) is not none { return none }
+  draft
 }
 
 // The weighing and the cutting both rely on raisins and holes lying apart, inside the outline.
@@ -50,18 +51,19 @@ fn may_touch(one: Oval, other: Oval) -> Bool {
   one.center.distance(other.center) <= one.long_radius + other.long_radius + 20
 }
 
-// Each head is well inside its own piece, and doesn't hide a raisin.
-fn is_roomy(draft: Draft) -> Bool {
-  for i, bearer in draft.bearers {
-    if draft.solution.pieces[i].clearance(bearer) < head_radius * 3 / 2 { return false }
-    if draft.raisins.any(
-      raisin => raisin.center.distance(bearer) < raisin.long_radius + head_radius
-    ) {
-      return false
+// The first bearer whose head isn't well inside their own piece, or hides a raisin.
+pub fn first_without_room(bearers: [Point], pieces: [Piece], raisins: [Oval]) -> Int? {
+  for i, bearer in bearers {
+    if not pieces[i].covers(bearer) or pieces[i].clearance(bearer) < head_radius * 3 / 2 {
+      return i
+    }
+
+    if raisins.any(raisin => raisin.center.distance(bearer) < raisin.long_radius + head_radius) {
+      return i
     }
   }
 
-  true
+  none
 }
 
 fn sides(corners: [Point]) -> List<Edge> {

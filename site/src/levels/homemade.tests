@@ -1,0 +1,124 @@
+import random
+import ../rules/gesture { drawn }
+import ../rules/knife { Aim }
+import ../rules/samples { line }
+import ./design { Filling, Kind, Shape, large_hole, raisin, small_hole }
+import ./seal { damaged }
+
+pub const the_cut = line(0, -3400, 0, 3400)
+pub const bun_name = "Nan's <b>Bun</b> & crusts 🍞"
+
+pub const six_strokes: List<Edge> = [
+  line(-1800, -3400, -1800, 3400), line(600, -3400, 600, 3400), line(2200, -3400, 2200, 3400),
+  line(-4200, 0, -1900, 0), line(-1700, 0, 500, 0), line(700, 0, 2100, 0),
+]
+
+pub const twelve_raisins: List<Filling> = [
+  raisin(-2700, -100), raisin(-1800, -1400), raisin(-1500, 100), raisin(-1200, 1800),
+  raisin(-800, -2000), raisin(-200, 200), raisin(500, -400), raisin(600, -1500), raisin(600, 1400),
+  raisin(1500, 200), raisin(2400, -1100), raisin(2600, 1000),
+]
+
+pub const seven_places: List<(Int, Int)> = [
+  (2691, 54), (-2467, -845), (-560, -1261), (1230, -1077), (-2482, 761), (-637, 1069), (1316, 953),
+]
+
+// Whether there's one bearer within 15 of each place, and no others.
+pub fn stand_at(bearers: [Point], places: [(Int, Int)]) -> Bool {
+  bearers.size == places.size
+    and places.all(((x, y)) => bearers.count(bearer => bearer.distance(Point(x, y)) <= 15) == 1)
+}
+
+fn designed(fillings: [Filling], strokes: [Edge], name: Str = "", shape: Shape = 0) -> Design {
+  plain = Design { shape, fillings, name }
+  Design { ..plain, cuts: drawn(plain.recipe().uncut(), strokes).aims() }
+}
+
+// A well-formed link, whether or not the crumb is fair.
+pub fn written(fillings: [Filling], strokes: [Edge], name: Str = "") -> Text {
+  link_to(designed(fillings, strokes, name)) else panic("it's too large to write")
+}
+
+fn bun() -> Design {
+  designed([raisin(-2500, -900), large_hole(2400, -500)], [the_cut], bun_name)
+}
+
+// If this has to change, then so have links that people have shared.
+pub const bun_link =
+  "diAQACAHY8fHwCiWB-DAGAAAB_9jSAAACACkuAAHY0gACKS05hbidzIDxiPkJ1bjwvYj4gJiBjcnVzdHMg8J-Nngb2d0b930"
+
+test "a crumb keeps its link, and the link keeps its crumb" {
+  crumb = Homemade.open(bun_link) else panic("it doesn't open")
+  expect crumb.recipe.title == bun_name and crumb.bearers == [Point(1482, 154), Point(-1638, -174)]
+  expect Homemade.bake(bun()) == crumb
+}
+
+test "the largest crumb that there can be fits in a link" {
+  crumb = Homemade.bake(designed(twelve_raisins, six_strokes, "🍞".repeat(40))) else panic("unfair")
+  expect crumb.link.size <= 500 and stand_at(crumb.bearers, seven_places)
+}
+
+test "a link doesn't open once it's cut short, changed anywhere or given a full stop" {
+  for link in damaged(bun_link) { expect Homemade.open(link) is none and link.to_int() is none }
+}
+
+fn opens(design: Design) -> Bool {
+  Homemade.open(link_to(design) else panic("it's too large to write")) is not none
+}
+
+test "a well-formed link doesn't open if the kitchen wouldn't bake it" {
+  expect opens(designed([small_hole(0, 1000)], [the_cut]))
+    and opens(designed([raisin(3000, 0)], [the_cut]))
+  expect not opens(designed([], []))
+  expect not opens(designed([], six_strokes + [line(2300, 0, 4200, 0)]))
+  expect not opens(designed(twelve_raisins + [raisin(-800, -500)], six_strokes))
+  expect not opens(designed([large_hole(1700, 100)], [the_cut]))
+  expect not opens(designed([raisin(-1500, 0)], [the_cut]))
+  expect not opens(designed([raisin(3200, 0)], [the_cut]))
+  expect not opens(designed([raisin(-2500, -900), raisin(-1700, -900)], [the_cut]))
+  for name in ["a".repeat(41), " ", "Bun ", "two\nlines"] {
+    expect not opens(Design { ..bun(), name })
+  }
+
+  cut = bun().cuts[0]
+  for cuts in [
+    [Aim(the_cut)][..],
+    [cut, cut][..],
+    [Aim { ..cut, line: line(0, 0, 0, 0) }][..],
+    [Aim { ..cut, line: line(0, -1_000_000, 0, 1_000_000) }][..],
+  ] {
+    expect not opens(Design { ..bun(), cuts })
+  }
+}
+
+expect can_tell_apart([line(0, 0, 900, 0), line(900, 0, 1800, 0), line(0, 1, 900, 1)])
+expect not can_tell_apart([line(0, 0, 900, 0), line(0, 0, 1000, 0)])
+
+pub fn somewhere(edit rng: random.Rng, reach: Int = 3600) -> Point {
+  Point(rng.between(-reach, reach), rng.between(-reach, reach))
+}
+
+test "whoever wrote a link, it's turned away or else is won by its hints" (
+  shape: Shape,
+  seed: Int,
+) {
+  set_time_limit(120s)
+  var rng = random.new(seed)
+  fillings = List.filled_by(rng.below(3), _ => Filling {
+    kind: Kind.all[rng.below(3)],
+    center: somewhere(edit rng, 2200),
+  })
+
+  strokes = List.filled_by(rng.between(1, 3), _ => Edge(somewhere(edit rng), somewhere(edit rng)))
+  var design = designed(fillings, strokes, shape: shape)
+  for edit cut in design.cuts {
+    if rng.chance(0.2) {
+      cut.line.to = somewhere(edit rng, [1, 4000, farthest][rng.below(3)])
+    }
+  }
+
+  crumb = Homemade.open(link_to(design) else panic("it's too large to write")) else return
+  level = crumb.recipe.bake() else panic("the recipe doesn't bake")
+  expect level.bearers == crumb.bearers
+  expect level.is_won_by(drawn(level.solution.whole, level.solution.cuts))
+}
