@@ -5,7 +5,7 @@ import ./rules/samples { line }
 
 with test_tabs
 
-fn is_told(tab: BrowserTab) -> Bool {
+pub fn is_told(tab: BrowserTab) -> Bool {
   tab.texts(role(:alert)) == ["That link doesn't name a crumb, so here's another."]
 }
 
@@ -20,7 +20,7 @@ fn is_in_view(tab: BrowserTab, width: Int, height: Int) -> Bool {
 }
 
 // The player has won this many crumbs, starting from the first.
-fn open_after(won: Int, address: Str) -> BrowserTab {
+pub fn open_after(won: Int, address: Str) -> BrowserTab {
   tab = open_blank_tab()
   best = List.filled_by(won, i => "[{i + 1},3]").join(",")
   if won > 0 { tab.store(:local, "scores", "\{\"best\":[{best}]}") }

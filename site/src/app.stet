@@ -7,7 +7,7 @@ import ./panel/guide { Guide }
 import ./panel/heading { Heading }
 import ./progress
 import ./puzzle
-import ./rules/scores { Scores }
+import ./rules/scores { LinkScores, Scores }
 import ./scene/board { Board }
 import ./sound
 
@@ -18,6 +18,7 @@ const config = site.Config { base: "./" }
 claim never uses Storage.set except [progress.record, sound.toggle]
 claim never uses progress.record except [lifting.stand_up]
 claim never uses Scores.record except [Win.add_to]
+claim never uses LinkScores.record except [Win.add_to_links]
 
 view Page() {
   <main class="game light" on.keydown={keys.press(event)}>

@@ -1,20 +1,20 @@
 // One try at one crumb: the cuts that have been made, and the help that has been had.
 import extra/undo { History }
-import ./levels/catalog { Number }
+import ./levels/catalog { Crumb }
 import ./levels/recipe { Recipe }
 import ./rules/gesture {
   Dragged, Gesture, Grip, cut_between, drawn, follows, grip_near, grip_point,
 }
 import ./rules/level { Level }
 import ./rules/plane { Edge, Point }
-import ./rules/scores { Help, Scores, Stars }
+import ./rules/scores { Help, LinkScores, Scores, Stars }
 import ./rules/slices { Slices, is_kept }
 import ./rules/verdict { Verdict, is_solved, is_win, judge }
 
 part proofs/attempt
 
 pub type Attempt {
-  pub readonly number: Number,
+  pub readonly crumb: Crumb,
   pub readonly recipe: Recipe,
   pub readonly level: Level,
   pub readonly slices: Slices,
@@ -27,8 +27,8 @@ pub type Attempt {
   pub readonly wants_dots: Bool = false,
   pub readonly hints_shown: Int = 0,
 }
-  // The crumb is the one that the number names, and the cuts are in that crumb.
-  claim identical(@recipe, catalog.recipe(@number))
+  // The level is the one that the number or the link names, and the cuts are in that crumb.
+  claim identical(@recipe, @crumb.recipe())
   claim @recipe.bake() is some(baked) and identical(@level, baked)
   claim identical(@slices.whole, @level.solution.whole)
   claim if @picked is some(cut) { 0 <= cut < @slices.cuts.size }
@@ -36,32 +36,38 @@ pub type Attempt {
   // Help that's on show has been paid for, and nothing but a fresh start gives it back.
   claim 0 <= @hints_shown <= @level.solution.cuts.size
   claim if @hints_shown > 0 { @help.stars == 1 }
-  claim if @shows_dots() and @number > 3 { @help.stars <= 2 }
-  claim every method { @number == old @number and @help.stars <= old @help.stars }
+  claim if @shows_dots() and @charges_for_dots() { @help.stars <= 2 }
+  claim every method {
+    identical(@crumb, old @crumb) and @help.stars <= old @help.stars
+  }
 
   // Nothing else costs a star.
   claim every method except [want_dots, show_hint] { @help == old @help }
 
-pub fn Attempt.new(number: Number) -> Attempt {
-  claim result.number == number and result.slices.cuts.is_empty() and result.help.stars == 3
-
-  recipe = catalog.recipe(number)
-  level = recipe.bake() else panic("the recipe doesn't bake")
-  slices = level.cut([])
-  Attempt { number, recipe, level, slices, history: History<Slices>.new(max_steps: 100) }
+spec fn Attempt.charges_for_dots(self) -> Bool {
+  if @crumb is :numbered(number) { number > 3 } else { true }
 }
 
-pub fn Attempt.shows_dots(self) -> Bool { @wants_dots or catalog.is_lesson(@number) }
+pub fn Attempt.new(crumb: Crumb) -> Attempt {
+  claim identical(result.crumb, crumb) and result.slices.cuts.is_empty() and result.help.stars == 3
+
+  recipe = crumb.recipe()
+  level = recipe.bake() else panic("the recipe doesn't bake")
+  slices = level.cut([])
+  Attempt { crumb, recipe, level, slices, history: History<Slices>.new(max_steps: 100) }
+}
+
+pub fn Attempt.shows_dots(self) -> Bool { @wants_dots or @crumb.is_lesson() }
 pub fn Attempt.hints(self) -> [Edge] { @level.solution.cuts[..@hints_shown] }
 pub fn Attempt.has_more_hints(self) -> Bool { @hints_shown < @level.solution.cuts.size }
 pub fn Attempt.can_undo(self) -> Bool { @history.can_undo() }
 pub fn Attempt.can_redo(self) -> Bool { @history.can_redo() }
 
 pub fn Attempt.want_dots(edit self, is_wanted: Bool) {
-  claim @help.stars == min(old @help.stars, if is_wanted and @number > 3 { 2 } else { 3 })
+  claim @help.stars == min(old @help.stars, if is_wanted and @charges_for_dots() { 2 } else { 3 })
 
   @wants_dots = is_wanted
-  if is_wanted and not catalog.is_lesson(@number) { @help = @help.and_also(:dots) }
+  if is_wanted and not @crumb.is_lesson() { @help = @help.and_also(:dots) }
 }
 
 pub fn Attempt.show_hint(edit self) {
@@ -124,31 +130,44 @@ pub fn Attempt.outlook(self, drag: Gesture?) -> Outlook {
 }
 
 // Stars that have been earned. Other files can't make one of these, or change it.
-pub type Win { pub readonly number: Number, pub readonly stars: Stars }
+pub type Win { pub readonly crumb: Crumb, pub readonly stars: Stars }
 
 pub fn Win.add_to(self, edit scores: Scores) {
   claim every number: Int {
-    scores.stars(number)
-      == max((old scores).stars(number), if number == @number { @stars } else { 0 })
+    scores.stars(number) == max(
+      (old scores).stars(number),
+      if @crumb is :numbered(won) and won == number { @stars } else { 0 },
+    )
   }
 
-  scores.record(@number, @stars)
+  if @crumb is :numbered(number) { scores.record(number, @stars) }
+}
+
+pub fn Win.add_to_links(self, edit scores: LinkScores) {
+  claim every link: Text {
+    scores.stars(link) == max(
+      (old scores).stars(link),
+      if @crumb is :homemade(won) and won.link == link { @stars } else { 0 },
+    )
+  }
+
+  if @crumb is :homemade(homemade) { scores.record(homemade.link, @stars) }
 }
 
 // It's none unless the cuts solve the crumb.
 pub fn Attempt.win(self) -> Win? {
   claim (result is not none) == is_solved(@slices.pieces, @level.raisins, @level.bearers)
-  claim if result is some(win) { win.number == @number and win.stars == @help.stars }
+  claim if result is some(win) { identical(win.crumb, @crumb) and win.stars == @help.stars }
 
   // A win always counts for something, but never for as much as one that had less help.
   claim if result is some(win) {
     win.stars >= 1
       and (@hints_shown == 0 or win.stars == 1)
-      and (not @wants_dots or @number <= 3 or win.stars <= 2)
+      and (not @wants_dots or not @charges_for_dots() or win.stars <= 2)
   }
 
   if not @level.is_won_by(@slices) { return none }
-  Win { number: @number, stars: @help.stars }
+  Win { crumb: @crumb, stars: @help.stars }
 }
 
 // A move says what to do, and never brings pieces of its own, which could be another crumb's.

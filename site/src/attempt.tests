@@ -5,7 +5,7 @@ const across = Move.drag(Gesture { path: line(-4000, 900, 4000, 900) })
 const down = Move.drag(Gesture { path: line(0, -3600, 0, 3600) })
 
 // The first is a lesson, and the second isn't. Each has two known cuts.
-type Crumb = Int where it == 3 or it == 5
+type Sample = Int where it == 3 or it == 5
 
 type Step =
   | hint
@@ -21,9 +21,9 @@ type Step =
 type Steps = List<Step> where it.size <= 12
 
 // The model keeps every state of the cuts, and notes all that the player has ever been shown.
-test "an attempt agrees with a plain model of help and of undoing" (crumb: Crumb, steps: Steps) {
+test "an attempt agrees with a plain model of help and of undoing" (crumb: Sample, steps: Steps) {
   set_time_limit(120s)
-  var attempt = Attempt(crumb), at = 0
+  var attempt = Attempt(:numbered(crumb)), at = 0
   var states: List<List<Edge>> = [[]]
   var hints = 0, saw_dots = false, has_held_step = false
   for step in steps {
@@ -67,19 +67,19 @@ test "an attempt agrees with a plain model of help and of undoing" (crumb: Crumb
 }
 
 test "a drag that's still going on is in the outlook, but not in the attempt" {
-  attempt = Attempt(1)
+  attempt = Attempt(:numbered(1))
   outlook = attempt.outlook(Gesture { path: attempt.level.solution.cuts[0] })
   expect outlook.would_win and outlook.slices.pieces.size == 2
   expect not attempt.outlook(none).would_win
 }
 
 test "a win is for this crumb, and is worth what its help allows" {
-  var attempt = Attempt(4)
+  var attempt = Attempt(:numbered(4))
   expect attempt.win() is none
   attempt.make(:drag(Gesture { path: attempt.level.solution.cuts[0] }))
-  expect attempt.win() == Win { number: 4, stars: 3 }
+  expect attempt.win() == Win { crumb: :numbered(4), stars: 3 }
   attempt.show_hint()
-  expect attempt.win() == Win { number: 4, stars: 1 }
+  expect attempt.win() == Win { crumb: :numbered(4), stars: 1 }
   attempt.make(across)
   expect attempt.win() is none
 }
@@ -101,7 +101,7 @@ test "adjusting a cut changes no other that it doesn't meet, whether that's earl
   seed: Int,
 ) {
   set_time_limit(120s)
-  var attempt = Attempt(crumb), rng = random.new(seed)
+  var attempt = Attempt(:numbered(crumb)), rng = random.new(seed)
   draw(edit attempt, line(-2000, -4000, -2000, 4000))
   for _ in 0..2 {
     draw(edit attempt, Edge(right_of(edit rng, -1900), right_of(edit rng, -1900)))
@@ -156,7 +156,7 @@ test "whatever has been cut, each added cut parts some bearers, until none share
   seed: Int,
 ) {
   set_time_limit(120s)
-  var attempt = Attempt(crumb), rng = random.new(seed)
+  var attempt = Attempt(:numbered(crumb)), rng = random.new(seed)
   for _ in 0..6 {
     attempt.make(:clear)
     for _ in 0..rng.below(4) {

@@ -1,28 +1,28 @@
 // Takes the player from one step to the next, and from one crumb to the next.
 import router
 import ./cutting
-import ./levels/catalog { Number }
+import ./levels/catalog { Crumb }
 import ./lifting
 import ./puzzle
 
 task follow_address {
   restart on puzzle.addressed, puzzle.is_link_broken
 
-  if puzzle.wanted() != puzzle.number { start(puzzle.wanted()) }
+  if puzzle.wanted() != puzzle.crumb { start(puzzle.wanted()) }
   if puzzle.is_link_broken { puzzle.mark_as_stand_in() }
 
   // The oven's crumbs invite the player to share the address, so it has to name them.
-  if puzzle.number > catalog.book_size and puzzle.addressed != puzzle.number {
-    router.replace("?crumb={puzzle.number}")
+  if puzzle.crumb is :numbered(number) and number > catalog.book_size and puzzle.addressed is none {
+    router.replace("?crumb={number}")
   }
 }
 
-pub fn go_to(crumb: Number) {
-  if crumb == puzzle.number and lifting.is_won { start(crumb) }
-  if puzzle.addressed != crumb { router.push("?crumb={crumb}") }
+pub fn go_to(crumb: Crumb) {
+  if crumb == puzzle.crumb and lifting.is_won { start(crumb) }
+  if puzzle.addressed != crumb { router.push("?crumb={crumb.link()}") }
 }
 
-pub fn start(crumb: Number) {
+pub fn start(crumb: Crumb) {
   puzzle.reset(crumb)
   cutting.cancel_drag()
   lifting.reset()
@@ -33,7 +33,10 @@ pub fn go_on() {
   if not lifting.is_decided {
     lifting.stand_up()
   } else if lifting.is_won {
-    go_to(catalog.after(puzzle.number))
+    go_to(match puzzle.crumb {
+      :numbered(number) => :numbered(catalog.after(number))
+      :homemade(_) => puzzle.first_unsolved()
+    })
   } else {
     lifting.crouch()
   }

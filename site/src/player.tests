@@ -29,12 +29,14 @@ pub fn either_hand() -> Hand { each(Hand.mouse, Hand.finger) }
 // Someone with a mouse at a desk, or with a finger on a phone.
 pub data Player { tab: BrowserTab, hand: Hand }
 
-pub fn Player.new(hand: Hand, crumb: Int) -> Player {
-  tab = open_blank_tab()
+pub fn Player.new(hand: Hand, crumb: Int) -> Player { Player.at("/?crumb={crumb}", hand) }
+
+pub fn Player.at(address: Str, hand: Hand, browser: Str = "tab") -> Player {
+  tab = open_blank_tab(browser: browser)
   if hand == :finger { tab.add_touch_screen() }
   tab.resize(if hand == :finger { 390 } else { 1280 }, 800)
   tab.set_reduced_motion(true)
-  tab.visit("/?crumb={crumb}")
+  tab.visit(address)
   Player { tab, hand }
 }
 
@@ -97,6 +99,10 @@ pub fn position(tab: BrowserTab, selector: Str) -> Point {
   (numbers, _) = transform.replace("translate(", "").cut(')')
   [x, y] = numbers.split(' ').list().filter_map(word => word.to_int()) else panic("{transform}")
   Point(x, y)
+}
+
+pub fn bearers(tab: BrowserTab) -> List<Point> {
+  List.filled_by(tab.count(css(".bearer")), i => position(tab, "#bearer-{i}"))
 }
 
 // Has the bearers stand up, and waits until it's all over.

@@ -1,10 +1,25 @@
 // What's kept in the browser between visits.
 import storage
 import ./attempt { Win }
-import ./rules/scores { Scores }
+import ./levels/catalog { Crumb }
+import ./rules/scores { LinkScores, Scores, Stars }
 
 live saved = storage.slot("scores", Scores {})
+live saved_by_link = storage.slot("homemade-scores", LinkScores {})
 
 pub live scores = @saved.value
+pub live link_scores = @saved_by_link.value
 
-pub fn record(win: Win) { @saved.change(it => win.add_to(edit it)) }
+pub fn stars(crumb: Crumb) -> Stars {
+  match crumb {
+    :numbered(number) => @scores.stars(number)
+    :homemade(homemade) => @link_scores.stars(homemade.link)
+  }
+}
+
+pub fn record(win: Win) {
+  match win.crumb {
+    :numbered(_) => @saved.change(it => win.add_to(edit it))
+    :homemade(_) => @saved_by_link.change(it => win.add_to_links(edit it))
+  }
+}

@@ -1,24 +1,27 @@
 // Which crumb is being played, and how the attempt at it stands.
 import router
 import ./attempt { Attempt, Move }
-import ./levels/catalog { Number }
+import ./levels/catalog { Crumb, Number }
 import ./progress
 
 // The address names the crumb, so that it can be shared.
-pub live addressed = Number.of(router.query("crumb")?.to_int() else 0)
-pub live is_link_broken = router.query("crumb") is not none and @addressed is none
+live link = router.query("crumb")
+pub live addressed = catalog.named(@link else "")
+pub live is_link_broken = @link is not none and @addressed is none
+
+pub fn first_unsolved() -> Crumb {
+  :numbered(Number.of(progress.scores.first_unsolved()) else 1)
+}
 
 // If the address names none, play goes on where it stopped.
-pub fn wanted() -> Number {
-  @addressed else Number.of(progress.scores.first_unsolved()) else 1
-}
+pub fn wanted() -> Crumb { @addressed else first_unsolved() }
 
 pub var current = Attempt(wanted())
 
 // Whether to say that this crumb stands in for a broken link's. The address may have changed since.
 pub var is_stand_in = false
 
-pub live number = @current.number
+pub live crumb = @current.crumb
 pub live recipe = @current.recipe
 pub live level = @current.level
 pub live help = @current.help
@@ -27,8 +30,8 @@ pub live hints = @current.hints()
 pub live shows_dots = @current.shows_dots()
 pub live has_more_hints = @current.has_more_hints()
 
-pub fn reset(crumb: Number) {
-  @current = Attempt(crumb)
+pub fn reset(next: Crumb) {
+  @current = Attempt(next)
   @is_stand_in = false
 }
 

@@ -1,6 +1,8 @@
-// Every crumb has a number. The first few are the book's, and the oven makes the rest.
+// Every crumb has a number, unless it's homemade. The first few are the book's, and the oven makes
+// the rest.
 import time
 import ./book
+import ./homemade { Homemade }
 import ./oven
 import ./recipe { Recipe }
 
@@ -15,8 +17,31 @@ pub fn recipe(number: Number) -> Recipe {
   if number <= book_size { book.recipes[number - 1] } else { oven.invent(number) }
 }
 
+pub type Crumb = numbered(Number) | homemade(Homemade)
+
+// The crumb that an address names by this text.
+pub fn named(text: Str) -> Crumb? {
+  if text.to_int() is some(number) { return Crumb.numbered(try Number.of(number)) }
+  Crumb.homemade(try Homemade.open(text))
+}
+
+// What names it in an address.
+pub fn Crumb.link(self) -> Text {
+  match self {
+    :numbered(number) => "{number}"
+    :homemade(homemade) => homemade.link
+  }
+}
+
+pub fn Crumb.recipe(self) -> Recipe {
+  match self {
+    :numbered(number) => recipe(number)
+    :homemade(homemade) => homemade.recipe
+  }
+}
+
 // These show their balance points for free.
-pub fn is_lesson(number: Number) -> Bool { number <= 3 }
+pub fn Crumb.is_lesson(self) -> Bool { self is :numbered(1..=3) }
 
 pub fn after(number: Number) -> Number { number % last_number + 1 }
 

@@ -1,6 +1,5 @@
 // The buttons beside the board.
 import icons { Icon }
-import ../levels/catalog
 import ./report
 import ./stars { StarRow }
 import ../cutting
@@ -16,7 +15,7 @@ pub view Controls() {
       <Tools/>
       <Helps/>
     } else if lifting.is_won {
-      <button on.click={game.start(puzzle.number)}>"Play this one again"</button>
+      <button on.click={game.start(puzzle.crumb)}>"Play this one again"</button>
     }
   </section>
 }
@@ -77,7 +76,7 @@ view Tools() {
 
 view Helps() {
   <div class="helps">
-    if not catalog.is_lesson(puzzle.number) {
+    if not puzzle.crumb.is_lesson() {
       <label>
         <input
           type="checkbox"

@@ -16,7 +16,7 @@ h1 {
   font: italic 700 2.15rem / 1.02 var(--font-heading);
 }
 
-h2 { font: 700 1.6rem / 1.2 var(--font-heading) }
+h2 { font: 700 1.6rem / 1.2 var(--font-heading); overflow-wrap: anywhere; white-space: pre-wrap }
 .place { display: flex; align-items: center; gap: 0.5rem; margin-top: 0.8rem }
 .place button { margin-inline-start: auto }
 

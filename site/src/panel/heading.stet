@@ -10,7 +10,7 @@ import ./stars { StarRow }
 
 pub view Heading() {
   var is_choosing = false
-  live best = progress.scores.stars(puzzle.number)
+  live best = progress.stars(puzzle.crumb)
 
   <header class="heading">
     <div class="masthead">
@@ -26,10 +26,11 @@ pub view Heading() {
     </div>
     <div class="place">
       <p class="number">
-        if puzzle.number <= catalog.book_size {
-          "Crumb {puzzle.number} of {catalog.book_size}"
-        } else {
-          "Crumb no. {puzzle.number}"
+        match puzzle.crumb {
+          :numbered(number)
+            if number <= catalog.book_size => "Crumb {number} of {catalog.book_size}"
+          :numbered(number) => "Crumb no. {number}"
+          :homemade(_) => "Homemade crumb"
         }
       </p>
       // A win is saved as the bearers stand, so this would give it away.
@@ -38,7 +39,7 @@ pub view Heading() {
         <Icon name={icons.layout_grid}/>"All crumbs"
       </button>
     </div>
-    <h2>{puzzle.recipe.title}</h2>
+    <h2><bdi>{puzzle.recipe.title}</bdi></h2>
     <p class="remark">{puzzle.recipe.remark}</p>
   </header>
   if @is_choosing { <Pantry on.close={@is_choosing = false}/> }

@@ -17,7 +17,7 @@ pub view Pantry(on.close) {
     List.filled_by(catalog.book_size, i => i + 1).sum(number => progress.scores.stars(number))
 
   fn choose(number: Number) {
-    game.go_to(number)
+    game.go_to(:numbered(number))
     on.close()
   }
 
@@ -33,8 +33,8 @@ pub view Pantry(on.close) {
       for i, recipe in book.recipes key i {
         <button
           class="plain jar"
-          aria-current={if puzzle.number == i + 1 { "true" }}
-          autofocus={puzzle.number == i + 1}
+          aria-current={if puzzle.crumb == :numbered(i + 1) { "true" }}
+          autofocus={puzzle.crumb == :numbered(i + 1)}
           on.click={choose(i + 1)}
         >
           <Thumbnail recipe={recipe}/>

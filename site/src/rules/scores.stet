@@ -36,3 +36,18 @@ pub fn Scores.first_unsolved(self) -> Int {
   while @stars(number) > 0 { number += 1 }
   number
 }
+
+// The most stars won for each homemade crumb, by the whole of its link.
+pub data LinkScores { best: Map<Text, Stars> = Map() }
+pub LinkScores is Json
+
+pub fn LinkScores.stars(self, link: Str) -> Stars { @best.get(link) else 0 }
+
+pub fn LinkScores.record(edit self, link: Str, stars: Stars) {
+  claim @stars(link) == max(stars, old @stars(link))
+  claim every other: Text {
+    if other != link { @stars(other) == (old self).stars(other) }
+  }
+
+  if stars > @stars(link) { @best[link] = stars }
+}

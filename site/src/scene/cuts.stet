@@ -10,7 +10,7 @@ pub view Cuts() {
   <g id="cuts" class="cuts" tabindex="-1" role="group" aria-label="Cuts">
     if cutting.gesture is some(gesture) and gesture.grip is none {
       <path class="stroke" d={segment(gesture.guided_by(puzzle.hints).path)}/>
-    } else if puzzle.number == 1 and cutting.slices.cuts.is_empty() {
+    } else if puzzle.crumb is :numbered(1) and cutting.slices.cuts.is_empty() {
       <Demonstration/>
     } else {
       for cut, edge in cutting.slices.cuts key cut {

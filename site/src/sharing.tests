@@ -1,0 +1,81 @@
+// Playing a crumb that someone else has baked.
+import test_tabs { css, open_tab }
+import ./addresses { is_told, open_after }
+import ./levels/design { large_hole, raisin }
+import ./levels/homemade {
+  Homemade, bun_link, bun_name, seven_places, six_strokes, stand_at, the_cut, twelve_raisins,
+  written,
+}
+import ./player { Player, bearers, either_hand, lift, news, piece_count }
+import ./rules/plane { Point }
+
+with test_tabs
+
+test "a homemade link opens its crumb uncut, with its name as plain text and no help" {
+  tab = open_tab("/?crumb={bun_link}")
+  expect tab.texts(css(".number")) == ["Homemade crumb"] and tab.texts(css("h2")) == [bun_name]
+  expect bearers(tab) == [Point(1482, 154), Point(-1638, -174)] and piece_count(tab) == 1
+  expect tab.count(css(".marks .dot, .hint, .demonstration, h2 b")) == 0
+  expect tab.address() == "/?crumb={bun_link}" and not is_told(tab)
+}
+
+test "it's worth what its help allows, and then the first unsolved crumb is next" {
+  set_time_limit(120s)
+  (help, stars) = each(("Sound", 3), ("Balance dots", 2), ("Hint", 1))
+  player = Player.at("/?crumb={bun_link}", either_hand())
+  tab = player.tab
+  player.press(help)
+  player.drag(the_cut)
+  player.press("Stand up!")
+  expect news(tab)[0] == "Every crumb is home!" and tab.count(css(".news .lit")) == stars
+  player.press("Next crumb")
+  expect tab.texts(css(".number")) == ["Crumb 1 of 12"] and tab.count(css(".heading .lit")) == 0
+  tab.back()
+  tab.reload()
+  expect tab.count(css(".heading .lit")) == stars and tab.stored(:local, "scores") is none
+}
+
+test "a win leaves the stars of numbered crumbs and of other links alone" {
+  player = Player.at("/?crumb={written([], [the_cut], "One")}", :mouse)
+  (tab, saved) = (player.tab, `{"best":[[1,2],[2,1],[4,3]]}`)
+  tab.store(:local, "scores", saved)
+  player.drag(the_cut)
+  player.press("Stand up!")
+  player.press("Next crumb")
+  expect tab.texts(css(".number")) == ["Crumb 3 of 12"] and tab.stored(:local, "scores") == saved
+  tab.visit("/?crumb={written([], [the_cut], "Two")}")
+  expect tab.texts(css("h2")) == ["Two"] and tab.count(css(".heading .lit")) == 0
+}
+
+test "the largest crumb is won by following its hints, and its name fits a phone" {
+  set_time_limit(120s)
+  link = written(twelve_raisins, six_strokes, each("🍞", "W").repeat(40))
+  player = Player.at("/?crumb={link}", either_hand())
+  expect stand_at(bearers(player.tab), seven_places)
+  expect not player.tab.overflows_horizontally(css("html, .heading"))
+  for hint in Homemade.open(link)?.recipe.cuts else [] {
+    player.press("Hint")
+    player.drag(hint.stretch)
+  }
+
+  expect player.tab.is_disabled("Hint")
+  player.press("Stand up!")
+  expect news(player.tab)[0] == "Every crumb is home!"
+}
+
+// levels/homemade.tests tries every other way of damaging it.
+test "a damaged link, or one that the kitchen wouldn't bake, opens the first crumb and says so" {
+  link = each(
+    bun_link[..1].text(),
+    bun_link[..bun_link.size - 1].text(),
+    "7{bun_link[1..]}",
+    bun_link.replace("AQ", "AR"),
+    "{bun_link}.",
+    "{bun_link}%F0%9F%8D%9E",
+    bun_link.repeat(100),
+    written([large_hole(1700, 100)], [the_cut]),
+    written(twelve_raisins + [raisin(-800, -500)], six_strokes),
+  )
+  tab = open_after(0, "/?crumb={link}")
+  expect tab.texts(css(".number")) == ["Crumb 1 of 12"] and is_told(tab)
+}
