@@ -15,7 +15,7 @@ import ./sound
 const config = site.Config { base: "./" }
 
 // Stars are only saved as the bearers stand up, and only from a Win.
-claim never uses Storage.set except [progress.record, sound.toggle]
+claim never uses Storage.set except [progress.record, progress.shelve, sound.toggle]
 claim never uses progress.record except [lifting.stand_up]
 claim never uses Scores.record except [Win.add_to]
 claim never uses LinkScores.record except [Win.add_to_links]

@@ -3,6 +3,7 @@ import router
 import ./cutting
 import ./levels/catalog { Crumb }
 import ./lifting
+import ./progress
 import ./puzzle
 
 task follow_address {
@@ -10,6 +11,7 @@ task follow_address {
 
   if puzzle.wanted() != puzzle.crumb { start(puzzle.wanted()) }
   if puzzle.is_link_broken { puzzle.mark_as_stand_in() }
+  if puzzle.addressed is some(:homemade(homemade)) { progress.shelve(homemade.link) }
 
   // The oven's crumbs invite the player to share the address, so it has to name them.
   if puzzle.crumb is :numbered(number) and number > catalog.book_size and puzzle.addressed is none {
@@ -17,9 +19,11 @@ task follow_address {
   }
 }
 
-pub fn go_to(crumb: Crumb) {
-  if crumb == puzzle.crumb and lifting.is_won { start(crumb) }
-  if puzzle.addressed != crumb { router.push("?crumb={crumb.link()}") }
+pub fn go_to(crumb: Crumb) { follow(crumb.link()) }
+
+pub fn follow(link: Str) {
+  if link == puzzle.crumb.link() and lifting.is_won { start(puzzle.crumb) }
+  if puzzle.addressed?.link() != link { router.push("?crumb={link}") }
 }
 
 pub fn start(crumb: Crumb) {

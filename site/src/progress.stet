@@ -3,12 +3,15 @@ import storage
 import ./attempt { Win }
 import ./levels/catalog { Crumb }
 import ./rules/scores { LinkScores, Scores, Stars }
+import ./rules/shelf { Shelf }
 
 live saved = storage.slot("scores", Scores {})
 live saved_by_link = storage.slot("homemade-scores", LinkScores {})
+live shelf = storage.slot("homemade-shelf", Shelf {})
 
 pub live scores = @saved.value
 pub live link_scores = @saved_by_link.value
+pub live shelved = @shelf.value.links
 
 pub fn stars(crumb: Crumb) -> Stars {
   match crumb {
@@ -23,3 +26,5 @@ pub fn record(win: Win) {
     :homemade(_) => @saved_by_link.change(it => win.add_to_links(edit it))
   }
 }
+
+pub fn shelve(link: Str) { @shelf.change(it => it.add(link)) }

@@ -1,5 +1,5 @@
 // Playing a crumb that someone else has baked.
-import test_tabs { css, open_tab }
+import test_tabs { BrowserTab, css, open_tab }
 import ./addresses { is_told, open_after }
 import ./levels/design { large_hole, raisin }
 import ./levels/homemade {
@@ -10,6 +10,16 @@ import ./player { Player, bearers, either_hand, lift, news, piece_count }
 import ./rules/plane { Point }
 
 with test_tabs
+
+// Opens the pantry, and gives the name and the stars of each crumb on the Homemade shelf.
+pub fn shelf(tab: BrowserTab) -> List<(Text, Int)> {
+  tab.click("All crumbs")
+  names = tab.texts(css(".homemade .jar bdi"))
+  List.filled_by(
+    names.size,
+    i => (names[i], tab.count(css(".homemade .jar:nth-child({i + 1}) .lit"))),
+  )
+}
 
 test "a homemade link opens its crumb uncut, with its name as plain text and no help" {
   tab = open_tab("/?crumb={bun_link}")
@@ -33,6 +43,7 @@ test "it's worth what its help allows, and then the first unsolved crumb is next
   tab.back()
   tab.reload()
   expect tab.count(css(".heading .lit")) == stars and tab.stored(:local, "scores") is none
+  expect shelf(tab) == [(bun_name, stars)] and tab.texts(css(".total")) == ["0 of 36 stars"]
 }
 
 test "a win leaves the stars of numbered crumbs and of other links alone" {
@@ -60,7 +71,8 @@ test "the largest crumb is won by following its hints, and its name fits a phone
 
   expect player.tab.is_disabled("Hint")
   player.press("Stand up!")
-  expect news(player.tab)[0] == "Every crumb is home!"
+  expect news(player.tab)[0] == "Every crumb is home!" and shelf(player.tab).size == 1
+  expect not player.tab.overflows_horizontally(css(".pantry, .jar"))
 }
 
 // levels/homemade.tests tries every other way of damaging it.
@@ -78,4 +90,42 @@ test "a damaged link, or one that the kitchen wouldn't bake, opens the first cru
   )
   tab = open_after(0, "/?crumb={link}")
   expect tab.texts(css(".number")) == ["Crumb 1 of 12"] and is_told(tab)
+  expect shelf(tab).is_empty()
+}
+
+fn loaf(number: Int) -> Text { "/?crumb={written([], [the_cut], "Loaf {number}")}" }
+
+test "the shelf has the last twelve links, and stars outlast it" {
+  set_time_limit(120s)
+  player = Player.at("/?crumb={bun_link}", :mouse)
+  tab = player.tab
+  tab.store(:local, "scores", `{"best":[[1,2]]}`)
+  player.drag(the_cut)
+  player.press("Stand up!")
+  for number in 1..=12 { tab.visit(loaf(number)) }
+  loaves = List.filled_by(12, i => ("Loaf {12 - i}", 0))
+  expect shelf(tab) == loaves
+  tab.visit("/?crumb={bun_link}")
+  expect shelf(tab) == [(bun_name.text(), 3)] + loaves[..11]
+  expect tab.texts(css(".total")) == ["2 of 36 stars"]
+
+  // A crumb that's taken from the shelf goes back at its head.
+  tab.click(css(".homemade .jar:nth-child(3)"))
+  expect tab.address() == loaf(11) and tab.texts(css("h2")) == ["Loaf 11"]
+  expect shelf(tab)[..4].map(jar => jar.0) == ["Loaf 11", bun_name, "Loaf 12", "Loaf 10"]
+  expect tab.texts(css(".jar[aria-current] bdi")) == ["Loaf 11"]
+}
+
+test "two tabs share the shelf, and neither loses the other's win" {
+  players = [Player.at(loaf(1), :mouse), Player.at(loaf(2), :mouse)]
+  players[0].press("Hint")
+  for player in players { player.drag(the_cut) }
+  for player in players { player.press("Stand up!") }
+  for player in players { expect shelf(player.tab) == [("Loaf 2", 3), ("Loaf 1", 1)] }
+}
+
+test "the shelf passes over anything that was saved there and isn't a link" {
+  tab = open_tab("/")
+  tab.store(:local, "homemade-shelf", `{"links":["","7","` + bun_link + `"]}`)
+  expect shelf(tab) == [(bun_name.text(), 0)]
 }

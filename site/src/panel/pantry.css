@@ -4,9 +4,14 @@
 .top p, .oven p { margin: 0 auto 0 0; color: var(--faded-ink) }
 .oven { flex-wrap: wrap }
 
+.homemade { margin-top: 1rem; padding-top: 1rem; border-top: 2px dotted var(--rule) }
+.homemade h3 { margin: 0 auto 0 0; font: 700 1.25rem var(--font-heading) }
+.homemade p { margin: 0.5rem 0 0; color: var(--faded-ink) }
+.homemade .shelves { margin-bottom: 0 }
+
 .shelves {
   display: grid;
-  grid-template-columns: repeat(4, 1fr);
+  grid-template-columns: repeat(4, minmax(0, 1fr));
   gap: 0.5rem;
   margin-block: 1rem;
 }
@@ -22,6 +27,7 @@
   background: #f5e9cb;
   font-weight: 600;
   text-align: center;
+  overflow-wrap: anywhere;
 }
 
 .jar:hover { background: #efdfb6 }
@@ -31,7 +37,7 @@
 .fruit { fill: #4b2039 }
 
 @media (max-width: 560px) {
-  .shelves { grid-template-columns: repeat(3, 1fr); font-size: 0.8rem }
+  .shelves { grid-template-columns: repeat(3, minmax(0, 1fr)); font-size: 0.8rem }
   .pantry { padding: 0.9rem }
   .jar { padding: 0.3rem; line-height: 1.15 }
   .thumbnail { width: 4.2rem }

@@ -4,7 +4,8 @@ import time
 import widgets/dialog
 import ../game
 import ../levels/book
-import ../levels/catalog { Number }
+import ../levels/catalog
+import ../levels/homemade { design_in }
 import ../levels/recipe { Recipe }
 import ../progress
 import ../puzzle
@@ -16,8 +17,10 @@ pub view Pantry(on.close) {
   live total =
     List.filled_by(catalog.book_size, i => i + 1).sum(number => progress.scores.stars(number))
 
-  fn choose(number: Number) {
-    game.go_to(:numbered(number))
+  live open_link = puzzle.crumb.link()
+
+  fn choose(link: Str) {
+    game.follow(link)
     on.close()
   }
 
@@ -31,31 +34,47 @@ pub view Pantry(on.close) {
     </div>
     <div class="shelves">
       for i, recipe in book.recipes key i {
-        <button
-          class="plain jar"
-          aria-current={if puzzle.crumb == :numbered(i + 1) { "true" }}
-          autofocus={puzzle.crumb == :numbered(i + 1)}
-          on.click={choose(i + 1)}
-        >
-          <Thumbnail recipe={recipe}/>
-          <span>{recipe.title}</span>
+        <Jar recipe={recipe} is_current={@open_link == "{i + 1}"} on.click={choose("{i + 1}")}>
           <StarRow count={progress.scores.stars(i + 1)}/>
-        </button>
+        </Jar>
       }
     </div>
     <div class="oven">
       <p>"The oven never runs out."</p>
-      <button on.click={choose(catalog.of_the_day(today()))}>
+      <button on.click={choose("{catalog.of_the_day(today())}")}>
         <Icon name={icons.sun}/>"Today's crumb"
       </button>
-      <button on.click={choose(1000 + Random.below(99_000))}>
+      <button on.click={choose("{1000 + Random.below(99_000)}")}>
         <Icon name={icons.dices}/>"Surprise me"
       </button>
     </div>
+    <section class="homemade" aria-label="Homemade">
+      <div class="top"><h3>"Homemade"</h3></div>
+      if progress.shelved.is_empty() {
+        <p>"Crumbs that you bake, and any that friends send you, will be kept here."</p>
+      } else {
+        <div class="shelves">
+          for link in progress.shelved {
+            design = design_in(link) else continue
+            <Jar recipe={design.recipe()} is_current={@open_link == link} on.click={choose(link)}>
+              <StarRow count={progress.link_scores.stars(link)}/>
+            </Jar>
+          }
+        </div>
+      }
+    </section>
   </dialog.Dialog>
 }
 
 fn today() -> time.Date { time.date(Clock.now() + 1m * Window.utc_offset_minutes()) }
+
+view Jar(recipe: Recipe, is_current: Bool, children: view(), ...button) {
+  <button class="plain jar" aria-current={if is_current { "true" }} autofocus={is_current} ...>
+    <Thumbnail recipe={recipe}/>
+    <bdi>{recipe.title}</bdi>
+    children()
+  </button>
+}
 
 view Thumbnail(recipe: Recipe) {
   <svg
