@@ -1,15 +1,19 @@
 import site
+import widgets/toasts
 import ./attempt { Win }
 import ./keys
 import ./lifting
 import ./panel/controls { Controls }
 import ./panel/guide { Guide }
 import ./panel/heading { Heading }
+import ./panel/sharing { BrowserCopier, Copier }
 import ./progress
 import ./puzzle
 import ./rules/scores { LinkScores, Scores }
 import ./scene/board { Board }
 import ./sound
+
+with Copier = BrowserCopier {}
 
 // The page works in any folder of any site.
 const config = site.Config { base: "./" }
@@ -33,5 +37,6 @@ view Page() {
     </div>
     <Controls/>
     <Guide/>
+    <toasts.ToastList/>
   </main>
 }

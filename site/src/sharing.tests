@@ -1,11 +1,12 @@
 // Playing a crumb that someone else has baked.
-import test_tabs { BrowserTab, css, open_tab }
+import test_tabs { BrowserTab, css, open_tab, role }
 import ./addresses { is_told, open_after }
 import ./levels/design { large_hole, raisin }
 import ./levels/homemade {
   Homemade, bun_link, bun_name, seven_places, six_strokes, stand_at, the_cut, twelve_raisins,
   written,
 }
+import ./panel/sharing { Copier }
 import ./player { Player, bearers, either_hand, lift, news, piece_count }
 import ./rules/plane { Point }
 
@@ -128,4 +129,30 @@ test "the shelf passes over anything that was saved there and isn't a link" {
   tab = open_tab("/")
   tab.store(:local, "homemade-shelf", `{"links":["","7","` + bun_link + `"]}`)
   expect shelf(tab) == [(bun_name.text(), 0)]
+}
+
+test "Copy link copies the whole address and says so, and a numbered crumb hasn't got it" {
+  tab = open_tab("/?from=pip&crumb={bun_link}#top")
+  tab.click("Copy link")
+  copied = tab.copied() else panic("nothing was copied")
+  expect copied.starts_with("http") and copied.ends_with("/?crumb={bun_link}")
+  expect tab.is_visible("Link copied. Send it to a friend!") and not tab.is_visible(role(:dialog))
+  tab.visit("/?crumb=4")
+  expect not tab.is_visible("Copy link")
+}
+
+type RefusingCopier {}
+
+RefusingCopier is Copier {
+  fn write(self, text: Str) -> Copier.write { :refused }
+}
+
+test "if the browser won't copy the link, it's shown" with Copier = RefusingCopier {} {
+  tab = open_tab("/?crumb={bun_link}")
+  tab.click("Copy link")
+  field = css("dialog textarea")
+  expect tab.value(field).starts_with("http") and tab.value(field).ends_with("/?crumb={bun_link}")
+  expect tab.is_focused(field) and not tab.has_text(css("body"), "Link copied")
+  tab.click("Done")
+  expect not tab.is_visible(role(:dialog))
 }

@@ -28,7 +28,8 @@ h2 { font: 700 1.6rem / 1.2 var(--font-heading); overflow-wrap: anywhere; white-
   text-transform: uppercase;
 }
 
-.remark { min-height: 3lh; margin-top: 0.3rem }
+.remark { display: flex; align-items: start; justify-content: space-between; gap: 0.5rem; min-height: 3lh; margin-top: 0.3rem }
+.remark > :global(button) { flex: none }
 
 @media (max-width: 860px) and (orientation: portrait), (max-height: 520px) {
   .heading { padding: 0.6rem 1rem }

@@ -5,6 +5,7 @@ import ../lifting
 import ../progress
 import ../puzzle
 import ./pantry { Pantry }
+import ./sharing { CopyLink }
 import ../sound
 import ./stars { StarRow }
 
@@ -40,7 +41,10 @@ pub view Heading() {
       </button>
     </div>
     <h2><bdi>{puzzle.recipe.title}</bdi></h2>
-    <p class="remark">{puzzle.recipe.remark}</p>
+    <div class="remark">
+      <p>{puzzle.recipe.remark}</p>
+      if puzzle.crumb is :homemade(homemade) { <CopyLink key={homemade.link} link={homemade.link}/> }
+    </div>
   </header>
   if @is_choosing { <Pantry on.close={@is_choosing = false}/> }
 }
