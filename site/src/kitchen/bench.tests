@@ -1,0 +1,119 @@
+import random
+import ../levels/design { raisin }
+import ../levels/homemade { six_strokes, somewhere, the_cut, twelve_raisins }
+import ../rules/samples { line }
+
+fn stroke(path: Edge) -> Change { :drag(Gesture { path }) }
+
+fn after(changes: [Change]) -> Bench {
+  var bench = Bench()
+  for change in changes { bench.make(change) }
+  bench
+}
+
+test "a stroke that would make over seven pieces makes none of its cuts" {
+  var bench = after(six_strokes[..5].map(path => stroke(path)))
+  before = copy bench.loaf
+  bench.make(stroke(line(700, 0, 4200, 0)))
+  expect bench.refusal == :too_many_pieces and bench.loaf == before
+  bench.make(:halve)
+  expect bench.refusal is none and bench.loaf.slices.pieces.size == 7
+  bench.make(:halve)
+  expect bench.refusal == :too_many_pieces and bench.loaf.slices.pieces.size == 7
+}
+
+test "a thirteenth filling is refused as that, whether or not there's room for it" {
+  var bench = after(twelve_raisins.map(filling => Change.add(filling)))
+  bench.make(
+    each(Change.add(raisin(-800, -500)), :add(raisin(9000, 0)), :add_anywhere(:large_hole))
+  )
+  expect bench.refusal == :too_many_fillings and bench.loaf.fillings == twelve_raisins
+}
+
+test "Clear keeps the fillings, and so does choosing the shape that's already chosen" {
+  var bench = after([:add(raisin(3000, 0)), stroke(the_cut), :choose_shape(0)])
+  expect bench.loaf.slices.cuts.size == 1
+  bench.make(:clear)
+  expect bench.loaf.slices.cuts.is_empty() and bench.loaf.fillings == [raisin(3000, 0)]
+}
+
+test "an arrow key stops a cut or a filling at the edge" {
+  var bench = after([:add(raisin(0, 0)), stroke(the_cut)])
+  for _ in 0..30 {
+    bench.make(:nudge_cut(Grip { cut: 0, part: :middle }, Point(-200, 0)))
+    bench.make(:nudge_filling(0, Point(200, 0)))
+  }
+
+  expect bench.loaf.fillings == [raisin(3000, 0)] and bench.loaf.slices.cuts[0].from.x < -3000
+  expect bench.refusal == :no_room
+}
+
+type Step =
+  | shape
+  | cut
+  | slide
+  | pick
+  | unmake
+  | halve
+  | clear
+  | add
+  | move
+  | remove
+  | undo
+  | redo
+  | press_arrow
+  | repeat_arrow
+
+type Steps = List<Step> where it.size <= 16
+
+fn change_for(step: Step, loaf: Loaf, edit rng: random.Rng) -> Change? {
+  (point, shift) = (somewhere(edit rng, 2600), somewhere(edit rng, 2000))
+  (has_cut, has_filling) = (loaf.slices.cuts.size > 0, loaf.fillings.size > 0)
+  grip = Grip { cut: 0, part: :middle }
+  match step {
+    :shape => Change.choose_shape(rng.below(2))
+    :cut => stroke(Edge(point, shift))
+    :slide if has_cut => Change.drag(Gesture { path: Edge(point, shift), grip })
+    :pick if has_cut => Change.pick(0)
+    :unmake if has_cut => Change.remove_cut(0)
+    :halve => Change.halve
+    :clear => Change.clear
+    :add => Change.add(Filling { kind: Kind.all[rng.below(3)], center: point })
+    :move if has_filling => Change.move_filling(0, shift)
+    :remove if has_filling => Change.remove_filling(0)
+    :press_arrow | :repeat_arrow if has_filling => Change.nudge_filling(0, Point(200, 0))
+    :press_arrow | :repeat_arrow if has_cut => Change.nudge_cut(grip, Point(40, 40))
+    else => none
+  }
+}
+
+// The model keeps every state of the loaf.
+test "each change is one step to undo, and one that's refused is none" (steps: Steps, seed: Int) {
+  set_time_limit(120s)
+  var bench = Bench(), rng = random.new(seed), at = 0, is_holding = false
+  var states: List<Loaf> = [bench.loaf]
+  for step in steps {
+    if step == :undo {
+      bench.undo()
+      (at, is_holding) = (max(at - 1, 0), false)
+    } else if step == :redo {
+      bench.redo()
+      (at, is_holding) = (min(at + 1, states.size - 1), false)
+    } else {
+      change = change_for(step, bench.loaf, edit rng) else continue
+      if step == :press_arrow { bench.end_held_step() }
+      if step != :repeat_arrow { is_holding = false }
+      bench.make(change)
+      if bench.loaf != states[at] {
+        expect bench.refusal is none
+        if not is_holding { at += 1 }
+        states.truncate(at)
+        states.push(bench.loaf)
+        is_holding = step is :press_arrow | :repeat_arrow
+      }
+    }
+
+    expect bench.loaf == states[at] and (bench.picked else -1) < bench.loaf.slices.cuts.size
+    expect bench.can_undo() == (at > 0) and bench.can_redo() == (at < states.size - 1)
+  }
+}
