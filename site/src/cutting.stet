@@ -2,15 +2,12 @@
 import ./attempt { Move }
 import ./sound
 import ./puzzle
-import ./rules/gesture { Gesture, Grip, cut_near }
-import ./rules/plane { Edge, Point }
+import ./rules/drag { Drag }
+import ./rules/gesture { Grip, cut_near }
+import ./rules/plane { Point }
 
 // This leaves out a drag that's still going on.
 live settled = puzzle.current.slices
-
-// Only the pointer that began a drag can move or end it. One that has gone too far for a tap
-// doesn't become one by coming back.
-data Drag { pointer: Int, gesture: Gesture, is_tap: Bool = true }
 
 var drag: Drag? = none
 
@@ -27,14 +24,11 @@ pub fn press(pointer: Int, point: Point, reach: Int) {
   if @drag is some(drag) and drag.pointer != pointer { return }
   grip = puzzle.current.grip_at(point, reach)
   if grip is none { make(:pick(none)) }
-  @drag = Drag { pointer, gesture: Gesture { path: Edge(point, point), grip, reach } }
+  @drag = Drag(pointer, point, grip, reach)
 }
 
 pub fn move(pointer: Int, point: Point) {
-  if edit @drag is some(drag) and drag.pointer == pointer {
-    drag.gesture.path.to = point
-    drag.is_tap = drag.is_tap and drag.gesture.is_tap()
-  }
+  if edit @drag is some(drag) { drag.move(pointer, point) }
 }
 
 pub fn release(pointer: Int) {

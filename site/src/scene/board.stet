@@ -1,5 +1,6 @@
 // The picture of the game.
 import ../cutting
+import ../levels/recipe { Dough }
 import ../puzzle
 import ../lifting
 import ../rules/plane { Point, rounded }
@@ -20,13 +21,31 @@ fn units_per_pixel(event: PointerEvent) -> F64 {
   max(F64(width) / max(event.width, 1.0), F64(height) / max(event.height, 1.0))
 }
 
-fn point_of(event: PointerEvent) -> Point {
+pub fn point_of(event: PointerEvent) -> Point {
   scale = units_per_pixel(event)
   (x, y) = (event.x - event.width / 2.0, event.y - event.height / 2.0)
 
   // A drag can go far outside a small board.
   limit = 10.0 * F64(width)
   rounded((x * scale).clamp(-limit, limit), (y * scale).clamp(-limit, limit))
+}
+
+// How near the pointer has to come to a grip, a cut or a hint.
+pub fn reach_of(event: PointerEvent) -> Int {
+  pixels = if event.touch { 18.0 } else { 12.0 }
+  max(170, (pixels * units_per_pixel(event)).to_int_clamped(0, width))
+}
+
+pub view Frame(dough: Dough, zoom: F64 = 1.0, children: view(), ...svg) {
+  <svg
+    class="board dough-{dough.name}"
+    viewBox="{-width / 2} {-height / 2} {width} {height}"
+    role="group"
+    aria-label="The crumb, from above"
+    ...
+  >
+    <g class="camera" transform="scale({zoom.to_fixed(4)})">children()</g>
+  </svg>
 }
 
 fn press(event: PointerEvent) {
@@ -36,9 +55,7 @@ fn press(event: PointerEvent) {
     return
   }
 
-  pixels = if event.touch { 18.0 } else { 12.0 }
-  reach = max(170, (pixels * units_per_pixel(event)).to_int_clamped(0, width))
-  cutting.press(event.id, point_of(event), reach)
+  cutting.press(event.id, point_of(event), reach_of(event))
 }
 
 pub view Board() {
@@ -46,27 +63,23 @@ pub view Board() {
   live is_anyone_leaving = cutting.verdicts.any(verdict => verdict.fate is :carried(_))
   live zoom = if @is_anyone_leaving { parade.zoom(lifting.seconds) } else { 1.0 }
 
-  <svg
-    class="board dough-{puzzle.recipe.dough.name}"
-    viewBox="{-width / 2} {-height / 2} {width} {height}"
-    role="group"
-    aria-label="The crumb, from above"
+  <Frame
+    dough={puzzle.recipe.dough}
+    zoom={@zoom}
     on.pointerdown={press(event)}
     on.pointermove={cutting.move(event.id, point_of(event))}
     on.pointerup={cutting.release(event.id)}
     on.pointercancel={cutting.lose(event.id)}
   >
-    <crumb.Surface level={puzzle.level}/>
-    <g class="camera" transform="scale({@zoom.to_fixed(4)})">
-      <meadow.Ground/>
-      <village.Lanes/>
-      <meadow.Plants/>
-      <village.Homes/>
-      <Load/>
-      if not lifting.is_standing {
-        <Marks/>
-        <Cuts/>
-      }
-    </g>
-  </svg>
+    <crumb.Surface whole={puzzle.level.solution.whole} raisins={puzzle.level.raisins}/>
+    <meadow.Ground/>
+    <village.Lanes/>
+    <meadow.Plants/>
+    <village.Homes/>
+    <Load/>
+    if not lifting.is_standing {
+      <Marks/>
+      <Cuts/>
+    }
+  </Frame>
 }

@@ -1,14 +1,14 @@
 // Draws pieces of crumb. Every outline here is the one that the rules weigh.
 import ../rules/balance { raisin_outline }
-import ../rules/level { Level }
+import ../rules/piece { Piece }
 import ../rules/shapes { Oval }
 import ./paths { moved_to, outline, polygon }
 
 // The whole crumb's surface. Each piece shows its own part of this, so a raisin that's cut is seen
 // in both pieces, and a fresh cut has no crust.
-pub view Surface(level: Level) {
-  live edge = outline(level.solution.whole)
-  live rim = polygon(level.solution.whole.rim.corners())
+pub view Surface(whole: Piece, raisins: [Oval]) {
+  live edge = outline(whole)
+  live rim = polygon(whole.rim.corners())
 
   <defs>
     <pattern id="pores" width="1130" height="970" patternUnits="userSpaceOnUse">
@@ -27,12 +27,12 @@ pub view Surface(level: Level) {
       <path class="toasting wide" d={@rim}/>
       <path class="toasting" d={@edge}/>
       <path class="crust" d={@rim}/>
-      for i, raisin in level.raisins key i { <Raisin raisin={raisin}/> }
+      for i, raisin in raisins key i { <Raisin raisin={raisin}/> }
     </g>
   </defs>
 }
 
-view Raisin(raisin: Oval) {
+pub view Raisin(raisin: Oval) {
   <path class="raisin" d={polygon(raisin_outline(raisin))}/>
   <g transform="{moved_to(raisin.center)} rotate({raisin.tilt}) scale({F64(raisin.long_radius) / 370.0})">
     <path

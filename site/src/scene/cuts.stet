@@ -1,20 +1,49 @@
 // The grips on the picked cut, and the stroke that's being drawn.
 import ../cutting
 import ../puzzle
-import ../rules/gesture { Grip, Part, grip_point }
-import ../rules/plane { Edge, Point }
+import ../rules/gesture { Gesture, Grip, Part, grip_point }
+import ../rules/plane { Edge }
 import ./paths { moved_to, segment }
+import ./steering { Steer, steers }
 
 pub view Cuts() {
+  if puzzle.crumb is :numbered(1) and cutting.slices.cuts.is_empty() and cutting.gesture is none {
+    <Demonstration/>
+  }
+  <Grips
+    cuts={cutting.slices.cuts}
+    picked={cutting.picked}
+    gesture={cutting.gesture?.guided_by(puzzle.hints)}
+    on.pick={cutting.pick(value)}
+    on.steer={steer(value.0, value.1)}
+  />
+}
+
+fn steer(grip: Grip, order: Steer) {
+  match order {
+    :begin => puzzle.end_held_step()
+    :nudge(shift) => cutting.nudge(grip, shift)
+    :remove => cutting.remove(grip.cut)
+  }
+}
+
+pub view Grips(cuts: [Edge], picked: Int?, gesture: Gesture?, on.pick: Int, on.steer: (Grip, Steer)) {
   // This takes the focus from a grip that's hidden or gone, so that Tab leads back to the grips.
   <g id="cuts" class="cuts" tabindex="-1" role="group" aria-label="Cuts">
-    if cutting.gesture is some(gesture) and gesture.grip is none {
-      <path class="stroke" d={segment(gesture.guided_by(puzzle.hints).path)}/>
-    } else if puzzle.crumb is :numbered(1) and cutting.slices.cuts.is_empty() {
-      <Demonstration/>
+    if gesture is some(stroke) and stroke.grip is none {
+      <path class="stroke" d={segment(stroke.path)}/>
     } else {
-      for cut, edge in cutting.slices.cuts key cut {
-        for part in Part.all { <Handle grip={Grip { cut, part }} edge={edge}/> }
+      for cut, edge in cuts key cut {
+        for part in Part.all {
+          <Handle
+            grip={Grip { cut, part }}
+            edge={edge}
+            is_picked={picked == cut}
+            is_held={picked == cut and gesture?.grip?.part == part}
+            on.pick={on.pick(cut)}
+            on.steer={on.steer((Grip { cut, part }, value))}
+          />
+        }
       }
     }
   </g>
@@ -29,31 +58,13 @@ view Demonstration() {
   </g>
 }
 
-fn steer(grip: Grip, event: KeyEvent) {
-  // A press that moves nothing counts too, since its repeats may.
-  if event.key.starts_with("Arrow") and not event.repeat { puzzle.end_held_step() }
-  if event.alt or event.ctrl or event.meta { return }
-  step = if event.shift { 200 } else { 40 }
-  match event.key {
-    "ArrowLeft" => cutting.nudge(grip, Point(-step, 0))
-    "ArrowRight" => cutting.nudge(grip, Point(step, 0))
-    "ArrowUp" => cutting.nudge(grip, Point(0, -step))
-    "ArrowDown" => cutting.nudge(grip, Point(0, step))
-    "Delete" | "Backspace" if not event.repeat => cutting.remove(grip.cut)
-    else => return
-  }
-
-  event.prevent_default()
-}
-
 // Every cut has its handles, for Tab to reach, but only the picked cut's can be seen or pressed.
-view Handle(grip: Grip, edge: Edge) {
+view Handle(grip: Grip, edge: Edge, is_picked: Bool, is_held: Bool, on.pick, on.steer: Steer) {
   var has_focus = false
-  live is_picked = cutting.picked == grip.cut
   live degrees = edge.from.angle_to(edge.to).to_degrees().to_fixed(1)
 
   task give_up_focus {
-    run while @has_focus and not @is_picked
+    run while @has_focus and not is_picked
 
     Window.focus("cuts")
   }
@@ -64,21 +75,21 @@ view Handle(grip: Grip, edge: Edge) {
     role="button"
     aria-roledescription="grip, moved by the arrow keys"
     aria-label="Cut {grip.cut + 1}, {grip.part.name}"
-    on.keydown={steer(grip, event)}
+    on.keydown={for order in steers(event) { on.steer(order) }}
     on.focus={
       // A key may have gone down while the focus was elsewhere.
-      puzzle.end_held_step()
-      cutting.pick(grip.cut)
+      on.steer(:begin)
+      on.pick()
       @has_focus = true
     }
     on.blur={@has_focus = false}
-    class.picked={@is_picked}
+    class.picked={is_picked}
     class="grip grip-{grip.part.name}"
-    class.held={@is_picked and cutting.gesture?.grip?.part == grip.part}
+    class.held={is_held}
     transform="{moved_to(grip_point(edge, grip.part))} rotate({@degrees})"
   >
     <circle class="reach" r="170"/>
-    if @is_picked { <Knob part={grip.part}/> }
+    if is_picked { <Knob part={grip.part}/> }
   </g>
 }
 

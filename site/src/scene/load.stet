@@ -8,7 +8,7 @@ import ./marks { Dot }
 import ./parade
 import ./paths { moved_to, outline }
 import ./village
-import ./villager { Figure, Mood, Villager }
+import ./villager { Figure, Mood, NameTag, Villager }
 
 live shapes = cutting.slices.pieces.map(piece => outline(piece))
 
@@ -63,7 +63,7 @@ view Bearer(number: Int) {
       mood={mood(@fate, lifting.seconds)}
       is_walking={0.0 < parade.walk(@time_walking) < 1.0}
     />
-    <text class="name" y="470">{Villager.all[number].title}</text>
+    <NameTag villager={Villager.all[number]}/>
   </g>
 }
 

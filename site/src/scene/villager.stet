@@ -37,3 +37,7 @@ pub view Figure(villager: Villager, mood: Mood, is_walking: Bool = false) {
     <path class="features" d={mood.mouth}/>
   </g>
 }
+
+pub view NameTag(villager: Villager) {
+  <text class="name" y="470">{villager.title}</text>
+}
