@@ -42,6 +42,7 @@
 @media (max-width: 860px) and (orientation: portrait) {
   .game { grid-template: "heading" "stage" "controls" "guide" 1fr / 100% }
   .stage { position: relative; height: clamp(78vw, 100svh - 25rem, 110vw) }
+  .kitchen { height: clamp(78vw, 100svh - 28.5rem, 110vw) }
 }
 
 .dough-white { --dough: #fbeec9; --crust: #cf9242 }

@@ -1,16 +1,19 @@
 import site
 import widgets/toasts
 import ./attempt { Win }
+import ./baking
 import ./keys
 import ./lifting
 import ./panel/controls { Controls }
 import ./panel/guide { Guide }
 import ./panel/heading { Heading }
+import ./panel/kitchen { KitchenControls }
 import ./panel/sharing { BrowserCopier, Copier }
 import ./progress
 import ./puzzle
 import ./rules/scores { LinkScores, Scores }
 import ./scene/board { Board }
+import ./scene/worktop { Worktop }
 import ./sound
 
 with Copier = BrowserCopier {}
@@ -27,16 +30,23 @@ claim never uses LinkScores.record except [Win.add_to_links]
 view Page() {
   <main class="game light" on.keydown={keys.press(event)}>
     <Heading/>
-    <div class="stage">
-      <Board/>
-      if puzzle.is_stand_in {
-        <p class="alert notice" role="alert">
-          "That link doesn't name a crumb, so here's another."
-        </p>
-      }
-    </div>
-    <Controls/>
-    <Guide/>
+    if baking.is_open { <Kitchen/> } else { <Game/> }
     <toasts.ToastList/>
   </main>
+}
+
+view Game() {
+  <div class="stage">
+    <Board/>
+    if puzzle.is_stand_in {
+      <p class="alert notice" role="alert">"That link doesn't name a crumb, so here's another."</p>
+    }
+  </div>
+  <Controls/>
+  <Guide/>
+}
+
+view Kitchen() {
+  <div class="stage kitchen"><Worktop/></div>
+  <KitchenControls/>
 }

@@ -1,5 +1,6 @@
 // Takes the player from one step to the next, and from one crumb to the next.
 import router
+import ./baking
 import ./cutting
 import ./levels/catalog { Crumb }
 import ./lifting
@@ -7,6 +8,7 @@ import ./progress
 import ./puzzle
 
 task follow_address {
+  run while not baking.is_open
   restart on puzzle.addressed, puzzle.is_link_broken
 
   if puzzle.wanted() != puzzle.crumb { start(puzzle.wanted()) }
@@ -17,6 +19,21 @@ task follow_address {
   if puzzle.crumb is :numbered(number) and number > catalog.book_size and puzzle.addressed is none {
     router.replace("?crumb={number}")
   }
+}
+
+// A board that has gone never hears that the pointer was let go.
+task drop_drags {
+  restart on baking.is_open
+
+  cutting.cancel_drag()
+  baking.cancel_drag()
+}
+
+// It starts afresh, even if the very same crumb was being played before.
+pub fn bake() {
+  crumb = Crumb.homemade(baking.baked() else panic("it isn't ready to bake"))
+  start(crumb)
+  go_to(crumb)
 }
 
 pub fn go_to(crumb: Crumb) { follow(crumb.link()) }

@@ -1,5 +1,6 @@
 // The keyboard's shortcuts. The arrow keys belong to the grips, in scene/cuts.stet.
 import widgets/shortcuts { Command, Listener }
+import ./baking
 import ./cutting
 import ./game
 import ./lifting
@@ -20,6 +21,7 @@ pub const commands: List<Command<Order>> = [
 var listener = Listener()
 
 pub fn press(event: KeyEvent) {
+  if baking.is_open { return }
   order = @listener.press(event, commands) else return
 
   // The cuts are fixed while the bearers stand, and a held key mustn't use up hints or crumbs.

@@ -11,6 +11,7 @@ import ./recipe { Recipe }
 pub const most_fillings = 12
 pub const most_pieces = 7
 const longest_name = 40
+pub const unnamed = "A Homemade Crumb"
 
 // There's at least this much bread between a filling and the rim, or another filling.
 const thinnest_wall = 120
@@ -83,7 +84,7 @@ pub data Design {
 
 pub fn Design.recipe(self) -> Recipe {
   Recipe {
-    title: if @name.is_empty() { "A Homemade Crumb" } else { @name },
+    title: if @name.is_empty() { unnamed } else { @name },
     remark: "Somebody baked this one by hand. Its link carries the whole crumb.",
     dough: book.recipes[@shape].dough,
     corners: book.recipes[@shape].corners,

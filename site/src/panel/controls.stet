@@ -8,16 +8,35 @@ import ../puzzle
 import ../lifting
 
 pub view Controls() {
-  <section class="controls" aria-label="Controls">
-    <div class="news" class.won={lifting.is_won} role="status"><News/></div>
+  <Panel>
+    <NewsBox is_good={lifting.is_won}><News/></NewsBox>
     <MainButton/>
     if not lifting.is_standing {
-      <Tools/>
+      <Steps
+        can_undo={cutting.can_undo}
+        can_redo={cutting.can_redo}
+        can_clear={not cutting.slices.cuts.is_empty()}
+        on.undo={cutting.undo_step()}
+        on.redo={cutting.redo_step()}
+        on.clear={cutting.clear()}
+      />
       <Helps/>
     } else if lifting.is_won {
       <button on.click={game.start(puzzle.crumb)}>"Play this one again"</button>
     }
-  </section>
+  </Panel>
+}
+
+pub view Panel(children: view()) {
+  <section class="controls" aria-label="Controls">children()</section>
+}
+
+pub view NewsBox(is_good: Bool, children: view()) {
+  <div class="news" class.won={is_good} role="status">children()</div>
+}
+
+pub view BigButton(children: view(), ...button) {
+  <button class="primary main" ...>children()</button>
 }
 
 view News() {
@@ -45,8 +64,7 @@ view News() {
 // It stays the same element throughout, so that it keeps the focus. So the second half of a double
 // click has to be dropped here, or it would take the step after the one that was meant.
 view MainButton() {
-  <button
-    class="primary main"
+  <BigButton
     aria-disabled={lifting.is_standing and not lifting.is_decided}
     on.click={if event.click_count <= 1 { game.go_on() }}
   >
@@ -57,20 +75,14 @@ view MainButton() {
     } else {
       "Back to cutting"
     }
-  </button>
+  </BigButton>
 }
 
-view Tools() {
+pub view Steps(can_undo: Bool, can_redo: Bool, can_clear: Bool, on.undo, on.redo, on.clear) {
   <div class="tools">
-    <button disabled={not cutting.can_undo} on.click={cutting.undo_step()}>
-      <Icon name={icons.undo_2}/>"Undo"
-    </button>
-    <button disabled={not cutting.can_redo} on.click={cutting.redo_step()}>
-      <Icon name={icons.redo_2}/>"Redo"
-    </button>
-    <button disabled={cutting.slices.cuts.is_empty()} on.click={cutting.clear()}>
-      <Icon name={icons.eraser}/>"Clear"
-    </button>
+    <button disabled={not can_undo} on.click={on.undo()}><Icon name={icons.undo_2}/>"Undo"</button>
+    <button disabled={not can_redo} on.click={on.redo()}><Icon name={icons.redo_2}/>"Redo"</button>
+    <button disabled={not can_clear} on.click={on.clear()}><Icon name={icons.eraser}/>"Clear"</button>
   </div>
 }
 

@@ -1,5 +1,6 @@
 // The names of the game and of the crumb.
 import icons { Icon }
+import ../baking
 import ../levels/catalog
 import ../lifting
 import ../progress
@@ -28,6 +29,7 @@ pub view Heading() {
     <div class="place">
       <p class="number">
         match puzzle.crumb {
+          _ if baking.is_open => "Bake your own"
           :numbered(number)
             if number <= catalog.book_size => "Crumb {number} of {catalog.book_size}"
           :numbered(number) => "Crumb no. {number}"
@@ -35,16 +37,27 @@ pub view Heading() {
         }
       </p>
       // A win is saved as the bearers stand, so this would give it away.
-      if @best > 0 and not lifting.is_standing { <StarRow count={@best}/> }
+      if @best > 0 and not lifting.is_standing and not baking.is_open { <StarRow count={@best}/> }
       <button class="small" on.click={@is_choosing = true}>
         <Icon name={icons.layout_grid}/>"All crumbs"
       </button>
     </div>
-    <h2><bdi>{puzzle.recipe.title}</bdi></h2>
-    <div class="remark">
-      <p>{puzzle.recipe.remark}</p>
-      if puzzle.crumb is :homemade(homemade) { <CopyLink key={homemade.link} link={homemade.link}/> }
-    </div>
+    if baking.is_open { <KitchenTitle/> } else { <CrumbTitle/> }
   </header>
   if @is_choosing { <Pantry on.close={@is_choosing = false}/> }
+}
+
+view CrumbTitle() {
+  <h2><bdi>{puzzle.recipe.title}</bdi></h2>
+  <div class="remark">
+    <p>{puzzle.recipe.remark}</p>
+    if puzzle.crumb is :homemade(homemade) { <CopyLink key={homemade.link} link={homemade.link}/> }
+  </div>
+}
+
+view KitchenTitle() {
+  <h2>"The Kitchen"</h2>
+  <div class="remark">
+    <p>"Your cuts are the answer, and they place the villagers."</p>
+  </div>
 }

@@ -2,6 +2,7 @@
 import icons { Icon }
 import time
 import widgets/dialog
+import ../baking
 import ../game
 import ../levels/book
 import ../levels/catalog
@@ -17,10 +18,15 @@ pub view Pantry(on.close) {
   live total =
     List.filled_by(catalog.book_size, i => i + 1).sum(number => progress.scores.stars(number))
 
-  live open_link = puzzle.crumb.link()
+  live open_link = if baking.is_open { none } else { some(puzzle.crumb.link()) }
 
   fn choose(link: Str) {
     game.follow(link)
+    on.close()
+  }
+
+  fn bake_your_own() {
+    baking.open()
     on.close()
   }
 
@@ -49,7 +55,12 @@ pub view Pantry(on.close) {
       </button>
     </div>
     <section class="homemade" aria-label="Homemade">
-      <div class="top"><h3>"Homemade"</h3></div>
+      <div class="top">
+        <h3>"Homemade"</h3>
+        <button class="primary" on.click={bake_your_own()}>
+          <Icon name={icons.chef_hat}/>"Bake your own"
+        </button>
+      </div>
       if progress.shelved.is_empty() {
         <p>"Crumbs that you bake, and any that friends send you, will be kept here."</p>
       } else {

@@ -1,0 +1,99 @@
+// The kitchen, by mouse and by finger.
+import test_tabs { BrowserTab, css, open_tab }
+import ./levels/homemade { bun_name, six_strokes, stand_at, the_cut }
+import ./player { Hand, Player, bearers, cuts, either_hand, news, piece_count, shows_grips }
+import ./rules/samples { line }
+
+with test_tabs
+
+pub const uncut = "Cut it into at least two pieces."
+pub const ready = "It's ready to bake!"
+
+pub fn baker(hand: Hand) -> Player {
+  player = Player.at("/", hand)
+  player.press("All crumbs")
+  player.press("Bake your own")
+  player
+}
+
+test "the kitchen starts with one villager, and a cut makes two and can be baked" {
+  player = baker(either_hand())
+  tab = player.tab
+  expect stand_at(bearers(tab), [(42, 3)]) and news(tab) == [uncut] and tab.is_disabled("Bake")
+  player.hold([the_cut.from, the_cut.to])
+  expect stand_at(bearers(tab), [(-1517, -73), (1590, 77)])
+  player.let_go()
+  shown = bearers(tab)
+  expect stand_at(shown, [(-1517, -73), (1590, 77)]) and news(tab) == [ready]
+  player.press("Bake")
+  expect tab.texts(css(".number")) == ["Homemade crumb"]
+    and tab.texts(css("h2")) == ["A Homemade Crumb"]
+  expect bearers(tab) == shown and piece_count(tab) == 1
+}
+
+test "the knife picks a cut, slides it, and takes it back off the edge" {
+  player = baker(either_hand())
+  tab = player.tab
+  player.drag(the_cut)
+  player.tap(0, -1200)
+  expect shows_grips(tab, 0)
+  player.drag(line(0, 0, 3200, 0))
+  expect news(tab) == ["Pip has no room to stand."] and tab.is_disabled("Bake")
+  expect tab.texts(css(".cramped .name")) == ["Pip"] and tab.count(css(".alarm")) == 1
+  player.drag(line(3200, 0, 4500, 0))
+  expect news(tab) == [uncut]
+  for _ in 0..2 { player.press("Undo") }
+  expect stand_at(bearers(tab), [(-1517, -73), (1590, 77)]) and tab.count(css(".alarm")) == 0
+}
+
+test "an eighth piece is refused, and is no step to undo" {
+  player = baker(:mouse)
+  for stroke in six_strokes { player.drag(stroke) }
+  before = cuts(player.tab)
+  player.drag(line(2300, 0, 4200, 0))
+  expect cuts(player.tab) == before and news(player.tab)[1] == "There are only seven villagers."
+  player.press("Undo")
+  expect cuts(player.tab) == before[..5] and news(player.tab).size == 1
+}
+
+test "the name is cut off at forty code points" {
+  tab = open_tab("/?kitchen")
+  tab.type("Name", "🍞".repeat(39) + "abc")
+  expect tab.value("Name") == "🍞".repeat(39) + "a"
+}
+
+test "the draft outlasts baking and playing, but not a reload, and bakes afresh each time" {
+  player = baker(:mouse)
+  tab = player.tab
+  player.drag(the_cut)
+  tab.type("Name", bun_name)
+  player.press("Bake")
+  player.press("Hint")
+  player.drag(the_cut)
+  tab.back()
+  expect piece_count(tab) == 2 and tab.value("Name") == bun_name
+  player.press("Bake")
+  expect piece_count(tab) == 1 and tab.count(css(".worth .lit")) == 3
+  tab.back()
+  tab.reload()
+  expect piece_count(tab) == 1 and tab.value("Name") == "" and news(tab) == [uncut]
+}
+
+test "a crumb that was being played is left as it was by a visit to the kitchen" {
+  player = Player(:mouse, 5)
+  tab = player.tab
+  player.drag(line(1000, -3400, 1000, 3400))
+  before = cuts(tab)
+  player.press("All crumbs")
+  player.press("Bake your own")
+  for key in ["h", "d", "s"] { tab.press(key) }
+  player.drag(the_cut)
+  if each(true, false) {
+    tab.back()
+  } else {
+    player.press("All crumbs")
+    player.press(css(".jar:nth-child(5)"))
+  }
+
+  expect cuts(tab) == before and tab.count(css(".worth .lit")) == 3
+}

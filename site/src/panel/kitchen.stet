@@ -1,0 +1,66 @@
+// The kitchen's words and buttons.
+import ../baking
+import ../game
+import ../kitchen/loaf { Flaw, Refusal }
+import ../levels/design { unnamed }
+import ../scene/villager { Villager }
+import ./controls { BigButton, NewsBox, Panel, Steps }
+
+fn reason(flaw: Flaw?) -> Text {
+  match flaw {
+    some(:uncut) => "Cut it into at least two pieces."
+    some(:cramped(bearer)) => "{Villager.all[bearer].title} has no room to stand."
+    some(:untraceable) => "These cuts can't be traced. Move one a little."
+    none => "It's ready to bake!"
+  }
+}
+
+table excuse(refusal: Refusal) -> Str {
+  :no_room           => "There's no room for it there."
+  :too_many_fillings => "Twelve fillings is the most."
+  :too_many_pieces   => "There are only seven villagers."
+}
+
+pub view KitchenControls() {
+  <Panel>
+    <NewsBox is_good={baking.flaw is none}>
+      <p>{reason(baking.flaw)}</p>
+      if baking.refusal is some(refusal) {
+        <p class="refusal">{excuse(refusal)}</p>
+      } else {
+        <small>{tip()}</small>
+      }
+    </NewsBox>
+    <Steps
+      can_undo={baking.can_undo}
+      can_redo={baking.can_redo}
+      can_clear={not baking.loaf.slices.cuts.is_empty()}
+      on.undo={baking.undo_step()}
+      on.redo={baking.redo_step()}
+      on.clear={baking.make(:clear)}
+    />
+    <div class="finish">
+      <label>
+        "Name"
+        <input
+          placeholder={unnamed}
+          autocomplete="off"
+          dir="auto"
+          value={baking.name}
+          on.input={baking.rename(value)}
+        />
+      </label>
+      <BigButton disabled={not baking.can_bake} on.click={game.bake()}>"Bake"</BigButton>
+    </div>
+  </Panel>
+}
+
+fn tip() -> Str {
+  if baking.picked is not none {
+    "Drag a grip to swing or slide this cut."
+  } else if baking.loaf.slices.cuts.is_empty() {
+    "Drag across the crumb to cut it."
+  } else {
+    "To adjust a cut, click or tap it."
+  }
+}

@@ -1,0 +1,56 @@
+// The picture of the kitchen.
+import ../baking
+import ../levels/book
+import ../levels/design { raisins_of }
+import ../rules/gesture { Grip }
+import ../rules/plane { Point }
+import ./board { Frame, point_of, reach_of }
+import ./crumb
+import ./cuts { Grips }
+import ./paths { moved_to, outline }
+import ./steering { Steer }
+import ./table { Table }
+import ./villager { Figure, NameTag, Villager }
+
+pub view Worktop() {
+  live shapes = baking.loaf.slices.pieces.map(piece => outline(piece))
+
+  <Frame
+    dough={book.recipes[baking.loaf.shape].dough}
+    on.pointerdown={if event.button == 0 { baking.press(event.id, point_of(event), reach_of(event)) }}
+    on.pointermove={baking.move(event.id, point_of(event))}
+    on.pointerup={baking.release(event.id)}
+    on.pointercancel={baking.lose(event.id)}
+  >
+    <crumb.Surface whole={baking.loaf.slices.whole} raisins={raisins_of(baking.loaf.fillings)}/>
+    <Table/>
+    for i, shape in @shapes key i { <crumb.Underside shape={shape} height={0.0}/> }
+    for i, shape in @shapes key i { <crumb.Top shape={shape} number={i} shade={0.0}/> }
+    for i, place in baking.bearers key i { <Bearer number={i} place={place}/> }
+    <Grips
+      cuts={baking.loaf.slices.cuts}
+      picked={baking.picked}
+      gesture={baking.gesture}
+      on.pick={baking.steer(:pick(value))}
+      on.steer={steer_grip(value.0, value.1)}
+    />
+  </Frame>
+}
+
+fn steer_grip(grip: Grip, order: Steer) {
+  match order {
+    :begin => baking.end_held_step()
+    :nudge(shift) => baking.steer(:nudge_cut(grip, shift))
+    :remove => baking.steer(:remove_cut(grip.cut))
+  }
+}
+
+view Bearer(number: Int, place: Point) {
+  live is_cramped = baking.flaw == :cramped(number)
+
+  <g class="bearer" class.cramped={@is_cramped} id="bearer-{number}" transform={moved_to(place)}>
+    if @is_cramped { <circle class="alarm" r="400"/> }
+    <Figure villager={Villager.all[number]} mood={if @is_cramped { :worried } else { :waiting }}/>
+    <NameTag villager={Villager.all[number]}/>
+  </g>
+}
