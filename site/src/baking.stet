@@ -1,10 +1,10 @@
 // The kitchen's draft, and the drag that's changing it.
 import router
 import ./kitchen/bench { Bench, Change }
-import ./levels/design { fitted_name }
+import ./levels/design { Filling, Kind, fitted_name }
 import ./levels/homemade { Homemade }
 import ./rules/drag { Drag }
-import ./rules/gesture { cut_near }
+import ./rules/gesture { Gesture, cut_near }
 import ./rules/plane { Point }
 import ./sound
 
@@ -13,14 +13,33 @@ pub live is_open = router.query("kitchen") is not none and router.query("crumb")
 
 var bench = Bench()
 var drag: Drag? = none
+
+// The filling that the latest press took hold of.
+var held: Int? = none
+
+// The filling that a tap adds, or none for the knife.
+pub var tool: Kind? = none
 pub var name = ""
 
 // This leaves out a drag that's still going on.
 pub live settled = @bench.loaf
 live settled_flaw = @settled.flaw()
 
-pub live gesture = @drag?.gesture
-live pending = @gesture.map(gesture => Change.drag(gesture))
+// The filling that's being dragged, and how far it has come.
+pub live carried = match (@drag, @held) {
+  (some(drag), some(at)) => some((at, drag.gesture.path.to.minus(drag.gesture.path.from)))
+  else => none
+}
+
+// Only the knife draws, but the grips that are on show answer to any tool.
+pub live gesture = if @tool is none or @drag?.gesture.grip is not none { @drag?.gesture } else { none }
+
+live pending = if @carried is some((at, shift)) {
+  some(Change.move_filling(at, shift))
+} else {
+  @gesture.map(gesture => Change.drag(gesture))
+}
+
 live outlook = @bench.outlook(@pending)
 pub live loaf = @outlook.loaf
 pub live picked = @outlook.picked
@@ -43,13 +62,19 @@ pub fn open() {
   if not @is_open { router.push("?kitchen") }
 }
 
+pub fn take_up(chosen: Kind?) {
+  make(:pick(none))
+  @tool = chosen
+}
+
 pub fn rename(typed: Str) { @name = fitted_name(typed) }
 
 pub fn baked() -> Homemade? { @settled.baked(@name) }
 
 pub fn press(pointer: Int, point: Point, reach: Int) {
   if @drag is some(drag) and drag.pointer != pointer { return }
-  grip = @bench.grip_at(point, reach)
+  @held = if @tool is none { none } else { @settled.filling_at(point, reach) }
+  grip = if @held is none { @bench.grip_at(point, reach) } else { none }
   if grip is none { make(:pick(none)) }
   @drag = Drag(pointer, point, grip, reach)
 }
@@ -59,12 +84,17 @@ pub fn move(pointer: Int, point: Point) {
 }
 
 pub fn release(pointer: Int) {
-  if @drag is some(drag) and drag.pointer == pointer {
-    if drag.is_tap {
-      make(:pick(cut_near(@settled.slices.cuts, drag.gesture.path.from, drag.gesture.reach)))
-    } else {
-      make(:drag(drag.gesture))
-    }
+  ended = copy @drag else return
+  if ended.pointer != pointer { return }
+  Gesture { path, reach, .. } = ended.gesture
+
+  // Like a grip, a filling follows the smallest movement.
+  if not ended.is_tap or (@held is not none and path.to != path.from) {
+    if @pending is some(change) { make(change) } else { cancel_drag() }
+  } else if @tool is some(kind) {
+    make(:add(Filling { kind, center: path.from }))
+  } else {
+    make(:pick(cut_near(@settled.slices.cuts, path.from, reach)))
   }
 }
 
@@ -76,9 +106,10 @@ pub fn cancel_drag() { @drag = none }
 
 pub fn make(change: Change) {
   cancel_drag()
-  cuts = @settled.slices.cuts.size
+  (cuts, fillings) = (@settled.slices.cuts.size, @settled.fillings.size)
   @bench.make(change)
   if @settled.slices.cuts.size > cuts { sound.play(:snip) }
+  if @settled.fillings.size > fillings { sound.play(:plop) }
 }
 
 // What has the focus doesn't answer during a drag.

@@ -5,6 +5,7 @@ import storage
 // Each note is a pitch in hertz, and they're played `beat` seconds apart.
 pub table Tune | notes: List<F64>                            | beat: F64 {
   snip         | [880.0, 1320.0]                             | 0.03
+  plop         | [330.0, 220.0]                              | 0.04
   heave        | [196.0, 247.0, 294.0]                       | 0.12
   tumble       | [233.0, 196.0, 156.0, 110.0]                | 0.13
   fanfare      | [392.0, 523.0, 659.0, 784.0, 659.0, 1047.0] | 0.12

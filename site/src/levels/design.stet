@@ -20,10 +20,10 @@ const thinnest_wall = 120
 pub type Shape = Int where 0 <= it < book.recipes.size
 
 // A link holds a kind's position, so a new one has to go at the end.
-pub table Kind | radius: Int | short_radius: Int {
-  raisin       | 370         | 260
-  small_hole   | 450         | 450
-  large_hole   | 750         | 750
+pub table Kind | title: Str | radius: Int | short_radius: Int {
+  raisin | "Raisin" | 370 | 260
+  small_hole | "Small hole" | 450 | 450
+  large_hole | "Large hole" | 750 | 750
 }
 
 pub data Filling { kind: Kind, center: Point }

@@ -2,7 +2,9 @@
 import ../baking
 import ../game
 import ../kitchen/loaf { Flaw, Refusal }
-import ../levels/design { unnamed }
+import ../levels/design { Filling, Kind, unnamed }
+import ../rules/plane { Point }
+import ../scene/crumb { Raisin }
 import ../scene/villager { Villager }
 import ./controls { BigButton, NewsBox, Panel, Steps }
 
@@ -23,6 +25,10 @@ table excuse(refusal: Refusal) -> Str {
 
 pub view KitchenControls() {
   <Panel>
+    <div class="rack" role="group" aria-label="Tools">
+      <Tool tool={none}/>
+      for kind in Kind.all { <Tool tool={kind}/> }
+    </div>
     <NewsBox is_good={baking.flaw is none}>
       <p>{reason(baking.flaw)}</p>
       if baking.refusal is some(refusal) {
@@ -55,9 +61,27 @@ pub view KitchenControls() {
   </Panel>
 }
 
+view Tool(tool: Kind?) {
+  <button class="plain tool" aria-pressed={baking.tool == tool} on.click={baking.take_up(tool)}>
+    <svg viewBox="-600 -400 1200 800" aria-hidden="true">
+      match tool {
+        none => <g transform="rotate(-20)">
+          <path class="blade" d="M-120-110H600Q520 150 150 150H-120z"/>
+          <rect class="haft" x="-580" y="-120" width="480" height="190" rx="80"/>
+        </g>
+        some(:raisin) => <Raisin raisin={(Filling { kind: :raisin, center: Point(0, 0) }).oval()}/>
+        some(hole) => <circle class="hole" r={hole.radius * 9 / 20}/>
+      }
+    </svg>
+    {tool?.title else "Knife"}
+  </button>
+}
+
 fn tip() -> Str {
   if baking.picked is not none {
     "Drag a grip to swing or slide this cut."
+  } else if baking.tool is not none {
+    "Click or tap to add one. Drag any to move it."
   } else if baking.loaf.slices.cuts.is_empty() {
     "Drag across the crumb to cut it."
   } else {

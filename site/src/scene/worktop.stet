@@ -7,6 +7,7 @@ import ../rules/plane { Point }
 import ./board { Frame, point_of, reach_of }
 import ./crumb
 import ./cuts { Grips }
+import ./fillings { Fillings }
 import ./paths { moved_to, outline }
 import ./steering { Steer }
 import ./table { Table }
@@ -26,6 +27,7 @@ pub view Worktop() {
     <Table/>
     for i, shape in @shapes key i { <crumb.Underside shape={shape} height={0.0}/> }
     for i, shape in @shapes key i { <crumb.Top shape={shape} number={i} shade={0.0}/> }
+    <Fillings/>
     for i, place in baking.bearers key i { <Bearer number={i} place={place}/> }
     <Grips
       cuts={baking.loaf.slices.cuts}

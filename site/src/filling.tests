@@ -1,0 +1,180 @@
+// Adding and moving fillings, by mouse and by finger.
+import test_tabs { BrowserTab, css }
+import ./baking { baker, ready, uncut }
+import ./kitchen/loaf { short_cuts }
+import ./levels/homemade { bun_name, seven_places, six_strokes, stand_at, the_cut, twelve_raisins }
+import ./player { Player, bearers, cuts, either_hand, news, piece_count, position }
+import ./rules/plane { Edge, Point }
+import ./rules/samples { line }
+
+with test_tabs
+
+pub const no_room = "There's no room for it there."
+
+pub fn fillings(tab: BrowserTab) -> List<Point> {
+  List.filled_by(tab.count(css(".filling")), i => position(tab, "#filling-{i}"))
+}
+
+pub fn add(player: Player, tool: Str, x: Int, y: Int) {
+  player.press(tool)
+  player.tap(x, y)
+}
+
+pub fn make_the_bun(player: Player) {
+  player.drag(the_cut)
+  add(player, "Raisin", -2500, -900)
+  expect stand_at(bearers(player.tab), [(-1638, -174), (1590, 77)])
+  add(player, "Large hole", 2400, -500)
+  expect stand_at(bearers(player.tab), [(-1638, -174), (1482, 154)])
+}
+
+// Asks for each hint in turn, draws along it as it's shown, and stands up.
+fn win_by_the_hints(player: Player) {
+  while player.tab.is_enabled("Hint") {
+    player.press("Hint")
+    path = player.tab.attribute(css(".hint:last-of-type"), "d") else panic("there's no hint")
+    [x1, y1, x2, y2] =
+      path[1..].words().list().filter_map(word => word.to_int()) else panic("{path}")
+    player.drag(line(x1, y1, x2, y2))
+  }
+
+  player.press("Stand up!")
+  expect news(player.tab)[0] == "Every crumb is home!"
+}
+
+test "the villagers follow a filling as it's dragged, and one Undo puts them back" {
+  player = baker(either_hand())
+  tab = player.tab
+  make_the_bun(player)
+  (before, places) = (bearers(tab), fillings(tab))
+  player.hold([Point(-2500, -900), Point(0, 1000)])
+  expect stand_at(bearers(tab), [(-1428, -3), (1386, 215)])
+  player.let_go()
+  expect stand_at(bearers(tab), [(-1428, -3), (1386, 215)]) and piece_count(tab) == 2
+  player.press("Undo")
+  expect bearers(tab) == before and fillings(tab) == places
+}
+
+test "a friend who opens the link gets the crumb that the kitchen showed" {
+  player = baker(either_hand())
+  make_the_bun(player)
+  player.tab.type("Name", bun_name)
+  expect piece_count(player.tab) == 2
+  (shown, raisin) = (bearers(player.tab), player.tab.attribute(css("#surface .raisin"), "d"))
+  player.press("Bake")
+  friend = Player.at(player.tab.address(), player.hand, browser: "friend")
+  expect friend.tab.texts(css("h2")) == [bun_name] and bearers(friend.tab) == shown
+  expect friend.tab.attribute(css("#surface .raisin"), "d") == raisin
+    and piece_count(friend.tab) == 1
+  friend.drag(the_cut)
+  friend.press("Stand up!")
+  expect news(friend.tab) == ["Every crumb is home!", "Three stars, for needing no help."]
+}
+
+test "a filling needs room, and is removed by dragging it off the crumb" {
+  player = baker(either_hand())
+  tab = player.tab
+  add(player, "Raisin", 3200, 0)
+  expect news(tab) == [uncut, no_room] and fillings(tab).is_empty() and tab.is_disabled("Undo")
+  for (x, y) in [(3000, 0), (-2500, -900)] { player.tap(x, y) }
+  expect news(tab) == [uncut] and stand_at(fillings(tab), [(3000, 0), (-2500, -900)])
+  player.tap(-1700, -900)
+  expect news(tab) == [uncut, no_room] and fillings(tab).size == 2
+  player.tap(-1600, -900)
+  three = fillings(tab)
+  expect stand_at(three, [(3000, 0), (-2500, -900), (-1600, -900)])
+  player.drag(line(-1600, -900, -1700, -900))
+  expect news(tab) == [uncut, no_room] and fillings(tab) == three
+  player.drag(line(-1600, -900, -4200, -3400))
+  expect news(tab) == [uncut] and fillings(tab) == three[..2]
+  player.press("Undo")
+  expect fillings(tab) == three
+  player.press("Undo")
+  expect fillings(tab) == three[..2]
+}
+
+test "a villager over a hole or by a raisin is named and marked, but a hole on the cut is fair" {
+  player = baker(either_hand())
+  tab = player.tab
+  player.drag(the_cut)
+  add(player, "Large hole", 1700, 100)
+  expect news(tab) == ["Pip has no room to stand."] and tab.is_disabled("Bake")
+  expect stand_at([position(tab, ".cramped")], [(1575, 74)])
+    and tab.texts(css(".cramped")) == ["Pip"]
+  player.press("Undo")
+  add(player, "Raisin", -1500, 0)
+  expect news(tab) == ["Bram has no room to stand."] and tab.is_disabled("Bake")
+  expect position(tab, ".cramped").x < 0 and tab.texts(css(".cramped")) == ["Bram"]
+  player.press("Undo")
+  add(player, "Small hole", 0, 1000)
+  expect stand_at(bearers(tab), [(-1546, -96), (1620, 58)]) and news(tab) == [ready]
+  player.press("Bake")
+  win_by_the_hints(player)
+}
+
+test "cuts that can't be traced say so, and don't bake" {
+  player = baker(:mouse)
+  for stroke in short_cuts { player.drag(stroke) }
+  add(player, "Large hole", 0, -1600)
+  expect news(player.tab) == ["These cuts can't be traced. Move one a little."]
+  expect player.tab.is_disabled("Bake") and player.tab.count(css(".cramped")) == 0
+}
+
+test "seven pieces, twelve fillings and forty code points bake, and are won by six hints" {
+  set_time_limit(120s)
+  player = baker(:mouse)
+  tab = player.tab
+  for stroke in six_strokes { player.drag(stroke) }
+  player.press("Raisin")
+  for filling in twelve_raisins { player.tap(filling.center.x, filling.center.y) }
+  player.tap(-800, -500)
+  expect news(tab) == [ready, "Twelve fillings is the most."] and fillings(tab).size == 12
+  tab.type("Name", "🍞".repeat(40))
+  player.press("Bake")
+  expect tab.address().size <= "/?crumb=".size + 500 and tab.texts(css("h2")) == ["🍞".repeat(40)]
+  expect stand_at(bearers(tab), seven_places)
+  win_by_the_hints(player)
+}
+
+test "only the knife cuts, and it cuts through a filling and doesn't move it" {
+  player = baker(:mouse)
+  add(player, "Raisin", 0, -1500)
+  player.drag(line(1500, -3400, 1500, 3400))
+  expect piece_count(player.tab) == 1 and fillings(player.tab).size == 1
+  player.press("Knife")
+  player.drag(line(0, -1500, 0, 3400))
+  player.tap(2000, 1000)
+  expect piece_count(player.tab) == 2 and stand_at(fillings(player.tab), [(0, -1500)])
+  player.press("Clear")
+  expect piece_count(player.tab) == 1 and fillings(player.tab).size == 1
+}
+
+test "a second finger can't disturb a filling's drag, and an interrupted drag changes nothing" {
+  player = baker(:finger)
+  tab = player.tab
+  make_the_bun(player)
+  before = fillings(tab)
+  player.hold([Point(-2500, -900), Point(-2000, 1000)])
+  tab.finger_down(css(".board"), 2400.0, -500.0, finger: 2)
+  tab.finger_move(css(".board"), 1000.0, 1000.0, finger: 2)
+  tab.finger_up(finger: 2)
+  expect stand_at(fillings(tab), [(-2000, 1000), (2400, -500)])
+  tab.cancel_touch()
+  expect fillings(tab) == before and stand_at(bearers(tab), [(-1638, -174), (1482, 154)])
+}
+
+test "the board, the tools, the message and Bake are in view together, and the board stays put" {
+  player = baker(either_hand())
+  (tab, width) = (player.tab, if player.hand == :finger { 390.0 } else { 1280.0 })
+  place = tab.bounding_box(css(".board"))
+  add(player, "Raisin", 3200, 0)
+  for box in tab.bounding_boxes(css(".board, .tool, .news, .main")) {
+    expect box.x >= 0.0
+      and box.x + box.width <= width
+      and box.y >= 0.0
+      and box.y + box.height <= 800.0
+  }
+
+  tab.type("Name", "🍞".repeat(40))
+  expect tab.bounding_box(css(".board")) == place and not tab.overflows_horizontally(css("html"))
+}
