@@ -55,6 +55,31 @@ test "the villagers follow a filling as it's dragged, and one Undo puts them bac
   expect bearers(tab) == before and fillings(tab) == places
 }
 
+test "another shape starts empty and uncut, with its own dough, and one Undo brings all back" {
+  player = baker(either_hand())
+  tab = player.tab
+  make_the_bun(player)
+  (before, places) = (bearers(tab), fillings(tab))
+  player.press("Change shape")
+  expect tab.count(css(".jar")) == 12 and tab.texts(css(".jar[aria-current]")) == ["First Bite"]
+  player.press("Cold Toast")
+  expect tab.texts(css(".shape p")) == ["Shape: Cold Toast"]
+    and tab.count(css(".dough-golden")) == 1
+  expect fillings(tab).is_empty()
+    and tab.count(css("#surface .raisin")) == 0
+    and news(tab) == [uncut]
+  player.press("Undo")
+  expect tab.texts(css(".shape p")) == ["Shape: First Bite"] and tab.count(css(".dough-white")) == 1
+  expect bearers(tab) == before and fillings(tab) == places
+  player.press("Redo")
+  player.press("Knife")
+  player.drag(the_cut)
+  shape = tab.attribute(css("#surface .dough"), "d")
+  player.press("Bake")
+  expect tab.attribute(css("#surface .dough"), "d") == shape
+    and tab.count(css(".dough-golden")) == 1
+}
+
 test "a friend who opens the link gets the crumb that the kitchen showed" {
   player = baker(either_hand())
   make_the_bun(player)

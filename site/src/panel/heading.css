@@ -29,7 +29,8 @@ h2 { font: 700 1.6rem / 1.2 var(--font-heading); overflow-wrap: anywhere; white-
 }
 
 .remark { display: flex; align-items: start; justify-content: space-between; gap: 0.5rem; min-height: 3lh; margin-top: 0.3rem }
-.remark > :global(button) { flex: none }
+.shape { display: flex; align-items: center; justify-content: space-between; gap: 0.5rem; margin-top: 0.3rem }
+.shape > button, .remark > :global(button) { flex: none }
 
 @media (max-width: 860px) and (orientation: portrait), (max-height: 520px) {
   .heading { padding: 0.6rem 1rem }
@@ -37,5 +38,6 @@ h2 { font: 700 1.6rem / 1.2 var(--font-heading); overflow-wrap: anywhere; white-
   h1 { font-size: 1.3rem }
   h2 { font-size: 1.25rem }
   .place { margin-top: 0.4rem }
+  .shape { margin-top: -0.2rem }
   .remark { min-height: 0; margin-top: 0.1rem; font-size: 0.875rem; line-height: 1.35 }
 }

@@ -1,11 +1,12 @@
 // The names of the game and of the crumb.
 import icons { Icon }
 import ../baking
+import ../levels/book
 import ../levels/catalog
 import ../lifting
 import ../progress
 import ../puzzle
-import ./pantry { Pantry }
+import ./pantry { Pantry, Shapes }
 import ./sharing { CopyLink }
 import ../sound
 import ./stars { StarRow }
@@ -56,8 +57,14 @@ view CrumbTitle() {
 }
 
 view KitchenTitle() {
+  var is_choosing = false
+
   <h2>"The Kitchen"</h2>
-  <div class="remark">
-    <p>"Your cuts are the answer, and they place the villagers."</p>
+  <div class="shape">
+    <p>"Shape: " <b>{book.recipes[baking.settled.shape].title}</b></p>
+    <button class="small" on.click={@is_choosing = true}>
+      <Icon name={icons.shapes}/>"Change shape"
+    </button>
   </div>
+  if @is_choosing { <Shapes on.close={@is_choosing = false}/> }
 }

@@ -2,6 +2,8 @@
 .top, .oven { display: flex; align-items: center; gap: 0.5rem 0.75rem }
 .top h2 { margin: 0; font: 700 1.5rem var(--font-heading) }
 .top p, .oven p { margin: 0 auto 0 0; color: var(--faded-ink) }
+.top .end { margin-inline-start: auto }
+.muted { margin: 0; color: var(--faded-ink) }
 .oven { flex-wrap: wrap }
 
 .homemade { margin-top: 1rem; padding-top: 1rem; border-top: 2px dotted var(--rule) }

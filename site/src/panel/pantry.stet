@@ -1,4 +1,4 @@
-// The dialog in which to choose a crumb.
+// The dialogs in which to choose a crumb to play, or a shape to bake.
 import icons { Icon }
 import time
 import widgets/dialog
@@ -6,6 +6,7 @@ import ../baking
 import ../game
 import ../levels/book
 import ../levels/catalog
+import ../levels/design { Shape }
 import ../levels/homemade { design_in }
 import ../levels/recipe { Recipe }
 import ../progress
@@ -78,6 +79,32 @@ pub view Pantry(on.close) {
 }
 
 fn today() -> time.Date { time.date(Clock.now() + 1m * Window.utc_offset_minutes()) }
+
+pub view Shapes(on.close) {
+  fn choose(shape: Shape) {
+    baking.make(:choose_shape(shape))
+    on.close()
+  }
+
+  <dialog.Dialog class="pantry" aria-label="Choose a shape" on.close={on.close()}>
+    <div class="top">
+      <h2>"Choose a shape"</h2>
+      <button class="ghost icon end" aria-label="Close" on.click={on.close()}>
+        <Icon name={icons.x}/>
+      </button>
+    </div>
+    <div class="shelves">
+      for shape, recipe in book.recipes key shape {
+        <Jar
+          recipe={Recipe { ..recipe, holes: [], raisins: [] }}
+          is_current={baking.settled.shape == shape}
+          on.click={choose(shape)}
+        ></Jar>
+      }
+    </div>
+    <p class="muted">"Another shape starts empty and uncut. Undo brings this one back."</p>
+  </dialog.Dialog>
+}
 
 view Jar(recipe: Recipe, is_current: Bool, children: view(), ...button) {
   <button class="plain jar" aria-current={if is_current { "true" }} autofocus={is_current} ...>
