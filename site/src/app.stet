@@ -5,7 +5,7 @@ import ./baking
 import ./keys
 import ./lifting
 import ./panel/controls { Controls }
-import ./panel/guide { Guide }
+import ./panel/guide { Guide, KitchenGuide }
 import ./panel/heading { Heading }
 import ./panel/kitchen { KitchenControls }
 import ./panel/sharing { BrowserCopier, Copier }
@@ -49,4 +49,5 @@ view Game() {
 view Kitchen() {
   <div class="stage kitchen"><Worktop/></div>
   <KitchenControls/>
+  <KitchenGuide/>
 }

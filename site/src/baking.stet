@@ -112,6 +112,17 @@ pub fn make(change: Change) {
   if @settled.fillings.size > fillings { sound.play(:plop) }
 }
 
+// Adds this filling, or else a cut, wherever there's room. It gets the focus, for the arrow keys.
+pub fn make_unaimed(kind: Kind?) {
+  make(if kind is some(filling) { :add_anywhere(filling) } else { :halve })
+  if @refusal is not none { return }
+  if kind is none {
+    Window.focus("grip-{@settled.slices.cuts.size - 1}-middle")
+  } else {
+    Window.focus("filling-{@settled.fillings.size - 1}")
+  }
+}
+
 // What has the focus doesn't answer during a drag.
 pub fn steer(change: Change) {
   if @drag is none { make(change) }

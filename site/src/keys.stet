@@ -1,4 +1,4 @@
-// The keyboard's shortcuts. The arrow keys belong to the grips, in scene/cuts.stet.
+// The keyboard's shortcuts. The arrow keys belong to what has the focus, in scene/steering.stet.
 import widgets/shortcuts { Command, Listener }
 import ./baking
 import ./cutting
@@ -18,10 +18,34 @@ pub const commands: List<Command<Order>> = [
   Command { id: :cancel, label: "Abandon a drag", keys: "escape" },
 ]
 
+pub type KitchenOrder = halve | undo | redo | cancel
+
+pub const kitchen_commands: List<Command<KitchenOrder>> = [
+  Command { id: :halve, label: "Cut the largest piece in two", keys: "c" },
+  Command { id: :undo, label: "Undo", keys: "mod+z" },
+  Command { id: :redo, label: "Redo", keys: "mod+shift+z" },
+  Command { id: :cancel, label: "Abandon a drag", keys: "escape" },
+]
+
 var listener = Listener()
 
 pub fn press(event: KeyEvent) {
-  if baking.is_open { return }
+  if baking.is_open { press_in_kitchen(event) } else { press_in_game(event) }
+}
+
+fn press_in_kitchen(event: KeyEvent) {
+  if event.in_text_field { return }
+  order = @listener.press(event, kitchen_commands) else return
+  if event.repeat and order is not :undo | :redo { return }
+  match order {
+    :halve => baking.make_unaimed(none)
+    :undo => baking.undo_step()
+    :redo => baking.redo_step()
+    :cancel => baking.cancel_drag()
+  }
+}
+
+fn press_in_game(event: KeyEvent) {
   order = @listener.press(event, commands) else return
 
   // The cuts are fixed while the bearers stand, and a held key mustn't use up hints or crumbs.

@@ -1,4 +1,7 @@
+import random
 import ../levels/book
+import ../levels/design { Shape }
+import ./loaf { random_change }
 
 test "the largest piece is cut in two each time, and no other is touched" {
   var slices = copy Loaf(each(0..book.recipes.size)).slices
@@ -35,4 +38,17 @@ test "fillings are found room until there's none left" {
       expect spare < 0
     }
   }
+}
+
+test "whatever has been done to a loaf, its largest piece can be cut in two" (
+  shape: Shape,
+  seed: Int,
+) {
+  set_time_limit(120s)
+  var rng = random.new(seed), loaf = Loaf(shape)
+  for _ in 0..12 {
+    loaf = random_change(edit rng, loaf) catch _ { continue }
+  }
+
+  expect halved(loaf.slices)?.pieces.size == loaf.slices.pieces.size + 1
 }

@@ -70,7 +70,10 @@ fn Bench.tried(self, change: Change) -> Outcome {
       }
     }
     :remove_cut(cut) => @loaf.with_slices(@loaf.slices.without(cut))
-    :halve => if halved(@loaf.slices) is some(after) { @loaf.with_slices(after) } else { @loaf }
+    :halve => {
+      after = halved(@loaf.slices) else panic("no line through the largest piece parts it")
+      return Outcome { loaf: @loaf.with_slices(after), picked: @picked }
+    }
     :clear => @loaf.with_slices(@loaf.slices.before(0))
     :add(filling) => @loaf.with_fillings(@loaf.fillings + [filling])
     :add_anywhere(kind) => {

@@ -2,6 +2,8 @@
 import widgets/shortcuts
 import ../keys
 import ../rules/plane { Point }
+import ../rules/shapes { Oval }
+import ../scene/crumb { Raisin }
 import ../scene/marks { Dot }
 import ../scene/villager { Figure }
 
@@ -23,6 +25,24 @@ pub view Guide() {
         "Tab to a grip, and move it with the arrow keys. Shift goes faster, and Delete removes its cut."
       </p>
       <shortcuts.Sheet commands={keys.commands}/>
+    </details>
+  </section>
+}
+
+pub view KitchenGuide() {
+  <section class="guide" aria-label="How to bake">
+    <Tip text="Your cuts are the answer. A villager stands where each piece balances, and your friend sees only the villagers.">
+      <Figure villager={:pip} mood={:waiting}/>
+    </Tip>
+    <Tip text="Raisins pull a villager toward them, and holes push one away. Drag either off the crumb to take it out.">
+      <Raisin raisin={Oval { center: Point(0, 0), long_radius: 310, short_radius: 220, tilt: -20 }}/>
+    </Tip>
+    <details class="wide-only">
+      <summary>"Bake by keyboard"</summary>
+      <p>
+        "Choose a tool, and the button below adds a filling where there's room. Tab to a filling or a grip, and move it with the arrow keys. Shift goes faster, and Delete removes it."
+      </p>
+      <shortcuts.Sheet commands={keys.kitchen_commands}/>
     </details>
   </section>
 }

@@ -2,7 +2,7 @@ p { margin: 0 }
 small { color: var(--faded-ink); font-size: 0.85rem }
 .refusal { color: #a81d0e; font-size: 0.85rem; font-weight: 700 }
 
-.rack { display: grid; grid-template-columns: repeat(4, 1fr); gap: 0.4rem }
+.rack { display: grid; grid-template-columns: repeat(4, minmax(0, 1fr)); gap: 0.4rem }
 
 .tool {
   display: grid;
@@ -11,9 +11,10 @@ small { color: var(--faded-ink); font-size: 0.85rem }
   border: 2px solid transparent;
   border-radius: var(--radius);
   background: #f5e9cb;
-  font-size: 0.8rem;
+  font-size: 0.76rem;
   font-weight: 600;
-  white-space: nowrap;
+  line-height: 1.2;
+  text-align: center;
 }
 
 .tool:hover { background: #efdfb6 }
@@ -22,6 +23,8 @@ small { color: var(--faded-ink); font-size: 0.85rem }
 .blade { fill: #e4e9ec; stroke: #56636b; stroke-width: 36; stroke-linejoin: round }
 .haft { fill: #7a4a26 }
 .hole { fill: #7d9fa3; stroke: #a5642a; stroke-width: 70 }
+
+.unaimed { margin-block: -0.35rem }
 
 .finish { display: grid; gap: 0.75rem }
 .finish label { display: flex; align-items: center; gap: 0.6rem; margin: 0 }

@@ -1,4 +1,5 @@
 // The kitchen's words and buttons.
+import icons { Icon }
 import ../baking
 import ../game
 import ../kitchen/loaf { Flaw, Refusal }
@@ -29,6 +30,14 @@ pub view KitchenControls() {
       <Tool tool={none}/>
       for kind in Kind.all { <Tool tool={kind}/> }
     </div>
+    <button class="ghost small unaimed" on.click={baking.make_unaimed(baking.tool)}>
+      <Icon name={icons.wand_sparkles}/>
+      if baking.tool is some(kind) {
+        "Add a {kind.title.lower_ascii()}"
+      } else {
+        "Cut the largest piece in two"
+      }
+    </button>
     <NewsBox is_good={baking.flaw is none}>
       <p>{reason(baking.flaw)}</p>
       if baking.refusal is some(refusal) {

@@ -27,8 +27,8 @@ pub view Worktop() {
     <Table/>
     for i, shape in @shapes key i { <crumb.Underside shape={shape} height={0.0}/> }
     for i, shape in @shapes key i { <crumb.Top shape={shape} number={i} shade={0.0}/> }
-    <Fillings/>
     for i, place in baking.bearers key i { <Bearer number={i} place={place}/> }
+    <Fillings/>
     <Grips
       cuts={baking.loaf.slices.cuts}
       picked={baking.picked}
