@@ -1,9 +1,10 @@
 // One try at one crumb: the cuts that have been made, and the help that has been had.
 import extra/undo { History }
 import ./levels/catalog { Crumb }
+import ./levels/homemade { are_distinct }
 import ./levels/recipe { Recipe }
 import ./rules/gesture {
-  Dragged, Gesture, Grip, cut_between, drawn, follows, grip_near, grip_point,
+  Dragged, Gesture, Grip, cut_between, drawn, following_exactly, follows, grip_near, grip_point,
 }
 import ./rules/level { Level }
 import ./rules/plane { Edge, Point }

@@ -32,7 +32,11 @@ pub live carried = match (@drag, @held) {
 }
 
 // Only the knife draws, but the grips that are on show answer to any tool.
-pub live gesture = if @tool is none or @drag?.gesture.grip is not none { @drag?.gesture } else { none }
+pub live gesture = if @tool is none or @drag?.gesture.grip is not none {
+  @drag?.gesture
+} else {
+  none
+}
 
 live pending = if @carried is some((at, shift)) {
   some(Change.move_filling(at, shift))

@@ -13,6 +13,8 @@ const directions = 6
 // The crumb with its largest piece cut in two, by a line through that piece's middle. It takes the
 // cut that's shortest for the size of its smaller half, which keeps the pieces plump and even.
 pub fn halved(slices: Slices) -> Slices? {
+  claim if result is some(after) { identical(after.whole, slices.whole) }
+
   largest = try slices.pieces.max_by(piece => area(piece))
   at = try slices.pieces.find(largest)
   middle = try balance_point(largest, [])

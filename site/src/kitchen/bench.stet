@@ -89,6 +89,20 @@ fn Bench.tried(self, change: Change) -> Outcome {
 }
 
 pub fn Bench.make(edit self, change: Change) {
+  // What's shown during a drag is what letting go makes.
+  claim if (old self).outlook(change) returns shown { looks_the_same(@loaf, shown.loaf) }
+
+  // A change that's refused changes nothing, and is no step to undo.
+  claim if @refusal is not none {
+    identical(@loaf, old @loaf) and identical(@history, old @history)
+  }
+
+  claim if change is :clear {
+    @loaf.slices.cuts.is_empty()
+      and @loaf.fillings == old @loaf.fillings
+      and @loaf.shape == old @loaf.shape
+  }
+
   Outcome { loaf, picked, refusal } = @outlook(change)
   (@picked, @refusal) = (picked, refusal)
   is_nudge = change is :nudge_cut(_, _) | :nudge_filling(_, _)

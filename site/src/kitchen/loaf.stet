@@ -1,11 +1,13 @@
 // A crumb that's being made in the kitchen, and whether it's ready to bake.
 import ../levels/design {
-  Design, Filling, Shape, do_all_fit, holes_of, most_fillings, most_pieces, raisins_of, tidied_name,
+  Design, Filling, Shape, are_well_spread, do_all_fit, holes_of, most_fillings, most_pieces,
+  raisins_of, tidied_name,
 }
-import ../levels/homemade { Homemade }
-import ../levels/recipe { first_without_room }
+import ../levels/homemade { Homemade, design_in }
+import ../levels/recipe { first_without_room, has_room }
 import ../rules/balance { balance_point }
 import ../rules/plane { Point }
+import ../rules/shapes { pierced }
 import ../rules/slices { Slices }
 
 // Why a change wasn't made.
@@ -19,23 +21,31 @@ pub type Loaf {
   pub readonly fillings: List<Filling> = [],
   pub readonly slices: Slices,
 }
+  claim identical(@slices.whole.rim, (Design { shape: @shape }).recipe().uncut().rim)
+  claim @slices.pieces.size <= 7 and are_well_spread(@fillings, @slices.whole.rim)
 
 pub fn Loaf.new(shape: Shape) -> Loaf {
   Loaf { shape, slices: Slices((Design { shape }).recipe().uncut(), []) }
 }
 
 pub fn Loaf.with_slices(self, take slices: Slices) -> Loaf {
+  proved require identical(slices.whole, @slices.whole)
+  claim fails == (slices.pieces.size > 7)
+
   if slices.pieces.size > most_pieces { fail Refusal.too_many_pieces }
   Loaf { shape: @shape, fillings: @fillings, slices }
 }
 
 pub fn Loaf.with_fillings(self, take fillings: List<Filling>) -> Loaf {
+  claim succeeds == are_well_spread(fillings, @slices.whole.rim)
+  claim if succeeds { result.fillings == fillings and result.shape == @shape }
+
   if fillings.size > most_fillings { fail Refusal.too_many_fillings }
   if not do_all_fit(fillings, @slices.whole.rim) { fail Refusal.no_room }
 
   // A raisin changes no outline, so remaking the cuts would leave them as they are.
   if holes_of(fillings) == holes_of(@fillings) { return Loaf { ..self, fillings } }
-  whole = (Design { shape: @shape, fillings }).recipe().uncut()
+  whole = pierced(@slices.whole.rim, holes_of(fillings))
   Loaf { shape: @shape, fillings, slices: Slices.aimed(whole, @slices.aims()) }
 }
 
@@ -61,6 +71,11 @@ pub fn Loaf.filling_at(self, point: Point, reach: Int) -> Int? {
 
 // Where each piece's villager stands.
 pub fn Loaf.bearers(self) -> List<Point> {
+  claim result.size == @slices.pieces.size
+  claim every i, piece in @slices.pieces {
+    balance_point(piece, raisins_of(@fillings)) == result[i]
+  }
+
   raisins = raisins_of(@fillings)
   @slices.pieces.map(piece => balance_point(piece, raisins) else panic("a piece weighs nothing"))
 }
@@ -73,6 +88,22 @@ pub fn Loaf.plain_flaw(self) -> Flaw? {
 
 // It's none unless the link opens a crumb whose villagers stand just where this one's do.
 pub fn Loaf.baked(self, name: Str) -> Homemade? {
+  claim if result is some(crumb) {
+    identical(Homemade.open(crumb.link), result)
+      and crumb.bearers == @bearers()
+      and design_in(crumb.link) is some(design)
+      and design.shape == @shape
+      and design.fillings == @fillings
+      and design.cuts == @slices.aims()
+      and design.name == tidied_name(name)
+  }
+
+  claim if result is not none {
+    @slices.pieces.size >= 2 and every i, bearer in @bearers() {
+      has_room(bearer, @slices.pieces[i], raisins_of(@fillings))
+    }
+  }
+
   if @plain_flaw() is not none { return none }
   crumb = try Homemade.bake(Design {
     shape: @shape,

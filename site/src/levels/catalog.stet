@@ -25,6 +25,15 @@ pub fn named(text: Str) -> Crumb? {
   Crumb.homemade(try Homemade.open(text))
 }
 
+// A homemade crumb's link is never taken for a number, or for another crumb's.
+pub proof fn links_name_their_crumbs(homemade: Homemade) {
+  claim if named(homemade.link) is some(crumb) {
+    crumb is :homemade(found)
+      and identical(found.recipe, homemade.recipe)
+      and found.bearers == homemade.bearers
+  }
+}
+
 // What names it in an address.
 pub fn Crumb.link(self) -> Text {
   match self {

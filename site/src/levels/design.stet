@@ -20,10 +20,10 @@ const thinnest_wall = 120
 pub type Shape = Int where 0 <= it < book.recipes.size
 
 // A link holds a kind's position, so a new one has to go at the end.
-pub table Kind | title: Str | radius: Int | short_radius: Int {
-  raisin | "Raisin" | 370 | 260
-  small_hole | "Small hole" | 450 | 450
-  large_hole | "Large hole" | 750 | 750
+pub table Kind | title: Str   | radius: Int | short_radius: Int {
+  raisin       | "Raisin"     | 370         | 260
+  small_hole   | "Small hole" | 450         | 450
+  large_hole   | "Large hole" | 750         | 750
 }
 
 pub data Filling { kind: Kind, center: Point }
@@ -40,13 +40,38 @@ pub fn holes_of(fillings: [Filling]) -> List<Oval> {
   fillings.filter(filling => filling.kind != :raisin).map(filling => filling.oval())
 }
 
+spec fn extent(kind: Kind) -> Int {
+  match kind {
+    :raisin => 370
+    :small_hole => 450
+    :large_hole => 750
+  }
+}
+
+// It's inside the rim, and at least 120 from that and from each of the others.
+spec fn Filling.fits(self, rim: Ring, others: [Filling]) -> Bool {
+  rim.winding(@center) > 0
+    and (Piece { rim }).clearance(@center) >= extent(@kind) + 120
+    and every other in others {
+      other.center.distance(@center) >= extent(@kind) + extent(other.kind) + 120
+    }
+}
+
+pub spec fn are_well_spread(fillings: [Filling], rim: Ring) -> Bool {
+  fillings.size <= 12 and every i, filling in fillings { filling.fits(rim, fillings[..i]) }
+}
+
 // How much more bread there is round this filling than there has to be. It's negative if there's
 // too little.
 pub fn Filling.spare_room(self, rim: Ring, others: [Filling]) -> Int {
+  claim (result >= 0) == @fits(rim, others)
+
   plain = Piece { rim }
   var least = plain.clearance(@center)
   if not plain.covers(@center) { least = -least }
-  for other in others {
+  for i, other in others {
+    invariant (least >= @kind.radius + thinnest_wall) == @fits(rim, others[..i])
+
     least = min(least, other.center.distance(@center) - other.kind.radius)
   }
 
@@ -54,6 +79,8 @@ pub fn Filling.spare_room(self, rim: Ring, others: [Filling]) -> Int {
 }
 
 pub fn do_all_fit(fillings: [Filling], rim: Ring) -> Bool {
+  claim result == every i, filling in fillings { filling.fits(rim, fillings[..i]) }
+
   for i, filling in fillings {
     if filling.spare_room(rim, fillings[..i]) < 0 { return false }
   }

@@ -1,8 +1,8 @@
 // A crumb that a player has baked, which is known by its link.
-import ../rules/gesture { Gesture }
+import ../rules/gesture { follows, hint_followed }
 import ../rules/level { Level }
 import ../rules/plane { Edge, Point }
-import ./design { Design, do_all_fit, most_fillings, most_pieces, tidied_name }
+import ./design { Design, are_well_spread, do_all_fit, most_fillings, most_pieces, tidied_name }
 import ./packing { pack, unpack }
 import ./recipe { Recipe }
 import ./seal { most_bytes, seal, unseal }
@@ -16,6 +16,23 @@ pub type Homemade {
   pub readonly recipe: Recipe,
   pub readonly bearers: List<Point>,
 }
+  // The link decides all of the crumb, which is fair.
+  claim design_in(@link) is some(design)
+    and identical(@recipe, design.recipe())
+    and is_within_limits(design)
+  claim @recipe.bake() is some(level)
+    and @bearers == level.bearers
+    and are_distinct(level.solution.cuts)
+  claim @link.size <= 500
+
+spec fn is_within_limits(design: Design) -> Bool {
+  1 <= design.cuts.size <= 6 and are_well_spread(design.fillings, design.recipe().uncut().rim)
+}
+
+// A stroke that's exactly on one of these hints follows that one.
+pub spec fn are_distinct(hints: [Edge]) -> Bool {
+  every at, hint in hints { follows(hint, hints, at, 0) }
+}
 
 // What a link describes. This is quick, since it doesn't ask whether that's fair.
 pub fn design_in(link: Str) -> Design? { unpack(try unseal(link)) }
@@ -27,6 +44,8 @@ fn link_to(design: Design) -> Text? {
 
 // It's none unless the link describes a crumb that the kitchen would bake.
 pub fn Homemade.open(link: Str) -> Homemade? {
+  claim if result is some(crumb) { crumb.link == link }
+
   design = try design_in(link)
   level = try fair_level(design)
   Homemade { link, recipe: design.recipe(), bearers: level.bearers }
@@ -34,6 +53,10 @@ pub fn Homemade.open(link: Str) -> Homemade? {
 
 // It's none unless the design is fair, and its link gives it back.
 pub fn Homemade.bake(design: Design) -> Homemade? {
+  claim if result is some(crumb) {
+    design_in(crumb.link) == design and identical(Homemade.open(crumb.link), result)
+  }
+
   link = try link_to(design)
   if design_in(link) == design { Homemade.open(link) } else { none }
 }
@@ -53,7 +76,12 @@ fn fair_level(design: Design) -> Level? {
 
 fn is_near(point: Point) -> Bool { point.x.abs() <= farthest and point.y.abs() <= farthest }
 
-// A stroke that's exactly on one of these hints is never taken for another.
 fn can_tell_apart(hints: [Edge]) -> Bool {
-  hints.all(hint => (Gesture { path: hint }).guided_by(hints).path == hint)
+  claim if result { are_distinct(hints) }
+
+  for at, hint in hints {
+    if hint_followed(hint, hints, 0) != at { return false }
+  }
+
+  true
 }

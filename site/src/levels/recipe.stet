@@ -51,8 +51,22 @@ fn may_touch(one: Oval, other: Oval) -> Bool {
   one.center.distance(other.center) <= one.long_radius + other.long_radius + 20
 }
 
+// The middle of the head is on the piece, 300 from every edge and 200 outside every raisin's
+// circle.
+pub spec fn has_room(bearer: Point, piece: Piece, raisins: [Oval]) -> Bool {
+  piece.layers(bearer) > 0
+    and piece.clearance(bearer) >= 300
+    and every raisin in raisins { raisin.center.distance(bearer) >= raisin.long_radius + 200 }
+}
+
 // The first bearer whose head isn't well inside their own piece, or hides a raisin.
 pub fn first_without_room(bearers: [Point], pieces: [Piece], raisins: [Oval]) -> Int? {
+  require bearers.size == pieces.size
+  claim every i in 0..(result else bearers.size) { has_room(bearers[i], pieces[i], raisins) }
+  claim if result is some(i) {
+    0 <= i < bearers.size and not has_room(bearers[i], pieces[i], raisins)
+  }
+
   for i, bearer in bearers {
     if not pieces[i].covers(bearer) or pieces[i].clearance(bearer) < head_radius * 3 / 2 {
       return i

@@ -82,7 +82,9 @@ pub view Steps(can_undo: Bool, can_redo: Bool, can_clear: Bool, on.undo, on.redo
   <div class="tools">
     <button disabled={not can_undo} on.click={on.undo()}><Icon name={icons.undo_2}/>"Undo"</button>
     <button disabled={not can_redo} on.click={on.redo()}><Icon name={icons.redo_2}/>"Redo"</button>
-    <button disabled={not can_clear} on.click={on.clear()}><Icon name={icons.eraser}/>"Clear"</button>
+    <button disabled={not can_clear} on.click={on.clear()}>
+      <Icon name={icons.eraser}/>"Clear"
+    </button>
   </div>
 }
 

@@ -35,7 +35,9 @@ pub view KitchenGuide() {
       <Figure villager={:pip} mood={:waiting}/>
     </Tip>
     <Tip text="Raisins pull a villager toward them, and holes push one away. Drag either off the crumb to take it out.">
-      <Raisin raisin={Oval { center: Point(0, 0), long_radius: 310, short_radius: 220, tilt: -20 }}/>
+      <Raisin
+        raisin={Oval { center: Point(0, 0), long_radius: 310, short_radius: 220, tilt: -20 }}
+      />
     </Tip>
     <details class="wide-only">
       <summary>"Bake by keyboard"</summary>

@@ -38,6 +38,21 @@ pub proof fn following_wins(uncut: Attempt, strokes: [Edge], reach: Int) {
   prove every i, stroke in strokes { uncut.is_for_hint(stroke, i, reach) }
 }
 
+// Whoever wrote a homemade crumb's link, it has strokes that follow its hints, and so win. They're
+// the hints themselves, for a pointer of any reach.
+pub proof fn homemade_hints_can_be_followed(attempt: Attempt, reach: Int) {
+  require attempt.crumb is :homemade(_)
+  claim every at, hint in attempt.level.solution.cuts {
+    follows(hint, attempt.level.solution.cuts, at, reach)
+  }
+
+  hints = attempt.level.solution.cuts
+  prove are_distinct(hints)
+  prove every at, hint in hints { follows(hint, hints, at, reach) } by {
+    following_exactly(hint, hints, at, reach)
+  }
+}
+
 // The attempt after a player has pressed at the start of each path, and let go at its end.
 fn traced(uncut: Attempt, paths: [Edge], reach: Int) -> Attempt {
   spec known = uncut.level.solution.cuts

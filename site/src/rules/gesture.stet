@@ -76,6 +76,22 @@ pub spec fn follows(stroke: Edge, hints: [Edge], at: Int, reach: Int) -> Bool {
   }
 }
 
+// A stroke that follows a hint with no reach at all is right on its line, so it follows that hint
+// with any reach.
+pub proof fn following_exactly(stroke: Edge, hints: [Edge], at: Int, reach: Int) {
+  require follows(stroke, hints, at, 0)
+  claim follows(stroke, hints, at, reach)
+
+  prove squared_gap(stroke, hints[at]) == 0
+  prove could_follow(stroke, hints[at], reach)
+  prove every hint in hints {
+    if could_follow(stroke, hint, reach) {
+      squared_gap(stroke, hint) > 0
+        or (squared_gap(stroke, hint) == 0 and could_follow(stroke, hint, 0))
+    }
+  }
+}
+
 // A drag from `path.from` to `path.to`, which holds a grip or else draws. `reach` is how near its
 // pointer has to come to a grip, a cut or a hint.
 pub data Gesture { path: Edge, grip: Grip? = none, reach: Int = 0 }
@@ -95,7 +111,7 @@ pub fn Gesture.guided_by(self, hints: [Edge]) -> Gesture {
   Gesture { ..self, path: hints[at] }
 }
 
-fn hint_followed(stroke: Edge, hints: [Edge], reach: Int) -> Int? {
+pub fn hint_followed(stroke: Edge, hints: [Edge], reach: Int) -> Int? {
   claim if result is some(at) {
     follows(stroke, hints, at, reach)
   } else {
@@ -121,6 +137,9 @@ fn hint_followed(stroke: Edge, hints: [Edge], reach: Int) -> Int? {
 
 // How far the stroke is from the hint's line, going by its farther end.
 fn squared_gap(stroke: Edge, hint: Edge) -> Int {
+  require hint.span() > 0
+  claim never panics
+
   max(hint.squared_distance_to_line(stroke.from), hint.squared_distance_to_line(stroke.to))
 }
 

@@ -32,6 +32,8 @@ pub fn Piece.is_in_one_part(self) -> Bool {
 
 // How far the point is from the rim or a hole, whichever is nearest.
 pub fn Piece.clearance(self, point: Point) -> Int {
+  claim result >= 0
+
   var least = Int.max_value()
   for ring in @rings() {
     for edge in ring.edges { least = min(least, edge.squared_distance(point)) }

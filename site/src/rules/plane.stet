@@ -2,6 +2,8 @@
 // on is exact. A unit is about a tenth of a pixel, and y points down.
 import math { tau }
 
+part proofs/plane
+
 // This is a hundred times the size of the board, and small enough that no product overflows.
 pub type Coordinate = Int where -1_000_000 <= it <= 1_000_000
 
@@ -92,7 +94,11 @@ pub fn Edge.squared_distance(self, point: Point) -> Int {
 pub fn Edge.squared_distance_to_line(self, point: Point) -> Int {
   require @span() > 0
   claim (result - 1) * @span() < @side(point) * @side(point) <= result * @span()
+  claim result >= 0
+  claim never panics
 
+  // It's no further from the line than from the edge's start, so the answer fits.
+  proof within_range(@to.x - @from.x, @to.y - @from.y, point.x - @from.x, point.y - @from.y)
   side = i128(@side(point))
   Int(-(-side * side).floor_div(@span()))
 }

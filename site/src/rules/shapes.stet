@@ -32,8 +32,9 @@ pub fn ring_through(corners: [Point]) -> Ring {
 
 // An uncut piece, whose outline has to run clockwise.
 pub fn whole_piece(outline: [Point], holes: [Oval]) -> Piece {
-  Piece {
-    rim: ring_through(outline),
-    holes: holes.map(hole => ring_through(hole.corners(28).reversed())),
-  }
+  pierced(ring_through(outline), holes)
+}
+
+pub fn pierced(rim: Ring, holes: [Oval]) -> Piece {
+  Piece { rim, holes: holes.map(hole => ring_through(hole.corners(28).reversed())) }
 }

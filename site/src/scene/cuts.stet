@@ -27,7 +27,13 @@ fn steer(grip: Grip, order: Steer) {
   }
 }
 
-pub view Grips(cuts: [Edge], picked: Int?, gesture: Gesture?, on.pick: Int, on.steer: (Grip, Steer)) {
+pub view Grips(
+  cuts: [Edge],
+  picked: Int?,
+  gesture: Gesture?,
+  on.pick: Int,
+  on.steer: (Grip, Steer),
+) {
   // This takes the focus from a grip that's hidden or gone, so that Tab leads back to the grips.
   <g id="cuts" class="cuts" tabindex="-1" role="group" aria-label="Cuts">
     if gesture is some(stroke) and stroke.grip is none {

@@ -10,7 +10,13 @@ pub view Fillings() {
   live fillings = baking.settled.fillings
 
   // This takes the focus when a filling goes, so that it doesn't pass unseen to the next one.
-  <g class="fillings" class.in_reach={baking.tool is not none} tabindex="-1" role="group" aria-label="Fillings">
+  <g
+    class="fillings"
+    class.in_reach={baking.tool is not none}
+    tabindex="-1"
+    role="group"
+    aria-label="Fillings"
+  >
     <g key={@fillings.size}>
       for i, filling in @fillings key i { <Handle number={i} filling={filling}/> }
     </g>
@@ -26,7 +32,12 @@ fn steer(number: Int, order: Steer) {
 }
 
 view Handle(number: Int, filling: Filling) {
-  live shift = if baking.carried is some((held, shift)) and held == number { some(shift) } else { none }
+  live shift = if baking.carried is some((held, shift)) and held == number {
+    some(shift)
+  } else {
+    none
+  }
+
   live center = filling.center.plus(@shift else Point(0, 0))
   live is_placed = baking.loaf.fillings.has(Filling { ..filling, center: @center })
 

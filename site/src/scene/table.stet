@@ -1,7 +1,13 @@
 // The kitchen table: a floury bread board on a checked cloth.
 
 pub view Table() {
-  <pattern id="gingham" width="900" height="900" patternUnits="userSpaceOnUse" patternTransform="rotate(-8)">
+  <pattern
+    id="gingham"
+    width="900"
+    height="900"
+    patternUnits="userSpaceOnUse"
+    patternTransform="rotate(-8)"
+  >
     <rect class="linen" width="900" height="900"/>
     <rect class="check" width="450" height="900"/>
     <rect class="check" width="900" height="450"/>
@@ -15,7 +21,10 @@ pub view Table() {
   <rect class="edge" x="-4550" y="-3680" width="9100" height="7500" rx="1250"/>
   <rect class="wood" x="-4550" y="-3780" width="9100" height="7500" rx="1250"/>
   for y in [-3050, -2150, -1100, -250, 800, 1900, 2900] {
-    <path class="grain" d="M-4400 {y}q1100-130 2200 0t2200 0 2200 0 2200 0M-3700 {y + 380}q900 90 1800 0m1500 60q1700-150 3600 0"/>
+    <path
+      class="grain"
+      d="M-4400 {y}q1100-130 2200 0t2200 0 2200 0 2200 0M-3700 {y + 380}q900 90 1800 0m1500 60q1700-150 3600 0"
+    />
   }
   <rect class="groove" x="-4300" y="-3530" width="8600" height="7000" rx="1020"/>
   <ellipse fill="url(#dusting)" rx="4500" ry="3700"/>

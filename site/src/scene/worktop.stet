@@ -18,7 +18,9 @@ pub view Worktop() {
 
   <Frame
     dough={book.recipes[baking.loaf.shape].dough}
-    on.pointerdown={if event.button == 0 { baking.press(event.id, point_of(event), reach_of(event)) }}
+    on.pointerdown={
+      if event.button == 0 { baking.press(event.id, point_of(event), reach_of(event)) }
+    }
     on.pointermove={baking.move(event.id, point_of(event))}
     on.pointerup={baking.release(event.id)}
     on.pointercancel={baking.lose(event.id)}
