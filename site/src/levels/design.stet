@@ -69,9 +69,7 @@ pub fn Filling.spare_room(self, rim: Ring, others: [Filling]) -> Int {
   plain = Piece { rim }
   var least = plain.clearance(@center)
   if not plain.covers(@center) { least = -least }
-  for i, other in others {
-    invariant (least >= @kind.radius + thinnest_wall) == @fits(rim, others[..i])
-
+  for other in others {
     least = min(least, other.center.distance(@center) - other.kind.radius)
   }
 

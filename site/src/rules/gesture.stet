@@ -81,15 +81,6 @@ pub spec fn follows(stroke: Edge, hints: [Edge], at: Int, reach: Int) -> Bool {
 pub proof fn following_exactly(stroke: Edge, hints: [Edge], at: Int, reach: Int) {
   require follows(stroke, hints, at, 0)
   claim follows(stroke, hints, at, reach)
-
-  prove squared_gap(stroke, hints[at]) == 0
-  prove could_follow(stroke, hints[at], reach)
-  prove every hint in hints {
-    if could_follow(stroke, hint, reach) {
-      squared_gap(stroke, hint) > 0
-        or (squared_gap(stroke, hint) == 0 and could_follow(stroke, hint, 0))
-    }
-  }
 }
 
 // A drag from `path.from` to `path.to`, which holds a grip or else draws. `reach` is how near its

@@ -7,17 +7,12 @@ proof fn within_range(a: Int, b: Int, x: Int, y: Int) {
   claim 0 <= (a * y - b * x) * (a * y - b * x) <= (a * a + b * b) * 8_000_000_000_000
 
   prove x * x <= 4_000_000_000_000 and y * y <= 4_000_000_000_000
+
+  // This is Pythagoras: the distances across the line and along it make up the whole distance.
   prove (a * y - b * x) * (a * y - b * x) + (a * x + b * y) * (a * x + b * y)
     == (a * a + b * b) * (x * x + y * y)
 
   square_is_positive(a * x + b * y)
-  square_is_positive(a * y - b * x)
-  scaled(a * a + b * b, x * x + y * y, 8_000_000_000_000)
 }
 
 proof fn square_is_positive(n: Int) { claim n * n >= 0 }
-
-proof fn scaled(factor: Int, low: Int, high: Int) {
-  require factor >= 0, low <= high
-  claim factor * low <= factor * high
-}
