@@ -115,6 +115,9 @@ test "the shelf has the last twelve links, and stars outlast it" {
   expect tab.address() == loaf(11) and tab.texts(css("h2")) == ["Loaf 11"]
   expect shelf(tab)[..4].map(jar => jar.0) == ["Loaf 11", bun_name, "Loaf 12", "Loaf 10"]
   expect tab.texts(css(".jar[aria-current] bdi")) == ["Loaf 11"]
+  for box in tab.bounding_boxes(css(".total, .jar[aria-current]")) {
+    expect box.y >= 0.0 and box.y + box.height <= 800.0
+  }
 }
 
 test "two tabs share the shelf, and neither loses the other's win" {

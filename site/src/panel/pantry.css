@@ -1,4 +1,9 @@
 .pantry { width: min(46rem, 100vw - 1.5rem); max-width: none; background: var(--paper); color: var(--ink) }
+
+/* A full Homemade shelf makes the pantry scroll, and Close has to stay within reach. */
+.pantry { --inset: 1.5rem; padding: var(--inset); scroll-padding-block: 4rem 1rem }
+.pantry > .top { position: sticky; top: calc(-1 * var(--inset)); margin-block: -0.5rem; padding-block: 0.5rem; background: var(--paper) }
+
 .top, .oven { display: flex; align-items: center; gap: 0.5rem 0.75rem }
 .top h2 { margin: 0; font: 700 1.5rem var(--font-heading) }
 .top p, .oven p { margin: 0 auto 0 0; color: var(--faded-ink) }
@@ -40,7 +45,7 @@
 
 @media (max-width: 560px) {
   .shelves { grid-template-columns: repeat(3, minmax(0, 1fr)); font-size: 0.8rem }
-  .pantry { padding: 0.9rem }
+  .pantry { --inset: 0.9rem }
   .jar { padding: 0.3rem; line-height: 1.15 }
   .thumbnail { width: 4.2rem }
   .oven p { width: 100% }
