@@ -122,3 +122,13 @@ test "whoever wrote a link, it's turned away or else is won by its hints" (
   expect level.bearers == crumb.bearers
   expect level.is_won_by(drawn(level.solution.whole, level.solution.cuts))
 }
+
+test "bytes that were tampered with, and then sealed again, never panic" (seed: Int) {
+  set_time_limit(120s)
+  var rng = random.new(seed)
+  honest = designed([large_hole(0, 0), raisin(2600, 1000)], [the_cut, line(-4200, 0, -100, 0)], "a")
+  var bytes = pack(honest) else panic("it's too large to write")
+  for _ in 0..rng.between(1, 3) { bytes[rng.below(bytes.size)] = u8(rng.below(256)) }
+  level = Homemade.open(seal(bytes))?.recipe.bake() else return
+  expect level.is_won_by(drawn(level.solution.whole, level.solution.cuts))
+}
