@@ -34,7 +34,10 @@ pub type Bench {
   has_held_step: Bool = false,
 }
 
-pub fn Bench.new() -> Bench { Bench { loaf: Loaf(0), history: History<Loaf>.new() } }
+// Undo goes back as far as it does in play. A step can hold a quarter of a megabyte.
+pub fn Bench.new() -> Bench {
+  Bench { loaf: Loaf(0), history: History<Loaf>.new(max_steps: 100) }
+}
 
 pub fn Bench.can_undo(self) -> Bool { @history.can_undo() }
 pub fn Bench.can_redo(self) -> Bool { @history.can_redo() }
