@@ -97,3 +97,20 @@ test "a crumb that was being played is left as it was by a visit to the kitchen"
 
   expect cuts(tab) == before and tab.count(css(".worth .lit")) == 3
 }
+
+test "leaving the kitchen abandons a drag, and what it last refused is forgotten" {
+  player = baker(:mouse)
+  tab = player.tab
+  player.press("Raisin")
+  player.tap(3200, 0)
+  expect news(tab).size == 2
+  tab.back()
+  tab.forward()
+  expect news(tab) == [uncut]
+  player.press("Knife")
+  player.hold([the_cut.from, the_cut.to])
+  tab.back()
+  player.let_go()
+  tab.forward()
+  expect news(tab) == [uncut] and tab.is_disabled("Undo")
+}

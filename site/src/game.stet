@@ -21,12 +21,13 @@ task follow_address {
   }
 }
 
-// A board that has gone never hears that the pointer was let go.
-task drop_drags {
+// A board that has gone never hears that the pointer was let go. Nor should the kitchen still be
+// explaining an old refusal when the baker comes back.
+task let_go {
   restart on baking.is_open
 
   cutting.cancel_drag()
-  baking.cancel_drag()
+  baking.make(:pick(none))
 }
 
 // It starts afresh, even if the very same crumb was being played before.
