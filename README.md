@@ -40,28 +40,29 @@ The brief leaves these to the page:
 - A win is worth three stars, or two if the balance dots were turned on, or one after a hint. The first three crumbs show their dots for free. Help is forgotten when a crumb is started afresh, and so are the cuts.
 - The same number always gives the same crumb. If levels/links.tests fails, links that people have shared have changed. Mending two bugs did change a few: of the first 99,999, crumb 49473 was replaced, since its hints didn't win, and the villagers moved by more than a pixel in 8499 and 95581, since a known piece was pinched in two.
 - **A link that names no crumb says so.** If the address has a `crumb` that names none, such as an empty one or `?crumb=4821.` with its full stop, the first unsolved crumb opens, with a sentence at the foot of the board. That goes at the first cut or change of crumb, and only comes back if the broken link is opened again, as by Back.
-- The browser keeps the best stars for each crumb, and whether sound is on. It doesn't keep cuts.
+- The browser keeps the best stars for each crumb, the Homemade shelf, and whether sound is on. It doesn't keep cuts.
 
 ## The kitchen's rules
 
-- A draft has one of the twelve handmade shapes, with its dough, and starts on First Bite. Choosing another empties it of fillings and cuts. The draft lasts until the page is reloaded, even after baking.
+- A draft has one of the twelve handmade shapes, with its dough, and starts on First Bite. Choosing another empties it of fillings and cuts. The draft lasts until the page is reloaded, even after baking. The kitchen's address is `?kitchen`, so Back leaves it, and comes back to it after baking.
 - **The Knife** cuts, picks and adjusts as in play, but refuses the whole of a stroke that would make over seven pieces. C cuts the largest piece in two.
 - **With Raisin, Small hole or Large hole,** a tap adds that filling, up to twelve in all. A drag moves any filling, or removes it if its middle ends outside the rim. The cuts are then remade along their own lines, and any that no longer parts a piece is dropped.
-- Raisins lie level, and holes are round, of radius 450 or 750. Fillings stay at least 120 from the rim and each other, counting a raisin as a circle of radius 370. A change that would break that isn't made, and the kitchen says why.
+- Raisins lie level, and holes are round, of radius 450 or 750. Fillings stay at least 120 from the rim and each other, counting a raisin as a circle of radius 370. A change that would break that isn't made, and the kitchen says why. A tap on a filling, or off the crumb, is refused in the same way.
+- The grips of a picked cut answer to any tool, though only the Knife picks by a tap. Choosing a tool leaves none picked.
 - By keyboard, the button after the tools adds a filling somewhere with room, and gives it the focus. Tab reaches each filling, the arrow keys move it, and Delete removes it.
 - A villager stands at each piece's balance point. During a drag, the pieces and the villagers are those that letting go would leave.
-- Each change of shape, filling or cut is one step for Undo, and so is a held arrow key. The name and the tool aren't steps. Clear removes only cuts.
-- The name is plain text of up to 40 code points. Spaces at its ends are dropped, and a blank one means "A Homemade Crumb".
-- **Bake needs a fair puzzle,** and until then the kitchen gives the first reason that applies. There have to be two pieces. Each head's middle has to be on its own piece, 300 from every edge and 570 from every raisin's middle. And it has to pass every other check that levels get.
+- Each change of shape, filling or cut is one step for Undo, and so is a held arrow key. It goes back up to 100 steps, as in play. The name and the tool aren't steps. Clear removes only cuts.
+- The name is plain text of up to 40 code points. Anything past the fortieth is cut off, spaces at its ends are dropped, and a blank one means "A Homemade Crumb".
+- **Bake needs a fair puzzle,** and until then the kitchen gives the first reason that applies. There have to be two pieces. Each head's middle has to be on its own piece, 300 from every edge and 570 from every raisin's middle. And it has to pass every other check that levels get, with no hint that would be taken for another.
 - A homemade crumb plays as crumb 4 does, with the baker's cuts as its hints. Next crumb opens the first unsolved numbered one.
-- **Its link carries the whole crumb,** in at most 500 letters, digits, hyphens and underscores. One that's cut short, has a character changed or describes anything that the kitchen wouldn't bake names no crumb. It's never read as a number. As with any broken link, if the stand-in is one of the oven's, the address then names that.
-- The Homemade shelf has the last twelve different links that were opened in this browser, latest first. Stars belong to the link, outlast the shelf, and don't count toward the 36.
+- **Its link carries the whole crumb,** in at most 500 letters, digits, hyphens and underscores. One that's cut short, has a character changed or describes anything that the kitchen wouldn't bake names no crumb. It's never read as a number. As with any broken link, if the stand-in is one of the oven's, the address then names that. If the pinned link in levels/homemade.tests fails, links that people have shared have changed.
+- The Homemade shelf has the last twelve different links that were opened in this browser, latest first. Stars belong to the link, so the same cuts under another name start with none. They outlast the shelf, and don't count toward the 36.
 
 ## Limits
 
 - **Someone who decodes a homemade link can read its answer.** The link has to carry the cuts, since they place the villagers and are the hints. It isn't encrypted.
 - A new stroke can't begin on the picked cut's grips, which reach at least 12 pixels for a mouse and 18 for a finger. Tap elsewhere first.
-- A grip follows the smallest movement, so a tap that slips on one moves its cut by that much.
+- A grip or a filling follows the smallest movement, so a tap that slips on one moves it by that much.
 - Reloading starts the crumb afresh, so someone who remembers a hint can then win three stars.
 - A piece's neck has no least width. Any width holds, even one that's too thin to see.
 - The oven keeps a crumb whose hint passes very close to a hole. In about one crumb in 200, a cut that's two pixels from there can lose, if it grazes the hole without following a hint on show.
@@ -75,21 +76,28 @@ These hold for every crumb and every set of cuts, for calls that return.
 - **A piece balances at its balance point,** to within half a unit each way, going by its rim, its holes and its share of each raisin. Finding that share is only tested.
 - **A piece is carried exactly when** one bearer is under it and its balance point is over their head. It's called left over exactly when nobody is under it, and shared exactly when several are.
 - **A lift is a win exactly when every piece is carried and every bearer is under exactly one piece.** Then every point of the crumb is in a piece that goes home.
-- **The cuts that are judged are in the crumb that's being played,** which is the one that its number names.
+- **The cuts that are judged are in the crumb that's being played,** which is the one that its number or its link names.
 - **A drag never moves or removes an earlier cut, unless it holds a grip of the picked one,** and a press only takes hold of such a grip, within reach. That those are just the grips on show is only tested.
 - **Moving or removing a cut never moves or removes one that was made before it,** by pointer or by key. What becomes of the later ones is only tested.
 - **On any uncut crumb with its hints on show, following them in order, with one stroke apiece, wins.** So does drawing each exactly from end to end, on show or not, unless that stroke follows a different hint that's on show. Both rest on the check of each level, below. Turning the pointer's events into those drags, and telling them from taps, is only tested.
 - **A stroke is made as a hint exactly when it follows that hint, which has to have been paid for.** Any other is made as it's drawn. That the paid hints are the ones on show is only tested.
 - **The cuts that a drag previews are the ones that it makes.** That the page draws them is only tested.
 - **Picking changes nothing but the pick.** A drag that draws, Hint, Undo, Redo, Clear and Delete leave none picked. The cut that's found for a tap is the nearest within reach, and the earlier on a tie. Measuring that distance, and that a cut stays picked as it's moved, are only tested.
-- **Stars are saved only for a win,** for that crumb, and are just what its help allows. A hint leaves one, dots leave at most two after the lessons, and nothing else costs a star. Only starting the crumb afresh gives one back. Apart from the sound switch, nothing else in the page writes to storage. That standing up does save the win is only tested.
-- **Recording a win never lowers a crumb's stars,** or changes another crumb's.
+- **Stars are saved only for a win,** for that crumb, and are just what its help allows. A hint leaves one, dots leave at most two after the lessons, and nothing else costs a star. Only starting the crumb afresh gives one back. Apart from the sound switch and the Homemade shelf, nothing else in the page writes to storage. That standing up does save the win is only tested.
+- **Recording a win never lowers a crumb's stars,** or changes another crumb's, whether either is numbered or homemade.
+- **A homemade link never opens once it's cut short, or has one character changed** to another letter, digit or ASCII sign. Nor is it then read as a number. A link is at most 500 letters, digits, hyphens and underscores. That the largest crumb fits in one is only tested.
+- **The kitchen's draft never has over seven pieces or twelve fillings, and its fillings keep their distance.** A new set of fillings is refused exactly when it would break that. Measuring those distances is only tested.
+- **In the kitchen, a change that's refused changes nothing, and is no step for Undo.** The cuts and fillings that a drag previews are the ones that it leaves, and Clear keeps the shape and the fillings. Turning the pointer's events into those changes is only tested.
+- **The kitchen's villagers stand at their pieces' balance points,** and nothing bakes unless there are two or more, each with room to stand. Measuring that room, and that a fair draft does bake, are only tested.
+- **Shelving a link puts it first,** and keeps the latest eleven others in their order. That opening a link shelves it is only tested.
 
 ## What's checked as it runs
 
 For each of these, the proof is that there's no way round the check.
 
 - **No level exists that can't be solved.** As each is made, its known pieces are judged, and then its hints are drawn as a player's strokes and have to win. That's for strokes in order, each exactly from end to end.
+- **Every homemade crumb that opens is won by following its hints, whoever wrote the link.** Opening a link makes a level as above, and checks that a stroke on each hint follows that hint and no other. It also checks that there are one to six cuts, and up to twelve fillings that keep their distance.
+- **A link opens the crumb that was baked.** Bake reads its own link back, as a friend's browser would, and has to find the draft's shape, fillings, cuts and name, with each villager just where the kitchen has them.
 - **No cut leaves a piece whose rim or holes cross or touch.** Each cut is checked, and the check is proved to see any point that two edges share, unless one carries on from the other.
 - **Undo and Redo never bring back another crumb's cuts.** A proof can't see inside the history, so what comes out is checked.
 
@@ -100,6 +108,9 @@ For each of these, the proof is that there's no way round the check.
 - **That C parts villagers.** It checks each cut before making it. That it finds one is tested on generated boards.
 - **That levels do get made, and can be won by hand.** Every handmade crumb is won with a shaky copy of its cuts, and in a browser by tracing its hints, with a mouse and with a finger. Ten of the oven's are traced there too, and eight are followed with a shaky hand. A few hundred of the oven's are made, and solved with strokes in either direction.
 - **That a number keeps its crumb.** The twelve handmade crumbs and about ninety of the oven's are pinned by checksums, and one is pinned in the page too.
+- **That a link keeps its crumb in any browser.** One link is pinned, and gives the same villagers in native code and in the page. Nothing in it depends on the browser, but only Chromium has been tried.
+- **That a forged link is turned away quickly,** and never panics. So is that it's turned away for a villager with no room, a name that the kitchen wouldn't keep, or cuts that aren't written as it writes them.
+- **The rest of the kitchen:** that cuts are remade along their own lines, that C finds a cut, that room is found for a filling if there's any, and the order of undoing, which is compared with a model. Copying a link is tested with a stand-in for a browser that refuses.
 - **The page:** dragging, tapping, touch, keys, the focus, the order of undoing, the animation, its words, and saving, from two tabs too. So is that it follows the address, says when a link names no crumb, and shows no help that hasn't been paid for. After every event in a test, the cuts on show in a lift have to be the ones that were judged, and a win on show has to have been saved. Nothing tests how the sounds sound.
 
 ## The code
@@ -107,12 +118,13 @@ For each of these, the proof is that there's no way round the check.
 | In site/src | What it has |
 |-|-|
 | rules/ | Geometry, cutting, balance, verdicts and scores, with their claims. It has no vars or views, and its lemmas are in proofs/ |
-| levels/ | The book of handmade crumbs, and the oven |
+| levels/ | The book of handmade crumbs and the oven. Also a homemade crumb's design, how it's packed and sealed in a link, and the check that opens one |
+| kitchen/ | The draft and each change to it, with their claims. It has no vars or views |
 | attempt | One try at one crumb, with the claims about cuts, picking, help and stars. It has no vars either, and its lemma is in proofs/ |
-| puzzle, cutting, lifting and game | The page's state, each built on those before it |
+| puzzle, cutting, lifting, baking and game | The page's state, each built on those before it |
 | scene/ | The SVG picture and its animation |
 | panel/ | The words and buttons beside it |
 
 Coordinates are whole numbers. A cut adds one seam between two existing corners, once in each direction, so the two copies cancel exactly. That's what makes the first proof possible, and rules/ring.stet is the place to start reading.
 
-The page uses Stet's look, icons, dialog, shortcuts and extra/undo. It leaves out toasts, since an outcome has to stay in view for as long as the player studies it. Nor is the sentence about a broken link a toast: the page has to take it away at the first cut, which it can only do to a toast that has a button.
+The page uses Stet's look, icons, dialog, shortcuts and extra/undo, and a toast says that a link was copied. An outcome isn't a toast, since it has to stay in view for as long as the player studies it. Nor is the sentence about a broken link, or a refusal in the kitchen: the page has to take those away at the next change, which it can only do to a toast that has a button. The kitchen's tools are toggle buttons and not Stet's tabs, since they all work on the same board and have no panels.
