@@ -93,7 +93,9 @@ fn Bench.tried(self, change: Change) -> Outcome {
 
 pub fn Bench.make(edit self, change: Change) {
   // What's shown during a drag is what letting go makes.
-  claim if (old self).outlook(change) returns shown { looks_the_same(@loaf, shown.loaf) }
+  claim if (old self).outlook(change) returns shown {
+    @loaf.fillings == shown.loaf.fillings and @loaf.slices.cuts == shown.loaf.slices.cuts
+  }
 
   // A change that's refused changes nothing, and is no step to undo.
   claim if @refusal is not none {
