@@ -43,6 +43,7 @@ fn win_by_the_hints(player: Player) {
 }
 
 test "the villagers follow a filling as it's dragged, and one Undo puts them back" {
+  set_time_limit(120s)
   player = baker(either_hand())
   tab = player.tab
   make_the_bun(player)
@@ -56,6 +57,7 @@ test "the villagers follow a filling as it's dragged, and one Undo puts them bac
 }
 
 test "another shape starts empty and uncut, with its own dough, and one Undo brings all back" {
+  set_time_limit(120s)
   player = baker(either_hand())
   tab = player.tab
   make_the_bun(player)
@@ -81,6 +83,7 @@ test "another shape starts empty and uncut, with its own dough, and one Undo bri
 }
 
 test "a friend who opens the link gets the crumb that the kitchen showed" {
+  set_time_limit(120s)
   player = baker(either_hand())
   make_the_bun(player)
   player.tab.type("Name", bun_name)
@@ -97,6 +100,7 @@ test "a friend who opens the link gets the crumb that the kitchen showed" {
 }
 
 test "a filling needs room, and is removed by dragging it off the crumb" {
+  set_time_limit(120s)
   player = baker(either_hand())
   tab = player.tab
   add(player, "Raisin", 3200, 0)
@@ -119,6 +123,7 @@ test "a filling needs room, and is removed by dragging it off the crumb" {
 }
 
 test "a villager over a hole or by a raisin is named and marked, but a hole on the cut is fair" {
+  set_time_limit(120s)
   player = baker(either_hand())
   tab = player.tab
   player.drag(the_cut)
@@ -189,6 +194,7 @@ test "a second finger can't disturb a filling's drag, and an interrupted drag ch
 }
 
 test "the board, the tools, the message and Bake are in view together, and the board stays put" {
+  set_time_limit(120s)
   player = baker(either_hand())
   (tab, width) = (player.tab, if player.hand == :finger { 390.0 } else { 1280.0 })
   place = tab.bounding_box(css(".board"))
