@@ -37,10 +37,21 @@ The brief leaves these to the page:
 - Moving or removing a cut leaves the earlier ones alone. It remakes the later ones, each along its own line, and drops any that no longer part a piece.
 - Undo goes back up to 100 steps, and a held arrow key is one step. That step never includes an earlier key's move, even if the key went down with Ctrl, Alt or Meta, or while the cut couldn't be moved. Giving a grip the focus begins a new step.
 - A double click on the main button takes one step, and a drag only answers to the pointer that began it.
-- A win is worth three stars, or two if the balance dots were turned on, or one after a hint. The first three crumbs show their dots for free. Help is forgotten when a crumb is started afresh, and so are the cuts.
+- A win is worth three stars, or two if the balance dots were turned on, or one after a hint. The first three crumbs show their dots for free. Help is forgotten only when a crumb is started afresh, which is whenever it opens uncut.
 - The same number always gives the same crumb. If levels/links.tests fails, links that people have shared have changed. Mending two bugs did change a few: of the first 99,999, crumb 49473 was replaced, since its hints didn't win, and the villagers moved by more than a pixel in 8499 and 95581, since a known piece was pinched in two.
 - **A link that names no crumb says so.** If the address has a `crumb` that names none, such as an empty one or `?crumb=4821.` with its full stop, the first unsolved crumb opens, with a sentence at the foot of the board. That goes at the first cut or change of crumb, and only comes back if the broken link is opened again, as by Back.
-- The browser keeps the best stars for each crumb, the Homemade shelf, and whether sound is on. It doesn't keep cuts.
+- On any uncut crumb but the first, which shows how, the message box adds "Drag across the crumb to cut it."
+- The browser keeps the best stars for each crumb, the Homemade shelf, whether sound is on, and the cuts in unfinished crumbs.
+
+## The rules for keeping cuts
+
+- **A crumb that was left unfinished opens with exactly the pieces that it had, or else uncut.** That goes for a reload, the pantry, a link, Back and Next crumb. One crumb's cuts never turn up in another, even a homemade one that differs only in its name.
+- Cuts are kept as soon as they change, but not during a drag. They come back in their order, and can be adjusted as before. None is picked, Undo and Redo have no steps, the villagers are crouching, and a missed lift's marks are gone.
+- **Cuts come back with what their help has cost,** or tracing the hints and reloading would win three stars. The hints and the dots are put away, and showing them again costs no more. To try for three stars, Clear the crumb and reload, or win it and play it again.
+- A win forgets that crumb's cuts as the villagers stand up, and so does baking it. Bake and "Play this one again" always open it uncut.
+- They're kept for the twenty crumbs whose cuts changed most recently. Looking, picking, a missed lift and help aren't changes. A crumb that's left uncut takes no place, though one that it has already pushed out doesn't return.
+- With one crumb in two tabs, the latest change is what's kept, and neither board changes. A visit to the kitchen leaves the crumb in play just as it was, Undo and all.
+- If what was kept can't be used, the crumb opens uncut, with no complaint. So it does if the browser refused to keep the latest change.
 
 ## The kitchen's rules
 
@@ -63,7 +74,7 @@ The brief leaves these to the page:
 - **Someone who decodes a homemade link can read its answer.** The link has to carry the cuts, since they place the villagers and are the hints. It isn't encrypted.
 - A new stroke can't begin on the picked cut's grips, which reach at least 12 pixels for a mouse and 18 for a finger. Tap elsewhere first.
 - A grip or a filling follows the smallest movement, so a tap that slips on one moves it by that much.
-- Reloading starts the crumb afresh, so someone who remembers a hint can then win three stars.
+- Reloading an uncut crumb starts it afresh, so someone who remembers a hint can then win three stars.
 - A piece's neck has no least width. Any width holds, even one that's too thin to see.
 - The oven keeps a crumb whose hint passes very close to a hole. In about one crumb in 200, a cut that's two pixels from there can lose, if it grazes the hole without following a hint on show.
 
