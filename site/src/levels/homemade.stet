@@ -7,9 +7,6 @@ import ./packing { pack, unpack }
 import ./recipe { Recipe }
 import ./seal { most_bytes, seal, unseal }
 
-// No drag goes half this far, and the knife's sums could overflow for a line that's much further.
-const farthest = 200_000
-
 // The only way to get one is to open its link, even for whoever baked it.
 pub type Homemade {
   pub readonly link: Text,
@@ -64,7 +61,7 @@ pub fn Homemade.bake(design: Design) -> Homemade? {
 fn fair_level(design: Design) -> Level? {
   if design.fillings.size > most_fillings or not 1 <= design.cuts.size < most_pieces { return none }
   if design.name != tidied_name(design.name) { return none }
-  if not design.cuts.all(cut => is_near(cut.line.from) and is_near(cut.line.to)) { return none }
+  if not design.cuts.all(cut => cut.is_near()) { return none }
   recipe = design.recipe()
   if not do_all_fit(design.fillings, recipe.uncut().rim) { return none }
   level = try recipe.bake()
@@ -73,8 +70,6 @@ fn fair_level(design: Design) -> Level? {
   if level.solution.aims() != design.cuts { return none }
   if can_tell_apart(level.solution.cuts) { level } else { none }
 }
-
-fn is_near(point: Point) -> Bool { point.x.abs() <= farthest and point.y.abs() <= farthest }
 
 fn can_tell_apart(hints: [Edge]) -> Bool {
   claim if result { are_distinct(hints) }

@@ -1,6 +1,6 @@
 import random
 import ../rules/gesture { drawn }
-import ../rules/knife { Aim }
+import ../rules/knife { Aim, farthest }
 import ../rules/samples { line }
 import ./design { Filling, Kind, Shape, large_hole, raisin, small_hole }
 import ./seal { damaged }

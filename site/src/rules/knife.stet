@@ -3,6 +3,9 @@
 import ./piece { Piece, Seam, corner_spacing }
 import ./plane { Edge, Point }
 
+// No drag goes half this far, and the knife's sums could overflow for a line that's much further.
+pub const farthest = 200_000
+
 // A straight way across a piece, from rim to rim, which has a seam on each side of every hole.
 pub data Chord { line: Edge, ends: Edge, seams: List<Seam> }
 
@@ -46,6 +49,12 @@ fn crossings(edges: [Edge], line: Edge, hole: Int?) -> List<Crossing> {
 pub data Aim { line: Edge, stretch: Edge }
 
 pub fn Aim.new(stroke: Edge) -> Aim { Aim { line: stroke, stretch: stroke } }
+
+// An aim that's been read from a link or from storage could be anywhere.
+pub fn Aim.is_near(self) -> Bool {
+  [@line.from, @line.to, @stretch.from, @stretch.to]
+    .all(point => point.x.abs() <= farthest and point.y.abs() <= farthest)
+}
 
 pub fn Aim.slid(self, distance: Int) -> Aim {
   Aim { line: @line.slid(distance), stretch: @stretch.slid(distance) }
