@@ -2,6 +2,7 @@ import site
 import widgets/toasts
 import ./attempt { Win }
 import ./baking
+import ./game
 import ./keys
 import ./lifting
 import ./panel/controls { Controls }
@@ -21,8 +22,19 @@ with Copier = BrowserCopier {}
 // The page works in any folder of any site.
 const config = site.Config { base: "./" }
 
+claim never uses Storage.set except [
+  progress.record,
+  progress.shelve,
+  progress.keep_cuts,
+  progress.forget_cuts,
+  sound.toggle,
+]
+
+// Cuts are only kept as a move is made, and only standing up or baking forgets them.
+claim never uses progress.keep_cuts except [puzzle.make]
+claim never uses progress.forget_cuts except [lifting.stand_up, game.bake]
+
 // Stars are only saved as the bearers stand up, and only from a Win.
-claim never uses Storage.set except [progress.record, progress.shelve, sound.toggle]
 claim never uses progress.record except [lifting.stand_up]
 claim never uses Scores.record except [Win.add_to]
 claim never uses LinkScores.record except [Win.add_to_links]

@@ -3,6 +3,7 @@ import extra/undo { History }
 import ./levels/catalog { Crumb }
 import ./levels/homemade { are_distinct }
 import ./levels/recipe { Recipe }
+import ./rules/bread_bin { BreadBin }
 import ./rules/gesture {
   Dragged, Gesture, Grip, cut_between, drawn, following_exactly, follows, grip_near, grip_point,
 }
@@ -10,6 +11,7 @@ import ./rules/level { Level }
 import ./rules/plane { Edge, Point }
 import ./rules/scores { Help, LinkScores, Scores, Stars }
 import ./rules/slices { Slices, is_kept }
+import ./rules/unfinished { Unfinished }
 import ./rules/verdict { Verdict, is_solved, is_win, judge }
 
 part proofs/attempt
@@ -57,6 +59,25 @@ pub fn Attempt.new(crumb: Crumb) -> Attempt {
   slices = level.cut([])
   Attempt { crumb, recipe, level, slices, history: History<Slices>.new(max_steps: 100) }
 }
+
+// Carries on from the cuts that were kept for this crumb, or else starts afresh.
+pub fn Attempt.resumed(crumb: Crumb, bin: BreadBin) -> Attempt {
+  // It has all that was kept under its own link, and still owes for the help that went into that.
+  claim if result.slices.cuts.is_empty() {
+    result.help.stars == 3
+  } else {
+    bin.find(crumb.link()) == some(result.unfinished())
+  }
+
+  claim identical(result.crumb, crumb) and result.picked is none and result.hints_shown == 0
+
+  fresh = Attempt(crumb)
+  kept = bin.find(crumb.link()) else return fresh
+  slices = kept.remade(fresh.slices.whole) else return fresh
+  Attempt { ..fresh, slices, help: kept.help }
+}
+
+pub fn Attempt.unfinished(self) -> Unfinished { Unfinished(@crumb.link(), @slices, @help) }
 
 pub fn Attempt.shows_dots(self) -> Bool { @wants_dots or @crumb.is_lesson() }
 pub fn Attempt.hints(self) -> [Edge] { @level.solution.cuts[..@hints_shown] }

@@ -1,5 +1,6 @@
 // Takes the player from one step to the next, and from one crumb to the next.
 import router
+import ./attempt { Attempt }
 import ./baking
 import ./cutting
 import ./levels/catalog { Crumb }
@@ -11,7 +12,7 @@ task follow_address {
   run while not baking.is_open
   restart on puzzle.addressed, puzzle.is_link_broken
 
-  if puzzle.wanted() != puzzle.crumb { start(puzzle.wanted()) }
+  if puzzle.wanted() != puzzle.crumb { resume(puzzle.wanted()) }
   if puzzle.is_link_broken { puzzle.mark_as_stand_in() }
   if puzzle.addressed is some(:homemade(homemade)) { progress.shelve(homemade.link) }
 
@@ -33,6 +34,7 @@ task let_go {
 // It starts afresh, even if the very same crumb was being played before.
 pub fn bake() {
   crumb = Crumb.homemade(baking.baked() else panic("it isn't ready to bake"))
+  progress.forget_cuts(crumb)
   start(crumb)
   go_to(crumb)
 }
@@ -40,12 +42,16 @@ pub fn bake() {
 pub fn go_to(crumb: Crumb) { follow(crumb.link()) }
 
 pub fn follow(link: Str) {
-  if link == puzzle.crumb.link() and lifting.is_won { start(puzzle.crumb) }
+  if link == puzzle.crumb.link() and lifting.is_won { resume(puzzle.crumb) }
   if puzzle.addressed?.link() != link { router.push("?crumb={link}") }
 }
 
-pub fn start(crumb: Crumb) {
-  puzzle.reset(crumb)
+pub fn start(crumb: Crumb) { play(Attempt(crumb)) }
+
+fn resume(crumb: Crumb) { play(progress.resume(crumb)) }
+
+fn play(take attempt: Attempt) {
+  puzzle.reset(attempt)
   cutting.cancel_drag()
   lifting.reset()
 }

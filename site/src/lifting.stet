@@ -37,7 +37,11 @@ pub fn stand_up() {
   if @is_standing { return }
   cutting.cancel_drag()
   @last = Lift { cuts: cutting.slices.cuts, verdicts: cutting.verdicts }
-  if puzzle.current.win() is some(win) { progress.record(win) }
+  if puzzle.current.win() is some(win) {
+    progress.forget_cuts(win.crumb)
+    progress.record(win)
+  }
+
   is_still = Window.matches_media("(prefers-reduced-motion: reduce)")
   @standing_for = if is_still { parade.home_time } else { 0.0 }
   if not is_still { sound.play(:heave) }

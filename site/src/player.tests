@@ -93,6 +93,10 @@ pub fn shows_grips(tab: BrowserTab, cut: Int) -> Bool {
 
 pub fn piece_count(tab: BrowserTab) -> Int { tab.count(css(".piece")) }
 
+pub fn outlines(tab: BrowserTab) -> List<Text?> {
+  List.filled_by(piece_count(tab), i => tab.attribute(css("#load-{i} .piece"), "d"))
+}
+
 // Where an element is drawn, going by the "translate(X Y)" that its transform begins with.
 pub fn position(tab: BrowserTab, selector: Str) -> Point {
   transform = tab.attribute(css(selector), "transform") else panic("it has no transform")

@@ -1,13 +1,15 @@
 // What's kept in the browser between visits.
 import storage
-import ./attempt { Win }
+import ./attempt { Attempt, Win }
 import ./levels/catalog { Crumb }
+import ./rules/bread_bin { BreadBin }
 import ./rules/scores { LinkScores, Scores, Stars }
 import ./rules/shelf { Shelf }
 
 live saved = storage.slot("scores", Scores {})
 live saved_by_link = storage.slot("homemade-scores", LinkScores {})
 live shelf = storage.slot("homemade-shelf", Shelf {})
+live bin = storage.slot("cuts", BreadBin {}, shows_notice: false)
 
 pub live scores = @saved.value
 pub live link_scores = @saved_by_link.value
@@ -28,3 +30,12 @@ pub fn record(win: Win) {
 }
 
 pub fn shelve(link: Str) { @shelf.change(it => it.add(link)) }
+
+pub fn resume(crumb: Crumb) -> Attempt { Attempt.resumed(crumb, @bin.value) }
+
+pub fn keep_cuts(attempt: Attempt) {
+  changed = attempt.unfinished()
+  @bin.change(it => it.keep(changed))
+}
+
+pub fn forget_cuts(crumb: Crumb) { @bin.change(it => it.forget(crumb.link())) }

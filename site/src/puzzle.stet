@@ -16,7 +16,7 @@ pub fn first_unsolved() -> Crumb {
 // If the address names none, play goes on where it stopped.
 pub fn wanted() -> Crumb { @addressed else first_unsolved() }
 
-pub var current = Attempt(wanted())
+pub var current = progress.resume(wanted())
 
 // Whether to say that this crumb stands in for a broken link's. The address may have changed since.
 pub var is_stand_in = false
@@ -30,15 +30,16 @@ pub live hints = @current.hints()
 pub live shows_dots = @current.shows_dots()
 pub live has_more_hints = @current.has_more_hints()
 
-pub fn reset(next: Crumb) {
-  @current = Attempt(next)
+pub fn reset(take next: Attempt) {
+  @current = next
   @is_stand_in = false
 }
 
 pub fn make(move: Move) {
-  before = @current.slices.cuts.size
+  before = @current.slices.aims()
   @current.make(move)
-  if @current.slices.cuts.size > before { @is_stand_in = false }
+  if @current.slices.cuts.size > before.size { @is_stand_in = false }
+  if @current.slices.aims() != before { progress.keep_cuts(@current) }
 }
 
 pub fn mark_as_stand_in() { @is_stand_in = true }

@@ -52,8 +52,9 @@ pub fn Aim.new(stroke: Edge) -> Aim { Aim { line: stroke, stretch: stroke } }
 
 // An aim that's been read from a link or from storage could be anywhere.
 pub fn Aim.is_near(self) -> Bool {
-  [@line.from, @line.to, @stretch.from, @stretch.to]
-    .all(point => point.x.abs() <= farthest and point.y.abs() <= farthest)
+  [@line.from, @line.to, @stretch.from, @stretch.to].all(
+    point => point.x.abs() <= farthest and point.y.abs() <= farthest
+  )
 }
 
 pub fn Aim.slid(self, distance: Int) -> Aim {

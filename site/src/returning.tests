@@ -1,0 +1,179 @@
+// Coming back to a crumb that was left unfinished.
+import test_tabs { BrowserTab, css }
+import ./baking { baker }
+import ./levels/homemade { the_cut, written }
+import ./player { Player, either_hand, knob_count, news, outlines, piece_count }
+import ./rules/samples { line }
+
+with test_tabs
+
+pub const toast_cut = line(-2623, -698, 2671, 1618)
+
+pub fn choose(player: Player, number: Int) {
+  player.press("All crumbs")
+  player.press(css(".jar:nth-child({number})"))
+}
+
+fn best(tab: BrowserTab) -> Int { tab.count(css(".heading .lit")) }
+
+fn has_no_steps(tab: BrowserTab) -> Bool { tab.is_disabled("Undo") and tab.is_disabled("Redo") }
+
+test "a reload keeps the cuts but not the steps, and a win forgets them" {
+  set_time_limit(120s)
+  player = Player(either_hand(), 3)
+  tab = player.tab
+  player.drag(line(238, -2876, -336, 2859))
+  left = outlines(tab)
+  tab.reload()
+  expect left.size == 2 and outlines(tab) == left
+  expect news(tab) == ["Pip and Tilda are under the same piece."]
+  expect not tab.is_disabled("Clear") and has_no_steps(tab)
+  player.drag(line(-51, 13, 3590, -923))
+  player.press("Undo")
+  expect outlines(tab) == left and tab.is_disabled("Undo")
+  player.press("Redo")
+  player.press("Stand up!")
+  expect news(tab) == ["Every crumb is home!", "Three stars, for needing no help."]
+  tab.reload()
+  expect piece_count(tab) == 1 and best(tab) == 3
+}
+
+test "cuts come back without a missed lift's marks, and are adjusted as before" {
+  set_time_limit(120s)
+  player = Player(either_hand(), 5)
+  tab = player.tab
+  player.drag(line(-227, -1718, 756, 2650))
+  player.drag(line(322, 725, 3949, -448))
+  player.tap(20, -620)
+  player.drag(line(265, 466, -535, 466))
+  player.press("Stand up!")
+  expect news(tab)[0] == "Nobody made it home."
+  judged = outlines(tab)
+  tab.reload()
+  expect judged.size == 3 and outlines(tab) == judged and tab.is_visible("Stand up!")
+  expect knob_count(tab) == 0 and tab.count(css(".board .dot")) == 0
+  player.tap(-780, -620)
+  player.drag(line(-535, 466, 265, 466))
+  player.press("Stand up!")
+  expect news(tab)[0] == "Every crumb is home!"
+}
+
+test "each crumb has its own cuts, by the pantry, by Back and by a link" {
+  set_time_limit(120s)
+  player = Player(either_hand(), 12)
+  tab = player.tab
+  player.drag(line(-4381, 215, 4303, -509))
+  player.drag(line(-1462, -3188, -2105, 25))
+  loaf = outlines(tab)
+  choose(player, 4)
+  expect tab.texts(css("h2")) == ["Cold Toast"] and piece_count(tab) == 1
+  player.drag(the_cut)
+  toast = outlines(tab)
+  tab.back()
+  expect loaf.size == 3 and outlines(tab) == loaf and has_no_steps(tab)
+  tab.visit("/?crumb=4821")
+  expect piece_count(tab) == 1
+  tab.visit("/?crumb=4")
+  expect toast.size == 2 and outlines(tab) == toast
+  choose(player, 12)
+  expect outlines(tab) == loaf
+}
+
+test "Next crumb has its cuts too, and so does one that's come to by another address" {
+  player = Player(:mouse, 1)
+  tab = player.tab
+  player.drag(the_cut)
+  first = outlines(tab)
+  tab.visit(each("/", "/?crumb=001", "/?crumb=cake"))
+  expect first.size == 2 and outlines(tab) == first
+  tab.visit("/?crumb=5")
+  player.drag(the_cut)
+  fifth = outlines(tab)
+  choose(player, 4)
+  player.drag(toast_cut)
+  player.press("Stand up!")
+  player.press("Next crumb")
+  expect fifth.size == 2 and outlines(tab) == fifth
+}
+
+test "nothing is kept of a cut that's undone, cleared, not let go or won with" {
+  set_time_limit(120s)
+  player = Player(either_hand(), 4)
+  tab = player.tab
+  for button in ["Undo", "Clear"] {
+    player.drag(the_cut)
+    player.press(button)
+    tab.reload()
+    expect piece_count(tab) == 1
+  }
+
+  player.hold([the_cut.from, the_cut.to])
+  expect piece_count(tab) == 2
+  tab.reload()
+  player.let_go()
+  expect piece_count(tab) == 1
+  player.drag(toast_cut)
+  tab.set_reduced_motion(false)
+  player.press("Stand up!")
+  expect news(tab) == ["Heave…"]
+  tab.reload()
+  expect piece_count(tab) == 1 and best(tab) == 3
+}
+
+test "each change by keyboard is kept at once, even while the key is still held" {
+  tab = Player(:mouse, 5).tab
+  for _ in 0..2 { tab.press("c") }
+  before = outlines(tab)
+  key = each("left", "delete", "control+z")
+  if key == "left" { tab.key_down(key) } else { tab.press(key) }
+  left = outlines(tab)
+  tab.reload()
+  expect left != before and left.size > 1 and outlines(tab) == left
+}
+
+test "a homemade crumb's cuts belong to its link, and Bake forgets them" {
+  set_time_limit(120s)
+  player = baker(:mouse)
+  tab = player.tab
+  player.drag(the_cut)
+  player.press("Bake")
+  player.drag(line(800, -3400, 800, 3400))
+  second = Player.at(tab.address(), :mouse).tab
+  expect piece_count(second) == 2 and outlines(second) == outlines(tab)
+  for other in ["1", written([], [the_cut], "Another")] {
+    second.visit("/?crumb={other}")
+    expect piece_count(second) == 1
+  }
+
+  tab.back()
+  player.press("Bake")
+  expect piece_count(tab) == 1
+  tab.reload()
+  expect piece_count(tab) == 1 and tab.texts(css("h2")) == ["A Homemade Crumb"]
+}
+
+test "the twenty-first crumb to be cut pushes out the first, even if that's been looked at" {
+  set_time_limit(180s)
+  player = Player(:mouse, 101)
+  tab = player.tab
+  var left = Map<Int, List<Text?>>()
+  for number in 101..=121 {
+    if number == 121 {
+      tab.visit("/?crumb=101")
+      expect outlines(tab) == left[101]
+      player.tap(0, 0)
+      player.press("Stand up!")
+      tab.visit("/?crumb=122")
+    }
+
+    tab.visit("/?crumb={number}")
+    player.drag(the_cut)
+    left[number] = outlines(tab)
+  }
+
+  for number, pieces in left {
+    tab.visit("/?crumb={number}")
+    expect pieces.size > 1
+    expect if number == 101 { piece_count(tab) == 1 } else { outlines(tab) == pieces }
+  }
+}
