@@ -26,6 +26,7 @@ claim never uses Storage.set except [
   progress.record,
   progress.shelve,
   progress.keep_cuts,
+  progress.keep_help,
   progress.forget_cuts,
   sound.toggle,
 ]

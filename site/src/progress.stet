@@ -38,4 +38,9 @@ pub fn keep_cuts(attempt: Attempt) {
   @bin.change(it => it.keep(changed))
 }
 
+pub fn keep_help(attempt: Attempt) {
+  helped = attempt.unfinished()
+  @bin.change(it => it.charge(helped))
+}
+
 pub fn forget_cuts(crumb: Crumb) { @bin.change(it => it.forget(crumb.link())) }

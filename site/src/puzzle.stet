@@ -44,5 +44,13 @@ pub fn make(move: Move) {
 
 pub fn mark_as_stand_in() { @is_stand_in = true }
 pub fn end_held_step() { @current.end_held_step() }
-pub fn want_dots(is_wanted: Bool) { @current.want_dots(is_wanted) }
-pub fn show_hint() { @current.show_hint() }
+
+pub fn want_dots(is_wanted: Bool) {
+  @current.want_dots(is_wanted)
+  progress.keep_help(@current)
+}
+
+pub fn show_hint() {
+  @current.show_hint()
+  progress.keep_help(@current)
+}

@@ -177,3 +177,42 @@ test "the twenty-first crumb to be cut pushes out the first, even if that's been
     expect if number == 101 { piece_count(tab) == 1 } else { outlines(tab) == pieces }
   }
 }
+
+pub fn worth(tab: BrowserTab) -> Int { tab.count(css(".worth .lit")) }
+
+test "cuts come back with what their help cost, whether that was had before or after them" {
+  set_time_limit(120s)
+  (help, stars) = each(("Balance dots", 2), ("Hint", 1))
+  is_help_first = each(true, false)
+  player = Player(:mouse, 4)
+  tab = player.tab
+  if is_help_first { player.press(help) }
+  player.drag(toast_cut)
+  if not is_help_first { player.press(help) }
+  tab.reload()
+  expect piece_count(tab) == 2 and worth(tab) == stars
+  expect tab.count(css(".board .dot, .hint")) == 0 and not tab.is_checked("Balance dots")
+  player.press(help)
+  expect tab.count(css(".board .dot, .hint")) > 0 and worth(tab) == stars
+  choose(player, 5)
+  expect worth(tab) == 3
+  tab.back()
+  player.press("Stand up!")
+  expect tab.stored(:local, "scores") == "\{\"best\":[[4,{stars}]]}"
+  player.press("Play this one again")
+  expect piece_count(tab) == 1 and worth(tab) == 3
+}
+
+test "a crumb that's left uncut starts afresh, but Clear and Undo give no star back" {
+  player = Player(:mouse, 4)
+  tab = player.tab
+  player.press("Hint")
+  player.drag(toast_cut)
+  tab.reload()
+  for button in ["Clear", "Undo"] { player.press(button) }
+  tab.reload()
+  expect piece_count(tab) == 2 and worth(tab) == 1
+  player.press("Clear")
+  tab.reload()
+  expect piece_count(tab) == 1 and worth(tab) == 3
+}

@@ -33,6 +33,24 @@ pub fn BreadBin.keep(edit self, changed: Unfinished) {
   @crumbs.insert(0, changed)
 }
 
+// This is for a crumb that has just had help. That's no change of cuts, so it moves nothing. Nor is
+// it charged to different cuts, which another tab may have made since.
+pub fn BreadBin.charge(edit self, helped: Unfinished) {
+  claim @crumbs.size == (old @crumbs).size
+  claim every i, was in old @crumbs {
+    is_helped = was.link == helped.link and was.cuts == helped.cuts
+    @crumbs[i] == Unfinished { ..was, help: @crumbs[i].help }
+      and @crumbs[i].help.stars
+        == min(was.help.stars, if is_helped { helped.help.stars } else { 3 })
+  }
+
+  for edit crumb in @crumbs {
+    if crumb.link == helped.link and crumb.cuts == helped.cuts {
+      crumb.help = crumb.help.and_also(helped.help)
+    }
+  }
+}
+
 pub fn BreadBin.forget(edit self, link: Str) {
   claim @find(link) is none
   claim @crumbs == (old @crumbs).filter(other => other.link != link)

@@ -33,6 +33,16 @@ test "the bin has the latest cuts of the twenty crumbs that were cut last" (even
   }
 }
 
+test "help is charged to the cuts that had it, moves nothing, and is never given back" {
+  var bin = BreadBin { crumbs: [cut_at("5", 0), cut_at("4", 0), cut_at("6", 0)] }
+  bin.charge(Unfinished { ..cut_at("4", 0), help: :hint })
+  bin.charge(Unfinished { ..cut_at("4", 0), help: :dots })
+  bin.charge(Unfinished { ..cut_at("6", 9), help: :dots })
+  bin.charge(Unfinished { ..cut_at("7", 0), help: :dots })
+  expect bin.crumbs
+    == [cut_at("5", 0), Unfinished { ..cut_at("4", 0), help: :hint }, cut_at("6", 0)]
+}
+
 // If this has to change, then cuts that people have left may be lost.
 test "the bin is saved as it always was" {
   edge = `{"from":{"x":5,"y":-3400},"to":{"x":5,"y":3400}}`
