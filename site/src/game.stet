@@ -8,11 +8,15 @@ import ./lifting
 import ./progress
 import ./puzzle
 
+// A page that opens in the kitchen has a crumb that nobody has seen, whose cuts may since have
+// changed in another tab.
+var is_unseen = baking.is_open
+
 task follow_address {
   run while not baking.is_open
   restart on puzzle.addressed, puzzle.is_link_broken
 
-  if puzzle.wanted() != puzzle.crumb { resume(puzzle.wanted()) }
+  if puzzle.wanted() != puzzle.crumb or @is_unseen { resume(puzzle.wanted()) }
   if puzzle.is_link_broken { puzzle.mark_as_stand_in() }
   if puzzle.addressed is some(:homemade(homemade)) { progress.shelve(homemade.link) }
 
@@ -48,9 +52,13 @@ pub fn follow(link: Str) {
 
 pub fn start(crumb: Crumb) { play(Attempt(crumb)) }
 
-fn resume(crumb: Crumb) { play(progress.resume(crumb)) }
+fn resume(crumb: Crumb) {
+  progress.catch_up()
+  play(progress.resume(crumb))
+}
 
 fn play(take attempt: Attempt) {
+  @is_unseen = false
   puzzle.reset(attempt)
   cutting.cancel_drag()
   lifting.reset()

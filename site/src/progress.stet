@@ -6,10 +6,12 @@ import ./rules/bread_bin { BreadBin }
 import ./rules/scores { LinkScores, Scores, Stars }
 import ./rules/shelf { Shelf }
 
+const bin_key = "cuts"
+
 live saved = storage.slot("scores", Scores {})
 live saved_by_link = storage.slot("homemade-scores", LinkScores {})
 live shelf = storage.slot("homemade-shelf", Shelf {})
-live bin = storage.slot("cuts", BreadBin {}, shows_notice: false)
+live bin = storage.slot(bin_key, BreadBin {}, shows_notice: false)
 
 pub live scores = @saved.value
 pub live link_scores = @saved_by_link.value
@@ -33,14 +35,26 @@ pub fn shelve(link: Str) { @shelf.change(it => it.add(link)) }
 
 pub fn resume(crumb: Crumb) -> Attempt { Attempt.resumed(crumb, @bin.value) }
 
+// A tab that was asleep hasn't heard what the others have kept.
+pub fn catch_up() { @bin.read_again() }
+
 pub fn keep_cuts(attempt: Attempt) {
   changed = attempt.unfinished()
   @bin.change(it => it.keep(changed))
+  if @bin.has_failed { drop_cuts(attempt.crumb) }
 }
 
 pub fn keep_help(attempt: Attempt) {
   helped = attempt.unfinished()
   @bin.change(it => it.charge(helped))
+  if @bin.has_failed { drop_cuts(attempt.crumb) }
 }
 
-pub fn forget_cuts(crumb: Crumb) { @bin.change(it => it.forget(crumb.link())) }
+pub fn forget_cuts(crumb: Crumb) { drop_cuts(crumb) }
+
+// When a save fails, what was kept before it mustn't come back. A browser that's full should still
+// take a shorter text, and if it doesn't, the whole bin has to go.
+fn drop_cuts(crumb: Crumb) {
+  @bin.change(it => it.forget(crumb.link()))
+  if @bin.has_failed { _ = Storage.set(:local, bin_key, none) }
+}

@@ -1,0 +1,122 @@
+// Kept cuts, when another tab changes them or the browser's storage goes wrong.
+import test_tabs
+import ./addresses { open_after }
+import ./levels/homemade { the_cut }
+import ./player { Player, drag, news, outlines, piece_count }
+import ./returning { choose, toast_cut, worth }
+import ./rules/samples { line }
+
+with test_tabs
+
+test "with one crumb in two tabs, the latest change is kept, and neither board changes" {
+  (first, second) = (Player(:mouse, 4), Player(:mouse, 4))
+  first.drag(the_cut)
+  upright = outlines(first.tab)
+  expect upright.size == 2 and piece_count(second.tab) == 1
+  second.drag(toast_cut)
+  slanted = outlines(second.tab)
+  expect slanted.size == 2 and slanted != upright and outlines(first.tab) == upright
+
+  // None of these changes a cut.
+  first.tap(0, 0)
+  first.drag(line(-4000, -3700, 4000, -3700))
+  for button in ["Hint", "Stand up!"] { first.press(button) }
+  first.tab.reload()
+  expect outlines(first.tab) == slanted and worth(first.tab) == 3
+}
+
+test "a win in one tab leaves the other's board, and two crumbs in two tabs are both kept" {
+  players = [Player(:mouse, 4), Player(:mouse, 4), Player(:mouse, 5)]
+  for i, cut in [toast_cut, the_cut, the_cut] { players[i].drag(cut) }
+  players[0].press("Stand up!")
+  expect piece_count(players[1].tab) == 2
+  for player in players { player.tab.reload() }
+  expect players.map(player => piece_count(player.tab)) == [1, 1, 2]
+}
+
+test "once it's won, the pantry opens a crumb with another tab's cuts, but Play again doesn't" {
+  (first, second) = (Player(:mouse, 4), Player(:mouse, 4))
+  first.drag(toast_cut)
+  first.press("Stand up!")
+  second.drag(the_cut)
+  is_chosen = each(true, false)
+  if is_chosen { choose(first, 4) } else { first.press("Play this one again") }
+  expect piece_count(first.tab) == if is_chosen { 2 } else { 1 }
+}
+
+test "a tab that was asleep during another's change still opens the crumb with it" {
+  player = Player(:mouse, 4)
+  tab = player.tab
+  player.drag(the_cut)
+  (upright, saved) = (outlines(tab), tab.stored(:local, "cuts"))
+  player.drag(toast_cut)
+  choose(player, 5)
+  tab.hide()
+  tab.store(:local, "cuts", saved, is_heard: false)
+  tab.show()
+  tab.back()
+  expect outlines(tab) == upright
+}
+
+test "so does a tab that began in the kitchen, with no crumb on show" {
+  (baker, player) = (Player.at("/?kitchen", :mouse), Player(:mouse, 1))
+  player.drag(the_cut)
+  choose(baker, 1)
+  expect piece_count(baker.tab) == 2 and outlines(baker.tab) == outlines(player.tab)
+}
+
+test "if what was kept is nonsense, the crumb opens uncut with no complaint, and stars remain" {
+  set_time_limit(120s)
+  tab = open_after(2, "/?crumb=4")
+  tab.set_reduced_motion(true)
+  uncut = tab.screen()
+  drag(tab, the_cut)
+  upright = outlines(tab)
+  saved = tab.stored(:local, "cuts") else panic("nothing was kept")
+  for nonsense in [
+    "nonsense",
+    "[]",
+    saved[..saved.size - 1].text(),
+    saved.replace(`"x":0`, `"x":400`),
+    saved.replace(`"x":0`, `"x":1000000`),
+    saved.replace(`"x":0`, `"x":1e99`),
+  ] {
+    tab.store(:local, "cuts", nonsense)
+    tab.reload()
+    expect tab.screen() == uncut
+  }
+
+  tab.store(:local, "cuts", "nonsense")
+  tab.reload()
+  drag(tab, the_cut)
+  tab.reload()
+  expect outlines(tab) == upright
+  tab.click("Clear")
+  drag(tab, toast_cut)
+  tab.click("Stand up!")
+  expect news(tab)[0] == "Every crumb is home!"
+  expect tab.stored(:local, "scores") == `{"best":[[1,3],[2,3],[4,3]]}`
+}
+
+test "a change that the browser won't keep never brings back what was kept before it" {
+  set_time_limit(120s)
+  player = Player(:mouse, 4)
+  tab = player.tab
+  player.drag(toast_cut)
+  tab.set_storage_full(true)
+  button = each(none, some("Hint"), some("Clear"), some("Stand up!"))
+  if button is some(label) { player.press(label) } else { player.drag(the_cut) }
+  tab.reload()
+  expect piece_count(tab) == 1
+}
+
+test "while the browser is full, cutting goes on with no complaint, and is kept once there's room" {
+  (player, usual) = (Player(:mouse, 4), Player.at("/?crumb=4", :mouse, browser: "another"))
+  player.tab.set_storage_full(true)
+  for cutter in [player, usual] { cutter.drag(the_cut) }
+  expect player.tab.screen() == usual.tab.screen()
+  player.tab.set_storage_full(false)
+  for cutter in [player, usual] { cutter.drag(toast_cut) }
+  player.tab.reload()
+  expect piece_count(player.tab) == 4 and outlines(player.tab) == outlines(usual.tab)
+}
