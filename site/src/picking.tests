@@ -159,7 +159,7 @@ test "after a first cut, the page says how to adjust it, with no need to scroll"
   player = with_cuts(0, hand)
   (tab, tip) = (player.tab, css(".news small"))
   tab.resize(width, height)
-  expect tab.count(tip) == 0
+  expect tab.texts(tip) == ["Drag across the crumb to cut it."]
   player.drag(first_cut)
   expect tab.texts(tip) == ["To adjust a cut, click or tap it."]
   box = tab.bounding_box(tip)

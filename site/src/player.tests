@@ -116,4 +116,14 @@ pub fn lift(tab: BrowserTab) {
   wait(5s)
 }
 
+// Each element that matches is wholly inside a window of this size.
+pub fn expect_in_view(tab: BrowserTab, selector: Str, width: Int, height: Int) {
+  boxes = tab.bounding_boxes(css(selector))
+  expect not boxes.is_empty()
+  for box in boxes {
+    expect box.x >= 0.0 and box.x + box.width <= F64(width)
+    expect box.y >= 0.0 and box.y + box.height <= F64(height)
+  }
+}
+
 pub fn news(tab: BrowserTab) -> List<Text> { tab.texts(css(".news h3, .news p")) }

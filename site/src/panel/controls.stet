@@ -57,6 +57,9 @@ view News() {
       <small>"Drag a grip to swing or slide this cut."</small>
     } else if not cutting.slices.cuts.is_empty() {
       <small>"To adjust a cut, click or tap it."</small>
+    } else if puzzle.crumb is not :numbered(1) {
+      // The first crumb shows how on the board.
+      <small>"Drag across the crumb to cut it."</small>
     }
   }
 }
