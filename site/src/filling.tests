@@ -3,7 +3,7 @@ import test_tabs { BrowserTab, css }
 import ./baking { baker, ready, uncut }
 import ./kitchen/loaf { short_cuts }
 import ./levels/homemade { bun_name, seven_places, six_strokes, stand_at, the_cut, twelve_raisins }
-import ./player { Player, bearers, cuts, either_hand, news, piece_count, position }
+import ./player { Player, bearers, cuts, either_hand, expect_in_view, news, piece_count, position }
 import ./rules/plane { Edge, Point }
 import ./rules/samples { line }
 
@@ -208,4 +208,23 @@ test "the board, the tools, the message and Bake are in view together, and the b
 
   tab.type("Name", "🍞".repeat(40))
   expect tab.bounding_box(css(".board")) == place and not tab.overflows_horizontally(css("html"))
+}
+
+test "they're in view on a phone that's held sideways too, even with the longest message" {
+  set_time_limit(120s)
+  player = baker(either_hand())
+  tab = player.tab
+  tab.resize(844, 390)
+  expect_in_view(tab, ".board, .tool, .news, .main", 844, 390)
+  for stroke in short_cuts { player.drag(stroke) }
+  add(player, "Large hole", 0, -1600)
+  expect news(tab) == ["These cuts can't be traced. Move one a little."]
+  expect_in_view(tab, ".heading, .board, .tool, .news, .main", 844, 390)
+  expect not tab.overflows_horizontally(css("html"))
+
+  // Bake covers nothing, and stays in view when the browser's bars take more room.
+  steps = tab.bounding_box(css(".tools"))
+  expect steps.y + steps.height <= tab.bounding_box(css(".finish")).y
+  tab.resize(844, 340)
+  expect_in_view(tab, ".board, .main", 844, 340)
 }

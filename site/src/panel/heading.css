@@ -41,3 +41,7 @@ h2 { font: 700 1.6rem / 1.2 var(--font-heading); overflow-wrap: anywhere; white-
   .shape { margin-top: -0.2rem }
   .remark { min-height: 0; margin-top: 0.1rem; font-size: 0.875rem; line-height: 1.35 }
 }
+
+@media (max-height: 520px) {
+  .shape > button { align-self: end; margin-top: -0.8rem }
+}

@@ -30,7 +30,17 @@ small { color: var(--faded-ink); font-size: 0.85rem }
 .finish label { display: flex; align-items: center; gap: 0.6rem; margin: 0 }
 .finish input { flex: 1; min-width: 0; background: #fffdf7 }
 
-@media (max-width: 860px) and (orientation: portrait) {
+@media (max-width: 860px) and (orientation: portrait), (max-height: 520px) {
   .finish { grid-template-columns: minmax(0, 1fr) 5.5rem; gap: 0.5rem }
   .tool { padding-block: 0.15rem }
+}
+
+/* It all fits a phone that's held sideways. If the screen is shorter still, Bake stays at its foot. */
+@media (max-height: 520px) and (orientation: landscape) {
+  p { font-size: 0.875rem }
+  .rack { margin-top: -0.8rem }
+  .tool svg { height: 1.2rem }
+  .unaimed { margin-block: -0.5rem }
+  .finish { position: sticky; bottom: 0; margin-inline: -1rem; padding: 0 1rem 0.25rem; background: var(--paper) }
+  .finish > :global(button) { min-height: 2.75rem }
 }
