@@ -42,6 +42,16 @@ pub fn Crumb.link(self) -> Text {
   }
 }
 
+// So what's kept under one crumb's link is never found under another's.
+pub proof fn no_two_crumbs_share_a_link(one: Crumb, other: Crumb) {
+  require one.link() == other.link()
+  claim match (one, other) {
+    (:numbered(number), :numbered(same)) => number == same
+    (:homemade(crumb), :homemade(same)) => identical(crumb.recipe, same.recipe)
+    else => false
+  }
+}
+
 pub fn Crumb.recipe(self) -> Recipe {
   match self {
     :numbered(number) => recipe(number)

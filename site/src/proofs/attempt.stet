@@ -84,3 +84,26 @@ fn traced(uncut: Attempt, paths: [Edge], reach: Int) -> Attempt {
   attempt.make(:drag(gesture))
   attempt
 }
+
+// Whatever else is in the bin, a crumb comes back with all of the cuts that it was left with, in
+// their order and worth the same stars, or else with none.
+pub proof fn cuts_come_back_or_none_do(left: Attempt, earlier: BreadBin) {
+  claim if Attempt.resumed(left.crumb, kept_in(earlier, left)) returns back {
+    back.slices.cuts.is_empty() or (back.slices.cuts == left.slices.cuts and back.help == left.help)
+  }
+}
+
+// Keeping one crumb's cuts gives none to any other: it only has cuts that were already its own.
+pub proof fn cuts_stay_in_their_crumb(left: Attempt, earlier: BreadBin, other: Crumb) {
+  require other.link() != left.crumb.link()
+  claim if Attempt.resumed(other, kept_in(earlier, left)) returns back {
+    back.slices.cuts.is_empty()
+      or any kept in earlier.crumbs { kept.link == other.link() and kept == back.unfinished() }
+  }
+}
+
+fn kept_in(take bin: BreadBin, left: Attempt) -> BreadBin {
+  var after = bin
+  after.keep(left.unfinished())
+  after
+}

@@ -10,6 +10,9 @@ import ./slices { Slices }
 pub data Unfinished { link: Text, cuts: List<Aim>, checksum: u32, help: Help }
 
 pub fn Unfinished.new(link: Str, slices: Slices, help: Help) -> Unfinished {
+  claim result.link == link and result.help == help
+  claim result.cuts.map(cut => cut.stretch) == slices.cuts
+
   Unfinished { link, cuts: slices.aims(), checksum: checksum_of(link, slices.pieces), help }
 }
 
