@@ -1,4 +1,6 @@
+import json
 import random
+import ./rules/gesture { Part }
 import ./rules/samples { line }
 
 const across = Move.drag(Gesture { path: line(-4000, 900, 4000, 900) })
@@ -165,4 +167,37 @@ test "whatever has been cut, each added cut parts some bearers, until none share
 
     expect_added_cuts_to_part_everyone(edit attempt)
   }
+}
+
+fn any_move(edit rng: random.Rng, cuts: Int) -> Move {
+  path = Edge(right_of(edit rng, -4400), right_of(edit rng, -4400))
+  if cuts == 0 { return :drag(Gesture { path }) }
+  grip = Grip { cut: rng.below(cuts), part: Part.all[rng.below(3)] }
+  match rng.below(9) {
+    0 => :add_cut
+    1 => :remove(grip.cut)
+    2 => :undo
+    3 => :nudge(grip, Point(40, -200))
+    4 | 5 => :drag(Gesture { path: Edge(path.from, path.part_way(1, 6)), grip })
+    else => :drag(Gesture { path })
+  }
+}
+
+test "after any moves, what's saved brings back the same pieces, and only in that crumb" (
+  crumb: Handmade,
+  seed: Int,
+) {
+  set_time_limit(120s)
+  var attempt = Attempt(:numbered(crumb)), bin = BreadBin {}, rng = random.new(seed)
+  for _ in 0..8 {
+    move = any_move(edit rng, attempt.slices.cuts.size)
+    attempt.make(:pick(if move is :drag(gesture) { gesture.grip?.cut } else { none }))
+    attempt.make(move)
+    bin.keep(attempt.unfinished())
+  }
+
+  saved = json.decode<BreadBin>(json.encode(bin))
+  back = Attempt.resumed(attempt.crumb, saved)
+  expect back.slices == attempt.slices and not back.can_undo() and not back.can_redo()
+  expect Attempt.resumed(:numbered(crumb % 12 + 1), saved).slices.cuts.is_empty()
 }
