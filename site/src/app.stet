@@ -31,9 +31,15 @@ claim never uses Storage.set except [
   sound.toggle,
 ]
 
-// Cuts are only kept as a move is made, and only standing up or baking forgets them.
+// Cuts are only kept as a move is made, and forgotten by standing up, baking or a failed save.
 claim never uses progress.keep_cuts except [puzzle.make]
-claim never uses progress.forget_cuts except [lifting.stand_up, game.bake]
+
+claim never uses progress.forget_cuts except [
+  lifting.stand_up,
+  game.bake,
+  progress.keep_cuts,
+  progress.keep_help,
+]
 
 // Stars are only saved as the bearers stand up, and only from a Win.
 claim never uses progress.record except [lifting.stand_up]

@@ -38,23 +38,21 @@ pub fn resume(crumb: Crumb) -> Attempt { Attempt.resumed(crumb, @bin.value) }
 // A tab that was asleep hasn't heard what the others have kept.
 pub fn catch_up() { @bin.read_again() }
 
+// If a save fails, what was kept before it is out of date, and mustn't come back.
 pub fn keep_cuts(attempt: Attempt) {
   changed = attempt.unfinished()
   @bin.change(it => it.keep(changed))
-  if @bin.has_failed { drop_cuts(attempt.crumb) }
+  if @bin.has_failed { forget_cuts(attempt.crumb) }
 }
 
 pub fn keep_help(attempt: Attempt) {
   helped = attempt.unfinished()
   @bin.change(it => it.charge(helped))
-  if @bin.has_failed { drop_cuts(attempt.crumb) }
+  if @bin.has_failed { forget_cuts(attempt.crumb) }
 }
 
-pub fn forget_cuts(crumb: Crumb) { drop_cuts(crumb) }
-
-// When a save fails, what was kept before it mustn't come back. A browser that's full should still
-// take a shorter text, and if it doesn't, the whole bin has to go.
-fn drop_cuts(crumb: Crumb) {
+// A browser that's full should still take a shorter text. If it doesn't, the whole bin has to go.
+pub fn forget_cuts(crumb: Crumb) {
   @bin.change(it => it.forget(crumb.link()))
   if @bin.has_failed { _ = Storage.set(:local, bin_key, none) }
 }
