@@ -59,6 +59,7 @@ The brief leaves these to the page:
 - **The Knife** cuts, picks and adjusts as in play, but refuses the whole of a stroke that would make over seven pieces. C cuts the largest piece in two.
 - **With Raisin, Small hole or Large hole,** a tap adds that filling, up to twelve in all. A drag moves any filling, or removes it if its middle ends outside the rim. The cuts are then remade along their own lines, and any that no longer parts a piece is dropped.
 - Raisins lie level, and holes are round, of radius 450 or 750. Fillings stay at least 120 from the rim and each other, counting a raisin as a circle of radius 370. A change that would break that isn't made, and the kitchen says why. A tap on a filling, or off the crumb, is refused in the same way.
+- On a phone that's held sideways, the board, the tools, the message and Bake are in view together. On a screen that's shorter than 390 pixels, Bake stays at the foot and the rest scrolls.
 - The grips of a picked cut answer to any tool, though only the Knife picks by a tap. Choosing a tool leaves none picked.
 - By keyboard, the button after the tools adds a filling somewhere with room, and gives it the focus. Tab reaches each filling, the arrow keys move it, and Delete removes it.
 - A villager stands at each piece's balance point. During a drag, the pieces and the villagers are those that letting go would leave.
@@ -75,6 +76,8 @@ The brief leaves these to the page:
 - A new stroke can't begin on the picked cut's grips, which reach at least 12 pixels for a mouse and 18 for a finger. Tap elsewhere first.
 - A grip or a filling follows the smallest movement, so a tap that slips on one moves it by that much.
 - Reloading an uncut crumb starts it afresh, so someone who remembers a hint can then win three stars.
+- A browser that's killed can lose its last minute of saves, and a crumb then has the cuts from before that.
+- If the browser refuses even to forget one crumb's cuts, every crumb's are dropped, so that none come back out of date.
 - A piece's neck has no least width. Any width holds, even one that's too thin to see.
 - The oven keeps a crumb whose hint passes very close to a hole. In about one crumb in 200, a cut that's two pixels from there can lose, if it grazes the hole without following a hint on show.
 
@@ -94,13 +97,16 @@ These hold for every crumb and every set of cuts, for calls that return.
 - **A stroke is made as a hint exactly when it follows that hint, which has to have been paid for.** Any other is made as it's drawn. That the paid hints are the ones on show is only tested.
 - **The cuts that a drag previews are the ones that it makes.** That the page draws them is only tested.
 - **Picking changes nothing but the pick.** A drag that draws, Hint, Undo, Redo, Clear and Delete leave none picked. The cut that's found for a tap is the nearest within reach, and the earlier on a tie. Measuring that distance, and that a cut stays picked as it's moved, are only tested.
-- **Stars are saved only for a win,** for that crumb, and are just what its help allows. A hint leaves one, dots leave at most two after the lessons, and nothing else costs a star. Only starting the crumb afresh gives one back. Apart from the sound switch and the Homemade shelf, nothing else in the page writes to storage. That standing up does save the win is only tested.
+- **Stars are saved only for a win,** for that crumb, and are just what its help allows. A hint leaves one, dots leave at most two after the lessons, and nothing else costs a star. Only starting the crumb afresh gives one back. Apart from the sound switch, the Homemade shelf and kept cuts, nothing else in the page writes to storage. That standing up does save the win is only tested.
 - **Recording a win never lowers a crumb's stars,** or changes another crumb's, whether either is numbered or homemade.
 - **A homemade link never opens once it's cut short, or has one character changed** to another letter, digit or ASCII sign. Nor is it then read as a number. A link is at most 500 letters, digits, hyphens and underscores. That the largest crumb fits in one is only tested.
 - **The kitchen's draft never has over seven pieces or twelve fillings, and its fillings keep their distance.** A new set of fillings is refused exactly when it would break that. Measuring those distances is only tested.
 - **In the kitchen, a change that's refused changes nothing, and is no step for Undo.** The cuts and fillings that a drag previews are the ones that it leaves, and Clear keeps the shape and the fillings. Turning the pointer's events into those changes is only tested.
 - **The kitchen's villagers stand at their pieces' balance points,** and nothing bakes unless there are two or more, each with room to stand. Measuring that room, and that a fair draft does bake, are only tested.
 - **Shelving a link puts it first,** and keeps the latest eleven others in their order. That opening a link shelves it is only tested.
+- **A crumb only opens with cuts that were kept under its own number or link,** and no two crumbs share one of those. Keeping one crumb's cuts gives none to another.
+- **Cuts that come back are worth the stars that were kept with them,** and none is picked. Help that's had later is charged to those same cuts, and to no others. That the page saves each change of cuts or of help is only tested.
+- **Keeping a crumb's cuts puts it first,** and keeps the latest nineteen others in their order. One that's uncut takes no place, and neither it nor forgetting a crumb pushes out another. That a win and Bake do forget is only tested.
 
 ## What's checked as it runs
 
@@ -109,6 +115,7 @@ For each of these, the proof is that there's no way round the check.
 - **No level exists that can't be solved.** As each is made, its known pieces are judged, and then its hints are drawn as a player's strokes and have to win. That's for strokes in order, each exactly from end to end.
 - **Every homemade crumb that opens is won by following its hints, whoever wrote the link.** Opening a link makes a level as above, and checks that a stroke on each hint follows that hint and no other. It also checks that there are one to six cuts, and up to twelve fillings that keep their distance.
 - **A link opens the crumb that was baked.** Bake reads its own link back, as a friend's browser would, and has to find the draft's shape, fillings, cuts and name, with each villager just where the kitchen has them.
+- **A crumb comes back with exactly the pieces that it was left with, or uncut.** Its cuts are made again, and have to be all of those that were kept, in order, with the same ends and along the same lines. The pieces are compared by a 32-bit checksum of every corner.
 - **No cut leaves a piece whose rim or holes cross or touch.** Each cut is checked, and the check is proved to see any point that two edges share, unless one carries on from the other.
 - **Undo and Redo never bring back another crumb's cuts.** A proof can't see inside the history, so what comes out is checked.
 
@@ -122,13 +129,14 @@ For each of these, the proof is that there's no way round the check.
 - **That a link keeps its crumb in any browser.** One link is pinned, and gives the same villagers in native code and in the page. Nothing in it depends on the browser, but only Chromium has been tried.
 - **That a forged link is turned away quickly,** and never panics. So is that it's turned away for a villager with no room, a name that the kitchen wouldn't keep, or cuts that aren't written as it writes them.
 - **The rest of the kitchen:** that cuts are remade along their own lines, that C finds a cut, that room is found for a filling if there's any, and the order of undoing, which is compared with a model. Copying a link is tested with a stand-in for a browser that refuses.
+- **That kept cuts do come back,** and don't fail their check. Generated boards are drawn, adjusted, saved and opened again, and have to be the same in every corner. Other tests have two tabs, nonsense in storage, and a browser that's full.
 - **The page:** dragging, tapping, touch, keys, the focus, the order of undoing, the animation, its words, and saving, from two tabs too. So is that it follows the address, says when a link names no crumb, and shows no help that hasn't been paid for. After every event in a test, the cuts on show in a lift have to be the ones that were judged, and a win on show has to have been saved. Nothing tests how the sounds sound.
 
 ## The code
 
 | In site/src | What it has |
 |-|-|
-| rules/ | Geometry, cutting, balance, verdicts and scores, with their claims. It has no vars or views, and its lemmas are in proofs/ |
+| rules/ | Geometry, cutting, balance, verdicts, scores and the bread bin of kept cuts, with their claims. It has no vars or views, and its lemmas are in proofs/ |
 | levels/ | The book of handmade crumbs and the oven. Also a homemade crumb's design, how it's packed and sealed in a link, and the check that opens one |
 | kitchen/ | The draft and each change to it, with their claims. It has no vars or views |
 | attempt | One try at one crumb, with the claims about cuts, picking, help and stars. It has no vars either, and its lemma is in proofs/ |
