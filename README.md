@@ -83,41 +83,64 @@ The brief leaves these to the page:
 
 ## What's proved
 
-These hold for every crumb and every set of cuts, for calls that return.
+These hold for every crumb and every set of cuts, unless the code crashes or never finishes. They share two gaps:
+
+- **The proofs cover the rules, and not the page around them.** It's only tested that the page turns the pointer and the keys into the right moves, draws the result, saves it, and opens the right crumb with its latest cuts. REVIEWS.md has two cases where it doesn't, both by Back.
+- **Measuring is only tested.** Where a rule says "nearest", "within reach", "room" or "distance", the proof trusts the code that measures it.
+
+### Balance and winning
 
 - **Cutting never loses or invents crumb.** At every point, the pieces add up to just what the whole crumb had there. Each outline stays closed, and each cut makes exactly one more piece.
-- **The inside test counts the same ground that's weighed,** which is the triangles between an outline's edges and any one point. This leaves out places that are exactly in line with a triangle's side.
-- **A piece balances at its balance point,** to within half a unit each way, going by its rim, its holes and its share of each raisin. Finding that share is only tested.
+- **A piece balances at its balance point,** to well under a pixel, going by its rim, its holes and its share of each raisin. Finding that share is only tested.
+- **The crumb that counts as over a bearer is the same crumb that's weighed.** The proof leaves out points that lie exactly on the lines that the weighing uses.
 - **A piece is carried exactly when** one bearer is under it and its balance point is over their head. It's called left over exactly when nobody is under it, and shared exactly when several are.
-- **A lift is a win exactly when every piece is carried and every bearer is under exactly one piece.** Then every point of the crumb is in a piece that goes home.
-- **The cuts that are judged are in the crumb that's being played,** which is the one that its number or its link names.
-- **A drag never moves or removes an earlier cut, unless it holds a grip of the picked one,** and a press only takes hold of such a grip, within reach. That those are just the grips on show is only tested.
-- **Moving or removing a cut never moves or removes one that was made before it,** by pointer or by key. What becomes of the later ones is only tested.
-- **On any uncut crumb with its hints on show, following them in order, with one stroke apiece, wins.** So does drawing each exactly from end to end, on show or not, unless that stroke follows a different hint that's on show. Both rest on the check of each level, below. Turning the pointer's events into those drags, and telling them from taps, is only tested.
-- **A stroke is made as a hint exactly when it follows that hint, which has to have been paid for.** Any other is made as it's drawn. That the paid hints are the ones on show is only tested.
-- **The cuts that a drag previews are the ones that it makes.** That the page draws them is only tested.
-- **Picking changes nothing but the pick.** A drag that draws, Hint, Undo, Redo, Clear and Delete leave none picked. The cut that's found for a tap is the nearest within reach, and the earlier on a tie. Measuring that distance, and that a cut stays picked as it's moved, are only tested.
-- **Stars are saved only for a win,** for that crumb, and are just what its help allows. A hint leaves one, dots leave at most two after the lessons, and nothing else costs a star. Only starting the crumb afresh gives one back. Apart from the sound switch, the Homemade shelf and kept cuts, nothing else in the page writes to storage. That standing up does save the win is only tested.
-- **Recording a win never lowers a crumb's stars,** or changes another crumb's, whether either is numbered or homemade.
-- **A homemade link never opens once it's cut short, or has one character changed** to another letter, digit or ASCII sign. Nor is it then read as a number. A link is at most 500 letters, digits, hyphens and underscores. That the largest crumb fits in one is only tested.
-- **The kitchen's draft never has over seven pieces or twelve fillings, and its fillings keep their distance.** A new set of fillings is refused exactly when it would break that. Measuring those distances is only tested.
-- **In the kitchen, a change that's refused changes nothing, and is no step for Undo.** The cuts and fillings that a drag previews are the ones that it leaves, and Clear keeps the shape and the fillings. Turning the pointer's events into those changes is only tested.
-- **The kitchen's villagers stand at their pieces' balance points,** and nothing bakes unless there are two or more, each with room to stand. Measuring that room, and that a fair draft does bake, are only tested.
-- **Shelving a link puts it first,** and keeps the latest eleven others in their order. That opening a link shelves it is only tested.
-- **A crumb only opens with cuts that were kept under its own number or link,** and no two crumbs share one of those. Keeping one crumb's cuts gives none to another.
-- **Cuts that come back are worth the stars that were kept with them,** and none is picked. Help that's had later is charged to those same cuts, and to no others. That the page saves each change of cuts or of help is only tested.
-- **Keeping a crumb's cuts puts it first,** and keeps the latest nineteen others in their order. One that's uncut takes no place, and neither it nor forgetting a crumb pushes out another. That a win and Bake do forget is only tested.
+- **A lift is a win exactly when every piece is carried and every bearer is under exactly one piece.** Then all of the crumb goes home.
+- **The pieces that are judged are those of the crumb in play,** which is the one that its number or its link names.
+
+### Cutting and hints
+
+These are proved for play. That the kitchen's Knife picks and adjusts in the same way is only tested.
+
+- **A drag never moves or removes a cut, unless it holds a grip of the picked one.** A press only takes hold of such a grip, and only within reach.
+- **Moving or removing a cut leaves the earlier ones alone,** by pointer or by key. Nothing is proved about the later ones, and REVIEWS.md has a case where one is wrongly dropped.
+- **A drag makes the cuts that it previews.**
+- **A tap picks the nearest cut within reach,** or the earlier on a tie, and picking changes nothing else. Drawing, Hint, Undo, Redo, Clear and Delete leave none picked.
+- **A stroke is made as a hint exactly when it follows one that's been paid for.** Any other is made as it's drawn.
+- **Following the hints wins.** That's on an uncut crumb with all of them on show, in order, with one stroke apiece. Drawing each exactly from end to end wins too, on show or not, unless a stroke is taken for a different hint that's on show. Both rest on the check of each level, below.
+
+### Stars
+
+- **Stars are saved only for a win,** and only for that crumb.
+- **A win is worth just what its help allows.** A hint leaves one star, dots leave at most two except in the first three crumbs, and nothing else costs any. No star comes back while the crumb stays open.
+- **A win never lowers a crumb's best,** or changes another crumb's.
+- **Only stars, kept cuts, the Homemade shelf and the sound switch write to the browser's storage.**
+
+### Kept cuts
+
+- **A crumb only opens with cuts that were kept under its own number or link.** No two crumbs share one of those, and keeping one crumb's cuts gives none to another.
+- **Cuts come back worth the stars that were kept with them,** and none is picked. Help that's had later is charged to those same cuts, and to no others.
+- **Keeping a crumb's cuts puts it first,** and keeps the latest nineteen others in their order. Clearing or forgetting a crumb frees its place, and pushes out no other. That a win and Bake forget a crumb's cuts is only tested.
+
+### The kitchen and its links
+
+- **A draft never has over seven pieces or twelve fillings, and its fillings keep their distance.** A change of fillings is refused exactly when it would break that.
+- **A change that's refused changes nothing,** and is no step for Undo.
+- **A drag leaves the cuts and fillings that it previews,** and Clear keeps the shape and the fillings.
+- **The villagers stand at their pieces' balance points,** and nothing bakes unless there are two or more, each with room to stand. That a fair draft does bake is only tested.
+- **A homemade link never opens once it's cut short, or has one character changed** to another letter, digit or ASCII sign. Nor is it then read as a number.
+- **A link is at most 500 letters, digits, hyphens and underscores.** That the largest crumb fits in one is only tested.
+- **Shelving a link puts it first,** and keeps the latest eleven others in their order.
 
 ## What's checked as it runs
 
-For each of these, the proof is that there's no way round the check.
+The code checks each of these every time, and the proof is that the rules can't skip the check. The two gaps above apply here too.
 
-- **No level exists that can't be solved.** As each is made, its known pieces are judged, and then its hints are drawn as a player's strokes and have to win. That's for strokes in order, each exactly from end to end.
-- **Every homemade crumb that opens is won by following its hints, whoever wrote the link.** Opening a link makes a level as above, and checks that a stroke on each hint follows that hint and no other. It also checks that there are one to six cuts, and up to twelve fillings that keep their distance.
+- **Every level can be solved.** As each is made, its hints are drawn as a player's strokes, in order and exactly from end to end, and have to win.
+- **Every homemade crumb that opens is won by following its hints, whoever wrote the link.** It gets the same check, and none of its hints may be taken for another. It also has to have one to six cuts, and up to twelve fillings that keep their distance.
 - **A link opens the crumb that was baked.** Bake reads its own link back, as a friend's browser would, and has to find the draft's shape, fillings, cuts and name, with each villager just where the kitchen has them.
-- **A crumb comes back with exactly the pieces that it was left with, or uncut.** Its cuts are made again, and have to be all of those that were kept, in order, with the same ends and along the same lines. The pieces are compared by a 32-bit checksum of every corner.
-- **No cut leaves a piece whose rim or holes cross or touch.** Each cut is checked, and the check is proved to see any point that two edges share, unless one carries on from the other.
-- **Undo and Redo never bring back another crumb's cuts.** A proof can't see inside the history, so what comes out is checked.
+- **Kept cuts give exactly the pieces that were kept, or else the crumb opens uncut.** Every cut has to be remade as it was, and a 32-bit checksum of the pieces' corners has to match. That these are the pieces that you last left is only tested, and Back can show older ones (REVIEWS.md).
+- **No cut leaves a piece whose rim or holes cross or touch.**
+- **Undo and Redo never bring back another crumb's cuts.**
 
 ## What's only tested
 
