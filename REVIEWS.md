@@ -54,3 +54,48 @@ README.md gives each of these as a rule or a limit. Each was tried, and could hu
 - **The rules, in native code:** 60,000 random strokes, slides and removals on sixteen crumbs. The cuts always came back as the same pieces, and no sampled point was in two pieces or lost. None of 45,000 strokes right across a crumb missed a large piece. There was no panic in those, in 18,000 kitchen changes, or in baking every Today's crumb of 2027.
 
 No other browser was tried, nor a real phone.
+
+## 2027-01-09, second review, at 2965745
+
+One new bug, seen in the built page in Chromium. The code hasn't changed since the review above, so its three bugs are still open. This one looked at strokes that meet earlier cuts, and at keys, screens and size.
+
+### 4. A stroke along an earlier cut, or through a crossing, makes cuts that nobody drew
+
+Each of these starts with nothing saved. They're the same by mouse at 1280 by 800, and by touch at 390 by 800.
+
+- **Tracing a hint twice.** On `?crumb=4`, press Hint, and drag from -2600, -600 to 2600, 1500. There are two pieces, which would win. Make the same drag again, and Stand up!
+  - **Right:** the same two pieces, and a win.
+  - **Seen:** seven pieces, since five new cuts fan out from the hint, and "5 pieces were left over." They're kept through a reload.
+- **Going over a cut, with no hints.** On `?crumb=1`, drag from -4000, -1000 to 4000, 1500, twice.
+  - **Right:** two pieces.
+  - **Seen:** five. The kitchen's Knife does the same on First Bite.
+- **Three strokes through one point, none of them repeated.** On `?crumb=12`, drag from 3810, -918 to -5082, 545, from 2219, 3322 to -3476, -3653, and from -2250, 4011 to 979, -4375.
+  - **Right:** six pieces.
+  - **Seen:** seven. The last stroke is steep, but it also makes a level cut, from -633, -187 to the rim at -4346, -187.
+
+README.md says that a stroke cuts the pieces that it goes across, that one which would only take off a speck isn't made, and that a cut is slid aside by about three pixels at most. Undo takes the stray cuts back, along with the rest of that stroke.
+
+It doesn't take an exact hand. In the page, 300 cuts in crumb 1 were each gone over with a mouse, with the ends up to two pixels off each way, and 13 gave a cut that ended 20 to 135 pixels from the stroke's line. In native code, 320 of the 675 hints of crumbs 1 to 200 made more cuts when they were traced a second time. A crossing is much rarer, at 5 of 3,600 tries.
+
+### More on bug 2
+
+A later cut can also jump to another piece. On `?crumb=4`, cut from 0, -3400 to 0, 3400, and from 0, 0 to 4200, 0. Tap 0, -1200, and drag the middle grip from 0, -50 to 1600, -50. The level cut leaves the right-hand piece, which it would still part, and crosses the whole of the left-hand one.
+
+### For the owner to decide
+
+Both follow README.md's rules, and could hurt a player.
+
+- **Two hints in one line can't be traced with one stroke.** In the kitchen, cut from 0, -3400 to 0, 3400, and from -4200, 0 to 4200, 0, and Bake. The same two strokes win it. With all three hints on show, the second only cuts the right half, and drawing it again does nothing, in either direction. A stroke over just the left half works, but nothing says so.
+- **Trying a hole can cost a cut.** In the kitchen, make those two strokes and one from -2000, 2800 to 2800, -2000, for seven pieces. A large hole at 200, 200 leaves six, with no word of it, and there are still six once the hole is dragged off the crumb.
+
+### What else was tried, and held
+
+- **Keys:** shortcuts straight after loading, after Clear loses the focus, on the dots' switch, as capitals and on a Russian layout. Undo after typing a name, and typing at the start of a full one.
+- **The pointer:** a finger that drags a grip off the board, a phone that's turned during a stroke, a scrolled page, and double clicks on a jar that has Clear, Hint or Stand up! beneath it.
+- **Leaving and saving:** going to the kitchen in mid-heave, and Back with the shapes open. In a full browser, cutting a new crumb cost no other its cuts, and a win said that it couldn't be saved.
+- **Names and screens:** nine names with invisible or broken characters all baked. Nothing overflowed sideways on six screens from 320 by 256 to 1024 by 1366.
+- **Size:** 32 strokes made 259 pieces of crumb 12, which came back after a reload. Nothing took much over a second.
+- **The oven:** 150 numbers up to 97 million gave the same villagers in the page as in native code. In native code, 3,000 more above 100,000 were won by tracing their hints backward and 100 to one side, and C gave each as many pieces as villagers.
+- **Adjusting and baking, in native code:** none of 27,600 small slides and swings of an answer lost a cut. All 923 random drafts whose villagers had room could be baked.
+
+No other browser was tried, nor a real phone.
