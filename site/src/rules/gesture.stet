@@ -3,7 +3,7 @@ import math { pi }
 import ./knife { Aim, chords }
 import ./piece { Piece }
 import ./plane { Edge, Point }
-import ./slices { Slices, is_kept }
+import ./slices { Slices, is_kept, lies_along }
 
 // A stroke that's any shorter is a tap or a slip.
 const shortest_stroke = 250
@@ -152,6 +152,11 @@ pub fn Gesture.applied_to(self, slices: Slices) -> Dragged {
 
   claim if @grip is none and result.slices.cuts.size == slices.cuts.size {
     identical(result.slices, slices)
+  }
+
+  // Every cut that a stroke makes lies along it.
+  claim if @grip is none {
+    every i in slices.cuts.size..result.slices.cuts.size { lies_along(result.slices.cuts[i], @path) }
   }
 
   if @is_tap() { return Dragged { slices, held: @grip?.cut } }

@@ -21,6 +21,15 @@ pub spec fn is_kept(before: [Edge], after: [Edge]) -> Bool {
   before.size <= after.size and every i, cut in before { after[i] == cut }
 }
 
+// Both of the cut's ends are within 36 of the stroke's endless line, and some of the cut is beside
+// the stroke.
+pub spec fn lies_along(cut: Edge, stroke: Edge) -> Bool {
+  stroke.side(cut.from) * stroke.side(cut.from) <= 36 * 36 * stroke.span()
+    and stroke.side(cut.to) * stroke.side(cut.to) <= 36 * 36 * stroke.span()
+    and (stroke.along(cut.from) > 0 or stroke.along(cut.to) > 0)
+    and (stroke.along(cut.from) < stroke.span() or stroke.along(cut.to) < stroke.span())
+}
+
 pub type Slices {
   pub readonly whole: Piece,
   pub readonly pieces: List<Piece>,

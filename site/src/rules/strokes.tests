@@ -1,0 +1,77 @@
+// Strokes on the handmade crumbs, whose rough outlines and slanted cuts leave nothing exact.
+import math { pi }
+import random { Rng }
+import ../levels/book
+import ./gesture { Gesture, drawn }
+import ./plane { Edge, Point }
+import ./samples { line, slab }
+import ./slices { Slices }
+
+pub type Handmade = Int where 0 <= it < book.recipes.size
+
+pub fn anywhere(edit rng: Rng, spread: Int) -> Point {
+  Point(rng.between(-spread, spread), rng.between(-spread, spread))
+}
+
+// A stroke that goes right across the board, through this point.
+pub fn through(edit rng: Rng, point: Point) -> Edge {
+  angle = 2.0 * pi * rng.float()
+  Edge(point.toward(angle, -9000.0), point.toward(angle, 9000.0))
+}
+
+pub fn after_stroke(slices: Slices, path: Edge) -> Slices {
+  (Gesture { path }).applied_to(slices).slices
+}
+
+fn cut_at_random(edit rng: Rng, crumb: Handmade) -> Slices {
+  strokes = List.filled_by(4, _ => Edge(anywhere(edit rng, 4000), anywhere(edit rng, 4000)))
+  drawn(book.recipes[crumb].uncut(), strokes)
+}
+
+// Each end is up to two pixels off each way.
+fn shakily(edit rng: Rng, stroke: Edge) -> Edge {
+  Edge(stroke.from.plus(anywhere(edit rng, 20)), stroke.to.plus(anywhere(edit rng, 20)))
+}
+
+test "going over all or part of a cut changes nothing, however steady the hand" (
+  crumb: Handmade,
+  seed: Int,
+) {
+  set_time_limit(120s)
+  var rng = random.new(seed)
+  slices = cut_at_random(edit rng, crumb)
+  for cut in slices.cuts {
+    part = Edge(cut.part_way(rng.between(0, 9), 20), cut.part_way(rng.between(11, 20), 20))
+    for stroke in [cut, cut.reversed(), part, shakily(edit rng, cut), shakily(edit rng, part)] {
+      expect after_stroke(slices, stroke).cuts == slices.cuts
+    }
+  }
+}
+
+test "strokes through one point only cut along their own lines, and cut all that they cross" (
+  crumb: Handmade,
+  seed: Int,
+) {
+  set_time_limit(120s)
+  var rng = random.new(seed), slices = Slices(book.recipes[crumb].uncut(), [])
+  hub = anywhere(edit rng, 1500)
+  for _ in 0..4 {
+    stroke = through(edit rng, hub)
+    after = after_stroke(slices, stroke)
+    made = after.cuts[slices.cuts.size..]
+    for cut in made {
+      expect [cut.from, cut.to].all(end => stroke.side(end).abs() <= 36 * stroke.length())
+    }
+
+    // Nearer to an edge than this, the stroke may only have taken off a speck.
+    for point in stroke.stops(900) {
+      if not slices.pieces.any(piece => piece.covers(point) and piece.clearance(point) > 250) {
+        continue
+      }
+
+      expect made.any(cut => cut.squared_distance(point) <= 36 * 36)
+    }
+
+    slices = after
+  }
+}
