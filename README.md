@@ -29,6 +29,7 @@ The brief leaves these to the page:
 - A raisin weighs eight times as much as bread, and a hole weighs nothing. A cut through a raisin gives each piece its share.
 - A head is the round hood that's drawn, and its edge counts. A bearer is under the piece that covers the middle of their head.
 - A stroke cuts each piece that it goes more than halfway across, or else the one that it goes furthest into. The cut always reaches that piece's edges. One that would only take off a speck isn't made.
+- **Every cut that a stroke makes lies along that stroke,** or the hint that it follows, to within about three pixels. Where a stroke only goes over a cut, keeping within about four pixels of it, it cuts nothing. A stroke that cuts nothing is no step for Undo.
 - **A stroke that follows a hint on show is made as that hint,** just as if it had been drawn exactly from start to end, and it's shown that way during the drag. It follows a hint if both of its ends are within a grip's reach of the hint's endless line, and it runs beside more than half of the hint, in either direction. Of several, it follows the one whose line is nearest to its farther end, and the earlier on a tie. Hidden hints draw nothing toward them, and grips, the arrow keys and C are never drawn toward any.
 - A piece is all in one part. A cut that would graze a hole or an edge, and so pinch a piece in two, is slid aside by up to about three pixels. If that doesn't help, it isn't made.
 - **A drag moves a cut only if that cut was picked first.** Only the picked cut shows grips, and every other drag draws, wherever it begins.
@@ -67,7 +68,7 @@ The brief leaves these to the page:
 - The name is plain text of up to 40 code points. Anything past the fortieth is cut off, spaces at its ends are dropped, and a blank one means "A Homemade Crumb".
 - **Bake needs a fair puzzle,** and until then the kitchen gives the first reason that applies. There have to be two pieces. Each head's middle has to be on its own piece, 300 from every edge and 570 from every raisin's middle. And it has to pass every other check that levels get, with no hint that would be taken for another.
 - A homemade crumb plays as crumb 4 does, with the baker's cuts as its hints. Next crumb opens the first unsolved numbered one.
-- **Its link carries the whole crumb,** in at most 500 letters, digits, hyphens and underscores. One that's cut short, has a character changed or describes anything that the kitchen wouldn't bake names no crumb. It's never read as a number. As with any broken link, if the stand-in is one of the oven's, the address then names that. If the pinned link in levels/homemade.tests fails, links that people have shared have changed.
+- **Its link carries the whole crumb,** in at most 500 letters, digits, hyphens and underscores. One that's cut short, has a character changed or describes anything that the kitchen wouldn't bake names no crumb. It's never read as a number. As with any broken link, if the stand-in is one of the oven's, the address then names that. If the pinned link in levels/homemade.tests fails, links that people have shared have changed. One kind has: a link no longer opens if one of its cuts runs within about four pixels of an earlier one from end to end, since a stroke along that hint cuts nothing. Such a cut can only have parted a neck as thin as that.
 - The Homemade shelf has the last twelve different links that were opened in this browser, latest first. Stars belong to the link, so the same cuts under another name start with none. They outlast the shelf, and don't count toward the 36.
 
 ## Limits
@@ -139,13 +140,14 @@ The code checks each of these every time, and the proof is that the rules can't 
 - **Every homemade crumb that opens is won by following its hints, whoever wrote the link.** It gets the same check, and none of its hints may be taken for another. It also has to have one to six cuts, and up to twelve fillings that keep their distance.
 - **A link opens the crumb that was baked.** Bake reads its own link back, as a friend's browser would, and has to find the draft's shape, fillings, cuts and name, with each villager just where the kitchen has them.
 - **Kept cuts give exactly the pieces that were kept, or else the crumb opens uncut.** Every cut has to be remade as it was, and a 32-bit checksum of the pieces' corners has to match. That these are the pieces that you last left is only tested, and Back can show older ones (REVIEWS.md).
+- **Every cut that a stroke makes lies along it,** or along the hint that it follows, in play and in the kitchen. Both ends are within 36 units of its line, which is three or four pixels, and some of the cut is beside it.
 - **No cut leaves a piece whose rim or holes cross or touch.**
 - **Undo and Redo never bring back another crumb's cuts.**
 
 ## What's only tested
 
 - **A raisin's share of a piece.** Generated pieces are compared with a model that weighs a row at a time, and has an inside test of its own. There are also sums done by hand, a model that weighs grains, and a weighing of the shapes that the page draws.
-- **The rest of the geometry:** that a cut is made, and where it was drawn, that each hole stays with the piece around it, and that pieces don't overlap. A cut ends at a corner of the outline, so its ends can bend by about four pixels.
+- **The rest of the geometry:** that a stroke does cut what it crosses, that going over a cut changes nothing, that each hole stays with the piece around it, and that pieces don't overlap. A cut ends at a corner of the outline, so its ends can bend by about four pixels.
 - **That C parts villagers.** It checks each cut before making it. That it finds one is tested on generated boards.
 - **That levels do get made, and can be won by hand.** Every handmade crumb is won with a shaky copy of its cuts, and in a browser by tracing its hints, with a mouse and with a finger. Ten of the oven's are traced there too, and eight are followed with a shaky hand. A few hundred of the oven's are made, and solved with strokes in either direction.
 - **That a number keeps its crumb.** The twelve handmade crumbs and about ninety of the oven's are pinned by checksums, and one is pinned in the page too.

@@ -94,7 +94,7 @@ pub fn shows_grips(tab: BrowserTab, cut: Int) -> Bool {
 pub fn piece_count(tab: BrowserTab) -> Int { tab.count(css(".piece")) }
 
 pub fn outlines(tab: BrowserTab) -> List<Text?> {
-  List.filled_by(piece_count(tab), i => tab.attribute(css("#load-{i} .piece"), "d"))
+  List.filled_by(piece_count(tab), i => tab.attribute(css("#piece-{i} + g + .piece"), "d"))
 }
 
 // Where an element is drawn, going by the "translate(X Y)" that its transform begins with.

@@ -31,6 +31,7 @@ test checksum {
   41, 70                 => 1_747_806_218
   4821, 4821             => 2_612_927_476
   4997, 4997             => 1_693_427_412
+  366_789, 366_789       => 643_519_384
   20_270_101, 20_270_131 => 683_787_612
   99_999_999, 99_999_999 => 1_857_076_192
 }

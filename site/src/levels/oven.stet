@@ -3,6 +3,7 @@ import math { pi, tau }
 import random { Rng }
 import ../rules/balance { area, balance_point }
 import ../rules/knife { Aim }
+import ../rules/level { Level }
 import ../rules/plane { Edge, Point, rounded }
 import ../rules/shapes { Oval }
 import ../rules/slices { Slices }
@@ -26,8 +27,19 @@ pub fn invent(number: Int) -> Recipe {
   var rng = random.new(number)
   loop {
     recipe = filled_recipe(edit rng)
-    if recipe.bake() is not none { return recipe }
+    if recipe.bake() is some(level) and is_won_by_bare_cuts(level) { return recipe }
   }
+}
+
+// This makes each cut that a hint means without any of a stroke's care, so a few fair crumbs fail
+// it. It stays because it decides which crumb a number gets, and people have shared those.
+fn is_won_by_bare_cuts(level: Level) -> Bool {
+  var slices = level.cut([])
+  for hint in level.solution.cuts {
+    for cut in slices.cuts_meant_by(hint) { slices.cut(cut) }
+  }
+
+  level.is_won_by(slices)
 }
 
 fn filled_recipe(edit rng: Rng) -> Recipe {

@@ -6,3 +6,9 @@ test "the oven throws out a crumb whose hints don't win, and makes another" {
   expect first.draft() is not none and first.bake() is none
   expect invent(49_473) == filled_recipe(edit rng)
 }
+
+test "it throws out a fair crumb too, if bare cuts along its hints don't win" {
+  var rng = random.new(366_789)
+  expect filled_recipe(edit rng).bake() is not none
+  expect invent(366_789) == filled_recipe(edit rng)
+}

@@ -156,7 +156,9 @@ pub fn Gesture.applied_to(self, slices: Slices) -> Dragged {
 
   // Every cut that a stroke makes lies along it.
   claim if @grip is none {
-    every i in slices.cuts.size..result.slices.cuts.size { lies_along(result.slices.cuts[i], @path) }
+    every i in slices.cuts.size..result.slices.cuts.size {
+      lies_along(result.slices.cuts[i], @path)
+    }
   }
 
   if @is_tap() { return Dragged { slices, held: @grip?.cut } }
@@ -204,6 +206,6 @@ fn stroke_between(points: [Point]) -> Edge {
 
 fn with_stroke(take slices: Slices, stroke: Edge) -> Slices {
   var after = slices
-  for cut in after.cuts_meant_by(stroke) { after.cut(cut) }
+  after.draw(stroke)
   after
 }

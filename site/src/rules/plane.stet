@@ -84,10 +84,13 @@ pub fn Edge.crossing(self, line: Edge) -> Point? {
   @part_way(start.abs(), start.abs() + end.abs())
 }
 
-pub fn Edge.squared_distance(self, point: Point) -> Int {
+pub fn Edge.nearest_to(self, point: Point) -> Point {
   (far, end) = (@along(point), @span())
-  if far <= 0 { return point.squared_distance(@from) }
-  point.squared_distance(if far >= end { @to } else { @part_way(far, end) })
+  if far <= 0 { @from } else if far >= end { @to } else { @part_way(far, end) }
+}
+
+pub fn Edge.squared_distance(self, point: Point) -> Int {
+  point.squared_distance(@nearest_to(point))
 }
 
 // This is to the endless line through the edge. It's rounded up, so only a point in line has 0.

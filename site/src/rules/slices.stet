@@ -12,6 +12,12 @@ const thinnest_shaving = 40
 // nearest corners. It's then slid aside by one of these distances.
 const sidesteps = [1, -1, 2, -2, 4, -4, 8, -8, 16, -16, 32, -32]
 
+// No cut ends further than this from its stroke's line, which allows for a sidestep and rounding.
+const widest_stray = 36
+
+// A chord's ends are rounded, so one that's shorter than this can point well away from its stroke.
+const shortest_true_cut = 250
+
 pub spec fn total_layers(pieces: [Piece], point: Point) -> Int {
   pieces.sum(piece => piece.layers(point))
 }
@@ -108,13 +114,20 @@ pub fn Slices.without(self, cut: Int) -> Slices {
 
 pub fn Slices.cut(edit self, stroke: Edge) -> ignorable Bool { @cut_at(Aim(stroke)) }
 
-// Parts one piece, along whichever chord is aimed at most.
-fn Slices.cut_at(edit self, aim: Aim) -> ignorable Bool {
+fn Slices.cut_at(edit self, aim: Aim) -> ignorable Bool { @cut_if(aim, _ => true) }
+
+// Parts one piece, along whichever chord is aimed at most, so long as that cut is wanted.
+fn Slices.cut_if(edit self, aim: Aim, is_wanted: fn(Edge) -> Bool) -> ignorable Bool {
   claim identical(@whole, old @whole)
   claim is_kept(old @cuts, @cuts)
-  claim if result { @pieces.size == old @pieces.size + 1 } else { identical(self, old self) }
+  claim if result {
+    @pieces.size == old @pieces.size + 1 and is_wanted(@cuts[@cuts.size - 1])
+  } else {
+    identical(self, old self)
+  }
 
   (at, chord) = @main_chord(aim) else return false
+  if not is_wanted(chord.ends) { return false }
   outcome = @cut_along(at, chord)
   if outcome != :tangled { return outcome == :made }
 
@@ -122,7 +135,7 @@ fn Slices.cut_at(edit self, aim: Aim) -> ignorable Bool {
   // first.
   nearby = sidesteps.filter_map(distance => @main_chord(aim.slid(distance)))
   for (place, other) in nearby.sorted_by(((_, other)) => drift(chord.ends, other.ends)) {
-    if @cut_along(place, other) == :made { return true }
+    if is_wanted(other.ends) and @cut_along(place, other) == :made { return true }
   }
 
   false
@@ -138,7 +151,7 @@ fn Slices.cut_along(edit self, at: Int, chord: Chord) -> Outcome {
   claim identical(@whole, old @whole)
   claim is_kept(old @cuts, @cuts)
   claim if result == :made {
-    @pieces.size == old @pieces.size + 1
+    @pieces.size == old @pieces.size + 1 and @cuts[@cuts.size - 1] == chord.ends
   } else {
     identical(self, old self)
   }
@@ -159,6 +172,42 @@ fn Slices.cut_along(edit self, at: Int, chord: Chord) -> Outcome {
 pub fn Slices.cuts_meant_by(self, stroke: Edge) -> List<Edge> {
   crossed = @chords_under(Aim(stroke)).filter(((_, chord)) => chord.is_mostly_under(stroke))
   if crossed.is_empty() { [stroke] } else { crossed.map(((_, chord)) => chord.ends) }
+}
+
+// Makes the cuts that the stroke means, and no others.
+pub fn Slices.draw(edit self, stroke: Edge) {
+  require stroke.span() > 0
+  claim identical(@whole, old @whole) and is_kept(old @cuts, @cuts)
+  claim @cuts.size > old @cuts.size or identical(self, old self)
+  claim every i in (old @cuts).size..@cuts.size { lies_along(@cuts[i], stroke) }
+
+  earlier = copy @cuts
+  for stretch in @cuts_meant_by(stroke) {
+    line = if stretch.length() < shortest_true_cut { stroke } else { stretch }
+    @cut_if(Aim { line, stretch }, cut => {
+      is_on_stroke(cut, stroke) and not earlier.any(other => goes_over(stroke, cut, other))
+    })
+  }
+}
+
+fn is_on_stroke(cut: Edge, stroke: Edge) -> Bool {
+  claim result == lies_along(cut, stroke)
+
+  (start, end) = (stroke.along(cut.from), stroke.along(cut.to))
+  max(start, end) > 0
+    and min(start, end) < stroke.span()
+    and stroke.squared_distance_to_line(cut.from) <= widest_stray * widest_stray
+    and stroke.squared_distance_to_line(cut.to) <= widest_stray * widest_stray
+}
+
+// Whether the part of the stroke that's beside this cut only goes over an earlier one. A stroke
+// that crosses the earlier cut doesn't, even if it parts a thin neck there.
+fn goes_over(stroke: Edge, cut: Edge, earlier: Edge) -> Bool {
+  across = stroke.side(earlier.to) - stroke.side(earlier.from)
+  along = stroke.along(earlier.to) - stroke.along(earlier.from)
+  3 * across.abs() < along.abs() and [cut.from, cut.to].all(end => {
+    earlier.squared_distance(stroke.nearest_to(end)) < thinnest_shaving * thinnest_shaving
+  })
 }
 
 fn Slices.main_chord(self, aim: Aim) -> (Int, Chord)? {

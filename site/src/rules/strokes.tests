@@ -4,7 +4,7 @@ import random { Rng }
 import ../levels/book
 import ./gesture { Gesture, drawn }
 import ./plane { Edge, Point }
-import ./samples { line, slab }
+import ./samples { circle, line, slab }
 import ./slices { Slices }
 
 pub type Handmade = Int where 0 <= it < book.recipes.size
@@ -74,4 +74,19 @@ test "strokes through one point only cut along their own lines, and cut all that
 
     slices = after
   }
+}
+
+// The second cut passes 10 below the hole, so the piece between the two has a thin neck.
+test "a thin neck is parted by a stroke across it, but not by going over the cut beside it" {
+  necked =
+    drawn(slab([circle(2000, 1000, 500)]), [line(0, 900, 4000, 900), line(0, 1510, 4000, 1510)])
+  expect after_stroke(necked, line(0, 1490, 4000, 1490)).cuts == necked.cuts
+  expect after_stroke(necked, line(2000, 1200, 2000, 1600)).cuts[2..]
+    == [line(2000, 1500, 2000, 1510)]
+}
+
+test "a stroke that goes over a cut still cuts the piece beyond, if it goes over halfway across" {
+  tee = drawn(slab(), [line(2000, 0, 2000, 2000), line(0, 500, 2000, 500)])
+  expect after_stroke(tee, line(0, 500, 2900, 500)).cuts == tee.cuts
+  expect after_stroke(tee, line(0, 500, 3100, 500)).cuts[2..] == [line(2000, 500, 4000, 500)]
 }
