@@ -36,6 +36,7 @@ The brief leaves these to the page:
 - A click or tap picks the nearest cut within a grip's reach, or the earlier on a tie, and one elsewhere on the board picks none. A drag that comes back to where it began isn't a tap, and nor is one that follows a hint, however short that is. Giving a grip the focus picks its cut too. Picking changes no cut, costs no star, and is no step for Undo.
 - A cut stays picked while it exists, even through a missed lift. Drawing, Hint, Undo, Redo, Clear and changing crumb leave none picked, and so does a stroke that's abandoned. A grip that's hidden lets go of the focus, and of any drag, and Tab then starts from the first cut.
 - Moving or removing a cut leaves the earlier ones alone. It remakes the later ones, each along its own line, and drops any that no longer part a piece.
+- **A later cut that ended on the moved one stays on its own side, and goes on meeting it,** however far it's slid or swung. That includes one that ended at a hole which the moved cut opened. Its own side is that side's half of the piece which the moved cut now parts. If the rim, or a third cut in that half, has come between them, it stays where it was and stops there. If its line parts nothing in that half, it's remade like any other, so it may change sides or be dropped.
 - Undo goes back up to 100 steps, and a held arrow key is one step. That step never includes an earlier key's move, even if the key went down with Ctrl, Alt or Meta, or while the cut couldn't be moved. Giving a grip the focus begins a new step.
 - A double click on the main button takes one step, and a drag only answers to the pointer that began it.
 - A win is worth three stars, or two if the balance dots were turned on, or one after a hint. The first three crumbs show their dots for free. Help is forgotten only when a crumb is started afresh, which is whenever it opens uncut.
@@ -103,7 +104,7 @@ These hold for every crumb and every set of cuts, unless the code crashes or nev
 These are proved for play. That the kitchen's Knife picks and adjusts in the same way is only tested.
 
 - **A drag never moves or removes a cut, unless it holds a grip of the picked one.** A press only takes hold of such a grip, and only within reach.
-- **Moving or removing a cut leaves the earlier ones alone,** by pointer or by key. Nothing is proved about the later ones, and REVIEWS.md has a case where one is wrongly dropped.
+- **Moving or removing a cut leaves the earlier ones alone,** by pointer or by key. What becomes of the later ones is only tested.
 - **A drag makes the cuts that it previews.**
 - **A tap picks the nearest cut within reach,** or the earlier on a tie, and picking changes nothing else. Drawing, Hint, Undo, Redo, Clear and Delete leave none picked.
 - **A stroke is made as a hint exactly when it follows one that's been paid for.** Any other is made as it's drawn.
@@ -148,6 +149,7 @@ The code checks each of these every time, and the proof is that the rules can't 
 
 - **A raisin's share of a piece.** Generated pieces are compared with a model that weighs a row at a time, and has an inside test of its own. There are also sums done by hand, a model that weighs grains, and a weighing of the shapes that the page draws.
 - **The rest of the geometry:** that a stroke does cut what it crosses, that going over a cut changes nothing, that each hole stays with the piece around it, and that pieces don't overlap. A cut ends at a corner of the outline, so its ends can bend by about four pixels.
+- **That a later cut keeps its side of a moved one,** and goes on meeting it. Generated boards are slid and swung, and the piece on each cut's own side is found by sampling.
 - **That C parts villagers.** It checks each cut before making it. That it finds one is tested on generated boards.
 - **That levels do get made, and can be won by hand.** Every handmade crumb is won with a shaky copy of its cuts, and in a browser by tracing its hints, with a mouse and with a finger. Ten of the oven's are traced there too, and eight are followed with a shaky hand. A few hundred of the oven's are made, and solved with strokes in either direction.
 - **That a number keeps its crumb.** The twelve handmade crumbs and about ninety of the oven's are pinned by checksums, and one is pinned in the page too.

@@ -68,6 +68,6 @@ pub fn Chord.overlap(self, aim: Aim) -> Int {
     - max(line.along(@ends.from), line.along(stretch.from))
 }
 
-pub fn Chord.is_mostly_under(self, stroke: Edge) -> Bool {
-  2 * @overlap(Aim(stroke)) > stroke.along(@ends.to) - stroke.along(@ends.from)
+pub fn Chord.is_mostly_under(self, aim: Aim) -> Bool {
+  2 * @overlap(aim) > aim.line.along(@ends.to) - aim.line.along(@ends.from)
 }

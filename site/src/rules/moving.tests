@@ -4,6 +4,7 @@ import ../levels/book
 import ./gesture { Gesture, Grip, Part, drawn }
 import ./piece { Piece }
 import ./plane { Edge, Point }
+import ./samples { circle, line, slab }
 import ./slices { Slices }
 import ./strokes { Handmade, anywhere, through }
 
@@ -13,9 +14,11 @@ fn moved(slices: Slices, cut: Int, part: Part, shift: Point) -> Slices? {
   if after.held is none { none } else { after.slices }
 }
 
-// This is 1 if the later cut ends on the other's right, and -1 if on its left.
+// This is 1 if the later cut ends on the other's right, and -1 if on its left. Two cuts that
+// only share an end, as the arms of a cross do, both end on a third.
 fn side_ended_on(cut: Edge, later: Edge) -> Int? {
   for (end, far) in [(later.from, later.to), (later.to, later.from)] {
+    if min(cut.from.distance(end), cut.to.distance(end)) <= 2 { continue }
     if cut.squared_distance(end) <= 2 {
       return if cut.side(far) > 0 { 1 } else { -1 }
     }
@@ -84,9 +87,48 @@ test "with nothing in between, the arms of a cross or a T go on meeting the cut 
     return
   }
 
-  expect after.cuts.size == before.cuts.size
-  for i in 1..before.cuts.size {
-    side = side_ended_on(before.cuts[0], before.cuts[i]) else continue
-    expect side_ended_on(after.cuts[0], after.cuts[i]) == side
+  for arm in before.cuts[1..] {
+    side = side_ended_on(before.cuts[0], arm) else continue
+    expect after.cuts[1..].any(remade => side_ended_on(after.cuts[0], remade) == side)
   }
+}
+
+const down_the_middle = line(2000, 0, 2000, 2000)
+
+fn slid_by(x: Int, crumb: Piece, later: [Edge]) -> List<Edge> {
+  after =
+    moved(Slices(crumb, [down_the_middle] + later), 0, :middle, Point(x, 0)) else panic("it's gone")
+  after.cuts[1..]
+}
+
+test "an arm that ended at a hole which the cut opened stays on its own side too" {
+  holey = slab([circle(2000, 1000, 300)])
+  expect slid_by(1500, holey, [line(2400, 1000, 4000, 1000)]) == [line(3500, 1000, 4000, 1000)]
+}
+
+test "an arm that a hole now splits in two keeps the part that meets the cut, however short" {
+  crumb = slab([circle(3000, 1000, 300)])
+  before = Slices(crumb, [line(1000, 0, 1000, 2000), line(1000, 1200, 4000, 1200)])
+
+  // This swings the cut's top to the right, until it runs through the hole above the arm.
+  after = moved(before, 0, :start, Point(3000, 30)) else panic("it's gone")
+  expect after.pieces.all(piece => piece.holes.is_empty())
+  expect side_ended_on(after.cuts[0], after.cuts[1])
+    == side_ended_on(before.cuts[0], before.cuts[1])
+  expect after.cuts[1].to.x < 3000
+}
+
+test "an arm with nothing to part on its own side is remade as any other cut is" {
+  // Its line leaves the crumb at 3000, 0.
+  expect slid_by(1500, slab(), [line(2000, 500, 3000, 0)]) == [line(0, 1500, 3000, 0)]
+}
+
+test "an arm stops at another cut that has come between, and doesn't jump over it" {
+  (wall, arm) = (line(1000, 0, 1000, 2000), line(2000, 500, 4000, 500))
+  expect slid_by(-1500, slab(), [wall, arm]) == [wall, line(1000, 500, 4000, 500)]
+}
+
+test "a later cut that didn't end on the moved one can change sides" {
+  slant = line(2500, 0, 3500, 2000)
+  expect slid_by(1300, slab(), [slant]) == [line(2500, 0, 3300, 1600)]
 }

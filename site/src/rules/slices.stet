@@ -1,7 +1,8 @@
 // The crumb as it lies after some cuts.
 import ./balance { area }
 import ./knife { Aim, Chord, chords }
-import ./piece { Piece }
+import ./parting { Parting, Side }
+import ./piece { Piece, corner_spacing }
 import ./plane { Edge, Point }
 
 // A cut isn't made if it would only take off a speck, or a shaving that's thinner than this.
@@ -95,15 +96,57 @@ pub fn Slices.before(self, cut: Int) -> Slices {
   previous.before(cut)
 }
 
-// Makes the cuts that came after this one in `original`, each along its own line again. So one that
-// ended at a cut goes on doing so, and one whose piece is the same stays just where it was.
+// What this cut did. It's none if there's no such cut.
+fn Slices.parting(self, cut: Int) -> Parting? {
+  if cut >= @cuts.size { return none }
+  (before, after) = (@before(cut).pieces, @before(cut + 1).pieces)
+
+  // The left half took the piece's place, and the right went at the end.
+  for at, piece in before {
+    if after[at] != piece {
+      return Parting { cut: @cuts[cut], piece, left: after[at], right: after[cut + 1] }
+    }
+  }
+
+  panic("the cut parted nothing")
+}
+
+// Makes the cuts that came after this one in `original`, each along its own line again, so one
+// whose piece is the same stays just where it was. If this cut has been made somewhere else, those
+// that ended on it stay on their own side of it, wherever they can still part a piece there.
 pub fn Slices.remake_after(edit self, cut: Int, original: Slices) {
   claim identical(@whole, old @whole)
   claim is_kept(old @cuts, @cuts)
 
+  (was, now) = (original.parting(cut), @parting(cut))
   for later in cut + 1..original.cuts.size {
-    @cut_at(Aim { line: original.lines[later], stretch: original.cuts[later] })
+    aim = Aim { line: original.lines[later], stretch: original.cuts[later] }
+    if now is some(moved) and was is some(unmoved) and unmoved.side_met_by(aim) is some(side) {
+      if @cut_beside(moved, side, aim) { continue }
+    }
+
+    @cut_at(aim)
   }
+}
+
+// Parts a piece on one side of an earlier cut, as near to that cut as it can. What's aimed at comes
+// first, though, so that this doesn't jump over a cut that lies between.
+fn Slices.cut_beside(edit self, earlier: Parting, side: Side, aim: Aim) -> Bool {
+  claim identical(@whole, old @whole)
+  claim is_kept(old @cuts, @cuts)
+
+  var choices = chords(earlier.half(side), aim.line)
+    .flat_map(across => @chords_mostly_under(Aim { ..aim, stretch: across.ends }))
+  choices.sort_by(chord => {
+    is_elsewhere = chord.overlap(aim) <= corner_spacing * aim.line.length()
+    (is_elsewhere, earlier.cut.squared_distance(chord.ends.middle()))
+  })
+
+  for chord in choices {
+    if @cut_at(Aim { ..aim, stretch: chord.ends }) { return true }
+  }
+
+  false
 }
 
 pub fn Slices.without(self, cut: Int) -> Slices {
@@ -170,8 +213,8 @@ fn Slices.cut_along(edit self, at: Int, chord: Chord) -> Outcome {
 // The cuts that someone means by a stroke. It cuts each piece that it goes most of the way across,
 // and if there's no such piece, the one that it goes furthest into.
 pub fn Slices.cuts_meant_by(self, stroke: Edge) -> List<Edge> {
-  crossed = @chords_under(Aim(stroke)).filter(((_, chord)) => chord.is_mostly_under(stroke))
-  if crossed.is_empty() { [stroke] } else { crossed.map(((_, chord)) => chord.ends) }
+  crossed = @chords_mostly_under(Aim(stroke))
+  if crossed.is_empty() { [stroke] } else { crossed.map(chord => chord.ends) }
 }
 
 // Makes the cuts that the stroke means, and no others.
@@ -212,6 +255,10 @@ fn goes_over(stroke: Edge, cut: Edge, earlier: Edge) -> Bool {
 
 fn Slices.main_chord(self, aim: Aim) -> (Int, Chord)? {
   @chords_under(aim).max_by(((_, chord)) => chord.overlap(aim))
+}
+
+fn Slices.chords_mostly_under(self, aim: Aim) -> List<Chord> {
+  @chords_under(aim).map(((_, chord)) => chord).filter(chord => chord.is_mostly_under(aim))
 }
 
 // Each chord that's aimed at, with the position of its piece.
