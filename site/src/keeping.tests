@@ -120,3 +120,29 @@ test "while the browser is full, cutting goes on with no complaint, and is kept 
   player.tab.reload()
   expect piece_count(player.tab) == 4 and outlines(player.tab) == outlines(usual.tab)
 }
+
+test "Back from one address to another of the same crumb opens it as a reload would" {
+  player = Player.at("/", :mouse)
+  player.drag(the_cut)
+  choose(player, 1)
+  other = Player(:mouse, 1)
+  other.drag(toast_cut)
+  player.press("Stand up!")
+  player.tab.back()
+  expect piece_count(other.tab) == 4 and outlines(player.tab) == outlines(other.tab)
+  expect player.tab.is_disabled("Undo") and player.tab.is_visible("Stand up!")
+}
+
+test "Back from the kitchen finds the crumb as it was, unless another tab has kept more since" {
+  set_time_limit(120s)
+  (change, pieces, stars) = each(("none", 2, 3), ("cut", 4, 3), ("hint", 2, 1))
+  player = Player(:mouse, 4)
+  player.drag(the_cut)
+  for button in ["All crumbs", "Bake your own"] { player.press(button) }
+  other = Player(:mouse, 4)
+  if change == "cut" { other.drag(toast_cut) }
+  if change == "hint" { other.press("Hint") }
+  player.tab.back()
+  expect piece_count(player.tab) == pieces and worth(player.tab) == stars
+  expect player.tab.is_disabled("Undo") == (change != "none")
+}
