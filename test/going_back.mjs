@@ -43,13 +43,67 @@ async function backBringsTheLatestCuts(player) {
   assert.deepEqual(await player.sees(), opened("The Harvest Loaf", 5, 1))
 }
 
-await withChromium(async browser => {
-  for (const hand of ["mouse", "finger"]) {
-    for (const test of [backBringsTheLatestCuts]) {
-      console.log(`${test.name}, by ${hand}`)
-      const player = await Player.create(browser, hand)
-      await test(player)
-      await player.leave()
+// The same seed always gives the same numbers, each below the limit that's asked for.
+function dice(seed) {
+  return limit => (seed = seed * 48_271 % 2_147_483_647) % limit
+}
+
+const kitchen = "The Kitchen"
+const addresses = { "Heavy Fruit": "/?crumb=2", "Cold Toast": "/?crumb=4", [kitchen]: "/?kitchen" }
+
+// Plays and moves about at random. The model is the tab's history, and how each crumb was last left.
+async function wander(player, roll) {
+  const left = { "Heavy Fruit": opened("Heavy Fruit", 1, 3), "Cold Toast": opened("Cold Toast", 1, 3) }
+  let history = ["Cold Toast"], at = 0, cachedPages = 0
+  await player.visit(addresses["Cold Toast"])
+  for (let turn = 0; turn < 30; turn++) {
+    const here = history[at]
+    if (here != kitchen && (await player.sees()).mainButton == "Stand up!") {
+      if (roll(2) == 0) await player.drag(roll(4000) - 2000, -3400, roll(4000) - 2000, 3400)
+      if (roll(5) == 0) await player.press(["Hint", "Clear"][roll(2)])
+      const { pieces, worth } = await player.sees()
+      left[here] = opened(here, pieces, pieces > 1 ? worth : 3)
+
+      // Only a crumb in two pieces could win.
+      if (roll(4) == 0 && pieces != 2) await player.press("Stand up!")
     }
+
+    const to = Math.max(0, history.length - 4) + roll(4)
+    if (to == at || to >= history.length) {
+      const next = Object.keys(addresses).filter(title => title != here)[roll(2)]
+      if (roll(2) == 0) await player.visit(addresses[next])
+      else await choose(player, next == kitchen ? "Bake your own" : next)
+      history = [...history.slice(0, ++at), next]
+      continue
+    }
+
+    const isCached = await player.go(to - at), seen = await player.sees()
+    cachedPages += isCached
+    at = to
+    assert.equal(seen.title, history[at])
+    if (history[at] == kitchen) continue
+
+    // A visit to the kitchen leaves the steps, the villagers and an uncut crumb's help alone.
+    if (here == kitchen && !isCached) assert.equal(seen.pieces, left[seen.title].pieces)
+    else assert.deepEqual(seen, left[seen.title])
+  }
+
+  assert(cachedPages > 0, "no page came from the cache")
+}
+
+await withChromium(async browser => {
+  async function run(title, hand, test) {
+    console.log(`${title}, by ${hand}`)
+    const player = await Player.create(browser, hand)
+    await test(player)
+    await player.leave()
+  }
+
+  for (const hand of ["mouse", "finger"]) {
+    await run("Back brings the latest cuts", hand, backBringsTheLatestCuts)
+  }
+
+  for (const seed of [1, 2, 3, 4]) {
+    await run(`wandering from seed ${seed}`, "mouse", player => wander(player, dice(seed)))
   }
 })
