@@ -47,12 +47,14 @@ The brief leaves these to the page:
 
 ## The rules for keeping cuts
 
-- **A crumb that was left unfinished opens with exactly the pieces that it had, or else uncut.** That goes for a reload, the pantry, a link, Back and Next crumb. One crumb's cuts never turn up in another, even a homemade one that differs only in its name.
+- **A crumb that was left unfinished opens with exactly the pieces that it had, or else uncut.** That goes for a reload, the pantry, a link, Back, Forward and Next crumb. One crumb's cuts never turn up in another, even a homemade one that differs only in its name.
 - Cuts are kept as soon as they change, but not during a drag. They come back in their order, and can be adjusted as before. None is picked, Undo and Redo have no steps, the villagers are crouching, and a missed lift's marks are gone.
 - **Cuts come back with what their help has cost,** or tracing the hints and reloading would win three stars. The hints and the dots are put away, and showing them again costs no more. To try for three stars, Clear the crumb and reload, or win it and play it again.
 - A win forgets that crumb's cuts as the villagers stand up, and so does baking it. Bake and "Play this one again" always open it uncut.
 - They're kept for the twenty crumbs whose cuts changed most recently. Looking, picking, a missed lift and help aren't changes. A crumb that's left uncut takes no place, though one that it has already pushed out doesn't return.
-- With one crumb in two tabs, the latest change is what's kept, and neither board changes. A visit to the kitchen leaves the crumb in play just as it was, Undo and all.
+- **Back never shows older cuts than the latest that are kept.** Back and Forward open a crumb as a reload does, even if the browser had kept the page in its back/forward cache.
+- With one crumb in two tabs, the latest change is what's kept, and neither board changes.
+- A visit to the kitchen leaves the crumb in play just as it was, Undo and all. But if another tab has kept different cuts for it, or had more help with them, then Back or Forward from the kitchen opens it with those. It's opened again too if the page was left from the kitchen.
 - If what was kept can't be used, the crumb opens uncut, with no complaint. So it does if the browser refused to keep the latest change.
 
 ## The kitchen's rules
@@ -87,7 +89,7 @@ The brief leaves these to the page:
 
 These hold for every crumb and every set of cuts, unless the code crashes or never finishes. They share two gaps:
 
-- **The proofs cover the rules, and not the page around them.** It's only tested that the page turns the pointer and the keys into the right moves, draws the result, saves it, and opens the right crumb with its latest cuts. REVIEWS.md has two cases where it doesn't, both by Back.
+- **The proofs cover the rules, and not the page around them.** It's only tested that the page turns the pointer and the keys into the right moves, draws the result, saves it, and opens the right crumb with its latest cuts.
 - **Measuring is only tested.** Where a rule says "nearest", "within reach", "room" or "distance", the proof trusts the code that measures it.
 
 ### Balance and winning
@@ -140,7 +142,7 @@ The code checks each of these every time, and the proof is that the rules can't 
 - **Every level can be solved.** As each is made, its hints are drawn as a player's strokes, in order and exactly from end to end, and have to win.
 - **Every homemade crumb that opens is won by following its hints, whoever wrote the link.** It gets the same check, and none of its hints may be taken for another. It also has to have one to six cuts, and up to twelve fillings that keep their distance.
 - **A link opens the crumb that was baked.** Bake reads its own link back, as a friend's browser would, and has to find the draft's shape, fillings, cuts and name, with each villager just where the kitchen has them.
-- **Kept cuts give exactly the pieces that were kept, or else the crumb opens uncut.** Every cut has to be remade as it was, and a 32-bit checksum of the pieces' corners has to match. That these are the pieces that you last left is only tested, and Back can show older ones (REVIEWS.md).
+- **Kept cuts give exactly the pieces that were kept, or else the crumb opens uncut.** Every cut has to be remade as it was, and a 32-bit checksum of the pieces' corners has to match. That these are the pieces that you last left is only tested.
 - **Every cut that a stroke makes lies along it,** or along the hint that it follows, in play and in the kitchen. Both ends are within 36 units of its line, which is three or four pixels, and some of the cut is beside it.
 - **No cut leaves a piece whose rim or holes cross or touch.**
 - **Undo and Redo never bring back another crumb's cuts.**
@@ -157,6 +159,7 @@ The code checks each of these every time, and the proof is that the rules can't 
 - **That a forged link is turned away quickly,** and never panics. So is that it's turned away for a villager with no room, a name that the kitchen wouldn't keep, or cuts that aren't written as it writes them.
 - **The rest of the kitchen:** that cuts are remade along their own lines, that C finds a cut, that room is found for a filling if there's any, and the order of undoing, which is compared with a model. Copying a link is tested with a stand-in for a browser that refuses.
 - **That kept cuts do come back,** and don't fail their check. Generated boards are drawn, adjusted, saved and opened again, and have to be the same in every corner. Other tests have two tabs, nonsense in storage, and a browser that's full.
+- **That Back and Forward bring the latest cuts.** test/going_back.mjs walks through the history at random, in a Chromium whose back/forward cache is on.
 - **The page:** dragging, tapping, touch, keys, the focus, the order of undoing, the animation, its words, and saving, from two tabs too. So is that it follows the address, says when a link names no crumb, and shows no help that hasn't been paid for. After every event in a test, the cuts on show in a lift have to be the ones that were judged, and a win on show has to have been saved. Nothing tests how the sounds sound.
 
 ## The code

@@ -1,4 +1,5 @@
 // Takes the player from one step to the next, and from one crumb to the next.
+import browser
 import router
 import ./attempt { Attempt }
 import ./baking
@@ -8,15 +9,37 @@ import ./lifting
 import ./progress
 import ./puzzle
 
-// A page that opens in the kitchen has a crumb that nobody has seen, whose cuts may since have
-// changed in another tab.
-var is_unseen = baking.is_open
+// Whether the crumb in play has to be opened again before it's shown. A page that opens in the
+// kitchen has one that nobody has seen, whose cuts may since have changed in another tab.
+var is_stale = baking.is_open
+
+// Whether the address was the kitchen's when it was last followed.
+var was_in_kitchen = baking.is_open
 
 task follow_address {
-  run while not baking.is_open
-  restart on puzzle.addressed, puzzle.is_link_broken
+  restart on router.url
 
-  if puzzle.wanted() != puzzle.crumb or @is_unseen { resume(puzzle.wanted()) }
+  if router.arrival != :back_forward { arrive(is_return: false) }
+}
+
+// Back and Forward needn't change the address. They can also wake a page that the browser had put
+// to sleep, just as it was left.
+task follow_history {
+  window.on_popstate(_ => arrive(is_return: true))
+  window.on_pageshow(event => {
+    if not event.persisted { return }
+    @is_stale = true
+    arrive(is_return: true)
+  })
+}
+
+fn arrive(is_return: Bool) {
+  is_from_kitchen = replace(edit @was_in_kitchen, baking.is_open)
+  if baking.is_open { return }
+
+  // A return opens the crumb as a reload does. From the kitchen, it only does so to catch up.
+  is_reopened = is_return and (not is_from_kitchen or progress.has_overtaken(puzzle.current))
+  if puzzle.wanted() != puzzle.crumb or @is_stale or is_reopened { resume(puzzle.wanted()) }
   if puzzle.is_link_broken { puzzle.mark_as_stand_in() }
   if puzzle.addressed is some(:homemade(homemade)) { progress.shelve(homemade.link) }
 
@@ -58,7 +81,7 @@ fn resume(crumb: Crumb) {
 }
 
 fn play(take attempt: Attempt) {
-  @is_unseen = false
+  @is_stale = false
   puzzle.reset(attempt)
   cutting.cancel_drag()
   lifting.reset()

@@ -38,6 +38,13 @@ pub fn resume(crumb: Crumb) -> Attempt { Attempt.resumed(crumb, @bin.value) }
 // A tab that was asleep hasn't heard what the others have kept.
 pub fn catch_up() { @bin.read_again() }
 
+// Whether another page has kept different cuts for this crumb, or has had more help with them.
+pub fn has_overtaken(attempt: Attempt) -> Bool {
+  catch_up()
+  kept = @bin.value.find(attempt.crumb.link()) else return false
+  kept.cuts != attempt.slices.aims() or kept.help.stars < attempt.help.stars
+}
+
 // If a save fails, what was kept before it is out of date, and mustn't come back.
 pub fn keep_cuts(attempt: Attempt) {
   changed = attempt.unfinished()
