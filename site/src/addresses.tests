@@ -1,6 +1,6 @@
 // What the page makes of the address that it's opened at.
 import test_tabs { BrowserTab, css, open_blank_tab, role }
-import ./player { Player, either_hand, piece_count }
+import ./player { Hand, Player, either_hand, piece_count }
 import ./rules/samples { line }
 
 with test_tabs
@@ -134,4 +134,39 @@ test "however it's come to, a link either opens the crumb that it names or says 
 
 test "a crumb with no value at all is a broken link too" {
   expect is_told(open_after(0, "/?crumb"))
+}
+
+fn title(tab: BrowserTab) -> List<Text> { tab.texts(css(".heading h2")) }
+
+// The address names no crumb, so this is First Bite.
+fn after_first_win(hand: Hand) -> Player {
+  player = Player.at("/", hand)
+  player.drag(line(1700, -2000, 900, 2000))
+  player.press("Stand up!")
+  player
+}
+
+test "Back from the next crumb returns to the one that was won at the bare address" {
+  set_time_limit(120s)
+  player = after_first_win(either_hand())
+  player.press("Next crumb")
+  player.tab.back()
+  expect title(player.tab) == ["First Bite"] and piece_count(player.tab) == 1
+  player.tab.forward()
+  expect title(player.tab) == ["Heavy Fruit"]
+}
+
+test "so does Back from the kitchen, but the bare address opens anew on the first unsolved crumb" {
+  set_time_limit(120s)
+  player = after_first_win(either_hand())
+  player.press("Play this one again")
+  player.drag(line(0, -3400, 0, 3400))
+  for button in ["All crumbs", "Bake your own"] { player.press(button) }
+  player.tab.back()
+  expect title(player.tab) == ["First Bite"] and piece_count(player.tab) == 2
+  player.press("Undo")
+  expect piece_count(player.tab) == 1
+  expect title(Player.at("/", player.hand).tab) == ["Heavy Fruit"]
+  player.tab.reload()
+  expect title(player.tab) == ["Heavy Fruit"]
 }
