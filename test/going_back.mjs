@@ -43,6 +43,15 @@ async function backBringsTheLatestCuts(player) {
   assert.deepEqual(await player.sees(), opened("The Harvest Loaf", 5, 1))
 }
 
+async function backReturnsToTheBareAddress(player) {
+  await player.visit("/")
+  await player.drag(1700, -2000, 900, 2000)
+  await player.press("Stand up!")
+  await player.visit("/?crumb=4821")
+  await goToCachedPage(player, -1)
+  assert.deepEqual(await player.sees(), opened("First Bite", 1, 3))
+}
+
 // The same seed always gives the same numbers, each below the limit that's asked for.
 function dice(seed) {
   return limit => (seed = seed * 48_271 % 2_147_483_647) % limit
@@ -101,6 +110,7 @@ await withChromium(async browser => {
 
   for (const hand of ["mouse", "finger"]) {
     await run("Back brings the latest cuts", hand, backBringsTheLatestCuts)
+    await run("Back returns to the bare address", hand, backReturnsToTheBareAddress)
   }
 
   for (const seed of [1, 2, 3, 4]) {

@@ -1,4 +1,5 @@
 // What the page makes of the address that it's opened at.
+import random
 import test_tabs { BrowserTab, css, open_blank_tab, role }
 import ./player { Hand, Player, either_hand, piece_count }
 import ./rules/samples { line }
@@ -20,10 +21,14 @@ fn is_in_view(tab: BrowserTab, width: Int, height: Int) -> Bool {
 }
 
 // The player has won this many crumbs, starting from the first.
+fn store_wins(tab: BrowserTab, won: Int) {
+  best = List.filled_by(won, i => "[{i + 1},3]").join(",")
+  tab.store(:local, "scores", "\{\"best\":[{best}]}")
+}
+
 pub fn open_after(won: Int, address: Str) -> BrowserTab {
   tab = open_blank_tab()
-  best = List.filled_by(won, i => "[{i + 1},3]").join(",")
-  if won > 0 { tab.store(:local, "scores", "\{\"best\":[{best}]}") }
+  if won > 0 { store_wins(tab, won) }
   tab.visit(address)
   tab
 }
@@ -169,4 +174,41 @@ test "so does Back from the kitchen, but the bare address opens anew on the firs
   expect title(Player.at("/", player.hand).tab) == ["Heavy Fruit"]
   player.tab.reload()
   expect title(player.tab) == ["Heavy Fruit"]
+}
+
+// The model is the history, with the title that each step had when it was left.
+test "Back and Forward return to what was on show, whatever has been won since" {
+  set_time_limit(180s)
+  var rng = random.new(each(0..6))
+  tab = open_after(0, each("/", "/?crumb=cake"))
+  var history: List<List<Text>> = [title(tab)], at = 0
+  for won in 1..=10 {
+    store_wins(tab, won)
+    if at > 0 and rng.chance(0.6) {
+      tab.back()
+      at -= 1
+    } else if at < history.size - 1 and rng.chance(0.4) {
+      tab.forward()
+      at += 1
+    } else {
+      // A browser makes no step for the address that it's already at.
+      address = ["/", "/?crumb=cake"][rng.below(2)]
+      if rng.chance(0.5) and tab.address() != address {
+        tab.visit(address)
+        expect tab.texts(css(".number")) == ["Crumb {won + 1} of 12"]
+      } else {
+        tab.click("All crumbs")
+        tab.click(
+          if tab.address() == "/?kitchen" { css(".jar:nth-child(12)") } else { "Bake your own" }
+        )
+      }
+
+      at += 1
+      history.truncate(at)
+      history.push(title(tab))
+    }
+
+    expect title(tab) == history[at]
+    expect is_told(tab) == (tab.address() == "/?crumb=cake")
+  }
 }
