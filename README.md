@@ -42,6 +42,7 @@ The brief leaves these to the page:
 - A win is worth three stars, or two if the balance dots were turned on, or one after a hint. The first three crumbs show their dots for free. Help is forgotten only when a crumb is started afresh, which is whenever it opens uncut.
 - The same number always gives the same crumb. If levels/links.tests fails, links that people have shared have changed. Mending two bugs did change a few: of the first 99,999, crumb 49473 was replaced, since its hints didn't win, and the villagers moved by more than a pixel in 8499 and 95581, since a known piece was pinched in two.
 - **A link that names no crumb says so.** If the address has a `crumb` that names none, such as an empty one or `?crumb=4821.` with its full stop, the first unsolved crumb opens, with a sentence at the foot of the board. That goes at the first cut or change of crumb, and only comes back if the broken link is opened again, as by Back.
+- **With no crumb in the address, the first unsolved one opens,** and so it does on a reload. Back and Forward return to the crumb that was left there, whatever has been won since. The same goes for a broken link's stand-in.
 - On any uncut crumb but the first, which shows how, the message box adds "Drag across the crumb to cut it."
 - The browser keeps the best stars for each crumb, the Homemade shelf, whether sound is on, and the cuts in unfinished crumbs.
 

@@ -50,6 +50,8 @@ async function backReturnsToTheBareAddress(player) {
   await player.visit("/?crumb=4821")
   await goToCachedPage(player, -1)
   assert.deepEqual(await player.sees(), opened("First Bite", 1, 3))
+  await player.reload()
+  assert.deepEqual(await player.sees(), opened("Heavy Fruit", 1, 3))
 }
 
 // The same seed always gives the same numbers, each below the limit that's asked for.

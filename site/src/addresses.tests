@@ -155,6 +155,7 @@ test "Back from the next crumb returns to the one that was won at the bare addre
   set_time_limit(120s)
   player = after_first_win(either_hand())
   player.press("Next crumb")
+  if each(false, true) { player.tab.reload() }
   player.tab.back()
   expect title(player.tab) == ["First Bite"] and piece_count(player.tab) == 1
   player.tab.forward()

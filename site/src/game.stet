@@ -8,6 +8,7 @@ import ./levels/catalog { Crumb }
 import ./lifting
 import ./progress
 import ./puzzle
+import ./trail
 
 // Whether the crumb in play has to be opened again before it's shown. A page that opens in the
 // kitchen has one that nobody has seen, whose cuts may since have changed in another tab.
@@ -31,6 +32,13 @@ task follow_history {
     @is_stale = true
     arrive(is_return: true)
   })
+
+  // As the page is left, the router writes its own notes over ours.
+  window.on_beforeunload(_ => note_crumb())
+}
+
+fn note_crumb() {
+  if not baking.is_open and puzzle.addressed is none { trail.note(puzzle.crumb.link()) }
 }
 
 fn arrive(is_return: Bool) {
@@ -42,6 +50,7 @@ fn arrive(is_return: Bool) {
   if puzzle.wanted() != puzzle.crumb or @is_stale or is_reopened { resume(puzzle.wanted()) }
   if puzzle.is_link_broken { puzzle.mark_as_stand_in() }
   if puzzle.addressed is some(:homemade(homemade)) { progress.shelve(homemade.link) }
+  note_crumb()
 
   // The oven's crumbs invite the player to share the address, so it has to name them.
   if puzzle.crumb is :numbered(number) and number > catalog.book_size and puzzle.addressed is none {

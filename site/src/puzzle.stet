@@ -3,6 +3,7 @@ import router
 import ./attempt { Attempt, Move }
 import ./levels/catalog { Crumb, Number }
 import ./progress
+import ./trail
 
 // The address names the crumb, so that it can be shared.
 live link = router.query("crumb")
@@ -13,10 +14,18 @@ pub fn first_unsolved() -> Crumb {
   :numbered(Number.of(progress.scores.first_unsolved()) else 1)
 }
 
-// If the address names none, play goes on where it stopped.
-pub fn wanted() -> Crumb { @addressed else first_unsolved() }
+// If the address names none, it's the one that was left there, or else play goes on where it
+// stopped.
+pub fn wanted() -> Crumb {
+  @addressed else catalog.named(trail.noted_link() else "") else first_unsolved()
+}
 
-pub var current = progress.resume(wanted())
+fn first_attempt() -> Attempt {
+  trail.forget_unless_returning()
+  progress.resume(wanted())
+}
+
+pub var current = first_attempt()
 
 // Whether to say that this crumb stands in for a broken link's. The address may have changed since.
 pub var is_stand_in = false
