@@ -1,6 +1,7 @@
 // The panel has room for its buttons on small screens.
-import test_tabs { css }
-import ./player { Player }
+import test_tabs { BrowserTab, css }
+import ./levels/homemade { the_cut }
+import ./player { Player, either_hand }
 
 with test_tabs
 
@@ -18,4 +19,40 @@ test "Undo, Redo and Clear lie left of the board on a small phone that's held si
     expect not tab.overflows_horizontally(css("html"))
       and not tab.overflows_horizontally(css(".controls"))
   }
+}
+
+// The panel is beside the board on a wide screen, and as wide as the screen on a tall one.
+fn expect_buttons_to_fit(tab: BrowserTab) {
+  for (width, height) in [
+    (480, 320), (568, 320), (640, 360), (667, 375), (740, 360), (844, 390), (700, 600), (1280, 800),
+    (320, 568), (390, 800),
+  ] {
+    tab.resize(width, height)
+    panel = tab.bounding_box(css(".controls"))
+    for button in tab.bounding_boxes(css(".heading button, .controls button, .controls input")) {
+      expect button.x >= panel.x and button.x + button.width <= panel.x + panel.width
+    }
+
+    for step in 1..=tab.count(css(".tools button")) {
+      expect not tab.overflows_horizontally(css(".tools button:nth-child({step})"))
+    }
+  }
+}
+
+test "every button fits the panel's width, whatever is on show and however small the screen" {
+  set_time_limit(120s)
+  player = Player.at("/?kitchen", either_hand())
+  tab = player.tab
+  player.drag(the_cut)
+  expect_buttons_to_fit(tab)
+  for button in ["Bake", "Hint"] { player.press(button) }
+  expect_buttons_to_fit(tab)
+  player.drag(the_cut)
+  player.press("Stand up!")
+  expect tab.is_visible("Play this one again")
+  expect_buttons_to_fit(tab)
+  tab.visit("/?crumb=20270109")
+  player.press("Stand up!")
+  expect tab.is_visible("Back to cutting")
+  expect_buttons_to_fit(tab)
 }
