@@ -44,6 +44,7 @@ The brief leaves these to the page:
 - **A link that names no crumb says so.** If the address has a `crumb` that names none, such as an empty one or `?crumb=4821.` with its full stop, the first unsolved crumb opens, with a sentence at the foot of the board. That goes at the first cut or change of crumb, and only comes back if the broken link is opened again, as by Back.
 - **With no crumb in the address, the first unsolved one opens,** and so it does on a reload. Back and Forward return to the crumb that was left there, whatever has been won since. The same goes for a broken link's stand-in.
 - On any uncut crumb but the first, which shows how, the message box adds "Drag across the crumb to cut it."
+- Every button fits within the panel's width. On a small phone that's held sideways, Undo, Redo and Clear drop their icons to do so.
 - The browser keeps the best stars for each crumb, the Homemade shelf, whether sound is on, and the cuts in unfinished crumbs.
 
 ## The rules for keeping cuts

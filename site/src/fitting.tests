@@ -43,6 +43,11 @@ test "every button fits the panel's width, whatever is on show and however small
   set_time_limit(120s)
   player = Player.at("/?kitchen", either_hand())
   tab = player.tab
+
+  // Crescent Moon has the longest word in its name.
+  for button in ["Change shape", css(".jar:nth-child(6)")] { player.press(button) }
+  expect_buttons_to_fit(tab)
+  player.press("Undo")
   player.drag(the_cut)
   expect_buttons_to_fit(tab)
   for button in ["Bake", "Hint"] { player.press(button) }
@@ -50,6 +55,9 @@ test "every button fits the panel's width, whatever is on show and however small
   player.drag(the_cut)
   player.press("Stand up!")
   expect tab.is_visible("Play this one again")
+  expect_buttons_to_fit(tab)
+  player.press("Play this one again")
+  expect tab.count(css(".heading .lit")) == 1
   expect_buttons_to_fit(tab)
   tab.visit("/?crumb=20270109")
   player.press("Stand up!")

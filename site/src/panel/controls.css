@@ -6,7 +6,13 @@
   padding: 1rem 1.5rem 1.5rem;
 }
 
-.tools { display: grid; grid-auto-flow: column; grid-auto-columns: 1fr; gap: 0.5rem }
+.tools { container-type: inline-size; display: grid; grid-auto-flow: column; grid-auto-columns: minmax(0, 1fr); gap: 0.5rem }
+
+/* A narrow panel has room for their words, but not for their icons too. */
+@container (width < 17rem) {
+  .tools button { padding-inline: 0 }
+  .tools button > :global(svg) { display: none }
+}
 
 .news {
   display: grid;

@@ -32,6 +32,10 @@ h2 { font: 700 1.6rem / 1.2 var(--font-heading); overflow-wrap: anywhere; white-
 .shape { display: flex; align-items: center; justify-content: space-between; gap: 0.5rem; margin-top: 0.3rem }
 .shape > button, .remark > :global(button) { flex: none }
 
+/* In a narrow panel the words wrap, and if that isn't enough, the button goes below them. */
+.place, .shape, .remark { flex-wrap: wrap }
+.number, .shape > p, .remark > p { flex: 1; max-width: max-content }
+
 @media (max-width: 860px) and (orientation: portrait), (max-height: 520px) {
   .heading { padding: 0.6rem 1rem }
   .masthead { align-items: center; margin-top: -0.4rem; padding-bottom: 0 }
@@ -43,5 +47,6 @@ h2 { font: 700 1.6rem / 1.2 var(--font-heading); overflow-wrap: anywhere; white-
 }
 
 @media (max-height: 520px) {
+  .shape { row-gap: 0.9rem }
   .shape > button { align-self: end; margin-top: -0.8rem }
 }
