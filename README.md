@@ -81,7 +81,9 @@ The brief leaves these to the page:
 - **Someone who decodes a homemade link can read its answer.** The link has to carry the cuts, since they place the villagers and are the hints. It isn't encrypted.
 - A new stroke can't begin on the picked cut's grips, which reach at least 12 pixels for a mouse and 18 for a finger. Tap elsewhere first.
 - A grip or a filling follows the smallest movement, so a tap that slips on one moves it by that much.
-- Reloading an uncut crumb starts it afresh, so someone who remembers a hint can then win three stars.
+- Two hints in one line, as in a homemade cross, need a stroke each while they're on show.
+- Reloading an uncut crumb starts it afresh, so someone who remembers a hint can then win three stars. Leaving it for another crumb or page forgets its help in just the same way.
+- Kept cuts that can't be read may cost every crumb its cuts, and not just their own.
 - A browser that's killed can lose its last minute of saves, and a crumb then has the cuts from before that.
 - If the browser refuses even to forget one crumb's cuts, every crumb's are dropped, so that none come back out of date.
 - A piece's neck has no least width. Any width holds, even one that's too thin to see.
@@ -173,6 +175,7 @@ The code checks each of these every time, and the proof is that the rules can't 
 | kitchen/ | The draft and each change to it, with their claims. It has no vars or views |
 | attempt | One try at one crumb, with the claims about cuts, picking, help and stars. It has no vars either, and its lemma is in proofs/ |
 | puzzle, cutting, lifting, baking and game | The page's state, each built on those before it |
+| trail | The note in the browser's history of which crumb a bare address had on show |
 | scene/ | The SVG picture and its animation |
 | panel/ | The words and buttons beside it |
 
