@@ -29,7 +29,7 @@ The brief leaves these to the page:
 - A raisin weighs eight times as much as bread, and a hole weighs nothing. A cut through a raisin gives each piece its share.
 - A head is the round hood that's drawn, and its edge counts. A bearer is under the piece that covers the middle of their head.
 - A stroke cuts each piece that it goes more than halfway across, or else the one that it goes furthest into. The cut always reaches that piece's edges. One that would only take off a speck isn't made.
-- **Every cut that a stroke makes lies along that stroke,** or the hint that it follows, to within about three pixels. Where a stroke only goes over a cut, keeping within about four pixels of it, it cuts nothing. A stroke that cuts nothing is no step for Undo.
+- **Every cut that a stroke makes lies along that stroke,** or the hint that it follows, to within about three pixels. Where a stroke only goes over a cut, keeping within about four pixels of it, it cuts nothing. The exception is a piece with a thin neck against that cut, which a stroke parts if it stops right at the neck, as a hint may. A stroke that cuts nothing is no step for Undo.
 - **A stroke that follows a hint on show is made as that hint,** just as if it had been drawn exactly from start to end, and it's shown that way during the drag. It follows a hint if both of its ends are within a grip's reach of the hint's endless line, and it runs beside more than half of the hint, in either direction. Of several, it follows the one whose line is nearest to its farther end, and the earlier on a tie. Hidden hints draw nothing toward them, and grips, the arrow keys and C are never drawn toward any.
 - A piece is all in one part. A cut that would graze a hole or an edge, and so pinch a piece in two, is slid aside by up to about three pixels. If that doesn't help, it isn't made.
 - **A drag moves a cut only if that cut was picked first.** Only the picked cut shows grips, and every other drag draws, wherever it begins.
@@ -73,7 +73,7 @@ The brief leaves these to the page:
 - The name is plain text of up to 40 code points. Anything past the fortieth is cut off, spaces at its ends are dropped, and a blank one means "A Homemade Crumb".
 - **Bake needs a fair puzzle,** and until then the kitchen gives the first reason that applies. There have to be two pieces. Each head's middle has to be on its own piece, 300 from every edge and 570 from every raisin's middle. And it has to pass every other check that levels get, with no hint that would be taken for another.
 - A homemade crumb plays as crumb 4 does, with the baker's cuts as its hints. Next crumb opens the first unsolved numbered one.
-- **Its link carries the whole crumb,** in at most 500 letters, digits, hyphens and underscores. One that's cut short, has a character changed or describes anything that the kitchen wouldn't bake names no crumb. It's never read as a number. As with any broken link, if the stand-in is one of the oven's, the address then names that. If the pinned link in levels/homemade.tests fails, links that people have shared have changed. One kind has: a link no longer opens if one of its cuts runs within about four pixels of an earlier one from end to end, since a stroke along that hint cuts nothing. Such a cut can only have parted a neck as thin as that.
+- **Its link carries the whole crumb,** in at most 500 letters, digits, hyphens and underscores. One that's cut short, has a character changed or describes anything that the kitchen wouldn't bake names no crumb. It's never read as a number. As with any broken link, if the stand-in is one of the oven's, the address then names that. If the pinned link in levels/homemade.tests fails, links that people have shared have changed. One rare kind has. A link no longer opens if one of its hints only goes over an earlier cut, and tracing it would cut well past its own ends, since such a stroke now cuts nothing. That takes a cut made within four pixels of another, beside a neck as thin as that.
 - The Homemade shelf has the last twelve different links that were opened in this browser, latest first. Stars belong to the link, so the same cuts under another name start with none. They outlast the shelf, and don't count toward the 36.
 
 ## Limits

@@ -53,6 +53,14 @@ test "a crumb keeps its link, and the link keeps its crumb" {
   expect Homemade.bake(bun()) == crumb
 }
 
+// Its two cuts are in line, and graze the gingerbread man's neck. Tracing the first runs on past
+// there, so the second hint lies over that cut.
+test "so does one whose hint parts a thin neck beside an earlier cut" {
+  link = "chAQoAAn_yCH__A3_8ZH_58XIIfwN8ZXnxf_xqf_nugASaf_XsfGp57oSbdew83f4d6c0"
+  crumb = Homemade.open(link) else panic("it doesn't open")
+  expect crumb.bearers == [Point(-2771, -1057), Point(-136, -2674), Point(210, 620)]
+}
+
 test "the largest crumb that there can be fits in a link" {
   crumb = Homemade.bake(designed(twelve_raisins, six_strokes, "🍞".repeat(40))) else panic("unfair")
   expect crumb.link.size <= 500 and stand_at(crumb.bearers, seven_places)

@@ -16,6 +16,9 @@ const sidesteps = [1, -1, 2, -2, 4, -4, 8, -8, 16, -16, 32, -32]
 // No cut ends further than this from its stroke's line, which allows for a sidestep and rounding.
 const widest_stray = 36
 
+// A stroke whose ends are this near to a cut's, between them, runs from end to end of it.
+const widest_drift = 4 * corner_spacing
+
 // A chord's ends are rounded, so one that's shorter than this can point well away from its stroke.
 const shortest_true_cut = 250
 
@@ -244,8 +247,10 @@ fn is_on_stroke(cut: Edge, stroke: Edge) -> Bool {
 }
 
 // Whether the part of the stroke that's beside this cut only goes over an earlier one. A stroke
-// that crosses the earlier cut doesn't, even if it parts a thin neck there.
+// that crosses the earlier cut doesn't, even if it parts a thin neck there. Nor does one that runs
+// from end to end of this cut, as a hint does that stops at such a neck.
 fn goes_over(stroke: Edge, cut: Edge, earlier: Edge) -> Bool {
+  if drift(cut, stroke) <= widest_drift { return false }
   across = stroke.side(earlier.to) - stroke.side(earlier.from)
   along = stroke.along(earlier.to) - stroke.along(earlier.from)
   3 * across.abs() < along.abs() and [cut.from, cut.to].all(end => {
