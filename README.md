@@ -154,7 +154,7 @@ The code checks each of these every time, and the proof is that the rules can't 
 ## What's only tested
 
 - **A raisin's share of a piece.** Generated pieces are compared with a model that weighs a row at a time, and has an inside test of its own. There are also sums done by hand, a model that weighs grains, and a weighing of the shapes that the page draws.
-- **The rest of the geometry:** that a stroke does cut what it crosses, that going over a cut changes nothing, that each hole stays with the piece around it, and that pieces don't overlap. A cut ends at a corner of the outline, so its ends can bend by about four pixels.
+- **The rest of the geometry:** that a stroke does cut what it crosses, that going over a cut changes nothing, that a moved cut lands where it's put, that each hole stays with the piece around it, and that pieces don't overlap. A cut ends at a corner of the outline, so its ends can bend by about four pixels.
 - **That a later cut keeps its side of a moved one,** and goes on meeting it. Generated boards are slid and swung, and the piece on each cut's own side is found by sampling.
 - **That C parts villagers.** It checks each cut before making it. That it finds one is tested on generated boards.
 - **That levels do get made, and can be won by hand.** Every handmade crumb is won with a shaky copy of its cuts, and in a browser by tracing its hints, with a mouse and with a finger. Ten of the oven's are traced there too, and eight are followed with a shaky hand. A few hundred of the oven's are made, and solved with strokes in either direction.

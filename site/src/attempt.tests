@@ -1,6 +1,7 @@
 import json
 import random
 import ./rules/gesture { Part }
+import ./rules/knife { Aim }
 import ./rules/samples { line }
 
 const across = Move.drag(Gesture { path: line(-4000, 900, 4000, 900) })
@@ -200,4 +201,16 @@ test "after any moves, what's saved brings back the same pieces, and only in tha
   back = Attempt.resumed(attempt.crumb, saved)
   expect back.slices == attempt.slices and not back.can_undo() and not back.can_redo()
   expect Attempt.resumed(:numbered(crumb % 12 + 1), saved).slices.cuts.is_empty()
+}
+
+// An earlier version kept these. All but the first have lines too short for a stroke to leave now.
+test "cuts that are already kept come back, whatever stroke made them" {
+  cuts = [
+    Aim(line(-3430, -822, 3348, 1296)),
+    Aim { line: line(-3179, -743, -3142, -732), stretch: line(-3162, -738, 3372, 1205) },
+    Aim { line: line(1117, 598, 1126, 601), stretch: line(-638, 13, 1149, 609) },
+    Aim { line: line(2920, 1163, 2947, 1171), stretch: line(-3460, -727, 2977, 1180) },
+  ]
+  bin = BreadBin { crumbs: [Unfinished { link: "1", cuts, checksum: 747_928_819, help: :unaided }] }
+  expect Attempt.resumed(:numbered(1), bin).slices.aims() == cuts
 }
