@@ -1,5 +1,6 @@
 import json
 import random
+import ./levels/examples { Handmade }
 import ./rules/gesture { Part }
 import ./rules/knife { Aim }
 import ./rules/samples { line }
@@ -87,7 +88,6 @@ test "a win is for this crumb, and is worth what its help allows" {
   expect attempt.win() is none
 }
 
-type Handmade = Int where 1 <= it <= catalog.book_size
 type Adjustment = slide | nudge | remove
 
 fn draw(edit attempt: Attempt, path: Edge) { attempt.make(:drag(Gesture { path })) }

@@ -1,6 +1,6 @@
 // The kitchen, by mouse and by finger.
-import test_tabs { BrowserTab, css, open_tab }
-import ./levels/homemade { bun_name, six_strokes, stand_at, the_cut }
+import test_tabs { css, open_tab }
+import ./levels/examples { bun_name, six_strokes, stand_at, upright_cut }
 import ./player { Hand, Player, bearers, cuts, either_hand, news, piece_count, shows_grips }
 import ./rules/samples { line }
 
@@ -20,7 +20,7 @@ test "the kitchen starts with one villager, and a cut makes two and can be baked
   player = baker(either_hand())
   tab = player.tab
   expect stand_at(bearers(tab), [(42, 3)]) and news(tab) == [uncut] and tab.is_disabled("Bake")
-  player.hold([the_cut.from, the_cut.to])
+  player.hold([upright_cut.from, upright_cut.to])
   expect stand_at(bearers(tab), [(-1517, -73), (1590, 77)])
   player.let_go()
   shown = bearers(tab)
@@ -34,7 +34,7 @@ test "the kitchen starts with one villager, and a cut makes two and can be baked
 test "the knife picks a cut, slides it, and takes it back off the edge" {
   player = baker(either_hand())
   tab = player.tab
-  player.drag(the_cut)
+  player.drag(upright_cut)
   player.tap(0, -1200)
   expect shows_grips(tab, 0)
   player.drag(line(0, 0, 3200, 0))
@@ -65,11 +65,11 @@ test "the name is cut off at forty code points" {
 test "the draft outlasts baking and playing, but not a reload, and bakes afresh each time" {
   player = baker(:mouse)
   tab = player.tab
-  player.drag(the_cut)
+  player.drag(upright_cut)
   tab.type("Name", bun_name)
   player.press("Bake")
   player.press("Hint")
-  player.drag(the_cut)
+  player.drag(upright_cut)
   tab.back()
   expect piece_count(tab) == 2 and tab.value("Name") == bun_name
   player.press("Bake")
@@ -87,7 +87,7 @@ test "a crumb that was being played is left as it was by a visit to the kitchen"
   player.press("All crumbs")
   player.press("Bake your own")
   for key in ["h", "d", "s"] { tab.press(key) }
-  player.drag(the_cut)
+  player.drag(upright_cut)
   if each(true, false) {
     tab.back()
   } else {
@@ -108,7 +108,7 @@ test "leaving the kitchen abandons a drag, and what it last refused is forgotten
   tab.forward()
   expect news(tab) == [uncut]
   player.press("Knife")
-  player.hold([the_cut.from, the_cut.to])
+  player.hold([upright_cut.from, upright_cut.to])
   tab.back()
   player.let_go()
   tab.forward()

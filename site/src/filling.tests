@@ -1,10 +1,11 @@
 // Adding and moving fillings, by mouse and by finger.
 import test_tabs { BrowserTab, css }
 import ./baking { baker, ready, uncut }
-import ./kitchen/loaf { short_cuts }
-import ./levels/homemade { bun_name, seven_places, six_strokes, stand_at, the_cut, twelve_raisins }
+import ./levels/examples {
+  bun_name, seven_places, short_cuts, six_strokes, stand_at, twelve_raisins, upright_cut,
+}
 import ./player { Player, bearers, cuts, either_hand, expect_in_view, news, piece_count, position }
-import ./rules/plane { Edge, Point }
+import ./rules/plane { Point }
 import ./rules/samples { line }
 
 with test_tabs
@@ -21,7 +22,7 @@ pub fn add(player: Player, tool: Str, x: Int, y: Int) {
 }
 
 pub fn make_the_bun(player: Player) {
-  player.drag(the_cut)
+  player.drag(upright_cut)
   add(player, "Raisin", -2500, -900)
   expect stand_at(bearers(player.tab), [(-1638, -174), (1590, 77)])
   add(player, "Large hole", 2400, -500)
@@ -75,7 +76,7 @@ test "another shape starts empty and uncut, with its own dough, and one Undo bri
   expect bearers(tab) == before and fillings(tab) == places
   player.press("Redo")
   player.press("Knife")
-  player.drag(the_cut)
+  player.drag(upright_cut)
   shape = tab.attribute(css("#surface .dough"), "d")
   player.press("Bake")
   expect tab.attribute(css("#surface .dough"), "d") == shape
@@ -94,7 +95,7 @@ test "a friend who opens the link gets the crumb that the kitchen showed" {
   expect friend.tab.texts(css("h2")) == [bun_name] and bearers(friend.tab) == shown
   expect friend.tab.attribute(css("#surface .raisin"), "d") == raisin
     and piece_count(friend.tab) == 1
-  friend.drag(the_cut)
+  friend.drag(upright_cut)
   friend.press("Stand up!")
   expect news(friend.tab) == ["Every crumb is home!", "Three stars, for needing no help."]
 }
@@ -126,7 +127,7 @@ test "a villager over a hole or by a raisin is named and marked, but a hole on t
   set_time_limit(120s)
   player = baker(either_hand())
   tab = player.tab
-  player.drag(the_cut)
+  player.drag(upright_cut)
   add(player, "Large hole", 1700, 100)
   expect news(tab) == ["Pip has no room to stand."] and tab.is_disabled("Bake")
   expect stand_at([position(tab, ".cramped")], [(1575, 74)])

@@ -1,6 +1,6 @@
 // The panel has room for its buttons on small screens.
 import test_tabs { BrowserTab, css }
-import ./levels/homemade { the_cut }
+import ./levels/examples { upright_cut }
 import ./player { Player, either_hand }
 
 with test_tabs
@@ -48,11 +48,11 @@ test "every button fits the panel's width, whatever is on show and however small
   for button in ["Change shape", css(".jar:nth-child(6)")] { player.press(button) }
   expect_buttons_to_fit(tab)
   player.press("Undo")
-  player.drag(the_cut)
+  player.drag(upright_cut)
   expect_buttons_to_fit(tab)
   for button in ["Bake", "Hint"] { player.press(button) }
   expect_buttons_to_fit(tab)
-  player.drag(the_cut)
+  player.drag(upright_cut)
   player.press("Stand up!")
   expect tab.is_visible("Play this one again")
   expect_buttons_to_fit(tab)

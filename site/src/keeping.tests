@@ -1,16 +1,16 @@
 // Kept cuts, when another tab changes them or the browser's storage goes wrong.
 import test_tabs
 import ./addresses { open_after }
-import ./levels/homemade { the_cut }
+import ./levels/examples { toast_cut, upright_cut }
 import ./player { Player, drag, news, outlines, piece_count }
-import ./returning { choose, toast_cut, worth }
+import ./returning { choose, worth }
 import ./rules/samples { line }
 
 with test_tabs
 
 test "with one crumb in two tabs, the latest change is kept, and neither board changes" {
   (first, second) = (Player(:mouse, 4), Player(:mouse, 4))
-  first.drag(the_cut)
+  first.drag(upright_cut)
   upright = outlines(first.tab)
   expect upright.size == 2 and piece_count(second.tab) == 1
   second.drag(toast_cut)
@@ -27,7 +27,7 @@ test "with one crumb in two tabs, the latest change is kept, and neither board c
 
 test "a win in one tab leaves the other's board, and two crumbs in two tabs are both kept" {
   players = [Player(:mouse, 4), Player(:mouse, 4), Player(:mouse, 5)]
-  for i, cut in [toast_cut, the_cut, the_cut] { players[i].drag(cut) }
+  for i, cut in [toast_cut, upright_cut, upright_cut] { players[i].drag(cut) }
   players[0].press("Stand up!")
   expect piece_count(players[1].tab) == 2
   for player in players { player.tab.reload() }
@@ -38,7 +38,7 @@ test "once it's won, the pantry opens a crumb with another tab's cuts, but Play 
   (first, second) = (Player(:mouse, 4), Player(:mouse, 4))
   first.drag(toast_cut)
   first.press("Stand up!")
-  second.drag(the_cut)
+  second.drag(upright_cut)
   is_chosen = each(true, false)
   if is_chosen { choose(first, 4) } else { first.press("Play this one again") }
   expect piece_count(first.tab) == if is_chosen { 2 } else { 1 }
@@ -47,7 +47,7 @@ test "once it's won, the pantry opens a crumb with another tab's cuts, but Play 
 test "a tab that was asleep during another's change still opens the crumb with it" {
   player = Player(:mouse, 4)
   tab = player.tab
-  player.drag(the_cut)
+  player.drag(upright_cut)
   (upright, saved) = (outlines(tab), tab.stored(:local, "cuts"))
   player.drag(toast_cut)
   choose(player, 5)
@@ -60,7 +60,7 @@ test "a tab that was asleep during another's change still opens the crumb with i
 
 test "so does a tab that began in the kitchen, with no crumb on show" {
   (baker, player) = (Player.at("/?kitchen", :mouse), Player(:mouse, 1))
-  player.drag(the_cut)
+  player.drag(upright_cut)
   choose(baker, 1)
   expect piece_count(baker.tab) == 2 and outlines(baker.tab) == outlines(player.tab)
 }
@@ -70,7 +70,7 @@ test "if what was kept is nonsense, the crumb opens uncut with no complaint, and
   tab = open_after(2, "/?crumb=4")
   tab.set_reduced_motion(true)
   uncut = tab.screen()
-  drag(tab, the_cut)
+  drag(tab, upright_cut)
   upright = outlines(tab)
   saved = tab.stored(:local, "cuts") else panic("nothing was kept")
   for nonsense in [
@@ -88,7 +88,7 @@ test "if what was kept is nonsense, the crumb opens uncut with no complaint, and
 
   tab.store(:local, "cuts", "nonsense")
   tab.reload()
-  drag(tab, the_cut)
+  drag(tab, upright_cut)
   tab.reload()
   expect outlines(tab) == upright
   tab.click("Clear")
@@ -105,7 +105,7 @@ test "a change that the browser won't keep never brings back what was kept befor
   player.drag(toast_cut)
   tab.set_storage_full(true)
   button = each(none, some("Hint"), some("Clear"), some("Stand up!"))
-  if button is some(label) { player.press(label) } else { player.drag(the_cut) }
+  if button is some(label) { player.press(label) } else { player.drag(upright_cut) }
   tab.reload()
   expect piece_count(tab) == 1
 }
@@ -113,7 +113,7 @@ test "a change that the browser won't keep never brings back what was kept befor
 test "while the browser is full, cutting goes on with no complaint, and is kept once there's room" {
   (player, usual) = (Player(:mouse, 4), Player.at("/?crumb=4", :mouse, browser: "another"))
   player.tab.set_storage_full(true)
-  for cutter in [player, usual] { cutter.drag(the_cut) }
+  for cutter in [player, usual] { cutter.drag(upright_cut) }
   expect player.tab.screen() == usual.tab.screen()
   player.tab.set_storage_full(false)
   for cutter in [player, usual] { cutter.drag(toast_cut) }
@@ -123,7 +123,7 @@ test "while the browser is full, cutting goes on with no complaint, and is kept 
 
 test "Back from one address to another of the same crumb opens it as a reload would" {
   player = Player.at("/", :mouse)
-  player.drag(the_cut)
+  player.drag(upright_cut)
   choose(player, 1)
   other = Player(:mouse, 1)
   other.drag(toast_cut)
@@ -137,7 +137,7 @@ test "Back from the kitchen finds the crumb as it was, unless another tab has ke
   set_time_limit(120s)
   (change, pieces, stars) = each(("none", 2, 3), ("cut", 4, 3), ("hint", 2, 1))
   player = Player(:mouse, 4)
-  player.drag(the_cut)
+  player.drag(upright_cut)
   for button in ["All crumbs", "Bake your own"] { player.press(button) }
   other = Player(:mouse, 4)
   if change == "cut" { other.drag(toast_cut) }

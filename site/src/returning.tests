@@ -1,13 +1,11 @@
 // Coming back to a crumb that was left unfinished.
 import test_tabs { BrowserTab, css }
 import ./baking { baker }
-import ./levels/homemade { the_cut, written }
+import ./levels/examples { toast_cut, upright_cut, written }
 import ./player { Player, either_hand, knob_count, news, outlines, piece_count }
 import ./rules/samples { line }
 
 with test_tabs
-
-pub const toast_cut = line(-2623, -698, 2671, 1618)
 
 pub fn choose(player: Player, number: Int) {
   player.press("All crumbs")
@@ -67,7 +65,7 @@ test "each crumb has its own cuts, by the pantry, by Back and by a link" {
   loaf = outlines(tab)
   choose(player, 4)
   expect tab.texts(css("h2")) == ["Cold Toast"] and piece_count(tab) == 1
-  player.drag(the_cut)
+  player.drag(upright_cut)
   toast = outlines(tab)
   tab.back()
   expect loaf.size == 3 and outlines(tab) == loaf and has_no_steps(tab)
@@ -82,12 +80,12 @@ test "each crumb has its own cuts, by the pantry, by Back and by a link" {
 test "Next crumb has its cuts too, and so does one that's come to by another address" {
   player = Player(:mouse, 1)
   tab = player.tab
-  player.drag(the_cut)
+  player.drag(upright_cut)
   first = outlines(tab)
   tab.visit(each("/", "/?crumb=001", "/?crumb=cake"))
   expect first.size == 2 and outlines(tab) == first
   tab.visit("/?crumb=5")
-  player.drag(the_cut)
+  player.drag(upright_cut)
   fifth = outlines(tab)
   choose(player, 4)
   player.drag(toast_cut)
@@ -101,13 +99,13 @@ test "nothing is kept of a cut that's undone, cleared, not let go or won with" {
   player = Player(either_hand(), 4)
   tab = player.tab
   for button in ["Undo", "Clear"] {
-    player.drag(the_cut)
+    player.drag(upright_cut)
     player.press(button)
     tab.reload()
     expect piece_count(tab) == 1
   }
 
-  player.hold([the_cut.from, the_cut.to])
+  player.hold([upright_cut.from, upright_cut.to])
   expect piece_count(tab) == 2
   tab.reload()
   player.let_go()
@@ -135,12 +133,12 @@ test "a homemade crumb's cuts belong to its link, and Bake forgets them" {
   set_time_limit(120s)
   player = baker(:mouse)
   tab = player.tab
-  player.drag(the_cut)
+  player.drag(upright_cut)
   player.press("Bake")
   player.drag(line(800, -3400, 800, 3400))
   second = Player.at(tab.address(), :mouse).tab
   expect piece_count(second) == 2 and outlines(second) == outlines(tab)
-  for other in ["1", written([], [the_cut], "Another")] {
+  for other in ["1", written([], [upright_cut], "Another")] {
     second.visit("/?crumb={other}")
     expect piece_count(second) == 1
   }
@@ -167,7 +165,7 @@ test "the twenty-first crumb to be cut pushes out the first, even if that's been
     }
 
     tab.visit("/?crumb={number}")
-    player.drag(the_cut)
+    player.drag(upright_cut)
     left[number] = outlines(tab)
   }
 

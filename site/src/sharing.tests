@@ -1,13 +1,13 @@
 // Playing a crumb that someone else has baked.
 import test_tabs { BrowserTab, css, open_tab, role }
 import ./addresses { is_told, open_after }
-import ./levels/design { large_hole, raisin }
-import ./levels/homemade {
-  Homemade, bun_link, bun_name, seven_places, six_strokes, stand_at, the_cut, twelve_raisins,
+import ./levels/examples {
+  bun_name, large_hole, raisin, seven_places, six_strokes, stand_at, twelve_raisins, upright_cut,
   written,
 }
+import ./levels/homemade { Homemade, bun_link }
 import ./panel/sharing { Copier }
-import ./player { Player, bearers, either_hand, expect_in_view, lift, news, piece_count }
+import ./player { Player, bearers, either_hand, expect_in_view, news, piece_count }
 import ./rules/plane { Point }
 
 with test_tabs
@@ -39,7 +39,7 @@ test "any uncut crumb but the first says how to cut it, in view on a phone" {
     tab.visit("/?crumb={link}")
     expect tab.texts(tip) == ["Drag across the crumb to cut it."]
     expect_in_view(tab, ".news small, .main", 390, 800)
-    player.drag(the_cut)
+    player.drag(upright_cut)
     expect tab.texts(tip) == ["To adjust a cut, click or tap it."]
     player.press("Clear")
     expect tab.texts(tip) == ["Drag across the crumb to cut it."]
@@ -52,7 +52,7 @@ test "it's worth what its help allows, and then the first unsolved crumb is next
   player = Player.at("/?crumb={bun_link}", either_hand())
   tab = player.tab
   player.press(help)
-  player.drag(the_cut)
+  player.drag(upright_cut)
   player.press("Stand up!")
   expect news(tab)[0] == "Every crumb is home!" and tab.count(css(".news .lit")) == stars
   player.press("Next crumb")
@@ -64,14 +64,14 @@ test "it's worth what its help allows, and then the first unsolved crumb is next
 }
 
 test "a win leaves the stars of numbered crumbs and of other links alone" {
-  player = Player.at("/?crumb={written([], [the_cut], "One")}", :mouse)
+  player = Player.at("/?crumb={written([], [upright_cut], "One")}", :mouse)
   (tab, saved) = (player.tab, `{"best":[[1,2],[2,1],[4,3]]}`)
   tab.store(:local, "scores", saved)
-  player.drag(the_cut)
+  player.drag(upright_cut)
   player.press("Stand up!")
   player.press("Next crumb")
   expect tab.texts(css(".number")) == ["Crumb 3 of 12"] and tab.stored(:local, "scores") == saved
-  tab.visit("/?crumb={written([], [the_cut], "Two")}")
+  tab.visit("/?crumb={written([], [upright_cut], "Two")}")
   expect tab.texts(css("h2")) == ["Two"] and tab.count(css(".heading .lit")) == 0
 }
 
@@ -102,7 +102,7 @@ test "a damaged link, or one that the kitchen wouldn't bake, opens the first cru
     "{bun_link}.",
     "{bun_link}%F0%9F%8D%9E",
     bun_link.repeat(100),
-    written([large_hole(1700, 100)], [the_cut]),
+    written([large_hole(1700, 100)], [upright_cut]),
     written(twelve_raisins + [raisin(-800, -500)], six_strokes),
   )
   tab = open_after(0, "/?crumb={link}")
@@ -110,14 +110,14 @@ test "a damaged link, or one that the kitchen wouldn't bake, opens the first cru
   expect shelf(tab).is_empty()
 }
 
-fn loaf(number: Int) -> Text { "/?crumb={written([], [the_cut], "Loaf {number}")}" }
+fn loaf(number: Int) -> Text { "/?crumb={written([], [upright_cut], "Loaf {number}")}" }
 
 test "the shelf has the last twelve links, and stars outlast it" {
   set_time_limit(120s)
   player = Player.at("/?crumb={bun_link}", :mouse)
   tab = player.tab
   tab.store(:local, "scores", `{"best":[[1,2]]}`)
-  player.drag(the_cut)
+  player.drag(upright_cut)
   player.press("Stand up!")
   for number in 1..=12 { tab.visit(loaf(number)) }
   loaves = List.filled_by(12, i => ("Loaf {12 - i}", 0))
@@ -139,7 +139,7 @@ test "the shelf has the last twelve links, and stars outlast it" {
 test "two tabs share the shelf, and neither loses the other's win" {
   players = [Player.at(loaf(1), :mouse), Player.at(loaf(2), :mouse)]
   players[0].press("Hint")
-  for player in players { player.drag(the_cut) }
+  for player in players { player.drag(upright_cut) }
   for player in players { player.press("Stand up!") }
   for player in players { expect shelf(player.tab) == [("Loaf 2", 3), ("Loaf 1", 1)] }
 }

@@ -1,7 +1,7 @@
 // Sliding a cut that later ones end on, in one long drag.
 import test_tabs { BrowserTab }
 import ./baking { baker }
-import ./levels/homemade { the_cut }
+import ./levels/examples { upright_cut }
 import ./player { Player, cuts, either_hand, news, outlines, piece_count }
 import ./rules/plane { Point }
 import ./rules/samples { line }
@@ -27,7 +27,7 @@ test "both arms of a cross follow its upright, in play and in the kitchen" {
   set_time_limit(120s)
   (is_kitchen, x) = each((false, 1600), (false, -1600), (true, 2000))
   player = if is_kitchen { baker(either_hand()) } else { Player(either_hand(), 4) }
-  player.drag(the_cut)
+  player.drag(upright_cut)
   player.drag(line(-4200, 0, 4200, 0))
   begin_slide(player, x)
   expect piece_count(player.tab) == 4
@@ -39,7 +39,7 @@ test "a right arm stays on the right" {
   set_time_limit(120s)
   player = Player(either_hand(), 4)
   tab = player.tab
-  player.drag(the_cut)
+  player.drag(upright_cut)
   player.drag(line(0, 0, 4200, 0))
   begin_slide(player, 1600)
   player.let_go()

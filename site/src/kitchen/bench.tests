@@ -1,7 +1,6 @@
 import random
-import ../levels/design { raisin }
-import ../levels/homemade { six_strokes, somewhere, the_cut, twelve_raisins }
-import ../rules/samples { line }
+import ../levels/examples { raisin, six_strokes, twelve_raisins, upright_cut }
+import ../rules/samples { anywhere, line }
 
 fn stroke(path: Edge) -> Change { :drag(Gesture { path }) }
 
@@ -31,14 +30,14 @@ test "a thirteenth filling is refused as that, whether or not there's room for i
 }
 
 test "Clear keeps the fillings, and so does choosing the shape that's already chosen" {
-  var bench = after([:add(raisin(3000, 0)), stroke(the_cut), :choose_shape(0)])
+  var bench = after([:add(raisin(3000, 0)), stroke(upright_cut), :choose_shape(0)])
   expect bench.loaf.slices.cuts.size == 1
   bench.make(:clear)
   expect bench.loaf.slices.cuts.is_empty() and bench.loaf.fillings == [raisin(3000, 0)]
 }
 
 test "an arrow key stops a cut or a filling at the edge" {
-  var bench = after([:add(raisin(0, 0)), stroke(the_cut)])
+  var bench = after([:add(raisin(0, 0)), stroke(upright_cut)])
   for _ in 0..30 {
     bench.make(:nudge_cut(Grip { cut: 0, part: :middle }, Point(-200, 0)))
     bench.make(:nudge_filling(0, Point(200, 0)))
@@ -67,7 +66,7 @@ type Step =
 type Steps = List<Step> where it.size <= 16
 
 fn change_for(step: Step, loaf: Loaf, edit rng: random.Rng) -> Change? {
-  (point, shift) = (somewhere(edit rng, 2600), somewhere(edit rng, 2000))
+  (point, shift) = (anywhere(edit rng, 2600), anywhere(edit rng, 2000))
   (has_cut, has_filling) = (loaf.slices.cuts.size > 0, loaf.fillings.size > 0)
   grip = Grip { cut: 0, part: :middle }
   match step {

@@ -1,9 +1,12 @@
 import random
-import ../levels/design { Kind, large_hole, raisin, small_hole }
-import ../levels/homemade { bun_link, bun_name, six_strokes, somewhere, stand_at, the_cut }
+import ../levels/design { Kind }
+import ../levels/examples {
+  bun_name, hole_by_the_rim, large_hole, raisin, short_cuts, small_hole, stand_at, upright_cut,
+}
+import ../levels/homemade { bun_link }
 import ../rules/gesture { Gesture, Grip, Part, drawn }
 import ../rules/plane { Edge }
-import ../rules/samples { line }
+import ../rules/samples { anywhere, line }
 import ../rules/verdict { is_win, judge_all }
 
 fn dragged(loaf: Loaf, gesture: Gesture) -> Loaf {
@@ -19,8 +22,8 @@ pub fn made(strokes: [Edge], fillings: [Filling] = [], shape: Shape = 0) -> Loaf
 
 test "the villagers follow the cuts and the fillings" {
   expect stand_at(Loaf(0).bearers(), [(42, 3)]) and Loaf(0).flaw() == :uncut
-  expect stand_at(made([the_cut]).bearers(), [(-1517, -73), (1590, 77)])
-  bun = made([the_cut], [raisin(-2500, -900), large_hole(2400, -500)])
+  expect stand_at(made([upright_cut]).bearers(), [(-1517, -73), (1590, 77)])
+  bun = made([upright_cut], [raisin(-2500, -900), large_hole(2400, -500)])
   expect stand_at(bun.bearers(), [(-1638, -174), (1482, 154)]) and bun.flaw() is none
   expect stand_at(bun.with_filling_moved(0, Point(2500, 1900)).bearers(), [
     (-1428, -3), (1386, 215),
@@ -45,16 +48,12 @@ test "a press takes the filling that it's on, or the nearest within reach" {
 }
 
 test "the first villager with no room is the flaw" {
-  expect made([the_cut], [large_hole(1700, 100)]).flaw() == :cramped(0)
-  expect made([the_cut], [raisin(-1500, 0)]).flaw() == :cramped(1)
-  expect made([the_cut], [raisin(-1500, 0), large_hole(1700, 100)]).flaw() == :cramped(0)
+  expect made([upright_cut], [large_hole(1700, 100)]).flaw() == :cramped(0)
+  expect made([upright_cut], [raisin(-1500, 0)]).flaw() == :cramped(1)
+  expect made([upright_cut], [raisin(-1500, 0), large_hole(1700, 100)]).flaw() == :cramped(0)
   expect made([line(3200, -3400, 3200, 3400)]).flaw() == :cramped(0)
-  expect made([the_cut], [small_hole(0, 1000)]).flaw() is none
+  expect made([upright_cut], [small_hole(0, 1000)]).flaw() is none
 }
-
-// The hole is opened by the first cut, and the second only has the wall beside it to go through.
-pub const short_cuts: List<Edge> = [line(-4200, -1100, 4200, -1100), line(0, -1700, 0, -3400)]
-pub const hole_by_the_rim = large_hole(0, -1600)
 
 test "a cut that's too short to draw can't be traced" {
   loaf = made(short_cuts, [hole_by_the_rim])
@@ -63,7 +62,7 @@ test "a cut that's too short to draw can't be traced" {
 }
 
 test "a cut that stopped at another runs on to it again when a hole has come and gone" {
-  loaf = made([the_cut, line(100, 0, 4200, 0)])
+  loaf = made([upright_cut, line(100, 0, 4200, 0)])
   holed = loaf.with_fillings([large_hole(0, 0)])
   expect holed.slices.cuts[1].from.distance(Point(750, 0)) <= 5
   expect holed.without_filling(0).slices.cuts == loaf.slices.cuts
@@ -71,10 +70,10 @@ test "a cut that stopped at another runs on to it again when a hole has come and
 
 pub fn random_change(edit rng: random.Rng, loaf: Loaf) -> Loaf {
   (fillings, cuts) = (loaf.fillings, loaf.slices.cuts)
-  shift = somewhere(edit rng, 600)
+  shift = anywhere(edit rng, 600)
   match rng.below(4) {
     0 => loaf.with_fillings(
-      fillings + [Filling { kind: Kind.all[rng.below(3)], center: somewhere(edit rng, 2800) }]
+      fillings + [Filling { kind: Kind.all[rng.below(3)], center: anywhere(edit rng, 2800) }]
     )
     1 if fillings.size > 0 => loaf.with_filling_moved(rng.below(fillings.size), shift)
     2 if cuts.size > 0 => {
@@ -82,7 +81,7 @@ pub fn random_change(edit rng: random.Rng, loaf: Loaf) -> Loaf {
       dragged(loaf, Gesture { path: Edge(Point(0, 0), shift), grip })
     }
     else =>
-      dragged(loaf, Gesture { path: Edge(somewhere(edit rng, 1200), somewhere(edit rng, 9000)) })
+      dragged(loaf, Gesture { path: Edge(anywhere(edit rng, 1200), anywhere(edit rng, 9000)) })
   }
 }
 

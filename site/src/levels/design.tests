@@ -1,6 +1,4 @@
-pub fn raisin(x: Int, y: Int) -> Filling { Filling { kind: :raisin, center: Point(x, y) } }
-pub fn small_hole(x: Int, y: Int) -> Filling { Filling { kind: :small_hole, center: Point(x, y) } }
-pub fn large_hole(x: Int, y: Int) -> Filling { Filling { kind: :large_hole, center: Point(x, y) } }
+import ./examples { large_hole, raisin, small_hole }
 
 fn fit_a_square(fillings: [Filling]) -> Bool {
   do_all_fit(fillings, Ring([Point(0, 0), Point(9000, 0), Point(9000, 9000), Point(0, 9000)]))

@@ -1,46 +1,16 @@
 import random
 import ../rules/gesture { drawn }
 import ../rules/knife { Aim, farthest }
-import ../rules/samples { line }
-import ./design { Filling, Kind, Shape, large_hole, raisin, small_hole }
+import ../rules/samples { anywhere, line }
+import ./design { Filling, Kind, Shape }
+import ./examples {
+  bun_name, designed, large_hole, raisin, seven_places, six_strokes, small_hole, stand_at,
+  twelve_raisins, upright_cut,
+}
 import ./seal { damaged }
 
-pub const the_cut = line(0, -3400, 0, 3400)
-pub const bun_name = "Nan's <b>Bun</b> & crusts 🍞"
-
-pub const six_strokes: List<Edge> = [
-  line(-1800, -3400, -1800, 3400), line(600, -3400, 600, 3400), line(2200, -3400, 2200, 3400),
-  line(-4200, 0, -1900, 0), line(-1700, 0, 500, 0), line(700, 0, 2100, 0),
-]
-
-pub const twelve_raisins: List<Filling> = [
-  raisin(-2700, -100), raisin(-1800, -1400), raisin(-1500, 100), raisin(-1200, 1800),
-  raisin(-800, -2000), raisin(-200, 200), raisin(500, -400), raisin(600, -1500), raisin(600, 1400),
-  raisin(1500, 200), raisin(2400, -1100), raisin(2600, 1000),
-]
-
-pub const seven_places: List<(Int, Int)> = [
-  (2691, 54), (-2467, -845), (-560, -1261), (1230, -1077), (-2482, 761), (-637, 1069), (1316, 953),
-]
-
-// Whether there's one bearer within 15 of each place, and no others.
-pub fn stand_at(bearers: [Point], places: [(Int, Int)]) -> Bool {
-  bearers.size == places.size
-    and places.all(((x, y)) => bearers.count(bearer => bearer.distance(Point(x, y)) <= 15) == 1)
-}
-
-fn designed(fillings: [Filling], strokes: [Edge], name: Str = "", shape: Shape = 0) -> Design {
-  plain = Design { shape, fillings, name }
-  Design { ..plain, cuts: drawn(plain.recipe().uncut(), strokes).aims() }
-}
-
-// A well-formed link, whether or not the crumb is fair.
-pub fn written(fillings: [Filling], strokes: [Edge], name: Str = "") -> Text {
-  link_to(designed(fillings, strokes, name)) else panic("it's too large to write")
-}
-
 fn bun() -> Design {
-  designed([raisin(-2500, -900), large_hole(2400, -500)], [the_cut], bun_name)
+  designed([raisin(-2500, -900), large_hole(2400, -500)], [upright_cut], bun_name)
 }
 
 // If this has to change, then so have links that people have shared.
@@ -75,22 +45,22 @@ fn opens(design: Design) -> Bool {
 }
 
 test "a well-formed link doesn't open if the kitchen wouldn't bake it" {
-  expect opens(designed([small_hole(0, 1000)], [the_cut]))
-    and opens(designed([raisin(3000, 0)], [the_cut]))
+  expect opens(designed([small_hole(0, 1000)], [upright_cut]))
+    and opens(designed([raisin(3000, 0)], [upright_cut]))
   expect not opens(designed([], []))
   expect not opens(designed([], six_strokes + [line(2300, 0, 4200, 0)]))
   expect not opens(designed(twelve_raisins + [raisin(-800, -500)], six_strokes))
-  expect not opens(designed([large_hole(1700, 100)], [the_cut]))
-  expect not opens(designed([raisin(-1500, 0)], [the_cut]))
-  expect not opens(designed([raisin(3200, 0)], [the_cut]))
-  expect not opens(designed([raisin(-2500, -900), raisin(-1700, -900)], [the_cut]))
+  expect not opens(designed([large_hole(1700, 100)], [upright_cut]))
+  expect not opens(designed([raisin(-1500, 0)], [upright_cut]))
+  expect not opens(designed([raisin(3200, 0)], [upright_cut]))
+  expect not opens(designed([raisin(-2500, -900), raisin(-1700, -900)], [upright_cut]))
   for name in ["a".repeat(41), " ", "Bun ", "two\nlines"] {
     expect not opens(Design { ..bun(), name })
   }
 
   cut = bun().cuts[0]
   for cuts in [
-    [Aim(the_cut)][..],
+    [Aim(upright_cut)][..],
     [cut, cut][..],
     [Aim { ..cut, line: line(0, 0, 0, 0) }][..],
     [Aim { ..cut, line: line(0, -1_000_000, 0, 1_000_000) }][..],
@@ -102,10 +72,6 @@ test "a well-formed link doesn't open if the kitchen wouldn't bake it" {
 expect can_tell_apart([line(0, 0, 900, 0), line(900, 0, 1800, 0), line(0, 1, 900, 1)])
 expect not can_tell_apart([line(0, 0, 900, 0), line(0, 0, 1000, 0)])
 
-pub fn somewhere(edit rng: random.Rng, reach: Int = 3600) -> Point {
-  Point(rng.between(-reach, reach), rng.between(-reach, reach))
-}
-
 test "whoever wrote a link, it's turned away or else is won by its hints" (
   shape: Shape,
   seed: Int,
@@ -114,14 +80,15 @@ test "whoever wrote a link, it's turned away or else is won by its hints" (
   var rng = random.new(seed)
   fillings = List.filled_by(rng.below(3), _ => Filling {
     kind: Kind.all[rng.below(3)],
-    center: somewhere(edit rng, 2200),
+    center: anywhere(edit rng, 2200),
   })
 
-  strokes = List.filled_by(rng.between(1, 3), _ => Edge(somewhere(edit rng), somewhere(edit rng)))
+  strokes =
+    List.filled_by(rng.between(1, 3), _ => Edge(anywhere(edit rng, 3600), anywhere(edit rng, 3600)))
   var design = designed(fillings, strokes, shape: shape)
   for edit cut in design.cuts {
     if rng.chance(0.2) {
-      cut.line.to = somewhere(edit rng, [1, 4000, farthest][rng.below(3)])
+      cut.line.to = anywhere(edit rng, [1, 4000, farthest][rng.below(3)])
     }
   }
 
@@ -134,7 +101,8 @@ test "whoever wrote a link, it's turned away or else is won by its hints" (
 test "bytes that were tampered with, and then sealed again, never panic" (seed: Int) {
   set_time_limit(120s)
   var rng = random.new(seed)
-  honest = designed([large_hole(0, 0), raisin(2600, 1000)], [the_cut, line(-4200, 0, -100, 0)], "a")
+  honest =
+    designed([large_hole(0, 0), raisin(2600, 1000)], [upright_cut, line(-4200, 0, -100, 0)], "a")
   var bytes = pack(honest) else panic("it's too large to write")
   for _ in 0..rng.between(1, 3) { bytes[rng.below(bytes.size)] = u8(rng.below(256)) }
   level = Homemade.open(seal(bytes))?.recipe.bake() else return

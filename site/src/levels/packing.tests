@@ -1,5 +1,5 @@
 import ../rules/samples { line }
-import ./design { raisin }
+import ./examples { raisin }
 
 test "a design is written as it always was" {
   cut = Aim { line: line(0, -1, 1, 65_536), stretch: line(-2, 2, 256, -256) }

@@ -1,12 +1,12 @@
 // What becomes of the later cuts that end on one that's slid or swung.
-import random { Rng }
-import ../levels/book
+import random
+import ../levels/catalog
+import ../levels/examples { Handmade }
 import ./gesture { Gesture, Grip, Part, drawn }
 import ./piece { Piece }
 import ./plane { Edge, Point }
-import ./samples { circle, line, slab }
+import ./samples { anywhere, circle, line, slab, through }
 import ./slices { Slices }
-import ./strokes { Handmade, anywhere, through }
 
 // It's none if the cut was moved off the crumb.
 fn moved(slices: Slices, cut: Int, part: Part, shift: Point) -> Slices? {
@@ -48,7 +48,7 @@ test "however far a cut moves, one that ended on it stays on its own side if the
   set_time_limit(120s)
   var rng = random.new(seed)
   strokes = List.filled_by(4, _ => Edge(anywhere(edit rng, 4000), anywhere(edit rng, 4000)))
-  before = drawn(book.recipes[crumb].uncut(), strokes)
+  before = drawn(catalog.recipe(crumb).uncut(), strokes)
   for cut in 0..min(before.cuts.size, 3) {
     after = moved(before, cut, part, anywhere(edit rng, 3000)) else continue
     for later in before.aims()[cut + 1..] {
@@ -75,7 +75,7 @@ test "with nothing in between, the arms of a cross or a T go on meeting the cut 
 ) {
   set_time_limit(120s)
   var rng = random.new(seed)
-  (crumb, hub) = (book.recipes[if is_toast { 3 } else { 0 }].uncut(), anywhere(edit rng, 1000))
+  (crumb, hub) = (catalog.recipe(if is_toast { 4 } else { 1 }).uncut(), anywhere(edit rng, 1000))
   (upright, across) = (through(edit rng, hub), through(edit rng, hub))
   before = drawn(crumb, [upright, if is_cross { across } else { Edge(hub, across.to) }])
   after = moved(before, 0, part, anywhere(edit rng, 2500)) else return

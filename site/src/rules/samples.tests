@@ -1,4 +1,7 @@
-// Shapes for the tests, whose areas and balance points are easy to work out by hand.
+// Shapes for the tests, whose areas and balance points are easy to work out by hand, and ways to
+// choose points on them.
+import math { pi }
+import random { Rng }
 import ./piece { Piece }
 import ./plane { Edge, Point }
 import ./shapes { Oval, whole_piece }
@@ -19,4 +22,27 @@ pub fn horseshoe(holes: [Oval] = []) -> Piece {
   left = [Point(0, 3000), Point(0, 0), Point(1000, 0), Point(1000, 2000)]
   right = [Point(2000, 2000), Point(2000, 0), Point(3000, 0), Point(3000, 3000)]
   whole_piece(left[..] + right[..], holes)
+}
+
+pub const holey_horseshoe = horseshoe([circle(500, 1000, 250), circle(1500, 2500, 300)])
+
+// A coarse grid over the horseshoe makes strokes run through corners and along edges and earlier
+// cuts, where mistakes are likeliest. The nudge gives the near misses.
+type GridLine = Int where 0 <= it <= 14
+type Nudge = Int where -60 <= it <= 60
+pub data Spot { column: GridLine, row: GridLine, nudge: Nudge }
+
+// It's no further than `spread` from the grid.
+pub fn Spot.point(self, spread: Int = 60) -> Point {
+  Point(@column * 250 - 250 + @nudge % (spread + 1), @row * 250 - 250)
+}
+
+pub fn anywhere(edit rng: Rng, spread: Int) -> Point {
+  Point(rng.between(-spread, spread), rng.between(-spread, spread))
+}
+
+// A stroke that goes right across the board, through this point.
+pub fn through(edit rng: Rng, point: Point) -> Edge {
+  angle = 2.0 * pi * rng.float()
+  Edge(point.toward(angle, -9000.0), point.toward(angle, 9000.0))
 }

@@ -1,6 +1,6 @@
 import ./balance { balance_point, raisin_density }
 import ./model { expect_covered_as_by_rows, expect_in_one_part, expect_weighed_as_by_rows }
-import ./samples { circle, horseshoe, line, slab }
+import ./samples { Spot, circle, holey_horseshoe, horseshoe, line, slab }
 import ./shapes { Oval }
 
 const down_the_middle = line(2000, -100, 2000, 2100)
@@ -53,15 +53,6 @@ test "nor does a cut that touches a hole, or the bite that an earlier cut left o
   expect_clean_cut(before, each(stroke, stroke.reversed()).slid(each(-1, 0, 1)))
 }
 
-// A coarse grid makes strokes run through corners and along edges and earlier cuts, where mistakes
-// are likeliest. The nudge gives the near misses.
-type Step = Int where 0 <= it <= 14
-type Nudge = Int where -60 <= it <= 60
-data Spot { column: Step, row: Step, nudge: Nudge }
-
-fn Spot.point(self) -> Point { Point(@column * 250 - 250 + @nudge, @row * 250 - 250) }
-
-const holey_horseshoe = horseshoe([circle(500, 1000, 250), circle(1500, 2500, 300)])
 const raisins = [circle(2500, 700, 330), circle(600, 2300, 280)]
 
 fn cut_by(strokes: [(Spot, Spot)]) -> Slices {

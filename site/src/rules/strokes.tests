@@ -1,23 +1,11 @@
 // Strokes on the handmade crumbs, whose rough outlines and slanted cuts leave nothing exact.
-import math { pi }
 import random { Rng }
-import ../levels/book
+import ../levels/catalog
+import ../levels/examples { Handmade }
 import ./gesture { Gesture, drawn }
-import ./plane { Edge, Point }
-import ./samples { circle, line, slab }
+import ./plane { Edge }
+import ./samples { anywhere, circle, line, slab, through }
 import ./slices { Slices }
-
-pub type Handmade = Int where 0 <= it < book.recipes.size
-
-pub fn anywhere(edit rng: Rng, spread: Int) -> Point {
-  Point(rng.between(-spread, spread), rng.between(-spread, spread))
-}
-
-// A stroke that goes right across the board, through this point.
-pub fn through(edit rng: Rng, point: Point) -> Edge {
-  angle = 2.0 * pi * rng.float()
-  Edge(point.toward(angle, -9000.0), point.toward(angle, 9000.0))
-}
 
 pub fn after_stroke(slices: Slices, path: Edge) -> Slices {
   (Gesture { path }).applied_to(slices).slices
@@ -25,7 +13,7 @@ pub fn after_stroke(slices: Slices, path: Edge) -> Slices {
 
 fn cut_at_random(edit rng: Rng, crumb: Handmade) -> Slices {
   strokes = List.filled_by(4, _ => Edge(anywhere(edit rng, 4000), anywhere(edit rng, 4000)))
-  drawn(book.recipes[crumb].uncut(), strokes)
+  drawn(catalog.recipe(crumb).uncut(), strokes)
 }
 
 // Each end is up to two pixels off each way.
@@ -53,7 +41,7 @@ test "strokes through one point only cut along their own lines, and cut all that
   seed: Int,
 ) {
   set_time_limit(120s)
-  var rng = random.new(seed), slices = Slices(book.recipes[crumb].uncut(), [])
+  var rng = random.new(seed), slices = Slices(catalog.recipe(crumb).uncut(), [])
   hub = anywhere(edit rng, 1500)
   for _ in 0..4 {
     stroke = through(edit rng, hub)

@@ -1,15 +1,6 @@
 import ./gesture { Gesture, Grip, Part }
 import ./plane { Coordinate, Edge, Point }
-import ./samples { circle, horseshoe, line, slab }
-
-const holey_horseshoe = horseshoe([circle(500, 1000, 250), circle(1500, 2500, 300)])
-
-// A coarse grid makes strokes run through corners, and along edges and earlier cuts.
-type Step = Int where 0 <= it <= 14
-type Nudge = Int where -2 <= it <= 2
-data Spot { column: Step, row: Step, nudge: Nudge }
-
-fn Spot.point(self) -> Point { Point(@column * 250 - 250 + @nudge, @row * 250 - 250) }
+import ./samples { Spot, circle, holey_horseshoe, line, slab }
 
 fn expect_to_come_back(slices: Slices) {
   expected = if slices.cuts.is_empty() { none } else { some(copy slices) }
@@ -23,14 +14,17 @@ test "cuts come back just as they were, however they were drawn and adjusted" (
   set_time_limit(120s)
   var slices = Slices(holey_horseshoe, [])
   for (from, to) in strokes {
-    slices = (Gesture { path: Edge(from.point(), to.point()) }).applied_to(slices).slices
+    slices =
+      (Gesture { path: Edge(from.point(spread: 2), to.point(spread: 2)) }).applied_to(slices).slices
   }
 
   expect_to_come_back(slices)
   for (which, part, to) in adjustments {
     if slices.cuts.is_empty() { return }
     grip = Grip { cut: Int(which) % slices.cuts.size, part }
-    slices = (Gesture { path: Edge(Point(1500, 1500), to.point()), grip }).applied_to(slices).slices
+    slices = (Gesture { path: Edge(Point(1500, 1500), to.point(spread: 2)), grip }).applied_to(
+      slices
+    ).slices
     expect_to_come_back(slices)
   }
 }
