@@ -1,37 +1,11 @@
 // What the page makes of the address that it's opened at.
 import random
-import test_tabs { BrowserTab, css, open_blank_tab, role }
-import ./player { Hand, Player, either_hand, piece_count }
+import test_tabs { css, open_blank_tab }
+import ./page_tests/helpers/player { Hand, Player, either_hand, open_after_wins, store_wins }
+import ./page_tests/helpers/screen { expect_in_view, is_told, is_told_nothing, piece_count, title }
 import ./rules/samples { line }
 
 with test_tabs
-
-pub fn is_told(tab: BrowserTab) -> Bool {
-  tab.texts(role(:alert)) == ["That link doesn't name a crumb, so here's another."]
-}
-
-fn is_told_nothing(tab: BrowserTab) -> Bool { not tab.has_text(css("body"), "That link") }
-
-fn is_in_view(tab: BrowserTab, width: Int, height: Int) -> Bool {
-  box = tab.bounding_box(role(:alert))
-  box.x >= 0.0
-    and box.x + box.width <= F64(width)
-    and box.y >= 0.0
-    and box.y + box.height <= F64(height)
-}
-
-// The player has won this many crumbs, starting from the first.
-fn store_wins(tab: BrowserTab, won: Int) {
-  best = List.filled_by(won, i => "[{i + 1},3]").join(",")
-  tab.store(:local, "scores", "\{\"best\":[{best}]}")
-}
-
-pub fn open_after(won: Int, address: Str) -> BrowserTab {
-  tab = open_blank_tab()
-  if won > 0 { store_wins(tab, won) }
-  tab.visit(address)
-  tab
-}
 
 test "a link that names no crumb opens the first, and says so in view" {
   set_time_limit(120s)
@@ -41,7 +15,8 @@ test "a link that names no crumb opens the first, and says so in view" {
   for crumb in ["4821.", "100000000", "0", "abc", ""] {
     tab.visit("/?crumb={crumb}")
     expect tab.texts(css(".number")) == ["Crumb 1 of 12"]
-    expect is_told(tab) and is_in_view(tab, width, height)
+    expect is_told(tab)
+    expect_in_view(tab, ".notice", width, height)
   }
 }
 
@@ -53,7 +28,7 @@ test "a link that names a crumb says nothing, and nor does one that has no crumb
     ("/", "Crumb 1 of 12"),
     ("/?crumbs=cake", "Crumb 1 of 12"),
   )
-  tab = open_after(0, address)
+  tab = open_after_wins(0, address)
   expect tab.texts(css(".number")) == [number] and is_told_nothing(tab)
 }
 
@@ -76,10 +51,11 @@ test "the sentence goes at the first cut, without moving the board, and Undo doe
 test "the sentence outlasts the address being mended, and goes with a change of crumb" {
   set_time_limit(120s)
   (width, height) = each((1280, 800), (390, 800), (844, 390), (375, 667))
-  tab = open_after(12, "/?crumb=4821.")
+  tab = open_after_wins(12, "/?crumb=4821.")
   tab.resize(width, height)
   expect tab.texts(css(".number")) == ["Crumb no. 13"] and tab.address().ends_with("?crumb=13")
-  expect is_told(tab) and is_in_view(tab, width, height)
+  expect is_told(tab)
+  expect_in_view(tab, ".notice", width, height)
   tab.click("All crumbs")
   tab.click(css(".jar:nth-child(2)"))
   expect tab.texts(css(".number")) == ["Crumb 2 of 12"] and is_told_nothing(tab)
@@ -118,7 +94,7 @@ test "however it's come to, a link either opens the crumb that it names or says 
   has_won_the_book: Bool,
 ) {
   set_time_limit(120s)
-  tab = open_after(
+  tab = open_after_wins(
     if has_won_the_book { 12 } else { 0 },
     "/?crumb={prefix.written}{digit}{suffix.written}",
   )
@@ -138,10 +114,8 @@ test "however it's come to, a link either opens the crumb that it names or says 
 }
 
 test "a crumb with no value at all is a broken link too" {
-  expect is_told(open_after(0, "/?crumb"))
+  expect is_told(open_after_wins(0, "/?crumb"))
 }
-
-fn title(tab: BrowserTab) -> List<Text> { tab.texts(css(".heading h2")) }
 
 // The address names no crumb, so this is First Bite.
 fn after_first_win(hand: Hand) -> Player {
@@ -167,7 +141,7 @@ test "so does Back from the kitchen, but the bare address opens anew on the firs
   player = after_first_win(either_hand())
   player.press("Play this one again")
   player.drag(line(0, -3400, 0, 3400))
-  for button in ["All crumbs", "Bake your own"] { player.press(button) }
+  player.go_to_kitchen()
   player.tab.back()
   expect title(player.tab) == ["First Bite"] and piece_count(player.tab) == 2
   player.press("Undo")
@@ -181,7 +155,7 @@ test "so does Back from the kitchen, but the bare address opens anew on the firs
 test "Back and Forward return to what was on show, whatever has been won since" {
   set_time_limit(180s)
   var rng = random.new(each(0..6))
-  tab = open_after(0, each("/", "/?crumb=cake"))
+  tab = open_after_wins(0, each("/", "/?crumb=cake"))
   var history: List<List<Text>> = [title(tab)], at = 0
   for won in 1..=10 {
     store_wins(tab, won)

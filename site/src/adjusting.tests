@@ -1,6 +1,7 @@
 // Moving or removing one cut, when another only just clears a corner of the crumb.
 import test_tabs { BrowserTab }
-import ./player { Player, cuts }
+import ./page_tests/helpers/player { Player }
+import ./page_tests/helpers/screen { cuts }
 import ./rules/plane { Edge }
 import ./rules/samples { line }
 

@@ -1,26 +1,21 @@
 // The kitchen, by mouse and by finger.
 import test_tabs { css, open_tab }
 import ./levels/examples { bun_name, six_strokes, stand_at, upright_cut }
-import ./player { Hand, Player, bearers, cuts, either_hand, news, piece_count, shows_grips }
+import ./page_tests/helpers/player { Player, either_hand }
+import ./page_tests/helpers/screen {
+  bearers, cuts, needs_a_cut, news, piece_count, ready, shows_grips, worth,
+}
 import ./rules/samples { line }
 
 with test_tabs
 
-pub const uncut = "Cut it into at least two pieces."
-pub const ready = "It's ready to bake!"
-
-pub fn baker(hand: Hand) -> Player {
-  player = Player.at("/", hand)
-  player.press("All crumbs")
-  player.press("Bake your own")
-  player
-}
-
 test "the kitchen starts with one villager, and a cut makes two and can be baked" {
-  player = baker(either_hand())
+  player = Player.in_kitchen(either_hand())
   tab = player.tab
-  expect stand_at(bearers(tab), [(42, 3)]) and news(tab) == [uncut] and tab.is_disabled("Bake")
-  player.hold([upright_cut.from, upright_cut.to])
+  expect stand_at(bearers(tab), [(42, 3)])
+    and news(tab) == [needs_a_cut]
+    and tab.is_disabled("Bake")
+  player.begin_drag(upright_cut)
   expect stand_at(bearers(tab), [(-1517, -73), (1590, 77)])
   player.let_go()
   shown = bearers(tab)
@@ -32,7 +27,7 @@ test "the kitchen starts with one villager, and a cut makes two and can be baked
 }
 
 test "the knife picks a cut, slides it, and takes it back off the edge" {
-  player = baker(either_hand())
+  player = Player.in_kitchen(either_hand())
   tab = player.tab
   player.drag(upright_cut)
   player.tap(0, -1200)
@@ -41,13 +36,13 @@ test "the knife picks a cut, slides it, and takes it back off the edge" {
   expect news(tab) == ["Pip has no room to stand."] and tab.is_disabled("Bake")
   expect tab.texts(css(".cramped .name")) == ["Pip"] and tab.count(css(".alarm")) == 1
   player.drag(line(3200, 0, 4500, 0))
-  expect news(tab) == [uncut]
+  expect news(tab) == [needs_a_cut]
   for _ in 0..2 { player.press("Undo") }
   expect stand_at(bearers(tab), [(-1517, -73), (1590, 77)]) and tab.count(css(".alarm")) == 0
 }
 
 test "an eighth piece is refused, and is no step to undo" {
-  player = baker(:mouse)
+  player = Player.in_kitchen(:mouse)
   for stroke in six_strokes { player.drag(stroke) }
   before = cuts(player.tab)
   player.drag(line(2300, 0, 4200, 0))
@@ -63,7 +58,7 @@ test "the name is cut off at forty code points" {
 }
 
 test "the draft outlasts baking and playing, but not a reload, and bakes afresh each time" {
-  player = baker(:mouse)
+  player = Player.in_kitchen(:mouse)
   tab = player.tab
   player.drag(upright_cut)
   tab.type("Name", bun_name)
@@ -73,10 +68,10 @@ test "the draft outlasts baking and playing, but not a reload, and bakes afresh 
   tab.back()
   expect piece_count(tab) == 2 and tab.value("Name") == bun_name
   player.press("Bake")
-  expect piece_count(tab) == 1 and tab.count(css(".worth .lit")) == 3
+  expect piece_count(tab) == 1 and worth(tab) == 3
   tab.back()
   tab.reload()
-  expect piece_count(tab) == 1 and tab.value("Name") == "" and news(tab) == [uncut]
+  expect piece_count(tab) == 1 and tab.value("Name") == "" and news(tab) == [needs_a_cut]
 }
 
 test "a crumb that was being played is left as it was by a visit to the kitchen" {
@@ -84,33 +79,27 @@ test "a crumb that was being played is left as it was by a visit to the kitchen"
   tab = player.tab
   player.drag(line(1000, -3400, 1000, 3400))
   before = cuts(tab)
-  player.press("All crumbs")
-  player.press("Bake your own")
+  player.go_to_kitchen()
   for key in ["h", "d", "s"] { tab.press(key) }
   player.drag(upright_cut)
-  if each(true, false) {
-    tab.back()
-  } else {
-    player.press("All crumbs")
-    player.press(css(".jar:nth-child(5)"))
-  }
+  if each(true, false) { tab.back() } else { player.choose(5) }
 
-  expect cuts(tab) == before and tab.count(css(".worth .lit")) == 3
+  expect cuts(tab) == before and worth(tab) == 3
 }
 
 test "leaving the kitchen abandons a drag, and what it last refused is forgotten" {
-  player = baker(:mouse)
+  player = Player.in_kitchen(:mouse)
   tab = player.tab
   player.press("Raisin")
   player.tap(3200, 0)
   expect news(tab).size == 2
   tab.back()
   tab.forward()
-  expect news(tab) == [uncut]
+  expect news(tab) == [needs_a_cut]
   player.press("Knife")
-  player.hold([upright_cut.from, upright_cut.to])
+  player.begin_drag(upright_cut)
   tab.back()
   player.let_go()
   tab.forward()
-  expect news(tab) == [uncut] and tab.is_disabled("Undo")
+  expect news(tab) == [needs_a_cut] and tab.is_disabled("Undo")
 }

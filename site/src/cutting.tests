@@ -1,5 +1,6 @@
-import test_tabs { css, open_blank_tab, open_tab }
-import ./player { begin_drag, board, click_at, drag, piece_count, point_to, position }
+import test_tabs { open_blank_tab }
+import ./page_tests/helpers/player { Player }
+import ./page_tests/helpers/screen { board, piece_count, position }
 import ./rules/samples { line }
 
 with test_tabs
@@ -7,35 +8,39 @@ with test_tabs
 const downward = line(0, -3200, 0, 3200)
 
 test "a drag cuts the crumb where it's drawn, and shows the cut before it's let go" {
-  tab = open_tab("/")
-  begin_drag(tab, line(1000, -3200, 1000, 3200))
+  player = Player.watching("/")
+  tab = player.tab
+  player.begin_drag(line(1000, -3200, 1000, 3200))
   expect piece_count(tab) == 2 and tab.is_disabled("Undo")
-  tab.pointer_up()
+  player.let_go()
   expect (position(tab, ".grip-start").x - 1000).abs() <= 10
   expect (position(tab, ".grip-end").x - 1000).abs() <= 10
 }
 
 test "a click, or a drag that misses, makes no cut and nothing to undo" {
-  tab = open_tab("/")
+  player = Player.watching("/")
+  tab = player.tab
   tab.click(board)
-  drag(tab, line(-4000, -3500, 4000, -3500))
+  player.drag(line(-4000, -3500, 4000, -3500))
   expect piece_count(tab) == 1 and tab.is_disabled("Undo") and tab.is_disabled("Clear")
 }
 
 test "the middle grip slides a cut, and sliding it off the crumb removes it" {
-  tab = open_tab("/")
-  drag(tab, downward)
-  click_at(tab, 0, 1000)
-  drag(tab, line(0, 100, -1500, 100))
+  player = Player.watching("/")
+  tab = player.tab
+  player.drag(downward)
+  player.tap(0, 1000)
+  player.drag(line(0, 100, -1500, 100))
   expect piece_count(tab) == 2 and (position(tab, ".grip-middle").x + 1500).abs() <= 15
-  drag(tab, line(-1500, 0, -4300, 0))
+  player.drag(line(-1500, 0, -4300, 0))
   expect piece_count(tab) == 1
 }
 
 test "Undo, Redo and Clear each take one step" {
-  tab = open_tab("/")
-  drag(tab, downward)
-  drag(tab, line(-4000, 900, 4000, 900))
+  player = Player.watching("/")
+  tab = player.tab
+  player.drag(downward)
+  player.drag(line(-4000, 900, 4000, 900))
   expect piece_count(tab) == 4
   tab.click("Undo")
   expect piece_count(tab) == 2
@@ -46,10 +51,16 @@ test "Undo, Redo and Clear each take one step" {
   expect piece_count(tab) == 4
 }
 
-test "a touch that's canceled cuts nothing, and a second finger is ignored" {
+// The player has a mouse, and the test's own fingers come and go beside it.
+fn with_touch_screen() -> Player {
   tab = open_blank_tab()
   tab.add_touch_screen()
   tab.visit("/")
+  Player { tab, hand: :mouse }
+}
+
+test "a touch that's canceled cuts nothing, and a second finger is ignored" {
+  tab = with_touch_screen().tab
   (x, top, bottom) = (0.0, -3000.0, 3000.0)
   tab.finger_down(board, x, top)
   tab.finger_move(board, x, bottom)
@@ -69,30 +80,28 @@ test "a touch that's canceled cuts nothing, and a second finger is ignored" {
 
 // A browser cancels a touch that it takes for the palm of a hand that holds a pen.
 test "a touch that's canceled doesn't end another pointer's stroke" {
-  tab = open_blank_tab()
-  tab.add_touch_screen()
-  tab.visit("/")
-  begin_drag(tab, downward)
+  player = with_touch_screen()
+  tab = player.tab
+  player.begin_drag(downward)
   tab.finger_down(board, 2000.0, 2000.0)
   tab.cancel_touch()
-  tab.pointer_up()
+  player.let_go()
   expect piece_count(tab) == 2
 }
 
 test "nothing that another pointer does changes a stroke or a slide" {
   (is_slide, has_moved, is_canceled) = (each(true, false), each(true, false), each(true, false))
-  tab = open_blank_tab()
-  tab.add_touch_screen()
-  tab.visit("/")
+  player = with_touch_screen()
+  tab = player.tab
   if is_slide {
-    drag(tab, downward)
-    click_at(tab, 0, 1000)
+    player.drag(downward)
+    player.tap(0, 1000)
   }
 
-  begin_drag(tab, if is_slide { line(0, 100, 1000, 100) } else { line(1000, -3200, 1000, 3200) })
+  player.begin_drag(if is_slide { line(0, 100, 1000, 100) } else { line(1000, -3200, 1000, 3200) })
   tab.finger_down(board, -2000.0, -3000.0)
   if has_moved { tab.finger_move(board, -2000.0, 3000.0) }
   if is_canceled { tab.cancel_touch() } else { tab.finger_up() }
-  tab.pointer_up()
+  player.let_go()
   expect piece_count(tab) == 2 and (position(tab, ".grip-middle").x - 1000).abs() <= 15
 }

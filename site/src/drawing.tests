@@ -1,7 +1,8 @@
 // Checks that what's weighed is what's shown, by weighing the picture itself.
 import test_tabs { BrowserTab, css, open_tab }
-import ./player { drag, position }
-import ./rules/plane { Point, rounded }
+import ./page_tests/helpers/player { Player }
+import ./page_tests/helpers/screen { position }
+import ./rules/plane { rounded }
 import ./rules/samples { line }
 
 with test_tabs
@@ -42,10 +43,11 @@ test "the dot is the balance point of the crumb, hole and raisins that are drawn
 }
 
 test "the pieces that are drawn add up to the crumb that was drawn" {
-  tab = open_tab("/?crumb=9")
+  player = Player.watching("/?crumb=9")
+  tab = player.tab
   whole = weigh(tab, ".piece").0
-  drag(tab, line(-4400, -1500, 4400, 2000))
-  drag(tab, line(-200, -3600, 300, 0))
+  player.drag(line(-4400, -1500, 4400, 2000))
+  player.drag(line(-200, -3600, 300, 0))
   expect tab.count(css(".piece")) == 3
   expect [0, 1, 2].sum(i => weigh(tab, "#load-{i} .piece").0) == whole
 }
@@ -56,11 +58,12 @@ test "a hood is as wide as the circle that a piece has to balance in" {
 }
 
 test "a phone shows the board and the main button together, and cuts where it's touched" {
-  tab = open_tab("/")
+  player = Player.watching("/")
+  tab = player.tab
   tab.resize(375, 667)
   expect not tab.overflows_horizontally(css("html"))
   button = tab.bounding_box("Stand up!")
   expect button.y + button.height <= 667.0
-  drag(tab, line(-4000, 1000, 4000, 1000))
+  player.drag(line(-4000, 1000, 4000, 1000))
   expect (position(tab, ".grip-middle").y - 1000).abs() <= 30
 }

@@ -1,31 +1,22 @@
 // Adding and moving fillings, by mouse and by finger.
-import test_tabs { BrowserTab, css }
-import ./baking { baker, ready, uncut }
+import test_tabs { css }
 import ./levels/examples {
   bun_name, seven_places, short_cuts, six_strokes, stand_at, twelve_raisins, upright_cut,
 }
-import ./player { Player, bearers, cuts, either_hand, expect_in_view, news, piece_count, position }
+import ./page_tests/helpers/player { Player, either_hand }
+import ./page_tests/helpers/screen {
+  bearers, expect_in_view, fillings, needs_a_cut, news, no_room, piece_count, position, ready,
+}
 import ./rules/plane { Point }
 import ./rules/samples { line }
 
 with test_tabs
 
-pub const no_room = "There's no room for it there."
-
-pub fn fillings(tab: BrowserTab) -> List<Point> {
-  List.filled_by(tab.count(css(".filling")), i => position(tab, "#filling-{i}"))
-}
-
-pub fn add(player: Player, tool: Str, x: Int, y: Int) {
-  player.press(tool)
-  player.tap(x, y)
-}
-
 pub fn make_the_bun(player: Player) {
   player.drag(upright_cut)
-  add(player, "Raisin", -2500, -900)
+  player.add_filling("Raisin", -2500, -900)
   expect stand_at(bearers(player.tab), [(-1638, -174), (1590, 77)])
-  add(player, "Large hole", 2400, -500)
+  player.add_filling("Large hole", 2400, -500)
   expect stand_at(bearers(player.tab), [(-1638, -174), (1482, 154)])
 }
 
@@ -45,7 +36,7 @@ fn win_by_the_hints(player: Player) {
 
 test "the villagers follow a filling as it's dragged, and one Undo puts them back" {
   set_time_limit(120s)
-  player = baker(either_hand())
+  player = Player.in_kitchen(either_hand())
   tab = player.tab
   make_the_bun(player)
   (before, places) = (bearers(tab), fillings(tab))
@@ -59,7 +50,7 @@ test "the villagers follow a filling as it's dragged, and one Undo puts them bac
 
 test "another shape starts empty and uncut, with its own dough, and one Undo brings all back" {
   set_time_limit(120s)
-  player = baker(either_hand())
+  player = Player.in_kitchen(either_hand())
   tab = player.tab
   make_the_bun(player)
   (before, places) = (bearers(tab), fillings(tab))
@@ -70,7 +61,7 @@ test "another shape starts empty and uncut, with its own dough, and one Undo bri
     and tab.count(css(".dough-golden")) == 1
   expect fillings(tab).is_empty()
     and tab.count(css("#surface .raisin")) == 0
-    and news(tab) == [uncut]
+    and news(tab) == [needs_a_cut]
   player.press("Undo")
   expect tab.texts(css(".shape p")) == ["Shape: First Bite"] and tab.count(css(".dough-white")) == 1
   expect bearers(tab) == before and fillings(tab) == places
@@ -85,7 +76,7 @@ test "another shape starts empty and uncut, with its own dough, and one Undo bri
 
 test "a friend who opens the link gets the crumb that the kitchen showed" {
   set_time_limit(120s)
-  player = baker(either_hand())
+  player = Player.in_kitchen(either_hand())
   make_the_bun(player)
   player.tab.type("Name", bun_name)
   expect piece_count(player.tab) == 2
@@ -102,21 +93,23 @@ test "a friend who opens the link gets the crumb that the kitchen showed" {
 
 test "a filling needs room, and is removed by dragging it off the crumb" {
   set_time_limit(120s)
-  player = baker(either_hand())
+  player = Player.in_kitchen(either_hand())
   tab = player.tab
-  add(player, "Raisin", 3200, 0)
-  expect news(tab) == [uncut, no_room] and fillings(tab).is_empty() and tab.is_disabled("Undo")
+  player.add_filling("Raisin", 3200, 0)
+  expect news(tab) == [needs_a_cut, no_room]
+    and fillings(tab).is_empty()
+    and tab.is_disabled("Undo")
   for (x, y) in [(3000, 0), (-2500, -900)] { player.tap(x, y) }
-  expect news(tab) == [uncut] and stand_at(fillings(tab), [(3000, 0), (-2500, -900)])
+  expect news(tab) == [needs_a_cut] and stand_at(fillings(tab), [(3000, 0), (-2500, -900)])
   player.tap(-1700, -900)
-  expect news(tab) == [uncut, no_room] and fillings(tab).size == 2
+  expect news(tab) == [needs_a_cut, no_room] and fillings(tab).size == 2
   player.tap(-1600, -900)
   three = fillings(tab)
   expect stand_at(three, [(3000, 0), (-2500, -900), (-1600, -900)])
   player.drag(line(-1600, -900, -1700, -900))
-  expect news(tab) == [uncut, no_room] and fillings(tab) == three
+  expect news(tab) == [needs_a_cut, no_room] and fillings(tab) == three
   player.drag(line(-1600, -900, -4200, -3400))
-  expect news(tab) == [uncut] and fillings(tab) == three[..2]
+  expect news(tab) == [needs_a_cut] and fillings(tab) == three[..2]
   player.press("Undo")
   expect fillings(tab) == three
   player.press("Undo")
@@ -125,35 +118,35 @@ test "a filling needs room, and is removed by dragging it off the crumb" {
 
 test "a villager over a hole or by a raisin is named and marked, but a hole on the cut is fair" {
   set_time_limit(120s)
-  player = baker(either_hand())
+  player = Player.in_kitchen(either_hand())
   tab = player.tab
   player.drag(upright_cut)
-  add(player, "Large hole", 1700, 100)
+  player.add_filling("Large hole", 1700, 100)
   expect news(tab) == ["Pip has no room to stand."] and tab.is_disabled("Bake")
   expect stand_at([position(tab, ".cramped")], [(1575, 74)])
     and tab.texts(css(".cramped")) == ["Pip"]
   player.press("Undo")
-  add(player, "Raisin", -1500, 0)
+  player.add_filling("Raisin", -1500, 0)
   expect news(tab) == ["Bram has no room to stand."] and tab.is_disabled("Bake")
   expect position(tab, ".cramped").x < 0 and tab.texts(css(".cramped")) == ["Bram"]
   player.press("Undo")
-  add(player, "Small hole", 0, 1000)
+  player.add_filling("Small hole", 0, 1000)
   expect stand_at(bearers(tab), [(-1546, -96), (1620, 58)]) and news(tab) == [ready]
   player.press("Bake")
   win_by_the_hints(player)
 }
 
 test "cuts that can't be traced say so, and don't bake" {
-  player = baker(:mouse)
+  player = Player.in_kitchen(:mouse)
   for stroke in short_cuts { player.drag(stroke) }
-  add(player, "Large hole", 0, -1600)
+  player.add_filling("Large hole", 0, -1600)
   expect news(player.tab) == ["These cuts can't be traced. Move one a little."]
   expect player.tab.is_disabled("Bake") and player.tab.count(css(".cramped")) == 0
 }
 
 test "seven pieces, twelve fillings and forty code points bake, and are won by six hints" {
   set_time_limit(120s)
-  player = baker(:mouse)
+  player = Player.in_kitchen(:mouse)
   tab = player.tab
   for stroke in six_strokes { player.drag(stroke) }
   player.press("Raisin")
@@ -168,8 +161,8 @@ test "seven pieces, twelve fillings and forty code points bake, and are won by s
 }
 
 test "only the knife cuts, and it cuts through a filling and doesn't move it" {
-  player = baker(:mouse)
-  add(player, "Raisin", 0, -1500)
+  player = Player.in_kitchen(:mouse)
+  player.add_filling("Raisin", 0, -1500)
   player.drag(line(1500, -3400, 1500, 3400))
   expect piece_count(player.tab) == 1 and fillings(player.tab).size == 1
   player.press("Knife")
@@ -181,7 +174,7 @@ test "only the knife cuts, and it cuts through a filling and doesn't move it" {
 }
 
 test "a second finger can't disturb a filling's drag, and an interrupted drag changes nothing" {
-  player = baker(:finger)
+  player = Player.in_kitchen(:finger)
   tab = player.tab
   make_the_bun(player)
   before = fillings(tab)
@@ -196,10 +189,10 @@ test "a second finger can't disturb a filling's drag, and an interrupted drag ch
 
 test "the board, the tools, the message and Bake are in view together, and the board stays put" {
   set_time_limit(120s)
-  player = baker(either_hand())
+  player = Player.in_kitchen(either_hand())
   (tab, width) = (player.tab, if player.hand == :finger { 390.0 } else { 1280.0 })
   place = tab.bounding_box(css(".board"))
-  add(player, "Raisin", 3200, 0)
+  player.add_filling("Raisin", 3200, 0)
   for box in tab.bounding_boxes(css(".board, .tool, .news, .main")) {
     expect box.x >= 0.0
       and box.x + box.width <= width
@@ -213,12 +206,12 @@ test "the board, the tools, the message and Bake are in view together, and the b
 
 test "they're in view on a phone that's held sideways too, even with the longest message" {
   set_time_limit(120s)
-  player = baker(either_hand())
+  player = Player.in_kitchen(either_hand())
   tab = player.tab
   tab.resize(844, 390)
   expect_in_view(tab, ".board, .tool, .news, .main", 844, 390)
   for stroke in short_cuts { player.drag(stroke) }
-  add(player, "Large hole", 0, -1600)
+  player.add_filling("Large hole", 0, -1600)
   expect news(tab) == ["These cuts can't be traced. Move one a little."]
   expect_in_view(tab, ".heading, .board, .tool, .news, .main", 844, 390)
   expect not tab.overflows_horizontally(css("html"))

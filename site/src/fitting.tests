@@ -1,7 +1,8 @@
 // The panel has room for its buttons on small screens.
 import test_tabs { BrowserTab, css }
 import ./levels/examples { upright_cut }
-import ./player { Player, either_hand }
+import ./page_tests/helpers/player { Player, either_hand }
+import ./page_tests/helpers/screen { best }
 
 with test_tabs
 
@@ -57,7 +58,7 @@ test "every button fits the panel's width, whatever is on show and however small
   expect tab.is_visible("Play this one again")
   expect_buttons_to_fit(tab)
   player.press("Play this one again")
-  expect tab.count(css(".heading .lit")) == 1
+  expect best(tab) == 1
   expect_buttons_to_fit(tab)
   tab.visit("/?crumb=20270109")
   player.press("Stand up!")

@@ -1,6 +1,8 @@
 // Strokes that are near a hint, but not on it.
 import test_tabs { css }
-import ./player { Player, either_hand, known_cuts, news, piece_count, position, shows_grips }
+import ./levels/examples { known_cuts }
+import ./page_tests/helpers/player { Player, either_hand }
+import ./page_tests/helpers/screen { news, outlines, piece_count, position, shows_grips }
 import ./rules/plane { Point }
 import ./rules/samples { line }
 
@@ -17,10 +19,6 @@ fn with_hints(crumb: Int, count: Int) -> Player {
   for _ in 0..count { player.press("Hint") }
   expect player.tab.count(css(".hint")) == count
   player
-}
-
-fn outlines(player: Player) -> List<Text?> {
-  List.filled_by(piece_count(player.tab), i => player.tab.attribute(css("#load-{i} .piece"), "d"))
 }
 
 // A finger's position is rounded to the screen, so this allows half a pixel.
@@ -50,13 +48,13 @@ test "strokes that are all a little to the left of their hints win, though one g
 test "a stroke that follows a hint is that hint, before and after it's let go, and is one step" {
   player = with_hints(3, 1)
   player.drag(first_hint)
-  traced = outlines(player)
+  traced = outlines(player.tab)
   player.press("Undo")
   player.hold([shaky_stroke.from, shaky_stroke.to])
-  expect outlines(player) == traced
+  expect outlines(player.tab) == traced
   expect player.tab.attribute(css(".stroke"), "d") == player.tab.attribute(css(".hint"), "d")
   player.let_go()
-  expect outlines(player) == traced and has_middle(player, 0, -49, -8)
+  expect outlines(player.tab) == traced and has_middle(player, 0, -49, -8)
   player.press("Undo")
   expect piece_count(player.tab) == 1 and player.tab.is_disabled("Undo")
 }

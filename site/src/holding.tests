@@ -1,6 +1,7 @@
 // A held arrow key is one step to undo, whatever was going on when it went down.
-import test_tabs { BrowserTab }
-import ./player { Player, cuts, point_to, position }
+import test_tabs
+import ./page_tests/helpers/player { Player }
+import ./page_tests/helpers/screen { cuts, position }
 import ./rules/plane { Edge }
 
 with test_tabs
@@ -8,7 +9,8 @@ with test_tabs
 type Circumstance = plain | shift | control | alt | meta | drag | other_focus | lift | pantry
 
 // Does something in these circumstances, and then leaves the focus on the middle grip.
-fn during(tab: BrowserTab, circumstance: Circumstance, act: fn()) {
+fn during(player: Player, circumstance: Circumstance, act: fn()) {
+  tab = player.tab
   match circumstance {
     :plain => act()
     :shift | :control | :alt | :meta => {
@@ -17,10 +19,9 @@ fn during(tab: BrowserTab, circumstance: Circumstance, act: fn()) {
       tab.key_up(circumstance.name)
     }
     :drag => {
-      point_to(tab, position(tab, "#grip-0-middle"))
-      tab.pointer_down()
+      player.hold([position(tab, "#grip-0-middle")])
       act()
-      tab.pointer_up()
+      player.let_go()
     }
     :other_focus => {
       tab.focus("Sound")
@@ -43,13 +44,14 @@ fn during(tab: BrowserTab, circumstance: Circumstance, act: fn()) {
 
 test "each Undo takes back just one held key, however that key went down" {
   circumstance = Circumstance.all[each(0..Circumstance.all.size)]
-  tab = Player(:mouse, 1).tab
+  player = Player(:mouse, 1)
+  tab = player.tab
   tab.press("c")
   var states: List<List<Edge>> = [cuts(tab)]
   tab.press("left")
   for key in ["left", "right"] {
     states.push(cuts(tab))
-    during(tab, circumstance, () => tab.key_down(key))
+    during(player, circumstance, () => tab.key_down(key))
     for _ in 0..2 { tab.key_repeat(key) }
     tab.key_up(key)
     expect cuts(tab) != states.last()
@@ -63,11 +65,12 @@ test "each Undo takes back just one held key, however that key went down" {
 
 test "another key, pressed partway through, doesn't make a held arrow two steps" {
   circumstance = each(Circumstance.shift, Circumstance.control, Circumstance.alt, Circumstance.meta)
-  tab = Player(:mouse, 1).tab
+  player = Player(:mouse, 1)
+  tab = player.tab
   tab.press("c")
   before = cuts(tab)
   tab.key_down("left")
-  during(tab, circumstance, () => tab.key_repeat("left"))
+  during(player, circumstance, () => tab.key_repeat("left"))
   tab.key_repeat("left")
   tab.key_up("left")
   expect cuts(tab) != before

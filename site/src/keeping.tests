@@ -1,9 +1,8 @@
 // Kept cuts, when another tab changes them or the browser's storage goes wrong.
 import test_tabs
-import ./addresses { open_after }
 import ./levels/examples { toast_cut, upright_cut }
-import ./player { Player, drag, news, outlines, piece_count }
-import ./returning { choose, worth }
+import ./page_tests/helpers/player { Player, open_after_wins }
+import ./page_tests/helpers/screen { news, outlines, piece_count, worth }
 import ./rules/samples { line }
 
 with test_tabs
@@ -40,7 +39,7 @@ test "once it's won, the pantry opens a crumb with another tab's cuts, but Play 
   first.press("Stand up!")
   second.drag(upright_cut)
   is_chosen = each(true, false)
-  if is_chosen { choose(first, 4) } else { first.press("Play this one again") }
+  if is_chosen { first.choose(4) } else { first.press("Play this one again") }
   expect piece_count(first.tab) == if is_chosen { 2 } else { 1 }
 }
 
@@ -50,7 +49,7 @@ test "a tab that was asleep during another's change still opens the crumb with i
   player.drag(upright_cut)
   (upright, saved) = (outlines(tab), tab.stored(:local, "cuts"))
   player.drag(toast_cut)
-  choose(player, 5)
+  player.choose(5)
   tab.hide()
   tab.store(:local, "cuts", saved, is_heard: false)
   tab.show()
@@ -61,16 +60,17 @@ test "a tab that was asleep during another's change still opens the crumb with i
 test "so does a tab that began in the kitchen, with no crumb on show" {
   (baker, player) = (Player.at("/?kitchen", :mouse), Player(:mouse, 1))
   player.drag(upright_cut)
-  choose(baker, 1)
+  baker.choose(1)
   expect piece_count(baker.tab) == 2 and outlines(baker.tab) == outlines(player.tab)
 }
 
 test "if what was kept is nonsense, the crumb opens uncut with no complaint, and stars remain" {
   set_time_limit(120s)
-  tab = open_after(2, "/?crumb=4")
+  player = Player { tab: open_after_wins(2, "/?crumb=4"), hand: :mouse }
+  tab = player.tab
   tab.set_reduced_motion(true)
   uncut = tab.screen()
-  drag(tab, upright_cut)
+  player.drag(upright_cut)
   upright = outlines(tab)
   saved = tab.stored(:local, "cuts") else panic("nothing was kept")
   for nonsense in [
@@ -88,11 +88,11 @@ test "if what was kept is nonsense, the crumb opens uncut with no complaint, and
 
   tab.store(:local, "cuts", "nonsense")
   tab.reload()
-  drag(tab, upright_cut)
+  player.drag(upright_cut)
   tab.reload()
   expect outlines(tab) == upright
   tab.click("Clear")
-  drag(tab, toast_cut)
+  player.drag(toast_cut)
   tab.click("Stand up!")
   expect news(tab)[0] == "Every crumb is home!"
   expect tab.stored(:local, "scores") == `{"best":[[1,3],[2,3],[4,3]]}`
@@ -124,7 +124,7 @@ test "while the browser is full, cutting goes on with no complaint, and is kept 
 test "Back from one address to another of the same crumb opens it as a reload would" {
   player = Player.at("/", :mouse)
   player.drag(upright_cut)
-  choose(player, 1)
+  player.choose(1)
   other = Player(:mouse, 1)
   other.drag(toast_cut)
   player.press("Stand up!")
@@ -138,7 +138,7 @@ test "Back from the kitchen finds the crumb as it was, unless another tab has ke
   (change, pieces, stars) = each(("none", 2, 3), ("cut", 4, 3), ("hint", 2, 1))
   player = Player(:mouse, 4)
   player.drag(upright_cut)
-  for button in ["All crumbs", "Bake your own"] { player.press(button) }
+  player.go_to_kitchen()
   other = Player(:mouse, 4)
   if change == "cut" { other.drag(toast_cut) }
   if change == "hint" { other.press("Hint") }

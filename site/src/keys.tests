@@ -1,5 +1,8 @@
 import test_tabs { css, open_tab, wait }
-import ./player { begin_drag, cuts, drag, knob_count, news, piece_count, position, shows_grips }
+import ./page_tests/helpers/player { Player }
+import ./page_tests/helpers/screen {
+  cuts, knob_count, news, piece_count, position, shows_grips, title, worth,
+}
 import ./rules/plane { Point }
 import ./rules/samples { line }
 
@@ -17,7 +20,7 @@ test "the first crumb can be won by the keyboard alone" {
   wait(3s)
   expect news(tab)[0] == "Every crumb is home!"
   tab.press("s")
-  expect tab.texts(css(".heading h2")) == ["Heavy Fruit"]
+  expect title(tab) == ["Heavy Fruit"]
 }
 
 test "C cuts until everyone has a piece, and Delete removes the cut that has the focus" {
@@ -51,8 +54,9 @@ test "a held arrow key stops at the crumb's edge, and is one step to undo" {
 
 // This close to the edge, there's room for a small step but not for a large one.
 test "a held key whose first step was refused is still its own step to undo" {
-  tab = open_tab("/")
-  drag(tab, line(3480, -3000, 3480, 3000))
+  player = Player.watching("/")
+  tab = player.tab
+  player.drag(line(3480, -3000, 3480, 3000))
   before = cuts(tab)
   tab.focus("Cut 1, middle")
   tab.key_down("shift")
@@ -88,18 +92,19 @@ test "a held key that was pressed with Ctrl, Alt or Meta is still its own step t
 test "a held H gives one hint, and D costs nothing in a lesson" {
   tab = open_tab("/?crumb=3")
   tab.press("d")
-  expect tab.count(css(".worth .lit")) == 3
+  expect worth(tab) == 3
   tab.key_down("h")
   tab.key_repeat("h")
   expect tab.count(css(".hint")) == 1
 }
 
 test "Escape abandons a drag, and so does standing up" {
-  tab = open_tab("/")
-  begin_drag(tab, line(0, -3000, 0, 3000))
+  player = Player.watching("/")
+  tab = player.tab
+  player.begin_drag(line(0, -3000, 0, 3000))
   expect piece_count(tab) == 2
   tab.press(each("escape", "s"))
-  tab.pointer_up()
+  player.let_go()
   expect piece_count(tab) == 1
 }
 

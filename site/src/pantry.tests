@@ -1,5 +1,6 @@
 import test_tabs { css, open_blank_tab, open_tab, role }
 import time
+import ./page_tests/helpers/screen { best }
 
 with test_tabs
 
@@ -10,7 +11,7 @@ test "the pantry shows each crumb's stars, and opens the one that's chosen" {
   expect tab.texts(css(".total")) == ["5 of 36 stars"]
   expect tab.count(css(".jar:nth-child(5) .lit")) == 2 and tab.count(css(".jar .lit")) == 5
   tab.click(css(".jar:nth-child(5)"))
-  expect tab.texts(css(".number")) == ["Crumb 5 of 12"] and tab.count(css(".heading .lit")) == 2
+  expect tab.texts(css(".number")) == ["Crumb 5 of 12"] and best(tab) == 2
   expect tab.count(css(".bearer")) == 3 and not tab.is_visible(role(:dialog))
 }
 

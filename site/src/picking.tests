@@ -1,7 +1,8 @@
 // Choosing which cut to adjust. These all play the third crumb.
 import test_tabs { css }
-import ./player {
-  Hand, Player, begin_drag, cuts, either_hand, knob_count, news, piece_count, position, shows_grips,
+import ./page_tests/helpers/player { Hand, Player, either_hand }
+import ./page_tests/helpers/screen {
+  cuts, knob_count, news, piece_count, position, shows_grips, worth,
 }
 import ./rules/plane { Point }
 import ./rules/samples { line }
@@ -29,7 +30,7 @@ test "a tap picks a cut, which then slides and stays picked, and only the slide 
   tab = player.tab
   (before, middle) = (cuts(tab), position(tab, "#grip-0-middle"))
   pick_first(player)
-  expect cuts(tab) == before and tab.count(css(".worth .lit")) == 3
+  expect cuts(tab) == before and worth(tab) == 3
   player.drag(line(-50, 0, 550, 0))
   expect (position(tab, "#grip-0-middle").x - middle.x - 600).abs() <= 30
   expect piece_count(tab) == 2 and shows_grips(tab, 0)
@@ -129,11 +130,11 @@ test "a hint in the middle of a slide lets go of the cut, and Escape keeps it pi
   player = with_cuts(1, :mouse)
   before = cuts(player.tab)
   pick_first(player)
-  begin_drag(player.tab, line(-50, 0, 550, 0))
+  player.begin_drag(line(-50, 0, 550, 0))
   expect cuts(player.tab) != before
   (key, knobs) = each(("h", 0), ("escape", 3))
   player.tab.press(key)
-  player.tab.pointer_up()
+  player.let_go()
   expect cuts(player.tab) == before and knob_count(player.tab) == knobs
 }
 

@@ -1,31 +1,19 @@
-import test_tabs { BrowserTab, css, open_tab }
+import test_tabs { css, open_tab }
 import ./levels/catalog
-import ./player { begin_drag, click_at, drag, known_cuts, lift, news, piece_count, position }
-import ./rules/plane { Edge, Point }
+import ./levels/examples { known_cuts }
+import ./page_tests/helpers/player { Player }
+import ./page_tests/helpers/screen { best, news, piece_count, position, title, worth }
 import ./rules/samples { line }
 
 with test_tabs
 
-// Each stroke starts a quarter of the way along, since it needn't go all the way across.
-fn solve(tab: BrowserTab, number: Int) {
-  for cut in known_cuts(number) { drag(tab, Edge(cut.part_way(1, 4), cut.to)) }
-  tab.click("Stand up!")
-}
-
-fn open_still(address: Str) -> BrowserTab {
-  tab = open_tab(address)
-  tab.set_reduced_motion(true)
-  tab
-}
-
-fn title(tab: BrowserTab) -> List<Text> { tab.texts(css(".heading h2")) }
-
 test "the whole book, and the first crumb from the oven, can be won with the pointer" {
   set_time_limit(180s)
-  tab = open_still("/")
+  player = Player.at("/", :mouse)
+  tab = player.tab
   for number in 1..=13 {
     expect title(tab) == [catalog.recipe(number).title] and piece_count(tab) == 1
-    solve(tab, number)
+    player.solve(number)
     expect news(tab) == ["Every crumb is home!", "Three stars, for needing no help."]
     tab.click("Next crumb")
   }
@@ -35,41 +23,44 @@ test "the whole book, and the first crumb from the oven, can be won with the poi
 }
 
 test "a lesson's dots follow the cut, and a ring shows when one is on its head" {
-  tab = open_tab("/")
-  drag(tab, line(0, -3000, 0, 3000))
+  player = Player.watching("/")
+  tab = player.tab
+  player.drag(line(0, -3000, 0, 3000))
   expect tab.count(css(".board .dot")) == 2 and tab.count(css(".pull")) == 2
   tab.click("Clear")
-  drag(tab, known_cuts(1)[0])
+  player.drag(known_cuts(1)[0])
   expect tab.count(css(".balanced")) == 2 and tab.count(css(".pull")) == 0
   expect position(tab, ".balanced:first-child + .dot").distance(position(tab, "#bearer-0")) < 15
 }
 
 test "after the lessons, dots only show where the last lift left them" {
-  tab = open_still("/?crumb=4")
-  drag(tab, line(-3500, 0, 3500, 0))
+  player = Player(:mouse, 4)
+  tab = player.tab
+  player.drag(line(-3500, 0, 3500, 0))
   expect tab.count(css(".board .dot")) == 0
   tab.click("Stand up!")
   tab.click("Back to cutting")
   expect tab.count(css(".board .dot")) == 2 and tab.count(css(".stale")) == 0
   before = position(tab, ".marks .dot:last-child")
-  click_at(tab, 0, 0)
-  drag(tab, line(0, 0, 0, 700))
+  player.tap(0, 0)
+  player.drag(line(0, 0, 0, 700))
   expect piece_count(tab) == 2
   expect tab.count(css(".stale")) == 1 and position(tab, ".marks .dot:last-child") == before
 }
 
 test "a peek at the dots costs a star, even once they're off again" {
-  tab = open_still("/?crumb=4")
+  player = Player(:mouse, 4)
+  tab = player.tab
   tab.click("Balance dots")
   expect tab.count(css(".board .dot")) == 1
   tab.click("Balance dots")
   expect tab.count(css(".board .dot")) == 0
     and tab.attribute(css(".worth svg"), "aria-label") == "2 stars"
-  solve(tab, 4)
+  player.solve(4)
   expect news(tab)[1] == "Two stars. Do it without the dots for three."
   tab.click("Play this one again")
   expect piece_count(tab) == 1 and tab.is_disabled("Undo")
-  solve(tab, 4)
+  player.solve(4)
   expect tab.stored(:local, "scores") == `{"best":[[4,3]]}`
 }
 
@@ -78,8 +69,9 @@ test "nothing tells a good cut from a bad one until a star has been paid for the
     (known_cuts(4)[0], "Every piece balances. Up they get!"),
     (line(-3500, -600, 3500, -600), "leans"),
   )
-  tab = open_still("/?crumb=4")
-  drag(tab, cut)
+  player = Player(:mouse, 4)
+  tab = player.tab
+  player.drag(cut)
   expect news(tab) == ["Everyone has one piece. Will they balance?"]
   expect tab.count(css(".board .dot, .balanced, .pull")) == 0
   expect tab.count(css(".board [data-mood=waiting]")) == 2
@@ -88,65 +80,71 @@ test "nothing tells a good cut from a bad one until a star has been paid for the
 }
 
 test "hints show the known cuts one at a time, and leave one star" {
-  tab = open_still("/?crumb=5")
+  player = Player(:mouse, 5)
+  tab = player.tab
   tab.click("Hint")
   first = known_cuts(5)[0]
   expect tab.attribute(css(".hint"), "d")
     == "M{first.from.x} {first.from.y} {first.to.x} {first.to.y}"
   tab.click("Hint")
   expect tab.is_disabled("Hint") and tab.count(css(".hint")) == 2
-  solve(tab, 5)
+  player.solve(5)
   expect tab.count(css(".news .lit")) == 1 and tab.stored(:local, "scores") == `{"best":[[5,1]]}`
   tab.click("Next crumb")
-  expect tab.count(css(".hint")) == 0 and tab.count(css(".worth .lit")) == 3
+  expect tab.count(css(".hint")) == 0 and worth(tab) == 3
 }
 
 test "choosing the crumb that's just been won starts it again" {
-  tab = open_still("/?crumb=1")
-  solve(tab, 1)
+  player = Player(:mouse, 1)
+  tab = player.tab
+  player.solve(1)
   tab.click("All crumbs")
   tab.click(css(".jar:first-child"))
-  expect piece_count(tab) == 1 and tab.count(css(".heading .lit")) == 3
+  expect piece_count(tab) == 1 and best(tab) == 3
 }
 
 test "neither cuts nor a drag are carried over to another crumb" {
-  tab = open_still("/?crumb=1")
-  solve(tab, 1)
+  player = Player(:mouse, 1)
+  tab = player.tab
+  player.solve(1)
   tab.click("Next crumb")
   expect tab.is_disabled("Undo")
-  drag(tab, line(0, -3000, 0, 3000))
-  drag(tab, line(-4000, 900, 4000, 900))
+  player.drag(line(0, -3000, 0, 3000))
+  player.drag(line(-4000, 900, 4000, 900))
   tab.click("Undo")
-  begin_drag(tab, line(1500, -3000, 1500, 3000))
+  player.begin_drag(line(1500, -3000, 1500, 3000))
   expect piece_count(tab) == 3
   tab.back()
-  tab.pointer_up()
+  player.let_go()
   expect title(tab) == ["First Bite"] and piece_count(tab) == 1
   expect tab.is_disabled("Undo") and tab.is_disabled("Redo")
 }
 
 test "a loss saves nothing" {
-  tab = open_tab("/")
-  lift(tab)
+  player = Player.watching("/")
+  tab = player.tab
+  player.watch_lift()
   expect tab.stored(:local, "scores") is none
 }
 
 test "Back in the middle of a lift opens the earlier crumb afresh" {
-  tab = open_still("/?crumb=1")
-  solve(tab, 1)
+  player = Player(:mouse, 1)
+  tab = player.tab
+  player.solve(1)
   tab.click("Next crumb")
   tab.set_reduced_motion(false)
-  solve(tab, 2)
+  player.solve(2)
   tab.back()
   expect title(tab) == ["First Bite"] and news(tab) == ["Pip and Bram are under the same piece."]
 }
 
 test "a win that's only in a drag, or has been undone, saves nothing" {
-  tab = open_still("/")
-  begin_drag(tab, known_cuts(1)[0])
+  player = Player.at("/", :mouse)
+  tab = player.tab
+  player.begin_drag(known_cuts(1)[0])
   expect news(tab) == ["Every piece balances. Up they get!"]
   if each(true, false) {
-    tab.pointer_up()
+    player.let_go()
     tab.click("Undo")
   }
 
@@ -156,8 +154,9 @@ test "a win that's only in a drag, or has been undone, saves nothing" {
 
 test "help that's had by the keyboard after the cuts are made still costs its stars" {
   (key, saved) = each(("d", `{"best":[[4,2]]}`), ("h", `{"best":[[4,1]]}`))
-  tab = open_still("/?crumb=4")
-  drag(tab, known_cuts(4)[0])
+  player = Player(:mouse, 4)
+  tab = player.tab
+  player.drag(known_cuts(4)[0])
   tab.press(key)
   tab.press("control+z")
   tab.press("control+shift+z")
@@ -166,16 +165,16 @@ test "help that's had by the keyboard after the cuts are made still costs its st
 }
 
 test "two tabs that are open together keep each other's stars, and the better of two wins" {
-  (one, other) = (open_still("/?crumb=4"), open_still("/?crumb=4"))
-  other.click("Hint")
-  solve(one, 4)
-  solve(other, 4)
-  other.click("Next crumb")
-  solve(other, 5)
-  one.click("Play this one again")
-  one.click("Balance dots")
-  solve(one, 4)
-  expect one.stored(:local, "scores") == `{"best":[[4,3],[5,3]]}`
+  (one, other) = (Player(:mouse, 4), Player(:mouse, 4))
+  other.press("Hint")
+  one.solve(4)
+  other.solve(4)
+  other.press("Next crumb")
+  other.solve(5)
+  one.press("Play this one again")
+  one.press("Balance dots")
+  one.solve(4)
+  expect one.tab.stored(:local, "scores") == `{"best":[[4,3],[5,3]]}`
 }
 
 test "an address that names no crumb, or scores that can't be read, lead to the first" {

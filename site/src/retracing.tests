@@ -1,7 +1,7 @@
 // Strokes that go over an earlier cut, or through a point where cuts cross.
 import test_tabs { css }
-import ./baking { baker, ready }
-import ./player { Player, either_hand, news, outlines, piece_count }
+import ./page_tests/helpers/player { Player, either_hand }
+import ./page_tests/helpers/screen { news, outlines, piece_count, ready }
 import ./rules/plane { Edge }
 import ./rules/samples { line }
 
@@ -34,7 +34,7 @@ test "tracing a hint again changes nothing, and is no step for Undo" {
 test "nor does going over a cut that had no hint, in play or in the kitchen" {
   set_time_limit(120s)
   (hand, is_kitchen) = (either_hand(), each(false, true))
-  player = if is_kitchen { baker(hand) } else { Player(hand, 1) }
+  player = if is_kitchen { Player.in_kitchen(hand) } else { Player(hand, 1) }
   expect_one_cut_from(player, line(-4000, -1000, 4000, 1500))
   if is_kitchen { expect news(player.tab) == [ready] }
 }

@@ -1,18 +1,11 @@
 // Coming back to a crumb that was left unfinished.
 import test_tabs { BrowserTab, css }
-import ./baking { baker }
 import ./levels/examples { toast_cut, upright_cut, written }
-import ./player { Player, either_hand, knob_count, news, outlines, piece_count }
+import ./page_tests/helpers/player { Player, either_hand }
+import ./page_tests/helpers/screen { best, knob_count, news, outlines, piece_count, worth }
 import ./rules/samples { line }
 
 with test_tabs
-
-pub fn choose(player: Player, number: Int) {
-  player.press("All crumbs")
-  player.press(css(".jar:nth-child({number})"))
-}
-
-fn best(tab: BrowserTab) -> Int { tab.count(css(".heading .lit")) }
 
 fn has_no_steps(tab: BrowserTab) -> Bool { tab.is_disabled("Undo") and tab.is_disabled("Redo") }
 
@@ -63,7 +56,7 @@ test "each crumb has its own cuts, by the pantry, by Back and by a link" {
   player.drag(line(-4381, 215, 4303, -509))
   player.drag(line(-1462, -3188, -2105, 25))
   loaf = outlines(tab)
-  choose(player, 4)
+  player.choose(4)
   expect tab.texts(css("h2")) == ["Cold Toast"] and piece_count(tab) == 1
   player.drag(upright_cut)
   toast = outlines(tab)
@@ -73,7 +66,7 @@ test "each crumb has its own cuts, by the pantry, by Back and by a link" {
   expect piece_count(tab) == 1
   tab.visit("/?crumb=4")
   expect toast.size == 2 and outlines(tab) == toast
-  choose(player, 12)
+  player.choose(12)
   expect outlines(tab) == loaf
 }
 
@@ -87,7 +80,7 @@ test "Next crumb has its cuts too, and so does one that's come to by another add
   tab.visit("/?crumb=5")
   player.drag(upright_cut)
   fifth = outlines(tab)
-  choose(player, 4)
+  player.choose(4)
   player.drag(toast_cut)
   player.press("Stand up!")
   player.press("Next crumb")
@@ -105,7 +98,7 @@ test "nothing is kept of a cut that's undone, cleared, not let go or won with" {
     expect piece_count(tab) == 1
   }
 
-  player.hold([upright_cut.from, upright_cut.to])
+  player.begin_drag(upright_cut)
   expect piece_count(tab) == 2
   tab.reload()
   player.let_go()
@@ -131,7 +124,7 @@ test "each change by keyboard is kept at once, even while the key is still held"
 
 test "a homemade crumb's cuts belong to its link, and Bake forgets them" {
   set_time_limit(120s)
-  player = baker(:mouse)
+  player = Player.in_kitchen(:mouse)
   tab = player.tab
   player.drag(upright_cut)
   player.press("Bake")
@@ -176,8 +169,6 @@ test "the twenty-first crumb to be cut pushes out the first, even if that's been
   }
 }
 
-pub fn worth(tab: BrowserTab) -> Int { tab.count(css(".worth .lit")) }
-
 test "cuts come back with what their help cost, whether that was had before or after them" {
   set_time_limit(120s)
   (help, stars) = each(("Balance dots", 2), ("Hint", 1))
@@ -192,7 +183,7 @@ test "cuts come back with what their help cost, whether that was had before or a
   expect tab.count(css(".board .dot, .hint")) == 0 and not tab.is_checked("Balance dots")
   player.press(help)
   expect tab.count(css(".board .dot, .hint")) > 0 and worth(tab) == stars
-  choose(player, 5)
+  player.choose(5)
   expect worth(tab) == 3
   tab.back()
   player.press("Stand up!")

@@ -1,13 +1,13 @@
 // Playing a crumb that someone else has baked.
 import test_tabs { BrowserTab, css, open_tab, role }
-import ./addresses { is_told, open_after }
 import ./levels/examples {
   bun_name, large_hole, raisin, seven_places, six_strokes, stand_at, twelve_raisins, upright_cut,
   written,
 }
 import ./levels/homemade { Homemade, bun_link }
+import ./page_tests/helpers/player { Player, either_hand, open_after_wins }
+import ./page_tests/helpers/screen { bearers, best, expect_in_view, is_told, news, piece_count }
 import ./panel/sharing { Copier }
-import ./player { Player, bearers, either_hand, expect_in_view, news, piece_count }
 import ./rules/plane { Point }
 
 with test_tabs
@@ -56,10 +56,10 @@ test "it's worth what its help allows, and then the first unsolved crumb is next
   player.press("Stand up!")
   expect news(tab)[0] == "Every crumb is home!" and tab.count(css(".news .lit")) == stars
   player.press("Next crumb")
-  expect tab.texts(css(".number")) == ["Crumb 1 of 12"] and tab.count(css(".heading .lit")) == 0
+  expect tab.texts(css(".number")) == ["Crumb 1 of 12"] and best(tab) == 0
   tab.back()
   tab.reload()
-  expect tab.count(css(".heading .lit")) == stars and tab.stored(:local, "scores") is none
+  expect best(tab) == stars and tab.stored(:local, "scores") is none
   expect shelf(tab) == [(bun_name, stars)] and tab.texts(css(".total")) == ["0 of 36 stars"]
 }
 
@@ -72,7 +72,7 @@ test "a win leaves the stars of numbered crumbs and of other links alone" {
   player.press("Next crumb")
   expect tab.texts(css(".number")) == ["Crumb 3 of 12"] and tab.stored(:local, "scores") == saved
   tab.visit("/?crumb={written([], [upright_cut], "Two")}")
-  expect tab.texts(css("h2")) == ["Two"] and tab.count(css(".heading .lit")) == 0
+  expect tab.texts(css("h2")) == ["Two"] and best(tab) == 0
 }
 
 test "the largest crumb is won by following its hints, and its name fits a phone" {
@@ -105,7 +105,7 @@ test "a damaged link, or one that the kitchen wouldn't bake, opens the first cru
     written([large_hole(1700, 100)], [upright_cut]),
     written(twelve_raisins + [raisin(-800, -500)], six_strokes),
   )
-  tab = open_after(0, "/?crumb={link}")
+  tab = open_after_wins(0, "/?crumb={link}")
   expect tab.texts(css(".number")) == ["Crumb 1 of 12"] and is_told(tab)
   expect shelf(tab).is_empty()
 }

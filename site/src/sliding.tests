@@ -1,8 +1,8 @@
 // Sliding a cut that later ones end on, in one long drag.
 import test_tabs { BrowserTab }
-import ./baking { baker }
 import ./levels/examples { upright_cut }
-import ./player { Player, cuts, either_hand, news, outlines, piece_count }
+import ./page_tests/helpers/player { Player, either_hand }
+import ./page_tests/helpers/screen { cuts, news, outlines, piece_count }
 import ./rules/plane { Point }
 import ./rules/samples { line }
 
@@ -26,7 +26,7 @@ fn pieces_meeting_at(tab: BrowserTab, point: Point) -> Int {
 test "both arms of a cross follow its upright, in play and in the kitchen" {
   set_time_limit(120s)
   (is_kitchen, x) = each((false, 1600), (false, -1600), (true, 2000))
-  player = if is_kitchen { baker(either_hand()) } else { Player(either_hand(), 4) }
+  player = if is_kitchen { Player.in_kitchen(either_hand()) } else { Player(either_hand(), 4) }
   player.drag(upright_cut)
   player.drag(line(-4200, 0, 4200, 0))
   begin_slide(player, x)

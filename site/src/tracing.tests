@@ -1,7 +1,9 @@
 // Strokes that begin on an earlier cut, as most hints do.
 import random
 import test_tabs { css }
-import ./player { Hand, Player, cuts, either_hand, knob_count, known_cuts, news, piece_count }
+import ./levels/examples { known_cuts }
+import ./page_tests/helpers/player { Hand, Player, either_hand }
+import ./page_tests/helpers/screen { cuts, knob_count, news, piece_count }
 import ./rules/plane { Edge, Point }
 import ./rules/samples { line }
 

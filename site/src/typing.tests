@@ -1,8 +1,9 @@
 // The kitchen, by keyboard.
 import test_tabs { BrowserTab, css, open_tab }
-import ./baking { baker, ready }
-import ./filling { add, fillings, no_room }
-import ./player { bearers, cuts, news, piece_count, shows_grips }
+import ./page_tests/helpers/player { Player }
+import ./page_tests/helpers/screen {
+  bearers, cuts, fillings, news, no_room, piece_count, ready, shows_grips,
+}
 import ./rules/plane { Point }
 
 with test_tabs
@@ -63,9 +64,9 @@ test "Tab reaches each filling, and Delete removes only the one that had the foc
 }
 
 test "a held arrow key stops a filling short of the rim, and each held key is one step to undo" {
-  player = baker(:mouse)
+  player = Player.in_kitchen(:mouse)
   tab = player.tab
-  add(player, "Raisin", 2600, 0)
+  player.add_filling("Raisin", 2600, 0)
   tab.focus("Filling 1, raisin")
   tab.press("down")
   start = fillings(tab)

@@ -56,3 +56,7 @@ pub fn designed(fillings: [Filling], strokes: [Edge], name: Str = "", shape: Sha
 pub fn written(fillings: [Filling], strokes: [Edge], name: Str = "") -> Text {
   seal(pack(designed(fillings, strokes, name)) else panic("it's too large to write"))
 }
+
+pub fn known_cuts(number: Int) -> List<Edge> {
+  catalog.recipe(number).bake()?.solution.cuts else panic("the recipe doesn't bake")
+}

@@ -2,7 +2,7 @@
 // have already shared or won have changed. Mend the change, and don't update what's expected.
 import crc
 import test_tabs { css, open_tab }
-import ../player { position }
+import ../page_tests/helpers/screen { position, title }
 import ../rules/balance { raisin_outline }
 import ../rules/plane { Point }
 import ./catalog { Number }
@@ -39,7 +39,7 @@ test checksum {
 // The table is worked out by native code, and this by the page's JavaScript.
 test "the link in the README still opens the crumb that it always did" with test_tabs {
   tab = open_tab("/?crumb=4821")
-  expect tab.texts(css(".heading h2")) == ["The Generous Bannock"]
+  expect title(tab) == ["The Generous Bannock"]
   expect [0, 1, 2, 3].map(i => position(tab, "#bearer-{i}"))
     == [Point(2240, 309), Point(-2455, -17), Point(-189, 1432), Point(-429, -1140)]
   expect tab.attribute(css(".piece"), "d").map(path => crc.crc32(0, path)) == 1_019_093_314
