@@ -56,14 +56,3 @@ test "a hood is as wide as the circle that a piece has to balance in" {
   tab = open_tab("/")
   expect tab.attribute(css("#bearer-0 .hood"), "r") == "200"
 }
-
-test "a phone shows the board and the main button together, and cuts where it's touched" {
-  player = Player.watching("/")
-  tab = player.tab
-  tab.resize(375, 667)
-  expect not tab.overflows_horizontally(css("html"))
-  button = tab.bounding_box("Stand up!")
-  expect button.y + button.height <= 667.0
-  player.drag(line(-4000, 1000, 4000, 1000))
-  expect (position(tab, ".grip-middle").y - 1000).abs() <= 30
-}

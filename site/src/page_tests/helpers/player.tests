@@ -1,8 +1,8 @@
 // How the tests drive the page's pointer. Positions are in the board's units.
 import test_tabs { BrowserTab, css, open_blank_tab, open_tab, wait }
-import ../../levels/examples { known_cuts }
+import ../../levels/examples { known_cuts, stand_at, upright_cut }
 import ../../rules/plane { Edge, Point }
-import ./screen { board }
+import ./screen { bearers, board }
 
 pub type Hand = mouse | finger
 
@@ -109,4 +109,13 @@ pub fn Player.watch_lift(self) {
   @tab.set_frame_rate(5)
   @press("Stand up!")
   wait(5s)
+}
+
+// Gives a new draft one cut, a raisin and a large hole.
+pub fn Player.make_the_bun(self) {
+  @drag(upright_cut)
+  @add_filling("Raisin", -2500, -900)
+  expect stand_at(bearers(@tab), [(-1638, -174), (1590, 77)])
+  @add_filling("Large hole", 2400, -500)
+  expect stand_at(bearers(@tab), [(-1638, -174), (1482, 154)])
 }

@@ -1,10 +1,58 @@
-// The panel has room for its buttons on small screens.
+// What has to fit, and be in view, on screens of each size.
 import test_tabs { BrowserTab, css }
-import ./levels/examples { upright_cut }
-import ./page_tests/helpers/player { Player, either_hand }
-import ./page_tests/helpers/screen { best }
+import ../levels/examples { short_cuts, upright_cut }
+import ../rules/samples { line }
+import ./helpers/player { Player, either_hand }
+import ./helpers/screen { best, expect_in_view, news, position }
 
 with test_tabs
+
+test "a phone shows the board and the main button together, and cuts where it's touched" {
+  player = Player.watching("/")
+  tab = player.tab
+  tab.resize(375, 667)
+  expect not tab.overflows_horizontally(css("html"))
+  button = tab.bounding_box("Stand up!")
+  expect button.y + button.height <= 667.0
+  player.drag(line(-4000, 1000, 4000, 1000))
+  expect (position(tab, ".grip-middle").y - 1000).abs() <= 30
+}
+
+test "the kitchen's board, tools, message and Bake are in view together, and the board stays put" {
+  set_time_limit(120s)
+  player = Player.in_kitchen(either_hand())
+  (tab, width) = (player.tab, if player.hand == :finger { 390.0 } else { 1280.0 })
+  place = tab.bounding_box(css(".board"))
+  player.add_filling("Raisin", 3200, 0)
+  for box in tab.bounding_boxes(css(".board, .tool, .news, .main")) {
+    expect box.x >= 0.0
+      and box.x + box.width <= width
+      and box.y >= 0.0
+      and box.y + box.height <= 800.0
+  }
+
+  tab.type("Name", "🍞".repeat(40))
+  expect tab.bounding_box(css(".board")) == place and not tab.overflows_horizontally(css("html"))
+}
+
+test "the kitchen is all in view on a phone that's held sideways, even with its longest message" {
+  set_time_limit(120s)
+  player = Player.in_kitchen(either_hand())
+  tab = player.tab
+  tab.resize(844, 390)
+  expect_in_view(tab, ".board, .tool, .news, .main", 844, 390)
+  for stroke in short_cuts { player.drag(stroke) }
+  player.add_filling("Large hole", 0, -1600)
+  expect news(tab) == ["These cuts can't be traced. Move one a little."]
+  expect_in_view(tab, ".heading, .board, .tool, .news, .main", 844, 390)
+  expect not tab.overflows_horizontally(css("html"))
+
+  // Bake covers nothing, and stays in view when the browser's bars take more room.
+  steps = tab.bounding_box(css(".tools"))
+  expect steps.y + steps.height <= tab.bounding_box(css(".finish")).y
+  tab.resize(844, 340)
+  expect_in_view(tab, ".board, .main", 844, 340)
+}
 
 test "Undo, Redo and Clear lie left of the board on a small phone that's held sideways" {
   set_time_limit(120s)

@@ -1,10 +1,8 @@
 // The kitchen, by keyboard.
 import test_tabs { BrowserTab, css, open_tab }
-import ./page_tests/helpers/player { Player }
-import ./page_tests/helpers/screen {
-  bearers, cuts, fillings, news, no_room, piece_count, ready, shows_grips,
-}
-import ./rules/plane { Point }
+import ../../rules/plane { Point }
+import ../helpers/player { Player }
+import ../helpers/screen { bearers, cuts, fillings, news, no_room, piece_count, ready, shows_grips }
 
 with test_tabs
 
