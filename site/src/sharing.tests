@@ -6,7 +6,7 @@ import ./levels/examples {
 }
 import ./levels/homemade { Homemade, bun_link }
 import ./page_tests/helpers/player { Player, either_hand, open_after_wins }
-import ./page_tests/helpers/screen { bearers, best, expect_in_view, is_told, news, piece_count }
+import ./page_tests/helpers/screen { bearers, best, is_told, news, piece_count }
 import ./panel/sharing { Copier }
 import ./rules/plane { Point }
 
@@ -28,22 +28,6 @@ test "a homemade link opens its crumb uncut, with its name as plain text and no 
   expect bearers(tab) == [Point(1482, 154), Point(-1638, -174)] and piece_count(tab) == 1
   expect tab.count(css(".marks .dot, .hint, .demonstration, h2 b")) == 0
   expect tab.address() == "/?crumb={bun_link}" and not is_told(tab)
-}
-
-test "any uncut crumb but the first says how to cut it, in view on a phone" {
-  set_time_limit(120s)
-  player = Player(:finger, 1)
-  (tab, tip) = (player.tab, css(".news small"))
-  expect tab.count(tip) == 0
-  for link in [written(twelve_raisins, six_strokes, "W".repeat(40)), bun_link, "2", "4821"] {
-    tab.visit("/?crumb={link}")
-    expect tab.texts(tip) == ["Drag across the crumb to cut it."]
-    expect_in_view(tab, ".news small, .main", 390, 800)
-    player.drag(upright_cut)
-    expect tab.texts(tip) == ["To adjust a cut, click or tap it."]
-    player.press("Clear")
-    expect tab.texts(tip) == ["Drag across the crumb to cut it."]
-  }
 }
 
 test "it's worth what its help allows, and then the first unsolved crumb is next" {

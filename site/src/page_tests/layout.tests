@@ -1,6 +1,7 @@
 // What has to fit, and be in view, on screens of each size.
 import test_tabs { BrowserTab, css }
-import ../levels/examples { short_cuts, upright_cut }
+import ../levels/examples { short_cuts, six_strokes, twelve_raisins, upright_cut, written }
+import ../levels/homemade { bun_link }
 import ../rules/samples { line }
 import ./helpers/player { Player, either_hand }
 import ./helpers/screen { best, expect_in_view, news, position }
@@ -112,4 +113,20 @@ test "every button fits the panel's width, whatever is on show and however small
   player.press("Stand up!")
   expect tab.is_visible("Back to cutting")
   expect_buttons_to_fit(tab)
+}
+
+test "any uncut crumb but the first says how to cut it, in view on a phone" {
+  set_time_limit(120s)
+  player = Player(:finger, 1)
+  (tab, tip) = (player.tab, css(".news small"))
+  expect tab.count(tip) == 0
+  for link in [written(twelve_raisins, six_strokes, "W".repeat(40)), bun_link, "2", "4821"] {
+    tab.visit("/?crumb={link}")
+    expect tab.texts(tip) == ["Drag across the crumb to cut it."]
+    expect_in_view(tab, ".news small, .main", 390, 800)
+    player.drag(upright_cut)
+    expect tab.texts(tip) == ["To adjust a cut, click or tap it."]
+    player.press("Clear")
+    expect tab.texts(tip) == ["Drag across the crumb to cut it."]
+  }
 }

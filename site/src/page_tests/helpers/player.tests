@@ -2,7 +2,7 @@
 import test_tabs { BrowserTab, css, open_blank_tab, open_tab, wait }
 import ../../levels/examples { known_cuts, stand_at, upright_cut }
 import ../../rules/plane { Edge, Point }
-import ./screen { bearers, board }
+import ./screen { bearers, board, outlines, piece_count }
 
 pub type Hand = mouse | finger
 
@@ -118,4 +118,19 @@ pub fn Player.make_the_bun(self) {
   expect stand_at(bearers(@tab), [(-1638, -174), (1590, 77)])
   @add_filling("Large hole", 2400, -500)
   expect stand_at(bearers(@tab), [(-1638, -174), (1482, 154)])
+}
+
+// The stroke makes two pieces, and is then made again in each direction.
+pub fn expect_one_cut_from(player: Player, stroke: Edge) {
+  player.drag(stroke)
+  halves = outlines(player.tab)
+  expect halves.size == 2
+  for again in [stroke, stroke.reversed()] {
+    player.drag(again)
+    expect outlines(player.tab) == halves
+  }
+
+  player.press("Undo")
+  expect piece_count(player.tab) == 1 and player.tab.is_disabled("Undo")
+  player.press("Redo")
 }

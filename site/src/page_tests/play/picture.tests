@@ -1,9 +1,9 @@
 // Checks that what's weighed is what's shown, by weighing the picture itself.
 import test_tabs { BrowserTab, css, open_tab }
-import ./page_tests/helpers/player { Player }
-import ./page_tests/helpers/screen { position }
-import ./rules/plane { rounded }
-import ./rules/samples { line }
+import ../../rules/plane { rounded }
+import ../../rules/samples { line }
+import ../helpers/player { Player }
+import ../helpers/screen { position }
 
 with test_tabs
 

@@ -1,55 +1,11 @@
+// Touches that are canceled, and pointers that come during another's drag.
 import test_tabs { open_blank_tab }
-import ./page_tests/helpers/player { Player }
-import ./page_tests/helpers/screen { board, piece_count, position }
-import ./rules/samples { line }
+import ../../levels/examples { upright_cut }
+import ../../rules/samples { line }
+import ../helpers/player { Player }
+import ../helpers/screen { board, piece_count, position }
 
 with test_tabs
-
-const downward = line(0, -3200, 0, 3200)
-
-test "a drag cuts the crumb where it's drawn, and shows the cut before it's let go" {
-  player = Player.watching("/")
-  tab = player.tab
-  player.begin_drag(line(1000, -3200, 1000, 3200))
-  expect piece_count(tab) == 2 and tab.is_disabled("Undo")
-  player.let_go()
-  expect (position(tab, ".grip-start").x - 1000).abs() <= 10
-  expect (position(tab, ".grip-end").x - 1000).abs() <= 10
-}
-
-test "a click, or a drag that misses, makes no cut and nothing to undo" {
-  player = Player.watching("/")
-  tab = player.tab
-  tab.click(board)
-  player.drag(line(-4000, -3500, 4000, -3500))
-  expect piece_count(tab) == 1 and tab.is_disabled("Undo") and tab.is_disabled("Clear")
-}
-
-test "the middle grip slides a cut, and sliding it off the crumb removes it" {
-  player = Player.watching("/")
-  tab = player.tab
-  player.drag(downward)
-  player.tap(0, 1000)
-  player.drag(line(0, 100, -1500, 100))
-  expect piece_count(tab) == 2 and (position(tab, ".grip-middle").x + 1500).abs() <= 15
-  player.drag(line(-1500, 0, -4300, 0))
-  expect piece_count(tab) == 1
-}
-
-test "Undo, Redo and Clear each take one step" {
-  player = Player.watching("/")
-  tab = player.tab
-  player.drag(downward)
-  player.drag(line(-4000, 900, 4000, 900))
-  expect piece_count(tab) == 4
-  tab.click("Undo")
-  expect piece_count(tab) == 2
-  tab.click("Redo")
-  tab.click("Clear")
-  expect piece_count(tab) == 1
-  tab.click("Undo")
-  expect piece_count(tab) == 4
-}
 
 // The player has a mouse, and the test's own fingers come and go beside it.
 fn with_touch_screen() -> Player {
@@ -82,7 +38,7 @@ test "a touch that's canceled cuts nothing, and a second finger is ignored" {
 test "a touch that's canceled doesn't end another pointer's stroke" {
   player = with_touch_screen()
   tab = player.tab
-  player.begin_drag(downward)
+  player.begin_drag(upright_cut)
   tab.finger_down(board, 2000.0, 2000.0)
   tab.cancel_touch()
   player.let_go()
@@ -94,7 +50,7 @@ test "nothing that another pointer does changes a stroke or a slide" {
   player = with_touch_screen()
   tab = player.tab
   if is_slide {
-    player.drag(downward)
+    player.drag(upright_cut)
     player.tap(0, 1000)
   }
 

@@ -1,10 +1,10 @@
+// Playing by keyboard. What a held key means for Undo is in undo.tests.
 import test_tabs { css, open_tab, wait }
-import ./page_tests/helpers/player { Player }
-import ./page_tests/helpers/screen {
+import ../../rules/samples { line }
+import ../helpers/player { Player }
+import ../helpers/screen {
   cuts, knob_count, news, piece_count, position, shows_grips, title, worth,
 }
-import ./rules/plane { Point }
-import ./rules/samples { line }
 
 with test_tabs
 
@@ -38,55 +38,6 @@ test "C gives everyone one piece, with none left over, on crumbs that have awkwa
   tab = open_tab("/?crumb={each(1573, 336)}")
   for _ in 0..8 { tab.press("c") }
   expect news(tab) == ["Everyone has one piece. Will they balance?"]
-}
-
-test "a held arrow key stops at the crumb's edge, and is one step to undo" {
-  tab = open_tab("/")
-  tab.press("c")
-  start = position(tab, "#grip-0-middle")
-  tab.key_down("right")
-  for _ in 0..90 { tab.key_repeat("right") }
-  tab.key_up("right")
-  expect piece_count(tab) == 2 and position(tab, "#grip-0-middle").x > 3000
-  tab.press("control+z")
-  expect position(tab, "#grip-0-middle") == start
-}
-
-// This close to the edge, there's room for a small step but not for a large one.
-test "a held key whose first step was refused is still its own step to undo" {
-  player = Player.watching("/")
-  tab = player.tab
-  player.drag(line(3480, -3000, 3480, 3000))
-  before = cuts(tab)
-  tab.focus("Cut 1, middle")
-  tab.key_down("shift")
-  tab.key_down("right")
-  expect cuts(tab) == before
-  tab.key_up("shift")
-  tab.key_repeat("right")
-  tab.key_up("right")
-  expect cuts(tab) != before
-  tab.press("control+z")
-  expect cuts(tab) == before
-}
-
-test "a held key that was pressed with Ctrl, Alt or Meta is still its own step to undo" {
-  modifier = each("control", "alt", "meta")
-  tab = open_tab("/")
-  tab.press("c")
-  expect position(tab, "#grip-0-middle") == Point(698, 144)
-  tab.press("right")
-  expect position(tab, "#grip-0-middle") == Point(738, 147)
-  tab.key_down(modifier)
-  tab.key_down("right")
-  tab.key_up(modifier)
-  for _ in 0..2 { tab.key_repeat("right") }
-  tab.key_up("right")
-  expect position(tab, "#grip-0-middle") == Point(818, 153)
-  tab.press("control+z")
-  expect position(tab, "#grip-0-middle") == Point(738, 147)
-  tab.press("control+z")
-  expect position(tab, "#grip-0-middle") == Point(698, 144)
 }
 
 test "a held H gives one hint, and D costs nothing in a lesson" {

@@ -1,9 +1,9 @@
-// In the first crumb, Pip stands on the right and Bram on the left.
+// Standing up, and what comes of it. In the first crumb, Pip is on the right and Bram on the left.
 import test_tabs { BrowserTab, css, wait }
-import ./levels/examples { known_cuts }
-import ./page_tests/helpers/player { Player }
-import ./page_tests/helpers/screen { news, piece_count, position, worth }
-import ./rules/samples { line }
+import ../../levels/examples { known_cuts }
+import ../../rules/samples { line }
+import ../helpers/player { Player }
+import ../helpers/screen { news, piece_count, position, worth }
 
 with test_tabs
 

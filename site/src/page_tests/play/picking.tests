@@ -1,11 +1,9 @@
 // Choosing which cut to adjust. These all play the third crumb.
 import test_tabs { css }
-import ./page_tests/helpers/player { Hand, Player, either_hand }
-import ./page_tests/helpers/screen {
-  cuts, knob_count, news, piece_count, position, shows_grips, worth,
-}
-import ./rules/plane { Point }
-import ./rules/samples { line }
+import ../../rules/plane { Point }
+import ../../rules/samples { line }
+import ../helpers/player { Hand, Player, either_hand }
+import ../helpers/screen { cuts, knob_count, news, piece_count, position, shows_grips, worth }
 
 with test_tabs
 
