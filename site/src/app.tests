@@ -1,4 +1,7 @@
 import test_tabs { css, open_tab }
+import ./levels/catalog
+import ./page_tests/helpers/player { Player }
+import ./page_tests/helpers/screen { news, piece_count, title }
 
 with test_tabs
 
@@ -23,4 +26,19 @@ test "nothing that's clicked or pressed at random breaks the page" {
   tab.set_frame_rate(2)
   tab.press("c")
   tab.run_random_steps(60)
+}
+
+test "the whole book, and the first crumb from the oven, can be won with the pointer" {
+  set_time_limit(180s)
+  player = Player.at("/", :mouse)
+  tab = player.tab
+  for number in 1..=13 {
+    expect title(tab) == [catalog.recipe(number).title] and piece_count(tab) == 1
+    player.solve(number)
+    expect news(tab) == ["Every crumb is home!", "Three stars, for needing no help."]
+    tab.click("Next crumb")
+  }
+
+  tab.visit("/")
+  expect title(tab) == [catalog.recipe(14).title] and tab.address().ends_with("?crumb=14")
 }

@@ -14,7 +14,7 @@ test "the largest piece is cut in two each time, and no other is touched" {
   }
 }
 
-test "one such cut makes any shape fair, and a first filling leaves it so" {
+test "one cut through the largest piece makes any shape fair, and a first filling leaves it so" {
   plain = Loaf(each(0..book.recipes.size))
   loaf = plain.with_slices(halved(plain.slices) else panic("no cut was found"))
   expect loaf.flaw() is none

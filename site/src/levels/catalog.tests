@@ -28,12 +28,12 @@ test "each early crumb fits the board, and is solved by its known cuts" {
   check_crumb(each(1..=40))
 }
 
-test "so is a crumb with any other number" (number: Number) {
+test "a crumb with any number fits the board, and is solved by its known cuts" (number: Number) {
   set_time_limit(120s)
   check_crumb(number)
 }
 
 // The known cuts of these graze the bite that an earlier one left of a hole.
-test "so are the crumbs that once had a known piece in two parts" {
+test "the crumbs that once had a known piece in two parts are whole, and are solved" {
   check_crumb(each(4997, 6271, 7883, 8499))
 }

@@ -25,7 +25,7 @@ test "a crumb keeps its link, and the link keeps its crumb" {
 
 // Its two cuts are in line, and graze the gingerbread man's neck. Tracing the first runs on past
 // there, so the second hint lies over that cut.
-test "so does one whose hint parts a thin neck beside an earlier cut" {
+test "a link whose hint parts a thin neck beside an earlier cut keeps its crumb" {
   link = "chAQoAAn_yCH__A3_8ZH_58XIIfwN8ZXnxf_xqf_nugASaf_XsfGp57oSbdew83f4d6c0"
   crumb = Homemade.open(link) else panic("it doesn't open")
   expect crumb.bearers == [Point(-2771, -1057), Point(-136, -2674), Point(210, 620)]

@@ -7,7 +7,7 @@ test "the oven throws out a crumb whose hints don't win, and makes another" {
   expect invent(49_473) == filled_recipe(edit rng)
 }
 
-test "it throws out a fair crumb too, if bare cuts along its hints don't win" {
+test "the oven throws out even a fair crumb, if bare cuts along its hints don't win" {
   var rng = random.new(366_789)
   expect filled_recipe(edit rng).bake() is not none
   expect invent(366_789) == filled_recipe(edit rng)

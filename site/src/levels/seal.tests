@@ -26,6 +26,6 @@ test "a link gives back what was sealed in it, but not once it's damaged" (conte
   for other in damaged(link) { expect unseal(other) is none and other.to_int() is none }
 }
 
-test "any other text is turned away" (text: Text) {
+test "text that wasn't sealed is turned away" (text: Text) {
   expect unseal(text) is none and unseal(text.repeat(200)) is none
 }

@@ -72,7 +72,7 @@ fn guided(stroke: Edge, hints: [Edge]) -> Edge {
 }
 
 // The hint is 1000 long, and (-80, 60) is exactly 100 from it.
-test "a stroke follows a hint if both ends are within reach of its endless line" {
+test "a stroke only follows a hint if both ends are within reach of its endless line" {
   hint = line(0, 0, 600, 800)
   expect guided(line(-80, 60, 680, 740), [hint]) == hint
   expect guided(line(2920, 4060, -2920, -4060), [hint]) == hint
@@ -80,7 +80,7 @@ test "a stroke follows a hint if both ends are within reach of its endless line"
   expect guided(stray, [hint]) == stray
 }
 
-test "and if it runs beside more than half of the hint, whatever it does beyond the ends" {
+test "a stroke only follows a hint if it runs beside more than half, wherever its ends are" {
   hint = line(0, 0, 1000, 0)
   expect guided(line(-900, 9, 501, 9), [hint]) == hint
     and guided(line(751, 9, 250, 9), [hint]) == hint

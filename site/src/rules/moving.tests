@@ -101,7 +101,7 @@ fn slid_by(x: Int, crumb: Piece, later: [Edge]) -> List<Edge> {
   after.cuts[1..]
 }
 
-test "an arm that ended at a hole which the cut opened stays on its own side too" {
+test "an arm that ended at a hole which the cut opened stays on its own side" {
   holey = slab([circle(2000, 1000, 300)])
   expect slid_by(1500, holey, [line(2400, 1000, 4000, 1000)]) == [line(3500, 1000, 4000, 1000)]
 }

@@ -46,7 +46,7 @@ test "a cut along the foot of a notch leaves no piece in two parts" {
   expect_clean_cut(Slices(horseshoe(), []), each(stroke, stroke.reversed()))
 }
 
-test "nor does a cut that touches a hole, or the bite that an earlier cut left of one" {
+test "a cut that touches a hole, or the bite that an earlier cut left, leaves no piece in two parts" {
   stroke = line(0, 1500, 4000, 1500)
   earlier = [line(0, 900, 4000, 900)]
   before = Slices(slab([circle(2000, 1000, 500)]), earlier[..each(0, 1)])

@@ -29,7 +29,7 @@ test "cuts come back just as they were, however they were drawn and adjusted" (
   }
 }
 
-test "so does one that had to step aside from a hole" {
+test "a cut that had to step aside from a hole comes back just as it was" {
   stroke = line(0, 1500, 4000, 1500)
   slices = Slices(slab([circle(2000, 1000, 500)]), [stroke])
   expect slices.aims()[0].line != stroke
@@ -54,7 +54,7 @@ test "nothing comes back once a cut has been lost, added, moved or put out of or
   expect (Unfinished { ..kept, cuts }).remade(slab()) is none
 }
 
-test "nor under another link, or in a crumb that has changed where no cut passes" {
+test "nothing comes back under another link, or in a crumb that has changed where no cut passes" {
   expect (Unfinished { ..kept, link: "5" }).remade(slab()) is none
   expect kept.remade(slab([circle(3000, 1000, 300)])) is none
 }

@@ -1,19 +1,19 @@
-// Playing a crumb that someone else has baked.
+// Playing a crumb that someone else has baked, the Homemade shelf, and copying a link.
 import test_tabs { BrowserTab, css, open_tab, role }
-import ./levels/examples {
+import ../levels/examples {
   bun_name, large_hole, raisin, seven_places, six_strokes, stand_at, twelve_raisins, upright_cut,
   written,
 }
-import ./levels/homemade { Homemade, bun_link }
-import ./page_tests/helpers/player { Player, either_hand, open_after_wins }
-import ./page_tests/helpers/screen { bearers, best, is_told, news, piece_count }
-import ./panel/sharing { Copier }
-import ./rules/plane { Point }
+import ../levels/homemade { Homemade, bun_link }
+import ../panel/sharing { Copier }
+import ../rules/plane { Point }
+import ./helpers/player { Player, either_hand, open_after_wins }
+import ./helpers/screen { bearers, best, is_told, news, piece_count }
 
 with test_tabs
 
 // Opens the pantry, and gives the name and the stars of each crumb on the Homemade shelf.
-pub fn shelf(tab: BrowserTab) -> List<(Text, Int)> {
+fn shelf(tab: BrowserTab) -> List<(Text, Int)> {
   tab.click("All crumbs")
   names = tab.texts(css(".homemade .jar bdi"))
   List.filled_by(
@@ -30,7 +30,7 @@ test "a homemade link opens its crumb uncut, with its name as plain text and no 
   expect tab.address() == "/?crumb={bun_link}" and not is_told(tab)
 }
 
-test "it's worth what its help allows, and then the first unsolved crumb is next" {
+test "a homemade crumb is worth what its help allows, and then the first unsolved crumb is next" {
   set_time_limit(120s)
   (help, stars) = each(("Sound", 3), ("Balance dots", 2), ("Hint", 1))
   player = Player.at("/?crumb={bun_link}", either_hand())
@@ -47,7 +47,7 @@ test "it's worth what its help allows, and then the first unsolved crumb is next
   expect shelf(tab) == [(bun_name, stars)] and tab.texts(css(".total")) == ["0 of 36 stars"]
 }
 
-test "a win leaves the stars of numbered crumbs and of other links alone" {
+test "a homemade win leaves the stars of numbered crumbs and of other links alone" {
   player = Player.at("/?crumb={written([], [upright_cut], "One")}", :mouse)
   (tab, saved) = (player.tab, `{"best":[[1,2],[2,1],[4,3]]}`)
   tab.store(:local, "scores", saved)

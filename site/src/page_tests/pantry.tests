@@ -1,6 +1,9 @@
+// Choosing a crumb in the pantry.
 import test_tabs { css, open_blank_tab, open_tab, role }
 import time
-import ./page_tests/helpers/screen { best }
+import ../levels/examples { toast_cut, upright_cut }
+import ./helpers/player { Player }
+import ./helpers/screen { best, piece_count }
 
 with test_tabs
 
@@ -33,4 +36,23 @@ test "a surprise comes from the oven" {
   tab.click("All crumbs")
   tab.click("Surprise me")
   expect tab.texts(css(".number"))[0].starts_with("Crumb no. ")
+}
+
+test "choosing the crumb that's just been won starts it again" {
+  player = Player(:mouse, 1)
+  tab = player.tab
+  player.solve(1)
+  tab.click("All crumbs")
+  tab.click(css(".jar:first-child"))
+  expect piece_count(tab) == 1 and best(tab) == 3
+}
+
+test "the pantry opens a won crumb with another tab's cuts, but Play again doesn't" {
+  (first, second) = (Player(:mouse, 4), Player(:mouse, 4))
+  first.drag(toast_cut)
+  first.press("Stand up!")
+  second.drag(upright_cut)
+  is_chosen = each(true, false)
+  if is_chosen { first.choose(4) } else { first.press("Play this one again") }
+  expect piece_count(first.tab) == if is_chosen { 2 } else { 1 }
 }

@@ -1,9 +1,9 @@
 // What the page makes of the address that it's opened at.
-import random
-import test_tabs { css, open_blank_tab }
-import ./page_tests/helpers/player { Hand, Player, either_hand, open_after_wins, store_wins }
-import ./page_tests/helpers/screen { expect_in_view, is_told, is_told_nothing, piece_count, title }
-import ./rules/samples { line }
+import test_tabs { css, open_blank_tab, open_tab }
+import ../levels/examples { written }
+import ../rules/samples { line }
+import ./helpers/player { Player, either_hand, open_after_wins }
+import ./helpers/screen { expect_in_view, is_told, is_told_nothing, piece_count, title }
 
 with test_tabs
 
@@ -32,7 +32,7 @@ test "a link that names a crumb says nothing, and nor does one that has no crumb
   expect tab.texts(css(".number")) == [number] and is_told_nothing(tab)
 }
 
-test "the sentence goes at the first cut, without moving the board, and Undo doesn't bring it back" {
+test "a broken link's notice goes at the first cut, without moving the board, and Undo leaves it gone" {
   player = Player(either_hand(), 0)
   tab = player.tab
   player.tap(0, 0)
@@ -48,7 +48,7 @@ test "the sentence goes at the first cut, without moving the board, and Undo doe
   expect piece_count(tab) == 1 and is_told_nothing(tab)
 }
 
-test "the sentence outlasts the address being mended, and goes with a change of crumb" {
+test "a broken link's notice outlasts the address being mended, and goes with a change of crumb" {
   set_time_limit(120s)
   (width, height) = each((1280, 800), (390, 800), (844, 390), (375, 667))
   tab = open_after_wins(12, "/?crumb=4821.")
@@ -113,77 +113,14 @@ test "however it's come to, a link either opens the crumb that it names or says 
   expect if names_one or has_won_the_book { is_told_nothing(tab) } else { is_told(tab) }
 }
 
-test "a crumb with no value at all is a broken link too" {
+test "a crumb with no value at all is a broken link" {
   expect is_told(open_after_wins(0, "/?crumb"))
 }
 
-// The address names no crumb, so this is First Bite.
-fn after_first_win(hand: Hand) -> Player {
-  player = Player.at("/", hand)
-  player.drag(line(1700, -2000, 900, 2000))
-  player.press("Stand up!")
-  player
-}
-
-test "Back from the next crumb returns to the one that was won at the bare address" {
-  set_time_limit(120s)
-  player = after_first_win(either_hand())
-  player.press("Next crumb")
-  if each(false, true) { player.tab.reload() }
-  player.tab.back()
-  expect title(player.tab) == ["First Bite"] and piece_count(player.tab) == 1
-  player.tab.forward()
-  expect title(player.tab) == ["Heavy Fruit"]
-}
-
-test "so does Back from the kitchen, but the bare address opens anew on the first unsolved crumb" {
-  set_time_limit(120s)
-  player = after_first_win(either_hand())
-  player.press("Play this one again")
-  player.drag(line(0, -3400, 0, 3400))
-  player.go_to_kitchen()
-  player.tab.back()
-  expect title(player.tab) == ["First Bite"] and piece_count(player.tab) == 2
-  player.press("Undo")
-  expect piece_count(player.tab) == 1
-  expect title(Player.at("/", player.hand).tab) == ["Heavy Fruit"]
-  player.tab.reload()
-  expect title(player.tab) == ["Heavy Fruit"]
-}
-
-// The model is the history, with the title that each step had when it was left.
-test "Back and Forward return to what was on show, whatever has been won since" {
-  set_time_limit(180s)
-  var rng = random.new(each(0..6))
-  tab = open_after_wins(0, each("/", "/?crumb=cake"))
-  var history: List<List<Text>> = [title(tab)], at = 0
-  for won in 1..=10 {
-    store_wins(tab, won)
-    if at > 0 and rng.chance(0.6) {
-      tab.back()
-      at -= 1
-    } else if at < history.size - 1 and rng.chance(0.4) {
-      tab.forward()
-      at += 1
-    } else {
-      // A browser makes no step for the address that it's already at.
-      address = ["/", "/?crumb=cake"][rng.below(2)]
-      if rng.chance(0.5) and tab.address() != address {
-        tab.visit(address)
-        expect tab.texts(css(".number")) == ["Crumb {won + 1} of 12"]
-      } else {
-        tab.click("All crumbs")
-        tab.click(
-          if tab.address() == "/?kitchen" { css(".jar:nth-child(12)") } else { "Bake your own" }
-        )
-      }
-
-      at += 1
-      history.truncate(at)
-      history.push(title(tab))
-    }
-
-    expect title(tab) == history[at]
-    expect is_told(tab) == (tab.address() == "/?crumb=cake")
-  }
+test "an address that names no crumb, or scores that can't be read, lead to the first" {
+  tab = open_tab("/?crumb={each("0", "-3", "cake", "100000000")}")
+  expect title(tab) == ["First Bite"]
+  tab.store(:local, "scores", `{"best":[[1,9]]}`)
+  tab.reload()
+  expect title(tab) == ["First Bite"]
 }

@@ -1,9 +1,10 @@
-// Coming back to a crumb that was left unfinished.
+// Coming back to a crumb that was left unfinished, even if another tab has changed it or the
+// browser's storage has gone wrong.
 import test_tabs { BrowserTab, css }
-import ./levels/examples { toast_cut, upright_cut, written }
-import ./page_tests/helpers/player { Player, either_hand }
-import ./page_tests/helpers/screen { best, knob_count, news, outlines, piece_count, worth }
-import ./rules/samples { line }
+import ../levels/examples { toast_cut, upright_cut, written }
+import ../rules/samples { line }
+import ./helpers/player { Player, either_hand, open_after_wins }
+import ./helpers/screen { best, knob_count, news, outlines, piece_count, worth }
 
 with test_tabs
 
@@ -70,7 +71,7 @@ test "each crumb has its own cuts, by the pantry, by Back and by a link" {
   expect outlines(tab) == loaf
 }
 
-test "Next crumb has its cuts too, and so does one that's come to by another address" {
+test "a crumb has its cuts when it's come to by Next crumb, or by another address" {
   player = Player(:mouse, 1)
   tab = player.tab
   player.drag(upright_cut)
@@ -204,4 +205,108 @@ test "a crumb that's left uncut starts afresh, but Clear and Undo give no star b
   player.press("Clear")
   tab.reload()
   expect piece_count(tab) == 1 and worth(tab) == 3
+}
+
+test "with one crumb in two tabs, the latest change is kept, and neither board changes" {
+  (first, second) = (Player(:mouse, 4), Player(:mouse, 4))
+  first.drag(upright_cut)
+  upright = outlines(first.tab)
+  expect upright.size == 2 and piece_count(second.tab) == 1
+  second.drag(toast_cut)
+  slanted = outlines(second.tab)
+  expect slanted.size == 2 and slanted != upright and outlines(first.tab) == upright
+
+  // None of these changes a cut.
+  first.tap(0, 0)
+  first.drag(line(-4000, -3700, 4000, -3700))
+  for button in ["Hint", "Stand up!"] { first.press(button) }
+  first.tab.reload()
+  expect outlines(first.tab) == slanted and worth(first.tab) == 3
+}
+
+test "a win in one tab leaves the other's board, and two crumbs in two tabs are both kept" {
+  players = [Player(:mouse, 4), Player(:mouse, 4), Player(:mouse, 5)]
+  for i, cut in [toast_cut, upright_cut, upright_cut] { players[i].drag(cut) }
+  players[0].press("Stand up!")
+  expect piece_count(players[1].tab) == 2
+  for player in players { player.tab.reload() }
+  expect players.map(player => piece_count(player.tab)) == [1, 1, 2]
+}
+
+test "a tab that was asleep during another's change still opens the crumb with it" {
+  player = Player(:mouse, 4)
+  tab = player.tab
+  player.drag(upright_cut)
+  (upright, saved) = (outlines(tab), tab.stored(:local, "cuts"))
+  player.drag(toast_cut)
+  player.choose(5)
+  tab.hide()
+  tab.store(:local, "cuts", saved, is_heard: false)
+  tab.show()
+  tab.back()
+  expect outlines(tab) == upright
+}
+
+test "a tab that began in the kitchen opens a crumb with the cuts that another has kept since" {
+  (baker, player) = (Player.at("/?kitchen", :mouse), Player(:mouse, 1))
+  player.drag(upright_cut)
+  baker.choose(1)
+  expect piece_count(baker.tab) == 2 and outlines(baker.tab) == outlines(player.tab)
+}
+
+test "if what was kept is nonsense, the crumb opens uncut with no complaint, and stars remain" {
+  set_time_limit(120s)
+  player = Player { tab: open_after_wins(2, "/?crumb=4"), hand: :mouse }
+  tab = player.tab
+  tab.set_reduced_motion(true)
+  uncut = tab.screen()
+  player.drag(upright_cut)
+  upright = outlines(tab)
+  saved = tab.stored(:local, "cuts") else panic("nothing was kept")
+  for nonsense in [
+    "nonsense",
+    "[]",
+    saved[..saved.size - 1].text(),
+    saved.replace(`"x":0`, `"x":400`),
+    saved.replace(`"x":0`, `"x":1000000`),
+    saved.replace(`"x":0`, `"x":1e99`),
+  ] {
+    tab.store(:local, "cuts", nonsense)
+    tab.reload()
+    expect tab.screen() == uncut
+  }
+
+  tab.store(:local, "cuts", "nonsense")
+  tab.reload()
+  player.drag(upright_cut)
+  tab.reload()
+  expect outlines(tab) == upright
+  tab.click("Clear")
+  player.drag(toast_cut)
+  tab.click("Stand up!")
+  expect news(tab)[0] == "Every crumb is home!"
+  expect tab.stored(:local, "scores") == `{"best":[[1,3],[2,3],[4,3]]}`
+}
+
+test "a change that the browser won't keep never brings back what was kept before it" {
+  set_time_limit(120s)
+  player = Player(:mouse, 4)
+  tab = player.tab
+  player.drag(toast_cut)
+  tab.set_storage_full(true)
+  button = each(none, some("Hint"), some("Clear"), some("Stand up!"))
+  if button is some(label) { player.press(label) } else { player.drag(upright_cut) }
+  tab.reload()
+  expect piece_count(tab) == 1
+}
+
+test "while the browser is full, cutting goes on with no complaint, and is kept once there's room" {
+  (player, usual) = (Player(:mouse, 4), Player.at("/?crumb=4", :mouse, browser: "another"))
+  player.tab.set_storage_full(true)
+  for cutter in [player, usual] { cutter.drag(upright_cut) }
+  expect player.tab.screen() == usual.tab.screen()
+  player.tab.set_storage_full(false)
+  for cutter in [player, usual] { cutter.drag(toast_cut) }
+  player.tab.reload()
+  expect piece_count(player.tab) == 4 and outlines(player.tab) == outlines(usual.tab)
 }
