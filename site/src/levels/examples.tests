@@ -11,6 +11,7 @@ import ./seal { seal }
 pub type Handmade = Int where 1 <= it <= catalog.book_size
 
 pub const upright_cut = line(0, -3400, 0, 3400)
+pub const level_cut = line(-4200, 0, 4200, 0)
 
 // This wins Cold Toast, which is crumb 4.
 pub const toast_cut = line(-2623, -698, 2671, 1618)

@@ -124,3 +124,18 @@ test "an address that names no crumb, or scores that can't be read, lead to the 
   tab.reload()
   expect title(tab) == ["First Bite"]
 }
+
+test "an address that has both a crumb and the kitchen opens the crumb" {
+  expect title(Player.at("/?kitchen&crumb=4", either_hand()).tab) == ["Cold Toast"]
+}
+
+test "the last number is a crumb that can be won, and the first comes after it" {
+  set_time_limit(120s)
+  player = Player(either_hand(), 99_999_999)
+  tab = player.tab
+  expect title(tab) == ["The Mighty Scone"]
+  player.win_by_the_hints()
+  expect piece_count(tab) == 6 and tab.count(css(".news .lit")) == 1
+  player.press("Next crumb")
+  expect title(tab) == ["First Bite"] and tab.address() == "/?crumb=1"
+}

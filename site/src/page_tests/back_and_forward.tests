@@ -146,3 +146,17 @@ test "Back from the kitchen finds the crumb as it was, unless another tab has ke
   expect piece_count(player.tab) == pieces and worth(player.tab) == stars
   expect player.tab.is_disabled("Undo") == (change != "none")
 }
+
+test "an uncut crumb's hint outlasts a visit to the kitchen, but not one to another crumb" {
+  set_time_limit(120s)
+  player = Player(either_hand(), 4)
+  tab = player.tab
+  player.press("Hint")
+  player.go_to_kitchen()
+  tab.back()
+  expect tab.count(css(".hint")) == 1 and worth(tab) == 1
+  player.choose(5)
+  tab.back()
+  expect title(tab) == ["Cold Toast"] and piece_count(tab) == 1
+  expect tab.count(css(".hint")) == 0 and worth(tab) == 3
+}

@@ -2,8 +2,9 @@
 import test_tabs { css, open_blank_tab, open_tab, role }
 import time
 import ../levels/examples { toast_cut, upright_cut }
-import ./helpers/player { Player }
-import ./helpers/screen { best, piece_count }
+import ../rules/samples { line }
+import ./helpers/player { Player, either_hand }
+import ./helpers/screen { best, news, piece_count, title }
 
 with test_tabs
 
@@ -55,4 +56,20 @@ test "the pantry opens a won crumb with another tab's cuts, but Play again doesn
   is_chosen = each(true, false)
   if is_chosen { first.choose(4) } else { first.press("Play this one again") }
   expect piece_count(first.tab) == if is_chosen { 2 } else { 1 }
+}
+
+test "the pantry returns from the kitchen to a crumb as it stood, but from another to its cuts" {
+  set_time_limit(120s)
+  player = Player(either_hand(), 12)
+  tab = player.tab
+  player.drag(line(-4381, 215, 4303, -509))
+  player.press("Stand up!")
+  expect news(tab)[0] == "Nobody made it home."
+  player.go_to_kitchen()
+  player.choose(12)
+  expect news(tab)[0] == "Nobody made it home."
+  player.press("Back to cutting")
+  expect tab.is_enabled("Undo")
+  for number in [5, 12] { player.choose(number) }
+  expect title(tab) == ["The Harvest Loaf"] and piece_count(tab) == 2 and tab.is_disabled("Undo")
 }

@@ -2,7 +2,8 @@
 import test_tabs { BrowserTab, css, open_blank_tab, open_tab, wait }
 import ../../levels/examples { known_cuts, stand_at, upright_cut }
 import ../../rules/plane { Edge, Point }
-import ./screen { bearers, board, outlines, piece_count }
+import ../../rules/samples { line }
+import ./screen { bearers, board, news, outlines, piece_count }
 
 pub type Hand = mouse | finger
 
@@ -133,4 +134,18 @@ pub fn expect_one_cut_from(player: Player, stroke: Edge) {
   player.press("Undo")
   expect piece_count(player.tab) == 1 and player.tab.is_disabled("Undo")
   player.press("Redo")
+}
+
+// Asks for each hint in turn, draws along it as it's shown, and stands up.
+pub fn Player.win_by_the_hints(self) {
+  while @tab.is_enabled("Hint") {
+    @press("Hint")
+    path = @tab.attribute(css(".hint:last-of-type"), "d") else panic("there's no hint")
+    [x1, y1, x2, y2] =
+      path[1..].words().list().filter_map(word => word.to_int()) else panic("{path}")
+    @drag(line(x1, y1, x2, y2))
+  }
+
+  @press("Stand up!")
+  expect news(@tab)[0] == "Every crumb is home!"
 }

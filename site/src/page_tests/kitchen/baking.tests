@@ -3,7 +3,6 @@ import test_tabs { css, open_tab }
 import ../../levels/examples {
   bun_name, raisin, seven_places, short_cuts, six_strokes, stand_at, twelve_raisins, upright_cut,
 }
-import ../../rules/samples { line }
 import ../helpers/player { Player, either_hand }
 import ../helpers/screen {
   bearers, fillings, needs_a_cut, news, piece_count, position, ready, worth,
@@ -77,20 +76,6 @@ test "leaving the kitchen abandons a drag, and what it last refused is forgotten
   expect news(tab) == [needs_a_cut] and tab.is_disabled("Undo")
 }
 
-// Asks for each hint in turn, draws along it as it's shown, and stands up.
-fn win_by_the_hints(player: Player) {
-  while player.tab.is_enabled("Hint") {
-    player.press("Hint")
-    path = player.tab.attribute(css(".hint:last-of-type"), "d") else panic("there's no hint")
-    [x1, y1, x2, y2] =
-      path[1..].words().list().filter_map(word => word.to_int()) else panic("{path}")
-    player.drag(line(x1, y1, x2, y2))
-  }
-
-  player.press("Stand up!")
-  expect news(player.tab)[0] == "Every crumb is home!"
-}
-
 test "a friend who opens the link gets the crumb that the kitchen showed" {
   set_time_limit(120s)
   player = Player.in_kitchen(either_hand())
@@ -125,7 +110,7 @@ test "a villager over a hole or by a raisin is named and marked, but a hole on t
   player.add_filling("Small hole", 0, 1000)
   expect stand_at(bearers(tab), [(-1546, -96), (1620, 58)]) and news(tab) == [ready]
   player.press("Bake")
-  win_by_the_hints(player)
+  player.win_by_the_hints()
 }
 
 test "cuts that can't be traced say so, and don't bake" {
@@ -149,5 +134,5 @@ test "seven pieces, twelve fillings and forty code points bake, and are won by s
   player.press("Bake")
   expect tab.address().size <= "/?crumb=".size + 500 and tab.texts(css("h2")) == ["🍞".repeat(40)]
   expect stand_at(bearers(tab), seven_places)
-  win_by_the_hints(player)
+  player.win_by_the_hints()
 }

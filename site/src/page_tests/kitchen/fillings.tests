@@ -60,3 +60,18 @@ test "a second finger can't disturb a filling's drag, and an interrupted drag ch
   tab.cancel_touch()
   expect fillings(tab) == before and stand_at(bearers(tab), [(-1638, -174), (1482, 154)])
 }
+
+test "a tap on a filling is refused, a slip moves it, and a drag that comes back adds none" {
+  set_time_limit(120s)
+  player = Player.in_kitchen(either_hand())
+  tab = player.tab
+  player.add_filling("Raisin", -2000, 0)
+  player.tap(-2000, 0)
+  expect stand_at(fillings(tab), [(-2000, 0)]) and news(tab) == [needs_a_cut, no_room]
+  player.drag(line(-2000, 0, -1900, 0))
+  expect stand_at(fillings(tab), [(-1900, 0)]) and news(tab) == [needs_a_cut]
+  player.follow([Point(1000, 0), Point(2500, 0), Point(1000, 0)])
+  expect stand_at(fillings(tab), [(-1900, 0)])
+  player.press("Undo")
+  expect stand_at(fillings(tab), [(-2000, 0)])
+}

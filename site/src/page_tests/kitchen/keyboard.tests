@@ -1,7 +1,9 @@
 // The kitchen, by keyboard.
 import test_tabs { BrowserTab, css, open_tab }
+import ../../levels/examples { stand_at, upright_cut }
 import ../../rules/plane { Point }
-import ../helpers/player { Player }
+import ../../rules/samples { line }
+import ../helpers/player { Player, either_hand }
 import ../helpers/screen { bearers, cuts, fillings, news, no_room, piece_count, ready, shows_grips }
 
 with test_tabs
@@ -106,4 +108,23 @@ test "nothing that's clicked or pressed at random breaks the kitchen" {
   tab.press("c")
   choose(tab, ["Large hole", "Add a large hole"])
   tab.run_random_steps(60)
+}
+
+test "Escape abandons a stroke or a filling's drag, and neither is a step for Undo" {
+  set_time_limit(120s)
+  player = Player.in_kitchen(either_hand())
+  tab = player.tab
+  player.begin_drag(upright_cut)
+  expect piece_count(tab) == 2
+  tab.press("escape")
+  player.let_go()
+  expect piece_count(tab) == 1 and tab.is_disabled("Undo")
+  player.add_filling("Raisin", -2000, 0)
+  player.begin_drag(line(-2000, 0, 2000, 0))
+  expect stand_at(fillings(tab), [(2000, 0)])
+  tab.press("escape")
+  player.let_go()
+  expect stand_at(fillings(tab), [(-2000, 0)])
+  player.press("Undo")
+  expect fillings(tab).is_empty() and tab.is_disabled("Undo")
 }

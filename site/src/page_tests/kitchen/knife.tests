@@ -4,7 +4,7 @@ import ../../levels/examples { six_strokes, stand_at, upright_cut }
 import ../../rules/samples { line }
 import ../helpers/player { Player, either_hand }
 import ../helpers/screen {
-  bearers, cuts, fillings, needs_a_cut, news, piece_count, ready, shows_grips,
+  bearers, cuts, fillings, knob_count, needs_a_cut, news, piece_count, position, ready, shows_grips,
 }
 
 with test_tabs
@@ -62,4 +62,22 @@ test "only the knife cuts, and it cuts through a filling and doesn't move it" {
   expect piece_count(player.tab) == 2 and stand_at(fillings(player.tab), [(0, -1500)])
   player.press("Clear")
   expect piece_count(player.tab) == 1 and fillings(player.tab).size == 1
+}
+
+test "a picked cut's grips answer to any tool, and choosing a tool leaves none picked" {
+  set_time_limit(120s)
+  player = Player.in_kitchen(either_hand())
+  tab = player.tab
+  player.drag(upright_cut)
+  player.press("Raisin")
+  tab.focus("Cut 1, middle")
+  player.drag(line(0, 0, 800, 0))
+  expect (position(tab, "#grip-0-middle").x - 800).abs() <= 1
+  expect shows_grips(tab, 0) and fillings(tab).is_empty()
+  player.drag(line(-2000, -3400, -2000, 3400))
+  expect piece_count(tab) == 2 and fillings(tab).is_empty() and knob_count(tab) == 0
+  tab.focus("Cut 1, middle")
+  expect shows_grips(tab, 0)
+  player.press("Knife")
+  expect knob_count(tab) == 0
 }

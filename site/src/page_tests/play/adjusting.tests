@@ -1,6 +1,6 @@
 // Moving or removing one cut, and what becomes of the others.
 import test_tabs { BrowserTab }
-import ../../levels/examples { upright_cut }
+import ../../levels/examples { level_cut, upright_cut }
 import ../../rules/plane { Edge, Point }
 import ../../rules/samples { line }
 import ../helpers/player { Player, either_hand }
@@ -83,7 +83,7 @@ test "both arms of a cross follow its upright, in play and in the kitchen" {
   (is_kitchen, x) = each((false, 1600), (false, -1600), (true, 2000))
   player = if is_kitchen { Player.in_kitchen(either_hand()) } else { Player(either_hand(), 4) }
   player.drag(upright_cut)
-  player.drag(line(-4200, 0, 4200, 0))
+  player.drag(level_cut)
   begin_slide(player, x)
   expect piece_count(player.tab) == 4
   player.let_go()

@@ -1,7 +1,7 @@
 // Showing hints, and strokes that trace them or only come near.
 import random
 import test_tabs { css }
-import ../../levels/examples { known_cuts }
+import ../../levels/examples { known_cuts, level_cut, upright_cut }
 import ../../rules/plane { Edge, Point }
 import ../../rules/samples { line }
 import ../helpers/player { Hand, Player, either_hand, expect_one_cut_from }
@@ -199,4 +199,21 @@ test "a shaky hand that follows the hints gets just the cuts that a steady one d
   expect cuts(player.tab) == steady
   player.press("Stand up!")
   expect news(player.tab)[0] == "Every crumb is home!"
+}
+
+test "two hints in one line need a stroke each while they're on show" {
+  set_time_limit(120s)
+  player = Player.in_kitchen(either_hand())
+  tab = player.tab
+  for stroke in [upright_cut, level_cut] { player.drag(stroke) }
+  for button in ["Bake", "Hint", "Hint", "Hint"] { player.press(button) }
+  for stroke in [upright_cut, level_cut] { player.drag(stroke) }
+  three = outlines(tab)
+  expect three.size == 3 and news(tab) == ["Bram and Moss are under the same piece."]
+  player.drag(level_cut)
+  expect outlines(tab) == three
+  player.drag(line(-4200, 0, 0, 0))
+  expect piece_count(tab) == 4
+  player.press("Stand up!")
+  expect news(tab)[0] == "Every crumb is home!" and tab.count(css(".news .lit")) == 1
 }

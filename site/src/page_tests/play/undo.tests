@@ -3,7 +3,7 @@ import test_tabs { open_tab }
 import ../../levels/examples { upright_cut }
 import ../../rules/plane { Edge, Point }
 import ../../rules/samples { line }
-import ../helpers/player { Player }
+import ../helpers/player { Player, either_hand }
 import ../helpers/screen { cuts, piece_count, position }
 
 with test_tabs
@@ -142,4 +142,43 @@ test "another key, pressed partway through, doesn't make a held arrow two steps"
   expect cuts(tab) != before
   tab.press("control+z")
   expect cuts(tab) == before
+}
+
+test "Undo goes back exactly 100 steps, in play and in the kitchen" {
+  set_time_limit(180s)
+  player = Player.at(each("/?crumb=1", "/?kitchen"), either_hand())
+  tab = player.tab
+  player.drag(upright_cut)
+  drawn = position(tab, "#grip-0-middle")
+  tab.focus("Cut 1, middle")
+  for i in 0..105 {
+    tab.press(if i % 2 == 0 { "right" } else { "left" })
+  }
+
+  for _ in 0..100 {
+    expect tab.is_enabled("Undo")
+    tab.press("control+z")
+  }
+
+  expect tab.is_disabled("Undo") and piece_count(tab) == 2
+  expect position(tab, "#grip-0-middle").x == drawn.x + 40
+}
+
+test "a tap on the grip doesn't end a held key's step in play, though it does in the kitchen" {
+  (address, steps) = each(("/?crumb=1", 1), ("/?kitchen", 2))
+  player = Player.at(address, :mouse)
+  tab = player.tab
+  player.drag(upright_cut)
+  drawn = cuts(tab)
+  tab.focus("Cut 1, middle")
+  tab.key_down("right")
+  player.follow([position(tab, "#grip-0-middle")])
+  tab.key_repeat("right")
+  tab.key_up("right")
+  for _ in 0..steps {
+    expect cuts(tab) != drawn
+    tab.press("control+z")
+  }
+
+  expect cuts(tab) == drawn
 }
