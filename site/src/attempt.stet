@@ -1,16 +1,15 @@
 // One try at one crumb: the cuts that have been made, and the help that has been had.
-import extra/undo { History }
 import ./levels/catalog { Crumb }
 import ./levels/homemade { are_distinct }
 import ./levels/recipe { Recipe }
 import ./rules/bread_bin { BreadBin }
-import ./rules/gesture {
-  Dragged, Gesture, Grip, cut_between, drawn, following_exactly, follows, grip_near, grip_point,
-}
+import ./rules/gesture { Carving, Gesture, cut_between, drawn, following_exactly, follows }
 import ./rules/level { Level }
-import ./rules/plane { Edge, Point }
+import ./rules/moves { Move, grip_at }
+import ./rules/plane { Edge }
 import ./rules/scores { Help, LinkScores, Scores, Stars }
 import ./rules/slices { Slices, is_kept }
+import ./rules/undo_steps { UndoSteps }
 import ./rules/unfinished { Unfinished }
 import ./rules/verdict { Verdict, is_solved, is_win, judge }
 
@@ -21,9 +20,7 @@ pub type Attempt {
   pub readonly recipe: Recipe,
   pub readonly level: Level,
   pub readonly slices: Slices,
-  history: History<Slices>,
-  // Whether the latest step in the history was made by the arrow key that's being held.
-  has_held_step: Bool = false,
+  steps: UndoSteps<Slices>,
   // The cut that the player has chosen to adjust, as a position in `slices.cuts`.
   pub readonly picked: Int? = none,
   pub readonly help: Help = :unaided,
@@ -57,7 +54,7 @@ pub fn Attempt.new(crumb: Crumb) -> Attempt {
   recipe = crumb.recipe()
   level = recipe.bake() else panic("the recipe doesn't bake")
   slices = level.cut([])
-  Attempt { crumb, recipe, level, slices, history: History<Slices>.new(max_steps: 100) }
+  Attempt { crumb, recipe, level, slices, steps: UndoSteps<Slices>.new() }
 }
 
 // Carries on from the cuts that were kept for this crumb, or else starts afresh.
@@ -82,8 +79,8 @@ pub fn Attempt.unfinished(self) -> Unfinished { Unfinished(@crumb.link(), @slice
 pub fn Attempt.shows_dots(self) -> Bool { @wants_dots or @crumb.is_lesson() }
 pub fn Attempt.hints(self) -> [Edge] { @level.solution.cuts[..@hints_shown] }
 pub fn Attempt.has_more_hints(self) -> Bool { @hints_shown < @level.solution.cuts.size }
-pub fn Attempt.can_undo(self) -> Bool { @history.can_undo() }
-pub fn Attempt.can_redo(self) -> Bool { @history.can_redo() }
+pub fn Attempt.can_undo(self) -> Bool { @steps.can_undo() }
+pub fn Attempt.can_redo(self) -> Bool { @steps.can_redo() }
 
 pub fn Attempt.want_dots(edit self, is_wanted: Bool) {
   claim @help.stars == min(old @help.stars, if is_wanted and @charges_for_dots() { 2 } else { 3 })
@@ -103,25 +100,23 @@ pub fn Attempt.show_hint(edit self) {
   @help = @help.and_also(:hint)
 }
 
-// What a press at this point takes hold of. Only the picked cut has grips.
-pub fn Attempt.grip_at(self, point: Point, reach: Int) -> Grip? {
-  claim if result is some(grip) {
-    grip.cut == @picked and grip_point(@slices.cuts[grip.cut], grip.part).distance(point) <= reach
-  }
+// In play, a stroke can follow a hint, and an added cut goes between two bearers.
+fn Attempt.tried(self, move: Move) -> Carving {
+  claim if result.picked is some(cut) { 0 <= cut < result.slices.cuts.size }
 
-  cut = try @picked
-  Grip { cut, part: try grip_near(@slices.cuts[cut], point, reach) }
+  guided = if move is :drag(gesture) { Move.drag(gesture.guided_by(@hints())) } else { move }
+  guided.applied_to(@slices, @picked, () => @with_bearers_parted())
 }
 
-// A grip comes loose if its cut stops being picked partway through a drag.
-fn Attempt.dragged(self, gesture: Gesture) -> Dragged {
-  claim if result.held is some(cut) { 0 <= cut < result.slices.cuts.size }
-
-  if gesture.grip is some(grip) and grip.cut != @picked {
-    return Dragged { slices: @slices, held: @picked }
+// Cuts between two bearers who share a piece, if any do.
+fn Attempt.with_bearers_parted(self) -> Slices {
+  for at, verdict in @level.judge(@slices) {
+    if verdict.fate is not :shared { continue }
+    crowd = verdict.bearers.map(i => @level.bearers[i])
+    if cut_between(@slices, @slices.pieces[at], crowd) is some(after) { return after }
   }
 
-  gesture.guided_by(@hints()).applied_to(@slices)
+  copy @slices
 }
 
 // The pieces as they lie, and what would become of each.
@@ -140,15 +135,15 @@ pub fn Attempt.outlook(self, drag: Gesture?) -> Outlook {
 
   claim result.would_win == is_solved(result.slices.pieces, raisins, bearers)
 
-  Dragged { slices, held } = if drag is some(gesture) {
-    @dragged(gesture)
+  Carving { slices, picked } = if drag is some(gesture) {
+    @tried(:drag(gesture))
   } else {
-    Dragged { slices: @slices, held: @picked }
+    Carving { slices: @slices, picked: @picked }
   }
 
   verdicts = @level.judge(slices)
   would_win = is_win(verdicts, @level.bearers.size)
-  Outlook { slices, picked: held, verdicts, would_win }
+  Outlook { slices, picked, verdicts, would_win }
 }
 
 // Stars that have been earned. Other files can't make one of these, or change it.
@@ -192,24 +187,13 @@ pub fn Attempt.win(self) -> Win? {
   Win { crumb: @crumb, stars: @help.stars }
 }
 
-// A move says what to do, and never brings pieces of its own, which could be another crumb's.
-pub type Move =
-  | drag(Gesture)
-  | pick(cut: Int?)
-  | nudge(grip: Grip, shift: Point)
-  | remove(cut: Int)
-  | add_cut
-  | clear
-  | undo
-  | redo
-
 spec fn Attempt.lets_move(self, gesture: Gesture) -> Bool {
   gesture.grip is some(grip) and grip.cut == @picked
 }
 
 // The cut that a move sets out to move or remove.
-spec fn Move.target(self) -> Int? {
-  match self {
+spec fn target_of(move: Move) -> Int? {
+  match move {
     :drag(gesture) => gesture.grip?.cut
     :nudge(grip, _) => grip.cut
     :remove(cut) => cut
@@ -224,7 +208,7 @@ pub fn Attempt.make(edit self, move: Move) {
   }
 
   // Moving or removing a cut never moves or removes one that was made before it.
-  claim if move.target() is some(target) and 0 <= target < old @slices.cuts.size {
+  claim if target_of(move) is some(target) and 0 <= target < old @slices.cuts.size {
     is_kept(old @slices.cuts[..target], @slices.cuts)
   }
 
@@ -253,58 +237,20 @@ pub fn Attempt.make(edit self, move: Move) {
   claim if move is :pick(cut) { identical(self, Attempt { ..old self, picked: cut }) }
   claim if move is :remove(_) | :clear | :undo | :redo { @picked is none }
 
-  if move is not :pick(_) | :nudge(_, _) { @has_held_step = false }
-  match move {
-    :drag(gesture) => {
-      Dragged { slices, held } = @dragged(gesture)
-      @settle(slices, held)
-    }
-    :pick(cut) => {
-      if cut is some(at) and not 0 <= at < @slices.cuts.size { panic("there's no such cut") }
-      @picked = cut
-    }
-    :nudge(grip, shift) => @nudge(grip, shift)
-    :remove(cut) => @settle(@slices.without(cut), none)
-    :add_cut => @add_cut()
-    :clear => @settle(@level.cut([]), none)
-    :undo | :redo => {
-      @picked = none
-      if move is :undo { @history.undo(edit @slices) } else { @history.redo(edit @slices) }
-
-      // A claim can't speak of what's inside the history.
-      if @slices.whole != @level.solution.whole { panic("the history has another crumb's cuts") }
-    }
-  }
-}
-
-fn Attempt.settle(edit self, take after: Slices, picked: Int?) {
-  proved require identical(after.whole, @slices.whole)
-  proved require if picked is some(cut) { 0 <= cut < after.cuts.size }
-
-  if after.cuts != @slices.cuts { @history.record(replace(edit @slices, after)) }
+  Carving { slices, picked } = @tried(move)
   @picked = picked
-}
+  if slices.cuts != @slices.cuts {
+    @steps.record(replace(edit @slices, slices), move is :nudge(_, _))
+  }
 
-// Moves a grip as a drag would. While a key is held, its repeats all count as one step to undo.
-fn Attempt.nudge(edit self, grip: Grip, shift: Point) {
-  after = (Gesture { path: Edge(Point(0, 0), shift), grip }).applied_to(@slices).slices
+  // A held key's step outlasts a pick here, though not in the kitchen.
+  if move is not :nudge(_, _) | :pick(_) { @steps.end_held_step() }
+  if move is :undo | :redo {
+    if move is :undo { @steps.undo(edit @slices) } else { @steps.redo(edit @slices) }
 
-  // An arrow key stops at the edge, and never removes a cut.
-  if after.cuts.size < @slices.cuts.size or after.cuts == @slices.cuts { return }
-  if @has_held_step { @slices = after } else { @settle(after, @picked) }
-  @has_held_step = true
-}
-
-// The next nudge is another key's, so it won't be added to the latest step.
-pub fn Attempt.end_held_step(edit self) { @has_held_step = false }
-
-// Cuts between two bearers who share a piece, if any do, for someone who can't drag.
-fn Attempt.add_cut(edit self) {
-  for at, verdict in @level.judge(@slices) {
-    if verdict.fate is not :shared { continue }
-    crowd = verdict.bearers.map(i => @level.bearers[i])
-    after = cut_between(@slices, @slices.pieces[at], crowd) else continue
-    @settle(after, @picked)
-    return
+    // A claim can't speak of what's inside the history.
+    if @slices.whole != @level.solution.whole { panic("the history has another crumb's cuts") }
   }
 }
+
+pub fn Attempt.end_held_step(edit self) { @steps.end_held_step() }

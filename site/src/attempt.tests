@@ -1,8 +1,9 @@
 import json
 import random
 import ./levels/examples { Handmade }
-import ./rules/gesture { Part }
+import ./rules/gesture { Grip, Part }
 import ./rules/knife { Aim }
+import ./rules/plane { Point }
 import ./rules/samples { line }
 
 const across = Move.drag(Gesture { path: line(-4000, 900, 4000, 900) })

@@ -5,6 +5,7 @@ import ./levels/design { Filling, Kind, fitted_name }
 import ./levels/homemade { Homemade }
 import ./rules/drag { Drag }
 import ./rules/gesture { Gesture, cut_near }
+import ./rules/moves { grip_at }
 import ./rules/plane { Point }
 import ./sound
 
@@ -41,7 +42,7 @@ pub live gesture = if @tool is none or @drag?.gesture.grip is not none {
 live pending = if @carried is some((at, shift)) {
   some(Change.move_filling(at, shift))
 } else {
-  @gesture.map(gesture => Change.drag(gesture))
+  @gesture.map(gesture => Change.knife(:drag(gesture)))
 }
 
 live outlook = @bench.outlook(@pending)
@@ -67,7 +68,7 @@ pub fn open() {
 }
 
 pub fn take_up(chosen: Kind?) {
-  make(:pick(none))
+  make(:knife(:pick(none)))
   @tool = chosen
 }
 
@@ -78,8 +79,13 @@ pub fn baked() -> Homemade? { @settled.baked(@name) }
 pub fn press(pointer: Int, point: Point, reach: Int) {
   if @drag is some(drag) and drag.pointer != pointer { return }
   @held = if @tool is none { none } else { @settled.filling_at(point, reach) }
-  grip = if @held is none { @bench.grip_at(point, reach) } else { none }
-  if grip is none { make(:pick(none)) }
+  grip = if @held is none {
+    grip_at(@settled.slices.cuts, @bench.picked, point, reach)
+  } else {
+    none
+  }
+
+  if grip is none { make(:knife(:pick(none))) }
   @drag = Drag(pointer, point, grip, reach)
 }
 
@@ -98,7 +104,7 @@ pub fn release(pointer: Int) {
   } else if @tool is some(kind) {
     make(:add(Filling { kind, center: path.from }))
   } else {
-    make(:pick(cut_near(@settled.slices.cuts, path.from, reach)))
+    make(:knife(:pick(cut_near(@settled.slices.cuts, path.from, reach))))
   }
 }
 
@@ -112,13 +118,14 @@ pub fn make(change: Change) {
   cancel_drag()
   (cuts, fillings) = (@settled.slices.cuts.size, @settled.fillings.size)
   @bench.make(change)
+  if change is :knife(:undo | :redo) { return }
   if @settled.slices.cuts.size > cuts { sound.play(:snip) }
   if @settled.fillings.size > fillings { sound.play(:plop) }
 }
 
 // Adds this filling, or else a cut, wherever there's room. It gets the focus, for the arrow keys.
 pub fn make_unaimed(kind: Kind?) {
-  make(if kind is some(filling) { :add_anywhere(filling) } else { :halve })
+  make(if kind is some(filling) { :add_anywhere(filling) } else { :knife(:add_cut) })
   if @refusal is not none { return }
   if kind is none {
     Window.focus("grip-{@settled.slices.cuts.size - 1}-middle")
@@ -133,13 +140,3 @@ pub fn steer(change: Change) {
 }
 
 pub fn end_held_step() { @bench.end_held_step() }
-
-pub fn undo_step() {
-  cancel_drag()
-  @bench.undo()
-}
-
-pub fn redo_step() {
-  cancel_drag()
-  @bench.redo()
-}

@@ -1,9 +1,9 @@
 // The drag that's changing the player's cuts, and the other ways to change them.
-import ./attempt { Move }
 import ./sound
 import ./puzzle
 import ./rules/drag { Drag }
 import ./rules/gesture { Grip, cut_near }
+import ./rules/moves { Move, grip_at }
 import ./rules/plane { Point }
 
 // This leaves out a drag that's still going on.
@@ -22,7 +22,7 @@ pub live can_redo = puzzle.current.can_redo()
 
 pub fn press(pointer: Int, point: Point, reach: Int) {
   if @drag is some(drag) and drag.pointer != pointer { return }
-  grip = puzzle.current.grip_at(point, reach)
+  grip = grip_at(@settled.cuts, puzzle.current.picked, point, reach)
   if grip is none { make(:pick(none)) }
   @drag = Drag(pointer, point, grip, reach)
 }

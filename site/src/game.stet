@@ -64,7 +64,7 @@ task let_go {
   restart on baking.is_open
 
   cutting.cancel_drag()
-  baking.make(:pick(none))
+  baking.make(:knife(:pick(none)))
 }
 
 // It starts afresh, even if the very same crumb was being played before.

@@ -39,8 +39,8 @@ fn press_in_kitchen(event: KeyEvent) {
   if event.repeat and order is not :undo | :redo { return }
   match order {
     :halve => baking.make_unaimed(none)
-    :undo => baking.undo_step()
-    :redo => baking.redo_step()
+    :undo => baking.make(:knife(:undo))
+    :redo => baking.make(:knife(:redo))
     :cancel => baking.cancel_drag()
   }
 }

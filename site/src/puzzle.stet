@@ -1,8 +1,9 @@
 // Which crumb is being played, and how the attempt at it stands.
 import router
-import ./attempt { Attempt, Move }
+import ./attempt { Attempt }
 import ./levels/catalog { Crumb, Number }
 import ./progress
+import ./rules/moves { Move }
 import ./trail
 
 // The address names the crumb, so that it can be shared.

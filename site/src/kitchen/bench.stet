@@ -1,20 +1,16 @@
 // The loaf that's being worked on, with the steps that led to it.
-import extra/undo { History }
 import ../levels/design { Filling, Kind, Shape, most_fillings }
-import ../rules/gesture { Dragged, Gesture, Grip, grip_near }
-import ../rules/plane { Edge, Point }
+import ../rules/gesture { Carving }
+import ../rules/moves { Move }
+import ../rules/plane { Point }
+import ../rules/undo_steps { UndoSteps }
 import ./aids { halved, placed }
 import ./loaf { Loaf, Refusal }
 
 // A filling is given by its position in the loaf's list. A nudge is an arrow key's.
 pub type Change =
+  | knife(Move)
   | choose_shape(Shape)
-  | drag(Gesture)
-  | pick(cut: Int?)
-  | nudge_cut(grip: Grip, shift: Point)
-  | remove_cut(cut: Int)
-  | halve
-  | clear
   | add(Filling)
   | add_anywhere(Kind)
   | move_filling(filling: Int, shift: Point)
@@ -29,24 +25,13 @@ pub type Bench {
   pub readonly picked: Int? = none,
   // Why the latest change wasn't made, if it wasn't.
   pub readonly refusal: Refusal? = none,
-  history: History<Loaf>,
-  // Whether the latest step in the history was made by the arrow key that's being held.
-  has_held_step: Bool = false,
+  steps: UndoSteps<Loaf>,
 }
 
-// Undo goes back as far as it does in play. A step can hold a quarter of a megabyte.
-pub fn Bench.new() -> Bench {
-  Bench { loaf: Loaf(0), history: History<Loaf>.new(max_steps: 100) }
-}
+pub fn Bench.new() -> Bench { Bench { loaf: Loaf(0), steps: UndoSteps<Loaf>.new() } }
 
-pub fn Bench.can_undo(self) -> Bool { @history.can_undo() }
-pub fn Bench.can_redo(self) -> Bool { @history.can_redo() }
-
-// What a press at this point takes hold of. Only the picked cut has grips.
-pub fn Bench.grip_at(self, point: Point, reach: Int) -> Grip? {
-  cut = try @picked
-  Grip { cut, part: try grip_near(@loaf.slices.cuts[cut], point, reach) }
-}
+pub fn Bench.can_undo(self) -> Bool { @steps.can_undo() }
+pub fn Bench.can_redo(self) -> Bool { @steps.can_redo() }
 
 // `change` is one that hasn't been made yet, such as a drag that's still going on.
 pub fn Bench.outlook(self, change: Change?) -> Outcome {
@@ -56,28 +41,14 @@ pub fn Bench.outlook(self, change: Change?) -> Outcome {
 
 fn Bench.tried(self, change: Change) -> Outcome {
   loaf = match change {
-    :choose_shape(shape) => if shape == @loaf.shape { @loaf } else { Loaf(shape) }
-    :drag(gesture) => {
-      Dragged { slices, held } = gesture.applied_to(@loaf.slices)
-      return Outcome { loaf: @loaf.with_slices(slices), picked: held }
-    }
-    :pick(cut) => return Outcome { loaf: @loaf, picked: cut }
-    :nudge_cut(grip, shift) => {
-      after = (Gesture { path: Edge(Point(0, 0), shift), grip }).applied_to(@loaf.slices).slices
+    :knife(move) => {
+      Carving { slices, picked } = move.applied_to(@loaf.slices, @picked, () => {
+        halved(@loaf.slices) else panic("no line through the largest piece parts it")
+      })
 
-      // An arrow key stops at the edge, and never removes a cut.
-      is_whole = after.cuts.size == @loaf.slices.cuts.size
-      return Outcome {
-        loaf: if is_whole { @loaf.with_slices(after) } else { @loaf },
-        picked: @picked,
-      }
+      return Outcome { loaf: @loaf.with_slices(slices), picked }
     }
-    :remove_cut(cut) => @loaf.with_slices(@loaf.slices.without(cut))
-    :halve => {
-      after = halved(@loaf.slices) else panic("no line through the largest piece parts it")
-      return Outcome { loaf: @loaf.with_slices(after), picked: @picked }
-    }
-    :clear => @loaf.with_slices(@loaf.slices.before(0))
+    :choose_shape(shape) => if shape == @loaf.shape { @loaf } else { Loaf(shape) }
     :add(filling) => @loaf.with_fillings(@loaf.fillings + [filling])
     :add_anywhere(kind) => {
       if @loaf.fillings.size == most_fillings { fail Refusal.too_many_fillings }
@@ -93,16 +64,16 @@ fn Bench.tried(self, change: Change) -> Outcome {
 
 pub fn Bench.make(edit self, change: Change) {
   // What's shown during a drag is what letting go makes.
-  claim if (old self).outlook(change) returns shown {
+  claim if change is not :knife(:undo | :redo) and (old self).outlook(change) returns shown {
     @loaf.fillings == shown.loaf.fillings and @loaf.slices.cuts == shown.loaf.slices.cuts
   }
 
   // A change that's refused changes nothing, and is no step to undo.
   claim if @refusal is not none {
-    identical(@loaf, old @loaf) and identical(@history, old @history)
+    identical(@loaf, old @loaf) and identical(@steps.history, old @steps.history)
   }
 
-  claim if change is :clear {
+  claim if change is :knife(:clear) {
     @loaf.slices.cuts.is_empty()
       and @loaf.fillings == old @loaf.fillings
       and @loaf.shape == old @loaf.shape
@@ -110,14 +81,11 @@ pub fn Bench.make(edit self, change: Change) {
 
   Outcome { loaf, picked, refusal } = @outlook(change)
   (@picked, @refusal) = (picked, refusal)
-  is_nudge = change is :nudge_cut(_, _) | :nudge_filling(_, _)
-  if not is_nudge { @has_held_step = false }
-  if looks_the_same(loaf, @loaf) { return }
-
-  // While a key is held, its repeats all count as one step.
-  before = replace(edit @loaf, loaf)
-  if not @has_held_step { @history.record(before) }
-  @has_held_step = is_nudge
+  is_nudge = change is :knife(:nudge(_, _)) | :nudge_filling(_, _)
+  if not looks_the_same(loaf, @loaf) { @steps.record(replace(edit @loaf, loaf), is_nudge) }
+  if not is_nudge { @steps.end_held_step() }
+  if change is :knife(:undo) { @steps.undo(edit @loaf) }
+  if change is :knife(:redo) { @steps.redo(edit @loaf) }
 }
 
 fn looks_the_same(one: Loaf, other: Loaf) -> Bool {
@@ -126,15 +94,4 @@ fn looks_the_same(one: Loaf, other: Loaf) -> Bool {
     and one.slices.cuts == other.slices.cuts
 }
 
-// The next nudge is another key's, so it won't be added to the latest step.
-pub fn Bench.end_held_step(edit self) { @has_held_step = false }
-
-pub fn Bench.undo(edit self) {
-  @make(:pick(none))
-  @history.undo(edit @loaf)
-}
-
-pub fn Bench.redo(edit self) {
-  @make(:pick(none))
-  @history.redo(edit @loaf)
-}
+pub fn Bench.end_held_step(edit self) { @steps.end_held_step() }

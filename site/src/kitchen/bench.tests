@@ -1,8 +1,10 @@
 import random
 import ../levels/examples { raisin, six_strokes, twelve_raisins, upright_cut }
+import ../rules/gesture { Gesture, Grip }
+import ../rules/plane { Edge }
 import ../rules/samples { anywhere, line }
 
-fn stroke(path: Edge) -> Change { :drag(Gesture { path }) }
+fn stroke(path: Edge) -> Change { :knife(:drag(Gesture { path })) }
 
 fn after(changes: [Change]) -> Bench {
   var bench = Bench()
@@ -15,9 +17,9 @@ test "a stroke that would make over seven pieces makes none of its cuts" {
   before = copy bench.loaf
   bench.make(stroke(line(700, 0, 4200, 0)))
   expect bench.refusal == :too_many_pieces and bench.loaf == before
-  bench.make(:halve)
+  bench.make(:knife(:add_cut))
   expect bench.refusal is none and bench.loaf.slices.pieces.size == 7
-  bench.make(:halve)
+  bench.make(:knife(:add_cut))
   expect bench.refusal == :too_many_pieces and bench.loaf.slices.pieces.size == 7
 }
 
@@ -32,14 +34,14 @@ test "a thirteenth filling is refused as that, whether or not there's room for i
 test "Clear keeps the fillings, and so does choosing the shape that's already chosen" {
   var bench = after([:add(raisin(3000, 0)), stroke(upright_cut), :choose_shape(0)])
   expect bench.loaf.slices.cuts.size == 1
-  bench.make(:clear)
+  bench.make(:knife(:clear))
   expect bench.loaf.slices.cuts.is_empty() and bench.loaf.fillings == [raisin(3000, 0)]
 }
 
 test "an arrow key stops a cut or a filling at the edge" {
   var bench = after([:add(raisin(0, 0)), stroke(upright_cut)])
   for _ in 0..30 {
-    bench.make(:nudge_cut(Grip { cut: 0, part: :middle }, Point(-200, 0)))
+    bench.make(:knife(:nudge(Grip { cut: 0, part: :middle }, Point(-200, 0))))
     bench.make(:nudge_filling(0, Point(200, 0)))
   }
 
@@ -72,16 +74,16 @@ fn change_for(step: Step, loaf: Loaf, edit rng: random.Rng) -> Change? {
   match step {
     :shape => Change.choose_shape(rng.below(2))
     :cut => stroke(Edge(point, shift))
-    :slide if has_cut => Change.drag(Gesture { path: Edge(point, shift), grip })
-    :pick if has_cut => Change.pick(0)
-    :unmake if has_cut => Change.remove_cut(0)
-    :halve => Change.halve
-    :clear => Change.clear
+    :slide if has_cut => Change.knife(:drag(Gesture { path: Edge(point, shift), grip }))
+    :pick if has_cut => Change.knife(:pick(0))
+    :unmake if has_cut => Change.knife(:remove(0))
+    :halve => Change.knife(:add_cut)
+    :clear => Change.knife(:clear)
     :add => Change.add(Filling { kind: Kind.all[rng.below(3)], center: point })
     :move if has_filling => Change.move_filling(0, shift)
     :remove if has_filling => Change.remove_filling(0)
     :press_arrow | :repeat_arrow if has_filling => Change.nudge_filling(0, Point(200, 0))
-    :press_arrow | :repeat_arrow if has_cut => Change.nudge_cut(grip, Point(40, 40))
+    :press_arrow | :repeat_arrow if has_cut => Change.knife(:nudge(grip, Point(40, 40)))
     else => none
   }
 }
@@ -93,13 +95,14 @@ test "each change is one step to undo, and one that's refused is none" (steps: S
   var states: List<Loaf> = [bench.loaf]
   for step in steps {
     if step == :undo {
-      bench.undo()
+      bench.make(:knife(:undo))
       (at, is_holding) = (max(at - 1, 0), false)
     } else if step == :redo {
-      bench.redo()
+      bench.make(:knife(:redo))
       (at, is_holding) = (min(at + 1, states.size - 1), false)
     } else {
       change = change_for(step, bench.loaf, edit rng) else continue
+      if step == :slide { bench.make(:knife(:pick(0))) }
       if step == :press_arrow { bench.end_held_step() }
       if step != :repeat_arrow { is_holding = false }
       bench.make(change)

@@ -50,9 +50,9 @@ pub view KitchenControls() {
       can_undo={baking.can_undo}
       can_redo={baking.can_redo}
       can_clear={not baking.loaf.slices.cuts.is_empty()}
-      on.undo={baking.undo_step()}
-      on.redo={baking.redo_step()}
-      on.clear={baking.make(:clear)}
+      on.undo={baking.make(:knife(:undo))}
+      on.redo={baking.make(:knife(:redo))}
+      on.clear={baking.make(:knife(:clear))}
     />
     <div class="finish">
       <label>

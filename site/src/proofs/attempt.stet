@@ -67,7 +67,8 @@ fn traced(uncut: Attempt, paths: [Edge], reach: Int) -> Attempt {
 
   path = paths.last() else return copy uncut
   var attempt = traced(uncut, paths[..paths.size - 1], reach)
-  gesture = Gesture { path, grip: attempt.grip_at(path.from, reach), reach }
+  grip = grip_at(attempt.slices.cuts, attempt.picked, path.from, reach)
+  gesture = Gesture { path, grip, reach }
 
   // The last stroke is made as its hint, in the crumb that the earlier hints left.
   spec at = paths.size - 1

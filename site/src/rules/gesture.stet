@@ -141,13 +141,14 @@ fn runs_beside(stroke: Edge, hint: Edge) -> Bool {
   2 * (end - start).abs() > hint.span()
 }
 
-// `held` is the position of the cut whose grip is held. It's none if that cut is gone.
-pub data Dragged { slices: Slices, held: Int? = none }
+// The pieces, and the position of the cut that shows its grips.
+pub data Carving { slices: Slices, picked: Int? = none }
 
-pub fn Gesture.applied_to(self, slices: Slices) -> Dragged {
+// The cut whose grip is held stays picked, unless it's gone.
+pub fn Gesture.applied_to(self, slices: Slices) -> Carving {
   claim identical(result.slices.whole, slices.whole)
   claim if @grip is none {
-    is_kept(slices.cuts, result.slices.cuts) and result.held is none
+    is_kept(slices.cuts, result.slices.cuts) and result.picked is none
   }
 
   claim if @grip is none and result.slices.cuts.size == slices.cuts.size {
@@ -161,13 +162,13 @@ pub fn Gesture.applied_to(self, slices: Slices) -> Dragged {
     }
   }
 
-  if @is_tap() { return Dragged { slices, held: @grip?.cut } }
-  grip = @grip else return Dragged { slices: with_stroke(slices, @path) }
+  if @is_tap() { return Carving { slices, picked: @grip?.cut } }
+  grip = @grip else return Carving { slices: with_stroke(slices, @path) }
   var after = slices.before(grip.cut)
   is_made = after.cut(moved(slices.cuts[grip.cut], grip.part, @path.to.minus(@path.from)))
-  held = if is_made { some(after.cuts.size - 1) } else { none }
+  picked = if is_made { some(after.cuts.size - 1) } else { none }
   after.remake_after(grip.cut, slices)
-  Dragged { slices: after, held }
+  Carving { slices: after, picked }
 }
 
 // The crumb after a player has dragged along each of these in turn.

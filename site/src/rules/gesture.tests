@@ -6,7 +6,7 @@ fn dragged(cut: Int, part: Part, x: Int, y: Int) -> List<Edge> {
   (Gesture { path: line(0, 0, x, y), grip: Grip { cut, part } }).applied_to(tee).slices.cuts
 }
 
-fn slid(slices: Slices, cut: Int, x: Int, y: Int) -> Dragged {
+fn slid(slices: Slices, cut: Int, x: Int, y: Int) -> Carving {
   (Gesture { path: line(0, 0, x, y), grip: Grip { cut, part: :middle } }).applied_to(slices)
 }
 
@@ -36,14 +36,14 @@ test "a cut that's slid off the crumb is gone, and the one that ended at it carr
 }
 
 test "a drag knows which cut it holds, though others go, and holds none once that one has gone" {
-  expect slid(tee, 0, 600, 0).held == 0 and slid(tee, 1, 0, 600).held == 1
+  expect slid(tee, 0, 600, 0).picked == 0 and slid(tee, 1, 0, 600).picked == 1
   gone = slid(tee, 0, 2500, 0)
-  expect gone.slices.cuts.size == 1 and gone.held is none
+  expect gone.slices.cuts.size == 1 and gone.picked is none
 
   // The second cut is left with nothing to part.
   stripes = Slices(slab(), [line(2000, 0, 2000, 2000), line(3000, 0, 3000, 2000)])
   merged = slid(stripes, 0, 990, 0)
-  expect merged.slices.cuts == [line(2990, 0, 2990, 2000)] and merged.held == 0
+  expect merged.slices.cuts == [line(2990, 0, 2990, 2000)] and merged.picked == 0
 }
 
 // This cut's grips are at x = 100, 300 and 500.

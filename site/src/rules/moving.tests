@@ -11,7 +11,7 @@ import ./slices { Slices }
 // It's none if the cut was moved off the crumb.
 fn moved(slices: Slices, cut: Int, part: Part, shift: Point) -> Slices? {
   after = (Gesture { path: Edge(Point(0, 0), shift), grip: Grip { cut, part } }).applied_to(slices)
-  if after.held is none { none } else { after.slices }
+  if after.picked is none { none } else { after.slices }
 }
 
 // This is 1 if the later cut ends on the other's right, and -1 if on its left. Two cuts that

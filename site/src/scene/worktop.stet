@@ -35,7 +35,7 @@ pub view Worktop() {
       cuts={baking.loaf.slices.cuts}
       picked={baking.picked}
       gesture={baking.gesture}
-      on.pick={baking.steer(:pick(value))}
+      on.pick={baking.steer(:knife(:pick(value)))}
       on.steer={steer_grip(value.0, value.1)}
     />
   </Frame>
@@ -44,8 +44,8 @@ pub view Worktop() {
 fn steer_grip(grip: Grip, order: Steer) {
   match order {
     :begin => baking.end_held_step()
-    :nudge(shift) => baking.steer(:nudge_cut(grip, shift))
-    :remove => baking.steer(:remove_cut(grip.cut))
+    :nudge(shift) => baking.steer(:knife(:nudge(grip, shift)))
+    :remove => baking.steer(:knife(:remove(grip.cut)))
   }
 }
 
