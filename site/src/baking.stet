@@ -3,8 +3,9 @@ import router
 import ./kitchen/bench { Bench, Change }
 import ./levels/design { Filling, Kind, fitted_name }
 import ./levels/homemade { Homemade }
+import ./pointer { Press, tracker }
 import ./rules/drag { Drag }
-import ./rules/gesture { Gesture, cut_near }
+import ./rules/gesture { Gesture, Grip }
 import ./rules/moves { grip_at }
 import ./rules/plane { Point }
 import ./sound
@@ -13,10 +14,6 @@ import ./sound
 pub live is_open = router.query("kitchen") is not none and router.query("crumb") is none
 
 var bench = Bench()
-var drag: Drag? = none
-
-// The filling that the latest press took hold of.
-var held: Int? = none
 
 // The filling that a tap adds, or none for the knife.
 pub var tool: Kind? = none
@@ -26,24 +23,18 @@ pub var name = ""
 pub live settled = @bench.loaf
 live settled_flaw = @settled.flaw()
 
+pub live pointer = tracker(
+  press => grip_taken_by(press),
+  on.miss: make(:knife(:pick(none))),
+  on.release: release(value),
+)
+
+// What the drag that's going on would change.
+live pending = @pointer.drag.map(drag => change_made_by(drag.gesture)) else none
+
 // The filling that's being dragged, and how far it has come.
-pub live carried = match (@drag, @held) {
-  (some(drag), some(at)) => some((at, drag.gesture.path.to.minus(drag.gesture.path.from)))
-  else => none
-}
-
-// Only the knife draws, but the grips that are on show answer to any tool.
-pub live gesture = if @tool is none or @drag?.gesture.grip is not none {
-  @drag?.gesture
-} else {
-  none
-}
-
-live pending = if @carried is some((at, shift)) {
-  some(Change.move_filling(at, shift))
-} else {
-  @gesture.map(gesture => Change.knife(:drag(gesture)))
-}
+pub live carried = if @pending is some(:move_filling(at, shift)) { some((at, shift)) } else { none }
+pub live gesture = if @pending is some(:knife(:drag(gesture))) { some(gesture) } else { none }
 
 live outlook = @bench.outlook(@pending)
 pub live loaf = @outlook.loaf
@@ -76,46 +67,41 @@ pub fn rename(typed: Str) { @name = fitted_name(typed) }
 
 pub fn baked() -> Homemade? { @settled.baked(@name) }
 
-pub fn press(pointer: Int, point: Point, reach: Int) {
-  if @drag is some(drag) and drag.pointer != pointer { return }
-  @held = if @tool is none { none } else { @settled.filling_at(point, reach) }
-  grip = if @held is none {
-    grip_at(@settled.slices.cuts, @bench.picked, point, reach)
-  } else {
-    none
+// The knife cuts through a filling, but any other tool takes hold of it.
+fn filling_at(point: Point, reach: Int) -> Int? {
+  if @tool is none { none } else { @settled.filling_at(point, reach) }
+}
+
+fn grip_taken_by(press: Press) -> Grip? {
+  if filling_at(press.point, press.reach) is not none { return none }
+  grip_at(@settled.slices.cuts, @bench.picked, press.point, press.reach)
+}
+
+// Only the knife draws, but the grips that are on show answer to any tool.
+fn change_made_by(gesture: Gesture) -> Change? {
+  Gesture { path, grip, reach } = gesture
+  if filling_at(path.from, reach) is some(at) {
+    return Change.move_filling(at, path.to.minus(path.from))
   }
 
-  if grip is none { make(:knife(:pick(none))) }
-  @drag = Drag(pointer, point, grip, reach)
+  if @tool is none or grip is not none { Change.knife(:drag(gesture)) } else { none }
 }
 
-pub fn move(pointer: Int, point: Point) {
-  if edit @drag is some(drag) { drag.move(pointer, point) }
-}
-
-pub fn release(pointer: Int) {
-  ended = copy @drag else return
-  if ended.pointer != pointer { return }
-  Gesture { path, reach, .. } = ended.gesture
+fn release(drag: Drag) {
+  kind = @tool else return make(:knife(drag.as_move(@settled.slices.cuts)))
+  (path, change) = (drag.gesture.path, change_made_by(drag.gesture))
 
   // Like a grip, a filling follows the smallest movement.
-  if not ended.is_tap or (@held is not none and path.to != path.from) {
-    if @pending is some(change) { make(change) } else { cancel_drag() }
-  } else if @tool is some(kind) {
+  has_moved_filling = change is some(:move_filling(_, _)) and path.to != path.from
+  if drag.is_tap and not has_moved_filling {
     make(:add(Filling { kind, center: path.from }))
-  } else {
-    make(:knife(:pick(cut_near(@settled.slices.cuts, path.from, reach))))
+  } else if change is some(dragged) {
+    make(dragged)
   }
 }
 
-pub fn lose(pointer: Int) {
-  if @drag?.pointer == pointer { cancel_drag() }
-}
-
-pub fn cancel_drag() { @drag = none }
-
 pub fn make(change: Change) {
-  cancel_drag()
+  @pointer.cancel()
   (cuts, fillings) = (@settled.slices.cuts.size, @settled.fillings.size)
   @bench.make(change)
   if change is :knife(:undo | :redo) { return }
@@ -136,7 +122,7 @@ pub fn make_unaimed(kind: Kind?) {
 
 // What has the focus doesn't answer during a drag.
 pub fn steer(change: Change) {
-  if @drag is none { make(change) }
+  if @pointer.drag is none { make(change) }
 }
 
 pub fn end_held_step() { @bench.end_held_step() }

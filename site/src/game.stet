@@ -63,7 +63,7 @@ fn arrive(is_return: Bool) {
 task let_go {
   restart on baking.is_open
 
-  cutting.cancel_drag()
+  cutting.pointer.cancel()
   baking.make(:knife(:pick(none)))
 }
 
@@ -92,7 +92,7 @@ fn resume(crumb: Crumb) {
 fn play(take attempt: Attempt) {
   @is_stale = false
   puzzle.reset(attempt)
-  cutting.cancel_drag()
+  cutting.pointer.cancel()
   lifting.reset()
 }
 

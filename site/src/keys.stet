@@ -41,7 +41,7 @@ fn press_in_kitchen(event: KeyEvent) {
     :halve => baking.make_unaimed(none)
     :undo => baking.make(:knife(:undo))
     :redo => baking.make(:knife(:redo))
-    :cancel => baking.cancel_drag()
+    :cancel => baking.pointer.cancel()
   }
 }
 
@@ -54,14 +54,14 @@ fn press_in_game(event: KeyEvent) {
   match order {
     :add_cut => add_cut()
     :go_on => game.go_on()
-    :undo => cutting.undo_step()
-    :redo => cutting.redo_step()
+    :undo => cutting.make(:undo)
+    :redo => cutting.make(:redo)
     :dots => puzzle.want_dots(not puzzle.wants_dots)
     :hint => puzzle.show_hint()
-    :cancel => cutting.cancel_drag()
+    :cancel => cutting.pointer.cancel()
   }
 }
 
 fn add_cut() {
-  if cutting.add_cut() { Window.focus("grip-{cutting.slices.cuts.size - 1}-middle") }
+  if cutting.make(:add_cut) { Window.focus("grip-{cutting.slices.cuts.size - 1}-middle") }
 }

@@ -35,7 +35,7 @@ pub fn reset() {
 // A win is saved at once, so that it counts even if the player doesn't stay to watch.
 pub fn stand_up() {
   if @is_standing { return }
-  cutting.cancel_drag()
+  cutting.pointer.cancel()
   @last = Lift { cuts: cutting.slices.cuts, verdicts: cutting.verdicts }
   if puzzle.current.win() is some(win) {
     progress.forget_cuts(win.crumb)

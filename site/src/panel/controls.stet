@@ -16,9 +16,9 @@ pub view Controls() {
         can_undo={cutting.can_undo}
         can_redo={cutting.can_redo}
         can_clear={not cutting.slices.cuts.is_empty()}
-        on.undo={cutting.undo_step()}
-        on.redo={cutting.redo_step()}
-        on.clear={cutting.clear()}
+        on.undo={cutting.make(:undo)}
+        on.redo={cutting.make(:redo)}
+        on.clear={cutting.make(:clear)}
       />
       <Helps/>
     } else if lifting.is_won {

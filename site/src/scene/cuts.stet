@@ -14,7 +14,7 @@ pub view Cuts() {
     cuts={cutting.slices.cuts}
     picked={cutting.picked}
     gesture={cutting.gesture?.guided_by(puzzle.hints)}
-    on.pick={cutting.pick(value)}
+    on.pick={cutting.steer(:pick(value))}
     on.steer={steer(value.0, value.1)}
   />
 }
@@ -22,8 +22,8 @@ pub view Cuts() {
 fn steer(grip: Grip, order: Steer) {
   match order {
     :begin => puzzle.end_held_step()
-    :nudge(shift) => cutting.nudge(grip, shift)
-    :remove => cutting.remove(grip.cut)
+    :nudge(shift) => cutting.steer(:nudge(grip, shift))
+    :remove => cutting.steer(:remove(grip.cut))
   }
 }
 

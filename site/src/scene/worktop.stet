@@ -4,10 +4,10 @@ import ../levels/book
 import ../levels/design { raisins_of }
 import ../rules/gesture { Grip }
 import ../rules/plane { Point }
-import ./board { Frame, point_of, reach_of }
 import ./crumb
 import ./cuts { Grips }
 import ./fillings { Fillings }
+import ./frame { Frame }
 import ./paths { moved_to, outline }
 import ./steering { Steer }
 import ./table { Table }
@@ -18,12 +18,8 @@ pub view Worktop() {
 
   <Frame
     dough={book.recipes[baking.loaf.shape].dough}
-    on.pointerdown={
-      if event.button == 0 { baking.press(event.id, point_of(event), reach_of(event)) }
-    }
-    on.pointermove={baking.move(event.id, point_of(event))}
-    on.pointerup={baking.release(event.id)}
-    on.pointercancel={baking.lose(event.id)}
+    pointer={baking.pointer}
+    on.press={baking.pointer.press(value)}
   >
     <crumb.Surface whole={baking.loaf.slices.whole} raisins={raisins_of(baking.loaf.fillings)}/>
     <Table/>
