@@ -8,6 +8,7 @@ import ./rules/drag { Drag }
 import ./rules/gesture { Gesture, Grip }
 import ./rules/moves { grip_at }
 import ./rules/plane { Point }
+import ./scene/steering { focus_cut, focus_filling }
 import ./sound
 
 // The kitchen has an address, so that Back leaves it, and comes back to it after baking.
@@ -114,9 +115,9 @@ pub fn make_unaimed(kind: Kind?) {
   make(if kind is some(filling) { :add_anywhere(filling) } else { :knife(:add_cut) })
   if @refusal is not none { return }
   if kind is none {
-    Window.focus("grip-{@settled.slices.cuts.size - 1}-middle")
+    focus_cut(@settled.slices.cuts.size - 1)
   } else {
-    Window.focus("filling-{@settled.fillings.size - 1}")
+    focus_filling(@settled.fillings.size - 1)
   }
 }
 

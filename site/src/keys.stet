@@ -5,6 +5,7 @@ import ./cutting
 import ./game
 import ./lifting
 import ./puzzle
+import ./scene/steering { focus_cut }
 
 pub type Order = add_cut | go_on | undo | redo | dots | hint | cancel
 
@@ -63,5 +64,5 @@ fn press_in_game(event: KeyEvent) {
 }
 
 fn add_cut() {
-  if cutting.make(:add_cut) { Window.focus("grip-{cutting.slices.cuts.size - 1}-middle") }
+  if cutting.make(:add_cut) { focus_cut(cutting.slices.cuts.size - 1) }
 }

@@ -6,6 +6,7 @@ import ../cutting
 import ../game
 import ../puzzle
 import ../lifting
+import ../rules/moves { Move }
 
 pub view Controls() {
   <Panel>
@@ -16,9 +17,7 @@ pub view Controls() {
         can_undo={cutting.can_undo}
         can_redo={cutting.can_redo}
         can_clear={not cutting.slices.cuts.is_empty()}
-        on.undo={cutting.make(:undo)}
-        on.redo={cutting.make(:redo)}
-        on.clear={cutting.make(:clear)}
+        on.move={cutting.make(value)}
       />
       <Helps/>
     } else if lifting.is_won {
@@ -53,13 +52,11 @@ view News() {
     <h3>"Heave…"</h3>
   } else {
     <p>{report.advice(cutting.verdicts, puzzle.level.bearers, puzzle.shows_dots)}</p>
-    if cutting.picked is not none {
-      <small>"Drag a grip to swing or slide this cut."</small>
-    } else if not cutting.slices.cuts.is_empty() {
-      <small>"To adjust a cut, click or tap it."</small>
-    } else if puzzle.crumb is not :numbered(1) {
-      // The first crumb shows how on the board.
-      <small>"Drag across the crumb to cut it."</small>
+
+    // The first crumb shows how to cut on the board.
+    has_cuts = not cutting.slices.cuts.is_empty()
+    if has_cuts or puzzle.crumb is not :numbered(1) {
+      <small>{report.knife_tip(has_cuts, cutting.picked is not none)}</small>
     }
   }
 }
@@ -81,11 +78,15 @@ view MainButton() {
   </BigButton>
 }
 
-pub view Steps(can_undo: Bool, can_redo: Bool, can_clear: Bool, on.undo, on.redo, on.clear) {
+pub view Steps(can_undo: Bool, can_redo: Bool, can_clear: Bool, on.move: Move) {
   <div class="tools">
-    <button disabled={not can_undo} on.click={on.undo()}><Icon name={icons.undo_2}/>"Undo"</button>
-    <button disabled={not can_redo} on.click={on.redo()}><Icon name={icons.redo_2}/>"Redo"</button>
-    <button disabled={not can_clear} on.click={on.clear()}>
+    <button disabled={not can_undo} on.click={on.move(:undo)}>
+      <Icon name={icons.undo_2}/>"Undo"
+    </button>
+    <button disabled={not can_redo} on.click={on.move(:redo)}>
+      <Icon name={icons.redo_2}/>"Redo"
+    </button>
+    <button disabled={not can_clear} on.click={on.move(:clear)}>
       <Icon name={icons.eraser}/>"Clear"
     </button>
   </div>

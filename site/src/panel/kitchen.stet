@@ -8,6 +8,7 @@ import ../rules/plane { Point }
 import ../scene/crumb { Raisin }
 import ../scene/villager { Villager }
 import ./controls { BigButton, NewsBox, Panel, Steps }
+import ./report { knife_tip }
 
 fn reason(flaw: Flaw?) -> Text {
   match flaw {
@@ -50,9 +51,7 @@ pub view KitchenControls() {
       can_undo={baking.can_undo}
       can_redo={baking.can_redo}
       can_clear={not baking.loaf.slices.cuts.is_empty()}
-      on.undo={baking.make(:knife(:undo))}
-      on.redo={baking.make(:knife(:redo))}
-      on.clear={baking.make(:knife(:clear))}
+      on.move={baking.make(:knife(value))}
     />
     <div class="finish">
       <label>
@@ -87,13 +86,10 @@ view Tool(tool: Kind?) {
 }
 
 fn tip() -> Str {
-  if baking.picked is not none {
-    "Drag a grip to swing or slide this cut."
-  } else if baking.tool is not none {
-    "Click or tap to add one. Drag any to move it."
-  } else if baking.loaf.slices.cuts.is_empty() {
-    "Drag across the crumb to cut it."
-  } else {
-    "To adjust a cut, click or tap it."
+  has_picked = baking.picked is not none
+  if baking.tool is not none and not has_picked {
+    return "Click or tap to add one. Drag any to move it."
   }
+
+  knife_tip(not baking.loaf.slices.cuts.is_empty(), has_picked)
 }

@@ -40,6 +40,13 @@ pub fn advice(verdicts: [Verdict], bearers: [Point], shows_dots: Bool) -> Text {
   "Every piece balances. Up they get!"
 }
 
+// How to use the knife next, in play or in the kitchen.
+pub table knife_tip(has_cuts: Bool, has_picked: Bool) -> Str {
+  false | _     => "Drag across the crumb to cut it."
+  true  | false => "To adjust a cut, click or tap it."
+  true  | true  => "Drag a grip to swing or slide this cut."
+}
+
 pub fn headline(verdicts: [Verdict], bearer_count: Int) -> Text {
   home = verdicts.count(verdict => verdict.fate is :carried(_))
   if is_win(verdicts, bearer_count) { return "Every crumb is home!" }

@@ -2,9 +2,10 @@
 import ../cutting
 import ../puzzle
 import ../rules/gesture { Gesture, Grip, Part, grip_point }
+import ../rules/moves { Move }
 import ../rules/plane { Edge }
 import ./paths { moved_to, segment }
-import ./steering { Steer, steers }
+import ./steering { Steer, grip_id, steers }
 
 pub view Cuts() {
   if puzzle.crumb is :numbered(1) and cutting.slices.cuts.is_empty() and cutting.gesture is none {
@@ -14,26 +15,21 @@ pub view Cuts() {
     cuts={cutting.slices.cuts}
     picked={cutting.picked}
     gesture={cutting.gesture?.guided_by(puzzle.hints)}
-    on.pick={cutting.steer(:pick(value))}
-    on.steer={steer(value.0, value.1)}
+    on.move={cutting.steer(value)}
+    on.new_step={puzzle.end_held_step()}
   />
 }
 
-fn steer(grip: Grip, order: Steer) {
-  match order {
-    :begin => puzzle.end_held_step()
-    :nudge(shift) => cutting.steer(:nudge(grip, shift))
-    :remove => cutting.steer(:remove(grip.cut))
+// `on.move` hears what the keys and the focus do. After `on.new_step`, a nudge is another key's.
+pub view Grips(cuts: [Edge], picked: Int?, gesture: Gesture?, on.move: Move, on.new_step) {
+  fn steer(grip: Grip, order: Steer) {
+    match order {
+      :begin => on.new_step()
+      :nudge(shift) => on.move(:nudge(grip, shift))
+      :remove => on.move(:remove(grip.cut))
+    }
   }
-}
 
-pub view Grips(
-  cuts: [Edge],
-  picked: Int?,
-  gesture: Gesture?,
-  on.pick: Int,
-  on.steer: (Grip, Steer),
-) {
   // This takes the focus from a grip that's hidden or gone, so that Tab leads back to the grips.
   <g id="cuts" class="cuts" tabindex="-1" role="group" aria-label="Cuts">
     if gesture is some(stroke) and stroke.grip is none {
@@ -46,8 +42,8 @@ pub view Grips(
             edge={edge}
             is_picked={picked == cut}
             is_held={picked == cut and gesture?.grip?.part == part}
-            on.pick={on.pick(cut)}
-            on.steer={on.steer((Grip { cut, part }, value))}
+            on.pick={on.move(:pick(cut))}
+            on.steer={steer(Grip { cut, part }, value)}
           />
         }
       }
@@ -76,7 +72,7 @@ view Handle(grip: Grip, edge: Edge, is_picked: Bool, is_held: Bool, on.pick, on.
   }
 
   <g
-    id="grip-{grip.cut}-{grip.part.name}"
+    id={grip_id(grip)}
     tabindex="0"
     role="button"
     aria-roledescription="grip, moved by the arrow keys"

@@ -4,7 +4,7 @@ import ../levels/design { Filling }
 import ../rules/plane { Point }
 import ./crumb { Raisin }
 import ./paths { moved_to }
-import ./steering { Steer, steers }
+import ./steering { Steer, filling_id, steers }
 
 pub view Fillings() {
   live fillings = baking.settled.fillings
@@ -42,7 +42,7 @@ view Handle(number: Int, filling: Filling) {
   live is_placed = baking.loaf.fillings.has(Filling { ..filling, center: @center })
 
   <g
-    id="filling-{number}"
+    id={filling_id(number)}
     tabindex="0"
     role="button"
     aria-roledescription="filling, moved by the arrow keys"

@@ -1,5 +1,12 @@
-// What the keys do to a grip or a filling that has the focus.
+// Giving a grip or a filling the focus, and what the keys then do to it.
+import ../rules/gesture { Grip }
 import ../rules/plane { Point }
+
+pub fn grip_id(grip: Grip) -> HtmlName { "grip-{grip.cut}-{grip.part.name}" }
+pub fn filling_id(number: Int) -> HtmlName { "filling-{number}" }
+
+pub fn focus_cut(cut: Int) { Window.focus(grip_id(Grip { cut, part: :middle })) }
+pub fn focus_filling(number: Int) { Window.focus(filling_id(number)) }
 
 // `begin` says that any nudges which follow are another key's, and so another step to undo.
 pub type Steer = begin | nudge(shift: Point) | remove

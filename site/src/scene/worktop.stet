@@ -2,14 +2,12 @@
 import ../baking
 import ../levels/book
 import ../levels/design { raisins_of }
-import ../rules/gesture { Grip }
 import ../rules/plane { Point }
 import ./crumb
 import ./cuts { Grips }
 import ./fillings { Fillings }
 import ./frame { Frame }
 import ./paths { moved_to, outline }
-import ./steering { Steer }
 import ./table { Table }
 import ./villager { Figure, NameTag, Villager }
 
@@ -31,18 +29,10 @@ pub view Worktop() {
       cuts={baking.loaf.slices.cuts}
       picked={baking.picked}
       gesture={baking.gesture}
-      on.pick={baking.steer(:knife(:pick(value)))}
-      on.steer={steer_grip(value.0, value.1)}
+      on.move={baking.steer(:knife(value))}
+      on.new_step={baking.end_held_step()}
     />
   </Frame>
-}
-
-fn steer_grip(grip: Grip, order: Steer) {
-  match order {
-    :begin => baking.end_held_step()
-    :nudge(shift) => baking.steer(:knife(:nudge(grip, shift)))
-    :remove => baking.steer(:knife(:remove(grip.cut)))
-  }
 }
 
 view Bearer(number: Int, place: Point) {
