@@ -1,7 +1,7 @@
 import site
 import widgets/toasts
+import ./address
 import ./attempt { Win }
-import ./baking
 import ./game
 import ./keys
 import ./lifting
@@ -49,7 +49,7 @@ claim never uses LinkScores.record except [Win.add_to_links]
 view Page() {
   <main class="game light" on.keydown={keys.press(event)}>
     <Heading/>
-    if baking.is_open { <Kitchen/> } else { <Game/> }
+    if address.is_kitchen { <Kitchen/> } else { <Game/> }
     <toasts.ToastList/>
   </main>
 }

@@ -1,5 +1,4 @@
 // The kitchen's draft, and the drag that's changing it.
-import router
 import ./kitchen/bench { Bench, Change }
 import ./levels/design { Filling, Kind, fitted_name }
 import ./levels/homemade { Homemade }
@@ -10,9 +9,6 @@ import ./rules/moves { grip_at }
 import ./rules/plane { Point }
 import ./scene/steering { focus_cut, focus_filling }
 import ./sound
-
-// The kitchen has an address, so that Back leaves it, and comes back to it after baking.
-pub live is_open = router.query("kitchen") is not none and router.query("crumb") is none
 
 var bench = Bench()
 
@@ -54,10 +50,6 @@ pub live flaw = if @plain_flaw is none and @settled_flaw == :untraceable {
 pub live can_bake = @flaw is none and @settled_flaw is none
 pub live can_undo = @bench.can_undo()
 pub live can_redo = @bench.can_redo()
-
-pub fn open() {
-  if not @is_open { router.push("?kitchen") }
-}
 
 pub fn take_up(chosen: Kind?) {
   make(:knife(:pick(none)))

@@ -1,5 +1,6 @@
 // The keyboard's shortcuts. The arrow keys belong to what has the focus, in scene/steering.stet.
 import widgets/shortcuts { Command, Listener }
+import ./address
 import ./baking
 import ./cutting
 import ./game
@@ -31,7 +32,7 @@ pub const kitchen_commands: List<Command<KitchenOrder>> = [
 var listener = Listener()
 
 pub fn press(event: KeyEvent) {
-  if baking.is_open { press_in_kitchen(event) } else { press_in_game(event) }
+  if address.is_kitchen { press_in_kitchen(event) } else { press_in_game(event) }
 }
 
 fn press_in_kitchen(event: KeyEvent) {

@@ -1,7 +1,7 @@
 // What's kept in the browser between visits.
 import storage
 import ./attempt { Attempt, Win }
-import ./levels/catalog { Crumb }
+import ./levels/catalog { Crumb, Number }
 import ./rules/bread_bin { BreadBin }
 import ./rules/scores { LinkScores, Scores, Stars }
 import ./rules/shelf { Shelf }
@@ -23,6 +23,8 @@ pub fn stars(crumb: Crumb) -> Stars {
     :homemade(homemade) => @link_scores.stars(homemade.link)
   }
 }
+
+pub fn first_unsolved() -> Crumb { :numbered(Number.of(@scores.first_unsolved()) else 1) }
 
 pub fn record(win: Win) {
   match win.crumb {

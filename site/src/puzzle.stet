@@ -1,32 +1,10 @@
-// Which crumb is being played, and how the attempt at it stands.
-import router
+// The crumb that's being played, and how the attempt at it stands.
+import ./address
 import ./attempt { Attempt }
-import ./levels/catalog { Crumb, Number }
 import ./progress
 import ./rules/moves { Move }
-import ./trail
 
-// The address names the crumb, so that it can be shared.
-live link = router.query("crumb")
-pub live addressed = catalog.named(@link else "")
-pub live is_link_broken = @link is not none and @addressed is none
-
-pub fn first_unsolved() -> Crumb {
-  :numbered(Number.of(progress.scores.first_unsolved()) else 1)
-}
-
-// If the address names none, it's the one that was left there, or else play goes on where it
-// stopped.
-pub fn wanted() -> Crumb {
-  @addressed else catalog.named(trail.noted_link() else "") else first_unsolved()
-}
-
-fn first_attempt() -> Attempt {
-  trail.forget_unless_returning()
-  progress.resume(wanted())
-}
-
-pub var current = first_attempt()
+pub var current = progress.resume(address.wanted_on_load())
 
 // Whether to say that this crumb stands in for a broken link's. The address may have changed since.
 pub var is_stand_in = false

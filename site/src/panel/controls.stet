@@ -21,7 +21,7 @@ pub view Controls() {
       />
       <Helps/>
     } else if lifting.is_won {
-      <button on.click={game.start(puzzle.crumb)}>"Play this one again"</button>
+      <button on.click={game.play_again()}>"Play this one again"</button>
     }
   </Panel>
 }

@@ -1,5 +1,6 @@
 // The names of the game and of the crumb.
 import icons { Icon }
+import ../address
 import ../baking
 import ../levels/book
 import ../levels/catalog
@@ -30,7 +31,7 @@ pub view Heading() {
     <div class="place">
       <p class="number">
         match puzzle.crumb {
-          _ if baking.is_open => "Bake your own"
+          _ if address.is_kitchen => "Bake your own"
           :numbered(number)
             if number <= catalog.book_size => "Crumb {number} of {catalog.book_size}"
           :numbered(number) => "Crumb no. {number}"
@@ -38,12 +39,14 @@ pub view Heading() {
         }
       </p>
       // A win is saved as the bearers stand, so this would give it away.
-      if @best > 0 and not lifting.is_standing and not baking.is_open { <StarRow count={@best}/> }
+      if @best > 0 and not lifting.is_standing and not address.is_kitchen {
+        <StarRow count={@best}/>
+      }
       <button class="small" on.click={@is_choosing = true}>
         <Icon name={icons.layout_grid}/>"All crumbs"
       </button>
     </div>
-    if baking.is_open { <KitchenTitle/> } else { <CrumbTitle/> }
+    if address.is_kitchen { <KitchenTitle/> } else { <CrumbTitle/> }
   </header>
   if @is_choosing { <Pantry on.close={@is_choosing = false}/> }
 }

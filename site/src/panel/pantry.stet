@@ -2,6 +2,7 @@
 import icons { Icon }
 import time
 import widgets/dialog
+import ../address
 import ../baking
 import ../game
 import ../levels/book
@@ -19,15 +20,15 @@ pub view Pantry(on.close) {
   live total =
     List.filled_by(catalog.book_size, i => i + 1).sum(number => progress.scores.stars(number))
 
-  live open_link = if baking.is_open { none } else { some(puzzle.crumb.link()) }
+  live open_link = if address.is_kitchen { none } else { some(puzzle.crumb.link()) }
 
   fn choose(link: Str) {
-    game.follow(link)
+    game.choose_crumb(link)
     on.close()
   }
 
   fn bake_your_own() {
-    baking.open()
+    address.go_to_kitchen()
     on.close()
   }
 
