@@ -53,7 +53,7 @@ pub fn Attempt.new(crumb: Crumb) -> Attempt {
 
   recipe = crumb.recipe()
   level = recipe.bake() else panic("the recipe doesn't bake")
-  slices = level.cut([])
+  slices = level.uncut()
   Attempt { crumb, recipe, level, slices, steps: UndoSteps<Slices>.new() }
 }
 

@@ -25,7 +25,7 @@ pub type Loaf {
   claim @slices.pieces.size <= 7 and are_well_spread(@fillings, @slices.whole.rim)
 
 pub fn Loaf.new(shape: Shape) -> Loaf {
-  Loaf { shape, slices: Slices((Design { shape }).recipe().uncut(), []) }
+  Loaf { shape, slices: Slices((Design { shape }).recipe().uncut()) }
 }
 
 pub fn Loaf.with_slices(self, take slices: Slices) -> Loaf {

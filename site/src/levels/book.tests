@@ -1,8 +1,9 @@
 import random
 import ../rules/gesture { Gesture }
-import ../rules/piece { Piece }
 import ../rules/level { Level }
 import ../rules/model { expect_covered_as_by_rows, expect_in_one_part, expect_weighed_as_by_rows }
+import ../rules/piece { Piece }
+import ../rules/samples { sliced }
 import ../rules/slices { Slices }
 
 fn baked(recipe: Recipe) -> Level { recipe.bake() else panic("{recipe.title} doesn't bake") }
@@ -20,7 +21,7 @@ test "a shaky copy of the known cuts still wins" {
         Edge(known.from.toward(rng.float() * 7.0, 40.0), known.to.toward(rng.float() * 7.0, 40.0))
       })
 
-      expect level.is_won_by(level.cut(shaky))
+      expect level.is_won_by(sliced(level.solution.whole, shaky))
     }
   }
 }
@@ -41,7 +42,7 @@ fn any_corner(edit rng: random.Rng, piece: Piece) -> Point {
 test "however a crumb is hacked about, its pieces are whole, cover it once and can be weighed" {
   number = each(0..recipes.size)
   level = baked(recipes[number])
-  var rng = random.new(number), slices = level.cut([])
+  var rng = random.new(number), slices = level.uncut()
   for _ in 0..25 {
     piece = slices.pieces[rng.below(slices.pieces.size)]
     path = Edge(any_corner(edit rng, piece), any_corner(edit rng, piece))
@@ -60,7 +61,7 @@ test "however a crumb is hacked about, its pieces are whole, cover it once and c
 
 // Each stroke goes through a raisin or a hole, or close by one.
 fn cut_through_fillings(recipe: Recipe, seed: Int) -> Slices {
-  var rng = random.new(seed), slices = Slices(recipe.uncut(), [])
+  var rng = random.new(seed), slices = Slices(recipe.uncut())
   for filling in recipe.raisins + recipe.holes {
     through = filling.center.toward(7.0 * rng.float(), F64(rng.below(filling.long_radius + 50)))
     slices.cut(Edge(through, through.toward(7.0 * rng.float(), 3000.0)))

@@ -1,5 +1,6 @@
 import ../rules/gesture { drawn }
 import ../rules/model { expect_in_one_part }
+import ../rules/samples { sliced }
 
 expect after(12) == 13 and after(last_number) == 1
 expect time.Date.parse("2027-01-09").map(date => of_the_day(date)) == 20_270_109
@@ -15,7 +16,7 @@ fn check_crumb(number: Number) {
   for piece in [level.solution.whole] + level.solution.pieces { expect_in_one_part(piece) }
 
   // A hint shows these cuts, so they have to win when they're made again.
-  expect level.is_won_by(level.cut(level.solution.cuts))
+  expect level.is_won_by(sliced(level.solution.whole, level.solution.cuts))
   expect level.is_won_by(drawn(level.solution.whole, level.solution.cuts))
   expect level.is_won_by(
     drawn(level.solution.whole, level.solution.cuts.map(cut => cut.reversed()))

@@ -7,6 +7,7 @@ import ../rules/level { Level }
 import ../rules/plane { Edge, Point, rounded }
 import ../rules/shapes { Oval }
 import ../rules/slices { Slices }
+import ../rules/strokes { cuts_meant_by }
 import ./recipe { Dough, Recipe }
 
 const moods: List<Text> = [
@@ -34,9 +35,9 @@ pub fn invent(number: Int) -> Recipe {
 // This makes each cut that a hint means without any of a stroke's care, so a few fair crumbs fail
 // it. It stays because it decides which crumb a number gets, and people have shared those.
 fn is_won_by_bare_cuts(level: Level) -> Bool {
-  var slices = level.cut([])
+  var slices = level.uncut()
   for hint in level.solution.cuts {
-    for cut in slices.cuts_meant_by(hint) { slices.cut(cut) }
+    for cut in cuts_meant_by(slices, hint) { slices.cut(cut) }
   }
 
   level.is_won_by(slices)
@@ -66,7 +67,7 @@ fn plain_recipe(edit rng: Rng, bearer_count: Int) -> Recipe {
     cuts: [],
   }
 
-  var slices = Slices(recipe.uncut(), [])
+  var slices = Slices(recipe.uncut())
   while slices.pieces.size < bearer_count { add_cut(edit rng, edit slices) }
   recipe.cuts = slices.cuts.map(cut => Aim(cut))
   recipe

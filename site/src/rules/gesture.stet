@@ -1,9 +1,11 @@
 // What a drag does to the cuts: it draws new ones, or moves one by a grip.
 import math { pi }
 import ./knife { Aim, chords }
+import ./moving { remake_later_cuts }
 import ./piece { Piece }
 import ./plane { Edge, Point }
-import ./slices { Slices, is_kept, lies_along }
+import ./slices { Slices, is_kept }
+import ./strokes { lies_along, with_stroke }
 
 // A stroke that's any shorter is a tap or a slip.
 const shortest_stroke = 250
@@ -167,7 +169,7 @@ pub fn Gesture.applied_to(self, slices: Slices) -> Carving {
   var after = slices.before(grip.cut)
   is_made = after.cut(moved(slices.cuts[grip.cut], grip.part, @path.to.minus(@path.from)))
   picked = if is_made { some(after.cuts.size - 1) } else { none }
-  after.remake_after(grip.cut, slices)
+  remake_later_cuts(edit after, grip.cut, slices)
   Carving { slices: after, picked }
 }
 
@@ -175,7 +177,7 @@ pub fn Gesture.applied_to(self, slices: Slices) -> Carving {
 pub fn drawn(whole: Piece, strokes: [Edge]) -> Slices {
   claim identical(result.whole, whole)
 
-  last = strokes.last() else return Slices(whole, [])
+  last = strokes.last() else return Slices(whole)
   (Gesture { path: last }).applied_to(drawn(whole, strokes[..strokes.size - 1])).slices
 }
 
@@ -186,8 +188,8 @@ pub fn Gesture.is_tap(self) -> Bool {
 // The crumb with one more cut, which leaves some of the points in this piece on each side. A line
 // can cross a bent piece in several places, and only some of those part the points.
 pub fn cut_between(slices: Slices, piece: Piece, points: [Point]) -> Slices? {
-  stroke = stroke_between(points)
-  for chord in chords(piece, stroke).sorted_by(chord => -chord.overlap(Aim(stroke))) {
+  line = line_between(points)
+  for chord in chords(piece, line).sorted_by(chord => -chord.overlap(Aim(line))) {
     var after = copy slices
     if not after.cut(chord.ends) { continue }
     if after.pieces.count(part => points.any(point => part.covers(point))) == 2 { return after }
@@ -196,17 +198,11 @@ pub fn cut_between(slices: Slices, piece: Piece, points: [Point]) -> Slices? {
   none
 }
 
-// A stroke that passes squarely between the first of these points and its nearest neighbor.
-fn stroke_between(points: [Point]) -> Edge {
+// A line that passes squarely between the first of these points and its nearest neighbor.
+fn line_between(points: [Point]) -> Edge {
   first = points[0]
   neighbor = points[1..].min_by(point => point.distance(first)) else panic("there's only one point")
   middle = Edge(first, neighbor).middle()
   across = first.angle_to(neighbor) + pi / 2.0
   Edge(middle.toward(across, -1200.0), middle.toward(across, 1200.0))
-}
-
-fn with_stroke(take slices: Slices, stroke: Edge) -> Slices {
-  var after = slices
-  after.draw(stroke)
-  after
 }

@@ -1,6 +1,6 @@
-import ./samples { line, slab }
+import ./samples { line, slab, sliced }
 
-const tee = Slices(slab(), [line(2000, 0, 2000, 2000), line(0, 500, 2000, 500)])
+const tee = sliced(slab(), [line(2000, 0, 2000, 2000), line(0, 500, 2000, 500)])
 
 fn dragged(cut: Int, part: Part, x: Int, y: Int) -> List<Edge> {
   (Gesture { path: line(0, 0, x, y), grip: Grip { cut, part } }).applied_to(tee).slices.cuts
@@ -41,7 +41,7 @@ test "a drag knows which cut it holds, though others go, and holds none once tha
   expect gone.slices.cuts.size == 1 and gone.picked is none
 
   // The second cut is left with nothing to part.
-  stripes = Slices(slab(), [line(2000, 0, 2000, 2000), line(3000, 0, 3000, 2000)])
+  stripes = sliced(slab(), [line(2000, 0, 2000, 2000), line(3000, 0, 3000, 2000)])
   merged = slid(stripes, 0, 990, 0)
   expect merged.slices.cuts == [line(2990, 0, 2990, 2000)] and merged.picked == 0
 }

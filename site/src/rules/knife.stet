@@ -48,7 +48,7 @@ fn crossings(edges: [Edge], line: Edge, hole: Int?) -> List<Crossing> {
 // Where to cut: on the endless line through `line`, at the part of it that's beside `stretch`.
 pub data Aim { line: Edge, stretch: Edge }
 
-pub fn Aim.new(stroke: Edge) -> Aim { Aim { line: stroke, stretch: stroke } }
+pub fn Aim.new(line: Edge) -> Aim { Aim { line, stretch: line } }
 
 // An aim that's been read from a link or from storage could be anywhere.
 pub fn Aim.is_near(self) -> Bool {

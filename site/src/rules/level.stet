@@ -3,7 +3,7 @@ import ./balance { balance_point }
 import ./gesture { drawn }
 import ./knife { Aim }
 import ./piece { Piece }
-import ./plane { Edge, Point }
+import ./plane { Point }
 import ./shapes { Oval }
 import ./slices { Slices, total_layers }
 import ./verdict { Verdict, are_all_carried, is_good, is_solved, is_win, judge_all, pieces_over }
@@ -56,10 +56,10 @@ pub fn Level.from_draft(take draft: Draft) -> Level? {
   Level { raisins, bearers, solution }
 }
 
-pub fn Level.cut(self, cuts: [Edge]) -> Slices {
+pub fn Level.uncut(self) -> Slices {
   claim identical(result.whole, @solution.whole)
 
-  Slices(@solution.whole, cuts)
+  Slices(@solution.whole)
 }
 
 pub fn Level.judge(self, slices: Slices) -> List<Verdict> {

@@ -1,4 +1,5 @@
-import ./samples { circle, line, slab }
+import ./plane { Edge }
+import ./samples { circle, line, slab, sliced }
 import ./shapes { whole_piece }
 
 fn from_cuts(crumb: Piece, cuts: [Edge]) -> Level? {
@@ -15,14 +16,16 @@ test "the bearers stand at the balance points of the known pieces" {
 
 test "a cut near the known one wins, and one halfway between the bearers doesn't" {
   level = lopsided()
-  expect level.is_won_by(level.cut([line(1300, 0, 1300, 2000)]))
-  verdicts = level.judge(level.cut([line(1500, 0, 1500, 2000)]))
+  expect level.is_won_by(sliced(level.solution.whole, [line(1300, 0, 1300, 2000)]))
+  verdicts = level.judge(sliced(level.solution.whole, [line(1500, 0, 1500, 2000)]))
   expect verdicts.map(verdict => verdict.fate) == [:tipped(0), :tipped(1)]
 }
 
 test "trimming a piece into balance loses, since the trimming is left over" {
   level = lopsided()
-  verdicts = level.judge(level.cut([line(1000, 0, 1000, 2000), line(3900, 0, 3900, 2000)]))
+  verdicts = level.judge(sliced(level.solution.whole, [
+    line(1000, 0, 1000, 2000), line(3900, 0, 3900, 2000),
+  ]))
   expect verdicts.count(verdict => verdict.fate is :carried(_)) == 2
   expect not is_win(verdicts, 2)
 }

@@ -1,5 +1,6 @@
 // What the knife does, in play and in the kitchen alike.
 import ./gesture { Carving, Gesture, Grip, grip_near, grip_point }
+import ./moving { without_cut }
 import ./plane { Edge, Point }
 import ./slices { Slices }
 
@@ -45,9 +46,9 @@ pub fn Move.applied_to(
       Carving { slices, picked: cut }
     }
     :nudge(grip, shift) => Carving { slices: nudged(slices, grip, shift), picked }
-    :remove(cut) => Carving { slices: slices.without(cut) }
+    :remove(cut) => Carving { slices: without_cut(slices, cut) }
     :add_cut => Carving { slices: with_added_cut(), picked }
-    :clear => Carving { slices: Slices(slices.whole, []) }
+    :clear => Carving { slices: Slices(slices.whole) }
     :undo | :redo => Carving { slices }
   }
 }

@@ -5,8 +5,7 @@ import ../levels/examples { Handmade }
 import ./gesture { Gesture, Grip, Part, drawn }
 import ./piece { Piece }
 import ./plane { Edge, Point }
-import ./samples { anywhere, circle, line, slab, through }
-import ./slices { Slices }
+import ./samples { anywhere, circle, line, slab, sliced, through }
 
 // It's none if the cut was moved off the crumb.
 fn moved(slices: Slices, cut: Int, part: Part, shift: Point) -> Slices? {
@@ -97,7 +96,7 @@ const down_the_middle = line(2000, 0, 2000, 2000)
 
 fn slid_by(x: Int, crumb: Piece, later: [Edge]) -> List<Edge> {
   after =
-    moved(Slices(crumb, [down_the_middle] + later), 0, :middle, Point(x, 0)) else panic("it's gone")
+    moved(sliced(crumb, [down_the_middle] + later), 0, :middle, Point(x, 0)) else panic("it's gone")
   after.cuts[1..]
 }
 
@@ -108,7 +107,7 @@ test "an arm that ended at a hole which the cut opened stays on its own side" {
 
 test "an arm that a hole now splits in two keeps the part that meets the cut, however short" {
   crumb = slab([circle(3000, 1000, 300)])
-  before = Slices(crumb, [line(1000, 0, 1000, 2000), line(1000, 1200, 4000, 1200)])
+  before = sliced(crumb, [line(1000, 0, 1000, 2000), line(1000, 1200, 4000, 1200)])
 
   // This swings the cut's top to the right, until it runs through the hole above the arm.
   after = moved(before, 0, :start, Point(3000, 30)) else panic("it's gone")

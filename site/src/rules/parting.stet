@@ -2,11 +2,27 @@
 import ./knife { Aim, chords }
 import ./piece { Piece, corner_spacing }
 import ./plane { Edge }
+import ./slices { Slices }
 
 // These are as seen by someone who walks along the cut, so moving the cut doesn't swap them.
 pub type Side = left | right
 
 pub data Parting { cut: Edge, piece: Piece, left: Piece, right: Piece }
+
+// It's none if there's no such cut.
+pub fn Parting.of(slices: Slices, cut: Int) -> Parting? {
+  if cut >= slices.cuts.size { return none }
+  (before, after) = (slices.before(cut).pieces, slices.before(cut + 1).pieces)
+
+  // The left half took the piece's place, and the right went at the end.
+  for at, piece in before {
+    if after[at] != piece {
+      return Parting { cut: slices.cuts[cut], piece, left: after[at], right: after[cut + 1] }
+    }
+  }
+
+  panic("the cut parted nothing")
+}
 
 pub fn Parting.half(self, side: Side) -> read Piece {
   if side == :left { @left } else { @right }

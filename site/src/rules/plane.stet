@@ -50,6 +50,11 @@ pub fn Edge.reversed(self) -> Edge { Edge(@to, @from) }
 pub fn Edge.length(self) -> Int { @from.distance(@to) }
 pub fn Edge.middle(self) -> Point { @part_way(1, 2) }
 
+// How far apart the two edges' starts are, and their ends, added together.
+pub fn Edge.drift_from(self, other: Edge) -> Int {
+  @from.distance(other.from) + @to.distance(other.to)
+}
+
 // The same edge, moved this far to its right.
 pub fn Edge.slid(self, distance: Int) -> Edge {
   shift = Point(0, 0).toward(@from.angle_to(@to) + tau / 4.0, F64(distance))

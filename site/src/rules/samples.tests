@@ -2,9 +2,11 @@
 // choose points on them.
 import math { pi }
 import random { Rng }
+import ./knife { Aim }
 import ./piece { Piece }
 import ./plane { Edge, Point }
 import ./shapes { Oval, whole_piece }
+import ./slices { Slices }
 
 pub fn line(x1: Int, y1: Int, x2: Int, y2: Int) -> Edge { Edge(Point(x1, y1), Point(x2, y2)) }
 
@@ -45,4 +47,9 @@ pub fn anywhere(edit rng: Rng, spread: Int) -> Point {
 pub fn through(edit rng: Rng, point: Point) -> Edge {
   angle = 2.0 * pi * rng.float()
   Edge(point.toward(angle, -9000.0), point.toward(angle, 9000.0))
+}
+
+// Makes one cut on each line, with none of a stroke's rules.
+pub fn sliced(whole: Piece, lines: [Edge]) -> Slices {
+  Slices.aimed(whole, lines.map(along => Aim(along)))
 }

@@ -1,30 +1,18 @@
 import ./balance { balance_point, raisin_density }
 import ./model { expect_covered_as_by_rows, expect_in_one_part, expect_weighed_as_by_rows }
-import ./samples { Spot, circle, holey_horseshoe, horseshoe, line, slab }
+import ./samples { Spot, circle, holey_horseshoe, horseshoe, line, slab, sliced }
 import ./shapes { Oval }
 
 const down_the_middle = line(2000, -100, 2000, 2100)
 
 test "a cut that stops at an earlier one parts only its own side" {
-  slices = Slices(slab(), [down_the_middle, line(-100, 500, 2100, 500)])
+  slices = sliced(slab(), [down_the_middle, line(-100, 500, 2100, 500)])
   expect slices.cuts == [line(2000, 0, 2000, 2000), line(0, 500, 2000, 500)]
   expect slices.pieces.map(piece => (area(piece) + 50_000) / 100_000).sorted() == [10, 30, 40]
 }
 
-test "a stroke means a cut in each piece that it mostly crosses" {
-  halves = Slices(slab(), [down_the_middle])
-  expect halves.cuts_meant_by(line(-100, 500, 3100, 500)).size == 2
-  expect halves.cuts_meant_by(line(-100, 500, 2900, 500)) == [line(0, 500, 2000, 500)]
-}
-
-test "a short stroke is carried on to the piece's edges" {
-  var halves = Slices(slab(), [down_the_middle])
-  expect halves.cut(halves.cuts_meant_by(line(1900, 500, 2300, 500))[0])
-  expect halves.cuts[1] == line(2000, 500, 4000, 500)
-}
-
-test "a stroke that misses, repeats a cut or only nicks a corner does nothing" {
-  var halves = Slices(slab(), [down_the_middle])
+test "a line that misses, repeats a cut or only nicks a corner does nothing" {
+  var halves = sliced(slab(), [down_the_middle])
   expect not halves.cut(line(1000, -900, 1000, -100))
   expect not halves.cut(down_the_middle)
   expect not halves.cut(line(2030, 0, 2030, 2000))
@@ -43,20 +31,20 @@ fn expect_clean_cut(before: Slices, stroke: Edge) {
 // Drawn one way, this used to leave both arms as one piece, with nothing between them.
 test "a cut along the foot of a notch leaves no piece in two parts" {
   stroke = line(0, 2000, 3000, 2000)
-  expect_clean_cut(Slices(horseshoe(), []), each(stroke, stroke.reversed()))
+  expect_clean_cut(Slices(horseshoe()), each(stroke, stroke.reversed()))
 }
 
 test "a cut that touches a hole, or the bite that an earlier cut left, leaves no piece in two parts" {
   stroke = line(0, 1500, 4000, 1500)
   earlier = [line(0, 900, 4000, 900)]
-  before = Slices(slab([circle(2000, 1000, 500)]), earlier[..each(0, 1)])
+  before = sliced(slab([circle(2000, 1000, 500)]), earlier[..each(0, 1)])
   expect_clean_cut(before, each(stroke, stroke.reversed()).slid(each(-1, 0, 1)))
 }
 
 const raisins = [circle(2500, 700, 330), circle(600, 2300, 280)]
 
 fn cut_by(strokes: [(Spot, Spot)]) -> Slices {
-  Slices(holey_horseshoe, strokes.map(((from, to)) => Edge(from.point(), to.point())))
+  sliced(holey_horseshoe, strokes.map(((from, to)) => Edge(from.point(), to.point())))
 }
 
 test "every speck of crumb is in exactly one piece" (strokes: [(Spot, Spot); 5]) {
@@ -77,7 +65,7 @@ test "every piece is all in one part" (strokes: [(Spot, Spot); 5]) {
 
 // A search found these, when the first piece's rim crossed itself and so was weighed wrongly.
 test "a cut that grazes a hole is weighed as the model says" {
-  pieces = Slices(holey_horseshoe, [line(277, -250, 4, 2750), line(513, 1750, 1516, 3000)]).pieces
+  pieces = sliced(holey_horseshoe, [line(277, -250, 4, 2750), line(513, 1750, 1516, 3000)]).pieces
   expect pieces.size == 3
   expect_weighed_as_by_rows(pieces, raisins)
   for piece in pieces { expect_in_one_part(piece) }
@@ -115,7 +103,7 @@ test "pieces cut through holes and raisins balance where their grains do" {
     line(2000, 300, 3000, 1300),
     line(0, 2000, 1500, 2900),
   ]
-  slices = Slices(holey_horseshoe, strokes)
+  slices = sliced(holey_horseshoe, strokes)
   expect slices.pieces.size == 5
   for piece in slices.pieces {
     found = balance_point(piece, raisins) else panic("the piece weighs nothing")

@@ -3,9 +3,7 @@ import random { Rng }
 import ../levels/catalog
 import ../levels/examples { Handmade }
 import ./gesture { Gesture, drawn }
-import ./plane { Edge }
-import ./samples { anywhere, circle, line, slab, through }
-import ./slices { Slices }
+import ./samples { anywhere, circle, line, slab, sliced, through }
 
 pub fn after_stroke(slices: Slices, path: Edge) -> Slices {
   (Gesture { path }).applied_to(slices).slices
@@ -41,7 +39,7 @@ test "strokes through one point only cut along their own lines, and cut all that
   seed: Int,
 ) {
   set_time_limit(120s)
-  var rng = random.new(seed), slices = Slices(catalog.recipe(crumb).uncut(), [])
+  var rng = random.new(seed), slices = Slices(catalog.recipe(crumb).uncut())
   hub = anywhere(edit rng, 1500)
   for _ in 0..4 {
     stroke = through(edit rng, hub)
@@ -77,4 +75,18 @@ test "a stroke that goes over a cut still cuts the piece beyond, if it goes over
   tee = drawn(slab(), [line(2000, 0, 2000, 2000), line(0, 500, 2000, 500)])
   expect after_stroke(tee, line(0, 500, 2900, 500)).cuts == tee.cuts
   expect after_stroke(tee, line(0, 500, 3100, 500)).cuts[2..] == [line(2000, 500, 4000, 500)]
+}
+
+const down_the_middle = line(2000, -100, 2000, 2100)
+
+test "a stroke means a cut in each piece that it mostly crosses" {
+  halves = sliced(slab(), [down_the_middle])
+  expect cuts_meant_by(halves, line(-100, 500, 3100, 500)).size == 2
+  expect cuts_meant_by(halves, line(-100, 500, 2900, 500)) == [line(0, 500, 2000, 500)]
+}
+
+test "a short stroke is carried on to the piece's edges" {
+  var halves = sliced(slab(), [down_the_middle])
+  expect halves.cut(cuts_meant_by(halves, line(1900, 500, 2300, 500))[0])
+  expect halves.cuts[1] == line(2000, 500, 4000, 500)
 }

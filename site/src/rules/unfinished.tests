@@ -1,6 +1,6 @@
 import ./gesture { Gesture, Grip, Part }
 import ./plane { Coordinate, Edge, Point }
-import ./samples { Spot, circle, holey_horseshoe, line, slab }
+import ./samples { Spot, circle, holey_horseshoe, line, slab, sliced }
 
 fn expect_to_come_back(slices: Slices) {
   expected = if slices.cuts.is_empty() { none } else { some(copy slices) }
@@ -12,7 +12,7 @@ test "cuts come back just as they were, however they were drawn and adjusted" (
   adjustments: [(u8, Part, Spot); 2],
 ) {
   set_time_limit(120s)
-  var slices = Slices(holey_horseshoe, [])
+  var slices = Slices(holey_horseshoe)
   for (from, to) in strokes {
     slices =
       (Gesture { path: Edge(from.point(spread: 2), to.point(spread: 2)) }).applied_to(slices).slices
@@ -31,12 +31,12 @@ test "cuts come back just as they were, however they were drawn and adjusted" (
 
 test "a cut that had to step aside from a hole comes back just as it was" {
   stroke = line(0, 1500, 4000, 1500)
-  slices = Slices(slab([circle(2000, 1000, 500)]), [stroke])
+  slices = sliced(slab([circle(2000, 1000, 500)]), [stroke])
   expect slices.aims()[0].line != stroke
   expect_to_come_back(slices)
 }
 
-const thirds = Slices(slab(), [line(2000, -100, 2000, 2100), line(-100, 500, 2100, 500)])
+const thirds = sliced(slab(), [line(2000, -100, 2000, 2100), line(-100, 500, 2100, 500)])
 const kept = Unfinished("4", thirds, :hint)
 
 test "nothing comes back once a cut has been lost, added, moved or put out of order" {
