@@ -12,7 +12,7 @@ import ./panel/kitchen { KitchenControls }
 import ./panel/sharing { BrowserCopier, Copier }
 import ./progress
 import ./puzzle
-import ./rules/scores { LinkScores, Scores }
+import ./rules/scores { raise_best }
 import ./scene/board { Board }
 import ./scene/worktop { Worktop }
 import ./sound
@@ -43,8 +43,7 @@ claim never uses progress.forget_cuts except [
 
 // Stars are only saved as the bearers stand up, and only from a Win.
 claim never uses progress.record except [lifting.stand_up]
-claim never uses Scores.record except [Win.add_to]
-claim never uses LinkScores.record except [Win.add_to_links]
+claim never uses raise_best except [Win.add_to]
 
 view Page() {
   <main class="game light" on.keydown={keys.press(event)}>

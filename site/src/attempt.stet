@@ -1,5 +1,5 @@
 // One try at one crumb: the cuts that have been made, and the help that has been had.
-import ./levels/catalog { Crumb }
+import ./levels/catalog { Crumb, ScoreKey }
 import ./levels/homemade { are_distinct }
 import ./levels/recipe { Recipe }
 import ./rules/bread_bin { BreadBin }
@@ -7,7 +7,7 @@ import ./rules/gesture { Carving, Gesture, cut_between, drawn, following_exactly
 import ./rules/level { Level }
 import ./rules/moves { Move, grip_at }
 import ./rules/plane { Edge }
-import ./rules/scores { Help, LinkScores, Scores, Stars }
+import ./rules/scores { BestStars, Help, Stars, best_for, raise_best }
 import ./rules/slices { Slices, is_kept }
 import ./rules/undo_steps { UndoSteps }
 import ./rules/unfinished { Unfinished }
@@ -149,26 +149,13 @@ pub fn Attempt.outlook(self, drag: Gesture?) -> Outlook {
 // Stars that have been earned. Other files can't make one of these, or change it.
 pub type Win { pub readonly crumb: Crumb, pub readonly stars: Stars }
 
-pub fn Win.add_to(self, edit scores: Scores) {
-  claim every number: Int {
-    scores.stars(number) == max(
-      (old scores).stars(number),
-      if @crumb is :numbered(won) and won == number { @stars } else { 0 },
-    )
+pub fn Win.add_to<K: Key + Copy + Owned + ScoreKey>(self, edit best: BestStars<K>) {
+  claim every key: K {
+    best_for(best, key)
+      == max(best_for(old best, key), if K.of(@crumb) == key { @stars } else { 0 })
   }
 
-  if @crumb is :numbered(number) { scores.record(number, @stars) }
-}
-
-pub fn Win.add_to_links(self, edit scores: LinkScores) {
-  claim every link: Text {
-    scores.stars(link) == max(
-      (old scores).stars(link),
-      if @crumb is :homemade(won) and won.link == link { @stars } else { 0 },
-    )
-  }
-
-  if @crumb is :homemade(homemade) { scores.record(homemade.link, @stars) }
+  if K.of(@crumb) is some(key) { raise_best(edit best, key, @stars) }
 }
 
 // It's none unless the cuts solve the crumb.

@@ -25,7 +25,7 @@ tested claim if @is_standing {
   @last?.cuts == cutting.slices.cuts and cutting.gesture is none
 }
 
-tested claim if @is_won { progress.stars(puzzle.crumb) >= puzzle.help.stars }
+tested claim if @is_won { progress.stars(puzzle.crumb.link()) >= puzzle.help.stars }
 
 pub fn reset() {
   crouch()

@@ -3,33 +3,32 @@ import storage
 import ./attempt { Attempt, Win }
 import ./levels/catalog { Crumb, Number }
 import ./rules/bread_bin { BreadBin }
-import ./rules/scores { LinkScores, Scores, Stars }
+import ./rules/scores { LinkScores, Scores, Stars, best_for }
 import ./rules/shelf { Shelf }
 
 const bin_key = "cuts"
 
-live saved = storage.slot("scores", Scores {})
-live saved_by_link = storage.slot("homemade-scores", LinkScores {})
+live numbered_scores = storage.slot("scores", Scores {})
+live homemade_scores = storage.slot("homemade-scores", LinkScores {})
 live shelf = storage.slot("homemade-shelf", Shelf {})
 live bin = storage.slot(bin_key, BreadBin {}, shows_notice: false)
 
-pub live scores = @saved.value
-pub live link_scores = @saved_by_link.value
 pub live shelved = @shelf.value.links
 
-pub fn stars(crumb: Crumb) -> Stars {
-  match crumb {
-    :numbered(number) => @scores.stars(number)
-    :homemade(homemade) => @link_scores.stars(homemade.link)
-  }
+// The most stars won for the crumb that has this link. A homemade one is never a number.
+pub fn stars(link: Str) -> Stars {
+  number = link.to_int() else return best_for(@homemade_scores.value.best, link)
+  best_for(@numbered_scores.value.best, number)
 }
 
-pub fn first_unsolved() -> Crumb { :numbered(Number.of(@scores.first_unsolved()) else 1) }
+pub fn first_unsolved() -> Crumb {
+  :numbered(Number.of(scores.first_unsolved(@numbered_scores.value.best)) else 1)
+}
 
 pub fn record(win: Win) {
   match win.crumb {
-    :numbered(_) => @saved.change(it => win.add_to(edit it))
-    :homemade(_) => @saved_by_link.change(it => win.add_to_links(edit it))
+    :numbered(_) => @numbered_scores.change(it => win.add_to(edit it.best))
+    :homemade(_) => @homemade_scores.change(it => win.add_to(edit it.best))
   }
 }
 

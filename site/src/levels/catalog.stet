@@ -52,6 +52,21 @@ pub proof fn no_two_crumbs_share_a_link(one: Crumb, other: Crumb) {
   }
 }
 
+// A numbered crumb's stars are kept under its number, and a homemade one's under its link.
+pub trait ScoreKey { of(crumb: Crumb) -> Self? }
+
+pub Int is ScoreKey {
+  fn of(crumb: Crumb) -> Int? {
+    if crumb is :numbered(number) { number } else { none }
+  }
+}
+
+pub Text is ScoreKey {
+  fn of(crumb: Crumb) -> Text? {
+    if crumb is :homemade(homemade) { homemade.link } else { none }
+  }
+}
+
 pub fn Crumb.recipe(self) -> Recipe {
   match self {
     :numbered(number) => recipe(number)

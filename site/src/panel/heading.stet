@@ -14,7 +14,7 @@ import ./stars { StarRow }
 
 pub view Heading() {
   var is_choosing = false
-  live best = progress.stars(puzzle.crumb)
+  live best = progress.stars(puzzle.crumb.link())
 
   <header class="heading">
     <div class="masthead">

@@ -17,9 +17,7 @@ import ../scene/paths { outline, polygon }
 import ./stars { StarRow }
 
 pub view Pantry(on.close) {
-  live total =
-    List.filled_by(catalog.book_size, i => i + 1).sum(number => progress.scores.stars(number))
-
+  live total = List.filled_by(catalog.book_size, i => "{i + 1}").sum(link => progress.stars(link))
   live open_link = if address.is_kitchen { none } else { some(puzzle.crumb.link()) }
 
   fn choose(link: Str) {
@@ -42,8 +40,9 @@ pub view Pantry(on.close) {
     </div>
     <div class="shelves">
       for i, recipe in book.recipes key i {
-        <Jar recipe={recipe} is_current={@open_link == "{i + 1}"} on.click={choose("{i + 1}")}>
-          <StarRow count={progress.scores.stars(i + 1)}/>
+        link = "{i + 1}"
+        <Jar recipe={recipe} is_current={@open_link == link} on.click={choose(link)}>
+          <StarRow count={progress.stars(link)}/>
         </Jar>
       }
     </div>
@@ -70,7 +69,7 @@ pub view Pantry(on.close) {
           for link in progress.shelved {
             design = design_in(link) else continue
             <Jar recipe={design.recipe()} is_current={@open_link == link} on.click={choose(link)}>
-              <StarRow count={progress.link_scores.stars(link)}/>
+              <StarRow count={progress.stars(link)}/>
             </Jar>
           }
         </div>

@@ -16,38 +16,29 @@ pub fn Help.and_also(self, other: Help) -> Help {
   if other.stars < @stars { other } else { self }
 }
 
-// The most stars won for each crumb, by its number.
-pub data Scores { best: Map<Int, Stars> = Map() }
-pub Scores is Json
+// The most stars won for each crumb. The key is a number, or the whole of a homemade crumb's link.
+pub type BestStars<K: Key> = Map<K, Stars>
 
-pub fn Scores.stars(self, number: Int) -> Stars { @best.get(number) else 0 }
+pub fn best_for<K: Key>(best: BestStars<K>, key: K) -> Stars { best.get(key) else 0 }
 
-pub fn Scores.record(edit self, number: Int, stars: Stars) {
-  claim @stars(number) == max(stars, old @stars(number))
-  claim every other: Int {
-    if other != number { @stars(other) == (old self).stars(other) }
+pub fn raise_best<K: Key + Copy + Owned>(edit best: BestStars<K>, key: K, stars: Stars) {
+  claim best_for(best, key) == max(stars, old best_for(best, key))
+  claim every other: K {
+    if other != key { best_for(best, other) == best_for(old best, other) }
   }
 
-  if stars > @stars(number) { @best[number] = stars }
+  if stars > best_for(best, key) { best[key] = stars }
 }
 
-pub fn Scores.first_unsolved(self) -> Int {
+pub fn first_unsolved(best: BestStars<Int>) -> Int {
   var number = 1
-  while @stars(number) > 0 { number += 1 }
+  while best_for(best, number) > 0 { number += 1 }
   number
 }
 
-// The most stars won for each homemade crumb, by the whole of its link.
+// These only wrap the stars for the browser, and have to stay as they were first saved.
+pub data Scores { best: Map<Int, Stars> = Map() }
+pub Scores is Json
+
 pub data LinkScores { best: Map<Text, Stars> = Map() }
 pub LinkScores is Json
-
-pub fn LinkScores.stars(self, link: Str) -> Stars { @best.get(link) else 0 }
-
-pub fn LinkScores.record(edit self, link: Str, stars: Stars) {
-  claim @stars(link) == max(stars, old @stars(link))
-  claim every other: Text {
-    if other != link { @stars(other) == (old self).stars(other) }
-  }
-
-  if stars > @stars(link) { @best[link] = stars }
-}
