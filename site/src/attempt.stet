@@ -120,10 +120,10 @@ fn Attempt.with_bearers_parted(self) -> Slices {
 }
 
 // The pieces as they lie, and what would become of each.
-pub data Outlook { slices: Slices, picked: Int?, verdicts: List<Verdict>, would_win: Bool }
+pub data Preview { slices: Slices, picked: Int?, verdicts: List<Verdict>, would_win: Bool }
 
 // `drag` is one that's still going on.
-pub fn Attempt.outlook(self, drag: Gesture?) -> Outlook {
+pub fn Attempt.preview(self, drag: Gesture?) -> Preview {
   spec raisins = @level.raisins
   spec bearers = @level.bearers
   claim identical(result.slices.whole, @level.solution.whole)
@@ -143,7 +143,7 @@ pub fn Attempt.outlook(self, drag: Gesture?) -> Outlook {
 
   verdicts = @level.judge(slices)
   would_win = is_win(verdicts, @level.bearers.size)
-  Outlook { slices, picked, verdicts, would_win }
+  Preview { slices, picked, verdicts, would_win }
 }
 
 // Stars that have been earned. Other files can't make one of these, or change it.
@@ -217,7 +217,7 @@ pub fn Attempt.make(edit self, move: Move) {
   }
 
   // The cuts that a drag shows are the ones that it makes.
-  claim if move is :drag(gesture) and (old self).outlook(gesture) returns shown {
+  claim if move is :drag(gesture) and (old self).preview(gesture) returns shown {
     @slices.cuts == shown.slices.cuts
   }
 

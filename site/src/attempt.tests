@@ -71,11 +71,11 @@ test "an attempt agrees with a plain model of help and of undoing" (crumb: Sampl
   }
 }
 
-test "a drag that's still going on is in the outlook, but not in the attempt" {
+test "a drag that's still going on is in the preview, but not in the attempt" {
   attempt = Attempt(:numbered(1))
-  outlook = attempt.outlook(Gesture { path: attempt.level.solution.cuts[0] })
-  expect outlook.would_win and outlook.slices.pieces.size == 2
-  expect not attempt.outlook(none).would_win
+  preview = attempt.preview(Gesture { path: attempt.level.solution.cuts[0] })
+  expect preview.would_win and preview.slices.pieces.size == 2
+  expect not attempt.preview(none).would_win
 }
 
 test "a win is for this crumb, and is worth what its help allows" {

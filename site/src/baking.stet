@@ -17,7 +17,7 @@ pub var tool: Kind? = none
 pub var name = ""
 
 // This leaves out a drag that's still going on.
-pub live settled = @bench.loaf
+pub live settled = @bench.draft
 live settled_flaw = @settled.flaw()
 
 pub live pointer = tracker(
@@ -33,12 +33,12 @@ live pending = @pointer.drag.map(drag => change_made_by(drag.gesture)) else none
 pub live carried = if @pending is some(:move_filling(at, shift)) { some((at, shift)) } else { none }
 pub live gesture = if @pending is some(:knife(:drag(gesture))) { some(gesture) } else { none }
 
-live outlook = @bench.outlook(@pending)
-pub live loaf = @outlook.loaf
-pub live picked = @outlook.picked
-pub live refusal = @outlook.refusal
-pub live bearers = @loaf.bearers()
-live plain_flaw = @loaf.plain_flaw()
+live preview = @bench.preview(@pending)
+pub live draft = @preview.draft
+pub live picked = @preview.picked
+pub live refusal = @preview.refusal
+pub live bearers = @draft.bearers()
+live plain_flaw = @draft.plain_flaw()
 
 // Trying the hints is too slow for a drag, so what that found stands until the drag is over.
 pub live flaw = if @plain_flaw is none and @settled_flaw == :untraceable {

@@ -15,11 +15,11 @@ pub live pointer = tracker(
 )
 
 pub live gesture = @pointer.drag?.gesture
-live outlook = puzzle.current.outlook(@gesture)
-pub live slices = @outlook.slices
-pub live picked = @outlook.picked
-pub live verdicts = @outlook.verdicts
-pub live would_win = @outlook.would_win
+live preview = puzzle.current.preview(@gesture)
+pub live slices = @preview.slices
+pub live picked = @preview.picked
+pub live verdicts = @preview.verdicts
+pub live would_win = @preview.would_win
 pub live can_undo = puzzle.current.can_undo()
 pub live can_redo = puzzle.current.can_redo()
 

@@ -6,7 +6,7 @@ import ../rules/knife { chords }
 import ../rules/plane { Edge, Point }
 import ../rules/slices { Slices }
 import ../rules/verdict { head_radius }
-import ./loaf { Loaf }
+import ./draft { Draft }
 
 const directions = 6
 
@@ -41,8 +41,8 @@ const squares_each_way = 9
 
 // It's none only if there's no room anywhere. Of the places that it finds, it takes the one that's
 // furthest from the rim, the other fillings and the villagers.
-pub fn placed(kind: Kind, loaf: Loaf) -> Filling? {
-  bearers = loaf.bearers()
+pub fn placed(kind: Kind, draft: Draft) -> Filling? {
+  bearers = draft.bearers()
   var width = widest_square, corners = List<Point>()
   for x in -squares_each_way..squares_each_way {
     for y in -squares_each_way..squares_each_way { corners.push(Point(x * width, y * width)) }
@@ -50,7 +50,7 @@ pub fn placed(kind: Kind, loaf: Loaf) -> Filling? {
 
   while width > 0 {
     spots = corners.map(center => {
-      (center, (Filling { kind, center }).spare_room(loaf.slices.whole.rim, loaf.fillings))
+      (center, (Filling { kind, center }).spare_room(draft.slices.whole.rim, draft.fillings))
     })
 
     best = spots.filter(((_, spare)) => spare >= 0).max_by(((center, spare)) => {

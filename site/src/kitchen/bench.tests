@@ -14,13 +14,13 @@ fn after(changes: [Change]) -> Bench {
 
 test "a stroke that would make over seven pieces makes none of its cuts" {
   var bench = after(six_strokes[..5].map(path => stroke(path)))
-  before = copy bench.loaf
+  before = copy bench.draft
   bench.make(stroke(line(700, 0, 4200, 0)))
-  expect bench.refusal == :too_many_pieces and bench.loaf == before
+  expect bench.refusal == :too_many_pieces and bench.draft == before
   bench.make(:knife(:add_cut))
-  expect bench.refusal is none and bench.loaf.slices.pieces.size == 7
+  expect bench.refusal is none and bench.draft.slices.pieces.size == 7
   bench.make(:knife(:add_cut))
-  expect bench.refusal == :too_many_pieces and bench.loaf.slices.pieces.size == 7
+  expect bench.refusal == :too_many_pieces and bench.draft.slices.pieces.size == 7
 }
 
 test "a thirteenth filling is refused as that, whether or not there's room for it" {
@@ -28,14 +28,14 @@ test "a thirteenth filling is refused as that, whether or not there's room for i
   bench.make(
     each(Change.add(raisin(-800, -500)), :add(raisin(9000, 0)), :add_anywhere(:large_hole))
   )
-  expect bench.refusal == :too_many_fillings and bench.loaf.fillings == twelve_raisins
+  expect bench.refusal == :too_many_fillings and bench.draft.fillings == twelve_raisins
 }
 
 test "Clear keeps the fillings, and so does choosing the shape that's already chosen" {
   var bench = after([:add(raisin(3000, 0)), stroke(upright_cut), :choose_shape(0)])
-  expect bench.loaf.slices.cuts.size == 1
+  expect bench.draft.slices.cuts.size == 1
   bench.make(:knife(:clear))
-  expect bench.loaf.slices.cuts.is_empty() and bench.loaf.fillings == [raisin(3000, 0)]
+  expect bench.draft.slices.cuts.is_empty() and bench.draft.fillings == [raisin(3000, 0)]
 }
 
 test "an arrow key stops a cut or a filling at the edge" {
@@ -45,7 +45,7 @@ test "an arrow key stops a cut or a filling at the edge" {
     bench.make(:nudge_filling(0, Point(200, 0)))
   }
 
-  expect bench.loaf.fillings == [raisin(3000, 0)] and bench.loaf.slices.cuts[0].from.x < -3000
+  expect bench.draft.fillings == [raisin(3000, 0)] and bench.draft.slices.cuts[0].from.x < -3000
   expect bench.refusal == :no_room
 }
 
@@ -67,9 +67,9 @@ type Step =
 
 type Steps = List<Step> where it.size <= 16
 
-fn change_for(step: Step, loaf: Loaf, edit rng: random.Rng) -> Change? {
+fn change_for(step: Step, draft: Draft, edit rng: random.Rng) -> Change? {
   (point, shift) = (anywhere(edit rng, 2600), anywhere(edit rng, 2000))
-  (has_cut, has_filling) = (loaf.slices.cuts.size > 0, loaf.fillings.size > 0)
+  (has_cut, has_filling) = (draft.slices.cuts.size > 0, draft.fillings.size > 0)
   grip = Grip { cut: 0, part: :middle }
   match step {
     :shape => Change.choose_shape(rng.below(2))
@@ -88,11 +88,11 @@ fn change_for(step: Step, loaf: Loaf, edit rng: random.Rng) -> Change? {
   }
 }
 
-// The model keeps every state of the loaf.
+// The model keeps every state of the draft.
 test "each change is one step to undo, and one that's refused is none" (steps: Steps, seed: Int) {
   set_time_limit(120s)
   var bench = Bench(), rng = random.new(seed), at = 0, is_holding = false
-  var states: List<Loaf> = [bench.loaf]
+  var states: List<Draft> = [bench.draft]
   for step in steps {
     if step == :undo {
       bench.make(:knife(:undo))
@@ -101,21 +101,21 @@ test "each change is one step to undo, and one that's refused is none" (steps: S
       bench.make(:knife(:redo))
       (at, is_holding) = (min(at + 1, states.size - 1), false)
     } else {
-      change = change_for(step, bench.loaf, edit rng) else continue
+      change = change_for(step, bench.draft, edit rng) else continue
       if step == :slide { bench.make(:knife(:pick(0))) }
       if step == :press_arrow { bench.end_held_step() }
       if step != :repeat_arrow { is_holding = false }
       bench.make(change)
-      if bench.loaf != states[at] {
+      if bench.draft != states[at] {
         expect bench.refusal is none
         if not is_holding { at += 1 }
         states.truncate(at)
-        states.push(bench.loaf)
+        states.push(bench.draft)
         is_holding = step is :press_arrow | :repeat_arrow
       }
     }
 
-    expect bench.loaf == states[at] and (bench.picked else -1) < bench.loaf.slices.cuts.size
+    expect bench.draft == states[at] and (bench.picked else -1) < bench.draft.slices.cuts.size
     expect bench.can_undo() == (at > 0) and bench.can_redo() == (at < states.size - 1)
   }
 }

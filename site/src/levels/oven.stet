@@ -46,12 +46,12 @@ fn is_won_by_bare_cuts(level: Level) -> Bool {
 fn filled_recipe(edit rng: Rng) -> Recipe {
   bearer_count = rng.between(3, 6)
   var recipe = plain_recipe(edit rng, bearer_count)
-  while recipe.draft() is none { recipe = plain_recipe(edit rng, bearer_count) }
+  while recipe.untried_level() is none { recipe = plain_recipe(edit rng, bearer_count) }
 
   // Each filling moves the bearers, and is only kept if they still have room.
   for _ in 0..16 {
     richer = with_filling(edit rng, recipe)
-    if richer.draft() is not none { recipe = richer }
+    if richer.untried_level() is not none { recipe = richer }
     if recipe.raisins.size + recipe.holes.size >= bearer_count + 2 { break }
   }
 

@@ -3,7 +3,7 @@
 test "the oven throws out a crumb whose hints don't win, and makes another" {
   var rng = random.new(49_473)
   first = filled_recipe(edit rng)
-  expect first.draft() is not none and first.bake() is none
+  expect first.untried_level() is not none and first.bake() is none
   expect invent(49_473) == filled_recipe(edit rng)
 }
 

@@ -1,7 +1,7 @@
 // The few numbers that describe a crumb, and how they're baked into a level.
 import random
 import ../rules/knife { Aim }
-import ../rules/level { Draft, Level }
+import ../rules/level { Level, UntriedLevel }
 import ../rules/piece { Piece }
 import ../rules/plane { Edge, Point }
 import ../rules/shapes { Oval, whole_piece }
@@ -24,14 +24,17 @@ pub data Recipe {
 pub fn Recipe.uncut(self) -> Piece { whole_piece(roughened(softened(softened(@corners))), @holes) }
 
 // It's none if the recipe doesn't make a level that's fair to play.
-pub fn Recipe.bake(self) -> Level? { Level.from_draft(try @draft()) }
+pub fn Recipe.bake(self) -> Level? { Level.tried(try @untried_level()) }
 
 // This is baking, short of trying the hints.
-pub fn Recipe.draft(self) -> Draft? {
+pub fn Recipe.untried_level(self) -> UntriedLevel? {
   if not @has_room_for_fillings() { return none }
-  draft = try Draft.from_cuts(@uncut(), @raisins, @cuts)
-  if first_without_room(draft.bearers, draft.solution.pieces, @raisins) is not none { return none }
-  draft
+  untried = try UntriedLevel.from_cuts(@uncut(), @raisins, @cuts)
+  if first_without_room(untried.bearers, untried.solution.pieces, @raisins) is not none {
+    return none
+  }
+
+  untried
 }
 
 // The weighing and the cutting both rely on raisins and holes lying apart, inside the outline.

@@ -2,7 +2,7 @@
 import icons { Icon }
 import ../baking
 import ../game
-import ../kitchen/loaf { Flaw, Refusal }
+import ../kitchen/draft { Flaw, Refusal }
 import ../levels/design { Filling, Kind, unnamed }
 import ../rules/plane { Point }
 import ../scene/crumb { Raisin }
@@ -50,7 +50,7 @@ pub view KitchenControls() {
     <Steps
       can_undo={baking.can_undo}
       can_redo={baking.can_redo}
-      can_clear={not baking.loaf.slices.cuts.is_empty()}
+      can_clear={not baking.draft.slices.cuts.is_empty()}
       on.move={baking.make(:knife(value))}
     />
     <div class="finish">
@@ -91,5 +91,5 @@ fn tip() -> Str {
     return "Click or tap to add one. Drag any to move it."
   }
 
-  knife_tip(not baking.loaf.slices.cuts.is_empty(), has_picked)
+  knife_tip(not baking.draft.slices.cuts.is_empty(), has_picked)
 }

@@ -11,7 +11,7 @@ import ./verdict { Verdict, are_all_carried, is_good, is_solved, is_win, judge_a
 part proofs/level
 
 // A level whose hints haven't been tried yet. The oven makes many of these for each that it keeps.
-pub type Draft {
+pub type UntriedLevel {
   pub readonly raisins: List<Oval>,
   pub readonly bearers: List<Point>,
   pub readonly solution: Slices,
@@ -37,19 +37,19 @@ spec fn are_well_placed(bearers: [Point], solution: Slices, raisins: [Oval]) -> 
 
 // Makes the cuts, and stands a bearer at the balance point of each piece. It's none if that doesn't
 // make a level, as when a piece balances over a hole.
-pub fn Draft.from_cuts(crumb: Piece, raisins: [Oval], cuts: [Aim]) -> Draft? {
+pub fn UntriedLevel.from_cuts(crumb: Piece, raisins: [Oval], cuts: [Aim]) -> UntriedLevel? {
   solution = Slices.aimed(crumb, cuts)
   bearers = solution.pieces.filter_map(piece => balance_point(piece, raisins))
   if solution.cuts.size != cuts.size or bearers.size != solution.pieces.size { return none }
   if not bearers.all(bearer => crumb.covers(bearer)) { return none }
   if not are_all_carried(judge_all(solution.pieces, raisins, bearers)) { return none }
-  Draft { raisins, bearers, solution }
+  UntriedLevel { raisins, bearers, solution }
 }
 
 // It's none if the hints don't win. A hint is a cut with its ends rounded, and a stroke along it
 // can be too short to count, or can slip to the other side of something that the cut grazed.
-pub fn Level.from_draft(take draft: Draft) -> Level? {
-  Draft { raisins, bearers, solution } = take draft
+pub fn Level.tried(take untried: UntriedLevel) -> Level? {
+  UntriedLevel { raisins, bearers, solution } = take untried
   redrawn = drawn(solution.whole, solution.cuts)
   if not is_win(judge_all(redrawn.pieces, raisins, bearers), bearers.size) { return none }
   proof pairing_off(redrawn.pieces, bearers)

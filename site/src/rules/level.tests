@@ -3,7 +3,7 @@ import ./samples { circle, line, slab, sliced }
 import ./shapes { whole_piece }
 
 fn from_cuts(crumb: Piece, cuts: [Edge]) -> Level? {
-  Level.from_draft(try Draft.from_cuts(crumb, [], cuts.map(cut => Aim(cut))))
+  Level.tried(try UntriedLevel.from_cuts(crumb, [], cuts.map(cut => Aim(cut))))
 }
 
 fn lopsided() -> Level {
@@ -39,6 +39,6 @@ test "there's no level if a hint is so short that a stroke along it would only b
   width = each(240, 260)
   strip = whole_piece([Point(0, 0), Point(4000, 0), Point(4000, width), Point(0, width)], [])
   cuts = [line(1000, 0, 1000, width)]
-  expect Draft.from_cuts(strip, [], [Aim(cuts[0])]) is not none
+  expect UntriedLevel.from_cuts(strip, [], [Aim(cuts[0])]) is not none
   expect (from_cuts(strip, cuts) is none) == (width == 240)
 }

@@ -39,7 +39,7 @@ view Handle(number: Int, filling: Filling) {
   }
 
   live center = filling.center.plus(@shift else Point(0, 0))
-  live is_placed = baking.loaf.fillings.has(Filling { ..filling, center: @center })
+  live is_placed = baking.draft.fillings.has(Filling { ..filling, center: @center })
 
   <g
     id={filling_id(number)}

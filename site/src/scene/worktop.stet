@@ -12,21 +12,21 @@ import ./table { Table }
 import ./villager { Figure, NameTag, Villager }
 
 pub view Worktop() {
-  live shapes = baking.loaf.slices.pieces.map(piece => outline(piece))
+  live shapes = baking.draft.slices.pieces.map(piece => outline(piece))
 
   <Frame
-    dough={book.recipes[baking.loaf.shape].dough}
+    dough={book.recipes[baking.draft.shape].dough}
     pointer={baking.pointer}
     on.press={baking.pointer.press(value)}
   >
-    <crumb.Surface whole={baking.loaf.slices.whole} raisins={raisins_of(baking.loaf.fillings)}/>
+    <crumb.Surface whole={baking.draft.slices.whole} raisins={raisins_of(baking.draft.fillings)}/>
     <Table/>
     for i, shape in @shapes key i { <crumb.Underside shape={shape} height={0.0}/> }
     for i, shape in @shapes key i { <crumb.Top shape={shape} number={i} shade={0.0}/> }
     for i, place in baking.bearers key i { <Bearer number={i} place={place}/> }
     <Fillings/>
     <Grips
-      cuts={baking.loaf.slices.cuts}
+      cuts={baking.draft.slices.cuts}
       picked={baking.picked}
       gesture={baking.gesture}
       on.move={baking.steer(:knife(value))}

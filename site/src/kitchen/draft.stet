@@ -13,10 +13,10 @@ import ../rules/slices { Slices }
 // Why a change wasn't made.
 pub type Refusal = no_room | too_many_fillings | too_many_pieces
 
-// Why a loaf can't be baked.
+// Why a draft can't be baked.
 pub type Flaw = uncut | cramped(bearer: Int) | untraceable
 
-pub type Loaf {
+pub type Draft {
   pub readonly shape: Shape,
   pub readonly fillings: List<Filling> = [],
   pub readonly slices: Slices,
@@ -24,19 +24,19 @@ pub type Loaf {
   claim identical(@slices.whole.rim, (Design { shape: @shape }).recipe().uncut().rim)
   claim @slices.pieces.size <= 7 and are_well_spread(@fillings, @slices.whole.rim)
 
-pub fn Loaf.new(shape: Shape) -> Loaf {
-  Loaf { shape, slices: Slices((Design { shape }).recipe().uncut()) }
+pub fn Draft.new(shape: Shape) -> Draft {
+  Draft { shape, slices: Slices((Design { shape }).recipe().uncut()) }
 }
 
-pub fn Loaf.with_slices(self, take slices: Slices) -> Loaf {
+pub fn Draft.with_slices(self, take slices: Slices) -> Draft {
   proved require identical(slices.whole, @slices.whole)
   claim fails == (slices.pieces.size > 7)
 
   if slices.pieces.size > most_pieces { fail Refusal.too_many_pieces }
-  Loaf { shape: @shape, fillings: @fillings, slices }
+  Draft { shape: @shape, fillings: @fillings, slices }
 }
 
-pub fn Loaf.with_fillings(self, take fillings: List<Filling>) -> Loaf {
+pub fn Draft.with_fillings(self, take fillings: List<Filling>) -> Draft {
   claim succeeds == are_well_spread(fillings, @slices.whole.rim)
   claim if succeeds { result.fillings == fillings and result.shape == @shape }
 
@@ -44,17 +44,17 @@ pub fn Loaf.with_fillings(self, take fillings: List<Filling>) -> Loaf {
   if not do_all_fit(fillings, @slices.whole.rim) { fail Refusal.no_room }
 
   // A raisin changes no outline, so remaking the cuts would leave them as they are.
-  if holes_of(fillings) == holes_of(@fillings) { return Loaf { ..self, fillings } }
+  if holes_of(fillings) == holes_of(@fillings) { return Draft { ..self, fillings } }
   whole = pierced(@slices.whole.rim, holes_of(fillings))
-  Loaf { shape: @shape, fillings, slices: Slices.aimed(whole, @slices.aims()) }
+  Draft { shape: @shape, fillings, slices: Slices.aimed(whole, @slices.aims()) }
 }
 
-pub fn Loaf.without_filling(self, at: Int) -> Loaf {
+pub fn Draft.without_filling(self, at: Int) -> Draft {
   @with_fillings(@fillings[..at] + @fillings[at + 1..])
 }
 
 // The filling is taken out if its middle ends outside the rim.
-pub fn Loaf.with_filling_moved(self, at: Int, shift: Point) -> Loaf {
+pub fn Draft.with_filling_moved(self, at: Int, shift: Point) -> Draft {
   var fillings = copy @fillings
   fillings[at].center = fillings[at].center.plus(shift)
   if @slices.whole.rim.winding(fillings[at].center) <= 0 { return @without_filling(at) }
@@ -62,7 +62,7 @@ pub fn Loaf.with_filling_moved(self, at: Int, shift: Point) -> Loaf {
 }
 
 // The filling that a press takes hold of, which is the nearest that it's on or within reach of.
-pub fn Loaf.filling_at(self, point: Point, reach: Int) -> Int? {
+pub fn Draft.filling_at(self, point: Point, reach: Int) -> Int? {
   nearest = try @fillings
     .filter(filling => filling.center.distance(point) <= max(filling.kind.radius, reach))
     .min_by(filling => filling.center.distance(point) - filling.kind.radius)
@@ -70,7 +70,7 @@ pub fn Loaf.filling_at(self, point: Point, reach: Int) -> Int? {
 }
 
 // Where each piece's villager stands.
-pub fn Loaf.bearers(self) -> List<Point> {
+pub fn Draft.bearers(self) -> List<Point> {
   claim result.size == @slices.pieces.size
   claim every i, piece in @slices.pieces {
     balance_point(piece, raisins_of(@fillings)) == result[i]
@@ -81,13 +81,13 @@ pub fn Loaf.bearers(self) -> List<Point> {
 }
 
 // The first flaw of those that can be found without baking, which is too slow to do during a drag.
-pub fn Loaf.plain_flaw(self) -> Flaw? {
+pub fn Draft.plain_flaw(self) -> Flaw? {
   if @slices.pieces.size < 2 { return Flaw.uncut }
   Flaw.cramped(try first_without_room(@bearers(), @slices.pieces, raisins_of(@fillings)))
 }
 
 // It's none unless the link opens a crumb whose villagers stand just where this one's do.
-pub fn Loaf.baked(self, name: Str) -> Homemade? {
+pub fn Draft.baked(self, name: Str) -> Homemade? {
   claim if result is some(crumb) {
     identical(Homemade.open(crumb.link), result)
       and crumb.bearers == @bearers()
@@ -115,6 +115,6 @@ pub fn Loaf.baked(self, name: Str) -> Homemade? {
   if crumb.bearers == @bearers() { crumb } else { none }
 }
 
-pub fn Loaf.flaw(self) -> Flaw? {
+pub fn Draft.flaw(self) -> Flaw? {
   if @baked("") is not none { none } else { @plain_flaw() else Flaw.untraceable }
 }
