@@ -110,6 +110,8 @@ fn Attempt.tried(self, move: Move) -> Carving {
 
 // Cuts between two bearers who share a piece, if any do.
 fn Attempt.with_bearers_parted(self) -> Slices {
+  claim identical(result.whole, @slices.whole) and result.cuts.size >= @slices.cuts.size
+
   for at, verdict in @level.judge(@slices) {
     if verdict.fate is not :shared { continue }
     crowd = verdict.bearers.map(i => @level.bearers[i])

@@ -157,6 +157,12 @@ pub fn Gesture.applied_to(self, slices: Slices) -> Carving {
     identical(result.slices, slices)
   }
 
+  // Moving a cut leaves the earlier ones alone.
+  claim if @grip is some(grip) and 0 <= grip.cut < slices.cuts.size {
+    is_kept(slices.cuts[..grip.cut], result.slices.cuts)
+      and if result.picked is some(cut) { 0 <= cut < result.slices.cuts.size }
+  }
+
   // Every cut that a stroke makes lies along it.
   claim if @grip is none {
     every i in slices.cuts.size..result.slices.cuts.size {

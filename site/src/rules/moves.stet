@@ -55,6 +55,8 @@ pub fn Move.applied_to(
 
 // An arrow key moves a grip as a drag would, but stops at the edge, and never removes a cut.
 fn nudged(slices: Slices, grip: Grip, shift: Point) -> Slices {
+  claim result.cuts.size == slices.cuts.size
+
   after = (Gesture { path: Edge(Point(0, 0), shift), grip }).applied_to(slices).slices
   if after.cuts.size == slices.cuts.size { after } else { copy slices }
 }
