@@ -57,12 +57,18 @@ pub trait ScoreKey { of(crumb: Crumb) -> Self? }
 
 pub Int is ScoreKey {
   fn of(crumb: Crumb) -> Int? {
+    claim every key: Int { (result == key) == (crumb is :numbered(own) and own == key) }
+
     if crumb is :numbered(number) { number } else { none }
   }
 }
 
 pub Text is ScoreKey {
   fn of(crumb: Crumb) -> Text? {
+    claim every key: Text {
+      (result == key) == (crumb is :homemade(own) and own.link == key)
+    }
+
     if crumb is :homemade(homemade) { homemade.link } else { none }
   }
 }
