@@ -8,8 +8,9 @@ import ../helpers/screen {
 
 with test_tabs
 
+// This is README.md's first win.
 test "the first crumb can be won by the keyboard alone" {
-  tab = open_tab("/")
+  tab = open_tab(each("/", "/?crumb=1"))
   tab.set_frame_rate(5)
   tab.press("c")
   expect tab.is_focused("Cut 1, middle") and news(tab) == ["Bram's piece leans to the left."]
@@ -18,7 +19,7 @@ test "the first crumb can be won by the keyboard alone" {
   tab.press("s")
   tab.press("control+z")
   wait(3s)
-  expect news(tab)[0] == "Every crumb is home!"
+  expect news(tab) == ["Every crumb is home!", "Three stars, for needing no help."]
   tab.press("s")
   expect title(tab) == ["Heavy Fruit"]
 }
